@@ -1,0 +1,108 @@
+// The shop's description of its machines, and what one machine does with one name.
+import glob
+import json { Json }
+import unicode
+import ./tree { Entry, split_extension }
+
+pub type Positive = Int where it >= 1
+
+// "" stands for files that have no extension.
+pub type Extension = Text where not it.has('.'), "must be written without a dot"
+
+// The order of a picker's rows. `disk` is the order in which the folder stores its names.
+pub type Order = name | natural | newest | oldest | disk
+
+// Whether an extension is cut off with the rest of a name, kept at the row's end, or never shown.
+pub type ExtensionStyle = cut | kept | dropped
+
+pub data Machine {
+  name: Text,
+  columns: Positive,
+  cut_mark: Text = "",
+  extension_style: ExtensionStyle = :cut,
+  upper_case: Bool = false,
+  ascii_only: Bool = false,
+  extensions: List<Extension>? = none,
+  hide: List<Text> = [],
+  max_name_length: Positive? = none,
+  max_file_bytes: Positive? = none,
+  max_rows: Positive? = none,
+  order: Order = :name,
+  folders_first: Bool = true,
+}
+  where not name.is_blank(), "a machine needs a name",
+    unicode.display_width(cut_mark) < columns, "cut_mark leaves no room for a name"
+
+pub data Shop { cutting_extensions: List<Extension>, machines: List<Machine> }
+  where not cutting_extensions.is_empty(), "list at least one of cutting_extensions",
+    not machines.is_empty(), "describe at least one machine",
+    has_distinct_names(machines), "two machines have the same name"
+
+pub Shop is Json
+
+fn has_distinct_names(machines: [Machine]) -> Bool {
+  Set.of(machines.map(machine => machine.name)).size == machines.size
+}
+
+pub fn has_extension(name: Str, extensions: [Extension]) -> Bool {
+  own = split_extension(name, false).1.trim_prefix(".")
+  extensions.any(extension => unicode.equals_no_case(extension, own))
+}
+
+// Returns the text with the characters that this machine would draw.
+fn Machine.draw(self, text: Str) -> Text {
+  var drawn = ""
+  for char in unicode.nfc(text).chars {
+    if char.is_unsafe_to_print() or (@ascii_only and Int(char) > 127) {
+      drawn.push('?')
+    } else if not unicode.is_default_ignorable(char) {
+      plain = if unicode.category(char) is :space_separator { ' ' } else { char }
+      drawn.push_char(if @upper_case { unicode.upper_char(plain) } else { plain })
+    }
+  }
+
+  drawn
+}
+
+// Returns the text of the row that stands for this name.
+pub fn Machine.label(self, name: Str, is_folder: Bool) -> Text {
+  drawn = @draw(name)
+  (stem, extension) = split_extension(drawn, is_folder)
+  room = @columns - unicode.display_width(extension)
+  row = match @extension_style {
+    :kept if room > unicode.display_width(@cut_mark) =>
+      unicode.truncate(stem, room, @cut_mark) + extension
+    :cut | :kept => unicode.truncate(drawn, @columns, @cut_mark)
+    :dropped => unicode.truncate(stem, @columns, @cut_mark)
+  }
+
+  row.trim_end()  // Nobody can see a space at the end of a row.
+}
+
+// Why a picker leaves an entry out, however much room it has.
+pub type Filter = extension | pattern(Text) | file_size(limit: Int) | name_length(limit: Int)
+
+// The name's length is tested last, so that answer means that a shorter name would be listed.
+pub fn Machine.filter(self, entry: Entry) -> Filter? {
+  if not entry.is_folder()
+      and @extensions is some(listed)
+      and not has_extension(entry.name, listed) {
+    return :extension
+  }
+
+  for pattern in @hide {
+    if glob.matches_wildcard(unicode.lower(pattern), unicode.lower(entry.name)) {
+      return :pattern(pattern)
+    }
+  }
+
+  if @max_file_bytes is some(limit) and entry.kind is :file(size) and size > limit {
+    return :file_size(limit)
+  }
+
+  if @max_name_length is some(limit) and entry.name.char_count() > limit {
+    return :name_length(limit)
+  }
+
+  none
+}
