@@ -1,9 +1,11 @@
 // The job tree as plain data. Paths are relative to its top, which is "".
+import io
 
 pub type Kind =
   | file(size: Int)
   | folder
-  | unknown  // It has a name, but couldn't be examined. A screen is taken to list it as a file.
+  | folder_link  // What it leads to is surveyed under its own path, so a loop does no harm.
+  | unknown      // It has a name, but couldn't be examined. A screen is taken to list it as a file.
 
 pub data Entry {
   name: Text,
@@ -13,9 +15,33 @@ pub data Entry {
   is_work: Bool = true,
 }
 
-pub fn Entry.is_folder(self) -> Bool { @kind is :folder }
+pub fn Entry.is_folder(self) -> Bool { @kind is :folder | :folder_link }
 
 pub fn Entry.is_cutting_file(self) -> Bool { @is_work and not @is_folder() }
+
+pub data Tree {
+  // Each folder comes before those inside it, and has its entries in the disk's own order.
+  folders: Map<Text, List<Entry>> = Map(),
+  // What couldn't be examined. A folder that couldn't be listed is here, and not in `folders`.
+  gaps: List<io.Error> = [],
+}
+
+pub fn join(folder: Str, name: Str) -> Text {
+  if folder.is_empty() { name } else { "{folder}/{name}" }
+}
+
+// Works from the bottom up, so that a folder is settled before the one that holds it.
+pub fn Tree.mark_work_folders(edit self) {
+  var without_work = Set<Text>()
+  for path in reverse @folders.keys() {
+    edit entries = @folders.get(path) else panic("the path is one of the keys")
+    for edit entry in entries {
+      if entry.is_folder() { entry.is_work = not without_work.has(join(path, entry.name)) }
+    }
+
+    if not entries.any(entry => entry.is_work) { without_work.add(path) }
+  }
+}
 
 // Splits a name before its last dot. Folders, and names such as ".nc", have no extension.
 pub fn split_extension(name: Str, is_folder: Bool) -> (Str, Str) {

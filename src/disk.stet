@@ -1,0 +1,82 @@
+// Reads the job tree from the file system.
+import io
+import system
+import unix { FileInfo }
+import ./machines { Extension, has_extension }
+import ./tree { Entry, Kind, Tree, join }
+
+// Fails only if the top can't be listed. Any other failure is kept as one of the tree's gaps.
+pub fn read_tree(top: Path, cutting_extensions: [Extension]) -> Tree {
+  root = io.Folder.open_to_read(top)
+  var found = Tree {}, waiting: List<Text> = [""]
+  while waiting.pop() is some(path) {
+    entries = read_folder(top, root, path, cutting_extensions, edit found.gaps) catch e {
+      if path.is_empty() { fail e }
+      found.gaps.push(io.Error { path, reason: e.reason })
+      continue
+    }
+
+    below = entries.filter(entry => entry.kind is :folder).map(entry => join(path, entry.name))
+    waiting.append(below.sorted().reversed())
+    found.folders[path] = entries
+  }
+
+  found.mark_work_folders()
+  found
+}
+
+fn read_folder(
+  top: Path,
+  root: io.Folder,
+  path: Str,
+  cutting_extensions: [Extension],
+  edit gaps: List<io.Error>,
+) -> List<Entry> {
+  folder = if path.is_empty() { io.Folder.open_to_read(top) } else { root.subfolder(path) }
+
+  // io's listings are sorted, but a simple picker shows names in the order that they're stored.
+  stored = match FileInfo.read_folder(folder.handle) {
+    :ok(stored) => stored
+    :failed(reason) => fail folder.error("", reason)
+  }
+
+  var entries = List<Entry>()
+  for item in stored {
+    name = item.text()
+    unknown = Entry { name, kind: :unknown, is_work: has_extension(name, cutting_extensions) }
+    stat = examine(top, folder, path, name) catch e {
+      gaps.push(io.Error { path: join(path, name), reason: e.reason })
+      entries.push(unknown)
+      continue
+    }
+
+    kind = stat.kind else continue
+    entries.push(Entry { ..unknown, kind, modified: stat.modified })
+  }
+
+  entries
+}
+
+// A pipe, a socket or a device has no kind, and takes no row on a screen.
+data Examined { kind: Kind?, modified: (Int, Int) }
+
+// Follows a link as a file server would, which is only as far as it stays inside the tree.
+fn examine(top: Path, folder: io.Folder, path: Str, name: Str) -> Examined {
+  var stat = folder.stat(name) else fail folder.error(name, :missing)
+  is_link = stat.kind is :link
+  if is_link {
+    stat = io.stat(confined(top, join(path, name))) else fail folder.error(name, :missing)
+  }
+
+  kind: Kind? = match stat.kind {
+    :file => :file(stat.size)
+    :folder => if is_link { :folder_link } else { :folder }
+    else => none
+  }
+
+  Examined { kind, modified: (stat.modified.seconds, stat.modified.subsecond_nanos) }
+}
+
+fn confined(top: Path, path: Str) -> Path {
+  top.inside(path) else panic("a path is made of names that a folder listed")
+}
