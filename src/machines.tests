@@ -1,8 +1,5 @@
 import system
-
-const mill = Machine { name: "mill", columns: 8 }
-
-fn file(name: Str, size: Int = 1) -> Entry { Entry { name, kind: :file(size) } }
+import ./samples { file, mill }
 
 test "a name is cut only if it's wider than the screen" {
   marked = Machine { ..mill, cut_mark: "~" }

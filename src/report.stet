@@ -1,0 +1,68 @@
+// Words the results for a person to read.
+import io
+import system
+import unicode
+import ./machines { Machine }
+import ./screens { Reason, Screen }
+import ./tree { Entry }
+
+// Spells out, as \xNN, whatever would be invisible in a terminal or could give it orders.
+fn escaped(name: Str) -> Text {
+  var text = ""
+  for char in name.chars {
+    if char == '\\' or char.is_unsafe_to_print() or unicode.is_default_ignorable(char) {
+      for byte in system.raw_name_bytes("{char}") { text.add("\\x{byte.hex(2)}") }
+    } else {
+      text.push_char(char)
+    }
+  }
+
+  text
+}
+
+fn folder_title(path: Str) -> Text {
+  if path.is_empty() { "./" } else { "{escaped(path)}/" }
+}
+
+fn entry_title(entry: Entry) -> Text {
+  if entry.is_folder() { folder_title(entry.name) } else { escaped(entry.name) }
+}
+
+fn explain(reason: Reason) -> Text {
+  match reason {
+    :filtered(:extension) => "its extension isn't listed"
+    :filtered(:pattern(pattern)) => "its name matches {escaped(pattern)}"
+    :filtered(:file_size(limit)) => "it's over {limit.with_noun("byte", "bytes")}"
+    :filtered(:name_length(limit)) =>
+      "its name is over {limit.with_noun("character", "characters")}"
+    :past_last_row(limit) => "the list stops at {limit.with_noun("row", "rows")}"
+    :inside(folder) => "the folder {folder_title(folder)} is hidden"
+  }
+}
+
+// Draws each row as the operator sees it, beside the name that it stands for.
+pub fn listing(machine: Machine, screens: [Screen]) -> Text {
+  var text = "== {escaped(machine.name)} ==\n"
+  for screen in screens {
+    text.add("\n{folder_title(screen.folder)}\n")
+    labels = screen.rows.map(entry => machine.label(entry.name, entry.is_folder()))
+    width = labels.map(label => unicode.display_width(label)).max() else 0
+    for at, entry in screen.rows {
+      text.add("  |{unicode.pad_end(labels[at], width)}|  {entry_title(entry)}\n")
+    }
+
+    for item in screen.hidden {
+      text.add("  hidden: {entry_title(item.entry)} ({explain(item.reason)})\n")
+    }
+  }
+
+  text
+}
+
+pub fn gaps(errors: [io.Error]) -> Text {
+  lines = errors.map(e => "  {io.Error { ..e, path: escaped(e.path) }.unquoted()}\n")
+  "Not surveyed\n\n" + lines.sorted().join("")
+}
+
+expect escaped(system.decode_file_name(['a', 0xff, '\n'])) == `a\xff\x0a`
+expect escaped("Tür\u{200b}") == `Tür\xe2\x80\x8b`
