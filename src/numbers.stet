@@ -6,6 +6,8 @@ pub spec fn value(digits: [u8]) -> Int {
   10 * value(digits[..digits.size - 1]) + Int(last) - 48
 }
 
+pub const digit_bytes = ascii_set("0123456789")
+
 pub type Digits = List<u8> where it.all(byte => byte.is_digit())
 
 pub fn is_greater(a: Digits, b: Digits) -> Bool {

@@ -1,5 +1,7 @@
 fn numbered(digits: Str, minor: Str = "") -> Revision { :numbered(copy digits.bytes, minor) }
 
+fn lettered(capitals: Str, minor: Str = "") -> Revision { :lettered(capitals, minor) }
+
 fn is_rising(series: [Revision]) -> Bool {
   for i, a in series {
     for j, b in series {
@@ -26,7 +28,14 @@ test "numbered revisions rise by value, however long they are" {
 }
 
 test "lettered revisions go on from Z to AA" {
-  expect is_rising([:unmarked, :lettered("A"), :lettered("Z"), :lettered("AA")])
+  expect is_rising([
+    :unmarked,
+    lettered("A"),
+    lettered("A", "9"),
+    lettered("A", "10"),
+    lettered("Z"),
+    lettered("AA"),
+  ])
 }
 
 test "leading zeros make no difference" {
@@ -35,6 +44,35 @@ test "leading zeros make no difference" {
 }
 
 test "a letter and a number have no order" {
-  expect numbered("2").is_later_than(:lettered("A")) is none
-  expect Revision.lettered("A").is_later_than(numbered("2")) is none
+  expect numbered("2").is_later_than(lettered("A")) is none
+  expect lettered("A").is_later_than(numbered("2")) is none
+}
+
+fn revision_in(stem: Str) -> Revision? { find_mark(stem)?.revision }
+
+test "the usual ways to write revision ten" {
+  stem = each("4471_rev10", "4471 Rev. 10", "4471R10", "copeRev10", "cope-v10-lh", "(revision 10)")
+  expect revision_in(stem) == numbered("10")
+}
+
+test "letters and minor parts" {
+  expect revision_in("4471_revb") == lettered("B")
+  expect revision_in("4471_REV_AB") == lettered("AB")
+  expect revision_in("4471_revB2") == lettered("B", "2")
+  expect revision_in("4471_r2.10_cope") == numbered("2", ".10")
+  expect revision_in("4471_r2b_cope") == numbered("2", "b")
+  expect revision_in("4471_r2cope") == numbered("2")
+}
+
+test "the strongest mark wins, and then the last" {
+  expect revision_in("rev3_R5_ball") == numbered("3")
+  expect revision_in("R5_ball_r3") == numbered("3")
+}
+
+test "ordinary words aren't revisions" {
+  expect revision_in(each("cover10", "Tür2", "arm_R_4471", "reverse", "REVEL", "rev", "")) is none
+}
+
+test "any number is read back whole" (number: u64) {
+  expect revision_in("4471_r{number}_cope") == numbered("{number}")
 }
