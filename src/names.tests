@@ -1,0 +1,46 @@
+fn parts(text: Str) -> Text {
+  name = parse(text, false)
+  "{name.pattern}|{name.revision_text}|{name.words.join(" ")}"
+}
+
+test "the usual shapes of a name" {
+  expect parts("P4471_pump_housing_rev10.nc") == "P4471|rev10|pump housing"
+  expect parts("pump housing (PN 12) Rev B.nc") == "PN 12|Rev B|pump housing"
+  expect parts("PumpHousing4471copeR2.nc") == "4471|R2|Pump Housing cope"
+  expect parts("cope-HX-4471-02-r3.nc") == "HX-4471-02|r3|cope"
+  expect parts("4471R10.NC") == "4471|R10|"
+  expect parts("12_Gehäuse_op10.nc") == "12||Gehäuse op10"
+  expect parts("V4471_cope.nc") == "V4471||cope"
+  expect parts("cope_op10_v2.nc") == "|v2|cope op10"
+}
+
+test "dates, sizes and speeds aren't taken for the pattern number" {
+  other = each("2026-03-01", "01.03.2026", "20260301", "2026", "12000rpm", "DN150", "op100")
+  expect parts("{other}_4471_r2.nc") == "4471|r2|{other}"
+}
+
+test "a prefix settles which number is the pattern's" {
+  expect parts("880123_P471.nc") == "P471||880123"
+}
+
+test "revisions of one job share a key, and its other half doesn't" {
+  cope = parse("P4471_pump_cope_r9.nc", false)
+  drag = parse("04471_pump_drag_r9.nc", false)
+  expect cope.job_key() == parse("Rev10 COPE 4471 pump.tap", false).job_key()
+  expect cope.job_key() != parse("P4471_pump_drag_r9.nc", false).job_key()
+  expect cope.pattern_key() == drag.pattern_key()
+  expect parse("cope.nc", false).pattern_key() is none
+}
+
+const pieces: List<Text> = ["P", "rev", "r", "B", "4471", "9", "_", "-", ".", "cope", "ü", "鋳型"]
+
+fn sorted_content(text: Str) -> List<u8> {
+  text.bytes.filter(byte => not separators.has(byte)).sorted()
+}
+
+test "taking a name apart loses only separators" (picks: List<u8>, tail: Text, is_folder: Bool) {
+  text = picks.map(pick => pieces[Int(pick) % pieces.size]).join("") + tail
+  name = parse(text, is_folder)
+  joined = name.pattern + name.revision_text + name.words.join("") + name.extension
+  expect sorted_content(joined) == sorted_content(text)
+}
