@@ -1,7 +1,11 @@
 // Reads the job tree from the file system.
+import cores
+import file_details
 import io
+import sha256
 import system
 import unix { FileInfo }
+import ./contents { Digest }
 import ./machines { Extension, has_extension }
 import ./tree { Entry, Kind, Tree, join }
 
@@ -79,4 +83,31 @@ fn examine(top: Path, folder: io.Folder, path: Str, name: Str) -> Examined {
 
 fn confined(top: Path, path: Str) -> Path {
   top.inside(path) else panic("a path is made of names that a folder listed")
+}
+
+type Reading = done(Digest) | failed(system.FsError)
+
+// Reads the files on all cores. One that can't be read gets a gap in place of a digest.
+pub fn read_digests(top: Path, paths: [Text], edit gaps: List<io.Error>) -> Map<Text, Digest> {
+  readings = cores.map(paths, path => {
+    digest = read_digest(confined(top, path)) catch e { return Reading.failed(e.reason) }
+    Reading.done(digest)
+  })
+
+  var digests = Map<Text, Digest>()
+  for at, reading in readings {
+    match reading {
+      :done(digest) => digests[paths[at]] = digest
+      :failed(reason) => gaps.push(io.Error { path: paths[at], reason })
+    }
+  }
+
+  digests
+}
+
+fn read_digest(path: Path) -> Digest {
+  file = file_details.open_regular_file(path)
+  var hash = sha256.Sha256.new()
+  file.fail_if_changed(() => file.read_with(chunk => hash.add(chunk)))
+  hash.digest()
 }

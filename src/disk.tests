@@ -58,3 +58,15 @@ test "links are followed inside the tree, and are gaps otherwise" {
 test "a missing tree is a failure, and not an empty survey" {
   expect read_tree("jobs", ["nc"]) fails io.Error { reason: :missing, .. }
 }
+
+test "a file that can't be read gets a gap, and the rest are still read" {
+  write_files(["locked.nc", "cope.nc"])
+  file_details.chmod("jobs/locked.nc", 0)
+  var gaps = List<io.Error>()
+  digests = read_digests("jobs", ["locked.nc", "gone.nc", "cope.nc"], edit gaps)
+  expect digests == Map.of_pairs([("cope.nc", sha256.sha256("G0"))])
+  expect gaps == [
+    io.Error { path: "locked.nc", reason: :denied },
+    io.Error { path: "gone.nc", reason: :missing },
+  ]
+}
