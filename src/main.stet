@@ -7,9 +7,11 @@ import ./disk
 import ./machines { Shop }
 import ./report
 import ./screens { screens_of }
+import ./survey { find_risks }
 
 // Surveys a tree of cutting files as each machine's file picker would show it.
 type Command =
+  | survey(machines: cli.File, jobs: cli.File)      // rank the risks
   | show(machines: cli.File, jobs: cli.File, Show)  // print the listings that operators see
 
 data Show {
@@ -21,6 +23,7 @@ Show is cli.Cli { machine as "--machine NAME" }
 
 table Outcome | exit_code: u8 {
   clear       | 0
+  risky       | 1
   bad_input   | 2
   incomplete  | 3
 }
@@ -28,7 +31,7 @@ table Outcome | exit_code: u8 {
 type BadInput { message: Text }
 
 // The sections of a report, and what was left out of them.
-data Output { sections: List<Text>, gaps: List<io.Error> }
+data Output { sections: List<Text>, gaps: List<io.Error>, has_risks: Bool = false }
 
 fn read_shop(path: Path) -> Shop {
   json.decode_strict<Shop>(io.read(path)) catch json.Error(e) {
@@ -49,8 +52,16 @@ fn show(shop: Shop, top: Path, options: Show) -> Output {
   Output { sections, gaps: jobs.gaps }
 }
 
+fn survey_tree(shop: Shop, top: Path) -> Output {
+  jobs = disk.read_tree(top, shop.cutting_extensions)
+  var gaps = jobs.gaps
+  ranking = find_risks(shop.machines, jobs, paths => disk.read_digests(top, paths, edit gaps))
+  Output { sections: [report.ranked_risks(ranking)], gaps, has_risks: not ranking.risks.is_empty() }
+}
+
 fn run(command: Command) -> Output {
   match command {
+    :survey(machines, jobs) => survey_tree(read_shop(machines.path()), jobs.path())
     :show(machines, jobs, options) => show(read_shop(machines.path()), jobs.path(), options)
   }
 }
@@ -77,5 +88,5 @@ fn main() -> u8 {
     return stop(:incomplete, "part of the tree couldn't be surveyed")
   }
 
-  Outcome.clear.exit_code
+  if output.has_risks { Outcome.risky.exit_code } else { Outcome.clear.exit_code }
 }

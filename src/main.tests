@@ -46,3 +46,38 @@ test "bad input is refused with its cause" with scenarios {
       == refusal("--machine must be one of: mill, router")
   })
 }
+
+test "a tree with no risks exits with 0" with scenarios {
+  with_shop(() => {
+    write_file("tidy/4471_cope.nc", "X1")
+    expect run_command("survey shop.json tidy") == CommandResult { stdout: "No risks found\n" }
+  })
+}
+
+test "one different byte outranks identical look-alikes on more machines" with scenarios {
+  expected = """
+    2 risks, worst first
+
+    1. Rows look alike, and their contents differ
+         valve_bodies_new/
+         valve_bodies_old/
+       mill shows each as |VALVE_BODIES|
+
+    2. Rows look alike, but their contents are identical
+         4471_pump_housing (1).nc
+         4471_pump_housing.nc
+       mill shows each as |4471_PUMP_HO|
+       router shows each as |4471_pump_hous~.nc|
+
+    """
+
+  with_shop(() => {
+    write_file("alike/4471_pump_housing.nc", "X1")
+    write_file("alike/4471_pump_housing (1).nc", "X1")
+    write_file("alike/valve_bodies_new/cope.nc", "X1")
+    write_file("alike/valve_bodies_old/cope.nc", "X2")
+    outcome = run_command("survey shop.json alike")
+    expect outcome.exit_code == 1
+    expect outcome.stdout.first_bytes(expected.size) == expected
+  })
+}

@@ -3,6 +3,7 @@ import io
 import system
 import unicode
 import ./machines { Machine }
+import ./risks { Ranking, Risk }
 import ./screens { Reason, Screen }
 import ./tree { Entry }
 
@@ -56,6 +57,31 @@ pub fn listing(machine: Machine, screens: [Screen]) -> Text {
     }
   }
 
+  text
+}
+
+fn describe(risk: Risk) -> Text {
+  var text = "{risk.danger.title}\n"
+  for path in risk.paths { text.add("     {escaped(path)}\n") }
+  for sighting in risk.sightings {
+    machine = escaped(sighting.machine)
+    text.add(match sighting.symptom {
+      :same_row(row) => "   {machine} shows each as |{row}|\n"
+      :hidden(reason) => {
+        which = if risk.paths.size > 1 { "the second" } else { "it" }
+        "   {machine} hides {which}: {explain(reason)}\n"
+      }
+    })
+  }
+
+  text
+}
+
+pub fn ranked_risks(ranking: Ranking) -> Text {
+  if ranking.risks.is_empty() { return "No risks found\n" }
+
+  var text = "{ranking.risks.size.with_noun("risk", "risks")}, worst first\n"
+  for at, risk in ranking.risks { text.add("\n{at + 1}. {describe(risk)}") }
   text
 }
 

@@ -1,0 +1,46 @@
+// The kinds of risk, and their ranking.
+import ./screens { Reason }
+
+// The worst comes first.
+pub table Danger     | title: Str {
+  different_contents | "Rows look alike, and their contents differ"
+  unknown_contents   | "Rows look alike, and their contents couldn't be compared"
+  identical_contents | "Rows look alike, but their contents are identical"
+}
+
+pub type Symptom = same_row(Text) | hidden(Reason)
+
+pub data Sighting { machine: Text, symptom: Symptom }
+
+// A folder's path ends with a slash.
+pub data Risk { danger: Danger, paths: List<Text>, sightings: List<Sighting> }
+
+// Makes one risk of those that differ only in the machine that they were seen on.
+pub fn merge(risks: [Risk]) -> List<Risk> {
+  var merged = Map<(Danger, List<Text>), Risk>()
+  for risk in risks {
+    edit kept = merged.get_or_insert((risk.danger, risk.paths), Risk { ..risk, sightings: [] })
+    kept.sightings.extend(risk.sightings)
+  }
+
+  merged.values()
+}
+
+// A report can only be made from one of these.
+pub type Ranking { pub readonly risks: List<Risk> }
+  // Look-alikes with different contents always rank above those with identical contents.
+  claim every i, a in @risks {
+    every j, b in @risks {
+      if a.danger is :different_contents and b.danger is :identical_contents { i < j }
+    }
+  }
+
+// Among equal dangers, one that's on more machines comes first, and then one with more files.
+pub fn rank(risks: [Risk]) -> Ranking {
+  claim is_permutation(result.risks, risks)
+
+  var ranked = copy risks
+  ranked.sort_by(risk => (-risk.sightings.size, -risk.paths.size, risk.paths))
+  ranked.sort_by_int(risk => Int(risk.danger))
+  Ranking { risks: ranked }
+}
