@@ -132,6 +132,30 @@ fn doubts(word: Str) -> (Bool, Bool, Bool, Int) {
   (without_prefix(word) == word, has_unit, is_year(word), -main_digits(word).size)
 }
 
+// Fills in what a name leaves to its folders, as in "4471/rev10/cope.nc".
+pub fn Name.within(self, folder: Name) -> Name {
+  var full = self
+  if @revision is :unmarked {
+    full.revision = copy folder.revision
+    full.revision_text = folder.revision_text
+  }
+
+  if @pattern.is_empty() {
+    full.pattern = folder.pattern
+    full.words.extend(folder.words)
+  } else if folder.pattern_key() is some(key) and @pattern_key() != key {
+    full.words.push(folder.pattern)  // "4471/op100.nc" and "5000/op100.nc" are two jobs.
+  }
+
+  full
+}
+
+pub fn parse_folder_path(path: Str) -> Name {
+  var context = without_revision("", "")
+  for name in path.split('/') { context = parse(name, true).within(context) }
+  context
+}
+
 // What the revisions of one job have in common, whatever the case and the order of their words.
 pub fn Name.job_key(self) -> Text {
   words = @words.map(word => unicode.name_key(word)).sorted().join("/")

@@ -3,16 +3,20 @@ import ./screens { Reason }
 
 // The worst comes first.
 pub table Danger     | title: Str {
+  old_revision       | "An old revision shows, and a later one is hidden"
   different_contents | "Rows look alike, and their contents differ"
   unknown_contents   | "Rows look alike, and their contents couldn't be compared"
+  maybe_old_revision | "A revision shows that may be older than a hidden one"
+  invisible_job      | "A job is invisible"
   identical_contents | "Rows look alike, but their contents are identical"
+  hidden_spare       | "A file is hidden, but the same or a later revision shows"
 }
 
 pub type Symptom = same_row(Text) | hidden(Reason)
 
 pub data Sighting { machine: Text, symptom: Symptom }
 
-// A folder's path ends with a slash.
+// A folder's path ends with a slash. A file that shows in place of a hidden one comes before it.
 pub data Risk { danger: Danger, paths: List<Text>, sightings: List<Sighting> }
 
 // Makes one risk of those that differ only in the machine that they were seen on.

@@ -1,5 +1,6 @@
 // Gathers the risks of every machine into one ranking.
 import ./contents { Digest }
+import ./hidden_jobs { find_hidden }
 import ./look_alikes { Group, find_groups }
 import ./machines { Machine }
 import ./risks { Ranking, Risk, merge, rank }
@@ -15,6 +16,7 @@ pub fn find_risks(
   var groups = List<Group>(), found = List<Risk>()
   for machine in machines {
     shown = screens_of(machine, jobs)
+    found.append(find_hidden(machine.name, shown))
     for screen in shown { groups.append(find_groups(machine, screen, jobs)) }
   }
 

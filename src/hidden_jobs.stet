@@ -1,0 +1,96 @@
+// Finds the cutting files that a machine hides, and what its operator would pick in their place.
+import ./names { Name, parse }
+import ./revisions { Revision }
+import ./risks { Danger, Risk, Sighting }
+import ./screens { Screen }
+import ./tree { join }
+
+data Job { path: Text, revision: Revision }
+
+type Family = job(Text) | pattern(Text)
+
+// The latest revisions that show of each family, in each folder and, under none, in the whole tree.
+// There can be two, since letters and numbers have no order between them.
+type Visible { latest: Map<(Family, Text?), List<Job>> = Map() }
+
+fn Visible.add(edit self, family: Family, folder: Text?, job: Job) {
+  edit latest = @latest.get_or_insert((family, folder), [])
+  if latest.any(other => job.revision.is_later_than(other.revision) == false) { return }
+  latest.retain(other => job.revision.is_later_than(other.revision) is none)
+  latest.push(job)
+}
+
+// An operator who finds the job in its usual folder looks no further.
+fn Visible.nearest(self, family: Family, folder: Text) -> List<Job> {
+  @latest.get((family, folder)) else @latest.get((family, none)) else []
+}
+
+// Returns the danger of hiding this name, and the file that shows in its place.
+fn Visible.judge(self, hidden: Name, folder: Text) -> (Danger, Text?) {
+  same_job = @nearest(:job(hidden.job_key()), folder)
+  verdicts = same_job.map(job => (danger_beside(hidden.revision, job.revision), job.path))
+  if verdicts.max_by(((danger, _)) => Int(danger)) is some((danger, path)) { return (danger, path) }
+
+  // A new revision may have been given other words, as in "4471_cope_fixed_r10".
+  if hidden.pattern_key() is some(key) {
+    same_pattern = @nearest(:pattern(key), folder)
+    is_covered = same_pattern.any(job => hidden.revision.is_later_than(job.revision) == false)
+    if not is_covered and same_pattern is [job, ..] { return (:maybe_old_revision, job.path) }
+  }
+
+  (:invisible_job, none)
+}
+
+fn danger_beside(hidden: Revision, shown: Revision) -> Danger {
+  is_later = hidden.is_later_than(shown) else return :maybe_old_revision
+  if is_later { :old_revision } else { :hidden_spare }
+}
+
+fn visible_on(screens: [Screen]) -> Visible {
+  var visible = Visible {}
+  for screen in screens {
+    context = names.parse_folder_path(screen.folder)
+    for entry in screen.rows {
+      if not entry.is_cutting_file() { continue }
+      name = parse(entry.name, false).within(context)
+      job = Job { path: join(screen.folder, entry.name), revision: name.revision }
+      for scope in [some(screen.folder), none] {
+        visible.add(:job(name.job_key()), scope, job)
+        if name.pattern_key() is some(key) { visible.add(:pattern(key), scope, job) }
+      }
+    }
+  }
+
+  visible
+}
+
+// Returns one risk for each hidden cutting file, whose path is the risk's last.
+pub fn find_hidden(machine: Str, screens: [Screen]) -> List<Risk> {
+  visible = visible_on(screens)
+  screens.flat_map(screen => hidden_on(machine, screen, visible))
+}
+
+fn hidden_on(machine: Str, screen: Screen, visible: Visible) -> List<Risk> {
+  // No hidden cutting file goes unreported.
+  claim every item in screen.hidden {
+    if item.entry.is_cutting_file() {
+      any risk in result { risk.paths.last() == join(screen.folder, item.entry.name) }
+    }
+  }
+
+  context = names.parse_folder_path(screen.folder)
+  var found = List<Risk>()
+  for item in screen.hidden {
+    if not item.entry.is_cutting_file() { continue }
+    (danger, shown) = visible.judge(parse(item.entry.name, false).within(context), screen.folder)
+    path = join(screen.folder, item.entry.name)
+    paths: List<Text> = if shown is some(other) { [other, path] } else { [path] }
+    found.push(Risk {
+      danger,
+      paths,
+      sightings: [Sighting { machine, symptom: :hidden(item.reason) }],
+    })
+  }
+
+  found
+}
