@@ -106,3 +106,8 @@ pub fn Machine.filter(self, entry: Entry) -> Filter? {
 
   none
 }
+
+// Whether the entry would be listed, given a short enough name and room for its row.
+pub fn Machine.could_list(self, entry: Entry) -> Bool {
+  @filter(entry) is none | some(:name_length(_))
+}

@@ -1,0 +1,148 @@
+// The suggested names for one folder. Anything may propose a name, and this module decides.
+import system
+import unicode
+import ./machines { Machine }
+import ./names { parse }
+import ./tree { Entry }
+
+const max_name_bytes = 255  // Linux's limit
+
+// A machine's position, and a row on that machine.
+pub type Look = (Int, Text)
+
+// Which entries, by position, have a look under their old or their suggested name.
+type Owner = only(Int) | several
+
+// An old name stays taken, so the suggestions can be followed in any order, or only in part.
+pub type Plan {
+  pub readonly machines: List<Machine>,
+  pub readonly entries: List<Entry>,
+  pub readonly suggested: Map<Int, Text>,
+  owners: Map<Look, Owner>,
+  // Jobs often travel on a FAT stick, where two names that differ only in case are one file.
+  folded_names: Set<Text>,
+}
+  claim every at, _ in @suggested { 0 <= at < @entries.size }
+  // `owners` has the look of every name, old or suggested.
+  claim every at, entry in @entries {
+    every m, machine in @machines {
+      is_held_by(@owners.get((m, machine.label(entry.name, entry.is_folder()))), at)
+    }
+  }
+  claim every at, name in @suggested {
+    every m, machine in @machines {
+      @owners.get((m, machine.label(name, @entries[at].is_folder()))) == :only(at)
+    }
+  }
+  // A suggested name keeps the pattern number, the revision and the extension.
+  claim every at, name in @suggested { keeps_identity(@entries[at], name) }
+  // On every machine, it looks like no other entry's old name,
+  claim every at, name in @suggested {
+    every other, entry in @entries {
+      every machine in @machines {
+        at == other
+          or machine.label(name, @entries[at].is_folder())
+            != machine.label(entry.name, entry.is_folder())
+      }
+    }
+  }
+  // and like no other suggested name.
+  claim every at, name in @suggested {
+    every other, other_name in @suggested {
+      every machine in @machines {
+        at == other
+          or machine.label(name, @entries[at].is_folder())
+            != machine.label(other_name, @entries[other].is_folder())
+      }
+    }
+  }
+
+spec fn is_held_by(owner: Owner?, at: Int) -> Bool { owner == :several or owner == :only(at) }
+
+fn keeps_identity(entry: Entry, name: Str) -> Bool {
+  (before, after) = (parse(entry.name, entry.is_folder()), parse(name, entry.is_folder()))
+  after.pattern == before.pattern
+    and after.revision == before.revision
+    and after.extension == before.extension
+}
+
+pub fn Plan.new(machines: [Machine], entries: [Entry]) -> Plan {
+  claim result.machines == machines and result.entries == entries
+
+  var owners = Map<Look, Owner>()
+  for at, entry in entries {
+    for look in looks_of(machines, entry.name, entry.is_folder()) {
+      owners[look] = if owners.has(look) { :several } else { :only(at) }
+    }
+  }
+
+  folded_names = Set.of(entries.map(entry => unicode.fold_simple(entry.name)))
+  Plan { machines, entries, suggested: Map(), owners, folded_names }
+}
+
+pub fn looks_of(machines: [Machine], name: Str, is_folder: Bool) -> List<Look> {
+  claim result.size == machines.size
+  claim every m, machine in machines { result[m] == (m, machine.label(name, is_folder)) }
+
+  var looks = List<Look>()
+  for m, machine in machines { looks.push((m, machine.label(name, is_folder))) }
+  looks
+}
+
+// Whether the entry could take this name, and be listed wherever a short name for it would be.
+pub fn Plan.fits(self, at: Size, name: Str) -> Bool {
+  renamed = Entry { ..@entries[at], name }
+  system.raw_name_bytes(name).size <= max_name_bytes
+    and @machines.all(
+      machine => not machine.could_list(@entries[at]) or machine.filter(renamed) is none
+    )
+}
+
+pub type Refusal = unsuitable | taken
+
+pub fn Plan.refusal(self, at: Size, name: Str) -> Refusal? {
+  claim if result is none { keeps_identity(@entries[at], name) }
+  claim if result is none {
+    every m, machine in @machines {
+      if @owners.get((m, machine.label(name, @entries[at].is_folder()))) is some(owner) {
+        owner == :only(at)
+      }
+    }
+  }
+
+  entry = @entries[at]
+  if not keeps_identity(entry, name) or not @fits(at, name) { return :unsuitable }
+  if @folded_names.has(unicode.fold_simple(name)) { return :taken }
+
+  for look in looks_of(@machines, name, entry.is_folder()) {
+    if @owners.get(look) is some(owner) and owner != :only(at) { return :taken }
+  }
+
+  none
+}
+
+// Suggests the name for the entry at this position, or says why not.
+pub fn Plan.offer(edit self, at: Size, name: Str) -> Refusal? {
+  if @refusal(at, name) is some(refusal) { return refusal }
+
+  prove every other, entry in @entries {
+    every m, machine in @machines {
+      at == other
+        or (m, machine.label(name, @entries[at].is_folder()))
+          != (m, machine.label(entry.name, entry.is_folder()))
+    }
+  }
+
+  reserve(edit @owners, looks_of(@machines, name, @entries[at].is_folder()), at)
+  @folded_names.add(unicode.fold_simple(name))
+  @suggested[at] = name
+  none
+}
+
+fn reserve(edit owners: Map<Look, Owner>, looks: [Look], at: Int) {
+  claim every look: Look {
+    owners.get(look) == if looks.has(look) { :only(at) } else { (old owners).get(look) }
+  }
+
+  for look in looks { owners[look] = :only(at) }
+}

@@ -1,0 +1,40 @@
+import ./samples { file, mill }
+
+fn pump_plan() -> Plan {
+  lathe = Machine { name: "lathe", columns: 4, upper_case: true, hide: ["_*"], max_name_length: 20 }
+  Plan.new(
+    [mill, lathe],
+    [file("4471_pump_cope_r9.nc"), file("4471_pump_drag_r10.nc"), file("cover.nc")],
+  )
+}
+
+test "a name has to keep the pattern number, the revision and the extension" {
+  name =
+    each("cope_r9.nc", "cope_447_r9.nc", "cope_4471.nc", "cope_4471_r90.nc", "cope_4471_r9.tap")
+  expect pump_plan().refusal(0, name) == :unsuitable
+}
+
+test "a name mustn't hide its file, or be too long for the file system" {
+  expect pump_plan().refusal(0, "_cope_4471_r9.nc") == :unsuitable
+  expect pump_plan().refusal(1, "drag_4471_pump_r10.nc") == :unsuitable
+  expect Plan.new([mill], [file("a")]).refusal(0, "b".repeat(255)) is none
+  expect Plan.new([mill], [file("a")]).refusal(0, "b".repeat(256)) == :unsuitable
+}
+
+test "a name is taken if any machine draws it like an old or a suggested one" {
+  var plan = pump_plan()
+  expect plan.offer(0, "Cove_4471_r9.nc") == :taken
+  expect plan.offer(0, "cope_4471_r9.nc") is none
+  expect plan.offer(1, "COPED_4471_r10.nc") == :taken
+  expect plan.offer(1, "4471_r10.nc") == :taken
+  expect plan.offer(1, "drag_4471_r10.nc") is none
+  expect plan.suggested.values() == ["cope_4471_r9.nc", "drag_4471_r10.nc"]
+}
+
+test "a name may look like the one that it replaces" {
+  expect pump_plan().refusal(2, "cove.nc") is none
+}
+
+test "a difference of case isn't enough, even if every screen shows it" {
+  expect Plan.new([mill], [file("a.nc"), file("b.nc")]).refusal(0, "B.nc") == :taken
+}
