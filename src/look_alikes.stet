@@ -10,12 +10,11 @@ data Member { path: Text, is_folder: Bool, parts: List<Part>? }
 // Rows of one screen that are drawn the same.
 pub type Group { sighting: Sighting, members: List<Member> }
 
-// A picker marks its folders, so one is never mistaken for a file. Each group is sorted by name,
-// and has at least one entry that an operator would look for.
-pub fn alike_entries(machine: Machine, entries: [Entry]) -> List<List<Entry>> {
-  by_row =
-    entries.group_by(entry => (entry.is_folder(), machine.label(entry.name, entry.is_folder())))
-  by_row.values()
+// Each group is sorted by name, and has at least one entry that an operator would look for.
+fn alike_entries(machine: Machine, entries: [Entry]) -> List<List<Entry>> {
+  entries
+    .group_by(entry => machine.row(entry))
+    .values()
     .filter(alike => alike.size > 1 and alike.any(entry => entry.is_work))
     .map(alike => alike.sorted_by(entry => entry.name))
 }

@@ -79,6 +79,11 @@ pub fn Machine.label(self, name: Str, is_folder: Bool) -> Text {
   row.trim_end()  // Nobody can see a space at the end of a row.
 }
 
+// All that an operator sees of an entry. A picker marks its folders, so none looks like a file.
+pub fn Machine.row(self, entry: Entry) -> (Bool, Text) {
+  (entry.is_folder(), @label(entry.name, entry.is_folder()))
+}
+
 // Why a picker leaves an entry out, however much room it has.
 pub type Filter = extension | pattern(Text) | file_size(limit: Int) | name_length(limit: Int)
 

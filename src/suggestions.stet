@@ -1,0 +1,151 @@
+// Searches for names to suggest in one folder. The plan has the last word on each.
+import ./machines { Machine }
+import ./plans { Look, Plan, looks_of }
+import ./revisions { find_mark }
+import ./tree { Entry, split_extension }
+import ./wording { Draft, Style, reword }
+
+// Names that are still alike after a round differ in fewer ways, so another round may part them.
+// A round can settle as little as one name, so going on until none does could take quadratic time.
+const rewording_rounds = 3
+
+// These can't be mistaken for a digit, or for the start of a pattern number or a revision.
+const tag_letters = "ABCDEFGHJKLMNSTUWXYZ"
+
+// `unsolved` has the positions of the entries that need a new name, and got none.
+pub data Advice { plan: Plan, unsolved: List<Int> }
+
+pub fn advise(machines: [Machine], entries: [Entry]) -> Advice {
+  var plan = Plan.new(machines, entries.sorted_by(entry => entry.name))
+  var groups = troubled_groups(plan)
+  for _ in 0..rewording_rounds {
+    settled = plan.suggested.size
+    for group in groups { reword_group(edit plan, group) }
+    if plan.suggested.size == settled { break }
+    groups = troubled_groups(plan)
+  }
+
+  var next_tag = 0
+  for group in groups { tag_group(edit plan, group, edit next_tag) }
+
+  unsolved = troubled_groups(plan).flat_map(group => group.filter(at => needs_name(plan, at)))
+  Advice { plan, unsolved: Set.of(unsolved).keys().sorted() }
+}
+
+fn needs_name(plan: Plan, at: Int) -> Bool {
+  plan.entries[at].is_work and not plan.suggested.has(at)
+}
+
+// Among the entries with no suggestion, finds those that look alike or are too long to be listed.
+// Rows past a machine's last count too, since they'll show once the folder is thinned out. The
+// largest group comes first, since names that suit it usually suit the groups inside it.
+fn troubled_groups(plan: Plan) -> List<List<Int>> {
+  var groups = Set<List<Int>>()
+  for machine in plan.machines {
+    var by_row = Map<(Bool, Text), List<Int>>()
+    for at, entry in plan.entries {
+      if plan.suggested.has(at) or not machine.could_list(entry) { continue }
+      by_row.get_or_insert(machine.row(entry), []).push(at)
+    }
+
+    for _, group in by_row {
+      if group.size > 1 or machine.filter(plan.entries[group[0]]) is not none { groups.add(group) }
+    }
+  }
+
+  groups.keys().sorted_by(group => -group.size)
+}
+
+data Proposal { at: Int, name: Text }
+
+// Uses one style for the whole group, so that its names read alike.
+fn reword_group(edit plan: Plan, group: [Int]) {
+  // A group that has lost a member may be no trouble now. If it is, the next round finds it.
+  if group.any(at => plan.suggested.has(at)) { return }
+
+  wanted = group.count(at => needs_name(plan, at))
+  var best = List<Proposal>(), best_score = (0, 0)
+  for style in Style.all {
+    if best_score == (wanted, wanted) { break }
+    proposals = propose(plan, group, style)
+    score = (proposals.size, proposals.count(proposal => not cuts_revision(plan, proposal)))
+    if score > best_score {
+      best = proposals
+      best_score = score
+    }
+  }
+
+  for proposal in best { _ = plan.offer(proposal.at, proposal.name) }
+}
+
+// Returns the names in this style that the plan would take, and that no other of them looks like.
+fn propose(plan: Plan, group: [Int], style: Style) -> List<Proposal> {
+  drafts = reword(group.map(at => plan.entries[at]), style)
+  var proposals = List<Proposal>(), counts = Map<Look, Int>()
+  for member, at in group {
+    if not needs_name(plan, at) { continue }
+    proposal = Proposal { at, name: shortened(plan, at, "", drafts[member]) }
+    for look in proposal.looks(plan) { counts.increment(look) }
+    if plan.refusal(at, proposal.name) is none { proposals.push(proposal) }
+  }
+
+  proposals.filter(proposal => proposal.looks(plan).all(look => counts.get(look) == 1))
+}
+
+fn Proposal.looks(self, plan: Plan) -> List<Look> {
+  looks_of(plan.machines, @name, plan.entries[@at].is_folder())
+}
+
+fn shortened(plan: Plan, at: Int, prefix: Str, take draft: Draft) -> Text {
+  loop {
+    name = prefix + draft.text()
+    if plan.fits(at, name) or not draft.drop_last_word() { return name }
+  }
+}
+
+// Whether a screen would show only some of the revision's digits, so that r10 reads as r1.
+fn cuts_revision(plan: Plan, proposal: Proposal) -> Bool {
+  name = proposal.name
+  (stem, _) = split_extension(name, plan.entries[proposal.at].is_folder())
+  mark = find_mark(stem) else return false
+  first = stem.bytes[mark.start..mark.end].find_where(byte => byte.is_digit()) else return false
+
+  // A character shows on a screen if changing it changes the row.
+  ends = [mark.start + first, mark.end - 1].map(at => {
+    Proposal { ..proposal, name: "{name[..at]}*{name[at + 1..]}" }.looks(plan)
+  })
+
+  for m, look in proposal.looks(plan) {
+    if ends[0][m] != look and ends[1][m] == look { return true }
+  }
+
+  false
+}
+
+// The last resort, for names with no difference that fits on a screen, is a letter in front.
+fn tag_group(edit plan: Plan, group: [Int], edit next_tag: Int) {
+  // Each old or new name can block a tag on each machine, and one on the disk. If more tags than
+  // that are taken, some screen is too narrow to tell them apart.
+  last_tag = 2 * plan.entries.size * (plan.machines.size + 1)
+  drafts = reword(group.map(at => plan.entries[at]), :words_first)
+  for member, at in group {
+    var skipped = 0  // A tag that doesn't suit this entry is left for the next.
+    while needs_name(plan, at) and next_tag <= last_tag and skipped < tag_letters.size {
+      prefix = "{tag(next_tag + skipped)}_"
+      var refusal = plan.offer(at, shortened(plan, at, prefix, drafts[member]))
+      if refusal == :unsuitable { refusal = plan.offer(at, prefix + plan.entries[at].name) }
+      if refusal == :unsuitable { skipped += 1 } else { next_tag += 1 }
+    }
+  }
+}
+
+// Counts A to Z, then AA, BA and so on, since a screen shows the first letter best.
+fn tag(number: Int) -> Text {
+  var letters = "", left = number
+  while left >= 0 {
+    letters.push(tag_letters[left % tag_letters.size])
+    left = left / tag_letters.size - 1
+  }
+
+  letters
+}
