@@ -7,11 +7,11 @@ import ./disk
 import ./machines { Shop }
 import ./report
 import ./screens { screens_of }
-import ./survey { find_risks }
+import ./survey { advice_by_folder, find_risks }
 
 // Surveys a tree of cutting files as each machine's file picker would show it.
 type Command =
-  | survey(machines: cli.File, jobs: cli.File)      // rank the risks
+  | survey(machines: cli.File, jobs: cli.File)      // rank the risks, and suggest names
   | show(machines: cli.File, jobs: cli.File, Show)  // print the listings that operators see
 
 data Show {
@@ -56,7 +56,11 @@ fn survey_tree(shop: Shop, top: Path) -> Output {
   jobs = disk.read_tree(top, shop.cutting_extensions)
   var gaps = jobs.gaps
   ranking = find_risks(shop.machines, jobs, paths => disk.read_digests(top, paths, edit gaps))
-  Output { sections: [report.ranked_risks(ranking)], gaps, has_risks: not ranking.risks.is_empty() }
+  var sections: List<Text> = [report.ranked_risks(ranking)]
+
+  advice = advice_by_folder(shop.machines, jobs)
+  if not advice.is_empty() { sections.push(report.suggested_names(advice)) }
+  Output { sections, gaps, has_risks: not ranking.risks.is_empty() }
 }
 
 fn run(command: Command) -> Output {

@@ -1,5 +1,5 @@
 // These tests run the real main on a simulated machine.
-import server/scenarios { CommandResult, run_command, write_file }
+import server/scenarios { CommandResult, main_host, run_command, write_file }
 
 const shop: [u8] = embed "../example/machines.json"
 
@@ -69,6 +69,13 @@ test "one different byte outranks identical look-alikes on more machines" with s
        mill shows each as |4471_PUMP_HO|
        router shows each as |4471_pump_hous~.nc|
 
+    Suggested names
+
+    ./
+      4471_pump_housing (1).nc -> 1_4471_pump_housing.nc
+      valve_bodies_new/ -> new_valve_bodies/
+      valve_bodies_old/ -> old_valve_bodies/
+
     """
 
   with_shop(() => {
@@ -76,8 +83,32 @@ test "one different byte outranks identical look-alikes on more machines" with s
     write_file("alike/4471_pump_housing (1).nc", "X1")
     write_file("alike/valve_bodies_new/cope.nc", "X1")
     write_file("alike/valve_bodies_old/cope.nc", "X2")
-    outcome = run_command("survey shop.json alike")
-    expect outcome.exit_code == 1
-    expect outcome.stdout.first_bytes(expected.size) == expected
+    expect run_command("survey shop.json alike") == CommandResult { exit_code: 1, stdout: expected }
+  })
+}
+
+test "an old revision tops the ranking, and a crowded folder gets a warning" with scenarios {
+  with_shop(() => {
+    for name in ["x.nc", "y.nc"] { write_file("jobs/pumps/{name}", "") }
+    printed = run_command("survey shop.json jobs").stdout
+    expect printed.contains("""
+      1. An old revision shows, and a later one is hidden
+           pumps/P4471_housing_cope_rev9.nc
+           pumps/P4471_housing_cope_rev10.tap
+         mill hides the second: its extension isn't listed
+      """)
+    expect printed.contains("pumps/y.nc\n   router hides it: the list stops at 4 rows\n")
+    expect printed.ends_with("This folder overfills router, so survey again after renaming.\n")
+  })
+}
+
+test "files that can't be read are named, and aren't called identical" with scenarios {
+  with_shop(() => {
+    for name in ["a", "b"] { write_file("locked/4471_impeller_{name}.nc", "X1") }
+    main_host().edit_disk(fake => fake.denied = ["locked/4471_impeller_b.nc"])
+    outcome = run_command("survey shop.json locked")
+    expect outcome.exit_code == 3
+    expect outcome.stdout.contains("1. Rows look alike, and their contents couldn't be compared")
+    expect outcome.stdout.ends_with("Not surveyed\n\n  4471_impeller_b.nc: access is denied\n")
   })
 }

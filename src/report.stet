@@ -5,6 +5,7 @@ import unicode
 import ./machines { Machine }
 import ./risks { Ranking, Risk }
 import ./screens { Reason, Screen }
+import ./suggestions { Advice }
 import ./tree { Entry }
 
 // Spells out, as \xNN, whatever would be invisible in a terminal or could give it orders.
@@ -82,6 +83,27 @@ pub fn ranked_risks(ranking: Ranking) -> Text {
 
   var text = "{ranking.risks.size.with_noun("risk", "risks")}, worst first\n"
   for at, risk in ranking.risks { text.add("\n{at + 1}. {describe(risk)}") }
+  text
+}
+
+pub fn suggested_names(by_folder: Map<Text, Advice>) -> Text {
+  var text = "Suggested names\n"
+  for folder, advice in by_folder {
+    text.add("\n{folder_title(folder)}\n")
+    for at, entry in advice.plan.entries {
+      name = advice.plan.suggested.get(at) else continue
+      text.add("  {entry_title(entry)} -> {entry_title(Entry { ..entry, name })}\n")
+    }
+
+    for at in advice.unsolved {
+      text.add("  {entry_title(advice.plan.entries[at])}: found no name that suits every machine\n")
+    }
+
+    for machine in advice.overfull_machines() {
+      text.add("  This folder overfills {escaped(machine.name)}, so survey again after renaming.\n")
+    }
+  }
+
   text
 }
 

@@ -32,6 +32,17 @@ pub fn advise(machines: [Machine], entries: [Entry]) -> Advice {
   Advice { plan, unsolved: Set.of(unsolved).keys().sorted() }
 }
 
+// The machines that haven't room for the whole folder. No name mends that, and since new names sort
+// differently, they can push other files off the screen.
+pub fn Advice.overfull_machines(self) -> List<Machine> {
+  @plan.machines.filter(machine => {
+    machine.max_rows is some(limit)
+      and @plan.entries.count(entry => machine.could_list(entry)) > limit
+  })
+}
+
+pub fn Advice.is_empty(self) -> Bool { @plan.suggested.is_empty() and @unsolved.is_empty() }
+
 fn needs_name(plan: Plan, at: Int) -> Bool {
   plan.entries[at].is_work and not plan.suggested.has(at)
 }

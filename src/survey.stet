@@ -1,10 +1,11 @@
-// Gathers the risks of every machine into one ranking.
+// Gathers the risks of every machine into one ranking, and the advice for every folder.
 import ./contents { Digest }
 import ./hidden_jobs { find_hidden }
 import ./look_alikes { Group, find_groups }
 import ./machines { Machine }
 import ./risks { Ranking, Risk, merge, rank }
 import ./screens { screens_of }
+import ./suggestions { Advice, advise }
 import ./tree { Tree }
 
 // Calls `read_digests` once, so that a file is read once however many machines confuse it.
@@ -23,4 +24,15 @@ pub fn find_risks(
   digests = read_digests(Set.of(groups.flat_map(group => group.files_to_read())).keys())
   for group in groups { found.push(group.risk(digests)) }
   rank(merge(found))
+}
+
+// Leaves out the folders whose names are fine.
+pub fn advice_by_folder(machines: [Machine], jobs: Tree) -> Map<Text, Advice> {
+  var by_folder = Map<Text, Advice>()
+  for folder, entries in jobs.folders {
+    advice = advise(machines, entries)
+    if not advice.is_empty() { by_folder[folder] = advice }
+  }
+
+  by_folder
 }

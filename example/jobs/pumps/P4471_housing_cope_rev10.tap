@@ -1,0 +1,3 @@
+G21 G90
+G1 X122 F900
+M30
