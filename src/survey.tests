@@ -1,0 +1,115 @@
+// Compares the survey with a plain model, on generated folders. The model knows each file's job and
+// revision from how it was made, and does its own cutting and hiding.
+import ./tree { Entry }
+
+type Few = Int where 0 <= it <= 2
+type Columns = Int where 4 <= it <= 24
+type Rows = Int where 1 <= it <= 6
+
+data Job { pattern: Few, part: Few, revision: Few, is_tap: Bool, contents: Few }
+data Picker { columns: Columns, rows: Rows, lists_tap: Bool }
+
+const part_names: List<Text> = ["housing_cope", "housing_core", "cap"]
+
+fn Job.name(self) -> Text {
+  "{4471 + @pattern}_{part_names[@part]}_r{8 + @revision}.{if @is_tap { "tap" } else { "nc" }}"
+}
+
+fn Picker.row(self, name: Str) -> Text { name.first_bytes(@columns) }
+
+fn Picker.shown(self, jobs: [Job]) -> List<Job> {
+  copy jobs.filter(job => @lists_tap or not job.is_tap).first_items(@rows)
+}
+
+fn machines_for(pickers: [Picker]) -> List<Machine> {
+  List.filled_by(pickers.size, at => Machine {
+    name: "{at}",
+    columns: pickers[at].columns,
+    max_rows: pickers[at].rows,
+    extensions: if pickers[at].lists_tap { none } else { ["nc"] },
+  })
+}
+
+fn in_name_order(generated: [Job]) -> List<Job> {
+  var jobs = generated.sorted_by(job => job.name())
+  jobs.dedup_by(job => job.name())
+  jobs
+}
+
+// Two of the three contents have the same size.
+fn folder_of(jobs: [Job]) -> Tree {
+  entries = jobs.reversed().map(job => Entry { name: job.name(), kind: :file(job.contents / 2) })
+  Tree { folders: Map.of_pairs([("", entries)]) }
+}
+
+fn expected_danger(job: Job, picker: Picker, shown: [Job]) -> Str? {
+  if shown.has(job) {
+    alike = shown.filter(other => picker.row(other.name()) == picker.row(job.name()))
+    if alike.size == 1 { return none }
+    if alike.all(other => other.contents == job.contents) { return "identical_contents" }
+    return "different_contents"
+  }
+
+  same_pattern = shown.filter(other => other.pattern == job.pattern)
+  same_job = same_pattern.filter(other => other.part == job.part)
+  if same_job.any(other => other.revision >= job.revision) { return "hidden_spare" }
+  if not same_job.is_empty() { return "old_revision" }
+  if same_pattern.is_empty() or same_pattern.any(other => other.revision >= job.revision) {
+    return "invisible_job"
+  }
+
+  "maybe_old_revision"
+}
+
+test "each file has the risk that the model gives it, on each machine" (
+  generated: List<Job>,
+  pickers: [Picker; 2],
+) {
+  jobs = in_name_order(generated)
+  ranking = find_risks(machines_for(pickers), folder_of(jobs), paths => {
+    Map.of(jobs.filter(job => paths.has(job.name())), job => (job.name(), [u8(job.contents); 32]))
+  })
+
+  for at, picker in pickers {
+    shown = picker.shown(jobs)
+    for job in jobs {
+      reported = ranking.risks.filter(risk => {
+        sighting = risk.sightings.first_where(seen => seen.machine == "{at}") else return false
+        if sighting.symptom is :hidden(_) {
+          risk.paths.last() == job.name()
+        } else {
+          risk.paths.has(job.name())
+        }
+      })
+
+      expect reported.map(risk => risk.danger.name).join(" ")
+        == (expected_danger(job, picker, shown) else "")
+    }
+  }
+}
+
+test "following the advice leaves no look-alikes, and loses no number" (
+  generated: List<Job>,
+  pickers: [Picker; 2],
+) {
+  jobs = in_name_order(generated)
+  var new_names = jobs.map(job => job.name())
+  for _, advice in advice_by_folder(machines_for(pickers), folder_of(jobs)) {
+    expect advice.unsolved.is_empty()
+    for at, name in advice.plan.suggested { new_names[at] = name }
+  }
+
+  for at, job in jobs {
+    spaced = "_{new_names[at].replace(".", "_")}"
+    expect spaced.contains("_{4471 + job.pattern}_") and spaced.contains("_r{8 + job.revision}_")
+  }
+
+  for picker in pickers {
+    var rows = Set<Text>()
+    for at, job in jobs {
+      if job.is_tap and not picker.lists_tap { continue }
+      expect not rows.has(picker.row(new_names[at]))
+      rows.add(picker.row(new_names[at]))
+    }
+  }
+}
