@@ -90,7 +90,7 @@ type Reading = done(Digest) | failed(system.FsError)
 // Reads the files on all cores. One that can't be read gets a gap in place of a digest.
 pub fn read_digests(top: Path, paths: [Text], edit gaps: List<io.Error>) -> Map<Text, Digest> {
   readings = cores.map(paths, path => {
-    digest = read_digest(confined(top, path)) catch e { return Reading.failed(e.reason) }
+    digest = read_digest(top, path) catch e { return Reading.failed(e.reason) }
     Reading.done(digest)
   })
 
@@ -105,8 +105,12 @@ pub fn read_digests(top: Path, paths: [Text], edit gaps: List<io.Error>) -> Map<
   digests
 }
 
-fn read_digest(path: Path) -> Digest {
-  file = file_details.open_regular_file(path)
+fn read_digest(top: Path, path: Str) -> Digest {
+  // A Folder reaches a file at any depth, but follows no link.
+  file = io.Folder.open_to_read(top).open(path) catch io.Error { reason: :link, .. } {
+    file_details.open_regular_file(confined(top, path))
+  }
+
   var hash = sha256.Sha256.new()
   file.fail_if_changed(() => file.read_with(chunk => hash.add(chunk)))
   hash.digest()

@@ -73,3 +73,12 @@ printf a >> large/6000_finish_a.nc
 printf b >> large/6000_finish_b.nc
 expect_exit 1 "$PROGRAM" survey shop.json large
 expect_text out '1. Rows look alike, and their contents differ'
+
+# Files whose paths are too long for one system call are still compared.
+levels=$(for level in 1 2 3 4 5 6 7 8 9 10; do printf '%0250d/' "$level"; done)
+mkdir -p "deep/$levels" "deeper/$levels"
+cp linked/5120_bonnet.nc linked/5120_bonnet_hard.nc "deeper/$levels"
+mv deeper "deep/$levels"
+expect_exit 1 "$PROGRAM" survey shop.json deep
+expect_text out '1. Rows look alike, but their contents are identical'
+rm -r deep
