@@ -20,9 +20,15 @@ pub type Draft { pieces: List<Piece>, extension: Text }
 
 pub fn Draft.text(self) -> Text { @pieces.map(piece => piece.text).join("_") + @extension }
 
+// A word with a digit, or a very short one, may be a pattern number or a revision in a form that
+// wasn't recognized, as the B in "4471_cope_B" is.
+fn Piece.is_spare(self) -> Bool {
+  @role is :word and @text.size > 2 and not @text.bytes.any(byte => byte.is_digit())
+}
+
 // Returns false if there's no word to spare.
 pub fn Draft.drop_last_word(edit self) -> Bool {
-  at = @pieces.find_last_where(piece => piece.role is :word) else return false
+  at = @pieces.find_last_where(piece => piece.is_spare()) else return false
   if @pieces.size == 1 { return false }
   _ = @pieces.remove(at)
   true

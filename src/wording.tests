@@ -22,8 +22,8 @@ test "a tail starts where the names part" {
   expect reworded(:tail_first, ["tür", "tör"]) == "ür_tür ör_tör"
 }
 
-test "shortening drops only words" {
-  var draft = draft_of(parse("pump_4471_cope_r9.nc", false))
+test "shortening drops only plain words" {
+  var draft = draft_of(parse("pump_4471_cope_op10_B_r9.nc", false))
   while draft.drop_last_word() {}
-  expect draft.text() == "4471_r9.nc"
+  expect draft.text() == "4471_r9_op10_B.nc"
 }
