@@ -90,11 +90,12 @@ pub fn looks_of(machines: [Machine], name: Str, is_folder: Bool) -> List<Look> {
 }
 
 // Whether the entry could take this name, and be listed wherever a short name for it would be.
+// It has to stay hidden elsewhere, since someone may have put it out of sight on purpose.
 pub fn Plan.fits(self, at: Size, name: Str) -> Bool {
   renamed = Entry { ..@entries[at], name }
   system.raw_name_bytes(name).size <= max_name_bytes
     and @machines.all(
-      machine => not machine.could_list(@entries[at]) or machine.filter(renamed) is none
+      machine => machine.could_list(@entries[at]) == (machine.filter(renamed) is none)
     )
 }
 

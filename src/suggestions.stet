@@ -12,6 +12,9 @@ const rewording_rounds = 3
 // These can't be mistaken for a digit, or for the start of a pattern number or a revision.
 const tag_letters = "ABCDEFGHJKLMNSTUWXYZ"
 
+// A name that starts with these keeps them, since they're a common way to hide a file.
+const hiding_marks = ascii_set("._")
+
 // `unsolved` has the positions of the entries that need a new name, and got none.
 pub data Advice { plan: Plan, unsolved: List<Int> }
 
@@ -108,8 +111,10 @@ fn Proposal.looks(self, plan: Plan) -> List<Look> {
 }
 
 fn shortened(plan: Plan, at: Int, prefix: Str, take draft: Draft) -> Text {
+  old_name = plan.entries[at].name
+  lead = old_name[..old_name.skip(0, hiding_marks)]
   loop {
-    name = prefix + draft.text()
+    name = lead + prefix + draft.text()
     if plan.fits(at, name) or not draft.drop_last_word() { return name }
   }
 }

@@ -48,6 +48,14 @@ test "a name that's too long to be listed loses words" {
     == "4471_r10_pump.nc"
 }
 
+test "a file that one machine hides by its name stays hidden there" {
+  machines = [mill, Machine { ..mill, hide: [".*", "*_bad*"] }]
+  expect renamed(machines, [".4471_pump_r1.nc", ".4471_pump_r2.nc"])
+    == ".r1_4471_pump.nc .r2_4471_pump.nc"
+  expect renamed(machines, ["4471_pump_bad.nc", "4471_pump_new.nc"])
+    == "4471_bad_pump.nc 4471_new_pump.nc"
+}
+
 test "folders are renamed too, and other files never are" {
   sheet = Entry { ..file("impeller.pdf"), is_work: false }
   entries = [folder("customer_ace"), folder("customer_bay"), sheet, file("impeller_lh.nc")]
