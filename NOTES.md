@@ -1,7 +1,8 @@
 # Notes
 
 ## Open questions
-- How does the shop write pattern numbers and revisions? SPEC.md doesn't say, so the program reads the common forms.
+- How does the shop write pattern numbers and revisions? SPEC.md doesn't say, so the program reads the common forms, which are listed below.
+- Do lettered revisions come before numbered ones, or after? Shops differ, so such a pair is reported as a doubt.
 - SPEC.md only orders the two kinds of look-alike. An old revision that shows in place of a hidden new one is ranked above both, since nothing on the screen warns the operator.
 
 ## Rules that must always hold
@@ -12,3 +13,32 @@
 5. A suggested name keeps the pattern number and the revision.
 6. A suggested name looks like no other name in its folder, old or suggested, on any described machine.
 7. The survey never changes the job tree.
+
+## Other rules
+**Ranking**
+- From worst to least: an old revision showing, look-alikes that differ, look-alikes that couldn't be compared, a revision that may be old, an invisible job, identical look-alikes, and a hidden file whose same or later revision shows.
+- Within a kind, more machines come first, then more files, then the paths in order.
+
+**Names**
+- A revision is `rev` or `revision` with a number or letters, or `version`, `ver`, `r` or `v` with a number, in that order of trust. Of equal marks, the last counts. It may have a minor part, as in `r2.10`, `r2b` or `revB2`.
+- A name with no revision is older than any name with one. `AA` follows `Z`.
+- The pattern number is one that follows `P`, `PN`, `PAT` or `PATTERN`. Otherwise it's the word with the longest number, such as `HX-4471-02`. A date never counts, and a year or a number with a unit counts last.
+- Files are revisions of one job if they share a pattern number and words, in any order, case, extension or folder. With only the pattern number in common, the one that shows "may be older".
+- A name with no pattern number or no revision takes its folder's, as in `4471/rev10/cope.nc`.
+- A hidden file is compared with what shows in its own folder, and with the rest of the tree only if none of that job shows there. That goes by names, and not by contents.
+
+**Screens**
+- Extensions, `hide` patterns and sorting ignore case.
+- A folder never looks like a file. Look-alike folders are identical if the cutting files below them match in names and bytes.
+- Other files take up rows, but are reported only if they look like a cutting file, and are never renamed.
+- A link is followed while it stays in the tree. A link to a folder takes a row, but what's in it is surveyed only under its real path. A link that's broken or leads outside is listed as not surveyed.
+- Pipes, sockets and devices take no row. FAT's hidden attribute isn't read.
+- In a report's file names, a backslash, a control or invisible character, or a byte that isn't UTF-8 is written as `\xNN`.
+
+**Suggestions**
+- Names are suggested for look-alikes, including those past the last row, and for names that are too long to be listed.
+- Suggestions can be followed in any order, or only in part, without a new clash.
+- A new name passes a machine's filters, unless that machine hid the old one for something other than its length. Then it stays hidden there.
+- To fit, a name loses plain words from its end, but never one that has a digit or is as short as `B` or `LH`.
+- If no difference fits on a screen, a letter goes in front. If that fails too, the report says that no name was found.
+- No name mends a folder that has too many rows, and new names may sort differently, so the report warns of that.
