@@ -18,8 +18,6 @@ pub fn is_greater(a: Digits, b: Digits) -> Bool {
   for place in reverse 0..max(a.size, b.size) {
     invariant sign == (value(above(a, place)) - value(above(b, place))).sign()
 
-    proof one_more_place(a, place)
-    proof one_more_place(b, place)
     if sign == 0 { sign = (digit_at(a, place) - digit_at(b, place)).sign() }
   }
 
@@ -35,11 +33,6 @@ fn digit_at(digits: Digits, place: Size) -> Int {
 
 spec fn above(digits: [u8], places: Int) -> [u8] {
   digits[..(digits.size - places).clamp(0, digits.size)]
-}
-
-proof fn one_more_place(digits: Digits, place: Size) {
-  claim value(above(digits, place))
-    == 10 * value(above(digits, place + 1)) + digit_at(digits, place)
 }
 
 // A sort key that ignores case and leading zeros, and puts "op9" before "op10".
