@@ -112,3 +112,48 @@ test "files that can't be read are named, and aren't called identical" with scen
     expect outcome.stdout.ends_with("Not surveyed\n\n  4471_impeller_b.nc: access is denied\n")
   })
 }
+
+const narrow_mill = `{"name": "mill", "columns": 12, "upper_case": true, "extensions": ["nc"]}`
+
+// Surveys one folder, whose files all differ, on one machine.
+fn expect_report(machine: Str, files: [Str], expected: Str) {
+  description = `{"cutting_extensions": ["nc", "tap"], "machines": [` + machine + "]}"
+  scenarios.run(main, autostart: false, () => {
+    write_file("shop.json", description)
+    for at, name in files { write_file("jobs/{name}", "G1 X{at}\n") }
+    expect run_command("survey shop.json jobs") == CommandResult { exit_code: 1, stdout: expected }
+  })
+}
+
+test "a revision that's cut short ranks below look-alikes, and gets a name" with scenarios {
+  expected = """
+    3 risks, worst first
+
+    1. Rows look alike, and their contents differ
+         5120_bonnet_cope_r2.nc
+         5120_bonnet_drag_r2.nc
+       mill shows each as |5120_BONNET_|
+
+    2. A revision is cut short, and reads as another
+         4471_cope_r10.nc
+       mill shows it as |4471_COPE_R1|
+
+    3. A job is invisible
+         5300_wedge_r1.tap
+       mill hides it: its extension isn't listed
+
+    Suggested names
+
+    ./
+      4471_cope_r10.nc -> 4471_r10_cope.nc
+      5120_bonnet_cope_r2.nc -> cope_5120_r2_bonnet.nc
+      5120_bonnet_drag_r2.nc -> drag_5120_r2_bonnet.nc
+
+    """
+
+  files = [
+    "4471_cope_r10.nc", "4480_cap_r10.nc", "5120_bonnet_cope_r2.nc", "5120_bonnet_drag_r2.nc",
+    "5300_wedge_r1.tap",
+  ]
+  expect_report(narrow_mill, files, expected)
+}
