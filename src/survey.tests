@@ -1,5 +1,7 @@
 // Compares the survey with a plain model, on generated folders. The model knows each file's job and
 // revision from how it was made, and does its own cutting and hiding.
+import ./machines { ExtensionStyle }
+import ./samples { tree_of }
 import ./tree { Entry }
 
 type Few = Int where 0 <= it <= 2
@@ -16,6 +18,9 @@ fn Job.name(self) -> Text {
 }
 
 fn Picker.row(self, name: Str) -> Text { name.first_bytes(@columns) }
+
+// Ten is the only revision here that has two digits, and there's no revision one.
+fn Picker.misreads(self, name: Str) -> Bool { @row(name).ends_with("r1") }
 
 fn Picker.shown(self, jobs: [Job]) -> List<Job> {
   copy jobs.filter(job => @lists_tap or not job.is_tap).first_items(@rows)
@@ -45,7 +50,10 @@ fn folder_of(jobs: [Job]) -> Tree {
 fn expected_danger(job: Job, picker: Picker, shown: [Job]) -> Str? {
   if shown.has(job) {
     alike = shown.filter(other => picker.row(other.name()) == picker.row(job.name()))
-    if alike.size == 1 { return none }
+    if alike.size == 1 {
+      return if picker.misreads(job.name()) { "cut_revision" } else { none }
+    }
+
     if alike.all(other => other.contents == job.contents) { return "identical_contents" }
     return "different_contents"
   }
@@ -109,7 +117,36 @@ test "following the advice leaves no look-alikes, and loses no number" (
     for at, job in jobs {
       if job.is_tap and not picker.lists_tap { continue }
       expect not rows.has(picker.row(new_names[at]))
+      expect not picker.misreads(new_names[at])
       rows.add(picker.row(new_names[at]))
+    }
+  }
+}
+
+// In the next test's names, 7, 8 and 9 are only ever digits of the revision.
+fn shows_part_of_revision(machine: Machine, name: Str, is_folder: Bool) -> Bool {
+  shown = machine.label(name, is_folder).bytes.count(byte => byte is '7'..='9')
+  0 < shown < name.bytes.count(byte => byte is '7'..='9')
+}
+
+test "a row is reported and renamed just if it shows only some of its revision's digits" {
+  lead = each("", "4421_cope_", "Tu\u{308}r\u{200b} 鋳型 ")
+  revision = each("r7", "r78", "Rev. 789", "v7.89", "r78b", "revB78")
+  is_folder = each(false, true)
+  name = "{lead}{revision}_P12{if is_folder { "" } else { ".nc" }}"
+  jobs = tree_of([if is_folder { "{name}/a.nc" } else { name }])
+  for columns in 3..30 {
+    for extension_style in ExtensionStyle.all {
+      for cut_mark in ["", "~1"] {
+        machine = Machine { name: "mill", columns, cut_mark, extension_style }
+        expected = if shows_part_of_revision(machine, name, is_folder) { 1 } else { 0 }
+        expect find_risks([machine], jobs, _ => Map()).risks.size == expected
+
+        advice = advice_by_folder([machine], jobs).values()
+        new_names = advice.flat_map(given => given.plan.suggested.values())
+        expect new_names.size == expected
+        expect not new_names.any(new_name => shows_part_of_revision(machine, new_name, is_folder))
+      }
     }
   }
 }
