@@ -1,9 +1,7 @@
 # Notes
 
 ## Open questions
-- How does the shop write pattern numbers and revisions? SPEC.md doesn't say, so the program reads the common forms, which are listed below.
-- Do lettered revisions come before numbered ones, or after? Shops differ, so such a pair is reported as a doubt.
-- SPEC.md only orders the two kinds of look-alike. An old revision that shows in place of a hidden new one is ranked above both, since nothing on the screen warns the operator.
+- Should a row that shows `r2b` as `r2`, or `revAB` as `revA`, be reported? The ticket speaks only of digits, so it isn't.
 
 ## Rules that must always hold
 1. Look-alike rows with different contents always rank above look-alikes with identical contents.
@@ -13,10 +11,11 @@
 5. A suggested name keeps the pattern number and the revision.
 6. A suggested name looks like no other name in its folder, old or suggested, on any described machine.
 7. The survey never changes the job tree.
+8. No row shows only some of a revision's digits without the survey reporting that row, and no suggested name does so on a machine that could list it.
 
 ## Other rules
 **Ranking**
-- From worst to least: an old revision showing, look-alikes that differ, look-alikes that couldn't be compared, a revision that may be old, an invisible job, identical look-alikes, and a hidden file whose same or later revision shows.
+- From worst to least: an old revision showing, look-alikes that differ, look-alikes that couldn't be compared, a revision that's cut short, a revision that may be old, an invisible job, identical look-alikes, and a hidden file whose same or later revision shows.
 - Within a kind, more machines come first, then more files, then the paths in order.
 
 **Names**
@@ -30,13 +29,14 @@
 **Screens**
 - Extensions, `hide` patterns and sorting ignore case.
 - A folder never looks like a file. Look-alike folders are identical if the cutting files below them match in names and bytes.
+- A revision is cut short if a row shows some of its digits but not all, counting those of a minor part. That's reported for listed cutting files and folders that lead to one, except on a machine where the row is a look-alike.
 - Other files take up rows, but are reported only if they look like a cutting file, and are never renamed.
 - A link is followed while it stays in the tree. A link to a folder takes a row, but what's in it is surveyed only under its real path. A link that's broken or leads outside is listed as not surveyed.
 - Pipes, sockets and devices take no row. FAT's hidden attribute isn't read.
 - In a report's file names, a backslash, a control or invisible character, or a byte that isn't UTF-8 is written as `\xNN`.
 
 **Suggestions**
-- Names are suggested for look-alikes, including those past the last row, and for names that are too long to be listed.
+- Names are suggested for look-alikes and revisions that are cut short, including those past the last row, and for names that are too long to be listed.
 - Suggestions can be followed in any order, or only in part, without a new clash.
 - A new name passes a machine's filters, unless that machine hid the old one for something other than its length. Then it stays hidden there.
 - To fit, a name loses plain words from its end, but never one that has a digit or is as short as `B` or `LH`.

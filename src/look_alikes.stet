@@ -31,6 +31,8 @@ pub fn find_groups(machine: Machine, screen: Screen, jobs: Tree) -> List<Group> 
   })
 }
 
+pub fn Group.paths(self) -> List<Text> { @members.map(member => member.path) }
+
 fn Member.files(self) -> List<Text>? { (try @parts).map(part => @path + part.suffix) }
 
 fn Member.digests(self, known: Map<Text, Digest>) -> List<Digest>? {

@@ -1,6 +1,7 @@
 // The suggested names for one folder. Anything may propose a name, and this module decides.
 import system
 import unicode
+import ./cut_revisions { cuts_revision }
 import ./machines { Machine }
 import ./names { parse }
 import ./tree { Entry }
@@ -36,6 +37,8 @@ pub type Plan {
   }
   // A suggested name keeps the pattern number, the revision and the extension.
   claim every at, name in @suggested { keeps_identity(@entries[at], name) }
+  // No machine that could list it cuts its revision short.
+  claim every at, name in @suggested { not is_misread(@machines, @entries[at], name) }
   // On every machine, it looks like no other entry's old name,
   claim every at, name in @suggested {
     every other, entry in @entries {
@@ -64,6 +67,11 @@ fn keeps_identity(entry: Entry, name: Str) -> Bool {
   after.pattern == before.pattern
     and after.revision == before.revision
     and after.extension == before.extension
+}
+
+fn is_misread(machines: [Machine], entry: Entry, name: Str) -> Bool {
+  renamed = Entry { ..entry, name }
+  machines.any(machine => machine.could_list(renamed) and cuts_revision(machine, renamed))
 }
 
 pub fn Plan.new(machines: [Machine], entries: [Entry]) -> Plan {
@@ -99,10 +107,11 @@ pub fn Plan.fits(self, at: Size, name: Str) -> Bool {
     )
 }
 
-pub type Refusal = unsuitable | taken
+pub type Refusal = unsuitable | cut_short | taken
 
 pub fn Plan.refusal(self, at: Size, name: Str) -> Refusal? {
   claim if result is none { keeps_identity(@entries[at], name) }
+  claim if result is none { not is_misread(@machines, @entries[at], name) }
   claim if result is none {
     every m, machine in @machines {
       if @owners.get((m, machine.label(name, @entries[at].is_folder()))) is some(owner) {
@@ -113,6 +122,7 @@ pub fn Plan.refusal(self, at: Size, name: Str) -> Refusal? {
 
   entry = @entries[at]
   if not keeps_identity(entry, name) or not @fits(at, name) { return :unsuitable }
+  if is_misread(@machines, entry, name) { return :cut_short }
   if @folded_names.has(unicode.fold_simple(name)) { return :taken }
 
   for look in looks_of(@machines, name, entry.is_folder()) {

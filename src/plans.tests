@@ -38,3 +38,14 @@ test "a name may look like the one that it replaces" {
 test "a difference of case isn't enough, even if every screen shows it" {
   expect Plan.new([mill], [file("a.nc"), file("b.nc")]).refusal(0, "B.nc") == :taken
 }
+
+test "a revision mustn't be cut short, except on a machine that wouldn't list the name" {
+  entries = [file("cope_4471_r10.tap")]
+  expect Plan.new([mill], entries).refusal(0, "A_r10_cope_4471.tap") is none
+
+  narrow = Machine { ..mill, columns: 4 }
+  expect Plan.new([mill, narrow], entries).refusal(0, "A_r10_cope_4471.tap") == :cut_short
+
+  picky = Machine { ..narrow, extensions: ["nc"] }
+  expect Plan.new([mill, picky], entries).refusal(0, "A_r10_cope_4471.tap") is none
+}

@@ -68,6 +68,7 @@ fn describe(risk: Risk) -> Text {
     machine = escaped(sighting.machine)
     text.add(match sighting.symptom {
       :same_row(row) => "   {machine} shows each as |{row}|\n"
+      :cut_row(row) => "   {machine} shows it as |{row}|\n"
       :hidden(reason) => {
         which = if risk.paths.size > 1 { "the second" } else { "it" }
         "   {machine} hides {which}: {explain(reason)}\n"

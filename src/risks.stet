@@ -6,13 +6,14 @@ pub table Danger     | title: Str {
   old_revision       | "An old revision shows, and a later one is hidden"
   different_contents | "Rows look alike, and their contents differ"
   unknown_contents   | "Rows look alike, and their contents couldn't be compared"
+  cut_revision       | "A revision is cut short, and reads as another"
   maybe_old_revision | "A revision shows that may be older than a hidden one"
   invisible_job      | "A job is invisible"
   identical_contents | "Rows look alike, but their contents are identical"
   hidden_spare       | "A file is hidden, but the same or a later revision shows"
 }
 
-pub type Symptom = same_row(Text) | hidden(Reason)
+pub type Symptom = same_row(Text) | cut_row(Text) | hidden(Reason)
 
 pub data Sighting { machine: Text, symptom: Symptom }
 

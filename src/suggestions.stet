@@ -1,8 +1,8 @@
 // Searches for names to suggest in one folder. The plan has the last word on each.
+import ./cut_revisions { cuts_revision, cuts_revision_letter }
 import ./machines { Machine }
-import ./plans { Look, Plan, looks_of }
-import ./revisions { find_mark }
-import ./tree { Entry, split_extension }
+import ./plans { Look, Plan, Refusal, looks_of }
+import ./tree { Entry }
 import ./wording { Draft, Style, reword }
 
 // Names that are still alike after a round differ in fewer ways, so another round may part them.
@@ -50,7 +50,12 @@ fn needs_name(plan: Plan, at: Int) -> Bool {
   plan.entries[at].is_work and not plan.suggested.has(at)
 }
 
-// Among the entries with no suggestion, finds those that look alike or are too long to be listed.
+// Whether a name is too long to be listed, or has its revision cut short.
+fn is_bad_alone(machine: Machine, entry: Entry) -> Bool {
+  machine.could_list(entry) and (machine.filter(entry) is not none or cuts_revision(machine, entry))
+}
+
+// Among the entries with no suggestion, finds those that look alike or are bad by themselves.
 // Rows past a machine's last count too, since they'll show once the folder is thinned out. The
 // largest group comes first, since names that suit it usually suit the groups inside it.
 fn troubled_groups(plan: Plan) -> List<List<Int>> {
@@ -63,7 +68,7 @@ fn troubled_groups(plan: Plan) -> List<List<Int>> {
     }
 
     for _, group in by_row {
-      if group.size > 1 or machine.filter(plan.entries[group[0]]) is not none { groups.add(group) }
+      if group.size > 1 or is_bad_alone(machine, plan.entries[group[0]]) { groups.add(group) }
     }
   }
 
@@ -82,7 +87,7 @@ fn reword_group(edit plan: Plan, group: [Int]) {
   for style in Style.all {
     if best_score == (wanted, wanted) { break }
     proposals = propose(plan, group, style)
-    score = (proposals.size, proposals.count(proposal => not cuts_revision(plan, proposal)))
+    score = (proposals.size, proposals.count(proposal => not proposal.loses_letter(plan)))
     if score > best_score {
       best = proposals
       best_score = score
@@ -119,23 +124,12 @@ fn shortened(plan: Plan, at: Int, prefix: Str, take draft: Draft) -> Text {
   }
 }
 
-// Whether a screen would show only some of the revision's digits, so that r10 reads as r1.
-fn cuts_revision(plan: Plan, proposal: Proposal) -> Bool {
-  name = proposal.name
-  (stem, _) = split_extension(name, plan.entries[proposal.at].is_folder())
-  mark = find_mark(stem) else return false
-  first = stem.bytes[mark.start..mark.end].find_where(byte => byte.is_digit()) else return false
-
-  // A character shows on a screen if changing it changes the row.
-  ends = [mark.start + first, mark.end - 1].map(at => {
-    Proposal { ..proposal, name: "{name[..at]}*{name[at + 1..]}" }.looks(plan)
-  })
-
-  for m, look in proposal.looks(plan) {
-    if ends[0][m] != look and ends[1][m] == look { return true }
-  }
-
-  false
+// Whether a screen would show r2b as r2. That's allowed, but another order is better.
+fn Proposal.loses_letter(self, plan: Plan) -> Bool {
+  renamed = Entry { ..plan.entries[@at], name: @name }
+  plan.machines.any(
+    machine => machine.could_list(renamed) and cuts_revision_letter(machine, renamed)
+  )
 }
 
 // The last resort, for names with no difference that fits on a screen, is a letter in front.
@@ -147,11 +141,23 @@ fn tag_group(edit plan: Plan, group: [Int], edit next_tag: Int) {
   for member, at in group {
     var skipped = 0  // A tag that doesn't suit this entry is left for the next.
     while needs_name(plan, at) and next_tag <= last_tag and skipped < tag_letters.size {
-      prefix = "{tag(next_tag + skipped)}_"
-      var refusal = plan.offer(at, shortened(plan, at, prefix, drafts[member]))
-      if refusal == :unsuitable { refusal = plan.offer(at, prefix + plan.entries[at].name) }
-      if refusal == :unsuitable { skipped += 1 } else { next_tag += 1 }
+      letters = tag(next_tag + skipped)
+      var refusal = offer_tagged(edit plan, at, letters, drafts[member])
+      if refusal == :unsuitable {
+        refusal = plan.offer(at, "{letters}_{plan.entries[at].name}")
+      }
+
+      if refusal is none | some(:taken) { next_tag += 1 } else { skipped += 1 }
     }
+  }
+}
+
+// Lengthens the tag, if need be, to push a revision that's cut short right off the screen.
+fn offer_tagged(edit plan: Plan, at: Int, take letters: Text, draft: Draft) -> Refusal? {
+  loop {
+    refusal = plan.offer(at, shortened(plan, at, "{letters}_", copy draft))
+    if refusal != :cut_short { return refusal }
+    letters.push(letters[0])
   }
 }
 

@@ -29,6 +29,11 @@ test "revision ten isn't cut down to read as revision one" {
     == "r10_cover_4471_pump r9_plate_4471_pump"
 }
 
+test "a revision's last letter stays on the screen if an order allows it" {
+  expect renamed([mill], ["4471_pump_cover_r2b", "4471_pump_plate_r9"])
+    == "r2b_cover_4471_pump r9_plate_4471_pump"
+}
+
 test "a size doesn't take the pattern number's place" {
   expect renamed([mill], ["4471_pump_1200_r1", "4471_pump_1500_r1"])
     == "4471_1200_r1_pump 4471_1500_r1_pump"

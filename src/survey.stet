@@ -1,5 +1,6 @@
 // Gathers the risks of every machine into one ranking, and the advice for every folder.
 import ./contents { Digest }
+import ./cut_revisions { find_cut_revisions }
 import ./hidden_jobs { find_hidden }
 import ./look_alikes { Group, find_groups }
 import ./machines { Machine }
@@ -18,7 +19,12 @@ pub fn find_risks(
   for machine in machines {
     shown = screens_of(machine, jobs)
     found.append(find_hidden(machine.name, shown))
-    for screen in shown { groups.append(find_groups(machine, screen, jobs)) }
+    for screen in shown {
+      alike = find_groups(machine, screen, jobs)
+      alike_paths = Set.of(alike.flat_map(group => group.paths()))
+      found.append(find_cut_revisions(machine, screen, alike_paths))
+      groups.append(alike)
+    }
   }
 
   digests = read_digests(Set.of(groups.flat_map(group => group.files_to_read())).keys())

@@ -150,3 +150,26 @@ test "a row is reported and renamed just if it shows only some of its revision's
     }
   }
 }
+
+fn cut_rows(machines: [Machine], jobs: Tree) -> List<Text> {
+  found = find_risks(machines, jobs, _ => Map()).risks.filter(risk => risk.danger is :cut_revision)
+  found.map(risk => (risk.paths + risk.sightings.map(seen => seen.machine)).join(" "))
+}
+
+test "a cut revision is one risk, on the machines that list its row with no look-alike" {
+  mill = Machine { name: "mill", columns: 7, extensions: ["nc"] }
+  machines = [
+    mill,
+    Machine { ..mill, name: "lathe", extensions: none },
+    Machine { ..mill, name: "saw", max_rows: 1 },
+  ]
+
+  expect cut_rows(machines, tree_of(["4471_r10.nc", "4471_r11.tap", "4471_r12/a.nc"]))
+    == ["4471_r12/ mill lathe saw", "4471_r10.nc mill"]
+}
+
+test "a pattern number that's cut, or another file's revision, is no risk" {
+  sheet = Entry { name: "r100.pdf", kind: :file(1), is_work: false }
+  jobs = Tree { folders: Map.of_pairs([("", [sheet, Entry { name: "V4471.nc", kind: :file(1) }])]) }
+  expect cut_rows([Machine { name: "mill", columns: 3 }], jobs).is_empty()
+}

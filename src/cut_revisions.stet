@@ -1,0 +1,71 @@
+// Finds the rows that end partway through a revision, so that r10 reads as r1.
+import ./machines { Machine }
+import ./names { parse }
+import ./revisions { find_mark }
+import ./risks { Risk, Sighting }
+import ./screens { Screen }
+import ./tree { Entry, join, split_extension }
+
+// Positions in a name. The revision's end is past its last digit if a letter follows, as in "r2b".
+data Span { first_digit: Size, last_digit: Size, last: Size }
+
+fn revision_span(entry: Entry) -> Span? {
+  mark = try find_mark(split_extension(entry.name, entry.is_folder()).0)
+  spelling = entry.name.bytes[mark.start..mark.end]
+  Span {
+    first_digit: mark.start + (try spelling.find_where(byte => byte.is_digit())),
+    last_digit: mark.start + (try spelling.find_last_where(byte => byte.is_digit())),
+    last: mark.end - 1,
+  }
+}
+
+// An ASCII character of a name shows on a screen if changing it changes the row.
+fn shows(machine: Machine, entry: Entry, at: Size) -> Bool {
+  changed = "{entry.name[..at]}*{entry.name[at + 1..]}"
+  machine.label(changed, entry.is_folder()) != machine.label(entry.name, entry.is_folder())
+}
+
+fn is_cut_between(machine: Machine, entry: Entry, first: Size, last: Size) -> Bool {
+  first < last and shows(machine, entry, first) and not shows(machine, entry, last)
+}
+
+// Whether the entry's row shows some digits of its revision, but not all.
+pub fn cuts_revision(machine: Machine, entry: Entry) -> Bool {
+  span = revision_span(entry) else return false
+  is_cut_between(machine, entry, span.first_digit, span.last_digit)
+    and parse(entry.name, entry.is_folder()).revision is not :unmarked  // "V4471" may be a pattern.
+}
+
+// Whether the row shows all of the revision's digits, but not the letter that follows them.
+pub fn cuts_revision_letter(machine: Machine, entry: Entry) -> Bool {
+  span = revision_span(entry) else return false
+  is_cut_between(machine, entry, span.last_digit, span.last)
+}
+
+fn risk_of(machine: Machine, folder: Str, entry: Entry) -> Risk {
+  row = machine.label(entry.name, entry.is_folder())
+  Risk {
+    danger: :cut_revision,
+    paths: [join(folder, entry.name) + if entry.is_folder() { "/" } else { "" }],
+    sightings: [Sighting { machine: machine.name, symptom: :cut_row(row) }],
+  }
+}
+
+// `alike_paths` has the screen's rows that are reported as look-alikes, which are left out here.
+pub fn find_cut_revisions(machine: Machine, screen: Screen, alike_paths: Set<Text>) -> List<Risk> {
+  // No row that an operator would look for has its revision cut short, and goes unreported.
+  claim every entry in screen.rows {
+    if entry.is_work and cuts_revision(machine, entry) {
+      alike_paths.has(join(screen.folder, entry.name))
+        or result.has(risk_of(machine, screen.folder, entry))
+    }
+  }
+
+  var found = List<Risk>()
+  for entry in screen.rows {
+    if not entry.is_work or alike_paths.has(join(screen.folder, entry.name)) { continue }
+    if cuts_revision(machine, entry) { found.push(risk_of(machine, screen.folder, entry)) }
+  }
+
+  found
+}
