@@ -157,3 +157,33 @@ test "a revision that's cut short ranks below look-alikes, and gets a name" with
   ]
   expect_report(narrow_mill, files, expected)
 }
+
+test "dates don't conceal an old revision" with scenarios {
+  expected = """
+    1 risk, worst first
+
+    1. An old revision shows, and a later one is hidden
+         4471_cope_r9_2026-11-02.nc
+         4471_cope_r10_2026-12-14.tap
+       mill hides the second: its extension isn't listed
+
+    """
+
+  files = ["4471_cope_r9_2026-11-02.nc", "4471_cope_r10_2026-12-14.tap", "4471_r10_drag.nc"]
+  expect_report(narrow_mill, files, expected)
+}
+
+test "the same revision with another date may be older" with scenarios {
+  expected = """
+    1 risk, worst first
+
+    1. A revision shows that may be older than a hidden one
+         4471_cope_r9_2026-11-02.nc
+         4471_cope_r9_2026-12-14.tap
+       mill hides the second: its extension isn't listed
+
+    """
+
+  files = ["4471_cope_r9_2026-11-02.nc", "4471_cope_r9_2026-12-14.tap"]
+  expect_report(narrow_mill, files, expected)
+}
