@@ -52,3 +52,31 @@ test "the same name in another job's folder is another job" {
   expect verdict(["4471/{name}.nc", "5000/{name}.tap"]) == "invisible_job 5000/{name}.tap"
   expect verdict(["pump/cope.nc", "valve/cope.tap"]) == "invisible_job valve/cope.tap"
 }
+
+const date_forms: List<Text> = [
+  "", "2026-11-02", "2027.1.8", "14.12.2026", "3-1-2025", "20261130", "2026-11-02T1030",
+  "2026-11-02b",
+]
+
+// Puts the date before the part at this position, or at the end.
+fn dated(parts: Str, at: Int, date: Str, separator: Str) -> Text {
+  var all: List<Text> = parts.words().map(part => copy part)
+  if not date.is_empty() { all.insert(at, date) }
+  all.join(separator)
+}
+
+test "an old revision is found whatever dates the names have, and wherever they are" {
+  shape = each("4471 cope @", "@ cope op10 HX-4471-02", "P12 LH @", "4471 pattern @", "cap op10 @")
+  (earlier, later) = each(("r9", "r10"), ("revA", "revB"), ("v2.9", "v2.10"))
+  separator = each("_", " ", "-", ".")
+  for at in 0..=shape.words().count() {
+    for shown_date in date_forms {
+      for hidden_date in date_forms {
+        shown = dated(shape.replace("@", earlier), at, shown_date, separator)
+        hidden = dated(shape.replace("@", later), at, hidden_date, separator)
+        expect (hidden, verdict(["{shown}.nc", "{hidden}.tap"]))
+          == (hidden, "old_revision {shown}.nc")
+      }
+    }
+  }
+}

@@ -8,13 +8,15 @@ type Few = Int where 0 <= it <= 2
 type Columns = Int where 4 <= it <= 24
 type Rows = Int where 1 <= it <= 6
 
-data Job { pattern: Few, part: Few, revision: Few, is_tap: Bool, contents: Few }
+data Job { pattern: Few, part: Few, revision: Few, date: Few, is_tap: Bool, contents: Few }
 data Picker { columns: Columns, rows: Rows, lists_tap: Bool }
 
 const part_names: List<Text> = ["housing_cope", "housing_core", "cap"]
+const date_texts: List<Text> = ["", "_2026-11-02", "_14.12.2026"]
 
 fn Job.name(self) -> Text {
-  "{4471 + @pattern}_{part_names[@part]}_r{8 + @revision}.{if @is_tap { "tap" } else { "nc" }}"
+  extension = if @is_tap { "tap" } else { "nc" }
+  "{4471 + @pattern}_{part_names[@part]}_r{8 + @revision}{date_texts[@date]}.{extension}"
 }
 
 fn Picker.row(self, name: Str) -> Text { name.first_bytes(@columns) }
@@ -60,7 +62,10 @@ fn expected_danger(job: Job, picker: Picker, shown: [Job]) -> Str? {
 
   same_pattern = shown.filter(other => other.pattern == job.pattern)
   same_job = same_pattern.filter(other => other.part == job.part)
-  if same_job.any(other => other.revision >= job.revision) { return "hidden_spare" }
+  same_revision = same_job.filter(other => other.revision == job.revision)
+  if same_job.any(other => other.revision > job.revision) { return "hidden_spare" }
+  if same_revision.any(other => other.date == job.date) { return "hidden_spare" }
+  if not same_revision.is_empty() { return "maybe_old_revision" }
   if not same_job.is_empty() { return "old_revision" }
   if same_pattern.is_empty() or same_pattern.any(other => other.revision >= job.revision) {
     return "invisible_job"
