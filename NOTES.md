@@ -2,6 +2,8 @@
 
 ## Open questions
 - Should a row that shows `r2b` as `r2`, or `revAB` as `revA`, be reported? The ticket speaks only of digits, so it isn't.
+- Is `02.11.2026` the 2nd of November? A date that ends with its year may start with its day or its month, so it never counts as the same date as one that starts with its year.
+- Is `HX-20260301` a pattern number, or a word and a date? It's read as the pattern number if the name has no other. Eight digits after `P`, `PN` or `PAT` are always a pattern number, and what follows a revision's mark, as in `v20260301`, is always a revision.
 
 ## Rules that must always hold
 1. Look-alike rows with different contents always rank above look-alikes with identical contents.
@@ -12,6 +14,7 @@
 6. A suggested name looks like no other name in its folder, old or suggested, on any described machine.
 7. The survey never changes the job tree.
 8. No row shows only some of a revision's digits without the survey reporting that row, and no suggested name does so on a machine that could list it.
+9. Adding dates to names never conceals that an old revision shows in place of a hidden later one.
 
 ## Other rules
 **Ranking**
@@ -22,8 +25,10 @@
 - A revision is `rev` or `revision` with a number or letters, or `version`, `ver`, `r` or `v` with a number, in that order of trust. Of equal marks, the last counts. It may have a minor part, as in `r2.10`, `r2b` or `revB2`.
 - A name with no revision is older than any name with one. `AA` follows `Z`.
 - The pattern number is one that follows `P`, `PN`, `PAT` or `PATTERN`. Otherwise it's the word with the longest number, such as `HX-4471-02`. A date never counts, and a year or a number with a unit counts last.
-- Files are revisions of one job if they share a pattern number and words, in any order, case, extension or folder. With only the pattern number in common, the one that shows "may be older".
-- A name with no pattern number or no revision takes its folder's, as in `4471/rev10/cope.nc`.
+- A date is `2026-11-02` or `2.11.2026`, with hyphens or dots, or `20261102`, from 1980 to 2099. The first form may end with a letter or a time, such as `T1030`. A date counts even if it's joined to another part, as in `4471-2026-11-02`.
+- Files are revisions of one job if they share a pattern number and words, in any order, case, extension or folder, and whatever their dates. With only the pattern number in common, the one that shows "may be older".
+- The revision decides which file of a job is later. If the revisions are the same or both absent, and the dates differ or only one name has one, the file that shows "may be older". A hidden file is a spare only if a later revision shows, or the same revision with the same date.
+- A name with no pattern number or no revision takes its folder's, as in `4471/rev10/cope.nc`. One with no pattern number takes its folder's words too, and its folder's date if it has none.
 - A hidden file is compared with what shows in its own folder, and with the rest of the tree only if none of that job shows there. That goes by names, and not by contents.
 
 **Screens**

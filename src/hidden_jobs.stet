@@ -7,7 +7,7 @@ import ./tree { join }
 
 data Job { path: Text, revision: Revision }
 
-type Family = job(Text) | pattern(Text)
+type Family = job(Text) | dated_job(job: Text, dates: Text) | pattern(Text)
 
 // The latest revisions that show of each family, in each folder and, under none, in the whole tree.
 // There can be two, since letters and numbers have no order between them.
@@ -21,19 +21,27 @@ fn Visible.add(edit self, family: Family, folder: Text?, job: Job) {
 }
 
 // An operator who finds the job in its usual folder looks no further.
-fn Visible.nearest(self, family: Family, folder: Text) -> List<Job> {
-  @latest.get((family, folder)) else @latest.get((family, none)) else []
+fn Visible.scope(self, family: Family, folder: Text) -> Text? {
+  if @latest.has((family, folder)) { folder } else { none }
+}
+
+fn Visible.latest_of(self, family: Family, scope: Text?) -> List<Job> {
+  @latest.get((family, scope)) else []
 }
 
 // Returns the danger of hiding this name, and the file that shows in its place.
 fn Visible.judge(self, hidden: Name, folder: Text) -> (Danger, Text?) {
-  same_job = @nearest(:job(hidden.job_key()), folder)
-  verdicts = same_job.map(job => (danger_beside(hidden.revision, job.revision), job.path))
+  job_key = hidden.job_key()
+  scope = @scope(:job(job_key), folder)
+  same_dates = @latest_of(:dated_job(job_key, hidden.dates_key()), scope)
+  twin = same_dates.first_where(job => hidden.revision.is_later_than(job.revision) == false)
+  verdicts =
+    @latest_of(:job(job_key), scope).map(job => verdict_beside(hidden.revision, job, twin?.path))
   if verdicts.max_by(((danger, _)) => Int(danger)) is some((danger, path)) { return (danger, path) }
 
   // A new revision may have been given other words, as in "4471_cope_fixed_r10".
   if hidden.pattern_key() is some(key) {
-    same_pattern = @nearest(:pattern(key), folder)
+    same_pattern = @latest_of(:pattern(key), @scope(:pattern(key), folder))
     is_covered = same_pattern.any(job => hidden.revision.is_later_than(job.revision) == false)
     if not is_covered and same_pattern is [job, ..] { return (:maybe_old_revision, job.path) }
   }
@@ -41,9 +49,12 @@ fn Visible.judge(self, hidden: Name, folder: Text) -> (Danger, Text?) {
   (:invisible_job, none)
 }
 
-fn danger_beside(hidden: Revision, shown: Revision) -> Danger {
-  is_later = hidden.is_later_than(shown) else return :maybe_old_revision
-  if is_later { :old_revision } else { :hidden_spare }
+// `twin` is a file of the job that shows, has the hidden one's dates, and is no older.
+fn verdict_beside(hidden: Revision, shown: Job, twin: Text?) -> (Danger, Text) {
+  is_later = hidden.is_later_than(shown.revision) else return (:maybe_old_revision, shown.path)
+  if is_later { return (:old_revision, shown.path) }
+  if shown.revision.is_later_than(hidden) == true { return (:hidden_spare, shown.path) }
+  if twin is some(path) { (:hidden_spare, path) } else { (:maybe_old_revision, shown.path) }
 }
 
 fn visible_on(screens: [Screen]) -> Visible {
@@ -54,8 +65,10 @@ fn visible_on(screens: [Screen]) -> Visible {
       if not entry.is_cutting_file() { continue }
       name = parse(entry.name, false).within(context)
       job = Job { path: join(screen.folder, entry.name), revision: name.revision }
+      (job_key, dates_key) = (name.job_key(), name.dates_key())
       for scope in [some(screen.folder), none] {
-        visible.add(:job(name.job_key()), scope, job)
+        visible.add(:job(job_key), scope, job)
+        visible.add(:dated_job(job_key, dates_key), scope, job)
         if name.pattern_key() is some(key) { visible.add(:pattern(key), scope, job) }
       }
     }

@@ -80,3 +80,33 @@ test "an old revision is found whatever dates the names have, and wherever they 
     }
   }
 }
+
+test "with the same revision or none, another date or a missing one leaves a doubt" {
+  revision = each("", "_r9", "_revB")
+  (shown, hidden) = each(("_2026-12-14", "_2026-11-02"), ("", "_20261102"), ("_2.11.2026", ""))
+  expect verdict(["4471{revision}{shown}.nc", "4471{revision}{hidden}.tap"])
+    == "maybe_old_revision 4471{revision}{shown}.nc"
+}
+
+test "a dated file is a spare if a later revision shows, or its own with the same date" {
+  hidden = "4471_r9_2026-12-04.tap"
+  expect verdict(["4471_r9_2026-11-02.nc", "4471_r10_2025-01-01.nc", hidden])
+    == "hidden_spare 4471_r10_2025-01-01.nc"
+
+  same = "4471_r9_{each("2026-12-04", "2026.12.4", "20261204")}.nc"
+  expect verdict(["4471_r9_2026-11-02.nc", same, hidden]) == "hidden_spare {same}"
+}
+
+test "the same date is no excuse on an older revision, or in another folder" {
+  other = each("a/4471_r8_2026-12-14.nc", "b/4471_r9_2026-12-14.nc")
+  expect verdict(["a/4471_r9.nc", "a/4471_r9_2026-12-14.tap", other])
+    == "maybe_old_revision a/4471_r9.nc"
+}
+
+test "a folder's date doesn't make another job" {
+  expect verdict(["pump 20261102/cope_r9.nc", "pump 20261214/cope_r10.tap"])
+    == "old_revision pump 20261102/cope_r9.nc"
+  expect verdict(["20261102/cope.nc", "20261214/cope.tap"]) == "maybe_old_revision 20261102/cope.nc"
+  expect verdict(["20261102/cope_1.1.2026.nc", "20261214/cope_1.1.2026.tap"])
+    == "hidden_spare 20261102/cope_1.1.2026.nc"
+}

@@ -1,5 +1,6 @@
 // Takes a name apart into its pattern number, its revision and the words that describe it.
 import unicode
+import ./dates { date_at, date_key, is_date, is_year, split_at_dates }
 import ./numbers { digit_bytes }
 import ./revisions { Mark, Revision, continues_word, find_mark, is_letter, separators }
 import ./tree { split_extension }
@@ -9,7 +10,7 @@ pub data Name {
   pattern: Text,
   revision_text: Text,
   revision: Revision,
-  words: List<Text>,
+  words: List<Text>,  // Each date is a word of its own.
   extension: Text,
 }
 
@@ -34,7 +35,7 @@ pub fn parse(name: Str, is_folder: Bool) -> Name {
 }
 
 fn without_revision(stem: Str, extension: Str) -> Name {
-  var words = split_words(stem), pattern = ""
+  var words = with_dates_apart(split_words(stem)), pattern = ""
   candidates = words.filter(word => may_be_pattern(word))
   if candidates.min_by(word => doubts(word)) is some(best) {
     pattern = words.remove(words.find(best) else panic("a candidate is one of the words"))
@@ -44,8 +45,11 @@ fn without_revision(stem: Str, extension: Str) -> Name {
 }
 
 fn split_words(stem: Str) -> List<Text> {
-  var words = List<Text>(), start = 0
+  var words = List<Text>(), start = 0, date_end = 0
   for at, byte in stem.bytes {
+    if at < date_end { continue }  // No word starts inside a date.
+    date_end = at + (date_at(stem, at) else 0)
+
     (word, rest) = (stem.bytes[start..at], stem.bytes[at..])
     if separators.has(byte) {
       if joins(word, rest) { continue }
@@ -59,6 +63,29 @@ fn split_words(stem: Str) -> List<Text> {
 
   words.push(stem[start..])
   words.filter(word => not word.is_empty())
+}
+
+fn with_dates_apart(words: [Text]) -> List<Text> {
+  apart = words.flat_map(word => split_at_dates(word))
+  if apart.size == words.size { return apart }
+
+  has_pattern = apart.any(word => may_be_pattern(word))
+  words.flat_map(word => {
+    parts = split_at_dates(word)
+    if is_date_like_pattern(parts, has_pattern) { [word] } else { parts }
+  })
+}
+
+// "P20260301" is a pattern number. With no other beside it, so is "HX-20260301" or "pattern
+// 20260301".
+fn is_date_like_pattern(parts: [Text], has_other_pattern: Bool) -> Bool {
+  [code, number] = parts else return false
+  is_one_number = number.bytes.all(byte => byte.is_digit())
+  if has_other_pattern {
+    is_one_number and is_pattern_prefix(code) and code.size <= max_code_letters
+  } else {
+    is_pattern_prefix(code) or (is_one_number and code.bytes.all(byte => byte is 'A'..='Z'))
+  }
 }
 
 // Whether the separator that begins `rest` is inside a word, as in "4471-02", "HX-4471" or "PN 12".
@@ -109,20 +136,14 @@ fn main_digits(word: [u8]) -> [u8] {
 fn may_be_pattern(word: Str) -> Bool {
   digits = main_digits(word).size
   without_prefix(word) != word
-    or ((digits >= min_pattern_digits or digits == word.size) and not is_date(word))
+    or ((digits >= min_pattern_digits or digits == word.size) and not resembles_date(word))
 }
 
-fn is_year(text: Str) -> Bool {
-  text.size == 4 and text.parse_digits(10) is some(1980..=2099)
-}
-
-fn is_date(word: Str) -> Bool {
+// This takes in more than dates, such as "4471-03-2026".
+fn resembles_date(word: Str) -> Bool {
   match word.split_in(separators).list() {
     [first, month, last] => month.size <= 2 and (is_year(first) or is_year(last))
-    else => word.size == 8
-      and main_digits(word).size == 8
-      and is_year(word[..4])
-      and "0101" <= word[4..] <= "1231"
+    else => is_date(word)
   }
 }
 
@@ -142,7 +163,8 @@ pub fn Name.within(self, folder: Name) -> Name {
 
   if @pattern.is_empty() {
     full.pattern = folder.pattern
-    full.words.extend(folder.words)
+    has_date = @words.any(word => is_date(word))
+    full.words.extend(folder.words.filter(word => not (has_date and is_date(word))))
   } else if folder.pattern_key() is some(key) and @pattern_key() != key {
     full.words.push(folder.pattern)  // "4471/op100.nc" and "5000/op100.nc" are two jobs.
   }
@@ -156,10 +178,16 @@ pub fn parse_folder_path(path: Str) -> Name {
   context
 }
 
-// What the revisions of one job have in common, whatever the case and the order of their words.
+// What the revisions of one job have in common, whatever their dates and their words' case and
+// order.
 pub fn Name.job_key(self) -> Text {
-  words = @words.map(word => unicode.name_key(word)).sorted().join("/")
-  "{unicode.name_key(without_prefix(@pattern))}/{words}"
+  words = @words.filter(word => not is_date(word)).map(word => unicode.name_key(word))
+  "{unicode.name_key(without_prefix(@pattern))}/{words.sorted().join("/")}"
+}
+
+// What names with the same dates have in common. It's empty for a name with none.
+pub fn Name.dates_key(self) -> Text {
+  @words.filter(word => is_date(word)).map(word => date_key(word)).sorted().join("/")
 }
 
 // What all the jobs of one pattern have in common.

@@ -19,6 +19,21 @@ test "dates, sizes and speeds aren't taken for the pattern number" {
   expect parts("{other}_4471_r2.nc") == "4471|r2|{other}"
 }
 
+test "a date is parted from what it's joined to" {
+  expect parts("cope-4471-02-2026-03-01-r2.nc") == "4471-02|r2|cope 2026-03-01"
+  expect parts("20260301-4471-r2.nc") == "4471|r2|20260301"
+  expect parts("4471.r2.1.01.03.2026.nc") == "4471|r2.1|01.03.2026"
+  expect parts("4471_cope01.03.2026_revB20260301.nc") == "4471|revB|cope 01.03.2026 20260301"
+  expect parts("4471_1.5-2026-03-01LH.nc") == "4471||1.5 2026-03-01 LH"
+}
+
+test "a pattern number or a revision may look like a date" {
+  expect parts("PN-20260301_1200_r2.nc") == "PN-20260301|r2|1200"
+  expect parts("HX-20260301_cope_2026-12-14.nc") == "HX-20260301||cope 2026-12-14"
+  expect parts("pattern 2001-02-03.nc") == "pattern 2001-02-03||"
+  expect parts("4471_v20260301.nc") == "4471|v20260301|"
+}
+
 test "a prefix settles which number is the pattern's" {
   expect parts("880123_P471.nc") == "P471||880123"
 }
@@ -32,7 +47,9 @@ test "revisions of one job share a key, and its other half doesn't" {
   expect parse("cope.nc", false).pattern_key() is none
 }
 
-const pieces: List<Text> = ["P", "rev", "r", "B", "4471", "9", "_", "-", ".", "cope", "ü", "鋳型"]
+const pieces: List<Text> = [
+  "P", "rev", "r", "B", "4471", "9", "_", "-", ".", "cope", "2026", "20261102", "ü", "鋳型",
+]
 
 fn sorted_content(text: Str) -> List<u8> {
   text.bytes.filter(byte => not separators.has(byte)).sorted()

@@ -1,4 +1,5 @@
 // Finds the revision in a name, and says which of two is the later.
+import ./dates { date_at }
 import ./numbers { Digits, digit_bytes, is_greater, natural_key, value }
 
 pub type Revision =
@@ -83,7 +84,10 @@ fn read_numbered(text: [u8]) -> (Revision, Size)? {
   if number_end == 0 { return none }
 
   var end = number_end
-  while text[end..] is ['.', '0'..='9', ..] { end = text.skip(end + 1, digit_bytes) }
+  while text[end..] is ['.', '0'..='9', ..] and date_at(text, end + 1) is none {
+    end = text.skip(end + 1, digit_bytes)
+  }
+
   suffix = text[end..][..text[end..].find_in(separators) else (text.size - end)]
   if suffix is [letter] and letter.is_letter() { end += 1 }
   (:numbered(copy text[..number_end], text[number_end..end].utf8_lossy()), end)
@@ -98,6 +102,7 @@ fn read_lettered(text: [u8], previous: u8) -> (Revision, Size)? {
   if letters.size != 1 and not is_pair { return none }
   if text.get(letters.size) is some(next) and is_letter(next) { return none }
 
-  end = text.skip(letters.size, digit_bytes)
+  is_dated = date_at(text, letters.size) is not none
+  end = if is_dated { letters.size } else { text.skip(letters.size, digit_bytes) }
   (:lettered(letters.upper_ascii().utf8_lossy(), text[letters.size..end].utf8_lossy()), end)
 }
