@@ -190,6 +190,12 @@ pub fn Name.dates_key(self) -> Text {
   @words.filter(word => is_date(word)).map(word => date_key(word)).sorted().join("/")
 }
 
+// The pattern number, the revision and the words, in the form in which they're compared.
+pub fn Name.part_keys(self) -> List<Text> {
+  parts = @words + [@pattern, @revision_text]
+  parts.filter(part => not part.is_empty()).map(part => unicode.name_key(part))
+}
+
 // What all the jobs of one pattern have in common.
 pub fn Name.pattern_key(self) -> Text? {
   if @pattern.is_empty() { return none }

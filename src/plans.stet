@@ -3,7 +3,7 @@ import system
 import unicode
 import ./cut_revisions { cuts_revision }
 import ./machines { Machine }
-import ./names { parse }
+import ./names { Name, parse }
 import ./tree { Entry }
 
 const max_name_bytes = 255  // Linux's limit
@@ -37,6 +37,10 @@ pub type Plan {
   }
   // A suggested name keeps the pattern number, the revision and the extension.
   claim every at, name in @suggested { keeps_identity(@entries[at], name) }
+  // It keeps every part that tells its cutting file, or folder, from another of the same pattern.
+  claim every at, name in @suggested {
+    every other in @entries { keeps_differences(@entries[at], name, other) }
+  }
   // No machine that could list it cuts its revision short.
   claim every at, name in @suggested { not is_misread(@machines, @entries[at], name) }
   // On every machine, it looks like no other entry's old name,
@@ -61,6 +65,17 @@ pub type Plan {
   }
 
 spec fn is_held_by(owner: Owner?, at: Int) -> Bool { owner == :several or owner == :only(at) }
+
+spec fn keeps_differences(entry: Entry, name: Str, other: Entry) -> Bool {
+  not other.is_work
+    or other.is_folder() != entry.is_folder()
+    or name_of(other).pattern_key() != name_of(entry).pattern_key()
+    or name_of(entry).part_keys().all(part => {
+      name_of(other).part_keys().has(part) or parse(name, entry.is_folder()).part_keys().has(part)
+    })
+}
+
+fn name_of(entry: Entry) -> Name { parse(entry.name, entry.is_folder()) }
 
 fn keeps_identity(entry: Entry, name: Str) -> Bool {
   (before, after) = (parse(entry.name, entry.is_folder()), parse(name, entry.is_folder()))

@@ -76,3 +76,111 @@ test "it says so if no name will do" {
   expect advice.unsolved.size == 100 - advice.plan.suggested.size
   expect advice.plan.suggested.size >= tag_letters.size
 }
+
+// The remaining tests generate folders, and know each name's parts from how it was made.
+type Few = Int where 0 <= it <= 2
+type Columns = Int where 4 <= it <= 30
+type NameLength = Int where 16 <= it <= 48
+type Jobs = List<Job> where it.size <= 12
+
+data Job { pattern: Few, half: Few, pass: Few, revision: Few, date: Few, is_hidden: Bool }
+
+const patterns: List<Text> = ["4471", "4472", ""]
+const halves: List<Text> = ["cope", "drag", "core"]
+const tool_passes: List<Text> = ["", "rough", "finish"]
+const days: List<Text> = ["", "2026-11-02", "2026-12-14"]
+
+fn present(parts: [Text]) -> List<Text> { parts.filter(part => not part.is_empty()) }
+
+fn Job.number(self) -> List<Text> { present([patterns[@pattern]]) }
+fn Job.words(self) -> List<Text> { present(["valve", halves[@half], tool_passes[@pass]]) }
+fn Job.mark(self) -> List<Text> { ["r{8 + @revision}"] }
+fn Job.day(self) -> List<Text> { present([days[@date]]) }
+fn Job.parts(self) -> List<Text> { @number() + @words() + @day() + @mark() }
+
+fn Job.name(self) -> Text {
+  @parts().join("_") + if @is_hidden { ".tap" } else { ".nc" }
+}
+
+fn in_name_order(generated: [Job]) -> List<Job> {
+  var jobs = generated.sorted_by(job => job.name())
+  jobs.dedup_by(job => job.name())
+  jobs
+}
+
+fn Job.telling_parts(self, jobs: [Job]) -> List<Text> {
+  @parts()
+    .filter(part => jobs.any(other => other.pattern == @pattern and not other.parts().has(part)))
+}
+
+test "the names for a pattern keep all that tells its files apart, in one order" (
+  generated: Jobs,
+  columns: [Columns; 2],
+  max_name_length: NameLength,
+) {
+  jobs = in_name_order(generated)
+  machines =
+    columns.map(width => Machine { ..mill, columns: width, extensions: ["nc"], max_name_length })
+  advice = advise(machines, jobs.map(job => file(job.name())))
+
+  var precedes = Set<(Int, Text, Text)>()
+  for at, name in advice.plan.suggested {
+    job = jobs[at]
+    parts = name.trim_suffix(".nc").split('_').list()
+    telling = job.telling_parts(jobs)
+    expect telling.filter(part => not parts.has(part)).is_empty()
+
+    // Every revision has to have the same place, whatever its number.
+    in_order = telling
+      .sorted_by(part => parts.find_last_where(other => other == part) else panic("it was kept"))
+      .map(part => if job.mark().has(part) { "revision" } else { copy part })
+    for i, later in in_order {
+      for earlier in in_order[..i] {
+        expect not precedes.has((job.pattern, later, earlier))
+        precedes.add((job.pattern, earlier, later))
+      }
+    }
+  }
+}
+
+// The name that the ticket gives a job, in a folder of one pattern.
+fn Job.reworded(self, jobs: [Job], revision_leads: Bool) -> Text {
+  telling = @telling_parts(jobs)
+  front = (if revision_leads { @mark() + @words() } else { @words() + @mark() }) + @day()
+  back = @number() + @mark() + @words() + @day()
+  parts = front.filter(part => telling.has(part)) + back.filter(part => not telling.has(part))
+  parts.join("_") + ".nc"
+}
+
+test "the words lead if that serves, and otherwise the revision does" (
+  generated: Jobs,
+  columns: Columns,
+) {
+  jobs = in_name_order(generated.map(job => Job { ..job, pattern: 0 }))
+  machine = Machine { ..mill, columns, extensions: ["nc"] }
+  suggested = advise([machine], jobs.map(job => file(job.name()))).plan.suggested.values()
+
+  listed = jobs.filter(job => not job.is_hidden)
+  troubled = listed.filter(job => {
+    row = job.name().first_bytes(columns)
+    row.ends_with("r1") or listed.count(other => other.name().first_bytes(columns) == row) > 1
+  })
+
+  for revision_leads in [false, true] {
+    names = troubled.map(job => job.reworded(jobs, revision_leads))
+    serves = names.all(name => {
+      row = name.first_bytes(columns)
+      not row.ends_with("r1")
+        and names.count(other => other.first_bytes(columns) == row) == 1
+        and not jobs.any(job => job.name().first_bytes(columns) == row)
+    })
+
+    if serves {
+      expect suggested.sorted() == names.sorted()
+      return
+    }
+
+    // A name that has nothing to put first may stay as it is, which this model doesn't work out.
+    if troubled.any(job => job.telling_parts(jobs).is_empty()) { return }
+  }
+}
