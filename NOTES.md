@@ -4,6 +4,7 @@
 - Should a row that shows `r2b` as `r2`, or `revAB` as `revA`, be reported? The ticket speaks only of digits, so it isn't.
 - Is `02.11.2026` the 2nd of November? A date that ends with its year may start with its day or its month, so it never counts as the same date as one that starts with its year.
 - Is `HX-20260301` a pattern number, or a word and a date? It's read as the pattern number if the name has no other. Eight digits after `P`, `PN` or `PAT` are always a pattern number, and what follows a revision's mark, as in `v20260301`, is always a revision.
+- Should two patterns in a folder share one order too? Each has its own, so on a screen too narrow for the pattern number, one may get `cope_r8_` and the next `r8_cope_`.
 
 ## Rules that must always hold
 1. Look-alike rows with different contents always rank above look-alikes with identical contents.
@@ -15,6 +16,7 @@
 7. The survey never changes the job tree.
 8. No row shows only some of a revision's digits without the survey reporting that row, and no suggested name does so on a machine that could list it.
 9. Adding dates to names never conceals that an old revision shows in place of a hidden later one.
+10. A suggested name keeps every word that tells its file from another of its pattern in its folder.
 
 ## Other rules
 **Ranking**
@@ -44,6 +46,11 @@
 - Names are suggested for look-alikes and revisions that are cut short, including those past the last row, and for names that are too long to be listed.
 - Suggestions can be followed in any order, or only in part, without a new clash.
 - A new name passes a machine's filters, unless that machine hid the old one for something other than its length. Then it stays hidden there.
-- To fit, a name loses plain words from its end, but never one that has a digit or is as short as `B` or `LH`.
-- If no difference fits on a screen, a letter goes in front. If that fails too, the report says that no name was found.
+- A name's distinguishing parts are those that any of its look-alikes lacks, or any cutting file of its pattern in its folder, hidden or not. Names with no pattern number of their own count as one pattern.
+- They come first: the pattern number, the words in their old order, the revision, and then any date. The revision goes before the words if rows would otherwise look alike, or a revision be cut short. The shared pattern number, revision and words follow.
+- If neither order serves, these may lead instead: the words that a look-alike lacks, the date, a shared pattern number, a shared revision, or a copy of the end of the word that differs. They're also tried to keep `r2b` from showing as `r2`.
+- The names for one pattern in a folder all use one order. It's the first of those that name the most files, with the fewest letters in front.
+- A name whose row already reads that way stays, if renaming its look-alikes is enough.
+- To fit, a name loses shared words from its end, but never one that has a digit or is as short as `B` or `LH`. A folder also keeps the words that another folder of its pattern lacks.
+- If no difference fits on a screen, a letter goes in front, doubled if one would leave the revision cut short. If every order would change how all of a pattern's names are read, they keep their old order behind the letter. If that fails too, the report says that no name was found.
 - No name mends a folder that has too many rows, and new names may sort differently, so the report warns of that.

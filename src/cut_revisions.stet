@@ -1,6 +1,6 @@
 // Finds the rows that end partway through a revision, so that r10 reads as r1.
 import ./machines { Machine }
-import ./names { parse }
+import ./names { name_of }
 import ./revisions { find_mark }
 import ./risks { Risk, Sighting }
 import ./screens { Screen }
@@ -33,7 +33,7 @@ fn is_cut_between(machine: Machine, entry: Entry, first: Size, last: Size) -> Bo
 pub fn cuts_revision(machine: Machine, entry: Entry) -> Bool {
   span = revision_span(entry) else return false
   is_cut_between(machine, entry, span.first_digit, span.last_digit)
-    and parse(entry.name, entry.is_folder()).revision is not :unmarked  // "V4471" may be a pattern.
+    and name_of(entry).revision is not :unmarked  // "V4471" may be a pattern.
 }
 
 // Whether the row shows all of the revision's digits, but not the letter that follows them.

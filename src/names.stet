@@ -3,7 +3,7 @@ import unicode
 import ./dates { date_at, date_key, is_date, is_year, split_at_dates }
 import ./numbers { digit_bytes }
 import ./revisions { Mark, Revision, continues_word, find_mark, is_letter, separators }
-import ./tree { split_extension }
+import ./tree { Entry, split_extension }
 
 // The texts are as the name writes them, and are empty for a part that it lacks.
 pub data Name {
@@ -33,6 +33,8 @@ pub fn parse(name: Str, is_folder: Bool) -> Name {
   if rest.pattern.is_empty() and is_code { return without_revision(stem, extension) }
   Name { ..rest, revision_text, revision: mark.revision }
 }
+
+pub fn name_of(entry: Entry) -> Name { parse(entry.name, entry.is_folder()) }
 
 fn without_revision(stem: Str, extension: Str) -> Name {
   var words = with_dates_apart(split_words(stem)), pattern = ""

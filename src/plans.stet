@@ -3,7 +3,7 @@ import system
 import unicode
 import ./cut_revisions { cuts_revision }
 import ./machines { Machine }
-import ./names { Name, parse }
+import ./names { name_of, parse }
 import ./tree { Entry }
 
 const max_name_bytes = 255  // Linux's limit
@@ -14,11 +14,16 @@ pub type Look = (Int, Text)
 // Which entries, by position, have a look under their old or their suggested name.
 type Owner = only(Int) | several
 
+// Whether entries are folders, and their pattern.
+pub type Kin = (Bool, Text?)
+
 // An old name stays taken, so the suggestions can be followed in any order, or only in part.
 pub type Plan {
   pub readonly machines: List<Machine>,
   pub readonly entries: List<Entry>,
   pub readonly suggested: Map<Int, Text>,
+  // The parts that all of a pattern's cutting files have, or all its folders that lead to one.
+  pub readonly shared_parts: Map<Kin, List<Text>>,
   owners: Map<Look, Owner>,
   // Jobs often travel on a FAT stick, where two names that differ only in case are one file.
   folded_names: Set<Text>,
@@ -35,6 +40,7 @@ pub type Plan {
       @owners.get((m, machine.label(name, @entries[at].is_folder()))) == :only(at)
     }
   }
+  claim every entry in @entries { has_shared_parts(entry, @shared_parts) }
   // A suggested name keeps the pattern number, the revision and the extension.
   claim every at, name in @suggested { keeps_identity(@entries[at], name) }
   // It keeps every part that tells its cutting file, or folder, from another of the same pattern.
@@ -66,16 +72,42 @@ pub type Plan {
 
 spec fn is_held_by(owner: Owner?, at: Int) -> Bool { owner == :several or owner == :only(at) }
 
-spec fn keeps_differences(entry: Entry, name: Str, other: Entry) -> Bool {
-  not other.is_work
-    or other.is_folder() != entry.is_folder()
-    or name_of(other).pattern_key() != name_of(entry).pattern_key()
-    or name_of(entry).part_keys().all(part => {
-      name_of(other).part_keys().has(part) or parse(name, entry.is_folder()).part_keys().has(part)
-    })
+spec fn kin_of(entry: Entry) -> Kin { (entry.is_folder(), name_of(entry).pattern_key()) }
+
+spec fn has_shared_parts(entry: Entry, shared_parts: Map<Kin, List<Text>>) -> Bool {
+  not entry.is_work
+    or (shared_parts.get(kin_of(entry)) is some(parts)
+      and parts.all(part => name_of(entry).part_keys().has(part)))
 }
 
-fn name_of(entry: Entry) -> Name { parse(entry.name, entry.is_folder()) }
+spec fn keeps_differences(entry: Entry, name: Str, other: Entry) -> Bool {
+  not other.is_work or kin_of(other) != kin_of(entry) or name_of(entry).part_keys().all(part => {
+    name_of(other).part_keys().has(part) or parse(name, entry.is_folder()).part_keys().has(part)
+  })
+}
+
+fn shared_parts_of(entries: [Entry]) -> Map<Kin, List<Text>> {
+  claim every entry in entries { has_shared_parts(entry, result) }
+
+  var shared_parts = Map<Kin, List<Text>>()
+  for entry in entries {
+    if not entry.is_work { continue }
+    name = name_of(entry)
+    kin = (entry.is_folder(), name.pattern_key())
+    var parts = name.part_keys()
+    if shared_parts.get(kin) is some(so_far) { parts.retain(part => so_far.has(part)) }
+    shared_parts[kin] = parts
+  }
+
+  shared_parts
+}
+
+fn drops_only_shared(entry: Entry, name: Str, shared_parts: Map<Kin, List<Text>>) -> Bool {
+  before = name_of(entry)
+  kept = parse(name, entry.is_folder()).part_keys()
+  spare = shared_parts.get((entry.is_folder(), before.pattern_key())) else return true
+  before.part_keys().all(part => kept.has(part) or spare.has(part))
+}
 
 fn keeps_identity(entry: Entry, name: Str) -> Bool {
   (before, after) = (parse(entry.name, entry.is_folder()), parse(name, entry.is_folder()))
@@ -100,7 +132,14 @@ pub fn Plan.new(machines: [Machine], entries: [Entry]) -> Plan {
   }
 
   folded_names = Set.of(entries.map(entry => unicode.fold_simple(entry.name)))
-  Plan { machines, entries, suggested: Map(), owners, folded_names }
+  Plan {
+    machines,
+    entries,
+    suggested: Map(),
+    shared_parts: shared_parts_of(entries),
+    owners,
+    folded_names,
+  }
 }
 
 pub fn looks_of(machines: [Machine], name: Str, is_folder: Bool) -> List<Look> {
@@ -126,6 +165,7 @@ pub type Refusal = unsuitable | cut_short | taken
 
 pub fn Plan.refusal(self, at: Size, name: Str) -> Refusal? {
   claim if result is none { keeps_identity(@entries[at], name) }
+  claim if result is none { drops_only_shared(@entries[at], name, @shared_parts) }
   claim if result is none { not is_misread(@machines, @entries[at], name) }
   claim if result is none {
     every m, machine in @machines {
@@ -136,7 +176,8 @@ pub fn Plan.refusal(self, at: Size, name: Str) -> Refusal? {
   }
 
   entry = @entries[at]
-  if not keeps_identity(entry, name) or not @fits(at, name) { return :unsuitable }
+  if not @fits(at, name) or not keeps_identity(entry, name) { return :unsuitable }
+  if not drops_only_shared(entry, name, @shared_parts) { return :unsuitable }
   if is_misread(@machines, entry, name) { return :cut_short }
   if @folded_names.has(unicode.fold_simple(name)) { return :taken }
 

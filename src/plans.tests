@@ -14,6 +14,11 @@ test "a name has to keep the pattern number, the revision and the extension" {
   expect pump_plan().refusal(0, name) == :unsuitable
 }
 
+test "a name may lose only the words that all of its pattern's files have" {
+  expect pump_plan().refusal(0, "cope_4471_r9.nc") is none
+  expect pump_plan().refusal(0, "pump_4471_r9.nc") == :unsuitable
+}
+
 test "a name mustn't hide its file, or be too long for the file system" {
   expect pump_plan().refusal(0, "_cope_4471_r9.nc") == :unsuitable
   expect pump_plan().refusal(1, "drag_4471_pump_r10.nc") == :unsuitable
@@ -23,10 +28,10 @@ test "a name mustn't hide its file, or be too long for the file system" {
 
 test "a name is taken if any machine draws it like an old or a suggested one" {
   var plan = pump_plan()
-  expect plan.offer(0, "Cove_4471_r9.nc") == :taken
+  expect plan.offer(0, "Cove_4471_r9_cope.nc") == :taken
   expect plan.offer(0, "cope_4471_r9.nc") is none
-  expect plan.offer(1, "COPED_4471_r10.nc") == :taken
-  expect plan.offer(1, "4471_r10.nc") == :taken
+  expect plan.offer(1, "COPED4471r10_drag.nc") == :taken
+  expect plan.offer(1, "4471_r10_drag.nc") == :taken
   expect plan.offer(1, "drag_4471_r10.nc") is none
   expect plan.suggested.values() == ["cope_4471_r9.nc", "drag_4471_r10.nc"]
 }
@@ -36,7 +41,7 @@ test "a name may look like the one that it replaces" {
 }
 
 test "a difference of case isn't enough, even if every screen shows it" {
-  expect Plan.new([mill], [file("a.nc"), file("b.nc")]).refusal(0, "B.nc") == :taken
+  expect Plan.new([mill], [file("a b.nc"), file("b a.nc")]).refusal(0, "B A.nc") == :taken
 }
 
 test "a revision mustn't be cut short, except on a machine that wouldn't list the name" {

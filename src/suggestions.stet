@@ -1,13 +1,10 @@
 // Searches for names to suggest in one folder. The plan has the last word on each.
 import ./cut_revisions { cuts_revision, cuts_revision_letter }
+import ./differences { Subject, subjects_by_pattern }
 import ./machines { Machine }
-import ./plans { Look, Plan, Refusal, looks_of }
+import ./plans { Look, Plan, looks_of }
 import ./tree { Entry }
-import ./wording { Draft, Style, reword }
-
-// Names that are still alike after a round differ in fewer ways, so another round may part them.
-// A round can settle as little as one name, so going on until none does could take quadratic time.
-const rewording_rounds = 3
+import ./wording { Draft, Style, as_written, reword }
 
 // These can't be mistaken for a digit, or for the start of a pattern number or a revision.
 const tag_letters = "ABCDEFGHJKLMNSTUWXYZ"
@@ -19,20 +16,27 @@ const hiding_marks = ascii_set("._")
 pub data Advice { plan: Plan, unsolved: List<Int> }
 
 pub fn advise(machines: [Machine], entries: [Entry]) -> Advice {
-  var plan = Plan.new(machines, entries.sorted_by(entry => entry.name))
-  var groups = troubled_groups(plan)
-  for _ in 0..rewording_rounds {
-    settled = plan.suggested.size
-    for group in groups { reword_group(edit plan, group) }
-    if plan.suggested.size == settled { break }
-    groups = troubled_groups(plan)
+  sorted = entries.sorted_by(entry => entry.name)
+  groups = troubled_groups(machines, sorted)
+  if groups.is_empty() { return Advice { plan: Plan.new(machines, []), unsolved: [] } }
+
+  var plan = Plan.new(machines, sorted), left_over = Map<Int, Draft>()
+  for subjects in subjects_by_pattern(plan, groups) {
+    trial = best_trial(plan, subjects)
+    for proposal in trial.proposals { _ = plan.offer(proposal.at, proposal.name) }
+    for member, subject in subjects {
+      if needs_name(plan, subject.at) { left_over[subject.at] = trial.drafts[member] }
+    }
   }
 
   var next_tag = 0
-  for group in groups { tag_group(edit plan, group, edit next_tag) }
+  for at in still_troubled(plan, groups) {
+    draft = left_over.get(at) else panic("every name with no suggestion was left over")
+    offer_tagged(edit plan, at, draft, edit next_tag)
+  }
 
-  unsolved = troubled_groups(plan).flat_map(group => group.filter(at => needs_name(plan, at)))
-  Advice { plan, unsolved: Set.of(unsolved).keys().sorted() }
+  unsolved = still_troubled(plan, groups).sorted()
+  Advice { plan, unsolved }
 }
 
 // The machines that haven't room for the whole folder. No name mends that, and since new names sort
@@ -50,65 +54,122 @@ fn needs_name(plan: Plan, at: Int) -> Bool {
   plan.entries[at].is_work and not plan.suggested.has(at)
 }
 
-// Whether a name is too long to be listed, or has its revision cut short.
-fn is_bad_alone(machine: Machine, entry: Entry) -> Bool {
-  machine.could_list(entry) and (machine.filter(entry) is not none or cuts_revision(machine, entry))
-}
-
-// Among the entries with no suggestion, finds those that look alike or are bad by themselves.
+// Finds the entries that look alike, and gives a group of its own to each that's bad by itself.
 // Rows past a machine's last count too, since they'll show once the folder is thinned out. The
-// largest group comes first, since names that suit it usually suit the groups inside it.
-fn troubled_groups(plan: Plan) -> List<List<Int>> {
+// largest group comes first, and so has the first pick of names.
+fn troubled_groups(machines: [Machine], entries: [Entry]) -> List<List<Int>> {
   var groups = Set<List<Int>>()
-  for machine in plan.machines {
+  for machine in machines {
     var by_row = Map<(Bool, Text), List<Int>>()
-    for at, entry in plan.entries {
-      if plan.suggested.has(at) or not machine.could_list(entry) { continue }
+    for at, entry in entries {
+      if not machine.could_list(entry) { continue }
       by_row.get_or_insert(machine.row(entry), []).push(at)
+      is_too_long = machine.filter(entry) is not none
+      if is_too_long or cuts_revision(machine, entry) { groups.add([at]) }
     }
 
     for _, group in by_row {
-      if group.size > 1 or is_bad_alone(machine, plan.entries[group[0]]) { groups.add(group) }
+      if group.size > 1 { groups.add(group) }
     }
   }
 
   groups.keys().sorted_by(group => -group.size)
 }
 
+// A name whose look-alikes have all been renamed is no trouble now.
+fn still_troubled(plan: Plan, groups: [List<Int>]) -> List<Int> {
+  left =
+    groups.filter(group => group.size == 1 or group.count(at => not plan.suggested.has(at)) > 1)
+  Set.of(left.flat_map(group => group.filter(at => needs_name(plan, at)))).keys()
+}
+
 data Proposal { at: Int, name: Text }
 
-// Uses one style for the whole group, so that its names read alike.
-fn reword_group(edit plan: Plan, group: [Int]) {
-  // A group that has lost a member may be no trouble now. If it is, the next round finds it.
-  if group.any(at => plan.suggested.has(at)) { return }
+// How one style does for a pattern. The proposals are the names that need no tag.
+data Trial { drafts: List<Draft>, proposals: List<Proposal>, flaws: Flaws }
 
-  wanted = group.count(at => needs_name(plan, at))
-  var best = List<Proposal>(), best_score = (0, 0)
-  for style in Style.all {
-    if best_score == (wanted, wanted) { break }
-    proposals = propose(plan, group, style)
-    score = (proposals.size, proposals.count(proposal => not proposal.loses_letter(plan)))
-    if score > best_score {
-      best = proposals
-      best_score = score
+// How many names have each flaw, worst first.
+data Flaws { nameless: Int = 0, tagged: Int = 0, loses_letter: Int = 0 }
+
+Flaws is Ordered
+
+// Chooses one style for all of a pattern's names, so that their rows read alike.
+fn best_trial(plan: Plan, subjects: [Subject]) -> Trial {
+  var best = try_drafts(plan, subjects, reword(subjects, Style.all[0]))
+  for style in Style.all[1..] {
+    if best.flaws == Flaws {} { break }
+    drafts = reword(subjects, style)
+    if drafts == best.drafts { continue }
+    trial = try_drafts(plan, subjects, drafts)
+    if trial.flaws < best.flaws { best = trial }
+  }
+
+  // Any order may change how a name is read, as it would make "R5" the revision of "R5_ball_r3".
+  if best.flaws.nameless == subjects.size {
+    best.drafts = subjects.map(subject => as_written(plan.entries[subject.at].name))
+  }
+
+  best
+}
+
+fn try_drafts(plan: Plan, subjects: [Subject], take drafts: List<Draft>) -> Trial {
+  candidates =
+    List.filled_by(subjects.size, member => candidate_for(plan, subjects[member], drafts[member]))
+  var counts = Map<Look, Int>()
+  for candidate in candidates {
+    for look in candidate.looks { counts.increment(look) }
+  }
+
+  var proposals = List<Proposal>(), flaws = Flaws {}
+  for member, candidate in candidates {
+    proposal = candidate.proposal
+    if candidate.fate is :refused or candidate.looks.any(look => counts.get(look) != 1) {
+      // A machine may hide the names that start with one tag, so this tries two.
+      takes_tag =
+        [0, 1].any(number => tagged(plan, proposal.at, tag(number), drafts[member]) is not none)
+      if takes_tag { flaws.tagged += 1 } else { flaws.nameless += 1 }
+    } else if candidate.fate is :renamed {
+      if proposal.loses_letter(plan) { flaws.loses_letter += 1 }
+      proposals.push(proposal)
     }
   }
 
-  for proposal in best { _ = plan.offer(proposal.at, proposal.name) }
+  Trial { drafts, proposals, flaws }
 }
 
-// Returns the names in this style that the plan would take, and that no other of them looks like.
-fn propose(plan: Plan, group: [Int], style: Style) -> List<Proposal> {
-  drafts = reword(group.map(at => plan.entries[at]), style)
-  var proposals = List<Proposal>(), counts = Map<Look, Int>()
-  for member, at in group {
-    if not needs_name(plan, at) { continue }
-    proposal = Proposal { at, name: shortened(plan, at, "", drafts[member]) }
-    for look in proposal.looks(plan) { counts.increment(look) }
-    if plan.refusal(at, proposal.name) is none { proposals.push(proposal) }
+type Fate = renamed | stays | refused
+
+data Candidate { proposal: Proposal, fate: Fate, looks: List<Look> }
+
+fn candidate_for(plan: Plan, subject: Subject, draft: Draft) -> Candidate {
+  proposal = Proposal { at: subject.at, name: shortened(plan, subject.at, "", draft) }
+  refusal = plan.refusal(subject.at, proposal.name)
+  looks = proposal.looks(plan)
+
+  // If a row already reads as this style would have it, it's enough to rename its look-alikes.
+  if refusal == :taken and subject.may_stay {
+    old_looks = Proposal { at: subject.at, name: plan.entries[subject.at].name }.looks(plan)
+    if looks.any(look => old_looks.has(look)) {
+      return Candidate { proposal, fate: :stays, looks: with_numbers_first(subject, old_looks) }
+    }
   }
 
-  proposals.filter(proposal => proposal.looks(plan).all(look => counts.get(look) == 1))
+  fate: Fate = if refusal is none { :renamed } else { :refused }
+  Candidate { proposal, fate, looks: with_numbers_first(subject, looks) }
+}
+
+// Makes "4471_r9" and "r9_4471" count as one row. One style can give both, if only one of the names
+// has a look-alike of another pattern.
+fn with_numbers_first(subject: Subject, looks: [Look]) -> List<Look> {
+  numbers = subject.pieces.filter(piece => piece.role is :pattern | :revision)
+  looks.map(((m, row)) => {
+    var parts = row.split('_').list()
+    parts.sort_by_int(part => {
+      numbers.find_where(piece => piece.text.equals_no_case_ascii(part)) else numbers.size
+    })
+
+    (m, parts.join("_"))
+  })
 }
 
 fn Proposal.looks(self, plan: Plan) -> List<Look> {
@@ -133,31 +194,31 @@ fn Proposal.loses_letter(self, plan: Plan) -> Bool {
 }
 
 // The last resort, for names with no difference that fits on a screen, is a letter in front.
-fn tag_group(edit plan: Plan, group: [Int], edit next_tag: Int) {
+fn offer_tagged(edit plan: Plan, at: Int, draft: Draft, edit next_tag: Int) {
   // Each old or new name can block a tag on each machine, and one on the disk. If more tags than
   // that are taken, some screen is too narrow to tell them apart.
   last_tag = 2 * plan.entries.size * (plan.machines.size + 1)
-  drafts = reword(group.map(at => plan.entries[at]), :words_first)
-  for member, at in group {
-    var skipped = 0  // A tag that doesn't suit this entry is left for the next.
-    while needs_name(plan, at) and next_tag <= last_tag and skipped < tag_letters.size {
-      letters = tag(next_tag + skipped)
-      var refusal = offer_tagged(edit plan, at, letters, drafts[member])
-      if refusal == :unsuitable {
-        refusal = plan.offer(at, "{letters}_{plan.entries[at].name}")
-      }
-
-      if refusal is none | some(:taken) { next_tag += 1 } else { skipped += 1 }
+  var skipped = 0  // A tag that doesn't suit this entry is left for the next.
+  while needs_name(plan, at) and next_tag <= last_tag and skipped < tag_letters.size {
+    if tagged(plan, at, tag(next_tag + skipped), draft) is some(name) {
+      _ = plan.offer(at, name)
+      next_tag += 1
+    } else {
+      skipped += 1
     }
   }
 }
 
-// Lengthens the tag, if need be, to push a revision that's cut short right off the screen.
-fn offer_tagged(edit plan: Plan, at: Int, take letters: Text, draft: Draft) -> Refusal? {
+// Returns a name that suits the entry, though it may be taken. The tag grows, if need be, to push a
+// revision that's cut short right off the screen.
+fn tagged(plan: Plan, at: Int, take letters: Text, draft: Draft) -> Text? {
   loop {
-    refusal = plan.offer(at, shortened(plan, at, "{letters}_", copy draft))
-    if refusal != :cut_short { return refusal }
-    letters.push(letters[0])
+    name = shortened(plan, at, "{letters}_", copy draft)
+    match plan.refusal(at, name) {
+      none | some(:taken) => return name
+      some(:unsuitable) => return none
+      some(:cut_short) => letters.push(letters[0])
+    }
   }
 }
 

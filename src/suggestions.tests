@@ -77,6 +77,67 @@ test "it says so if no name will do" {
   expect advice.plan.suggested.size >= tag_letters.size
 }
 
+test "a hidden file of the pattern counts, and a file that isn't for cutting doesn't" {
+  machine = Machine { ..mill, extensions: ["nc"] }
+  sheet = Entry { ..file("4471.pdf"), is_work: false }
+  entries = [sheet] + ["4471_pump_cope_r1.nc", "4471_pump_cope_r2.nc", "4471_pump_drag_r1.tap"].map(
+    name => file(name)
+  )
+  expect advise([machine], entries).plan.suggested.values()
+    == ["cope_r1_4471_pump.nc", "cope_r2_4471_pump.nc"]
+}
+
+test "a shared revision leads if it would be cut short" {
+  expect renamed(
+    [Machine { ..mill, columns: 12 }],
+    ["4471_housing_cope_r10", "4471_housing_drag_r10"],
+  ) == "r10_cope_4471_housing r10_drag_4471_housing"
+}
+
+test "only the names that need a tail get one" {
+  expect renamed(
+    [mill],
+    ["4471_cope_r8.nc", "4471_cope_r9.nc", "4471_drag_r9.nc", "4471_drag_r9.tap"],
+  ) == "cope_r8_4471.nc cope_r9_4471.nc nc_drag_r9_4471.nc tap_drag_r9_4471.tap"
+}
+
+test "a tag grows if it would leave a revision cut short" {
+  shouting = Machine { ..mill, columns: 4, upper_case: true }
+  expect renamed([shouting], ["R10.nc", "r10.nc"]) == "AA_R10.nc BB_r10.nc"
+}
+
+test "a name that's in order already doesn't make the revision lead" {
+  expect renamed([mill], ["cope_r9_4471.nc", "cope_r9_4471_new.nc", "drag_r8_4471.nc"])
+    == "cope_r9_4471.nc cope_new_r9_4471.nc drag_r8_4471.nc"
+}
+
+test "rows don't differ by order alone, though only one name looks like another pattern's" {
+  names = [
+    "pump_housing_4471_r8", "pump_housing_4471_r9", "pump_housing_5000_r7", "pump_4471_r8",
+    "pump_4471_r9",
+  ]
+  rows = renamed([mill], names)
+    .words()
+    .map(name => name.first_bytes(8).split('_').list().sorted().join("_"))
+  expect Set.of(rows).size == names.size
+}
+
+test "a name keeps its old order, behind a letter, if no other reads the same" {
+  expect renamed([mill], ["4471_R5_cope_r3", "4471_R5_drag_r3"])
+    == "A_4471_R5_cope_r3 B_4471_R5_drag_r3"
+}
+
+test "folders don't lose or bury cope and drag either" {
+  long = ["4001_pump_housing_cope", "4001_pump_housing_drag"].map(name => folder(name))
+  expect advise([Machine { ..mill, columns: 40, max_name_length: 18 }], long).plan.suggested
+      .values()
+    == ["4001_pump_cope", "4001_pump_drag"]
+
+  revised = ["cope_r8", "cope_r9", "drag_r8", "drag_r9"].map(end => folder("4000_valve_{end}"))
+  expect advise([Machine { ..mill, columns: 12 }], revised).plan.suggested.values()
+    == ["cope_r8_4000_valve", "cope_r9_4000_valve", "drag_r8_4000_valve", "drag_r9_4000_valve"]
+}
+
 // The remaining tests generate folders, and know each name's parts from how it was made.
 type Few = Int where 0 <= it <= 2
 type Columns = Int where 4 <= it <= 30

@@ -1,98 +1,103 @@
-// Ways to reword a group of look-alike names, so that what tells them apart comes first.
+// Ways to reword the names of one pattern, so that what tells them apart comes first.
 import unicode
-import ./names { Name, parse }
-import ./revisions { separators }
-import ./tree { Entry }
+import ./differences { Piece, Role, Subject }
 
 // In order of preference.
 pub type Style =
-  | words_first     // cope_r9_4471_pump
-  | revision_first  // r9_cope_4471_pump
-  | rarest_first    // for a large group, where several names share each difference
-  | pattern_first   // 4471_1200_r9_pump, where 1200 in front would be read as the pattern number
-  | tail_first      // 20_4471_r9_operation20, where the difference is at the end of a long word
-
-type Role = pattern | revision | word
-
-data Piece { text: Text, role: Role }
+  | words_first            // cope_r9_4471_pump
+  | revision_first         // r9_cope_4471_pump
+  | closest_words_first    // lh_impeller, where only "lh" tells it from a look-alike
+  | revision_then_closest  // r9_lh_impeller
+  | date_first             // 20261102_cope_r9_4471_pump
+  | pattern_first          // 4471_1200_r9_pump, where 1200 in front would be read as the pattern
+  | shared_revision_first  // r10_cope_4471_pump, where all are at r10, but it would be cut short
+  | tail_first             // 20_4471_r9_operation20, where the difference ends a long word
 
 pub type Draft { pieces: List<Piece>, extension: Text }
+
+pub fn as_written(name: Str) -> Draft {
+  Draft { pieces: [Piece { text: name, role: :word, lacked_by: :look_alike }], extension: "" }
+}
 
 pub fn Draft.text(self) -> Text { @pieces.map(piece => piece.text).join("_") + @extension }
 
 // A word with a digit, or a very short one, may be a pattern number or a revision in a form that
 // wasn't recognized, as the B in "4471_cope_B" is.
-fn Piece.is_spare(self) -> Bool {
-  @role is :word and @text.size > 2 and not @text.bytes.any(byte => byte.is_digit())
+fn is_spare(piece: Piece) -> Bool {
+  piece.role is :word
+    and piece.lacked_by is :nobody
+    and piece.text.size > 2
+    and not piece.text.bytes.any(byte => byte.is_digit())
 }
 
 // Returns false if there's no word to spare.
 pub fn Draft.drop_last_word(edit self) -> Bool {
-  at = @pieces.find_last_where(piece => piece.is_spare()) else return false
+  at = @pieces.find_last_where(piece => is_spare(piece)) else return false
   if @pieces.size == 1 { return false }
   _ = @pieces.remove(at)
   true
 }
 
-fn draft_of(name: Name) -> Draft {
-  var pieces: List<Piece> = [
-    Piece { text: name.pattern, role: :pattern },
-    Piece { text: name.revision_text, role: :revision },
-  ]
-
-  for text in name.words { pieces.push(Piece { text, role: :word }) }
-  Draft { pieces: pieces.filter(piece => not piece.text.is_empty()), extension: name.extension }
+fn leads(style: Style, piece: Piece) -> Bool {
+  piece.is_distinguishing() or match style {
+    :shared_revision_first => piece.role is :revision
+    :pattern_first => piece.role is :pattern
+    :closest_words_first | :revision_then_closest => piece.lacked_by is :fellow_folder
+    else => false
+  }
 }
 
-// Where a piece that tells names apart goes among others that do.
+// Where a piece goes among those that lead.
 table place(style: Style, role: Role) -> Int {
-  :rarest_first   | _         => 0
-  _               | :pattern  => 0
-  :revision_first | :revision => 1
-  _               | :word     => 2
-  _               | :revision => 3
+  _           | :pattern  => 0
+  :revision_first or :shared_revision_first or :revision_then_closest | :revision => 1
+  :date_first | :date     => 1
+  _           | :word     => 2
+  _           | :revision => 3
+  _           | :date     => 4
 }
 
-// Returns a draft for each entry of the group.
-pub fn reword(group: [Entry], style: Style) -> List<Draft> {
-  var drafts = group.map(entry => draft_of(parse(entry.name, entry.is_folder())))
-  if style is :tail_first {
-    for at, text in differing_tails(group) {
-      if not text.is_empty() { drafts[at].pieces.insert(0, Piece { text, role: :word }) }
-    }
-
-    return drafts
-  }
-
-  var holders = Map<Text, Int>()
-  for draft in drafts {
-    for key in Set.of(draft.pieces.map(piece => unicode.name_key(piece.text))) {
-      holders.increment(key)
+// Returns a draft for each of a pattern's subjects.
+pub fn reword(subjects: [Subject], style: Style) -> List<Draft> {
+  // These are the same for the whole pattern, so two words never swap places between its names.
+  var closest = Set<Text>()
+  if style is :closest_words_first | :revision_then_closest {
+    for subject in subjects {
+      for piece in subject.pieces {
+        if piece.lacked_by is :look_alike { closest.add(unicode.name_key(piece.text)) }
+      }
     }
   }
 
-  for edit draft in drafts {
-    draft.pieces.sort_by(piece => {
-      count = holders.get(unicode.name_key(piece.text)) else panic("every piece was counted")
-      leads = count < group.size or (style is :pattern_first and piece.role is :pattern)
-      if leads { (0, place(style, piece.role), count) } else { (1, 0, 0) }
+  only_tails_lead = style is :tail_first and subjects.all(subject => tail_says_all(subject))
+  subjects.map(subject => {
+    var pieces = copy subject.pieces
+    pieces.sort_by(piece => {
+      if only_tails_lead or not leads(style, piece) { return (true, 0, false) }
+      is_closest = not closest.is_empty() and closest.has(unicode.name_key(piece.text))
+      (false, place(style, piece.role), not is_closest)
     })
-  }
 
-  drafts
+    wants_tail = only_tails_lead or (style is :tail_first and not tail_is_placed(subject))
+    if wants_tail and not subject.tail.is_empty() {
+      pieces.insert(0, Piece { text: subject.tail, role: :word, lacked_by: :look_alike })
+    }
+
+    Draft { pieces, extension: subject.extension }
+  })
 }
 
-// For each name, the rest of the word in which the names first differ. A number stays whole.
-fn differing_tails(group: [Entry]) -> List<Text> {
-  var start = 0
-  for (at, char) in unicode.char_indices(group[0].name) {
-    end = at + char.utf8_size()
-    if not group.all(entry => entry.name.starts_with(group[0].name[..end])) { break }
-    if not char.is_digit() { start = end }
-  }
+fn tail_says_all(subject: Subject) -> Bool {
+  subject.pieces.all(piece => {
+    not piece.is_distinguishing()
+      or (not subject.tail.is_empty() and piece.text.ends_with(subject.tail))
+  })
+}
 
-  group.map(entry => {
-    tail = entry.name[start..]
-    copy tail[..tail.find_in(separators) else tail.size]
+// A whole part, or the revision, has its place in the pattern's order, and mustn't jump ahead of
+// it.
+fn tail_is_placed(subject: Subject) -> Bool {
+  subject.pieces.any(piece => {
+    piece.text == subject.tail or (piece.role is :revision and piece.text.contains(subject.tail))
   })
 }

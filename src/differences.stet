@@ -1,0 +1,112 @@
+// Works out which parts of a troubled name tell it from the others in its folder.
+import unicode
+import ./dates { is_date }
+import ./names { Name, name_of }
+import ./plans { Plan }
+import ./revisions { separators }
+
+pub type Role = pattern | revision | word | date
+
+// The first of these that lacks a part of a name. The files and folders are those of its pattern.
+pub type LackedBy = look_alike | cutting_file | fellow_folder | nobody
+
+pub data Piece { text: Text, role: Role, lacked_by: LackedBy }
+
+pub fn Piece.is_distinguishing(self) -> Bool { @lacked_by is :look_alike | :cutting_file }
+
+// An entry that needs a new name.
+pub data Subject {
+  at: Int,
+  pieces: List<Piece>,  // the pattern number, the revision, and then the rest as it was written
+  extension: Text,
+  tail: Text,      // the rest of the word in which it first differs from its look-alikes
+  may_stay: Bool,  // whether renaming its look-alikes would be enough
+}
+
+// What a name has in common with all of its look-alikes, on every machine.
+data Likeness { name: Name, common: List<Text>, tail: Text = "", may_stay: Bool = true }
+
+// Returns the subjects of each pattern. Names with no pattern number count as one pattern.
+// A group holds the positions of some look-alikes, or of one name that's bad by itself.
+pub fn subjects_by_pattern(plan: Plan, groups: [List<Int>]) -> List<List<Subject>> {
+  var by_pattern = Map<Text?, List<Subject>>()
+  for at, likeness in likenesses(plan, groups) {
+    if not plan.entries[at].is_work { continue }
+    by_pattern.get_or_insert(likeness.name.pattern_key(), []).push(subject_of(plan, at, likeness))
+  }
+
+  by_pattern.values()
+}
+
+fn likenesses(plan: Plan, groups: [List<Int>]) -> Map<Int, Likeness> {
+  var found = Map<Int, Likeness>()
+  for group in groups {
+    parsed = group.map(at => name_of(plan.entries[at]))
+    parts = parsed.map(name => name.part_keys())
+    common = parts[0].filter(part => parts.all(others => others.has(part)))
+    tails = differing_tails(group.map(at => plan.entries[at].name))
+    may_stay = group.size > 1 and group.all(at => plan.entries[at].is_work)
+
+    for member, at in group {
+      edit likeness =
+        found.get_or_insert(at, Likeness { name: parsed[member], common: parts[member] })
+      likeness.common.retain(part => common.has(part))
+      likeness.may_stay = likeness.may_stay and may_stay
+      if group.size > 1 and likeness.tail.is_empty() { likeness.tail = tails[member] }
+    }
+  }
+
+  found
+}
+
+fn subject_of(plan: Plan, at: Int, likeness: Likeness) -> Subject {
+  name = likeness.name
+  in_every_file = plan.shared_parts.get((false, name.pattern_key()))
+  in_every_fellow = plan.shared_parts.get((plan.entries[at].is_folder(), name.pattern_key()))
+
+  var parts: List<(Text, Role)> = [(name.pattern, :pattern), (name.revision_text, :revision)]
+  for word in name.words {
+    parts.push((word, if is_date(word) { :date } else { :word }))
+  }
+
+  pieces = parts.filter(((text, _)) => not text.is_empty()).map(((text, role)) => {
+    key = unicode.name_key(text)
+    lacked_by = who_lacks(
+      likeness.common.has(key),
+      in_every_file?.has(key) != false,
+      in_every_fellow?.has(key) != false,
+    )
+
+    Piece { text, role, lacked_by }
+  })
+
+  Subject {
+    at,
+    pieces,
+    extension: name.extension,
+    tail: likeness.tail,
+    may_stay: likeness.may_stay,
+  }
+}
+
+table who_lacks(in_every_look_alike: Bool, in_every_file: Bool, in_every_fellow: Bool) -> LackedBy {
+  false | _     | _     => :look_alike
+  _     | false | _     => :cutting_file
+  _     | _     | false => :fellow_folder
+  _     | _     | _     => :nobody
+}
+
+// For each name, the rest of the word in which the names first differ. A number stays whole.
+fn differing_tails(names: [Text]) -> List<Text> {
+  var start = 0
+  for (at, char) in unicode.char_indices(names[0]) {
+    end = at + char.utf8_size()
+    if not names.all(name => name.starts_with(names[0][..end])) { break }
+    if not char.is_digit() { start = end }
+  }
+
+  names.map(name => {
+    tail = name[start..]
+    copy tail[..tail.find_in(separators) else tail.size]
+  })
+}
