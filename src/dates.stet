@@ -2,6 +2,8 @@
 import ./numbers { digit_bytes }
 import ./revisions { separators }
 
+pub const min_date_size = 8  // as in "1.1.2026"
+
 pub fn is_year(text: [u8]) -> Bool {
   text.size == 4 and text.parse_digits(10) is some(1980..=2099)
 }
@@ -47,8 +49,10 @@ fn year_last_size(text: [u8]) -> Size? {
 // Returns the size of the date that starts at this position. None starts partway through a number.
 pub fn date_at(text: [u8], at: Size) -> Size? {
   rest = text[at..]
+  if rest.size < min_date_size or not rest[0].is_digit() { return none }
+  if at > 0 and text[at - 1].is_digit() { return none }
+
   number = first_number(rest)
-  if number.is_empty() or (at > 0 and text[at - 1].is_digit()) { return none }
   if is_compact_date(number) { return number.size }
   year_first_size(rest) else year_last_size(rest)
 }

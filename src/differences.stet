@@ -2,7 +2,7 @@
 import unicode
 import ./dates { is_date }
 import ./names { Name, name_of }
-import ./plans { Plan }
+import ./plans { Look, Plan, looks_of }
 import ./revisions { separators }
 
 pub type Role = pattern | revision | word | date
@@ -19,6 +19,7 @@ pub data Subject {
   at: Int,
   pieces: List<Piece>,  // the pattern number, the revision, and then the rest as it was written
   extension: Text,
+  old_looks: List<Look>,
   tail: Text,      // the rest of the word in which it first differs from its look-alikes
   may_stay: Bool,  // whether renaming its look-alikes would be enough
 }
@@ -60,9 +61,10 @@ fn likenesses(plan: Plan, groups: [List<Int>]) -> Map<Int, Likeness> {
 }
 
 fn subject_of(plan: Plan, at: Int, likeness: Likeness) -> Subject {
+  entry = plan.entries[at]
   name = likeness.name
   in_every_file = plan.shared_parts.get((false, name.pattern_key()))
-  in_every_fellow = plan.shared_parts.get((plan.entries[at].is_folder(), name.pattern_key()))
+  in_every_fellow = plan.shared_parts.get((entry.is_folder(), name.pattern_key()))
 
   var parts: List<(Text, Role)> = [(name.pattern, :pattern), (name.revision_text, :revision)]
   for word in name.words {
@@ -84,6 +86,7 @@ fn subject_of(plan: Plan, at: Int, likeness: Likeness) -> Subject {
     at,
     pieces,
     extension: name.extension,
+    old_looks: looks_of(plan.machines, entry.name, entry.is_folder()),
     tail: likeness.tail,
     may_stay: likeness.may_stay,
   }

@@ -1,6 +1,6 @@
 // Takes a name apart into its pattern number, its revision and the words that describe it.
 import unicode
-import ./dates { date_at, date_key, is_date, is_year, split_at_dates }
+import ./dates { date_at, date_key, is_date, is_year, min_date_size, split_at_dates }
 import ./numbers { digit_bytes }
 import ./revisions { Mark, Revision, continues_word, find_mark, is_letter, separators }
 import ./tree { Entry, split_extension }
@@ -67,11 +67,10 @@ fn split_words(stem: Str) -> List<Text> {
   words.filter(word => not word.is_empty())
 }
 
-fn with_dates_apart(words: [Text]) -> List<Text> {
-  apart = words.flat_map(word => split_at_dates(word))
-  if apart.size == words.size { return apart }
+fn with_dates_apart(take words: List<Text>) -> List<Text> {
+  if words.all(word => word.size <= min_date_size) { return words }
 
-  has_pattern = apart.any(word => may_be_pattern(word))
+  has_pattern = words.flat_map(word => split_at_dates(word)).any(word => may_be_pattern(word))
   words.flat_map(word => {
     parts = split_at_dates(word)
     if is_date_like_pattern(parts, has_pattern) { [word] } else { parts }

@@ -37,6 +37,9 @@ table Marker | strength: Int {
   v          | 0
 }
 
+const marker_initials =
+  ascii_set_where(byte => Marker.all.any(marker => marker.name[0] == byte.lower_ascii()))
+
 // A revision, and the bytes of the name that spell it.
 pub data Mark { revision: Revision, start: Size, end: Size, strength: Int }
 
@@ -44,6 +47,7 @@ pub data Mark { revision: Revision, start: Size, end: Size, strength: Int }
 pub fn find_mark(stem: [u8]) -> Mark? {
   var marks = List<Mark>()
   for start in reverse 0..stem.size {
+    if not marker_initials.has(stem[start]) { continue }
     if start > 0 and continues_word(stem[start - 1], stem[start]) { continue }
     marks.append(Marker.all.filter_map(marker => mark_at(stem, start, marker)))
   }

@@ -85,22 +85,31 @@ fn still_troubled(plan: Plan, groups: [List<Int>]) -> List<Int> {
 
 data Proposal { at: Int, name: Text }
 
-// How one style does for a pattern. The proposals are the names that need no tag.
-data Trial { drafts: List<Draft>, proposals: List<Proposal>, flaws: Flaws }
+// How one style does for a pattern.
+data Trial {
+  drafts: List<Draft>,
+  proposals: List<Proposal> = [],  // the names that need no tag
+  unserved: List<Int> = [],        // the positions among the drafts of those that do
+  flaws: Flaws = Flaws {},
+}
 
 // How many names have each flaw, worst first.
-data Flaws { nameless: Int = 0, tagged: Int = 0, loses_letter: Int = 0 }
+data Flaws { nameless: Int = 0, unserved: Int = 0, loses_letter: Int = 0 }
 
 Flaws is Ordered
 
 // Chooses one style for all of a pattern's names, so that their rows read alike.
 fn best_trial(plan: Plan, subjects: [Subject]) -> Trial {
   var best = try_drafts(plan, subjects, reword(subjects, Style.all[0]))
+  best.count_nameless(plan, subjects)
   for style in Style.all[1..] {
     if best.flaws == Flaws {} { break }
     drafts = reword(subjects, style)
     if drafts == best.drafts { continue }
-    trial = try_drafts(plan, subjects, drafts)
+
+    var trial = try_drafts(plan, subjects, drafts)
+    if trial.flaws >= best.flaws { continue }  // Counting the nameless can only make it worse.
+    trial.count_nameless(plan, subjects)
     if trial.flaws < best.flaws { best = trial }
   }
 
@@ -120,42 +129,44 @@ fn try_drafts(plan: Plan, subjects: [Subject], take drafts: List<Draft>) -> Tria
     for look in candidate.looks { counts.increment(look) }
   }
 
-  var proposals = List<Proposal>(), flaws = Flaws {}
+  var trial = Trial { drafts }
   for member, candidate in candidates {
     proposal = candidate.proposal
-    if candidate.fate is :refused or candidate.looks.any(look => counts.get(look) != 1) {
-      // A machine may hide the names that start with one tag, so this tries two.
-      takes_tag =
-        [0, 1].any(number => tagged(plan, proposal.at, tag(number), drafts[member]) is not none)
-      if takes_tag { flaws.tagged += 1 } else { flaws.nameless += 1 }
-    } else if candidate.fate is :renamed {
-      if proposal.loses_letter(plan) { flaws.loses_letter += 1 }
-      proposals.push(proposal)
+    is_distinct = candidate.looks.all(look => counts.get(look) == 1)
+    if is_distinct and candidate.stays { continue }
+    if is_distinct and plan.refusal(proposal.at, proposal.name) is none {
+      if proposal.loses_letter(plan) { trial.flaws.loses_letter += 1 }
+      trial.proposals.push(proposal)
+    } else {
+      trial.flaws.unserved += 1
+      trial.unserved.push(member)
     }
   }
 
-  Trial { drafts, proposals, flaws }
+  trial
 }
 
-type Fate = renamed | stays | refused
+// Counts the names that a tag won't help. A machine may hide one tag, so this tries two.
+fn Trial.count_nameless(edit self, plan: Plan, subjects: [Subject]) {
+  @flaws.nameless = @unserved.count(member => {
+    [0, 1].all(number => tagged(plan, subjects[member].at, tag(number), @drafts[member]) is none)
+  })
+}
 
-data Candidate { proposal: Proposal, fate: Fate, looks: List<Look> }
+// If the old name stays, the looks are its own.
+data Candidate { proposal: Proposal, stays: Bool, looks: List<Look> }
 
 fn candidate_for(plan: Plan, subject: Subject, draft: Draft) -> Candidate {
-  proposal = Proposal { at: subject.at, name: shortened(plan, subject.at, "", draft) }
-  refusal = plan.refusal(subject.at, proposal.name)
+  at = subject.at
+  proposal = Proposal { at, name: shortened(plan, at, "", draft) }
   looks = proposal.looks(plan)
 
   // If a row already reads as this style would have it, it's enough to rename its look-alikes.
-  if refusal == :taken and subject.may_stay {
-    old_looks = Proposal { at: subject.at, name: plan.entries[subject.at].name }.looks(plan)
-    if looks.any(look => old_looks.has(look)) {
-      return Candidate { proposal, fate: :stays, looks: with_numbers_first(subject, old_looks) }
-    }
-  }
-
-  fate: Fate = if refusal is none { :renamed } else { :refused }
-  Candidate { proposal, fate, looks: with_numbers_first(subject, looks) }
+  stays = subject.may_stay
+    and looks.any(look => subject.old_looks.has(look))
+    and plan.refusal(at, proposal.name) == :taken
+  shown = if stays { subject.old_looks } else { looks }
+  Candidate { proposal, stays, looks: with_numbers_first(subject, shown) }
 }
 
 // Makes "4471_r9" and "r9_4471" count as one row. One style can give both, if only one of the names
