@@ -52,5 +52,5 @@
 - The names for one pattern in a folder all use one order. It's the first of those that name the most files, with the fewest letters in front.
 - A name whose row already reads that way stays, if renaming its look-alikes is enough.
 - To fit, a name loses shared words from its end, but never one that has a digit or is as short as `B` or `LH`. A folder also keeps the words that another folder of its pattern lacks.
-- If no difference fits on a screen, a letter goes in front, doubled if one would leave the revision cut short. If every order would change how all of a pattern's names are read, they keep their old order behind the letter. If that fails too, the report says that no name was found.
+- If no difference fits on a screen, a letter goes in front, repeated if one would leave the revision cut short. If every order would change how all of a pattern's names are read, they keep their old order behind the letter. If that fails too, the report says that no name was found.
 - No name mends a folder that has too many rows, and new names may sort differently, so the report warns of that.

@@ -1,6 +1,6 @@
 # smallscreen
 
-Shows a pattern shop's cutting files as each machine's cramped file picker would. It finds rows that look alike, jobs that are invisible, and old revisions that show where the new one is hidden. It ranks those risks, and suggests names that put the distinguishing part first. It only reads, so the renaming is up to you.
+Shows a pattern shop's cutting files as each machine's cramped file picker would. It finds rows that look alike, revisions that are cut short so that `r10` reads as `r1`, jobs that are invisible, and old revisions that show where the new one is hidden. It ranks those risks, and suggests names that put the distinguishing part first. It only reads, so the renaming is up to you.
 
 Build it with `stet release -o out/smallscreen`. Then:
 
@@ -34,8 +34,8 @@ Build it with `stet release -o out/smallscreen`. Then:
     Suggested names
 
     pumps/
-      P4471_housing_cope_rev9.nc -> cope_P4471_rev9_housing.nc
-      P4471_housing_drag_rev9.nc -> drag_P4471_rev9_housing.nc
+      P4471_housing_cope_rev9.nc -> cope_rev9_P4471_housing.nc
+      P4471_housing_drag_rev9.nc -> drag_rev9_P4471_housing.nc
 
     valves/
       P5120_bonnet_r2.nc -> P5120_r2_bonnet.nc
@@ -69,7 +69,10 @@ The JSON file lists `cutting_extensions`, which say what a cutting file is, and 
 | `order` | `"name"`, `"natural"` (9 before 10), `"newest"`, `"oldest"`, or `"disk"` (as stored, so survey the stick itself) | `"name"` |
 | `folders_first` | Folders come before files | `true` |
 
-NOTES.md says how pattern numbers and revisions are read, and gives the whole ranking.
+## How names are read
+A revision is written as `r10`, `v10`, `ver10`, `version10`, `rev10`, `revision10` or `revB`. Other forms, such as `4471B` or `iss10`, aren't read as revisions. A date is written as `2026-11-02`, `2.11.2026` or `20261102`, and plays no part in whether files are one job.
+
+NOTES.md says in full how pattern numbers, revisions and dates are read, how risks are ranked, and how names are suggested.
 
 ## What's proved, and what's tested
 Proved, for every input:
@@ -77,7 +80,10 @@ Proved, for every input:
 - The comparison says "identical" only if every row was read and their SHA-256 digests match. An unreadable row never hides a difference between two others. Reading the files is only tested.
 - Of two numbered revisions, the greater number is the later, however many digits they have. Finding the revision in a name is only tested.
 - Filling a screen lists or hides every entry, and keeps within `max_rows`. Each cutting file that a screen hides gets a risk. Which entries are hidden, which kind of risk they get, and gathering the screens' risks are only tested.
-- A suggested name keeps the pattern number, revision and extension, as the program reads them. On every described machine, its row differs from that of every other name in the folder, old or suggested. These hold because each candidate is checked as the program runs. That the search finds a name, and how a row is drawn, are only tested.
+- Each listed cutting file, or folder that leads to one, whose revision is found to be cut short gets a risk, unless it's among the screen's look-alikes. Finding which digits a row shows, and what the risk says, are only tested.
+- A suggested name keeps the pattern number, revision and extension, as the program reads them. A file's name also keeps every word that another cutting file of its pattern in its folder lacks. No machine that could list the name is found to cut its revision short. On every described machine, its row differs from that of every other name in the folder, old or suggested. These hold because each candidate is checked as the program runs. That the search finds a name, the order of its parts, and how a row is drawn, are only tested.
+
+That dates never conceal an old revision is only tested, with each form of date at each place in a name.
 
 The tests also compare the survey with a plain model on generated folders, check the printed reports, and run the built program on links, pipes, names that aren't UTF-8 and a folder of 20,000 look-alikes.
 
