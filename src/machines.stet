@@ -79,6 +79,11 @@ pub fn Machine.label(self, name: Str, is_folder: Bool) -> Text {
   row.trim_end()  // Nobody can see a space at the end of a row.
 }
 
+// Whether the name's row has room for all of its first `size` bytes.
+pub fn Machine.shows_start(self, name: Str, is_folder: Bool, size: Size) -> Bool {
+  @label(name, is_folder).starts_with(@draw(name[..size]).trim_end())
+}
+
 // All that an operator sees of an entry. A picker marks its folders, so none looks like a file.
 pub fn Machine.row(self, entry: Entry) -> (Bool, Text) {
   (entry.is_folder(), @label(entry.name, entry.is_folder()))

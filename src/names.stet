@@ -8,6 +8,7 @@ import ./tree { Entry, split_extension }
 // The texts are as the name writes them, and are empty for a part that it lacks.
 pub data Name {
   pattern: Text,
+  pattern_end: Size,  // where the name's own pattern number ends, or 0 if it has none
   revision_text: Text,
   revision: Revision,
   words: List<Text>,  // Each date is a word of its own.
@@ -25,8 +26,9 @@ const max_code_letters = 3
 pub fn parse(name: Str, is_folder: Bool) -> Name {
   (stem, extension) = split_extension(name, is_folder)
   mark = find_mark(stem) else return without_revision(stem, extension)
-  rest = without_revision("{stem[..mark.start]}__{stem[mark.end..]}", extension)
   revision_text = stem[mark.start..mark.end]
+  blank = "_".repeat(revision_text.size)
+  rest = without_revision("{stem[..mark.start]}{blank}{stem[mark.end..]}", extension)
 
   // With no other number beside it, "V4471" is a pattern.
   is_code = revision_text.skip(1, digit_bytes) > min_pattern_digits
@@ -37,13 +39,15 @@ pub fn parse(name: Str, is_folder: Bool) -> Name {
 pub fn name_of(entry: Entry) -> Name { parse(entry.name, entry.is_folder()) }
 
 fn without_revision(stem: Str, extension: Str) -> Name {
-  var words = with_dates_apart(split_words(stem)), pattern = ""
+  var words = with_dates_apart(split_words(stem)), pattern = "", pattern_end = 0
   candidates = words.filter(word => may_be_pattern(word))
   if candidates.min_by(word => doubts(word)) is some(best) {
-    pattern = words.remove(words.find(best) else panic("a candidate is one of the words"))
+    at = words.find(best) else panic("a candidate is one of the words")
+    for word in words[..at + 1] { pattern_end = stem.skip(pattern_end, separators) + word.size }
+    pattern = words.remove(at)
   }
 
-  Name { pattern, revision_text: "", revision: :unmarked, words, extension }
+  Name { pattern, pattern_end, revision_text: "", revision: :unmarked, words, extension }
 }
 
 fn split_words(stem: Str) -> List<Text> {

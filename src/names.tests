@@ -61,3 +61,14 @@ test "taking a name apart loses only separators" (picks: List<u8>, tail: Text, i
   joined = name.pattern + name.revision_text + name.words.join("") + name.extension
   expect sorted_content(joined) == sorted_content(text)
 }
+
+test "a pattern number ends where the name says" (picks: List<u8>, tail: Text, is_folder: Bool) {
+  text = picks.map(pick => pieces[Int(pick) % pieces.size]).join("") + tail
+  name = parse(text, is_folder)
+  expect text[..name.pattern_end].ends_with(name.pattern)
+}
+
+test "the same digits elsewhere in a name aren't its pattern number" {
+  start = each("12", "op12_12", "Rev. 12 (12", "2026-12-14_cap_12", "Tür__12")
+  expect parse("{start}_op12.nc", false).pattern_end == start.size
+}

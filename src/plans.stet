@@ -49,6 +49,10 @@ pub type Plan {
   }
   // No machine that could list it cuts its revision short.
   claim every at, name in @suggested { not is_misread(@machines, @entries[at], name) }
+  // In a folder of several patterns, it takes none of its pattern number off a row that had it all.
+  claim every at, name in @suggested {
+    not has_two_patterns(@entries) or not hides_pattern(@machines, @entries[at], name)
+  }
   // On every machine, it looks like no other entry's old name,
   claim every at, name in @suggested {
     every other, entry in @entries {
@@ -86,6 +90,18 @@ spec fn keeps_differences(entry: Entry, name: Str, other: Entry) -> Bool {
   })
 }
 
+spec fn work_pattern(entry: Entry) -> Text? {
+  if entry.is_work { name_of(entry).pattern_key() } else { none }
+}
+
+spec fn has_two_patterns(entries: [Entry]) -> Bool {
+  any a in entries {
+    any b in entries {
+      work_pattern(a) is some(first) and work_pattern(b) is some(second) and first != second
+    }
+  }
+}
+
 fn shared_parts_of(entries: [Entry]) -> Map<Kin, List<Text>> {
   claim every entry in entries { has_shared_parts(entry, result) }
 
@@ -119,6 +135,16 @@ fn keeps_identity(entry: Entry, name: Str) -> Bool {
 fn is_misread(machines: [Machine], entry: Entry, name: Str) -> Bool {
   renamed = Entry { ..entry, name }
   machines.any(machine => machine.could_list(renamed) and cuts_revision(machine, renamed))
+}
+
+fn hides_pattern(machines: [Machine], entry: Entry, name: Str) -> Bool {
+  renamed = Entry { ..entry, name }
+  (old_end, new_end) = (name_of(entry).pattern_end, name_of(renamed).pattern_end)
+  machines.any(machine => {
+    machine.could_list(renamed)
+      and machine.shows_start(entry.name, entry.is_folder(), old_end)
+      and not machine.shows_start(name, entry.is_folder(), new_end)
+  })
 }
 
 pub fn Plan.new(machines: [Machine], entries: [Entry]) -> Plan {

@@ -245,3 +245,45 @@ test "the words lead if that serves, and otherwise the revision does" (
     if troubled.any(job => job.telling_parts(jobs).is_empty()) { return }
   }
 }
+
+// The pattern number is the first, second or third part. "R5" is a cutter's radius, which would be
+// read as the revision if it came after it.
+data Spelling { place: Few, has_radius: Bool, is_folder: Bool }
+
+fn Job.entry(self, spelling: Spelling) -> Entry {
+  (words, place) = (@words(), spelling.place)
+  radius = present([if spelling.has_radius { "R5" } else { "" }])
+  stem = (words[..place] + @number() + words[place..] + radius + @day() + @mark()).join("_")
+  if @is_hidden { return file("{stem}.tap") }
+  if spelling.is_folder { folder(stem) } else { file("{stem}.nc") }
+}
+
+test "in a mixed folder, the pattern number leads, and stays on each screen that showed it" (
+  jobs: Jobs,
+  spelling: Spelling,
+  screens: [(Columns, Few); 2],
+) {
+  entries = Set.of(jobs.map(job => job.entry(spelling))).keys() + [file("5300.tap")]
+  machines = screens.map(((columns, dots)) => {
+    Machine { ..mill, columns, cut_mark: ".".repeat(dots), extensions: ["nc"] }
+  })
+
+  plan = advise(machines, entries).plan
+  for at, name in plan.suggested {
+    entry = plan.entries[at]
+    number = present(patterns).first_where(pattern => entry.name.contains(pattern)) else continue
+    (front, rest) = name.cut_text("{number}_")
+    expect rest is not none
+    for part in front.split('_') {
+      is_tag = part.bytes.all(byte => byte is 'A'..='Z')
+      expect is_tag or rest?.contains(part) == true
+    }
+
+    for machine in machines {
+      if name.ends_with(".tap") { continue }
+      if machine.label(entry.name, entry.is_folder()).contains(number) {
+        expect machine.label(name, entry.is_folder()).contains(number)
+      }
+    }
+  }
+}
