@@ -17,6 +17,7 @@
 8. No row shows only some of a revision's digits without the survey reporting that row, and no suggested name does so on a machine that could list it.
 9. Adding dates to names never conceals that an old revision shows in place of a hidden later one.
 10. A suggested name keeps every word that tells its file from another of its pattern in its folder.
+11. In a folder of several patterns, no suggested name takes any of a pattern number off a screen that showed it whole.
 
 ## Other rules
 **Ranking**
@@ -49,7 +50,10 @@
 - A name's distinguishing parts are those that any of its look-alikes lacks, or any cutting file of its pattern in its folder, hidden or not. Names with no pattern number of their own count as one pattern.
 - They come first: the pattern number, the words in their old order, the revision, and then any date. The revision goes before the words if rows would otherwise look alike, or a revision be cut short. The shared pattern number, revision and words follow.
 - If neither order serves, these may lead instead: the words that a look-alike lacks, the date, a shared pattern number, a shared revision, or a copy of the end of the word that differs. They're also tried to keep `r2b` from showing as `r2`.
-- The names for one pattern in a folder all use one order. It's the first of those that name the most files, with the fewest letters in front.
+- A folder is mixed if its cutting files and its subfolders that lead to one, hidden or not, have more than one pattern number in their own names. Numbers are compared by their longest run of digits, so `P4471` and `04471` are one. A link to a folder, or a folder that can't be read, is taken to lead to a cutting file.
+- In a mixed folder the pattern number is always a distinguishing part, and comes first in every order, even a name's old one. Only a letter or the copied end of a word may go before it, after any `.` or `_` that the old name starts with.
+- There, if a machine could list the new name, and its row for the old name had room for the whole pattern number, the new row shows it whole too. If no name does that, the report says that no name was found.
+- The names for one pattern in a folder all use one order, though two patterns needn't. It's the first of those that name the most files, with the fewest letters in front.
 - A name whose row already reads that way stays, if renaming its look-alikes is enough.
 - To fit, a name loses shared words from its end, but never one that has a digit or is as short as `B` or `LH`. A folder also keeps the words that another folder of its pattern lacks.
 - If no difference fits on a screen, a letter goes in front, repeated if one would leave the revision cut short. If every order would change how all of a pattern's names are read, they keep their old order behind the letter. If that fails too, the report says that no name was found.

@@ -8,11 +8,14 @@ import ./revisions { separators }
 pub type Role = pattern | revision | word | date
 
 // The first of these that lacks a part of a name. The files and folders are those of its pattern.
-pub type LackedBy = look_alike | cutting_file | fellow_folder | nobody
+// Another pattern in the folder counts only for the pattern number.
+pub type LackedBy = other_pattern | look_alike | cutting_file | fellow_folder | nobody
 
 pub data Piece { text: Text, role: Role, lacked_by: LackedBy }
 
-pub fn Piece.is_distinguishing(self) -> Bool { @lacked_by is :look_alike | :cutting_file }
+pub fn Piece.is_distinguishing(self) -> Bool {
+  @lacked_by is :other_pattern | :look_alike | :cutting_file
+}
 
 // An entry that needs a new name.
 pub data Subject {
@@ -72,6 +75,8 @@ fn subject_of(plan: Plan, at: Int, likeness: Likeness) -> Subject {
   }
 
   pieces = parts.filter(((text, _)) => not text.is_empty()).map(((text, role)) => {
+    if role is :pattern and plan.is_mixed { return Piece { text, role, lacked_by: :other_pattern } }
+
     key = unicode.name_key(text)
     lacked_by = who_lacks(
       likeness.common.has(key),

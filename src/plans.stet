@@ -22,6 +22,7 @@ pub type Plan {
   pub readonly machines: List<Machine>,
   pub readonly entries: List<Entry>,
   pub readonly suggested: Map<Int, Text>,
+  pub readonly is_mixed: Bool,
   // The parts that all of a pattern's cutting files have, or all its folders that lead to one.
   pub readonly shared_parts: Map<Kin, List<Text>>,
   owners: Map<Look, Owner>,
@@ -40,6 +41,7 @@ pub type Plan {
       @owners.get((m, machine.label(name, @entries[at].is_folder()))) == :only(at)
     }
   }
+  claim @is_mixed == has_two_patterns(@entries)
   claim every entry in @entries { has_shared_parts(entry, @shared_parts) }
   // A suggested name keeps the pattern number, the revision and the extension.
   claim every at, name in @suggested { keeps_identity(@entries[at], name) }
@@ -51,7 +53,7 @@ pub type Plan {
   claim every at, name in @suggested { not is_misread(@machines, @entries[at], name) }
   // In a folder of several patterns, it takes none of its pattern number off a row that had it all.
   claim every at, name in @suggested {
-    not has_two_patterns(@entries) or not hides_pattern(@machines, @entries[at], name)
+    not @is_mixed or not hides_pattern(@machines, @entries[at], name)
   }
   // On every machine, it looks like no other entry's old name,
   claim every at, name in @suggested {
@@ -100,6 +102,26 @@ spec fn has_two_patterns(entries: [Entry]) -> Bool {
       work_pattern(a) is some(first) and work_pattern(b) is some(second) and first != second
     }
   }
+}
+
+fn mixes_patterns(entries: [Entry]) -> Bool {
+  claim result == has_two_patterns(entries)
+
+  var first: Text? = none
+  for at, entry in entries {
+    invariant every seen in entries[..at] {
+      work_pattern(seen) is none or work_pattern(seen) == first
+    }
+
+    invariant first is none or any seen in entries[..at] { work_pattern(seen) == first }
+
+    if not entry.is_work { continue }
+    key = name_of(entry).pattern_key() else continue
+    if first is some(other) and other != key { return true }
+    first = key
+  }
+
+  false
 }
 
 fn shared_parts_of(entries: [Entry]) -> Map<Kin, List<Text>> {
@@ -162,6 +184,7 @@ pub fn Plan.new(machines: [Machine], entries: [Entry]) -> Plan {
     machines,
     entries,
     suggested: Map(),
+    is_mixed: mixes_patterns(entries),
     shared_parts: shared_parts_of(entries),
     owners,
     folded_names,
@@ -187,11 +210,12 @@ pub fn Plan.fits(self, at: Size, name: Str) -> Bool {
     )
 }
 
-pub type Refusal = unsuitable | cut_short | taken
+pub type Refusal = unsuitable | hides_pattern | cut_short | taken
 
 pub fn Plan.refusal(self, at: Size, name: Str) -> Refusal? {
   claim if result is none { keeps_identity(@entries[at], name) }
   claim if result is none { drops_only_shared(@entries[at], name, @shared_parts) }
+  claim if result is none and @is_mixed { not hides_pattern(@machines, @entries[at], name) }
   claim if result is none { not is_misread(@machines, @entries[at], name) }
   claim if result is none {
     every m, machine in @machines {
@@ -204,6 +228,7 @@ pub fn Plan.refusal(self, at: Size, name: Str) -> Refusal? {
   entry = @entries[at]
   if not @fits(at, name) or not keeps_identity(entry, name) { return :unsuitable }
   if not drops_only_shared(entry, name, @shared_parts) { return :unsuitable }
+  if @is_mixed and hides_pattern(@machines, entry, name) { return :hides_pattern }
   if is_misread(@machines, entry, name) { return :cut_short }
   if @folded_names.has(unicode.fold_simple(name)) { return :taken }
 

@@ -54,3 +54,28 @@ test "a revision mustn't be cut short, except on a machine that wouldn't list th
   picky = Machine { ..narrow, extensions: ["nc"] }
   expect Plan.new([mill, picky], entries).refusal(0, "A_r10_cope_4471.tap") is none
 }
+
+test "a pattern number may leave a screen only if the folder has no other, or it wasn't all there" {
+  cope = file("4471_pump_cope.tap")
+  mixed = [cope, file("pump_4472_cope.tap")]
+  expect Plan.new([mill], mixed).refusal(0, "cope_4471.tap") == :hides_pattern
+  expect Plan.new([mill], mixed).refusal(0, "ABC_4471_cope.tap") is none
+  expect Plan.new([mill], mixed).refusal(1, "cope_4472.tap") is none
+  expect Plan.new([mill], [cope, file("P04471_cope.nc")]).refusal(0, "cope_4471_pump.tap") is none
+  expect Plan.new([Machine { ..mill, extensions: ["nc"] }], mixed).refusal(0, "cope_4471.tap")
+    is none
+
+  // The old name is too long to be listed, but its row would have had room.
+  strict = Machine { ..mill, max_name_length: 14 }
+  expect Plan.new([strict], mixed).refusal(0, "cope_4471.tap") == :hides_pattern
+}
+
+test "a pattern number has to stay on the screen to its last character" {
+  number = each("HX-4471-02", "pn 12", "4471B", "4471u\u{308}")
+  entries = [file("{number}_cope.nc"), file("5300.nc")]
+  for spare in 1..=4 {
+    columns = unicode.display_width(number) + spare
+    plan = Plan.new([Machine { ..mill, columns, cut_mark: "~", upper_case: true }], entries)
+    expect (plan.refusal(0, "A_{number}_cope.nc") == :hides_pattern) == (spare < "A_~".size)
+  }
+}

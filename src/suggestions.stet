@@ -4,7 +4,7 @@ import ./differences { Subject, subjects_by_pattern }
 import ./machines { Machine }
 import ./plans { Look, Plan, looks_of }
 import ./tree { Entry }
-import ./wording { Draft, Style, as_written, reword }
+import ./wording { Draft, Style, as_written, reword, with_pattern_first }
 
 // These can't be mistaken for a digit, or for the start of a pattern number or a revision.
 const tag_letters = "ABCDEFGHJKLMNSTUWXYZ"
@@ -115,7 +115,10 @@ fn best_trial(plan: Plan, subjects: [Subject]) -> Trial {
 
   // Any order may change how a name is read, as it would make "R5" the revision of "R5_ball_r3".
   if best.flaws.nameless == subjects.size {
-    best.drafts = subjects.map(subject => as_written(plan.entries[subject.at].name))
+    best.drafts = subjects.map(subject => {
+      entry = plan.entries[subject.at]
+      as_written(if plan.is_mixed { with_pattern_first(entry) } else { entry.name })
+    })
   }
 
   best
@@ -227,7 +230,7 @@ fn tagged(plan: Plan, at: Int, take letters: Text, draft: Draft) -> Text? {
     name = shortened(plan, at, "{letters}_", copy draft)
     match plan.refusal(at, name) {
       none | some(:taken) => return name
-      some(:unsuitable) => return none
+      some(:unsuitable | :hides_pattern) => return none
       some(:cut_short) => letters.push(letters[0])
     }
   }

@@ -14,8 +14,10 @@ fn renamed(machines: [Machine], old_names: [Str]) -> Text {
 }
 
 test "only look-alikes are renamed, and their difference comes first" {
+  expect renamed([mill], ["4471_pump_cope_r9.nc", "4471_pump_drag_r9.nc", "end cap.nc"])
+    == "cope_4471_r9_pump.nc drag_4471_r9_pump.nc end cap.nc"
   expect renamed([mill], ["4471_pump_cope_r9.nc", "4471_pump_drag_r9.nc", "cap 12.nc"])
-    == "cope_4471_r9_pump.nc drag_4471_r9_pump.nc cap 12.nc"
+    == "4471_cope_r9_pump.nc 4471_drag_r9_pump.nc cap 12.nc"
 }
 
 test "the revision leads if a long word would push it off the screen" {
@@ -112,10 +114,8 @@ test "a name that's in order already doesn't make the revision lead" {
 }
 
 test "rows don't differ by order alone, though only one name looks like another pattern's" {
-  names = [
-    "pump_housing_4471_r8", "pump_housing_4471_r9", "pump_housing_5000_r7", "pump_4471_r8",
-    "pump_4471_r9",
-  ]
+  other = each("pump_housing_5000_r7", "pump_housing_r7")
+  names = ["pump_housing_4471_r8", "pump_housing_4471_r9", other, "pump_4471_r8", "pump_4471_r9"]
   rows = renamed([mill], names)
     .words()
     .map(name => name.first_bytes(8).split('_').list().sorted().join("_"))
@@ -125,6 +125,18 @@ test "rows don't differ by order alone, though only one name looks like another 
 test "a name keeps its old order, behind a letter, if no other reads the same" {
   expect renamed([mill], ["4471_R5_cope_r3", "4471_R5_drag_r3"])
     == "A_4471_R5_cope_r3 B_4471_R5_drag_r3"
+}
+
+test "in a mixed folder, the pattern number leads even a name that keeps its old order" {
+  expect renamed([mill], ["ball R5 (4471) cope r3.nc", "ball R5 (4471) drag r3.nc", "cap 12"])
+    == "A_4471_ball R5_cope r3.nc B_4471_ball R5_drag r3.nc cap 12"
+}
+
+test "in a mixed folder, the copied end of a word may go before the pattern number" {
+  expect renamed([mill], ["4471_setup11", "4471_setup12", "5300"])
+    == "11_4471_setup11 12_4471_setup12 5300"
+  expect renamed([Machine { ..mill, columns: 6 }], ["4471_setup11", "4471_setup12", "5300"])
+    == "A_4471_setup11 B_4471_setup12 5300"
 }
 
 test "folders don't lose or bury cope and drag either" {

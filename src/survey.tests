@@ -24,8 +24,10 @@ fn Picker.row(self, name: Str) -> Text { name.first_bytes(@columns) }
 // Ten is the only revision here that has two digits, and there's no revision one.
 fn Picker.misreads(self, name: Str) -> Bool { @row(name).ends_with("r1") }
 
+fn Picker.could_list(self, job: Job) -> Bool { @lists_tap or not job.is_tap }
+
 fn Picker.shown(self, jobs: [Job]) -> List<Job> {
-  copy jobs.filter(job => @lists_tap or not job.is_tap).first_items(@rows)
+  copy jobs.filter(job => @could_list(job)).first_items(@rows)
 }
 
 fn machines_for(pickers: [Picker]) -> List<Machine> {
@@ -106,10 +108,17 @@ test "following the advice leaves no look-alikes, and loses no number" (
   pickers: [Picker; 2],
 ) {
   jobs = in_name_order(generated)
-  var new_names = jobs.map(job => job.name())
+  var new_names = jobs.map(job => job.name()), unsolved = List<Int>()
   for _, advice in advice_by_folder(machines_for(pickers), folder_of(jobs)) {
-    expect advice.unsolved.is_empty()
+    unsolved = advice.unsolved
     for at, name in advice.plan.suggested { new_names[at] = name }
+  }
+
+  // A name is always found, unless the letters that it needs would push its pattern number off.
+  is_mixed = jobs.any(job => job.pattern != jobs[0].pattern)
+  for at in unsolved {
+    expect is_mixed
+    expect pickers.any(picker => picker.could_list(jobs[at]) and picker.columns < "AA_4471".size)
   }
 
   for at, job in jobs {
@@ -120,7 +129,11 @@ test "following the advice leaves no look-alikes, and loses no number" (
   for picker in pickers {
     var rows = Set<Text>()
     for at, job in jobs {
-      if job.is_tap and not picker.lists_tap { continue }
+      if not picker.could_list(job) or unsolved.has(at) { continue }
+      if is_mixed {
+        expect picker.row(new_names[at]).contains("{4471 + job.pattern}")
+      }
+
       expect not rows.has(picker.row(new_names[at]))
       expect not picker.misreads(new_names[at])
       rows.add(picker.row(new_names[at]))

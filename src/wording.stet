@@ -1,6 +1,9 @@
 // Ways to reword the names of one pattern, so that what tells them apart comes first.
 import unicode
 import ./differences { Piece, Role, Subject }
+import ./names { name_of }
+import ./revisions { separators }
+import ./tree { Entry, split_extension }
 
 // In order of preference.
 pub type Style =
@@ -17,6 +20,18 @@ pub type Draft { pieces: List<Piece>, extension: Text }
 
 pub fn as_written(name: Str) -> Draft {
   Draft { pieces: [Piece { text: name, role: :word, lacked_by: :look_alike }], extension: "" }
+}
+
+// Moves the pattern number to the front, and leaves the rest of the name in its old order.
+pub fn with_pattern_first(entry: Entry) -> Text {
+  name = name_of(entry)
+  start = name.pattern_end - name.pattern.size
+  if start == 0 { return entry.name }
+
+  (stem, extension) = split_extension(entry.name, entry.is_folder())
+  parts = [name.pattern[..], stem[..start], stem[name.pattern_end..]]
+  parts.map(part => part.trim_chars(separators)).filter(part => not part.is_empty()).join("_")
+    + extension
 }
 
 pub fn Draft.text(self) -> Text { @pieces.map(piece => piece.text).join("_") + @extension }
