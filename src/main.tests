@@ -552,3 +552,13 @@ test "subfolders mix a folder too, and start with their pattern number" with sce
   files = ["4471_pump_corebox/rough.nc", "4471_pump_coverplate/rough.nc", "4472_valve/rough.nc"]
   expect_report(narrow_mill, files, expected)
 }
+
+test "the advice to split a folder comes after the warning that it's overfull" with scenarios {
+  with_shop(() => {
+    for name in ["5300_CAP.nc", "5300_Cap.nc"] { write_file("jobs/pumps/{name}", "") }
+    expect run_command("survey shop.json jobs").stdout.lines().last_items(2) == [
+      "  This folder overfills router, so survey again after renaming.",
+      "  This folder mixes patterns, so a folder for each may allow better names.",
+    ]
+  })
+}

@@ -103,6 +103,10 @@ pub fn suggested_names(by_folder: Map<Text, Advice>) -> Text {
     for machine in advice.overfull_machines() {
       text.add("  This folder overfills {escaped(machine.name)}, so survey again after renaming.\n")
     }
+
+    if advice.suggests_splitting {
+      text.add("  This folder mixes patterns, so a folder for each may allow better names.\n")
+    }
   }
 
   text

@@ -12,8 +12,11 @@ const tag_letters = "ABCDEFGHJKLMNSTUWXYZ"
 // A name that starts with these keeps them, since they're a common way to hide a file.
 const hiding_marks = ascii_set("._")
 
-// `unsolved` has the positions of the entries that need a new name, and got none.
-pub data Advice { plan: Plan, unsolved: List<Int> }
+pub data Advice {
+  plan: Plan,
+  unsolved: List<Int>,  // the positions of the entries that need a new name, and got none
+  suggests_splitting: Bool = false,  // whether a folder for each pattern may allow better names
+}
 
 pub fn advise(machines: [Machine], entries: [Entry]) -> Advice {
   sorted = entries.sorted_by(entry => entry.name)
@@ -29,14 +32,16 @@ pub fn advise(machines: [Machine], entries: [Entry]) -> Advice {
     }
   }
 
+  needing_tags = still_troubled(plan, groups)
   var next_tag = 0
-  for at in still_troubled(plan, groups) {
+  for at in needing_tags {
     draft = left_over.get(at) else panic("every name with no suggestion was left over")
     offer_tagged(edit plan, at, draft, edit next_tag)
   }
 
   unsolved = still_troubled(plan, groups).sorted()
-  Advice { plan, unsolved }
+  suggests_splitting = plan.is_mixed and not needing_tags.is_empty()
+  Advice { plan, unsolved, suggests_splitting }
 }
 
 // The machines that haven't room for the whole folder. No name mends that, and since new names sort

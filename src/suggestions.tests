@@ -139,6 +139,16 @@ test "in a mixed folder, the copied end of a word may go before the pattern numb
     == "A_4471_setup11 B_4471_setup12 5300"
 }
 
+test "any name's letter brings the advice to split a folder, but only a mixed one" {
+  shouting = [Machine { ..mill, upper_case: true }]
+  warm_ups = [file("WARMUP.nc"), file("warmup.nc")]
+  expect advise(shouting, warm_ups + [file("4471.nc"), folder("4472")]).suggests_splitting
+  expect not advise(shouting, warm_ups + [file("4471.nc"), folder("4471")]).suggests_splitting
+
+  tails = ["4471_setup11", "4471_setup12", "5300"].map(name => file(name))
+  expect not advise(shouting, tails).suggests_splitting
+}
+
 test "folders don't lose or bury cope and drag either" {
   long = ["4001_pump_housing_cope", "4001_pump_housing_drag"].map(name => folder(name))
   expect advise([Machine { ..mill, columns: 40, max_name_length: 18 }], long).plan.suggested
