@@ -58,4 +58,5 @@
 - To fit, a name loses shared words from its end, but never one that has a digit or is as short as `B` or `LH`. A folder also keeps the words that another folder of its pattern lacks.
 - If no difference fits on a screen, a letter goes in front, repeated if one would leave the revision cut short. If every order would change how all of a pattern's names are read, they keep their old order behind the letter. If that fails too, the report says that no name was found.
 - No name mends a folder that has too many rows, and new names may sort differently, so the report warns of that.
+- The letters run on through a folder. In a mixed one, the names that this leaves out, as when two letters would push the pattern number off, start again from `A` for each pattern.
 - If any name in a mixed folder gets a letter, or none is found, the folder's suggestions end by saying that a folder for each pattern may allow better names.

@@ -2,6 +2,7 @@
 import ./cut_revisions { cuts_revision, cuts_revision_letter }
 import ./differences { Subject, subjects_by_pattern }
 import ./machines { Machine }
+import ./names { name_of }
 import ./plans { Look, Plan, looks_of }
 import ./tree { Entry }
 import ./wording { Draft, Style, as_written, reword, with_pattern_first }
@@ -33,10 +34,14 @@ pub fn advise(machines: [Machine], entries: [Entry]) -> Advice {
   }
 
   needing_tags = still_troubled(plan, groups)
-  var next_tag = 0
-  for at in needing_tags {
-    draft = left_over.get(at) else panic("every name with no suggestion was left over")
-    offer_tagged(edit plan, at, draft, edit next_tag)
+  offer_tags(edit plan, needing_tags, left_over, rivals: plan.entries.size)
+
+  // The tags may have grown too long to leave room for a pattern number. Rows that show different
+  // numbers can share a tag, so each pattern starts again from A.
+  if plan.is_mixed {
+    for _, kin in needing_tags.group_by(at => name_of(sorted[at]).pattern_key()) {
+      offer_tags(edit plan, kin, left_over, rivals: kin.size + tag_letters.size)
+    }
   }
 
   unsolved = still_troubled(plan, groups).sorted()
@@ -157,7 +162,9 @@ fn try_drafts(plan: Plan, subjects: [Subject], take drafts: List<Draft>) -> Tria
 // Counts the names that a tag won't help. A machine may hide one tag, so this tries two.
 fn Trial.count_nameless(edit self, plan: Plan, subjects: [Subject]) {
   @flaws.nameless = @unserved.count(member => {
-    [0, 1].all(number => tagged(plan, subjects[member].at, tag(number), @drafts[member]) is none)
+    [0, 1].all(
+      number => tagged(plan, subjects[member].at, tag(number), @drafts[member]) is not :suits(_)
+    )
   })
 }
 
@@ -213,29 +220,39 @@ fn Proposal.loses_letter(self, plan: Plan) -> Bool {
 }
 
 // The last resort, for names with no difference that fits on a screen, is a letter in front.
-fn offer_tagged(edit plan: Plan, at: Int, draft: Draft, edit next_tag: Int) {
+// `rivals` is how many other entries to allow for.
+fn offer_tags(edit plan: Plan, positions: [Int], drafts: Map<Int, Draft>, rivals: Int) {
   // Each old or new name can block a tag on each machine, and one on the disk. If more tags than
   // that are taken, some screen is too narrow to tell them apart.
-  last_tag = 2 * plan.entries.size * (plan.machines.size + 1)
-  var skipped = 0  // A tag that doesn't suit this entry is left for the next.
-  while needs_name(plan, at) and next_tag <= last_tag and skipped < tag_letters.size {
-    if tagged(plan, at, tag(next_tag + skipped), draft) is some(name) {
-      _ = plan.offer(at, name)
-      next_tag += 1
-    } else {
-      skipped += 1
+  last_tag = 2 * rivals * (plan.machines.size + 1)
+  var next_tag = 0
+  for at in positions {
+    draft = drafts.get(at) else panic("every name with no suggestion was left over")
+    var skipped = 0  // A tag that doesn't suit this entry is left for the next.
+    while needs_name(plan, at) and next_tag <= last_tag and skipped < tag_letters.size {
+      match tagged(plan, at, tag(next_tag + skipped), draft) {
+        :suits(name) => {
+          _ = plan.offer(at, name)
+          next_tag += 1
+        }
+        :unsuitable => skipped += 1
+        :hides_pattern => break  // No later tag is shorter.
+      }
     }
   }
 }
 
-// Returns a name that suits the entry, though it may be taken. The tag grows, if need be, to push a
-// revision that's cut short right off the screen.
-fn tagged(plan: Plan, at: Int, take letters: Text, draft: Draft) -> Text? {
+// A name that suits its entry may still be taken.
+type Tagged = suits(name: Text) | unsuitable | hides_pattern
+
+// The tag grows, if need be, to push a revision that's cut short right off the screen.
+fn tagged(plan: Plan, at: Int, take letters: Text, draft: Draft) -> Tagged {
   loop {
     name = shortened(plan, at, "{letters}_", copy draft)
     match plan.refusal(at, name) {
-      none | some(:taken) => return name
-      some(:unsuitable | :hides_pattern) => return none
+      none | some(:taken) => return :suits(name)
+      some(:unsuitable) => return :unsuitable
+      some(:hides_pattern) => return :hides_pattern
       some(:cut_short) => letters.push(letters[0])
     }
   }

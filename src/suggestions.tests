@@ -149,6 +149,16 @@ test "any name's letter brings the advice to split a folder, but only a mixed on
   expect not advise(shouting, tails).suggests_splitting
 }
 
+test "the letters start again for each pattern, once more would push its number off" {
+  var names = List<Text>()
+  for number in 4471..4474 {
+    for setup in 10..25 { names.push("P{number}_housing_setup{setup}.nc") }
+  }
+
+  new_names = renamed([Machine { ..mill, columns: 7 }], names.map(name => name[..])).words().list()
+  for at, name in names { expect new_names[at][1..7] == "_{name[..5]}" }
+}
+
 test "folders don't lose or bury cope and drag either" {
   long = ["4001_pump_housing_cope", "4001_pump_housing_drag"].map(name => folder(name))
   expect advise([Machine { ..mill, columns: 40, max_name_length: 18 }], long).plan.suggested
