@@ -562,3 +562,27 @@ test "the advice to split a folder comes after the warning that it's overfull" w
     ]
   })
 }
+
+test "a revision's letters count as its digits do, and its mark doesn't" with scenarios {
+  expected = """
+    2 risks, worst first
+
+    1. A revision is cut short, and reads as another
+         4471_cope_r2b.nc
+       mill shows it as |4471_COPE_R2|
+
+    2. A revision is cut short, and reads as another
+         471_cap_revAB.nc
+       mill shows it as |471_CAP_REVA|
+
+    Suggested names
+
+    ./
+      4471_cope_r2b.nc -> 4471_r2b_cope.nc
+      471_cap_revAB.nc -> 471_revAB_cap.nc
+
+    """
+
+  files = ["4471_cope_r2b.nc", "4472_cap_revB.nc", "471_cap_revAB.nc"]
+  expect_report(narrow_mill, files, expected)
+}
