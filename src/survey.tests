@@ -141,15 +141,30 @@ test "following the advice leaves no look-alikes, and loses no number" (
   }
 }
 
-// In the next test's names, 7, 8 and 9 are only ever digits of the revision.
+// In the next test's names, these are only ever digits and letters of the revision.
+const revision_bytes = ascii_set("789XYx")
+
 fn shows_part_of_revision(machine: Machine, name: Str, is_folder: Bool) -> Bool {
-  shown = machine.label(name, is_folder).bytes.count(byte => byte is '7'..='9')
-  0 < shown < name.bytes.count(byte => byte is '7'..='9')
+  shown = machine.label(name, is_folder).bytes.count(byte => revision_bytes.has(byte))
+  0 < shown < name.bytes.count(byte => revision_bytes.has(byte))
 }
 
-test "a row is reported and renamed just if it shows only some of its revision's digits" {
+test "a row is reported and renamed just if it shows only some of its revision's digits and letters" {
   lead = each("", "4421_cope_", "Tu\u{308}r\u{200b} 鋳型 ")
-  revision = each("r7", "r78", "Rev. 789", "v7.89", "r78b", "revB78")
+  revision = each(
+    "r7",
+    "r78",
+    "Rev. 789",
+    "v7.89",
+    "r7x",
+    "r78x",
+    "ver7.8X",
+    "revX",
+    "revX7",
+    "revX78",
+    "revXY",
+    "Revision XY7",
+  )
   is_folder = each(false, true)
   name = "{lead}{revision}_P12{if is_folder { "" } else { ".nc" }}"
   jobs = tree_of([if is_folder { "{name}/a.nc" } else { name }])
