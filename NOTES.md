@@ -1,7 +1,6 @@
 # Notes
 
 ## Open questions
-- Should a row that shows `r2b` as `r2`, or `revAB` as `revA`, be reported? The ticket speaks only of digits, so it isn't.
 - Is `02.11.2026` the 2nd of November? A date that ends with its year may start with its day or its month, so it never counts as the same date as one that starts with its year.
 - Is `HX-20260301` a pattern number, or a word and a date? It's read as the pattern number if the name has no other. Eight digits after `P`, `PN` or `PAT` are always a pattern number, and what follows a revision's mark, as in `v20260301`, is always a revision.
 - Should two patterns in a folder share one order too? Each has its own, so on a screen too narrow for the pattern number, one may get `cope_r8_` and the next `r8_cope_`.
@@ -14,7 +13,7 @@
 5. A suggested name keeps the pattern number and the revision.
 6. A suggested name looks like no other name in its folder, old or suggested, on any described machine.
 7. The survey never changes the job tree.
-8. No row shows only some of a revision's digits without the survey reporting that row, and no suggested name does so on a machine that could list it.
+8. No row shows only some of a revision's digits and letters without the survey reporting that row, and no suggested name does so on a machine that could list it.
 9. Adding dates to names never conceals that an old revision shows in place of a hidden later one.
 10. A suggested name keeps every word that tells its file from another of its pattern in its folder.
 11. In a folder of several patterns, no suggested name takes any of a pattern number off a screen that showed it whole.
@@ -37,7 +36,7 @@
 **Screens**
 - Extensions, `hide` patterns and sorting ignore case.
 - A folder never looks like a file. Look-alike folders are identical if the cutting files below them match in names and bytes.
-- A revision is cut short if a row shows some of its digits but not all, counting those of a minor part. That's reported for listed cutting files and folders that lead to one, except on a machine where the row is a look-alike.
+- A revision is cut short if a row shows some of its digits and letters but not all, counting those of a minor part, and not the mark, such as `r` or `rev`. That's reported for listed cutting files and folders that lead to one, except on a machine where the row is a look-alike.
 - Other files take up rows, but are reported only if they look like a cutting file, and are never renamed.
 - A link is followed while it stays in the tree. A link to a folder takes a row, but what's in it is surveyed only under its real path. A link that's broken or leads outside is listed as not surveyed.
 - Pipes, sockets and devices take no row. FAT's hidden attribute isn't read.
@@ -49,7 +48,7 @@
 - A new name passes a machine's filters, unless that machine hid the old one for something other than its length. Then it stays hidden there.
 - A name's distinguishing parts are those that any of its look-alikes lacks, or any cutting file of its pattern in its folder, hidden or not. Names with no pattern number of their own count as one pattern.
 - They come first: the pattern number, the words in their old order, the revision, and then any date. The revision goes before the words if rows would otherwise look alike, or a revision be cut short. The shared pattern number, revision and words follow.
-- If neither order serves, these may lead instead: the words that a look-alike lacks, the date, a shared pattern number, a shared revision, or a copy of the end of the word that differs. They're also tried to keep `r2b` from showing as `r2`.
+- If neither order serves, these may lead instead: the words that a look-alike lacks, the date, a shared pattern number, a shared revision, or a copy of the end of the word that differs.
 - A folder is mixed if its cutting files and its subfolders that lead to one, hidden or not, have more than one pattern number in their own names. Numbers are compared by their longest run of digits, so `P4471` and `04471` are one. A link to a folder, or a folder that can't be read, is taken to lead to a cutting file.
 - In a mixed folder the pattern number is always a distinguishing part, and comes first in every order, even a name's old one. Only a letter or the copied end of a word may go before it, after any `.` or `_` that the old name starts with.
 - There, if a machine could list the new name, and its row for the old name had room for the whole pattern number, the new row shows it whole too. If no name does that, the report says that no name was found.

@@ -1,4 +1,4 @@
-// Finds the rows that end partway through a revision, so that r10 reads as r1.
+// Finds the rows that end partway through a revision, so that r10 reads as r1, or r2b as r2.
 import ./machines { Machine }
 import ./names { name_of }
 import ./revisions { find_mark }
@@ -6,40 +6,20 @@ import ./risks { Risk, Sighting }
 import ./screens { Screen }
 import ./tree { Entry, join, split_extension }
 
-// Positions in a name. The revision's end is past its last digit if a letter follows, as in "r2b".
-data Span { first_digit: Size, last_digit: Size, last: Size }
-
-fn revision_span(entry: Entry) -> Span? {
-  mark = try find_mark(split_extension(entry.name, entry.is_folder()).0)
-  spelling = entry.name.bytes[mark.start..mark.end]
-  Span {
-    first_digit: mark.start + (try spelling.find_where(byte => byte.is_digit())),
-    last_digit: mark.start + (try spelling.find_last_where(byte => byte.is_digit())),
-    last: mark.end - 1,
-  }
-}
-
 // An ASCII character of a name shows on a screen if changing it changes the row.
 fn shows(machine: Machine, entry: Entry, at: Size) -> Bool {
   changed = "{entry.name[..at]}*{entry.name[at + 1..]}"
   machine.label(changed, entry.is_folder()) != machine.label(entry.name, entry.is_folder())
 }
 
-fn is_cut_between(machine: Machine, entry: Entry, first: Size, last: Size) -> Bool {
-  first < last and shows(machine, entry, first) and not shows(machine, entry, last)
-}
-
-// Whether the entry's row shows some digits of its revision, but not all.
+// Whether the entry's row shows some of its revision's digits and letters, but not all.
 pub fn cuts_revision(machine: Machine, entry: Entry) -> Bool {
-  span = revision_span(entry) else return false
-  is_cut_between(machine, entry, span.first_digit, span.last_digit)
+  mark = find_mark(split_extension(entry.name, entry.is_folder()).0) else return false
+  (first, last) = (mark.value_start, mark.end - 1)
+  first < last
+    and shows(machine, entry, first)
+    and not shows(machine, entry, last)
     and name_of(entry).revision is not :unmarked  // "V4471" may be a pattern.
-}
-
-// Whether the row shows all of the revision's digits, but not the letter that follows them.
-pub fn cuts_revision_letter(machine: Machine, entry: Entry) -> Bool {
-  span = revision_span(entry) else return false
-  is_cut_between(machine, entry, span.last_digit, span.last)
 }
 
 fn risk_of(machine: Machine, folder: Str, entry: Entry) -> Risk {

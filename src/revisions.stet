@@ -40,8 +40,8 @@ table Marker | strength: Int {
 const marker_initials =
   ascii_set_where(byte => Marker.all.any(marker => marker.name[0] == byte.lower_ascii()))
 
-// A revision, and the bytes of the name that spell it.
-pub data Mark { revision: Revision, start: Size, end: Size, strength: Int }
+// A revision, and the bytes of the name that spell it. In "rev2b", the value is "2b".
+pub data Mark { revision: Revision, start: Size, value_start: Size, end: Size, strength: Int }
 
 // Of several marks that are equally strong, returns the last.
 pub fn find_mark(stem: [u8]) -> Mark? {
@@ -79,7 +79,7 @@ fn mark_at(stem: [u8], start: Size, marker: Marker) -> Mark? {
     try read_numbered(rest)
   }
 
-  Mark { revision, start, end: at + size, strength: marker.strength }
+  Mark { revision, start, value_start: at, end: at + size, strength: marker.strength }
 }
 
 // Reads "10", "2.10" or "2b" from the start of the text, and returns its size too.

@@ -1,5 +1,5 @@
 // Searches for names to suggest in one folder. The plan has the last word on each.
-import ./cut_revisions { cuts_revision, cuts_revision_letter }
+import ./cut_revisions { cuts_revision }
 import ./differences { Subject, subjects_by_pattern }
 import ./machines { Machine }
 import ./names { name_of }
@@ -104,7 +104,7 @@ data Trial {
 }
 
 // How many names have each flaw, worst first.
-data Flaws { nameless: Int = 0, unserved: Int = 0, loses_letter: Int = 0 }
+data Flaws { nameless: Int = 0, unserved: Int = 0 }
 
 Flaws is Ordered
 
@@ -148,7 +148,6 @@ fn try_drafts(plan: Plan, subjects: [Subject], take drafts: List<Draft>) -> Tria
     is_distinct = candidate.looks.all(look => counts.get(look) == 1)
     if is_distinct and candidate.stays { continue }
     if is_distinct and plan.refusal(proposal.at, proposal.name) is none {
-      if proposal.loses_letter(plan) { trial.flaws.loses_letter += 1 }
       trial.proposals.push(proposal)
     } else {
       trial.flaws.unserved += 1
@@ -209,14 +208,6 @@ fn shortened(plan: Plan, at: Int, prefix: Str, take draft: Draft) -> Text {
     name = lead + prefix + draft.text()
     if plan.fits(at, name) or not draft.drop_last_word() { return name }
   }
-}
-
-// Whether a screen would show r2b as r2. That's allowed, but another order is better.
-fn Proposal.loses_letter(self, plan: Plan) -> Bool {
-  renamed = Entry { ..plan.entries[@at], name: @name }
-  plan.machines.any(
-    machine => machine.could_list(renamed) and cuts_revision_letter(machine, renamed)
-  )
 }
 
 // The last resort, for names with no difference that fits on a screen, is a letter in front.

@@ -31,7 +31,7 @@ test "revision ten isn't cut down to read as revision one" {
     == "r10_cover_4471_pump r9_plate_4471_pump"
 }
 
-test "a revision's last letter stays on the screen if an order allows it" {
+test "revision 2b isn't cut down to read as revision 2" {
   expect renamed([mill], ["4471_pump_cover_r2b", "4471_pump_plate_r9"])
     == "r2b_cover_4471_pump r9_plate_4471_pump"
 }
