@@ -1,9 +1,8 @@
 # Notes
 
 ## Open questions
-- Is `02.11.2026` the 2nd of November? A date that ends with its year may start with its day or its month, so it never counts as the same date as one that starts with its year.
-- Is `HX-20260301` a pattern number, or a word and a date? It's read as the pattern number if the name has no other. Eight digits after `P`, `PN` or `PAT` are always a pattern number, and what follows a revision's mark, as in `v20260301`, is always a revision.
-- Should two patterns in a folder share one order too? Each has its own, so on a screen too narrow for the pattern number, one may get `cope_r8_` and the next `r8_cope_`.
+- Are `4471-01` and `4471-02`, `4471A` and `4471B`, or `HX-4471` and `AB-4471` two patterns? Each pair counts as one, as it does when revisions are compared, so it doesn't make a folder mixed. The numbers still lead their files' new names, but a letter in front may push their ends off the screen.
+- May a name in a mixed folder have both a letter and the copied end of a word before its pattern number, as in `A_20_4471_operation20_r1.nc`? It may, as in other folders, if every row that showed the whole number still does.
 
 ## Rules that must always hold
 1. Look-alike rows with different contents always rank above look-alikes with identical contents.
@@ -14,7 +13,7 @@
 6. A suggested name looks like no other name in its folder, old or suggested, on any described machine.
 7. The survey never changes the job tree.
 8. No row shows only some of a revision's digits and letters without the survey reporting that row, and no suggested name does so on a machine that could list it.
-9. Adding dates to names never conceals that an old revision shows in place of a hidden later one.
+9. Adding dates to names, in the forms that are read as dates, never conceals that an old revision shows in place of a hidden later one.
 10. A suggested name keeps every word that tells its file from another of its pattern in its folder.
 11. In a folder of several patterns, no suggested name takes any of a pattern number off a screen that showed it whole.
 
@@ -28,6 +27,8 @@
 - A name with no revision is older than any name with one. `AA` follows `Z`.
 - The pattern number is one that follows `P`, `PN`, `PAT` or `PATTERN`. Otherwise it's the word with the longest number, such as `HX-4471-02`. A date never counts, and a year or a number with a unit counts last.
 - A date is `2026-11-02` or `2.11.2026`, with hyphens or dots, or `20261102`, from 1980 to 2099. The first form may end with a letter or a time, such as `T1030`. A date counts even if it's joined to another part, as in `4471-2026-11-02`.
+- A date that ends with its year may start with its day or its month, so `02.11.2026` never counts as the same date as `2026-11-02`.
+- Eight digits after `P`, `PN` or `PAT` are always a pattern number, and what follows a revision's mark, as in `v20260301`, is always a revision. `HX-20260301` is the pattern number if the name has no other.
 - Files are revisions of one job if they share a pattern number and words, in any order, case, extension or folder, and whatever their dates. With only the pattern number in common, the one that shows "may be older".
 - The revision decides which file of a job is later. If the revisions are the same or both absent, and the dates differ or only one name has one, the file that shows "may be older". A hidden file is a spare only if a later revision shows, or the same revision with the same date.
 - A name with no pattern number or no revision takes its folder's, as in `4471/rev10/cope.nc`. One with no pattern number takes its folder's words too, and its folder's date if it has none.
