@@ -100,6 +100,7 @@ data Trial {
   drafts: List<Draft>,
   proposals: List<Proposal> = [],  // the names that need no tag
   unserved: List<Int> = [],        // the positions among the drafts of those that do
+  staying: List<Int> = [],         // and of those that keep their old name
   flaws: Flaws = Flaws {},
 }
 
@@ -146,8 +147,9 @@ fn try_drafts(plan: Plan, subjects: [Subject], take drafts: List<Draft>) -> Tria
   for member, candidate in candidates {
     proposal = candidate.proposal
     is_distinct = candidate.looks.all(look => counts.get(look) == 1)
-    if is_distinct and candidate.stays { continue }
-    if is_distinct and plan.refusal(proposal.at, proposal.name) is none {
+    if is_distinct and candidate.stays {
+      trial.staying.push(member)
+    } else if is_distinct and plan.refusal(proposal.at, proposal.name) is none {
       trial.proposals.push(proposal)
     } else {
       trial.flaws.unserved += 1
@@ -158,13 +160,24 @@ fn try_drafts(plan: Plan, subjects: [Subject], take drafts: List<Draft>) -> Tria
   trial
 }
 
-// Counts the names that a tag won't help. A machine may hide one tag, so this tries two.
+// Counts the names that a tag won't help.
 fn Trial.count_nameless(edit self, plan: Plan, subjects: [Subject]) {
-  @flaws.nameless = @unserved.count(member => {
-    [0, 1].all(
-      number => tagged(plan, subjects[member].at, tag(number), @drafts[member]) is not :suits(_)
-    )
-  })
+  nameless = @unserved.filter(member => no_tag_suits(plan, subjects[member].at, @drafts[member]))
+  @flaws.nameless = nameless.size
+  if not plan.is_mixed { return }
+
+  // A pattern number can hold a name to its old row, and then its look-alike can't stay there too.
+  stuck = Set.of(nameless.flat_map(member => subjects[member].old_looks))
+  for member in @staying {
+    if not subjects[member].old_looks.any(look => stuck.has(look)) { continue }
+    @flaws.unserved += 1
+    if no_tag_suits(plan, subjects[member].at, @drafts[member]) { @flaws.nameless += 1 }
+  }
+}
+
+// A machine may hide one tag, so this tries two.
+fn no_tag_suits(plan: Plan, at: Int, draft: Draft) -> Bool {
+  [0, 1].all(number => tagged(plan, at, tag(number), draft) is not :suits(_))
 }
 
 // If the old name stays, the looks are its own.

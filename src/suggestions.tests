@@ -159,6 +159,14 @@ test "the letters start again for each pattern, once more would push its number 
   for at, name in names { expect new_names[at][1..7] == "_{name[..5]}" }
 }
 
+test "an order gains nothing by a name that stays, if its look-alike gets no name" {
+  machines = [Machine { ..mill, columns: 7 }, Machine { ..mill, columns: 4, extensions: ["nc"] }]
+  names = ["4471.nc", "4473_cap_r8.nc", "4473_housing_r9.nc", "4473_housing_r9.tap"]
+  advice = advise(machines, names.map(name => file(name)))
+  expect advice.plan.suggested.values() == ["A_4473_housing_r9.tap"]
+  expect advice.unsolved == [1, 2]
+}
+
 test "folders don't lose or bury cope and drag either" {
   long = ["4001_pump_housing_cope", "4001_pump_housing_drag"].map(name => folder(name))
   expect advise([Machine { ..mill, columns: 40, max_name_length: 18 }], long).plan.suggested
