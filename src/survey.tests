@@ -115,10 +115,12 @@ test "following the advice leaves no look-alikes, and loses no number" (
   }
 
   // A name is always found, unless the letters that it needs would push its pattern number off.
+  // Those are at most two, and one more to keep revision ten from being cut short.
   is_mixed = jobs.any(job => job.pattern != jobs[0].pattern)
   for at in unsolved {
     expect is_mixed
-    expect pickers.any(picker => picker.could_list(jobs[at]) and picker.columns < "AA_4471".size)
+    start = if jobs[at].name().contains("r10") { "AAA_4471" } else { "AA_4471" }
+    expect pickers.any(picker => picker.could_list(jobs[at]) and picker.columns < start.size)
   }
 
   for at, job in jobs {
