@@ -1,3 +1,5 @@
+import ./model_names { Stem }
+
 fn parts(text: Str) -> Text {
   name = parse(text, false)
   "{name.pattern}|{name.revision_text}|{name.words.join(" ")}"
@@ -71,4 +73,19 @@ test "a pattern number ends where the name says" (picks: List<u8>, tail: Text, i
 test "the same digits elsewhere in a name aren't its pattern number" {
   start = each("12", "op12_12", "Rev. 12 (12", "2026-12-14_cap_12", "Tür__12")
   expect parse("{start}_op12.nc", false).pattern_end == start.size
+}
+
+test "a generated name is read as it was made" (stem: Stem, is_folder: Bool) {
+  extension = if is_folder { "" } else { ".nc" }
+  name = parse(stem.text() + extension, is_folder)
+  expect name.pattern == stem.pattern()
+  expect name.revision_text == stem.revision()
+  expect name.words.filter(word => not is_date(word)) == stem.words()
+  expect name.words.filter(word => is_date(word)).join("") == stem.meaning.date.text
+  expect name.extension == extension
+}
+
+test "the later revision is the later, however each name is written" (a: Stem, b: Stem) {
+  expect parse(a.text(), true).revision.is_later_than(parse(b.text(), true).revision)
+    == a.meaning.issue.follows(b.meaning.issue)
 }
