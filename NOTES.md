@@ -1,6 +1,7 @@
 # Notes
 
 ## Open questions
+- Is the `r100` in `cope_r100.nc` a revision or a pattern number? With no other pattern number in the name, it's read as the pattern number, as `V4471` is, even in a folder called `4471`. So if it's hidden and `cope_r99.nc` shows, the survey reports an invisible job, and not an old revision as rule 3 would have it. `cope_rev100.nc` and `4471_cope_r100.nc` are revisions.
 - Are `4471-01` and `4471-02`, `4471A` and `4471B`, or `HX-4471` and `AB-4471` two patterns? Each pair counts as one, as it does when revisions are compared, so it doesn't make a folder mixed. The numbers still lead their files' new names, but a letter in front may push their ends off the screen.
 - May a name in a mixed folder have both a letter and the copied end of a word before its pattern number, as in `A_20_4471_operation20_r1.nc`? It may, as in other folders, if every row that showed the whole number still does.
 
@@ -24,6 +25,7 @@
 
 **Names**
 - A revision is `rev` or `revision` with a number or letters, or `version`, `ver`, `r` or `v` with a number, in that order of trust. Of equal marks, the last counts. It may have a minor part, as in `r2.10`, `r2b` or `revB2`.
+- `r` or `v` with a number of 100 or more is the pattern number if the name has no other, unless that number looks like a date. `r010` is always a revision.
 - A name with no revision is older than any name with one. `AA` follows `Z`.
 - The pattern number is one that follows `P`, `PN`, `PAT` or `PATTERN`. Otherwise it's the word with the longest number, such as `HX-4471-02`. A date never counts, and a year or a number with a unit counts last.
 - A date is `2026-11-02` or `2.11.2026`, with hyphens or dots, or `20261102`, from 1980 to 2099. The first form may end with a letter or a time, such as `T1030`. A date counts even if it's joined to another part, as in `4471-2026-11-02`.

@@ -16,6 +16,13 @@ test "revision nine shows where ten is hidden" {
   expect verdict(["cope_r9.nc", "cope_r10.tap"]) == "old_revision cope_r9.nc"
 }
 
+test "a padded or date-like revision counts, though the name has no pattern number" {
+  folder = each("", "4471/")
+  (earlier, later) = each(("r009", "r010"), ("V0009", "V0010"), ("v20260301", "v20260302"))
+  expect verdict(["{folder}cope_{earlier}.nc", "{folder}cope_{later}.tap"])
+    == "old_revision {folder}cope_{earlier}.nc"
+}
+
 test "a hidden file is a spare if the same or a later revision shows" {
   expect verdict(["4471_r8.nc", "4471_r10.nc", "4471_r9.tap"]) == "hidden_spare 4471_r10.nc"
   expect verdict(["4471_r10.nc", "4471_r10.tap"]) == "hidden_spare 4471_r10.nc"

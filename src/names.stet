@@ -29,11 +29,17 @@ pub fn parse(name: Str, is_folder: Bool) -> Name {
   revision_text = stem[mark.start..mark.end]
   blank = "_".repeat(revision_text.size)
   rest = without_revision("{stem[..mark.start]}{blank}{stem[mark.end..]}", extension)
+  if rest.pattern.is_empty() and may_be_code(revision_text) {
+    return without_revision(stem, extension)
+  }
 
-  // With no other number beside it, "V4471" is a pattern.
-  is_code = revision_text.skip(1, digit_bytes) > min_pattern_digits
-  if rest.pattern.is_empty() and is_code { return without_revision(stem, extension) }
   Name { ..rest, revision_text, revision: mark.revision }
+}
+
+// With no other number beside it, "V4471" is a pattern. "r010" and "v20260301" never are.
+fn may_be_code(revision_text: [u8]) -> Bool {
+  digits = revision_text.skip(1, digit_bytes) - revision_text.skip(1, "0")
+  digits >= min_pattern_digits and date_at(revision_text, 1) is none
 }
 
 pub fn name_of(entry: Entry) -> Name { parse(entry.name, entry.is_folder()) }
