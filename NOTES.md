@@ -34,6 +34,7 @@
 - Files are revisions of one job if they share a pattern number and words, in any order, case, extension or folder, and whatever their dates. With only the pattern number in common, the one that shows "may be older".
 - The revision decides which file of a job is later. If the revisions are the same or both absent, and the dates differ or only one name has one, the file that shows "may be older". A hidden file is a spare only if a later revision shows, or the same revision with the same date.
 - A name with no pattern number or no revision takes its folder's, as in `4471/rev10/cope.nc`. One with no pattern number takes its folder's words too, and its folder's date if it has none.
+- A name with its own pattern number, in a folder that has another, belongs to a job of that folder's, so `4471/op100.nc` and `5000/op100.nc` are two jobs.
 - A hidden file is compared with what shows in its own folder, and with the rest of the tree only if none of that job shows there. That goes by names, and not by contents.
 
 **Screens**

@@ -60,6 +60,12 @@ test "the same name in another job's folder is another job" {
   expect verdict(["pump/cope.nc", "valve/cope.tap"]) == "invisible_job valve/cope.tap"
 }
 
+test "a prefix on a folder's pattern number doesn't make another job" {
+  expect verdict(["P4471/op100_r9.nc", "4471/op100_r10.tap"]) == "old_revision P4471/op100_r9.nc"
+  expect verdict(["P20260301/op100.nc", "P20260302/op100.tap"])
+    == "invisible_job P20260302/op100.tap"
+}
+
 const date_forms: List<Text> = [
   "", "2026-11-02", "2027.1.8", "14.12.2026", "3-1-2025", "20261130", "2026-11-02T1030",
   "2026-11-02b",

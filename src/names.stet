@@ -177,7 +177,9 @@ pub fn Name.within(self, folder: Name) -> Name {
     has_date = @words.any(word => is_date(word))
     full.words.extend(folder.words.filter(word => not (has_date and is_date(word))))
   } else if folder.pattern_key() is some(key) and @pattern_key() != key {
-    full.words.push(folder.pattern)  // "4471/op100.nc" and "5000/op100.nc" are two jobs.
+    // "4471/op100.nc" and "5000/op100.nc" are two jobs, and "P4471/op100.nc" is the first.
+    number = without_prefix(folder.pattern)
+    full.words.push(if is_date(number) { folder.pattern } else { number })
   }
 
   full
