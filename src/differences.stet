@@ -3,7 +3,7 @@ import unicode
 import ./dates { is_date }
 import ./names { Name, name_of }
 import ./plans { Look, Plan, looks_of }
-import ./revisions { separators }
+import ./revisions { find_mark, separators }
 
 pub type Role = pattern | revision | word | date
 
@@ -92,9 +92,16 @@ fn subject_of(plan: Plan, at: Int, likeness: Likeness) -> Subject {
     pieces,
     extension: name.extension,
     old_looks: looks_of(plan.machines, entry.name, entry.is_folder()),
-    tail: likeness.tail,
+    tail: before_revision(likeness.tail, name),
     may_stay: likeness.may_stay,
   }
+}
+
+// A tail is copied to the front of a name. A revision there could be cut short unnoticed, since the
+// plan looks only at the last.
+fn before_revision(tail: Str, name: Name) -> Str {
+  mark = find_mark(tail) else return tail
+  if name.revision_text.starts_with(tail[mark.start..mark.end]) { tail[..mark.start] } else { tail }
 }
 
 table who_lacks(in_every_look_alike: Bool, in_every_file: Bool, in_every_fellow: Bool) -> LackedBy {

@@ -191,9 +191,18 @@ pub fn machines_for(pickers: [Picker]) -> List<Machine> {
 // The name is the item's own, or one that was suggested for it.
 pub fn Picker.row(self, item: Item, name: Str) -> Row { @display.row(name, item.extension()) }
 
+fn matches_core(name: Str) -> Bool {
+  chars = name.lower_ascii().char_list()
+  for at in 0..chars.size {
+    if chars[at..] is ['c', _, 'r', 'e', ..] { return true }
+  }
+
+  false
+}
+
 pub fn Picker.filter(self, item: Item, name: Str) -> Filter? {
   if @lists_only_nc and item.file?.extension is some(:tap | :pdf) { return :extension }
-  if @hides_cores and name.lower_ascii().contains("core") { return :pattern("*C?re*") }
+  if @hides_cores and matches_core(name) { return :pattern("*C?re*") }
   if @hides_large and item.file?.body == :large { return :file_size(1) }
   if @max_name_length is some(limit) and name.char_count() > limit { return :name_length(limit) }
   none

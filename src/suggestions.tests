@@ -103,6 +103,14 @@ test "only the names that need a tail get one" {
   ) == "cope_r8_4471.nc cope_r9_4471.nc nc_drag_r9_4471.nc tap_drag_r9_4471.tap"
 }
 
+test "a tail has no copy of the revision, which would read as another if it were cut short" {
+  narrow = Machine { ..mill, columns: 4 }
+  expect renamed([narrow], ["housing_rev10_4471.nc", "housing_v2_4471.nc"])
+    == "housing_rev10_4471.nc v2_4471_housing.nc"
+  expect renamed([narrow], ["housing_r2.10_4471.nc", "housing_v3_4471.nc"])
+    == "housing_r2.10_4471.nc v3_4471_housing.nc"
+}
+
 test "a tag grows if it would leave a revision cut short" {
   shouting = Machine { ..mill, columns: 4, upper_case: true }
   expect renamed([shouting], ["R10.nc", "r10.nc"]) == "AA_R10.nc BB_r10.nc"
