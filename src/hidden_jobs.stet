@@ -77,19 +77,27 @@ fn visible_on(screens: [Screen]) -> Visible {
   visible
 }
 
+// Each cutting file that the screen hides has a risk, which names it, the machine and the reason.
+pub spec fn reports_hidden(risks: [Risk], machine: Str, screen: Screen) -> Bool {
+  every item in screen.hidden {
+    not item.entry.is_cutting_file() or any risk in risks {
+      risk.paths.last() == join(screen.folder, item.entry.name) and any seen in risk.sightings {
+        seen.machine == machine and seen.symptom == :hidden(item.reason)
+      }
+    }
+  }
+}
+
 // Returns one risk for each hidden cutting file, whose path is the risk's last.
 pub fn find_hidden(machine: Str, screens: [Screen]) -> List<Risk> {
+  claim every screen in screens { reports_hidden(result, machine, screen) }
+
   visible = visible_on(screens)
   screens.flat_map(screen => hidden_on(machine, screen, visible))
 }
 
 fn hidden_on(machine: Str, screen: Screen, visible: Visible) -> List<Risk> {
-  // No hidden cutting file goes unreported.
-  claim every item in screen.hidden {
-    if item.entry.is_cutting_file() {
-      any risk in result { risk.paths.last() == join(screen.folder, item.entry.name) }
-    }
-  }
+  claim reports_hidden(result, machine, screen)
 
   context = names.parse_folder_path(screen.folder)
   var found = List<Risk>()

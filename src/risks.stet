@@ -20,10 +20,40 @@ pub data Sighting { machine: Text, symptom: Symptom }
 // A folder's path ends with a slash. A file that shows in place of a hidden one comes before it.
 pub data Risk { danger: Danger, paths: List<Text>, sightings: List<Sighting> }
 
+// Whether this risk says all that the other does.
+pub spec fn Risk.includes(self, other: Risk) -> Bool {
+  @danger == other.danger
+    and @paths == other.paths
+    and every sighting in other.sightings { @sightings.has(sighting) }
+}
+
 // Makes one risk of those that differ only in the machine that they were seen on.
 pub fn merge(risks: [Risk]) -> List<Risk> {
+  // It loses no risk or sighting, makes up no risk, and has none twice.
+  claim every risk in risks {
+    any kept in result { kept.includes(risk) }
+  }
+
+  claim every kept in result {
+    any risk in risks { kept.danger == risk.danger and kept.paths == risk.paths }
+  }
+
+  claim every j in 0..result.size {
+    every i in 0..j {
+      result[i].danger != result[j].danger or result[i].paths != result[j].paths
+    }
+  }
+
   var merged = Map<(Danger, List<Text>), Risk>()
-  for risk in risks {
+  for at, risk in risks {
+    invariant every key, kept in merged {
+      key == (kept.danger, kept.paths) and any seen in risks { key == (seen.danger, seen.paths) }
+    }
+
+    invariant every seen in risks[..at] {
+      merged.get((seen.danger, seen.paths)) is some(kept) and kept.includes(seen)
+    }
+
     edit kept = merged.get_or_insert((risk.danger, risk.paths), Risk { ..risk, sightings: [] })
     kept.sightings.extend(risk.sightings)
   }
@@ -37,6 +67,12 @@ pub type Ranking { pub readonly risks: List<Risk> }
   claim every i, a in @risks {
     every j, b in @risks {
       if a.danger is :different_contents and b.danger is :identical_contents { i < j }
+    }
+  }
+  // The other kinds are in order too.
+  claim every i, a in @risks {
+    every j, b in @risks {
+      if Int(a.danger) < Int(b.danger) { i < j }
     }
   }
 

@@ -11,11 +11,55 @@ pub data Hidden { entry: Entry, reason: Reason }
 // One folder on one machine.
 pub data Screen { folder: Text, rows: List<Entry>, hidden: List<Hidden> }
 
+pub spec fn Screen.hides(self, entry: Entry) -> Bool {
+  any item in @hidden { item.entry == entry }
+}
+
+// Each of a folder's entries is listed, or hidden for a reason, and there are no other rows.
+pub spec fn Screen.accounts_for(self, entries: [Entry]) -> Bool {
+  @rows.size + @hidden.size == entries.size
+    and (every entry in entries { @rows.has(entry) or @hides(entry) })
+    and (every row in @rows { entries.has(row) })
+}
+
+// No row is one that the machine filters out, or is past its last.
+pub spec fn Screen.suits(self, machine: Machine) -> Bool {
+  @rows.size <= (machine.max_rows else @rows.size)
+    and every row in @rows { machine.filter(row) is none }
+}
+
+spec fn Screen.hides_folder(self, path: Text) -> Bool {
+  any item in @hidden {
+    item.entry.is_folder() and path == join(@folder, item.entry.name)
+  }
+}
+
+// A hidden folder lists nothing, and so hides the folders inside it too.
+spec fn keeps_out_of_hidden_folders(screens: [Screen]) -> Bool {
+  every j, inner in screens {
+    every i in 0..j {
+      inner.rows.is_empty() or not screens[i].hides_folder(inner.folder)
+    }
+  }
+}
+
 // Returns a screen for each folder of the tree. One that the operator can't reach has no rows.
 pub fn screens_of(machine: Machine, jobs: Tree) -> List<Screen> {
+  claim every folder, entries in jobs.folders {
+    any screen in result { screen.folder == folder and screen.accounts_for(entries) }
+  }
+
+  claim every screen in result { screen.suits(machine) }
+  claim keeps_out_of_hidden_folders(result)
+
   var screens = List<Screen>()
   var blocked_by = Map<Text, Text>()  // For a folder out of reach, the topmost one that's hidden.
   for folder, entries in jobs.folders {
+    invariant keeps_out_of_hidden_folders(screens)
+    invariant every outer in screens {
+      every path: Text { blocked_by.has(path) or not outer.hides_folder(path) }
+    }
+
     screen = if blocked_by.get(folder) is some(blocker) {
       hidden = entries.map(entry => Hidden { entry, reason: :inside(blocker) })
       Screen { folder, rows: [], hidden }
@@ -23,7 +67,13 @@ pub fn screens_of(machine: Machine, jobs: Tree) -> List<Screen> {
       fill_screen(machine, folder, in_picker_order(machine, entries))
     }
 
-    for item in screen.hidden {
+    spec blocked_before = blocked_by
+    for at, item in screen.hidden {
+      invariant every path: Text { blocked_by.has(path) or not blocked_before.has(path) }
+      invariant every seen in screen.hidden[..at] {
+        not seen.entry.is_folder() or blocked_by.has(join(folder, seen.entry.name))
+      }
+
       if not item.entry.is_folder() { continue }
       path = join(folder, item.entry.name)
       blocked_by[path] = if item.reason is :inside(blocker) { blocker } else { path }
@@ -37,6 +87,8 @@ pub fn screens_of(machine: Machine, jobs: Tree) -> List<Screen> {
 
 // Each sort is stable, so ties fall back on the name.
 fn in_picker_order(machine: Machine, entries: [Entry]) -> List<Entry> {
+  claim is_permutation(result, entries)
+
   var sorted = copy entries
   if machine.order is not :disk {
     sorted.sort_by(entry => (unicode.lower(entry.name), entry.name))
@@ -61,6 +113,13 @@ fn fill_screen(machine: Machine, folder: Str, entries: [Entry]) -> Screen {
   }
 
   claim if machine.max_rows is some(limit) { result.rows.size <= limit }
+  claim every row in result.rows { entries.has(row) and machine.filter(row) is none }
+  claim result.folder == folder
+
+  // Nothing is hidden unless it's filtered out, or the screen is full.
+  claim every item in result.hidden {
+    machine.filter(item.entry) is not none or machine.max_rows == result.rows.size
+  }
 
   var rows = List<Entry>(), hidden = List<Hidden>()
   for entry in entries {

@@ -1,7 +1,7 @@
 // Gathers the risks of every machine into one ranking, and the advice for every folder.
 import ./contents { Digest }
 import ./cut_revisions { find_cut_revisions }
-import ./hidden_jobs { find_hidden }
+import ./hidden_jobs { find_hidden, reports_hidden }
 import ./look_alikes { Group, find_groups }
 import ./machines { Machine }
 import ./risks { Ranking, Risk, merge, rank }
@@ -15,6 +15,11 @@ pub fn find_risks(
   jobs: Tree,
   read_digests: fn([Text]) -> Map<Text, Digest>,
 ) -> Ranking {
+  // No cutting file is missing from a machine's screen without the survey saying so.
+  claim every machine in machines {
+    every screen in screens_of(machine, jobs) { reports_hidden(result.risks, machine.name, screen) }
+  }
+
   var groups = List<Group>(), found = List<Risk>()
   for machine in machines {
     shown = screens_of(machine, jobs)
