@@ -13,6 +13,10 @@ pub type Likeness = different | unknown | identical
 
 // A file's row stands for that file, and a folder's for every cutting file below it.
 pub fn parts_of(jobs: Tree, path: Str, entry: Entry) -> List<Part>? {
+  claim if entry.kind is :file(size) {
+    result is some([part]) and part == Part { suffix: "", size }
+  }
+
   var parts = List<Part>(), waiting: List<(Text, Entry)> = [("", entry)]
   while waiting.pop() is some((suffix, next)) {
     match next.kind {
@@ -27,9 +31,45 @@ pub fn parts_of(jobs: Tree, path: Str, entry: Entry) -> List<Part>? {
   parts.sorted_by(part => part.suffix)
 }
 
-spec fn are_known_to_differ(a: Contents, b: Contents) -> Bool {
+// Returns none unless every part was read.
+fn digests_of(path: Str, parts: [Part], known: Map<Text, Digest>) -> List<Digest>? {
+  claim (result is not none) == every part in parts { known.has(path + part.suffix) }
+  claim if result is some(digests) {
+    digests.size == parts.size
+      and every at, part in parts { known.get(path + part.suffix) == digests[at] }
+  }
+
+  var digests = List<Digest>()
+  for part in parts { digests.push(try known.get(path + part.suffix)) }
+  digests
+}
+
+// `known` has the digest of each file that was read.
+pub fn Contents.new(path: Str, parts: List<Part>?, known: Map<Text, Digest>) -> Contents {
+  Contents { parts, digests: if parts is some(all) { digests_of(path, all, known) } else { none } }
+}
+
+pub spec fn are_known_to_differ(a: Contents, b: Contents) -> Bool {
   (a.parts is not none and b.parts is not none and a.parts != b.parts)
     or (a.digests is not none and b.digests is not none and a.digests != b.digests)
+}
+
+// For two files, that comes down to their sizes and their own digests.
+pub proof fn files_differ_by_size_or_digest(
+  jobs: Tree,
+  known: Map<Text, Digest>,
+  paths: (Text, Text),
+  files: (Entry, Entry),
+) {
+  require files.0.kind is :file(_), files.1.kind is :file(_)
+
+  claim if Contents(paths.0, parts_of(jobs, paths.0, files.0), known) returns a
+      and Contents(paths.1, parts_of(jobs, paths.1, files.1), known) returns b {
+    are_read = known.has(paths.0) and known.has(paths.1)
+    are_read == (a.digests is not none and b.digests is not none)
+      and are_known_to_differ(a, b)
+        == (files.0.kind != files.1.kind or (are_read and known.get(paths.0) != known.get(paths.1)))
+  }
 }
 
 pub fn compare(rows: [Contents]) -> Likeness {
