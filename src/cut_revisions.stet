@@ -31,6 +31,16 @@ fn risk_of(machine: Machine, folder: Str, entry: Entry) -> Risk {
   }
 }
 
+// Whether an operator would look for this row, and its revision is cut short.
+pub spec fn misleads(machine: Machine, entry: Entry) -> Bool {
+  opaque
+  entry.is_work and cuts_revision(machine, entry) returns _ and cuts_revision(machine, entry)
+}
+
+pub spec fn reports_cut(risks: [Risk], machine: Machine, folder: Str, entry: Entry) -> Bool {
+  any risk in risks { risk.includes(risk_of(machine, folder, entry)) }
+}
+
 // `alike_paths` has the screen's rows that are reported as look-alikes, which are left out here.
 pub fn find_cut_revisions(machine: Machine, screen: Screen, alike_paths: Set<Text>) -> List<Risk> {
   // No row that an operator would look for has its revision cut short, and goes unreported.
@@ -40,6 +50,8 @@ pub fn find_cut_revisions(machine: Machine, screen: Screen, alike_paths: Set<Tex
         or result.has(risk_of(machine, screen.folder, entry))
     }
   }
+
+  claim every risk in result { risk.danger is :cut_revision }
 
   var found = List<Risk>()
   for entry in screen.rows {

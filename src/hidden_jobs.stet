@@ -91,6 +91,7 @@ pub spec fn reports_hidden(risks: [Risk], machine: Str, screen: Screen) -> Bool 
 // Returns one risk for each hidden cutting file, whose path is the risk's last.
 pub fn find_hidden(machine: Str, screens: [Screen]) -> List<Risk> {
   claim every screen in screens { reports_hidden(result, machine, screen) }
+  claim every risk in result { not risk.danger.is_of_look_alikes() }
 
   visible = visible_on(screens)
   screens.flat_map(screen => hidden_on(machine, screen, visible))
@@ -98,6 +99,7 @@ pub fn find_hidden(machine: Str, screens: [Screen]) -> List<Risk> {
 
 fn hidden_on(machine: Str, screen: Screen, visible: Visible) -> List<Risk> {
   claim reports_hidden(result, machine, screen)
+  claim every risk in result { not risk.danger.is_of_look_alikes() }
 
   context = names.parse_folder_path(screen.folder)
   var found = List<Risk>()

@@ -53,6 +53,10 @@ pub spec fn Group.is_of(self, machine: Machine, screen: Screen, entry: Entry, jo
     }
 }
 
+pub spec fn Group.is_on(self, machine: Machine, screen: Screen, jobs: Tree) -> Bool {
+  @members.size > 1 and any entry in screen.rows { @is_of(machine, screen, entry, jobs) }
+}
+
 // Each group has at least one entry that an operator would look for.
 fn alike_entries(machine: Machine, entries: [Entry]) -> List<List<Entry>> {
   claim every at, entry in entries {
@@ -87,10 +91,7 @@ pub spec fn has_groups_of(groups: [Group], machine: Machine, screen: Screen, job
 
 pub fn find_groups(machine: Machine, screen: Screen, jobs: Tree) -> List<Group> {
   claim has_groups_of(result, machine, screen, jobs)
-  claim every group in result {
-    group.members.size > 1
-      and any entry in screen.rows { group.is_of(machine, screen, entry, jobs) }
-  }
+  claim every group in result { group.is_on(machine, screen, jobs) }
 
   alike_entries(machine, screen.rows).map(alike => group_of(machine, screen, alike, jobs))
 }
@@ -107,7 +108,20 @@ fn group_of(machine: Machine, screen: Screen, alike: [Entry], jobs: Tree) -> Gro
   Group { sighting: Sighting { machine: machine.name, symptom: :same_row(row) }, members }
 }
 
-pub fn Group.paths(self) -> List<Text> { @members.map(member => member.path) }
+// Whether the group has a row with this path, on this machine.
+pub spec fn Group.has_row(self, machine: Str, path: Text) -> Bool {
+  @sighting.machine == machine and any member in @members { member.path == path }
+}
+
+pub fn paths_of(groups: [Group]) -> Set<Text> {
+  claim every path in result {
+    any group in groups {
+      any member in group.members { member.path == path }
+    }
+  }
+
+  Set.of(groups.flat_map(group => group.members.map(member => member.path)))
+}
 
 spec fn Group.danger_by_contents(self, known: Map<Text, Digest>) -> Danger {
   opaque
@@ -138,11 +152,14 @@ pub fn Group.files_to_read(self) -> List<Text> {
 }
 
 // Whether the risk names just this group's rows, and is of the kind that their contents make it.
-pub spec fn Group.is_reported_as(self, risk: Risk, known: Map<Text, Digest>) -> Bool {
+pub spec fn Group.is_named_by(self, risk: Risk, known: Map<Text, Digest>) -> Bool {
   risk.danger == @danger_by_contents(known)
-    and risk.sightings.has(@sighting)
     and risk.paths.size == @members.size
     and every at, member in @members { risk.paths[at] == member.title() }
+}
+
+pub spec fn Group.is_reported_as(self, risk: Risk, known: Map<Text, Digest>) -> Bool {
+  @is_named_by(risk, known) and risk.sightings.has(@sighting)
 }
 
 pub fn Group.risk(self, known: Map<Text, Digest>) -> Risk {

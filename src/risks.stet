@@ -13,6 +13,10 @@ pub table Danger     | title: Str {
   hidden_spare       | "A file is hidden, but the same or a later revision shows"
 }
 
+pub spec fn Danger.is_of_look_alikes(self) -> Bool {
+  self is :different_contents | :unknown_contents | :identical_contents
+}
+
 pub type Symptom = same_row(Text) | cut_row(Text) | hidden(Reason)
 
 pub data Sighting { machine: Text, symptom: Symptom }

@@ -1,13 +1,13 @@
 // Gathers the risks of every machine into one ranking, and the advice for every folder.
 import ./contents { Digest }
-import ./cut_revisions { find_cut_revisions }
+import ./cut_revisions { find_cut_revisions, misleads, reports_cut }
 import ./hidden_jobs { find_hidden, reports_hidden }
-import ./look_alikes { Group, find_groups, has_groups_of, reports_look_alikes }
+import ./look_alikes { Group, find_groups, has_groups_of, paths_of, reports_look_alikes }
 import ./machines { Machine }
 import ./risks { Ranking, Risk, merge, rank }
-import ./screens { screens_of }
+import ./screens { Screen, screens_of }
 import ./suggestions { Advice, advise }
-import ./tree { Tree }
+import ./tree { Tree, join }
 
 // Calls `read_digests` once, so that a file is read once however many machines confuse it.
 pub fn find_risks(
@@ -29,12 +29,51 @@ pub fn find_risks(
     }
   }
 
+  // No other risk is said to be of look-alikes, so nothing else is called identical.
+  claim any digests_for returned known {
+    every risk in result.risks {
+      not risk.danger.is_of_look_alikes() or any group: Group {
+        is_on_a_screen(group, machines, jobs) and group.is_named_by(risk, known)
+      }
+    }
+  }
+
+  // A row whose revision is cut short is reported as that, or as a look-alike.
+  claim any digests_for returned known {
+    every machine in machines {
+      every screen in screens_of(machine, jobs) {
+        every entry in screen.rows {
+          if misleads(machine, entry) {
+            reports_cut(result.risks, machine, screen.folder, entry) or any group: Group {
+              group.has_row(machine.name, join(screen.folder, entry.name))
+                and any risk in result.risks { group.is_reported_as(risk, known) }
+            }
+          }
+        }
+      }
+    }
+  }
+
   findings = examine(machines, jobs)
   findings.ranked(digests_for(findings.groups, read_digests))
 }
 
 // What the names alone show. A group's kind of risk isn't known until its files have been read.
 data Findings { risks: List<Risk>, groups: List<Group> }
+
+spec fn is_on_a_screen(group: Group, machines: [Machine], jobs: Tree) -> Bool {
+  any machine in machines {
+    any screen in screens_of(machine, jobs) { group.is_on(machine, screen, jobs) }
+  }
+}
+
+spec fn has_cut_rows(risks: [Risk], groups: [Group], machine: Machine, screen: Screen) -> Bool {
+  every entry in screen.rows {
+    not misleads(machine, entry)
+      or reports_cut(risks, machine, screen.folder, entry)
+      or any group in groups { group.has_row(machine.name, join(screen.folder, entry.name)) }
+  }
+}
 
 fn examine(machines: [Machine], jobs: Tree) -> Findings {
   claim every machine in machines {
@@ -47,19 +86,37 @@ fn examine(machines: [Machine], jobs: Tree) -> Findings {
     }
   }
 
+  claim every machine in machines {
+    every screen in screens_of(machine, jobs) {
+      has_cut_rows(result.risks, result.groups, machine, screen)
+    }
+  }
+
+  claim every risk in result.risks { not risk.danger.is_of_look_alikes() }
+  claim every group in result.groups { is_on_a_screen(group, machines, jobs) }
+
   var risks = List<Risk>(), groups = List<Group>()
   for machine in machines {
     shown = screens_of(machine, jobs)
     risks.append(find_hidden(machine.name, shown))
     for screen in shown {
-      alike = find_groups(machine, screen, jobs)
-      alike_paths = Set.of(alike.flat_map(group => group.paths()))
-      risks.append(find_cut_revisions(machine, screen, alike_paths))
-      groups.append(alike)
+      on_rows = examine_rows(machine, screen, jobs)
+      risks.append(take on_rows.risks)
+      groups.append(take on_rows.groups)
     }
   }
 
   Findings { risks, groups }
+}
+
+fn examine_rows(machine: Machine, screen: Screen, jobs: Tree) -> Findings {
+  claim has_groups_of(result.groups, machine, screen, jobs)
+  claim has_cut_rows(result.risks, result.groups, machine, screen)
+  claim every risk in result.risks { risk.danger is :cut_revision }
+  claim every group in result.groups { group.is_on(machine, screen, jobs) }
+
+  groups = find_groups(machine, screen, jobs)
+  Findings { risks: find_cut_revisions(machine, screen, paths_of(groups)), groups }
 }
 
 fn Findings.ranked(take self, known: Map<Text, Digest>) -> Ranking {
@@ -69,6 +126,11 @@ fn Findings.ranked(take self, known: Map<Text, Digest>) -> Ranking {
 
   claim every group in old @groups {
     any risk in result.risks { group.is_reported_as(risk, known) }
+  }
+
+  claim every kept in result.risks {
+    (any risk in old @risks { kept.danger == risk.danger })
+      or any group in old @groups { group.is_named_by(kept, known) }
   }
 
   var found = take @risks
