@@ -7,12 +7,23 @@ pub type Revision =
   | numbered(number: Digits, minor: Text)  // In "2.10" and "2b", the minor part follows the 2.
   | lettered(capitals: Text, minor: Text)
 
+// Whether this revision has a greater number than the other, or the other is unmarked.
+pub spec fn Revision.outnumbers(self, other: Revision) -> Bool {
+  self is :numbered(a, _)
+    and (other is :unmarked or (other is :numbered(b, _) and value(a) > value(b)))
+}
+
 // Returns none for a letter against a number, since shops differ over which series comes first.
 pub fn Revision.is_later_than(self, other: Revision) -> Bool? {
   // Revision ten is later than revision nine, and so on for any two numbers.
   claim if self is :numbered(a, _) and other is :numbered(b, _) and value(a) != value(b) {
     result == (value(a) > value(b))
   }
+
+  // An unmarked name is the oldest, and only a letter and a number have no order.
+  claim if self is :unmarked or other is :unmarked { result == (self is not :unmarked) }
+  claim (result is none)
+    == ((self, other) is (:numbered(_, _), :lettered(_, _)) | (:lettered(_, _), :numbered(_, _)))
 
   match (self, other) {
     (:unmarked, _) => false

@@ -15,9 +15,12 @@ pub fn find_risks(
   jobs: Tree,
   read_digests: fn([Text]) -> Map<Text, Digest>,
 ) -> Ranking {
-  // No cutting file is missing from a machine's screen without the survey saying so.
+  // No cutting file is missing from a machine's screen without the survey saying so, and revision
+  // ten counts as later than revision nine in what it says.
   claim every machine in machines {
-    every screen in screens_of(machine, jobs) { reports_hidden(result.risks, machine.name, screen) }
+    every screen in screens_of(machine, jobs) {
+      reports_hidden(result.risks, machine.name, screens_of(machine, jobs), screen)
+    }
   }
 
   // All rows that look alike are reported, as the kind of risk that their contents make them.
@@ -77,7 +80,9 @@ spec fn has_cut_rows(risks: [Risk], groups: [Group], machine: Machine, screen: S
 
 fn examine(machines: [Machine], jobs: Tree) -> Findings {
   claim every machine in machines {
-    every screen in screens_of(machine, jobs) { reports_hidden(result.risks, machine.name, screen) }
+    every screen in screens_of(machine, jobs) {
+      reports_hidden(result.risks, machine.name, screens_of(machine, jobs), screen)
+    }
   }
 
   claim every machine in machines {
