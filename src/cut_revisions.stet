@@ -4,10 +4,16 @@ import ./names { name_of }
 import ./revisions { find_mark }
 import ./risks { Risk, Sighting }
 import ./screens { Screen }
-import ./tree { Entry, join, split_extension }
+import ./tree { Entry, join, split_extension, stem_size }
 
 // An ASCII character of a name shows on a screen if changing it changes the row.
 fn shows(machine: Machine, entry: Entry, at: Size) -> Bool {
+  claim if machine.draws_plainly(entry.name)
+      and at < stem_size(entry.name, entry.is_folder())
+      and (entry.name[at].is_digit() or entry.name[at].is_letter()) {
+    result == (at < machine.shown_size(entry.name, entry.is_folder()))
+  }
+
   changed = "{entry.name[..at]}*{entry.name[at + 1..]}"
   machine.label(changed, entry.is_folder()) != machine.label(entry.name, entry.is_folder())
 }

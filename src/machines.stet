@@ -2,7 +2,8 @@
 import glob
 import json { Json }
 import unicode
-import ./tree { Entry, split_extension }
+import ./tree { Entry, split_extension, stem_size }
+import ./widths { has_only_plain_bytes, is_plain, truncate, width }
 
 pub type Positive = Int where it >= 1
 
@@ -31,7 +32,7 @@ pub data Machine {
   folders_first: Bool = true,
 }
   where not name.is_blank(), "a machine needs a name",
-    unicode.display_width(cut_mark) < columns, "cut_mark leaves no room for a name"
+    width(cut_mark) < columns, "cut_mark leaves no room for a name"
 
 pub data Shop { cutting_extensions: List<Extension>, machines: List<Machine> }
   where not cutting_extensions.is_empty(), "list at least one of cutting_extensions",
@@ -49,8 +50,53 @@ pub fn has_extension(name: Str, extensions: [Extension]) -> Bool {
   extensions.any(extension => unicode.equals_no_case(extension, own))
 }
 
+pub spec fn Machine.draws_plainly(self, name: [u8]) -> Bool {
+  is_plain(name) and is_plain(@cut_mark)
+}
+
+spec fn Machine.cased(self, text: [u8]) -> [u8] {
+  claim result.size == text.size
+  claim every at, byte in text {
+    result[at] == if @upper_case { byte.upper_ascii() } else { byte }
+  }
+
+  text.map(byte => if @upper_case { byte.upper_ascii() } else { byte })
+}
+
+// How much of a plain name has to fit at the start of its row, and how much is kept for the end.
+spec fn Machine.portions(self, name: [u8], is_folder: Bool) -> (Int, Int) {
+  stem = stem_size(name, is_folder)
+  extension = name.size - stem
+  if @extension_style is :kept and extension + @cut_mark.size < @columns {
+    return (stem, extension)
+  }
+
+  (if @extension_style is :dropped { stem } else { name.size }, 0)
+}
+
+// How many of a plain name's first characters its row shows.
+pub spec fn Machine.shown_size(self, name: [u8], is_folder: Bool) -> Int {
+  (start, end) = @portions(name, is_folder)
+  if start + end <= @columns { start } else { max(@columns - end - @cut_mark.size, 0) }
+}
+
+// The start of the name, the mark if that was cut, and any extension that's kept.
+pub spec fn Machine.plain_row(self, name: [u8], is_folder: Bool) -> [u8] {
+  (start, end) = @portions(name, is_folder)
+  shown = @shown_size(name, is_folder)
+  mark = if shown < start { @cut_mark.bytes } else { [] }
+  @cased(name)[..shown] + mark + @cased(name)[name.size - end..]
+}
+
 // Returns the text with the characters that this machine would draw.
 fn Machine.draw(self, text: Str) -> Text {
+  claim if is_plain(text) { result.bytes == @cased(text) }
+
+  if not has_only_plain_bytes(text) { return @draw_any(text) }
+  if @upper_case { text.upper_ascii() } else { copy text }
+}
+
+fn Machine.draw_any(self, text: Str) -> Text {
   var drawn = ""
   for char in unicode.nfc(text).chars {
     if char.is_unsafe_to_print() or (@ascii_only and Int(char) > 127) {
@@ -66,21 +112,33 @@ fn Machine.draw(self, text: Str) -> Text {
 
 // Returns the text of the row that stands for this name.
 pub fn Machine.label(self, name: Str, is_folder: Bool) -> Text {
+  claim if @draws_plainly(name) { result.bytes == @plain_row(name, is_folder).trim_end() }
+
   drawn = @draw(name)
   (stem, extension) = split_extension(drawn, is_folder)
-  room = @columns - unicode.display_width(extension)
+  prove if is_plain(name) { stem.size == stem_size(name, is_folder) }
+  room = @columns - width(extension)
   row = match @extension_style {
-    :kept if room > unicode.display_width(@cut_mark) =>
-      unicode.truncate(stem, room, @cut_mark) + extension
-    :cut | :kept => unicode.truncate(drawn, @columns, @cut_mark)
-    :dropped => unicode.truncate(stem, @columns, @cut_mark)
+    :kept if room > width(@cut_mark) => truncate(stem, room, @cut_mark) + extension
+    :cut | :kept => truncate(drawn, @columns, @cut_mark)
+    :dropped => truncate(stem, @columns, @cut_mark)
   }
 
+  prove if @draws_plainly(name) { row.bytes == @plain_row(name, is_folder) }
   row.trim_end()  // Nobody can see a space at the end of a row.
 }
 
 // Whether the name's row has room for all of its first `size` bytes.
 pub fn Machine.shows_start(self, name: Str, is_folder: Bool, size: Size) -> Bool {
+  claim if @draws_plainly(name) and size <= @shown_size(name, is_folder) { result }
+
+  // If it says so, each of those characters is in its place in the row.
+  claim if @draws_plainly(name) and result {
+    every at in 0..size {
+      name[at] == ' ' or @plain_row(name, is_folder).get(at) == @cased(name)[at]
+    }
+  }
+
   @label(name, is_folder).starts_with(@draw(name[..size]).trim_end())
 }
 

@@ -73,3 +73,11 @@ test "a description that makes no sense is refused" {
 
   expect shop_of(machines) fails json.Error { .. }
 }
+
+test "a plain character is drawn as any other is" {
+  machine = Machine { ..mill, upper_case: each(false, true), ascii_only: each(false, true) }
+  for code in 0..128 {
+    text = "a{Char(u8(code))}"
+    expect machine.draw(text) == machine.draw_any(text)
+  }
+}

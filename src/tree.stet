@@ -43,8 +43,24 @@ pub fn Tree.mark_work_folders(edit self) {
   }
 }
 
+// Where a name's extension starts, or its size if it has none.
+pub spec fn stem_size(name: [u8], is_folder: Bool) -> Int {
+  claim 0 <= result <= name.size
+  claim result == name.size or (not is_folder and result > 0 and name[result] == '.')
+  claim is_folder or every at in 1..name.size { name[at] != '.' or at <= result < name.size }
+
+  if not is_folder and name.find_last_where(byte => byte == '.') is some(dot) and dot > 0 {
+    dot
+  } else {
+    name.size
+  }
+}
+
 // Splits a name before its last dot. Folders, and names such as ".nc", have no extension.
 pub fn split_extension(name: Str, is_folder: Bool) -> (Str, Str) {
+  claim result.0.bytes == name.bytes[..stem_size(name, is_folder)]
+  claim result.1.bytes == name.bytes[stem_size(name, is_folder)..]
+
   if not is_folder and name.find_last('.') is some(dot) and dot > 0 {
     return (name[..dot], name[dot..])
   }
