@@ -1,7 +1,7 @@
 // Finds the rows that end partway through a revision, so that r10 reads as r1, or r2b as r2.
 import ./machines { Machine }
 import ./names { name_of }
-import ./revisions { find_mark }
+import ./revisions { find_mark, is_alphanumeric }
 import ./risks { Risk, Sighting }
 import ./screens { Screen }
 import ./tree { Entry, join, split_extension, stem_size }
@@ -10,7 +10,7 @@ import ./tree { Entry, join, split_extension, stem_size }
 fn shows(machine: Machine, entry: Entry, at: Size) -> Bool {
   claim if machine.draws_plainly(entry.name)
       and at < stem_size(entry.name, entry.is_folder())
-      and (entry.name[at].is_digit() or entry.name[at].is_letter()) {
+      and is_alphanumeric(entry.name[at]) {
     result == (at < machine.shown_size(entry.name, entry.is_folder()))
   }
 
@@ -20,6 +20,16 @@ fn shows(machine: Machine, entry: Entry, at: Size) -> Bool {
 
 // Whether the entry's row shows some of its revision's digits and letters, but not all.
 pub fn cuts_revision(machine: Machine, entry: Entry) -> Bool {
+  // For a plain name, that's just if the row stops between the revision's first and last
+  // characters.
+  claim if machine.draws_plainly(entry.name) {
+    shown = machine.shown_size(entry.name, entry.is_folder())
+    result
+      == (name_of(entry).revision is not :unmarked
+        and find_mark(entry.name.bytes[..stem_size(entry.name, entry.is_folder())]) is some(found)
+        and found.value_start < shown < found.end)
+  }
+
   mark = find_mark(split_extension(entry.name, entry.is_folder()).0) else return false
   (first, last) = (mark.value_start, mark.end - 1)
   first < last

@@ -3,7 +3,7 @@ import unicode
 import ./dates { date_at, date_key, is_date, is_year, min_date_size, split_at_dates }
 import ./numbers { digit_bytes }
 import ./revisions { Mark, Revision, continues_word, find_mark, is_letter, separators }
-import ./tree { Entry, split_extension }
+import ./tree { Entry, split_extension, stem_size }
 
 // The texts are as the name writes them, and are empty for a part that it lacks.
 pub data Name {
@@ -24,6 +24,17 @@ const min_pattern_digits = 3
 const max_code_letters = 3
 
 pub fn parse(name: Str, is_folder: Bool) -> Name {
+  claim result.extension.bytes == name.bytes[stem_size(name, is_folder)..]
+
+  // The revision is the one that's marked, unless that's one letter and a number of 100 or more.
+  claim if find_mark(name.bytes[..stem_size(name, is_folder)]) is some(mark) {
+    (result.revision == mark.revision
+        and result.revision_text.bytes == name.bytes[mark.start..mark.end])
+      or (result.revision is :unmarked and has_hundreds(name.bytes[mark.start + 1..mark.end]))
+  } else {
+    result.revision is :unmarked
+  }
+
   (stem, extension) = split_extension(name, is_folder)
   mark = find_mark(stem) else return without_revision(stem, extension)
   revision_text = stem[mark.start..mark.end]
@@ -34,6 +45,10 @@ pub fn parse(name: Str, is_folder: Bool) -> Name {
   }
 
   Name { ..rest, revision_text, revision: mark.revision }
+}
+
+spec fn has_hundreds(text: [u8]) -> Bool {
+  text[text.skip(0, "0")..] is ['1'..='9', '0'..='9', '0'..='9', ..]
 }
 
 // With no other number beside it, "V4471" is a pattern. "r010" and "v20260301" never are.

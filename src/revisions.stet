@@ -54,10 +54,69 @@ const marker_initials =
 // A revision, and the bytes of the name that spell it. In "rev2b", the value is "2b".
 pub data Mark { revision: Revision, start: Size, value_start: Size, end: Size, strength: Int }
 
+// Whether the text starts with this revision's digits and letters, which take `size` bytes. A
+// number is read to its last digit, so "10" is never read as one.
+spec fn Revision.starts(self, text: [u8], size: Int) -> Bool {
+  0 < size <= text.size
+    and is_alphanumeric(text[0])
+    and is_alphanumeric(text[size - 1])
+    and match self {
+      :unmarked => false
+      :numbered(number, minor) => not number.is_empty()
+        and number == text[..text.skip(0, digit_bytes)]
+        and number + minor.bytes == text[..size]
+      :lettered(capitals, minor) =>
+        capitals.bytes + minor.bytes == text[..size].map(byte => byte.upper_ascii())
+    }
+}
+
+pub spec fn is_alphanumeric(byte: u8) -> Bool { byte.is_digit() or byte.is_letter() }
+
+// The mark starts with an R or a V, and has no digit before its value.
+pub spec fn Mark.is_written_in(self, stem: [u8]) -> Bool {
+  opaque
+  @start < @value_start < @end <= stem.size
+    and stem[@start] is 'r' | 'R' | 'v' | 'V'
+    and (every at in @start..@value_start { not stem[at].is_digit() })
+    and @revision.starts(stem[@value_start..], @end - @value_start)
+}
+
+// Whether the marker is here, in either case, with a digit straight after it.
+spec fn has_number_after(marker: Marker, stem: [u8], start: Int) -> Bool {
+  end = start + marker.name.size
+  0 <= start
+    and end < stem.size
+    and stem[start..end].equals_no_case_ascii(marker.name)
+    and stem[end].is_digit()
+}
+
+spec fn is_marked_word(marker: Marker, stem: [u8], start: Int) -> Bool {
+  has_number_after(marker, stem, start) and (start == 0 or not is_letter(stem[start - 1]))
+}
+
 // Of several marks that are equally strong, returns the last.
 pub fn find_mark(stem: [u8]) -> Mark? {
+  claim if result is some(mark) { mark.is_written_in(stem) }
+
+  // A word such as "r10" or "rev10" is passed over only for a mark that's at least as strong.
+  claim every start in 0..stem.size {
+    every marker: Marker {
+      if is_marked_word(marker, stem, start) {
+        result is some(mark) and mark.strength >= marker.strength
+      }
+    }
+  }
+
   var marks = List<Mark>()
   for start in reverse 0..stem.size {
+    invariant every mark in marks { mark.is_written_in(stem) }
+    invariant every at in start..stem.size {
+      every marker: Marker {
+        not is_marked_word(marker, stem, at)
+          or any mark in marks { mark.strength == marker.strength }
+      }
+    }
+
     if not marker_initials.has(stem[start]) { continue }
     if start > 0 and continues_word(stem[start - 1], stem[start]) { continue }
     marks.append(Marker.all.filter_map(marker => mark_at(stem, start, marker)))
@@ -75,6 +134,12 @@ pub fn continues_word(previous: u8, next: u8) -> Bool {
 }
 
 fn mark_at(stem: [u8], start: Size, marker: Marker) -> Mark? {
+  claim if result is some(mark) {
+    mark.is_written_in(stem) and mark.strength == marker.strength
+  }
+
+  claim if has_number_after(marker, stem, start) { result is not none }
+
   if not stem[start..].first_items(marker.name.size).equals_no_case_ascii(marker.name) {
     return none
   }
@@ -95,16 +160,23 @@ fn mark_at(stem: [u8], start: Size, marker: Marker) -> Mark? {
 
 // Reads "10", "2.10" or "2b" from the start of the text, and returns its size too.
 fn read_numbered(text: [u8]) -> (Revision, Size)? {
+  claim if result is some((revision, size)) { revision.starts(text, size) }
+  claim (result is not none) == (text is ['0'..='9', ..])
+
   number_end = text.skip(0, digit_bytes)
   if number_end == 0 { return none }
 
   var end = number_end
   while text[end..] is ['.', '0'..='9', ..] and date_at(text, end + 1) is none {
+    invariant number_end <= end <= text.size and text[end - 1].is_digit()
+    invariant every byte in text[number_end..end] { byte < 128 }
+
     end = text.skip(end + 1, digit_bytes)
   }
 
   suffix = text[end..][..text[end..].find_in(separators) else (text.size - end)]
   if suffix is [letter] and letter.is_letter() { end += 1 }
+  proof utf8_ascii(text[number_end..end])
   (:numbered(copy text[..number_end], text[number_end..end].utf8_lossy()), end)
 }
 
@@ -112,6 +184,8 @@ const ascii_letters = ascii_set_where(byte => byte.is_letter())
 
 // Reads "B", "B2" or "AB". Two letters must be capitals that start a word, to leave "REVEL" alone.
 fn read_lettered(text: [u8], previous: u8) -> (Revision, Size)? {
+  claim if result is some((revision, size)) { revision.starts(text, size) }
+
   letters = text[..text.skip(0, ascii_letters)]
   is_pair = letters is ['A'..='Z', 'A'..='Z'] and not continues_word(previous, letters[0])
   if letters.size != 1 and not is_pair { return none }
