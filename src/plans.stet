@@ -45,6 +45,8 @@ pub type Plan {
   claim every entry in @entries { has_shared_parts(entry, @shared_parts) }
   // A suggested name keeps the pattern number, the revision and the extension.
   claim every at, name in @suggested { keeps_identity(@entries[at], name) }
+  // However the names are read, each run of digits in the old one is a whole run in the new one.
+  claim every at, name in @suggested { has_every_number(name, @entries[at].name) }
   // It keeps every part that tells its cutting file, or folder, from another of the same pattern.
   claim every at, name in @suggested {
     every other in @entries { keeps_differences(@entries[at], name, other) }
@@ -128,12 +130,16 @@ fn shared_parts_of(entries: [Entry]) -> Map<Kin, List<Text>> {
   claim every entry in entries { has_shared_parts(entry, result) }
 
   var shared_parts = Map<Kin, List<Text>>()
-  for entry in entries {
+  for at, entry in entries {
+    invariant every seen in entries[..at] { has_shared_parts(seen, shared_parts) }
+
     if not entry.is_work { continue }
     name = name_of(entry)
     kin = (entry.is_folder(), name.pattern_key())
     var parts = name.part_keys()
     if shared_parts.get(kin) is some(so_far) { parts.retain(part => so_far.has(part)) }
+    prove parts.all(part => name.part_keys().has(part))
+    prove if shared_parts.get(kin) is some(before) { parts.all(part => before.has(part)) }
     shared_parts[kin] = parts
   }
 
@@ -147,9 +153,25 @@ fn drops_only_shared(entry: Entry, name: Str, shared_parts: Map<Kin, List<Text>>
   before.part_keys().all(part => kept.has(part) or spare.has(part))
 }
 
+spec fn has_every_number(name: [u8], old_name: [u8]) -> Bool {
+  opaque
+  every number in old_name.split_where(byte => not byte.is_digit()) {
+    number.is_empty() or name.split_where(byte => not byte.is_digit()).has(number)
+  }
+}
+
+// This doesn't parse, so a pattern number or a revision that `parse` misreads still isn't lost.
+fn keeps_numbers(old_name: [u8], name: [u8]) -> Bool {
+  claim result == has_every_number(name, old_name)
+
+  kept = name.split_where(byte => byte is not '0'..='9')
+  old_name.split_where(byte => byte is not '0'..='9').all(run => run.is_empty() or kept.has(run))
+}
+
 fn keeps_identity(entry: Entry, name: Str) -> Bool {
   (before, after) = (parse(entry.name, entry.is_folder()), parse(name, entry.is_folder()))
   after.pattern == before.pattern
+    and name.bytes[..after.pattern_end].ends_with(before.pattern)
     and after.revision == before.revision
     and after.extension == before.extension
 }
@@ -214,6 +236,7 @@ pub type Refusal = unsuitable | hides_pattern | cut_short | taken
 
 pub fn Plan.refusal(self, at: Size, name: Str) -> Refusal? {
   claim if result is none { keeps_identity(@entries[at], name) }
+  claim if result is none { has_every_number(name, @entries[at].name) }
   claim if result is none { drops_only_shared(@entries[at], name, @shared_parts) }
   claim if result is none and @is_mixed { not hides_pattern(@machines, @entries[at], name) }
   claim if result is none { not is_misread(@machines, @entries[at], name) }
@@ -227,6 +250,7 @@ pub fn Plan.refusal(self, at: Size, name: Str) -> Refusal? {
 
   entry = @entries[at]
   if not @fits(at, name) or not keeps_identity(entry, name) { return :unsuitable }
+  if not keeps_numbers(entry.name, name) { return :unsuitable }
   if not drops_only_shared(entry, name, @shared_parts) { return :unsuitable }
   if @is_mixed and hides_pattern(@machines, entry, name) { return :hides_pattern }
   if is_misread(@machines, entry, name) { return :cut_short }
@@ -241,6 +265,8 @@ pub fn Plan.refusal(self, at: Size, name: Str) -> Refusal? {
 
 // Suggests the name for the entry at this position, or says why not.
 pub fn Plan.offer(edit self, at: Size, name: Str) -> Refusal? {
+  claim identical(@machines, old @machines) and identical(@entries, old @entries)
+
   if @refusal(at, name) is some(refusal) { return refusal }
 
   prove every other, entry in @entries {

@@ -19,6 +19,12 @@ test "a name may lose only the words that all of its pattern's files have" {
   expect pump_plan().refusal(0, "pump_4471_r9.nc") == :unsuitable
 }
 
+test "a name keeps each number whole, even one that isn't read as a pattern's or a revision" {
+  plan = Plan.new([mill], [file("4471_pump_cope_iss10.nc")])
+  expect plan.refusal(0, "cope_4471_iss10.nc") is none
+  expect plan.refusal(0, "cope_4471{each("", "_iss1", "_iss100")}.nc") == :unsuitable
+}
+
 test "a name mustn't hide its file, or be too long for the file system" {
   expect pump_plan().refusal(0, "_cope_4471_r9.nc") == :unsuitable
   expect pump_plan().refusal(1, "drag_4471_pump_r10.nc") == :unsuitable

@@ -19,7 +19,14 @@ pub data Advice {
   suggests_splitting: Bool = false,  // whether a folder for each pattern may allow better names
 }
 
+// Whether the plan's claims are about all of these machines, and all of these entries.
+pub spec fn Advice.is_for(self, machines: [Machine], entries: [Entry]) -> Bool {
+  @plan.machines == machines and is_permutation(@plan.entries, entries)
+}
+
 pub fn advise(machines: [Machine], entries: [Entry]) -> Advice {
+  claim result.is_empty() or result.is_for(machines, entries)
+
   sorted = entries.sorted_by(entry => entry.name)
   groups = troubled_groups(machines, sorted)
   if groups.is_empty() { return Advice { plan: Plan.new(machines, []), unsolved: [] } }

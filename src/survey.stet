@@ -152,6 +152,10 @@ fn digests_for(
 
 // Leaves out the folders whose names are fine.
 pub fn advice_by_folder(machines: [Machine], jobs: Tree) -> Map<Text, Advice> {
+  claim every folder, advice in result {
+    jobs.folders.get(folder) is some(entries) and advice.is_for(machines, entries)
+  }
+
   var by_folder = Map<Text, Advice>()
   for folder, entries in jobs.folders {
     advice = advise(machines, entries)
