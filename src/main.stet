@@ -9,6 +9,9 @@ import ./report
 import ./screens { screens_of }
 import ./survey { advice_by_folder, find_risks }
 
+// The survey never changes the job tree, or any other file.
+claim never uses files except [files.read]
+
 // Surveys a tree of cutting files as each machine's file picker would show it.
 type Command =
   | survey(machines: cli.File, jobs: cli.File)      // rank the risks, and suggest names
@@ -75,6 +78,10 @@ fn stop(outcome: Outcome, message: Str) -> u8 {
 }
 
 fn main() -> u8 {
+  // It never says that all is well if a risk was found, or part of the tree couldn't be listed.
+  claim every find_risks returned ranking { result != 0 or ranking.risks.is_empty() }
+  claim every disk.read_tree returned jobs { result != 0 or jobs.gaps.is_empty() }
+
   command = cli.read<Command>("smallscreen") catch e { return cli.report(e) }
   var output = run(command) catch failure {
     return match failure {

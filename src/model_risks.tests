@@ -1,6 +1,7 @@
 // Compares the survey's risks with a plain model's, on generated trees and machines.
 import ./model_names { Stem }
 import ./model_shops { Body, Item, Picker, Shop, Steps, machines_for }
+import ./report
 import ./risks { Danger, Risk, Symptom }
 import ./survey { find_risks }
 
@@ -106,5 +107,24 @@ test "a tree has just the risks that the model gives it, on any machines" (
 
     expect findings_on("{at}", risks).sorted_by(found => found.paths)
       == expected.sorted_by(found => found.paths)
+  }
+}
+
+test "the report has every risk, in order, with all its paths and machines" (
+  first: Stem,
+  steps: Steps,
+  pickers: [Picker; 2],
+) {
+  shop = Shop(first, steps)
+  ranking = find_risks(machines_for(pickers), shop.tree(), paths => shop.read_digests(paths))
+  text = report.ranked_risks(ranking)
+  paragraphs = text.split_text("\n\n").list()
+  expect paragraphs.size == 1 + ranking.risks.size
+  for at, risk in ranking.risks {
+    lines = paragraphs[1 + at].lines().map(line => copy line.trim())
+    heading = ["{at + 1}. {risk.danger.title}"] + risk.paths
+    expect lines[..heading.size] == heading
+    expect lines[heading.size..].map(line => copy line.cut(' ').0)
+      == risk.sightings.map(seen => seen.machine)
   }
 }
