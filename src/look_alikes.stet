@@ -147,6 +147,10 @@ fn Group.danger(self, known: Map<Text, Digest>) -> Danger {
 
 // Cutting files can be huge, so none is read if names and sizes already show a difference.
 pub fn Group.files_to_read(self) -> List<Text> {
+  claim @danger_by_contents(Map()) is :different_contents or every member in @members {
+    every part in member.parts else [] { result.has(member.path + part.suffix) }
+  }
+
   if @danger(Map()) is :different_contents { return [] }
   @members.filter_map(member => member.files()).flat_map(files => files)
 }

@@ -1,6 +1,7 @@
 // Compares the survey with a plain model, on generated folders. The model knows each file's job and
 // revision from how it was made, and does its own cutting and hiding.
 import ./machines { ExtensionStyle }
+import ./risks { Danger }
 import ./samples { tree_of }
 import ./tree { Entry }
 
@@ -207,4 +208,18 @@ test "a pattern number that's cut, or another file's revision, is no risk" {
   sheet = Entry { name: "r100.pdf", kind: :file(1), is_work: false }
   jobs = Tree { folders: Map.of_pairs([("", [sheet, Entry { name: "V4471.nc", kind: :file(1) }])]) }
   expect cut_rows([Machine { name: "mill", columns: 3 }], jobs).is_empty()
+}
+
+test "look-alike folders are compared by every file below them, in whatever order it's stored" {
+  jobs = tree_of([
+    "pump1/a.nc", "pump1/b.nc", "pump1/c/d.nc", "pump2/c/d.nc", "pump2/b.nc", "pump2/a.nc",
+  ])
+  changed = each("", "pump2/a.nc", "pump2/b.nc", "pump2/c/d.nc")
+  ranking = find_risks([Machine { name: "mill", columns: 4 }], jobs, paths => {
+    Map.of(paths, path => (copy path, [u8(if path == changed { 1 } else { 0 }); 32]))
+  })
+
+  expected: Danger = if changed.is_empty() { :identical_contents } else { :different_contents }
+
+  expect ranking.risks.map(risk => risk.danger) == [expected]
 }
