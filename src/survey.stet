@@ -139,7 +139,7 @@ fn Findings.ranked(take self, known: Map<Text, Digest>) -> Ranking {
   }
 
   var found = take @risks
-  for group in @groups { found.push(group.risk(known)) }
+  for group in take @groups { found.push(group.risk(known)) }
   rank(merge(found))
 }
 
