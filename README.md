@@ -70,24 +70,39 @@ The JSON file lists `cutting_extensions`, which say what a cutting file is, and 
 | `folders_first` | Folders come before files | `true` |
 
 ## How names are read
-A revision is written as `r10`, `v10`, `ver10`, `version10`, `rev10`, `revision10` or `revB`. Other forms, such as `4471B` or `iss10`, aren't read as revisions. A date is written as `2026-11-02`, `2.11.2026` or `20261102`, and plays no part in whether files are one job. `02.11.2026` may not be the same day as `2026-11-02`, so that pair leaves a doubt.
+A revision is written as `r10`, `v10`, `ver10`, `version10`, `rev10`, `revision10` or `revB`. Other forms, such as `4471B` or `iss10`, aren't read as revisions. In a name with no other pattern number, `r` or `v` with a number of 100 or more, such as `V4471`, is the pattern number. A date is written as `2026-11-02`, `2.11.2026` or `20261102`, and plays no part in whether files are one job. `02.11.2026` may not be the same day as `2026-11-02`, so that pair leaves a doubt.
 
 `P20260301` and `v20260301` aren't read as dates, and nor is `HX-20260301` in a name with no other pattern number. Neither are dates in other forms, such as `2026_11_02`. So a date that's written in any of those ways can conceal an old revision.
 
 NOTES.md says in full how pattern numbers, revisions and dates are read, how risks are ranked, and how names are suggested.
 
 ## What's proved, and what's tested
-Proved, for every input:
-- Look-alikes with different contents rank above look-alikes with identical contents, and ranking loses no risk. Finding the look-alikes is only tested.
-- The comparison says "identical" only if every row was read and their SHA-256 digests match. An unreadable row never hides a difference between two others. Reading the files is only tested.
-- Of two numbered revisions, the greater number is the later, however many digits they have. Finding the revision in a name is only tested.
-- Filling a screen lists or hides every entry, and keeps within `max_rows`. Each cutting file that a screen hides gets a risk. Which entries are hidden, which kind of risk they get, and gathering the screens' risks are only tested.
-- Each listed cutting file, or folder that leads to one, whose revision is found to be cut short gets a risk, unless it's among the screen's look-alikes. Finding which digits and letters a row shows, and what the risk says, are only tested.
-- A suggested name keeps the pattern number, revision and extension, as the program reads them. A file's name also keeps every word that another cutting file of its pattern in its folder lacks. No machine that could list the name is found to cut its revision short. On every described machine, its row differs from that of every other name in the folder, old or suggested. These hold because each candidate is checked as the program runs. That the search finds a name, the order of its parts, and how a row is drawn, are only tested.
-- A folder counts as mixed just if its cutting files, and its subfolders that lead to one, have more than one pattern number, as the program reads them. There, no suggested name is found to take any of its pattern number off a row that had room for it all, on a machine that could list the name. That too is checked for each candidate as the program runs. Finding where the number ends and whether a row shows it, that it comes first, and the advice to split the folder are only tested.
+The proofs start from the tree and the digests as they were read from the disk, and end at the ranked risks and the suggested names. Reading the disk and wording the report are only tested. Nothing is proved about a run that panics or never ends.
 
-That the dates which are read never conceal an old revision is only tested, with each form at each place in a name.
+**The risks** are proved, for every tree and every machine, to keep these rules:
+- Each folder has a screen, which lists or hides every entry. It keeps within `max_rows`, and lists nothing that the machine filters out. A hidden folder's screen lists nothing, if that folder was read after its parent. That order, the filters themselves and the order of the rows are only tested.
+- Each cutting file that a screen hides gets a risk, which names the file, the machine and the reason.
+- Revision ten counts as later than nine, and so on for any numbers. A hidden file is compared with its job's listed files in its own folder, or in the whole tree if there are none. If there are some, and its number is above all of theirs, the risk is an old revision. If one of theirs is above its own, it's a spare. Which files are one job, which of them the risk names, and the verdicts for letters, minor parts, equal numbers and dates are only tested.
+- Each listed cutting file, or folder that leads to one, whose row is drawn like another on its screen gets a risk that names all of those rows. Their contents "differ" just if two of them are known to, by their files' sizes, SHA-256 digests or, below a folder, names. Otherwise they're "identical" just if every file was read. No other risk is of those kinds. Finding the files below a folder is only tested, and so is that every file which is needed gets read.
+- Each such row whose revision is found to be cut short gets a risk, for that or as a look-alike.
+- The kinds of risk are ranked in order, so look-alikes with different contents come above those with identical contents. The order within a kind is only tested.
+- The exit code isn't 0 if there's a risk, or if listing the tree left a gap.
 
-The tests also compare the survey with a plain model on generated folders, check the printed reports, and run the built program on links, pipes, names that aren't UTF-8 and a folder of 20,000 look-alikes.
+**A suggested name** is proved to keep these rules, because each candidate is checked as the program runs. Those checks are proved to cover every described machine, and every entry of the folder.
+- It keeps the pattern number, revision and extension, as the program reads them. However it's read, it has each run of digits that the old name has, whole.
+- A file's name keeps every word that another cutting file of its pattern in its folder lacks.
+- On every machine, its row differs from that of every other name in the folder, old or suggested.
+- No machine that could list it is found to cut its revision short. That it has no second copy of the revision is only tested.
+- A folder counts as mixed just if its cutting files, and its subfolders that lead to one, have more than one pattern number, as the program reads them. There, no name is found to take any of its pattern number off a row that had room for it all, on a machine that could list the name.
 
-The limits in package.stet, which are enforced at run time too, let it read only the two paths that it's given, and write no file.
+That the search finds a name, the order of its parts, and the advice to split a folder are only tested.
+
+**Reading a name and drawing its row,** which those rules rest on, are proved this far:
+- A file's extension starts at its last dot, unless that starts the name.
+- A revision has the digits and letters that the name has there, and its number is read to the last digit. A word such as `r10` or `rev10` is passed over only for a mark that's trusted at least as much, or if the chosen mark is one letter and a number of 100 or more, which may be a pattern number. Finding the other forms, such as `Rev. 10` or `revB`, is only tested.
+- Which word is the pattern number, and how words and dates are parted, are only tested.
+- If a name and the machine's cut mark are printable ASCII, the row is as much of the name's start as fits, then the mark if it was cut, and any extension that's kept. Its revision is found to be cut short just if that start ends partway through it. A pattern number is found to show if it's within that start, and only if each of its characters is in the row. For other names, all of that is only tested.
+
+**The tests** compare the risks with a plain model's, on generated trees with many forms of name and every setting of a machine. They check the suggested names against that model too, which reads names and draws rows by itself. That the dates which are read never conceal an old revision is tested with each form at each place in a name. Other tests check the printed reports, and run the built program on links, pipes, names that aren't UTF-8 and a folder of 20,000 look-alikes.
+
+The compiler checks that no code changes a file. The limits in package.stet, which are enforced at run time too, let it read only the two paths that it's given.
