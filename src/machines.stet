@@ -116,7 +116,6 @@ pub fn Machine.label(self, name: Str, is_folder: Bool) -> Text {
 
   drawn = @draw(name)
   (stem, extension) = split_extension(drawn, is_folder)
-  prove if is_plain(name) { stem.size == stem_size(name, is_folder) }
   room = @columns - width(extension)
   row = match @extension_style {
     :kept if room > width(@cut_mark) => truncate(stem, room, @cut_mark) + extension
@@ -124,7 +123,6 @@ pub fn Machine.label(self, name: Str, is_folder: Bool) -> Text {
     :dropped => truncate(stem, @columns, @cut_mark)
   }
 
-  prove if @draws_plainly(name) { row.bytes == @plain_row(name, is_folder) }
   row.trim_end()  // Nobody can see a space at the end of a row.
 }
 

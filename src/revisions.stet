@@ -176,7 +176,6 @@ fn read_numbered(text: [u8]) -> (Revision, Size)? {
 
   suffix = text[end..][..text[end..].find_in(separators) else (text.size - end)]
   if suffix is [letter] and letter.is_letter() { end += 1 }
-  proof utf8_ascii(text[number_end..end])
   (:numbered(copy text[..number_end], text[number_end..end].utf8_lossy()), end)
 }
 

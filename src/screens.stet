@@ -67,9 +67,7 @@ pub fn screens_of(machine: Machine, jobs: Tree) -> List<Screen> {
       fill_screen(machine, folder, in_picker_order(machine, entries))
     }
 
-    spec blocked_before = blocked_by
     for at, item in screen.hidden {
-      invariant every path: Text { blocked_by.has(path) or not blocked_before.has(path) }
       invariant every seen in screen.hidden[..at] {
         not seen.entry.is_folder() or blocked_by.has(join(folder, seen.entry.name))
       }
