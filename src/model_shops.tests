@@ -211,7 +211,7 @@ pub fn Picker.filter(self, item: Item, name: Str) -> Filter? {
 // Pads each number, and ends the text before it with a byte that sorts first.
 fn with_padded_numbers(name: Str) -> List<u8> {
   var key = List<u8>()
-  for run in name.lower_ascii().bytes.chunks_by(byte => byte.is_digit()) {
+  for run in unicode.lower(name).bytes.chunks_by(byte => byte.is_digit()) {
     key.append(if run.to_u64() is some(number) { concat([number.zero_pad(10)]) } else { copy run })
     key.push(0)
   }

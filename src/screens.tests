@@ -21,6 +21,11 @@ test "each order" {
   expect names_on(Machine { ..mill, order: :disk }, entries) == "z r9 R2 r10"
 }
 
+test "sorting ignores case in any alphabet" {
+  machine = Machine { ..mill, order: each(:name, :natural) }
+  expect names_on(machine, [file("Ящик"), file("арка")]) == "арка Ящик"
+}
+
 test "a folder takes a row, and a filtered file doesn't" {
   machine = Machine { ..mill, max_rows: 2, hide: ["a"] }
   expect names_on(machine, [file("a"), file("b"), file("c"), folder("d")]) == "d b"
