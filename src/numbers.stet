@@ -35,7 +35,7 @@ spec fn above(digits: [u8], places: Int) -> [u8] {
   digits[..(digits.size - places).clamp(0, digits.size)]
 }
 
-// A sort key that ignores case and leading zeros, and puts "op9" before "op10".
+// A sort key that ignores ASCII case and leading zeros, and puts "op9" before "op10".
 pub fn natural_key(text: Str) -> List<(u8, Int, List<u8>)> {
   var key = List<(u8, Int, List<u8>)>()
   for run in text.bytes.chunks_by(byte => byte.is_digit()) {

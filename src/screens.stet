@@ -94,7 +94,7 @@ fn in_picker_order(machine: Machine, entries: [Entry]) -> List<Entry> {
 
   match machine.order {
     :name | :disk => {}
-    :natural => sorted.sort_by(entry => natural_key(entry.name))
+    :natural => sorted.sort_by(entry => natural_key(unicode.lower(entry.name)))
     :oldest => sorted.sort_with((a, b) => a.modified < b.modified)
     :newest => sorted.sort_with((a, b) => a.modified > b.modified)
   }
