@@ -58,6 +58,14 @@ expect_exit 3 "$PROGRAM" survey shop.json linked
 expect_text out "1. Rows look alike, and their contents couldn't be compared"
 expect_text out '5120_bonnet_outside.nc: access is denied'
 
+# Nor are two folders called identical if such a link may lead to more cutting files in one.
+mkdir -p partly/valve_bodies_new partly/valve_bodies_old
+cp outside.nc partly/valve_bodies_new
+cp outside.nc partly/valve_bodies_old
+ln -s ../../jobs partly/valve_bodies_new/more
+expect_exit 3 "$PROGRAM" survey shop.json partly
+expect_text out "1. Rows look alike, and their contents couldn't be compared"
+
 # The disk's order is the one that `ls -U` shows.
 sed 's/"columns"/"order": "disk", "columns"/' shop.json > unsorted.json
 mkdir stick
