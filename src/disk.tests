@@ -1,5 +1,7 @@
 import file_details
 import system { FakeDisk }
+import ./samples { mill }
+import ./survey { find_risks }
 
 with Fs, Disk, FileInfo, FileControl = FakeDisk.new()
 
@@ -69,4 +71,32 @@ test "a file that can't be read gets a gap, and the rest are still read" {
     io.Error { path: "locked.nc", reason: :denied },
     io.Error { path: "gone.nc", reason: :missing },
   ]
+}
+
+type Gap = link_outside | broken_link | locked_folder | unsearchable_folder
+
+test "folders are never called identical if either has a gap, of any kind, name or depth" {
+  write_files(["impeller_a/cope.nc", "impeller_b/cope.nc"])
+  io.make_folders("elsewhere")
+  parent = "jobs/impeller_{each("a", "b")}{each("", "/old", "/old/2026")}"
+  io.make_folders(system.any_path(parent))
+  path = system.any_path("{parent}/{each("more", "more.nc", "more.old")}")
+  match each(Gap.all) {
+    :link_outside => file_details.make_symlink("/elsewhere", path)
+    :broken_link => file_details.make_symlink("gone", path)
+    :locked_folder => {
+      io.make_folders(path)
+      file_details.chmod(path, 0)
+    }
+    :unsearchable_folder => {
+      io.make_folders("{path}/inner")
+      file_details.chmod(path, 0o400)
+    }
+  }
+
+  found = read_tree("jobs", ["nc"])
+  var gaps = copy found.gaps
+  ranking = find_risks([mill], found, paths => read_digests("jobs", paths, edit gaps))
+  expect not gaps.is_empty()
+  expect ranking.risks.map(risk => risk.danger.name) == ["unknown_contents"]
 }
