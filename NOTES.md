@@ -40,7 +40,7 @@
 
 **Screens**
 - Extensions, `hide` patterns and sorting ignore case.
-- A folder never looks like a file. Look-alike folders are identical if the cutting files below them match in names and bytes.
+- A folder never looks like a file. Look-alike folders are identical if the cutting files below them match in names and bytes. If one holds a link to a folder, or anything that can't be examined, it can't be compared.
 - A revision is cut short if a row shows some of its digits and letters but not all, counting those of a minor part, and not the mark, such as `r` or `rev`. That's reported for listed cutting files and folders that lead to one, except on a machine where the row is a look-alike.
 - Other files take up rows, but are reported only if they look like a cutting file, and are never renamed.
 - A link is followed while it stays in the tree. A link to a folder takes a row, but what's in it is surveyed only under its real path. A link that's broken or leads outside is listed as not surveyed.
@@ -54,7 +54,7 @@
 - A name's distinguishing parts are those that any of its look-alikes lacks, or any cutting file of its pattern in its folder, hidden or not. Names with no pattern number of their own count as one pattern.
 - They come first: the pattern number, the words in their old order, the revision, and then any date. The revision goes before the words if rows would otherwise look alike, or a revision be cut short. The shared pattern number, revision and words follow.
 - If neither order serves, these may lead instead: the words that a look-alike lacks, the date, a shared pattern number, a shared revision, or a copy of the end of the word that differs. That copy stops before the revision's mark, so it never repeats the revision.
-- A folder is mixed if its cutting files and its subfolders that lead to one, hidden or not, have more than one pattern number in their own names. Numbers are compared by their longest run of digits, so `P4471` and `04471` are one. A link to a folder, or a folder that can't be read, is taken to lead to a cutting file.
+- A folder is mixed if its cutting files and its subfolders that lead to one, hidden or not, have more than one pattern number in their own names. Numbers are compared by their longest run of digits, so `P4471` and `04471` are one. A link to a folder, or a folder that can't be read or holds anything that can't be examined, is taken to lead to a cutting file.
 - In a mixed folder the pattern number is always a distinguishing part, and comes first in every order, even a name's old one. Only a letter or the copied end of a word may go before it, after any `.` or `_` that the old name starts with.
 - There, if a machine could list the new name, and its row for the old name had room for the whole pattern number, the new row shows it whole too. If no name does that, the report says that no name was found.
 - The names for one pattern in a folder all use one order, though two patterns needn't. It's the first of those that name the most files, with the fewest letters in front.

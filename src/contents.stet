@@ -22,7 +22,7 @@ pub fn parts_of(jobs: Tree, path: Str, entry: Entry) -> List<Part>? {
     match next.kind {
       :file(size) => parts.push(Part { suffix, size })
       :folder => for inner in try jobs.folders.get(path + suffix) {
-        if inner.is_work { waiting.push(("{suffix}/{inner.name}", inner)) }
+        if inner.may_hold_work() { waiting.push(("{suffix}/{inner.name}", inner)) }
       }
       :folder_link | :unknown => return none
     }

@@ -19,6 +19,9 @@ pub fn Entry.is_folder(self) -> Bool { @kind is :folder | :folder_link }
 
 pub fn Entry.is_cutting_file(self) -> Bool { @is_work and not @is_folder() }
 
+// An entry that couldn't be examined may be a folder of cutting files, whatever its name.
+pub fn Entry.may_hold_work(self) -> Bool { @is_work or @kind is :unknown }
+
 pub data Tree {
   // Each folder comes before those inside it, and has its entries in the disk's own order.
   folders: Map<Text, List<Entry>> = Map(),
@@ -39,7 +42,7 @@ pub fn Tree.mark_work_folders(edit self) {
       if entry.is_folder() { entry.is_work = not without_work.has(join(path, entry.name)) }
     }
 
-    if not entries.any(entry => entry.is_work) { without_work.add(path) }
+    if not entries.any(entry => entry.may_hold_work()) { without_work.add(path) }
   }
 }
 
