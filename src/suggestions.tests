@@ -70,6 +70,14 @@ test "folders are renamed too, and other files never are" {
     == ["ace_customer", "bay_customer", "lh_impeller.nc"]
 }
 
+test "a name that's all separators isn't cut down to nothing" {
+  lead = each("", ".", "..")
+  expect advise(
+    [Machine { ..mill, max_name_length: 8 }],
+    [folder("{lead}---------")],
+  ).plan.suggested.values() == ["{lead}A_"]
+}
+
 test "it says so if no name will do" {
   expect advise([Machine { ..mill, max_name_length: 8 }], [file("4471_r10.nc")]).unsolved == [0]
 
