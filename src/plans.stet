@@ -43,7 +43,9 @@ pub type Plan {
   }
   claim @is_mixed == has_two_patterns(@entries)
   claim every entry in @entries { has_shared_parts(entry, @shared_parts) }
-  // A suggested name keeps the pattern number, the revision and the extension.
+  // A suggested name is one that an entry of this folder can have, so it isn't empty, "." or "..".
+  claim every _, name in @suggested { is_own_name(name) }
+  // It keeps the pattern number, the revision and the extension.
   claim every at, name in @suggested { keeps_identity(@entries[at], name) }
   // However the names are read, each run of digits in the old one is a whole run in the new one.
   claim every at, name in @suggested { has_every_number(name, @entries[at].name) }
@@ -77,6 +79,10 @@ pub type Plan {
       }
     }
   }
+
+spec fn is_own_name(name: [u8]) -> Bool {
+  (any byte in name { byte != '.' }) and not name.has('/')
+}
 
 spec fn is_held_by(owner: Owner?, at: Int) -> Bool { owner == :several or owner == :only(at) }
 
