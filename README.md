@@ -89,6 +89,7 @@ The proofs start from the tree and the digests as they were read from the disk, 
 - The exit code isn't 0 if there's a risk, or if listing the tree left a gap.
 
 **A suggested name** is proved to keep these rules, because each candidate is checked as the program runs. Those checks are proved to cover every described machine, and every entry of the folder.
+- It has no slash, and is never empty or only dots.
 - It keeps the pattern number, revision and extension, as the program reads them. However it's read, it has each run of digits that the old name has, whole.
 - A file's name keeps every word that another cutting file of its pattern in its folder lacks.
 - On every machine, its row differs from that of every other name in the folder, old or suggested.

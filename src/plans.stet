@@ -241,6 +241,7 @@ pub fn Plan.fits(self, at: Size, name: Str) -> Bool {
 pub type Refusal = unsuitable | hides_pattern | cut_short | taken
 
 pub fn Plan.refusal(self, at: Size, name: Str) -> Refusal? {
+  claim if result is none { is_own_name(name) }
   claim if result is none { keeps_identity(@entries[at], name) }
   claim if result is none { has_every_number(name, @entries[at].name) }
   claim if result is none { drops_only_shared(@entries[at], name, @shared_parts) }
@@ -255,6 +256,7 @@ pub fn Plan.refusal(self, at: Size, name: Str) -> Refusal? {
   }
 
   entry = @entries[at]
+  if name.bytes.all(byte => byte == '.') or name.has('/') { return :unsuitable }
   if not @fits(at, name) or not keeps_identity(entry, name) { return :unsuitable }
   if not keeps_numbers(entry.name, name) { return :unsuitable }
   if not drops_only_shared(entry, name, @shared_parts) { return :unsuitable }

@@ -72,10 +72,8 @@ test "folders are renamed too, and other files never are" {
 
 test "a name that's all separators isn't cut down to nothing" {
   lead = each("", ".", "..")
-  expect advise(
-    [Machine { ..mill, max_name_length: 8 }],
-    [folder("{lead}---------")],
-  ).plan.suggested.values() == ["{lead}A_"]
+  advice = advise([Machine { ..mill, max_name_length: 8 }], [folder("{lead}---------")])
+  expect advice.plan.suggested.values() == ["{lead}A_"]
 }
 
 test "it says so if no name will do" {
