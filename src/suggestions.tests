@@ -85,6 +85,14 @@ test "it says so if no name will do" {
   expect advice.plan.suggested.size >= tag_letters.size
 }
 
+test "names that no letter can help don't use up the letters" {
+  machine = Machine { ..mill, upper_case: true, extension_style: :kept }
+  names = ["._4471_a.gcode", "._4471_b.gcode", "cap.NC", "cap.nc"]
+  advice = advise([machine], names.map(name => file(name)))
+  expect advice.plan.suggested.values() == ["A_cap.NC", "B_cap.nc"]
+  expect advice.unsolved == [0, 1]
+}
+
 test "a hidden file of the pattern counts, and a file that isn't for cutting doesn't" {
   machine = Machine { ..mill, extensions: ["nc"] }
   sheet = Entry { ..file("4471.pdf"), is_work: false }
