@@ -266,6 +266,30 @@ test "the names for a pattern keep all that tells its files apart, in one order"
   }
 }
 
+test "other files that have no room on a screen cost no job its name" (
+  generated: Jobs,
+  columns: Columns,
+  has_long_extension: Bool,
+  upper_case: Bool,
+) {
+  // Each job is there twice, so that it may need a letter. The others have no pattern number.
+  jobs = in_name_order(generated.map(job => Job { ..job, pattern: job.pattern % 2 }))
+  names = jobs.flat_map(job => [job.name(), job.name().upper_ascii()])
+  others = List.filled_by(30, at => {
+    start = if has_long_extension { "" } else { ".".repeat(columns) }
+    extension = if has_long_extension { "x".repeat(columns - 2) } else { "nc" }
+    "{start}cap{"s".repeat(at)}.{extension}"
+  })
+
+  machines = [Machine { ..mill, columns, upper_case, extension_style: :kept }]
+  [alone, together] = [names, names + others].map(all => {
+    advice = advise(machines, all.map(name => file(name)))
+    advice.unsolved.map(at => advice.plan.entries[at].name).filter(name => names.has(name))
+  }) else panic("there are two folders")
+
+  expect together == alone
+}
+
 // The name that the ticket gives a job, in a folder of one pattern.
 fn Job.reworded(self, jobs: [Job], revision_leads: Bool) -> Text {
   telling = @telling_parts(jobs)
