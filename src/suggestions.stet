@@ -4,7 +4,7 @@ import ./differences { Subject, subjects_by_pattern }
 import ./machines { Machine }
 import ./names { name_of }
 import ./plans { Look, Plan, looks_of }
-import ./tree { Entry }
+import ./tree { Entry, split_extension }
 import ./wording { Draft, Style, as_written, reword, with_pattern_first }
 
 // These can't be mistaken for a digit, or for the start of a pattern number or a revision.
@@ -221,9 +221,10 @@ fn Proposal.looks(self, plan: Plan) -> List<Look> {
   looks_of(plan.machines, @name, plan.entries[@at].is_folder())
 }
 
+fn lead_of(name: Str) -> Str { name[..name.skip(0, hiding_marks)] }
+
 fn shortened(plan: Plan, at: Int, prefix: Str, take draft: Draft) -> Text {
-  old_name = plan.entries[at].name
-  lead = old_name[..old_name.skip(0, hiding_marks)]
+  lead = lead_of(plan.entries[at].name)
   loop {
     name = lead + prefix + draft.text()
     if plan.fits(at, name) or not draft.drop_last_word() { return name }
@@ -237,8 +238,14 @@ fn offer_tags(edit plan: Plan, positions: [Int], drafts: Map<Int, Draft>, rivals
   // that are taken, some screen is too narrow to tell them apart.
   last_tag = 2 * rivals * (plan.machines.size + 1)
   var next_tag = 0
+  var crowded = Set<(Text, Text)>()  // the leads and extensions that have no room for another tag
   for at in positions {
+    entry = plan.entries[at]
+    ends: (Text, Text) = (lead_of(entry.name), split_extension(entry.name, entry.is_folder()).1)
+    if crowded.has(ends) { continue }
+
     draft = drafts.get(at) else panic("every name with no suggestion was left over")
+    first_tag = next_tag
     var skipped = 0  // A tag that doesn't suit this entry is left for the next.
     while needs_name(plan, at) and next_tag <= last_tag and skipped < tag_letters.size {
       match tagged(plan, at, tag(next_tag + skipped), draft) {
@@ -249,6 +256,12 @@ fn offer_tags(edit plan: Plan, positions: [Int], drafts: Map<Int, Draft>, rivals
         :unsuitable => skipped += 1
         :hides_pattern => break  // No later tag is shorter.
       }
+    }
+
+    // A name with other ends may have room for the tags that this one tried.
+    if next_tag > last_tag and needs_name(plan, at) {
+      crowded.add(ends)
+      next_tag = first_tag
     }
   }
 }
