@@ -125,6 +125,19 @@ test "a tail has no copy of the revision, which would read as another if it were
     == "housing_r2.10_4471.nc v3_4471_housing.nc"
 }
 
+test "a revision's minor part doesn't lead by itself, where 1.9 would outrank 2.1" {
+  names = ["rev1.8_4471.nc", "rev1.9_4471.nc", "rev2.1_4471.nc", "rev2.2_4471.nc"]
+  expect renamed([Machine { ..mill, columns: 5 }], names)
+    == "A_rev1.8_4471.nc B_rev1.9_4471.nc C_rev2.1_4471.nc D_rev2.2_4471.nc"
+}
+
+test "a revision's whole number may lead, unless it would be cut short" {
+  expect renamed([mill], ["version10_4471", "version11_4471"])
+    == "10_4471_version10 11_4471_version11"
+  expect renamed([Machine { ..mill, columns: 2 }], ["4471_r100", "4471_r99"])
+    == "4471_r100 99_4471_r99"
+}
+
 test "a tag grows if it would leave a revision cut short" {
   shouting = Machine { ..mill, columns: 4, upper_case: true }
   expect renamed([shouting], ["R10.nc", "r10.nc"]) == "AA_R10.nc BB_r10.nc"
