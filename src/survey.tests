@@ -187,6 +187,26 @@ test "a row is reported and renamed just if it shows only some of its revision's
   }
 }
 
+// No value here is a part of another.
+const revision_values: List<Text> = ["78", "79", "7.8", "7.9", "8.8", "889", "7x", "XX", "XY", "X7"]
+
+test "a new name's row shows all of its revision's digits and letters or none, wherever they are" {
+  (before, after) = each(("rev", "_4421"), ("4421_Revision ", ""), (".4421_cope_rev", "_LH"))
+  columns = each(1..14)
+  for first in revision_values {
+    for second in revision_values.filter(value => value > first) {
+      machine = Machine { name: "mill", columns }
+      names = [first, second].map(value => "{before}{value}{after}.nc")
+      for _, advice in advice_by_folder([machine], tree_of(names.map(name => name[..]))) {
+        for _, name in advice.plan.suggested {
+          rest = machine.label(name, false).replace(first, "").replace(second, "")
+          expect (name, rest.find_in(revision_bytes)) == (name, none)
+        }
+      }
+    }
+  }
+}
+
 fn cut_rows(machines: [Machine], jobs: Tree) -> List<Text> {
   found = find_risks(machines, jobs, _ => Map()).risks.filter(risk => risk.danger is :cut_revision)
   found.map(risk => (risk.paths + risk.sightings.map(seen => seen.machine)).join(" "))
