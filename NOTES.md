@@ -4,7 +4,6 @@
 - Is the `r100` in `cope_r100.nc` a revision or a pattern number? With no other pattern number in the name, it's read as the pattern number, as `V4471` is, even in a folder called `4471`. So if it's hidden and `cope_r99.nc` shows, the survey reports an invisible job, and not an old revision as rule 3 would have it. `cope_rev100.nc` and `4471_cope_r100.nc` are revisions.
 - Are `4471-01` and `4471-02`, `4471A` and `4471B`, or `HX-4471` and `AB-4471` two patterns? Each pair counts as one, as it does when revisions are compared, so it doesn't make a folder mixed. The numbers still lead their files' new names, but a letter in front may push their ends off the screen.
 - May a name in a mixed folder have both a letter and the copied end of a word before its pattern number, as in `A_20_4471_operation20_r1.nc`? It may, as in other folders, if every row that showed the whole number still does.
-- May the copied end of a word be part of a revision, with no mark, as in `10_4471_r2.10.nc`? It may. A number with no mark isn't read as a revision, so rule 8 isn't applied to it.
 
 ## Rules that must always hold
 1. Look-alike rows with different contents always rank above look-alikes with identical contents.
@@ -53,7 +52,7 @@
 - A new name passes a machine's filters, unless that machine hid the old one for something other than its length. Then it stays hidden there.
 - A name's distinguishing parts are those that any of its look-alikes lacks, or any cutting file of its pattern in its folder, hidden or not. Names with no pattern number of their own count as one pattern.
 - They come first: the pattern number, the words in their old order, the revision, and then any date. The revision goes before the words if rows would otherwise look alike, or a revision be cut short. The shared pattern number, revision and words follow.
-- If neither order serves, these may lead instead: the words that a look-alike lacks, the date, a shared pattern number, a shared revision, or a copy of the end of the word that differs. That copy stops before the revision's mark, so it never repeats the revision.
+- If neither order serves, these may lead instead: the words that a look-alike lacks, the date, a shared pattern number, a shared revision, or a copy of the end of the word that differs. That copy has none of the revision, or else just its digits and letters, whole, as in `10_4471_rev10.nc`. Rule 8 applies to it then.
 - A folder is mixed if its cutting files and its subfolders that lead to one, hidden or not, have more than one pattern number in their own names. Numbers are compared by their longest run of digits, so `P4471` and `04471` are one. A link to a folder, or a folder that can't be read or holds anything that can't be examined, is taken to lead to a cutting file.
 - In a mixed folder the pattern number is always a distinguishing part, and comes first in every order, even a name's old one. Only a letter or the copied end of a word may go before it, after any `.` or `_` that the old name starts with.
 - There, if a machine could list the new name, and its row for the old name had room for the whole pattern number, the new row shows it whole too. If no name does that, the report says that no name was found.

@@ -93,7 +93,7 @@ The proofs start from the tree and the digests as they were read from the disk, 
 - It keeps the pattern number, revision and extension, as the program reads them. However it's read, it has each run of digits that the old name has, whole.
 - A file's name keeps every word that another cutting file of its pattern in its folder lacks.
 - On every machine, its row differs from that of every other name in the folder, old or suggested.
-- No machine that could list it is found to cut its revision short. That it has no second copy of the revision is only tested.
+- No machine that could list it is found to cut its revision short. That goes for a whole copy of its digits and letters too. Finding such a copy is only tested, and so is that no part of a revision is copied.
 - A folder counts as mixed just if its cutting files, and its subfolders that lead to one, have more than one pattern number, as the program reads them. There, no name is found to take any of its pattern number off a row that had room for it all, on a machine that could list the name.
 
 That the search finds a name, the order of its parts, and the advice to split a folder are only tested.

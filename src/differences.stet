@@ -4,6 +4,7 @@ import ./dates { is_date }
 import ./names { Name, name_of }
 import ./plans { Look, Plan, looks_of }
 import ./revisions { find_mark, separators }
+import ./tree { Entry, split_extension }
 
 pub type Role = pattern | revision | word | date
 
@@ -48,7 +49,7 @@ fn likenesses(plan: Plan, groups: [List<Int>]) -> Map<Int, Likeness> {
     parsed = group.map(at => name_of(plan.entries[at]))
     parts = parsed.map(name => name.part_keys())
     common = parts[0].filter(part => parts.all(others => others.has(part)))
-    tails = differing_tails(group.map(at => plan.entries[at].name))
+    tails = differing_tails(group.map(at => plan.entries[at]))
     may_stay = group.size > 1 and group.all(at => plan.entries[at].is_work)
 
     for member, at in group {
@@ -92,16 +93,9 @@ fn subject_of(plan: Plan, at: Int, likeness: Likeness) -> Subject {
     pieces,
     extension: name.extension,
     old_looks: looks_of(plan.machines, entry.name, entry.is_folder()),
-    tail: before_revision(likeness.tail, name),
+    tail: likeness.tail,
     may_stay: likeness.may_stay,
   }
-}
-
-// A tail is copied to the front of a name. A revision there could be cut short unnoticed, since the
-// plan looks only at the last.
-fn before_revision(tail: Str, name: Name) -> Str {
-  mark = find_mark(tail) else return tail
-  if name.revision_text.starts_with(tail[mark.start..mark.end]) { tail[..mark.start] } else { tail }
 }
 
 table who_lacks(in_every_look_alike: Bool, in_every_file: Bool, in_every_fellow: Bool) -> LackedBy {
@@ -112,16 +106,28 @@ table who_lacks(in_every_look_alike: Bool, in_every_file: Bool, in_every_fellow:
 }
 
 // For each name, the rest of the word in which the names first differ. A number stays whole.
-fn differing_tails(names: [Text]) -> List<Text> {
+fn differing_tails(entries: [Entry]) -> List<Text> {
+  first = entries[0].name
   var start = 0
-  for (at, char) in unicode.char_indices(names[0]) {
+  for (at, char) in unicode.char_indices(first) {
     end = at + char.utf8_size()
-    if not names.all(name => name.starts_with(names[0][..end])) { break }
+    if not entries.all(entry => entry.name.starts_with(first[..end])) { break }
     if not char.is_digit() { start = end }
   }
 
-  names.map(name => {
-    tail = name[start..]
-    copy tail[..tail.find_in(separators) else tail.size]
-  })
+  entries.map(entry => tail_from(entry, start))
+}
+
+// A tail is copied to the front of a name. It has all of the revision's digits and letters, with no
+// mark, or none of them, since the 9 of "r1.9" would seem later than the 1 of "r2.1".
+fn tail_from(entry: Entry, start: Size) -> Text {
+  rest = entry.name[start..]
+  var end = start + (rest.find_in(separators) else rest.size)
+  if find_mark(split_extension(entry.name, entry.is_folder()).0) is some(mark)
+      and start < mark.end
+      and (start, end) != (mark.value_start, mark.end) {
+    end = mark.start.clamp(start, end)
+  }
+
+  entry.name[start..end]
 }

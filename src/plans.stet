@@ -1,7 +1,7 @@
 // The suggested names for one folder. Anything may propose a name, and this module decides.
 import system
 import unicode
-import ./cut_revisions { cuts_revision }
+import ./cut_revisions { cuts_copy_of_revision, cuts_revision }
 import ./machines { Machine }
 import ./names { name_of, parse }
 import ./tree { Entry }
@@ -184,7 +184,10 @@ fn keeps_identity(entry: Entry, name: Str) -> Bool {
 
 fn is_misread(machines: [Machine], entry: Entry, name: Str) -> Bool {
   renamed = Entry { ..entry, name }
-  machines.any(machine => machine.could_list(renamed) and cuts_revision(machine, renamed))
+  machines.any(machine => {
+    machine.could_list(renamed)
+      and (cuts_revision(machine, renamed) or cuts_copy_of_revision(machine, renamed))
+  })
 }
 
 fn hides_pattern(machines: [Machine], entry: Entry, name: Str) -> Bool {
