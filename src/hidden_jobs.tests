@@ -23,6 +23,12 @@ test "a padded or date-like revision counts, though the name has no pattern numb
     == "old_revision {folder}cope_{earlier}.nc"
 }
 
+test "a pattern number that starts with R doesn't hide the revision" {
+  expect verdict(["R4471_cope_v9.nc", "R4471_cope_v10.tap"]) == "old_revision R4471_cope_v9.nc"
+  expect verdict(["cope_r9_R4471.nc", "cope_r10_R4471.tap"]) == "old_revision cope_r9_R4471.nc"
+  expect verdict(["R4472_v010.nc", "R4471_v010.tap"]) == "invisible_job R4471_v010.tap"
+}
+
 test "a hidden file is a spare if the same or a later revision shows" {
   expect verdict(["4471_r8.nc", "4471_r10.nc", "4471_r9.tap"]) == "hidden_spare 4471_r10.nc"
   expect verdict(["4471_r10.nc", "4471_r10.tap"]) == "hidden_spare 4471_r10.nc"
