@@ -1,4 +1,4 @@
-import ./model_names { Stem }
+import ./model_names { Meaning, Spelling, Stem }
 
 fn parts(text: Str) -> Text {
   name = parse(text, false)
@@ -88,4 +88,17 @@ test "a generated name is read as it was made" (stem: Stem, is_folder: Bool) {
 test "the later revision is the later, however each name is written" (a: Stem, b: Stem) {
   expect parse(a.text(), true).revision.is_later_than(parse(b.text(), true).revision)
     == a.meaning.issue.follows(b.meaning.issue)
+}
+
+test "a pattern number's letter makes no difference to how the rest is read" (generated: Stem) {
+  stem = Stem {
+    meaning: Meaning { ..generated.meaning, pattern: :pump },
+    spelling: Spelling { ..generated.spelling, prefix: :p },
+  }
+
+  text = stem.text().replace("09", each("09", "009"))
+  code = each("R4471", "r4471", "V4471", "V447")
+  (plain, coded) = (parse(text, true), parse(text.replace("P4471", code), true))
+  expect coded.pattern == code
+  expect (coded.revision, coded.words) == (plain.revision, plain.words)
 }
