@@ -25,7 +25,7 @@
 
 **Names**
 - A revision is `rev` or `revision` with a number or letters, or `version`, `ver`, `r` or `v` with a number, in that order of trust. Of equal marks, the last counts. It may have a minor part, as in `r2.10`, `r2b` or `revB2`.
-- `r` or `v` with a number of 100 or more is the pattern number if the name has no other, unless that number looks like a date. `r010` is always a revision.
+- `r` or `v` with a number of 100 or more is the pattern number if the name has no other, unless that number looks like a date. The next mark is then the revision, as in `R4471_v9`. `r010` is always a revision.
 - A name with no revision is older than any name with one. `AA` follows `Z`.
 - The pattern number is one that follows `P`, `PN`, `PAT` or `PATTERN`. Otherwise it's the word with the longest number, such as `HX-4471-02`. A date never counts, and a year or a number with a unit counts last.
 - A date is `2026-11-02` or `2.11.2026`, with hyphens or dots, or `20261102`, from 1980 to 2099. The first form may end with a letter or a time, such as `T1030`. A date counts even if it's joined to another part, as in `4471-2026-11-02`.

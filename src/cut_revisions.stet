@@ -1,7 +1,7 @@
 // Finds the rows that end partway through a revision, so that r10 reads as r1, or r2b as r2.
 import ./machines { Machine }
-import ./names { name_of }
-import ./revisions { find_mark, is_alphanumeric, separators }
+import ./names { revision_mark }
+import ./revisions { is_alphanumeric, separators }
 import ./risks { Risk, Sighting }
 import ./screens { Screen }
 import ./tree { Entry, join, split_extension, stem_size }
@@ -25,19 +25,17 @@ pub fn cuts_revision(machine: Machine, entry: Entry) -> Bool {
   claim if machine.draws_plainly(entry.name) {
     shown = machine.shown_size(entry.name, entry.is_folder())
     result
-      == (name_of(entry).revision is not :unmarked
-        and find_mark(entry.name.bytes[..stem_size(entry.name, entry.is_folder())]) is some(found)
+      == (revision_mark(entry.name.bytes[..stem_size(entry.name, entry.is_folder())]) is some(found)
         and found.value_start < shown < found.end)
   }
 
-  mark = find_mark(split_extension(entry.name, entry.is_folder()).0) else return false
+  mark = revision_mark(split_extension(entry.name, entry.is_folder()).0) else return false
   stops_between(machine, entry, mark.value_start, mark.end - 1)
-    and name_of(entry).revision is not :unmarked  // "V4471" may be a pattern.
 }
 
 // The same for a copy of them that has no mark, as a suggested name such as "10_4471_r10" has.
 pub fn cuts_copy_of_revision(machine: Machine, entry: Entry) -> Bool {
-  mark = find_mark(split_extension(entry.name, entry.is_folder()).0) else return false
+  mark = revision_mark(split_extension(entry.name, entry.is_folder()).0) else return false
   value = entry.name[mark.value_start..mark.end]
   var start = 0
   for word in entry.name[..mark.start].split_in(separators) {

@@ -1,5 +1,6 @@
 import ./model_displays { Display }
 import ./model_names { Stem }
+import ./names { name_of }
 
 test "a row, and how much of its revision and pattern number it shows, are the model's" (
   stem: Stem,

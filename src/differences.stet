@@ -1,9 +1,9 @@
 // Works out which parts of a troubled name tell it from the others in its folder.
 import unicode
 import ./dates { is_date }
-import ./names { Name, name_of }
+import ./names { Name, name_of, revision_mark }
 import ./plans { Look, Plan, looks_of }
-import ./revisions { find_mark, separators }
+import ./revisions { separators }
 import ./tree { Entry, split_extension }
 
 pub type Role = pattern | revision | word | date
@@ -123,7 +123,7 @@ fn differing_tails(entries: [Entry]) -> List<Text> {
 fn tail_from(entry: Entry, start: Size) -> Text {
   rest = entry.name[start..]
   var end = start + (rest.find_in(separators) else rest.size)
-  if find_mark(split_extension(entry.name, entry.is_folder()).0) is some(mark)
+  if revision_mark(split_extension(entry.name, entry.is_folder()).0) is some(mark)
       and start < mark.end
       and (start, end) != (mark.value_start, mark.end) {
     end = mark.start.clamp(start, end)

@@ -2,7 +2,9 @@
 import unicode
 import ./dates { date_at, date_key, is_date, is_year, min_date_size, split_at_dates }
 import ./numbers { digit_bytes }
-import ./revisions { Mark, Revision, continues_word, find_mark, is_letter, separators }
+import ./revisions {
+  Mark, Revision, continues_word, find_mark, find_marks, is_letter, separators, strongest,
+}
 import ./tree { Entry, split_extension, stem_size }
 
 // The texts are as the name writes them, and are empty for a part that it lacks.
@@ -26,33 +28,51 @@ const max_code_letters = 3
 pub fn parse(name: Str, is_folder: Bool) -> Name {
   claim result.extension.bytes == name.bytes[stem_size(name, is_folder)..]
 
-  // The revision is the one that's marked, unless that's one letter and a number of 100 or more.
-  claim if find_mark(name.bytes[..stem_size(name, is_folder)]) is some(mark) {
-    (result.revision == mark.revision
-        and result.revision_text.bytes == name.bytes[mark.start..mark.end])
-      or (result.revision is :unmarked and has_hundreds(name.bytes[mark.start + 1..mark.end]))
+  claim if revision_mark(name.bytes[..stem_size(name, is_folder)]) is some(mark) {
+    result.revision == mark.revision
+      and result.revision_text.bytes == name.bytes[mark.start..mark.end]
   } else {
     result.revision is :unmarked
   }
 
   (stem, extension) = split_extension(name, is_folder)
-  mark = find_mark(stem) else return without_revision(stem, extension)
-  revision_text = stem[mark.start..mark.end]
-  blank = "_".repeat(revision_text.size)
-  rest = without_revision("{stem[..mark.start]}{blank}{stem[mark.end..]}", extension)
-  if rest.pattern.is_empty() and may_be_code(revision_text) {
-    return without_revision(stem, extension)
-  }
-
-  Name { ..rest, revision_text, revision: mark.revision }
+  mark = revision_mark(stem) else return without_revision(stem, extension)
+  rest = without_revision(blanked(stem, [mark]), extension)
+  Name { ..rest, revision_text: stem[mark.start..mark.end], revision: mark.revision }
 }
 
-spec fn has_hundreds(text: [u8]) -> Bool {
+// Finds the mark that's read as the name's revision.
+pub fn revision_mark(stem: [u8]) -> Mark? {
+  claim if result is some(mark) { mark.is_written_in(stem) }
+
+  // It's the strongest, unless that's one letter and a number of 100 or more.
+  claim result == find_mark(stem) or (find_mark(stem) is some(best) and has_hundreds(stem, best))
+
+  // Even then, no other mark is lost.
+  claim result is not none or every mark in find_marks(stem) { has_hundreds(stem, mark) }
+
+  best = try find_mark(stem)
+  if not may_be_code(stem, best) { return best }
+
+  others = find_marks(stem).filter(mark => mark != best)
+  rest = blanked(stem, [best] + others.filter(mark => not may_be_code(stem, mark)))
+  if without_revision(rest, "").pattern.is_empty() { strongest(others) } else { best }
+}
+
+fn blanked(stem: [u8], marks: [Mark]) -> Text {
+  var bytes = copy stem
+  for mark in marks { bytes[mark.start..mark.end].fill('_') }
+  bytes.into_text() else panic("a stem is text, and a mark is ASCII")
+}
+
+spec fn has_hundreds(stem: [u8], mark: Mark) -> Bool {
+  text = stem[mark.start + 1..mark.end]
   text[text.skip(0, "0")..] is ['1'..='9', '0'..='9', '0'..='9', ..]
 }
 
 // With no other number beside it, "V4471" is a pattern. "r010" and "v20260301" never are.
-fn may_be_code(revision_text: [u8]) -> Bool {
+fn may_be_code(stem: [u8], mark: Mark) -> Bool {
+  revision_text = stem[mark.start..mark.end]
   digits = revision_text.skip(1, digit_bytes) - revision_text.skip(1, "0")
   digits >= min_pattern_digits and date_at(revision_text, 1) is none
 }

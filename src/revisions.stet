@@ -107,6 +107,21 @@ pub fn find_mark(stem: [u8]) -> Mark? {
     }
   }
 
+  strongest(find_marks(stem))
+}
+
+pub fn strongest(marks: [Mark]) -> Mark? { marks.min_by(mark => -mark.strength) }
+
+// Returns all that could be the name's revision, from its end to its start.
+pub fn find_marks(stem: [u8]) -> List<Mark> {
+  claim every mark in result { mark.is_written_in(stem) }
+  claim every start in 0..stem.size {
+    every marker: Marker {
+      not is_marked_word(marker, stem, start)
+        or any mark in result { mark.strength == marker.strength }
+    }
+  }
+
   var marks = List<Mark>()
   for start in reverse 0..stem.size {
     invariant every mark in marks { mark.is_written_in(stem) }
@@ -122,7 +137,7 @@ pub fn find_mark(stem: [u8]) -> Mark? {
     marks.append(Marker.all.filter_map(marker => mark_at(stem, start, marker)))
   }
 
-  marks.min_by(mark => -mark.strength)
+  marks
 }
 
 // Every byte of a character outside ASCII counts as a letter.
