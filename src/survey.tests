@@ -224,6 +224,11 @@ test "a cut revision is one risk, on the machines that list its row with no look
     == ["4471_r12/ mill lathe saw", "4471_r10.nc mill"]
 }
 
+test "a revision is cut short though another word is read as the revision, or it as the pattern" {
+  name = each("cope_r100.nc", "4471_r100_R5.nc", "4471_v100_rev2.nc")
+  expect cut_rows([Machine { name: "mill", columns: 8 }], tree_of([name])) == ["{name} mill"]
+}
+
 test "a pattern number that's cut, or another file's revision, is no risk" {
   sheet = Entry { name: "r100.pdf", kind: :file(1), is_work: false }
   jobs = Tree { folders: Map.of_pairs([("", [sheet, Entry { name: "V4471.nc", kind: :file(1) }])]) }
