@@ -1,7 +1,7 @@
 // Finds the rows that end partway through a revision, so that r10 reads as r1, or r2b as r2.
 import ./machines { Machine }
 import ./names { revision_mark }
-import ./revisions { is_alphanumeric, separators }
+import ./revisions { is_alphanumeric, separators, splits_marked_number }
 import ./risks { Risk, Sighting }
 import ./screens { Screen }
 import ./tree { Entry, join, split_extension, stem_size }
@@ -27,6 +27,12 @@ pub fn cuts_revision(machine: Machine, entry: Entry) -> Bool {
     result
       == (revision_mark(entry.name.bytes[..stem_size(entry.name, entry.is_folder())]) is some(found)
         and found.value_start < shown < found.end)
+  }
+
+  // However the name is read, "r10" never shows as "r1" unnoticed.
+  claim if machine.draws_plainly(entry.name) {
+    stem = entry.name.bytes[..stem_size(entry.name, entry.is_folder())]
+    result or not splits_marked_number(stem, machine.shown_size(entry.name, entry.is_folder()))
   }
 
   mark = revision_mark(split_extension(entry.name, entry.is_folder()).0) else return false

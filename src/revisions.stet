@@ -94,6 +94,19 @@ spec fn is_marked_word(marker: Marker, stem: [u8], start: Int) -> Bool {
   has_number_after(marker, stem, start) and (start == 0 or not is_letter(stem[start - 1]))
 }
 
+// Whether this position is between two digits of a word such as "r10" or "rev10". One letter with
+// more than three digits doesn't count, since "V4471" may be a pattern number.
+pub spec fn splits_marked_number(stem: [u8], at: Int) -> Bool {
+  any start in 0..stem.size {
+    any marker: Marker {
+      digits = start + marker.name.size
+      is_marked_word(marker, stem, start)
+        and digits < at < stem.skip(digits, digit_bytes)
+        and (marker.name.size > 1 or stem.skip(digits, digit_bytes) - digits <= 3)
+    }
+  }
+}
+
 // Of several marks that are equally strong, returns the last.
 pub fn find_mark(stem: [u8]) -> Mark? {
   claim if result is some(mark) { mark.is_written_in(stem) }
