@@ -40,7 +40,7 @@
 **Screens**
 - Extensions, `hide` patterns and sorting ignore case.
 - A folder never looks like a file. Look-alike folders are identical if the cutting files below them match in names and bytes. If one holds a link to a folder, or anything that can't be examined, it can't be compared.
-- A revision is cut short if a row shows some of its digits and letters but not all, counting those of a minor part, and not the mark, such as `r` or `rev`. That's reported for listed cutting files and folders that lead to one, except on a machine where the row is a look-alike.
+- A revision is cut short if a row shows some of its digits and letters but not all, counting those of a minor part, and not the mark, such as `r` or `rev`. Every word that may be a revision counts, as both do in `4471_r10_R12`, and as `r100` does where it's read as the pattern number. A lone letter with a number of 1000 or more counts only if it's read as the revision. That's reported for listed cutting files and folders that lead to one, except on a machine where the row is a look-alike.
 - Other files take up rows, but are reported only if they look like a cutting file, and are never renamed.
 - A link is followed while it stays in the tree. A link to a folder takes a row, but what's in it is surveyed only under its real path. A link that's broken or leads outside is listed as not surveyed.
 - Pipes, sockets and devices take no row. FAT's hidden attribute isn't read.

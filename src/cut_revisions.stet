@@ -1,10 +1,10 @@
 // Finds the rows that end partway through a revision, so that r10 reads as r1, or r2b as r2.
 import ./machines { Machine }
-import ./names { revision_mark }
-import ./revisions { is_alphanumeric, separators, splits_marked_number }
+import ./names { marks_of, possible_revisions }
+import ./revisions { Mark, is_alphanumeric, separators, splits_marked_number }
 import ./risks { Risk, Sighting }
 import ./screens { Screen }
-import ./tree { Entry, join, split_extension, stem_size }
+import ./tree { Entry, join, stem_size }
 
 // An ASCII character of a name shows on a screen if changing it changes the row.
 fn shows(machine: Machine, entry: Entry, at: Size) -> Bool {
@@ -18,15 +18,14 @@ fn shows(machine: Machine, entry: Entry, at: Size) -> Bool {
   machine.label(changed, entry.is_folder()) != machine.label(entry.name, entry.is_folder())
 }
 
-// Whether the entry's row shows some of its revision's digits and letters, but not all.
+// Whether the entry's row shows some of the digits and letters of its revision, or of a word that
+// may be its revision, but not all.
 pub fn cuts_revision(machine: Machine, entry: Entry) -> Bool {
-  // For a plain name, that's just if the row stops between the revision's first and last
-  // characters.
+  // For a plain name, that's just if the row stops between the first and last of them.
   claim if machine.draws_plainly(entry.name) {
     shown = machine.shown_size(entry.name, entry.is_folder())
-    result
-      == (revision_mark(entry.name.bytes[..stem_size(entry.name, entry.is_folder())]) is some(found)
-        and found.value_start < shown < found.end)
+    marks = possible_revisions(entry.name.bytes[..stem_size(entry.name, entry.is_folder())])
+    result == any mark in marks { mark.value_start < shown < mark.end }
   }
 
   // However the name is read, "r10" never shows as "r1" unnoticed.
@@ -35,18 +34,28 @@ pub fn cuts_revision(machine: Machine, entry: Entry) -> Bool {
     result or not splits_marked_number(stem, machine.shown_size(entry.name, entry.is_folder()))
   }
 
-  mark = revision_mark(split_extension(entry.name, entry.is_folder()).0) else return false
+  marks_of(entry).any(mark => cuts_mark(machine, entry, mark))
+}
+
+fn cuts_mark(machine: Machine, entry: Entry, mark: Mark) -> Bool {
+  claim if machine.draws_plainly(entry.name)
+      and mark.is_written_in(entry.name.bytes[..stem_size(entry.name, entry.is_folder())]) {
+    result == (mark.value_start < machine.shown_size(entry.name, entry.is_folder()) < mark.end)
+  }
+
   stops_between(machine, entry, mark.value_start, mark.end - 1)
 }
 
 // The same for a copy of them that has no mark, as a suggested name such as "10_4471_r10" has.
 pub fn cuts_copy_of_revision(machine: Machine, entry: Entry) -> Bool {
-  mark = revision_mark(split_extension(entry.name, entry.is_folder()).0) else return false
-  value = entry.name[mark.value_start..mark.end]
-  var start = 0
-  for word in entry.name[..mark.start].split_in(separators) {
-    if word == value and stops_between(machine, entry, start, start + word.size - 1) { return true }
-    start += word.size + 1
+  for mark in marks_of(entry) {
+    value = entry.name[mark.value_start..mark.end]
+    var start = 0
+    for word in entry.name[..mark.start].split_in(separators) {
+      last = start + word.size - 1
+      if word == value and stops_between(machine, entry, start, last) { return true }
+      start += word.size + 1
+    }
   }
 
   false

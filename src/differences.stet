@@ -1,10 +1,10 @@
 // Works out which parts of a troubled name tell it from the others in its folder.
 import unicode
 import ./dates { is_date }
-import ./names { Name, name_of, revision_mark }
+import ./names { Name, marks_of, name_of }
 import ./plans { Look, Plan, looks_of }
 import ./revisions { separators }
-import ./tree { Entry, split_extension }
+import ./tree { Entry }
 
 pub type Role = pattern | revision | word | date
 
@@ -123,10 +123,9 @@ fn differing_tails(entries: [Entry]) -> List<Text> {
 fn tail_from(entry: Entry, start: Size) -> Text {
   rest = entry.name[start..]
   var end = start + (rest.find_in(separators) else rest.size)
-  if revision_mark(split_extension(entry.name, entry.is_folder()).0) is some(mark)
-      and start < mark.end
-      and (start, end) != (mark.value_start, mark.end) {
-    end = mark.start.clamp(start, end)
+  for mark in marks_of(entry) {
+    is_whole_value = (start, end) == (mark.value_start, mark.end)
+    if start < mark.end and not is_whole_value { end = mark.start.clamp(start, end) }
   }
 
   entry.name[start..end]

@@ -3,7 +3,8 @@ import unicode
 import ./dates { date_at, date_key, is_date, is_year, min_date_size, split_at_dates }
 import ./numbers { digit_bytes }
 import ./revisions {
-  Mark, Revision, continues_word, find_mark, find_marks, is_letter, separators, strongest,
+  Mark, Revision, continues_word, find_mark, find_marks, is_letter, separators,
+  splits_marked_number, strongest,
 }
 import ./tree { Entry, split_extension, stem_size }
 
@@ -42,8 +43,8 @@ pub fn parse(name: Str, is_folder: Bool) -> Name {
 }
 
 // Finds the mark that's read as the name's revision.
-pub fn revision_mark(stem: [u8]) -> Mark? {
-  claim if result is some(mark) { mark.is_written_in(stem) }
+fn revision_mark(stem: [u8]) -> Mark? {
+  claim if result is some(mark) { mark.is_written_in(stem) and find_marks(stem).has(mark) }
 
   // It's the strongest, unless that's one letter and a number of 100 or more.
   claim result == find_mark(stem) or (find_mark(stem) is some(best) and has_hundreds(stem, best))
@@ -57,6 +58,25 @@ pub fn revision_mark(stem: [u8]) -> Mark? {
   others = find_marks(stem).filter(mark => mark != best)
   rest = blanked(stem, [best] + others.filter(mark => not may_be_code(stem, mark)))
   if without_revision(rest, "").pattern.is_empty() { strongest(others) } else { best }
+}
+
+// Returns the revision's mark, and any other that may be the real one, from the name's start on.
+// An operator goes by the "r10" of "4471_r10_R5", whichever is read as the revision here.
+pub fn possible_revisions(stem: [u8]) -> List<Mark> {
+  claim every mark in result { mark.is_written_in(stem) }
+  claim revision_mark(stem) is not some(chosen) or result.has(chosen)
+  claim every at: Int {
+    not splits_marked_number(stem, at) or any mark in result { mark.value_start < at < mark.end }
+  }
+
+  marks = find_marks(stem).reversed()
+  marks.filter(mark => not is_long_code(stem, mark) or revision_mark(stem) == mark)
+}
+
+// A word such as "V4471" is far likelier to be a pattern number than a revision.
+fn is_long_code(stem: [u8], mark: Mark) -> Bool {
+  mark.value_start == mark.start + 1
+    and stem.skip(mark.value_start, digit_bytes) - stem.skip(mark.value_start, "0") > 3
 }
 
 fn blanked(stem: [u8], marks: [Mark]) -> Text {
@@ -78,6 +98,12 @@ fn may_be_code(stem: [u8], mark: Mark) -> Bool {
 }
 
 pub fn name_of(entry: Entry) -> Name { parse(entry.name, entry.is_folder()) }
+
+pub fn marks_of(entry: Entry) -> List<Mark> {
+  claim result == possible_revisions(entry.name.bytes[..stem_size(entry.name, entry.is_folder())])
+
+  possible_revisions(split_extension(entry.name, entry.is_folder()).0)
+}
 
 fn without_revision(stem: Str, extension: Str) -> Name {
   var words = with_dates_apart(split_words(stem)), pattern = "", pattern_end = 0

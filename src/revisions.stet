@@ -94,6 +94,14 @@ spec fn is_marked_word(marker: Marker, stem: [u8], start: Int) -> Bool {
   has_number_after(marker, stem, start) and (start == 0 or not is_letter(stem[start - 1]))
 }
 
+// Whether this is the mark of the word that starts here, and takes in all of its number.
+spec fn Mark.is_of_word(self, marker: Marker, stem: [u8], start: Int) -> Bool {
+  @strength == marker.strength
+    and @start == start
+    and @value_start == start + marker.name.size
+    and @end >= stem.skip(@value_start, digit_bytes)
+}
+
 // Whether this position is between two digits of a word such as "r10" or "rev10". One letter with
 // more than three digits doesn't count, since "V4471" may be a pattern number.
 pub spec fn splits_marked_number(stem: [u8], at: Int) -> Bool {
@@ -131,7 +139,7 @@ pub fn find_marks(stem: [u8]) -> List<Mark> {
   claim every start in 0..stem.size {
     every marker: Marker {
       not is_marked_word(marker, stem, start)
-        or any mark in result { mark.strength == marker.strength }
+        or any mark in result { mark.is_of_word(marker, stem, start) }
     }
   }
 
@@ -141,7 +149,7 @@ pub fn find_marks(stem: [u8]) -> List<Mark> {
     invariant every at in start..stem.size {
       every marker: Marker {
         not is_marked_word(marker, stem, at)
-          or any mark in marks { mark.strength == marker.strength }
+          or any mark in marks { mark.is_of_word(marker, stem, at) }
       }
     }
 
@@ -166,7 +174,9 @@ fn mark_at(stem: [u8], start: Size, marker: Marker) -> Mark? {
     mark.is_written_in(stem) and mark.strength == marker.strength
   }
 
-  claim if has_number_after(marker, stem, start) { result is not none }
+  claim if has_number_after(marker, stem, start) {
+    result is some(mark) and mark.is_of_word(marker, stem, start)
+  }
 
   if not stem[start..].first_items(marker.name.size).equals_no_case_ascii(marker.name) {
     return none
