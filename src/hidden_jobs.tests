@@ -29,6 +29,18 @@ test "a pattern number that starts with R doesn't hide the revision" {
   expect verdict(["R4472_v010.nc", "R4471_v010.tap"]) == "invisible_job R4471_v010.tap"
 }
 
+test "a later revision leaves a doubt, though another word is read as the revision" {
+  (shown, hidden) = each(
+    ("4471/rev9/cope_v2", "4471/rev10/cope_v1"),
+    ("4471/rev9/cope_R5", "4471/rev10/cope_R5"),
+    ("4471_r9_R5", "4471_r10_R5"),
+    ("4471_rev2_v9", "4471_rev2_v10"),
+    ("cope_r99", "cope_r100"),
+    ("4471/cope_r100", "4471/cope_r101"),
+  )
+  expect verdict(["{shown}.nc", "{hidden}.tap"]) == "maybe_old_revision {shown}.nc"
+}
+
 test "a hidden file is a spare if the same or a later revision shows" {
   expect verdict(["4471_r8.nc", "4471_r10.nc", "4471_r9.tap"]) == "hidden_spare 4471_r10.nc"
   expect verdict(["4471_r10.nc", "4471_r10.tap"]) == "hidden_spare 4471_r10.nc"
