@@ -41,6 +41,30 @@ test "a later revision leaves a doubt, though another word is read as the revisi
   expect verdict(["{shown}.nc", "{hidden}.tap"]) == "maybe_old_revision {shown}.nc"
 }
 
+// Two folders and two words of the file's name may each have a mark.
+fn marked_path(pattern: Str, markers: [Str], numbers: [Int]) -> Text {
+  words =
+    List.filled_by(4, at => if markers[at].is_empty() { "" } else { "{markers[at]}{numbers[at]}" })
+  "{pattern}pump_{words[0]}/cut_{words[1]}/cope_{words[2]}_{words[3]}"
+}
+
+test "whichever mark in a path goes up, the file that shows in its place is named as old" {
+  pattern = each("", "4471_")
+  markers = List.filled_by(4, _ => each("", "rev", "r", "v"))
+  for at, marker in markers {
+    if marker.is_empty() { continue }
+    for (earlier, later) in [(9, 10), (99, 100), (100, 101)] {
+      for restart in [5, 1] {  // The marks that follow may start again.
+        (outer, inner) = (List.filled(at, 5), 3 - at)
+        shown = marked_path(pattern, markers, outer + [earlier] + List.filled(inner, 5))
+        hidden = marked_path(pattern, markers, outer + [later] + List.filled(inner, restart))
+        found = verdict(["{shown}.nc", "{hidden}.tap"]).trim_prefix("maybe_")
+        expect (hidden, found) == (hidden, "old_revision {shown}.nc")
+      }
+    }
+  }
+}
+
 test "a hidden file is a spare if the same or a later revision shows" {
   expect verdict(["4471_r8.nc", "4471_r10.nc", "4471_r9.tap"]) == "hidden_spare 4471_r10.nc"
   expect verdict(["4471_r10.nc", "4471_r10.tap"]) == "hidden_spare 4471_r10.nc"
