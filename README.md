@@ -82,7 +82,7 @@ The proofs start from the tree and the digests as they were read from the disk, 
 **The risks** are proved, for every tree and every machine, to keep these rules:
 - Each folder has a screen, which lists or hides every entry. It keeps within `max_rows`, and lists nothing that the machine filters out. A hidden folder's screen lists nothing, if that folder was read after its parent. That order, the filters themselves and the order of the rows are only tested.
 - Each cutting file that a screen hides gets a risk, which names the file, the machine and the reason.
-- Revision ten counts as later than nine, and so on for any numbers. A hidden file is compared with its job's listed files in its own folder, or in the whole tree if there are none. If there are some, and its number is above all of theirs, the risk is an old revision. If one of theirs is above its own, it's a spare. Which files are one job, which of them the risk names, and the verdicts for letters, minor parts, equal numbers and dates are only tested.
+- Revision ten counts as later than nine, and so on for any numbers. A hidden file is compared with its job's listed files in its own folder, or in the whole tree if there are none. If there are some, and its number is above all of theirs, the risk is an old revision. If one of theirs is above its own, it's a spare, except that one in another folder may leave a doubt if the hidden file's folders have a revision too. When it does is only tested, and so is comparing the other words of a path that may be revisions. Which files are one job, which of them the risk names, and the verdicts for letters, minor parts, equal numbers and dates are only tested.
 - Each listed cutting file, or folder that leads to one, whose row is drawn like another on its screen gets a risk that names all of those rows. Their contents "differ" just if two of them are known to, by their files' sizes, SHA-256 digests or, below a folder, names. Otherwise they're "identical" just if every file was read. No other risk is of those kinds. Finding the files below a folder is only tested, and so is that every file which is needed gets read.
 - Each such row whose revision is found to be cut short gets a risk, for that or as a look-alike.
 - The kinds of risk are ranked in order, so look-alikes with different contents come above those with identical contents. The order within a kind is only tested.

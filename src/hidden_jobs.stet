@@ -1,15 +1,20 @@
 // Finds the cutting files that a machine hides, and what its operator would pick in their place.
 part proofs/hidden_jobs
 
+import ./lineages { Lineage }
 import ./names { Name, parse }
-import ./revisions { Revision }
+import ./revisions { Revision, find_mark }
 import ./risks { Danger, Risk, Sighting }
 import ./screens { Hidden, Screen }
 import ./tree { Entry, join }
 
 data Job { path: Text, revision: Revision }
 
-type Family = job(Text) | dated_job(job: Text, dates: Text) | pattern(Text)
+type Family =
+  | job(Text)
+  | dated_job(job: Text, dates: Text)
+  | pattern(Text)
+  | lineage(job: Text, outer: List<Revision>)  // the paths that have these before another revision
 
 // The latest revisions that show of each family, in each folder and, under none, in the whole tree.
 // There can be two, since letters and numbers have no order between them.
@@ -49,8 +54,9 @@ fn Visible.latest_of(self, family: Family, scope: Text?) -> List<Job> {
   @latest.get((family, scope)) else []
 }
 
-// Returns the danger of hiding this name, and the file that shows in its place.
-fn Visible.judge(self, hidden: Name, folder: Text) -> (Danger, Text?) {
+// Returns the danger of hiding this name, and the file that shows in its place. `older` shows, and
+// is older by some revision in its path, which may not be the one that's read as its own.
+fn Visible.judge(self, hidden: Name, folder: Text, older: Text?) -> (Danger, Text?) {
   claim @goes_by_kept(result.0, folder, hidden.job_key(), hidden.revision)
   claim not result.0.is_of_look_alikes()
 
@@ -60,7 +66,15 @@ fn Visible.judge(self, hidden: Name, folder: Text) -> (Danger, Text?) {
   twin = same_dates.first_where(job => hidden.revision.is_later_than(job.revision) == false)
   verdicts =
     @latest_of(:job(job_key), scope).map(job => verdict_beside(hidden.revision, job, twin?.path))
-  if verdicts.max_by(((danger, _)) => Int(danger)) is some((danger, path)) { return (danger, path) }
+  if verdicts.max_by(((danger, _)) => Int(danger)) is some((danger, path)) {
+    // A folder's revision may overrule a file's, so "rev10/cope_v1" is no spare of "rev9/cope_v2".
+    is_overruled = older is not none and scope is none and find_mark(folder) is not none
+    return if danger is :hidden_spare and is_overruled {
+      (:maybe_old_revision, older)
+    } else {
+      (danger, path)
+    }
+  }
 
   // A new revision may have been given other words, as in "4471_cope_fixed_r10".
   if hidden.pattern_key() is some(key) {
@@ -69,7 +83,7 @@ fn Visible.judge(self, hidden: Name, folder: Text) -> (Danger, Text?) {
     if not is_covered and same_pattern is [job, ..] { return (:maybe_old_revision, job.path) }
   }
 
-  (:invisible_job, none)
+  if older is none { (:invisible_job, none) } else { (:maybe_old_revision, older) }
 }
 
 // `twin` is a file of the job that shows, has the hidden one's dates, and is no older.
@@ -78,6 +92,42 @@ fn verdict_beside(hidden: Revision, shown: Job, twin: Text?) -> (Danger, Text) {
   if is_later { return (:old_revision, shown.path) }
   if shown.revision.is_later_than(hidden) == true { return (:hidden_spare, shown.path) }
   if twin is some(path) { (:hidden_spare, path) } else { (:maybe_old_revision, shown.path) }
+}
+
+// Returns a listed file that's older at the first of its path's revisions that differs.
+fn Visible.older_in_lineage(self, hidden: Lineage, folder: Text) -> Text? {
+  job_key = hidden.rest.job_key()
+  for at, revision in hidden.revisions {
+    family: Family = :lineage(job_key, copy hidden.revisions[..at])
+    shown = @latest_of(family, @scope(family, folder))
+    if shown.all(job => revision.is_later_than(job.revision) != false) {
+      return shown.first()?.path
+    }
+
+    if shown.any(job => job.revision.is_later_than(revision) == true) { return none }
+  }
+
+  none
+}
+
+fn lineages_on(screens: [Screen]) -> Visible {
+  var visible = Visible {}
+  for screen in screens {
+    context = Lineage.of_folder(screen.folder)
+    for entry in screen.rows {
+      if not entry.is_cutting_file() { continue }
+      lineage = context.below(entry.name, false)
+      job_key = lineage.rest.job_key()
+      for at, revision in lineage.revisions {
+        job = Job { path: join(screen.folder, entry.name), revision }
+        for scope in [some(screen.folder), none] {
+          visible.add(:lineage(job_key, copy lineage.revisions[..at]), scope, job)
+        }
+      }
+    }
+  }
+
+  visible
 }
 
 fn Visible.add_file(edit self, folder: Text, path: Text, name: Name) {
@@ -137,15 +187,16 @@ pub fn find_hidden(machine: Str, screens: [Screen]) -> List<Risk> {
   claim every screen in screens { reports_hidden(result, machine, screens, screen) }
   claim every risk in result { not risk.danger.is_of_look_alikes() }
 
-  visible = visible_on(screens)
+  (visible, lineages) = (visible_on(screens), lineages_on(screens))
   all_screens: ProofOnly<[Screen]> = proof_only(screens)
-  screens.flat_map(screen => hidden_on(machine, screen, visible, all_screens))
+  screens.flat_map(screen => hidden_on(machine, screen, visible, lineages, all_screens))
 }
 
 fn hidden_on(
   machine: Str,
   screen: Screen,
   visible: Visible,
+  lineages: Visible,
   screens: ProofOnly<[Screen]>,
 ) -> List<Risk> {
   proved require visible.sums_up(screens)
@@ -153,6 +204,7 @@ fn hidden_on(
   claim every risk in result { not risk.danger.is_of_look_alikes() }
 
   context = names.parse_folder_path(screen.folder)
+  folder_lineage = Lineage.of_folder(screen.folder)
   var found = List<Risk>()
   for at, item in screen.hidden {
     invariant every done in screen.hidden[..at] {
@@ -160,7 +212,9 @@ fn hidden_on(
     }
 
     if not item.entry.is_cutting_file() { continue }
-    (danger, shown) = visible.judge(parse(item.entry.name, false).within(context), screen.folder)
+    name = parse(item.entry.name, false).within(context)
+    older = lineages.older_in_lineage(folder_lineage.below(item.entry.name, false), screen.folder)
+    (danger, shown) = visible.judge(name, screen.folder, older)
     prove is_fair(danger, screens, screen.folder, item.entry)
     path = join(screen.folder, item.entry.name)
     paths: List<Text> = if shown is some(other) { [other, path] } else { [path] }
@@ -208,7 +262,8 @@ spec fn is_fair(danger: Danger, screens: [Screen], folder: Text, entry: Entry) -
 }
 
 // If revision ten is hidden and only lower numbers show, that's an old revision. If nine is hidden
-// and ten shows, it's only a spare. And so on for any numbers.
+// and ten shows, it's only a spare. And so on for any numbers. But if its folder's path has a
+// revision too, a ten that shows only elsewhere may leave a doubt.
 spec fn goes_by_number(
   danger: Danger,
   screens: [Screen],
@@ -226,8 +281,11 @@ spec fn goes_by_number(
     is_rival(screens, folder, job_key, shown) and shown.outnumbers(hidden)
   }
 
+  may_doubt = find_mark(folder) is not none
+    and not any other: Revision { is_listed(screens, folder, job_key, other) }
+
   (danger is :old_revision or not (has_rival and is_latest))
-    and (danger is :hidden_spare or not is_outdone)
+    and (danger is :hidden_spare or (danger is :maybe_old_revision and may_doubt) or not is_outdone)
 }
 
 // A hidden file is compared with the revisions of its job that are listed in its own folder, or, if

@@ -26,6 +26,21 @@ fn nearest(hidden: Item, shown: [Item]) -> List<Item> {
   if beside.is_empty() { copy shown } else { beside }
 }
 
+// Narrows the files down by each revision in the hidden one's path, until all that are left may be
+// older, or one is later.
+fn older_by_path(hidden: Item, same_job: [Item]) -> List<Item> {
+  var left = copy same_job
+  for at, issue in hidden.path_issues() {
+    left.retain(item => at < item.path_issues().size)
+    issues = left.map(item => item.path_issues()[at])
+    if issues.all(other => issue.follows(other) != false) { return left }
+    if issues.any(other => other.follows(issue) == true) { break }
+    left.retain(item => item.path_issues()[at] == issue)
+  }
+
+  []
+}
+
 // Returns the danger, and the files that may be named as showing in the hidden one's place.
 fn danger_of_hidden(hidden: Item, shown: [Item]) -> (Danger, List<Item>) {
   job = hidden.job
@@ -34,7 +49,11 @@ fn danger_of_hidden(hidden: Item, shown: [Item]) -> (Danger, List<Item>) {
   no_older = same_job.filter(item => job.issue.follows(item.job.issue) == false)
   spares =
     no_older.filter(item => item.job.issue.follows(job.issue) == true or item.job.day == job.day)
-  if not spares.is_empty() { return (:hidden_spare, spares) }
+  if not spares.is_empty() {
+    is_moved = spares[0].parent != hidden.parent and not hidden.folder_issues.is_empty()
+    older = if is_moved { older_by_path(hidden, same_job) } else { [] }
+    return if older.is_empty() { (:hidden_spare, spares) } else { (:maybe_old_revision, older) }
+  }
 
   doubtful = same_job.filter(item => job.issue.follows(item.job.issue) != true)
   if not doubtful.is_empty() { return (:maybe_old_revision, doubtful) }

@@ -28,7 +28,18 @@ pub table Body | size: Int {
 pub data File { extension: Extension = :nc, body: Body = :first }
 
 // A file or a folder.
-pub data Item { parent: Text, stem: Stem, file: File?, modified: Few, job: Job }
+pub data Item {
+  parent: Text,
+  stem: Stem,
+  file: File?,
+  modified: Few,
+  job: Job,
+  folder_issues: List<Issue>,  // those that the folders above it have, outermost first
+}
+
+pub fn Item.path_issues(self) -> List<Issue> {
+  (@folder_issues + [@stem.meaning.issue]).filter(issue => issue is not :absent)
+}
 
 // What a name means, once the folders above it have filled in what it leaves out.
 pub data Job {
@@ -112,11 +123,12 @@ pub fn Shop.new(first: Stem, steps: Steps) -> Shop {
 
 // Adds a file and the folders above it, unless they're there already.
 fn Shop.add(edit self, stems: [Stem], step: Step) {
-  var parent = "", job = Job {}
+  var parent = "", job = Job {}, folder_issues = List<Issue>()
   for depth, stem in stems {
     job = job.below(stem.meaning)
     file = if depth == stems.size - 1 { some(step.file) } else { none }
-    item = Item { parent, stem, file, modified: step.modified, job }
+    item = Item { parent, stem, file, modified: step.modified, job, folder_issues }
+    folder_issues = item.path_issues()
     parent = item.path()
     if not @items.any(other => other.path() == parent) { @items.push(item) }
   }

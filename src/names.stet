@@ -79,7 +79,8 @@ fn is_long_code(stem: [u8], mark: Mark) -> Bool {
     and stem.skip(mark.value_start, digit_bytes) - stem.skip(mark.value_start, "0") > 3
 }
 
-fn blanked(stem: [u8], marks: [Mark]) -> Text {
+// Turns the marks into separators, so that all else keeps its place.
+pub fn blanked(stem: [u8], marks: [Mark]) -> Text {
   var bytes = copy stem
   for mark in marks { bytes[mark.start..mark.end].fill('_') }
   bytes.into_text() else panic("a stem is text, and a mark is ASCII")
@@ -105,7 +106,7 @@ pub fn marks_of(entry: Entry) -> List<Mark> {
   possible_revisions(split_extension(entry.name, entry.is_folder()).0)
 }
 
-fn without_revision(stem: Str, extension: Str) -> Name {
+pub fn without_revision(stem: Str, extension: Str) -> Name {
   var words = with_dates_apart(split_words(stem)), pattern = "", pattern_end = 0
   candidates = words.filter(word => may_be_pattern(word))
   if candidates.min_by(word => doubts(word)) is some(best) {

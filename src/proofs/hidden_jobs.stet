@@ -53,10 +53,13 @@ spec fn Visible.goes_by_kept(
 ) -> Bool {
   beside = @kept(:job(job_key), folder)
   rivals = if beside.is_empty() { @kept(:job(job_key), none) } else { beside }
+  may_doubt = beside.is_empty() and find_mark(folder) is not none
   (danger is :old_revision
       or rivals.is_empty()
       or any job in rivals { not hidden.outnumbers(job.revision) })
-    and (danger is :hidden_spare or every job in rivals { not job.revision.outnumbers(hidden) })
+    and (danger is :hidden_spare
+      or (danger is :maybe_old_revision and may_doubt)
+      or every job in rivals { not job.revision.outnumbers(hidden) })
 }
 
 proof fn the_latest_are_enough(

@@ -1,0 +1,23 @@
+// Reads a path that may have several revisions, as "4471/rev10/cope_v2.nc" has, and trusts none of
+// them above the others.
+import ./names { Name, blanked, possible_revisions, without_revision }
+import ./revisions { Revision }
+import ./tree { split_extension }
+
+// The revisions are in the path's order, and `rest` is what it means without them.
+pub data Lineage { revisions: List<Revision>, rest: Name }
+
+pub fn Lineage.of_folder(path: Str) -> Lineage {
+  var lineage = Lineage { revisions: [], rest: without_revision("", "") }
+  for name in path.split('/') { lineage = lineage.below(name, true) }
+  lineage
+}
+
+pub fn Lineage.below(self, name: Str, is_folder: Bool) -> Lineage {
+  (stem, extension) = split_extension(name, is_folder)
+  marks = possible_revisions(stem)
+  Lineage {
+    revisions: copy @revisions + marks.map(mark => copy mark.revision),
+    rest: without_revision(blanked(stem, marks), extension).within(@rest),
+  }
+}
