@@ -102,6 +102,11 @@ test "the same name in another job's folder is another job" {
   expect verdict(["pump/cope.nc", "valve/cope.tap"]) == "invisible_job valve/cope.tap"
 }
 
+test "a setup's folder doesn't make one job of two patterns" {
+  rest = each("setup 1/op100", "op100/op100")
+  expect verdict(["4471/{rest}.nc", "5000/{rest}.tap"]) == "invisible_job 5000/{rest}.tap"
+}
+
 test "a prefix on a folder's pattern number doesn't make another job" {
   expect verdict(["P4471/op100_r9.nc", "4471/op100_r10.tap"]) == "old_revision P4471/op100_r9.nc"
   expect verdict(["P20260301/op100.nc", "P20260302/op100.tap"])
