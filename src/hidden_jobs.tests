@@ -107,6 +107,29 @@ test "a setup's folder doesn't make one job of two patterns" {
   expect verdict(["4471/{rest}.nc", "5000/{rest}.tap"]) == "invisible_job 5000/{rest}.tap"
 }
 
+const steps: List<Text> = ["", "rough/", "setup 1/", "10/", "op100/", "O1000/"]
+
+test "whatever steps lie below a pattern's folder, its files are its own, and revisions count" {
+  for outer in steps {
+    for inner in steps {
+      for name in ["cut", "10", "op100", "O1000"] {
+        rest = "{outer}{inner}{name}"
+        expect verdict(["4471/{rest}_r9.nc", "5000/{rest}_r9.tap"])
+          == "invisible_job 5000/{rest}_r9.tap"
+        expect verdict(["P4471/{rest}_r9.nc", "4471/{rest}_r10.tap"])
+          == "old_revision P4471/{rest}_r9.nc"
+      }
+    }
+  }
+}
+
+test "a year, a short number or a word further out doesn't part a job that has its own number" {
+  (shown, hidden) =
+    each(("2026/4471", "2027/4471"), ("01 old/4471", "02 new/4471"), ("88120", "88120/new"))
+  expect verdict(["{shown}/4471_r9.nc", "{hidden}/4471_r10.tap"])
+    == "old_revision {shown}/4471_r9.nc"
+}
+
 test "a prefix on a folder's pattern number doesn't make another job" {
   expect verdict(["P4471/op100_r9.nc", "4471/op100_r10.tap"]) == "old_revision P4471/op100_r9.nc"
   expect verdict(["P20260301/op100.nc", "P20260302/op100.tap"])
