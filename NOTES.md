@@ -35,7 +35,7 @@
 - The revision decides which file of a job is later. If the revisions are the same or both absent, and the dates differ or only one name has one, the file that shows "may be older". A hidden file is a spare only if a later revision shows, or the same revision with the same date.
 - A path may have several words that may be revisions, as `4471_r10_R5.nc` and `rev10/cope_v1.nc` have, or one that's read as its pattern number, as `cope_r100.nc` has. If the hidden file would be an invisible job, it's compared with the files that differ from it only in those words. The first that differs decides, and a file that's older by it "may be older". That goes for a spare too, if its folder's path has a revision and none of its job shows in that folder.
 - A name with no pattern number or no revision takes its folder's, as in `4471/rev10/cope.nc`. One with no pattern number takes its folder's words too, and its folder's date if it has none.
-- A name with its own pattern number, in a folder that has another, belongs to a job of that folder's, so `4471/op100.nc` and `5000/op100.nc` are two jobs.
+- A name with its own pattern number, in a folder that has another, belongs to a job of that folder's, so `4471/op100.nc` and `5000/op100.nc` are two jobs. So does the pattern number of any folder further out, as in `4471/setup 1/op100.nc`, unless it's a year or is shorter than the name's own.
 - A hidden file is compared with what shows in its own folder, and with the rest of the tree only if none of that job shows there. That goes by names, and not by contents.
 
 **Screens**

@@ -124,8 +124,12 @@ test "whatever steps lie below a pattern's folder, its files are its own, and re
 }
 
 test "a year, a short number or a word further out doesn't part a job that has its own number" {
-  (shown, hidden) =
-    each(("2026/4471", "2027/4471"), ("01 old/4471", "02 new/4471"), ("88120", "88120/new"))
+  (shown, hidden) = each(
+    ("2026/4471", "2027/4471"),
+    ("01 old/4471", "02 new/4471"),
+    ("88120", "88120/new"),
+    ("4471 1200x800", "4471"),
+  )
   expect verdict(["{shown}/4471_r9.nc", "{hidden}/4471_r10.tap"])
     == "old_revision {shown}/4471_r9.nc"
 }

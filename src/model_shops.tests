@@ -58,6 +58,10 @@ fn Job.below(self, own: Meaning) -> Job {
   }
 
   if @pattern is not :absent and @pattern != own.pattern { words.push(@pattern.digits) }
+  for other in Pattern.all.filter(other => other != own.pattern) {
+    words.append(@words.filter(word => word == other.digits))
+  }
+
   Job { pattern: own.pattern, words: words.sorted(), issue, day: own.date.day }
 }
 

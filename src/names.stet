@@ -16,6 +16,7 @@ pub data Name {
   revision: Revision,
   words: List<Text>,  // Each date is a word of its own.
   extension: Text,
+  outer_patterns: List<Text> = [],  // other numbers, which only a name's folders can give it
 }
 
 const pattern_prefixes: List<Text> = ["p", "pn", "pat", "pattern"]
@@ -236,15 +237,26 @@ pub fn Name.within(self, folder: Name) -> Name {
 
   if @pattern.is_empty() {
     full.pattern = folder.pattern
+    full.outer_patterns = copy folder.outer_patterns
     has_date = @words.any(word => is_date(word))
     full.words.extend(folder.words.filter(word => not (has_date and is_date(word))))
-  } else if folder.pattern_key() is some(key) and @pattern_key() != key {
-    // "4471/op100.nc" and "5000/op100.nc" are two jobs, and "P4471/op100.nc" is the first.
-    number = without_prefix(folder.pattern)
-    full.words.push(if is_date(number) { folder.pattern } else { number })
+    return full
   }
 
+  // "4471/op100.nc" and "5000/op100.nc" are two jobs, and "P4471/op100.nc" is the first.
+  if folder.pattern_key() is some(key) and @pattern_key() != key {
+    full.outer_patterns.push(without_prefix(folder.pattern))
+  }
+
+  // That holds with "setup 1/" in between, too.
+  full.outer_patterns.extend(folder.outer_patterns.filter(outer => rivals(outer, @pattern)))
   full
+}
+
+// Whether an outer folder's number is another, that's as likely to be the pattern's as this one.
+fn rivals(outer: Str, pattern: Str) -> Bool {
+  (number, own) = (number_key(outer), number_key(pattern))
+  number.size >= own.size and number != own and not is_year(number)
 }
 
 pub fn parse_folder_path(path: Str) -> Name {
@@ -256,7 +268,8 @@ pub fn parse_folder_path(path: Str) -> Name {
 // What the revisions of one job have in common, whatever their dates and their words' case and
 // order.
 pub fn Name.job_key(self) -> Text {
-  words = @words.filter(word => not is_date(word)).map(word => unicode.name_key(word))
+  parts = @words.filter(word => not is_date(word)) + @outer_patterns
+  words = parts.map(word => unicode.name_key(word))
   "{unicode.name_key(without_prefix(@pattern))}/{words.sorted().join("/")}"
 }
 
@@ -273,7 +286,10 @@ pub fn Name.part_keys(self) -> List<Text> {
 
 // What all the jobs of one pattern have in common.
 pub fn Name.pattern_key(self) -> Text? {
-  if @pattern.is_empty() { return none }
-  digits = main_digits(@pattern)
+  if @pattern.is_empty() { none } else { number_key(@pattern) }
+}
+
+fn number_key(word: Str) -> Text {
+  digits = main_digits(word)
   digits[digits.skip(0, "0")..].utf8_lossy()
 }
