@@ -187,6 +187,8 @@ pub fn find_hidden(machine: Str, screens: [Screen]) -> List<Risk> {
   claim every screen in screens { reports_hidden(result, machine, screens, screen) }
   claim every risk in result { not risk.danger.is_of_look_alikes() }
 
+  if screens.all(screen => screen.hidden.is_empty()) { return [] }
+
   (visible, lineages) = (visible_on(screens), lineages_on(screens))
   all_screens: ProofOnly<[Screen]> = proof_only(screens)
   screens.flat_map(screen => hidden_on(machine, screen, visible, lineages, all_screens))
