@@ -1,7 +1,12 @@
 # Notes
 
 ## Open questions
-- Is the `r100` in `cope_r100.nc` a revision or a pattern number? With no other pattern number in the name, it's read as the pattern number, as `V4471` is, even in a folder called `4471`. So if it's hidden and `cope_r99.nc` shows, the survey reports an invisible job, and not an old revision as rule 3 would have it. `cope_rev100.nc` and `4471_cope_r100.nc` are revisions.
+- Do a folder's words or date tell jobs apart, if the files have a number of their own? They don't, so that `.backup/4471_r10.nc` is a spare of `4471_r10.nc`. But then a hidden `cope/4471_r10.nc` is called a spare of `drag/4471_r10.nc`, and so is `4471/cope/op100.nc` of `4471/drag/op100.nc`, or `2026-12-14/4471.nc` of `2026-11-02/4471.nc`. If they did, `4471_r9.nc` in place of `new/4471_r10.nc` would be only a doubt. Comparing the two files' contents would be a third way.
+- Does the shop have pattern numbers such as `V447`, or revisions such as `r100`? With no other number in the name, either is read as the pattern number, and as a possible revision. So `cope_r99.nc` in place of `cope_r100.nc` is only a doubt, and so is `V447_cope.nc` beside a hidden `V448_cope.nc`. From `r1000` up it's only a pattern number, which falls short of rules 3 and 8. With any other number in the name it's the revision, so a hidden `V4471_cope_1.nc` is called a spare of `V4472_cope_1.nc`.
+- Should a time, or a folder such as `2026`, be read as part of a date? Each is a number, and may be taken for the pattern's. So `4471_r9_20261102_103055.nc` in place of a hidden `4471_r10_20261214_091500.nc` is reported only as an invisible job, and so is `4471/2026/cope_r9.nc` in place of `4471/2027/cope_r10.nc`.
+- Should an up-to-date drag excuse an old cope whose later revision has other words? It does. If `4471_cope_r9.nc` and `4471_drag_r10.nc` show, a hidden `4471_cope_fixed_r10.nc` is only an invisible job. Otherwise each old revision that's kept beside a new one would raise a doubt.
+- Should a revision be read straight after a character outside ASCII, as in `鋳型r10` or after a no-break space? It isn't, so that `Tür2` has none.
+- May a name that's too long lose a revision in a form that isn't read and has no digit, such as `rev_III`? It may, like any word that all of its pattern's files have.
 - Are `4471-01` and `4471-02`, `4471A` and `4471B`, or `HX-4471` and `AB-4471` two patterns? Each pair counts as one, as it does when revisions are compared, so it doesn't make a folder mixed. The numbers still lead their files' new names, but a letter in front may push their ends off the screen.
 - May a name in a mixed folder have both a letter and the copied end of a word before its pattern number, as in `A_20_4471_operation20_r1.nc`? It may, as in other folders, if every row that showed the whole number still does.
 
@@ -31,7 +36,7 @@
 - A date is `2026-11-02` or `2.11.2026`, with hyphens or dots, or `20261102`, from 1980 to 2099. The first form may end with a letter or a time, such as `T1030`. A date counts even if it's joined to another part, as in `4471-2026-11-02`.
 - A date that ends with its year may start with its day or its month, so `02.11.2026` never counts as the same date as `2026-11-02`.
 - Eight digits after `P`, `PN` or `PAT` are always a pattern number, and what follows a revision's mark, as in `v20260301`, is always a revision. `HX-20260301` is the pattern number if the name has no other.
-- Files are revisions of one job if they share a pattern number and words, in any order, case, extension or folder, and whatever their dates. With only the pattern number in common, the one that shows "may be older".
+- Files are revisions of one job if they share a pattern number and words, in any order, case, extension or folder, and whatever their dates. With only the pattern number in common, the one that shows "may be older", unless a file of that pattern shows at the same or a later revision.
 - The revision decides which file of a job is later. If the revisions are the same or both absent, and the dates differ or only one name has one, the file that shows "may be older". A hidden file is a spare only if a later revision shows, or the same revision with the same date.
 - A path may have several words that may be revisions, as `4471_r10_R5.nc` and `rev10/cope_v1.nc` have, or one that's read as its pattern number, as `cope_r100.nc` has. If the hidden file would be an invisible job, it's compared with the files that differ from it only in those words. The first that differs decides, and a file that's older by it "may be older". That goes for a spare too, if its folder's path has a revision and none of its job shows in that folder.
 - A name with no pattern number or no revision takes its folder's, as in `4471/rev10/cope.nc`. One with no pattern number takes its folder's words too, and its folder's date if it has none.
@@ -43,7 +48,7 @@
 - A folder never looks like a file. Look-alike folders are identical if the cutting files below them match in names and bytes. If one holds a link to a folder, or anything that can't be examined, it can't be compared.
 - A revision is cut short if a row shows some of its digits and letters but not all, counting those of a minor part, and not the mark, such as `r` or `rev`. Every word that may be a revision counts, as both do in `4471_r10_R12`, and as `r100` does where it's read as the pattern number. A lone letter with a number of 1000 or more counts only if it's read as the revision. That's reported for listed cutting files and folders that lead to one, except on a machine where the row is a look-alike.
 - Other files take up rows, but are reported only if they look like a cutting file, and are never renamed.
-- A link is followed while it stays in the tree. A link to a folder takes a row, but what's in it is surveyed only under its real path. A link that's broken or leads outside is listed as not surveyed.
+- A link is followed while it stays in the tree. A link to a folder takes a row, but what's in it is surveyed only under its real path, and counts as hidden if that path is. A link that's broken or leads outside is listed as not surveyed.
 - Pipes, sockets and devices take no row. FAT's hidden attribute isn't read.
 - In a report's file names, a backslash, a control or invisible character, or a byte that isn't UTF-8 is written as `\xNN`.
 

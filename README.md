@@ -70,14 +70,14 @@ The JSON file lists `cutting_extensions`, which say what a cutting file is, and 
 | `folders_first` | Folders come before files | `true` |
 
 ## How names are read
-A revision is written as `r10`, `v10`, `ver10`, `version10`, `rev10`, `revision10` or `revB`. Other forms, such as `4471B` or `iss10`, aren't read as revisions. In a name with no other pattern number, `r` or `v` with a number of 100 or more, such as `V4471`, is the pattern number, unless it looks like a date. A date is written as `2026-11-02`, `2.11.2026` or `20261102`, and plays no part in whether files are one job. `02.11.2026` may not be the same day as `2026-11-02`, so that pair leaves a doubt.
+A revision is written as `r10`, `v10`, `ver10`, `version10`, `rev10`, `revision10` or `revB`. Other forms, such as `4471B` or `iss10`, aren't read as revisions. In a name with no other pattern number, `r` or `v` with a number of 100 or more, such as `V4471`, is the pattern number, unless it looks like a date. If a path has several words that may be revisions, as `rev10/cope_v1.nc` has, each is checked for being cut short, and a file that's older by one of them can leave a doubt. So can `r100` to `r999` where they're read as pattern numbers. A date is written as `2026-11-02`, `2.11.2026` or `20261102`, and plays no part in whether files are one job. `02.11.2026` may not be the same day as `2026-11-02`, so that pair leaves a doubt.
 
 `P20260301` and `v20260301` aren't read as dates, and nor is `HX-20260301` in a name with no other pattern number. Neither are dates in other forms, such as `2026_11_02`. So a date that's written in any of those ways can conceal an old revision.
 
 NOTES.md says in full how pattern numbers, revisions and dates are read, how risks are ranked, and how names are suggested.
 
 ## What's proved, and what's tested
-The proofs start from the tree and the digests as they were read from the disk, and end at the ranked risks and the suggested names. Reading the disk and wording the report are only tested. Nothing is proved about a run that panics or never ends.
+The proofs start from the tree and the digests as they were read from the disk, and end at the ranked risks and the suggested names. Reading the disk, handing on the machines that were described, and wording the report are only tested. Nothing is proved about a run that panics or never ends.
 
 **The risks** are proved, for every tree and every machine, to keep these rules:
 - Each folder has a screen, which lists or hides every entry. It keeps within `max_rows`, and lists nothing that the machine filters out. A hidden folder's screen lists nothing, if that folder was read after its parent. That order, the filters themselves and the order of the rows are only tested.
@@ -100,9 +100,9 @@ That the search finds a name, the order of its parts, and the advice to split a 
 
 **Reading a name and drawing its row,** which those rules rest on, are proved this far:
 - A file's extension starts at its last dot, unless that starts the name.
-- A revision has the digits and letters that the name has there, and its number is read to the last digit. A word such as `r10` or `rev10` is passed over only for a mark that's trusted at least as much, or if the chosen mark is one letter and a number of 100 or more, which may be a pattern number. Finding the other forms, such as `Rev. 10` or `revB`, is only tested.
+- A revision has the digits and letters that the name has there, and its number is read to the last digit. A word such as `r10` or `rev10` is passed over only for a mark that's trusted at least as much, or if the chosen mark is one letter and a number of 100 or more, which may be a pattern number. A name is left with no revision only if all of its marks are like that. Finding the other forms, such as `Rev. 10` or `revB`, is only tested.
 - Which word is the pattern number, and how words and dates are parted, are only tested.
-- If a name and the machine's cut mark are printable ASCII, the row is as much of the name's start as fits, then the mark if it was cut, and any extension that's kept. Its revision is found to be cut short just if that start ends partway through it. A pattern number is found to show if it's within that start, and only if each of its characters is in the row. For other names, all of that is only tested.
+- If a name and the machine's cut mark are printable ASCII, the row is as much of the name's start as fits, then the mark if it was cut, and any extension that's kept. Its revision is found to be cut short just if that start ends partway through it, or through another word that may be one. However the name is read, that takes in a start that ends between two digits of a word such as `r10` or `rev10`, unless it's one letter and more than three digits. A pattern number is found to show if it's within that start, and only if each of its characters is in the row. For other names, all of that is only tested.
 
 **The tests** compare the risks with a plain model's, on generated trees with many forms of name and every setting of a machine. They check the suggested names against that model too, which reads names and draws rows by itself. That the dates which are read never conceal an old revision is tested with each form at each place in a name. Other tests check the printed reports, and run the built program on links, pipes, names that aren't UTF-8 and a folder of 20,000 look-alikes.
 
