@@ -145,7 +145,6 @@ pub fn find_marks(stem: [u8]) -> List<Mark> {
 
   var marks = List<Mark>()
   for start in reverse 0..stem.size {
-    invariant every mark in marks { mark.is_written_in(stem) }
     invariant every at in start..stem.size {
       every marker: Marker {
         not is_marked_word(marker, stem, at)

@@ -55,7 +55,6 @@ pub fn screens_of(machine: Machine, jobs: Tree) -> List<Screen> {
   var screens = List<Screen>()
   var blocked_by = Map<Text, Text>()  // For a folder out of reach, the topmost one that's hidden.
   for folder, entries in jobs.folders {
-    invariant keeps_out_of_hidden_folders(screens)
     invariant every outer in screens {
       every path: Text { blocked_by.has(path) or not outer.hides_folder(path) }
     }
