@@ -586,3 +586,66 @@ test "a revision's letters count as its digits do, and its mark doesn't" with sc
   files = ["4471_cope_r2b.nc", "4472_cap_revB.nc", "471_cap_revAB.nc"]
   expect_report(narrow_mill, files, expected)
 }
+
+const wide_mill = `{"name": "mill", "columns": 40, "upper_case": true, "extensions": ["nc"]}`
+
+test "a hidden file is no spare of one in a folder with other words or another date"
+    with scenarios {
+  expected = """
+    3 risks, worst first
+
+    1. A revision shows that may be older than a hidden one
+         2026-11-02/5120.nc
+         2026-12-14/5120.tap
+       mill hides the second: its extension isn't listed
+
+    2. A job is invisible
+         5000/cope/op100.tap
+       mill hides it: its extension isn't listed
+
+    3. A job is invisible
+         cope/4471_r10.tap
+       mill hides it: its extension isn't listed
+
+    """
+
+  files = [
+    "cope/4471_r10.tap", "drag/4471_r10.nc", "5000/cope/op100.tap", "5000/drag/op100.nc",
+    "2026-11-02/5120.nc", "2026-12-14/5120.tap",
+  ]
+  expect_report(wide_mill, files, expected)
+}
+
+test "a hidden file is compared with the near files, and then with the rest" with scenarios {
+  expected = """
+    4 risks, worst first
+
+    1. An old revision shows, and a later one is hidden
+         cope/4471_r9.nc
+         cope/new/4471_r10.tap
+       mill hides the second: its extension isn't listed
+
+    2. An old revision shows, and a later one is hidden
+         current/5300_r1.nc
+         incoming/5300_r2.tap
+       mill hides the second: its extension isn't listed
+
+    3. A file is hidden, but the same or a later revision shows
+         pumps/6000_cope_r10.nc
+         backup/Pumps/6000_cope_r10.tap
+       mill hides the second: its extension isn't listed
+
+    4. A file is hidden, but the same or a later revision shows
+         pumps/6000_cope_r10.nc
+         pumps/old/6000_cope_r9.tap
+       mill hides the second: its extension isn't listed
+
+    """
+
+  files = [
+    "cope/4471_r9.nc", "drag/4471_r10.nc", "cope/new/4471_r10.tap", "current/5300_r1.nc",
+    "incoming/5300_r2.tap", "pumps/6000_cope_r10.nc", "backup/Pumps/6000_cope_r10.tap",
+    "pumps/old/6000_cope_r9.tap",
+  ]
+  expect_report(wide_mill, files, expected)
+}
