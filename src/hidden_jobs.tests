@@ -197,3 +197,75 @@ test "a folder's date doesn't make another job" {
   expect verdict(["20261102/cope_1.1.2026.nc", "20261214/cope_1.1.2026.tap"])
     == "hidden_spare 20261102/cope_1.1.2026.nc"
 }
+
+// Folders' names, and the words that they have.
+table Shelf | text: Str          | words: Str {
+  cope      | "cope"             | "cope"
+  shouted   | "COPE"             | "cope"
+  longer    | "copes"            | "copes"
+  drag      | "drag"             | "drag"
+  both      | "Drag-cope"        | "drag cope"
+  pump      | "P4471 pump"       | "pump"
+  numbered  | "4471"             | ""
+  revised   | "rev2"             | ""
+  dated     | "2026-11-02"       | ""
+  accented  | "GEHÄUSE 20261214" | "gehäuse"
+}
+
+type Shelves = List<Shelf> where it.size <= 3
+
+data Filed { shelves: Shelves, is_later: Bool }
+
+fn Filed.path(self, extension: Str) -> Text {
+  folders = @shelves.map(shelf => "{shelf.text}/").join("")
+  "{folders}4471_gehäuse_r{if @is_later { 10 } else { 9 }}.{extension}"
+}
+
+fn Filed.folder_words(self) -> List<Text> {
+  @shelves.flat_map(shelf => shelf.words.words().map(word => copy word))
+}
+
+test "a hidden file is never a spare of one whose folders have a word that its path lacks" (
+  shown: [Filed; 3],
+  hidden: Filed,
+) {
+  paths = shown.map(other => other.path("nc")) + [hidden.path("tap")]
+  found = verdict(paths.map(path => path[..]))
+  own_words = hidden.folder_words() + ["gehäuse"]
+  for other in shown {
+    if other.folder_words().all(word => own_words.has(word)) {
+      expect not found.starts_with("invisible_job")
+    } else {
+      expect found != "hidden_spare {other.path("nc")}"
+    }
+  }
+}
+
+test "a file that isn't near excuses no near one, by its revision, its folder's or its date" {
+  expect verdict(["4471_r9.nc", "drag/4471_r11.nc", "cope/4471_r10.tap"])
+    == "old_revision 4471_r9.nc"
+  expect verdict(["cope/rev9/4471_v2.nc", "drag/rev10/4471_v2.nc", "cope/rev10/4471_v1.tap"])
+    == "maybe_old_revision cope/rev9/4471_v2.nc"
+  expect verdict(["cope/20261102/4471.nc", "drag/20261214/4471.nc", "cope/20261214/4471.tap"])
+    == "maybe_old_revision cope/20261102/4471.nc"
+}
+
+test "a file that isn't near raises a doubt only if no near one shows" {
+  (far, hidden) = ("drag/rev10/4471_v1.nc", "cope/rev10/old/4471_v2.tap")
+  expect verdict(["cope/rev10/4471.nc", far, hidden]) == "hidden_spare cope/rev10/4471.nc"
+  expect verdict(["drag/rev9/4471_v3.nc", hidden]) == "maybe_old_revision drag/rev9/4471_v3.nc"
+}
+
+test "of the near files, the latest is named, and of equals the first" {
+  shown = ["4471_r8.nc", "b/4471_r9.nc", "a/4471_r9.nc"]
+  expect verdict(shown + ["a/b/4471_r10.tap"]) == "old_revision b/4471_r9.nc"
+  expect verdict(shown + ["a/b/4471_r7.tap"]) == "hidden_spare b/4471_r9.nc"
+}
+
+test "a name with no date takes its closest dated folder's" {
+  hidden = "20250101/20261214/4471/new/4471.tap"
+  expect verdict(["4471_2026-12-14.nc", hidden]) == "hidden_spare 4471_2026-12-14.nc"
+
+  shown = each("4471.nc", "20250101/4471.nc", "20261214/4471_20250101.nc")
+  expect verdict([shown, hidden]) == "maybe_old_revision {shown}"
+}

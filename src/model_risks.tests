@@ -20,10 +20,18 @@ fn danger_of_alike(shop: Shop, alike: [Item]) -> Danger {
   if readable.size < rows.size { :unknown_contents } else { :identical_contents }
 }
 
-// Those in the hidden file's own folder, if there are any.
+// Those that pass the test, or all of them if none does.
+fn preferring(shown: [Item], is_better: fn(Item) -> Bool) -> List<Item> {
+  better = shown.filter(is_better)
+  if better.is_empty() { copy shown } else { better }
+}
+
 fn nearest(hidden: Item, shown: [Item]) -> List<Item> {
-  beside = shown.filter(item => item.parent == hidden.parent)
-  if beside.is_empty() { copy shown } else { beside }
+  preferring(shown, item => item.parent == hidden.parent)
+}
+
+fn is_near(shown: Item, hidden: Item) -> Bool {
+  shown.folder_words.all(word => hidden.path_words().has(word))
 }
 
 // Narrows the files down by each revision in the hidden one's path, until all that are left may be
@@ -45,14 +53,16 @@ fn older_by_path(hidden: Item, same_job: [Item]) -> List<Item> {
 fn danger_of_hidden(hidden: Item, shown: [Item]) -> (Danger, List<Item>) {
   job = hidden.job
   same_pattern = shown.filter(item => item.is_cutting_file() and item.job.pattern == job.pattern)
-  same_job = nearest(hidden, same_pattern.filter(item => item.job.words == job.words))
+  anywhere = same_pattern.filter(item => item.job.words == job.words)
+  same_job = nearest(hidden, preferring(anywhere, item => is_near(item, hidden)))
   no_older = same_job.filter(item => job.issue.follows(item.job.issue) == false)
   spares =
     no_older.filter(item => item.job.issue.follows(job.issue) == true or item.job.day == job.day)
   if not spares.is_empty() {
     is_moved = spares[0].parent != hidden.parent and not hidden.folder_issues.is_empty()
     older = if is_moved { older_by_path(hidden, same_job) } else { [] }
-    return if older.is_empty() { (:hidden_spare, spares) } else { (:maybe_old_revision, older) }
+    if not older.is_empty() { return (:maybe_old_revision, older) }
+    return if is_near(spares[0], hidden) { (:hidden_spare, spares) } else { (:invisible_job, []) }
   }
 
   doubtful = same_job.filter(item => job.issue.follows(item.job.issue) != true)

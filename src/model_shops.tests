@@ -35,6 +35,11 @@ pub data Item {
   modified: Few,
   job: Job,
   folder_issues: List<Issue>,  // those that the folders above it have, outermost first
+  folder_words: List<Text>,
+}
+
+pub fn Item.path_words(self) -> List<Text> {
+  @folder_words + @stem.meaning.words.text.words().map(word => copy word)
 }
 
 pub fn Item.path_issues(self) -> List<Issue> {
@@ -52,8 +57,8 @@ pub data Job {
 fn Job.below(self, own: Meaning) -> Job {
   var words = own.words.text.words().map(word => copy word)
   issue = if own.issue is :absent { @issue } else { own.issue }
+  day = if own.date is :absent { @day } else { own.date.day }
   if own.pattern is :absent {
-    day = if own.date is :absent { @day } else { own.date.day }
     return Job { pattern: @pattern, words: (words + @words).sorted(), issue, day }
   }
 
@@ -62,7 +67,7 @@ fn Job.below(self, own: Meaning) -> Job {
     words.append(@words.filter(word => word == other.digits))
   }
 
-  Job { pattern: own.pattern, words: words.sorted(), issue, day: own.date.day }
+  Job { pattern: own.pattern, words: words.sorted(), issue, day }
 }
 
 pub fn Item.is_folder(self) -> Bool { @file is none }
@@ -127,12 +132,13 @@ pub fn Shop.new(first: Stem, steps: Steps) -> Shop {
 
 // Adds a file and the folders above it, unless they're there already.
 fn Shop.add(edit self, stems: [Stem], step: Step) {
-  var parent = "", job = Job {}, folder_issues = List<Issue>()
+  var parent = "", job = Job {}, folder_issues = List<Issue>(), folder_words = List<Text>()
   for depth, stem in stems {
     job = job.below(stem.meaning)
     file = if depth == stems.size - 1 { some(step.file) } else { none }
-    item = Item { parent, stem, file, modified: step.modified, job, folder_issues }
+    item = Item { parent, stem, file, modified: step.modified, job, folder_issues, folder_words }
     folder_issues = item.path_issues()
+    folder_words = item.path_words()
     parent = item.path()
     if not @items.any(other => other.path() == parent) { @items.push(item) }
   }
