@@ -1,7 +1,6 @@
 # Notes
 
 ## Open questions
-- Do a folder's words or date tell jobs apart, if the files have a number of their own? They don't, so that `.backup/4471_r10.nc` is a spare of `4471_r10.nc`. But then a hidden `cope/4471_r10.nc` is called a spare of `drag/4471_r10.nc`, and so is `4471/cope/op100.nc` of `4471/drag/op100.nc`, or `2026-12-14/4471.nc` of `2026-11-02/4471.nc`. If they did, `4471_r9.nc` in place of `new/4471_r10.nc` would be only a doubt. Comparing the two files' contents would be a third way.
 - Does the shop have pattern numbers such as `V447`, or revisions such as `r100`? With no other number in the name, either is read as the pattern number, and as a possible revision. So `cope_r99.nc` in place of `cope_r100.nc` is only a doubt, and so is `V447_cope.nc` beside a hidden `V448_cope.nc`. From `r1000` up it's only a pattern number, which falls short of rules 3 and 8. With any other number in the name it's the revision, so a hidden `V4471_cope_1.nc` is called a spare of `V4472_cope_1.nc`.
 - Should a time, or a folder such as `2026`, be read as part of a date? Each is a number, and may be taken for the pattern's. So `4471_r9_20261102_103055.nc` in place of a hidden `4471_r10_20261214_091500.nc` is reported only as an invisible job, and so is `4471/2026/cope_r9.nc` in place of `4471/2027/cope_r10.nc`.
 - Should an up-to-date drag excuse an old cope whose later revision has other words? It does. If `4471_cope_r9.nc` and `4471_drag_r10.nc` show, a hidden `4471_cope_fixed_r10.nc` is only an invisible job. Otherwise each old revision that's kept beside a new one would raise a doubt.
@@ -22,6 +21,7 @@
 9. Adding dates to names, in the forms that are read as dates, never conceals that an old revision shows in place of a hidden later one.
 10. A suggested name keeps every word that tells its file from another of its pattern in its folder.
 11. In a folder of several patterns, no suggested name takes any of a pattern number off a screen that showed it whole.
+12. A hidden file is never called a spare of one whose folders have a word that its own path lacks.
 
 ## Other rules
 **Ranking**
@@ -39,9 +39,10 @@
 - Files are revisions of one job if they share a pattern number and words, in any order, case, extension or folder, and whatever their dates. With only the pattern number in common, the one that shows "may be older", unless a file of that pattern shows at the same or a later revision.
 - The revision decides which file of a job is later. If the revisions are the same or both absent, and the dates differ or only one name has one, the file that shows "may be older". A hidden file is a spare only if a later revision shows, or the same revision with the same date.
 - A path may have several words that may be revisions, as `4471_r10_R5.nc` and `rev10/cope_v1.nc` have, or one that's read as its pattern number, as `cope_r100.nc` has. If the hidden file would be an invisible job, it's compared with the files that differ from it only in those words. The first that differs decides, and a file that's older by it "may be older". That goes for a spare too, if its folder's path has a revision and none of its job shows in that folder.
-- A name with no pattern number or no revision takes its folder's, as in `4471/rev10/cope.nc`. One with no pattern number takes its folder's words too, and its folder's date if it has none.
+- A name with no pattern number or no revision takes its folder's, as in `4471/rev10/cope.nc`. One with no pattern number takes its folder's words too. Any name with no date takes its closest dated folder's.
 - A name with its own pattern number, in a folder that has another, belongs to a job of that folder's, so `4471/op100.nc` and `5000/op100.nc` are two jobs. So does the pattern number of any folder further out, as in `4471/setup 1/op100.nc`, unless it's a year or is shorter than the name's own.
-- A hidden file is compared with what shows in its own folder, and with the rest of the tree only if none of that job shows there. That goes by names, and not by contents.
+- A shown file is near a hidden one if every word in its folders' names is a whole word of the hidden file's path, in any case. Pattern numbers, revisions, dates and the extension aren't words here, so a file at the top of the tree is near every other.
+- A hidden file is compared with its job's shown files in its own folder, or failing those with the near ones, or failing those with the rest of the tree. In that last case, what would be a spare is an invisible job. The files that differ from it only in possible revisions are looked for in the same order.
 
 **Screens**
 - Extensions, `hide` patterns and sorting ignore case.

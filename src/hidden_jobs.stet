@@ -3,12 +3,17 @@ part proofs/hidden_jobs
 
 import ./lineages { Lineage }
 import ./names { Name, parse }
+import ./places {
+  Place, Reach, Scope, folder_words, folder_words_on, has_words_of, is_near, place_of, scopes_of,
+}
 import ./revisions { Revision, find_mark }
 import ./risks { Danger, Risk, Sighting }
 import ./screens { Hidden, Screen }
 import ./tree { Entry, join }
+import ./word_sets { WordSets }
 
-data Job { path: Text, revision: Revision }
+// The position is that of its screen, and then of its row.
+data Job { path: Text, revision: Revision, position: (Size, Size) }
 
 type Family =
   | job(Text)
@@ -16,69 +21,83 @@ type Family =
   | pattern(Text)
   | lineage(job: Text, outer: List<Revision>)  // the paths that have these before another revision
 
-// The latest revisions that show of each family, in each folder and, under none, in the whole tree.
-// There can be two, since letters and numbers have no order between them.
-type Visible { latest: Map<(Family, Text?), List<Job>> = Map() }
+// The latest revisions that show of each family, in each scope. There can be two, since letters and
+// numbers have no order between them.
+type Visible { latest: Map<(Family, Scope), List<Job>> = Map() }
   claim every _, jobs in @latest { not jobs.is_empty() }
 
-fn Visible.add(edit self, family: Family, folder: Text?, job: Job) {
-  claim every other: Family {
-    every scope: Text? {
-      (other == family and scope == folder)
-        or @latest.get((other, scope)) == (old @latest).get((other, scope))
-    }
-  }
+// Of equal revisions, the one that came first is kept.
+fn keep_if_latest(edit latest: List<Job>, job: Job) {
+  claim adds_job(old latest, latest, job)
 
-  claim every kept in @kept(family, folder) {
-    kept == job or (old self).kept(family, folder).has(kept)
-  }
-
-  claim stand_for(@kept(family, folder), job.revision)
-  claim every revision: Revision {
-    not stand_for((old self).kept(family, folder), revision)
-      or stand_for(@kept(family, folder), revision)
-  }
-
-  edit latest = @latest.get_or_insert((family, folder), [])
   if latest.any(other => job.revision.is_later_than(other.revision) == false) { return }
   latest.retain(other => job.revision.is_later_than(other.revision) is none)
   latest.push(job)
 }
 
-// An operator who finds the job in its usual folder looks no further.
-fn Visible.scope(self, family: Family, folder: Text) -> Text? {
-  if @latest.has((family, folder)) { folder } else { none }
+fn Visible.add(edit self, family: Family, scopes: [Scope], job: Job) {
+  claim @adds_to(old self, family, scopes, job)
+
+  for at, scope in scopes {
+    invariant @adds_to(old self, family, scopes[..at], job)
+
+    edit latest = @latest.get_or_insert((family, scope), [])
+    keep_if_latest(edit latest, job)
+  }
 }
 
-fn Visible.latest_of(self, family: Family, scope: Text?) -> List<Job> {
-  @latest.get((family, scope)) else []
+fn Visible.shows(self, family: Family, scope: Scope) -> Bool { @latest.has((family, scope)) }
+
+// An operator who finds the job in its usual folder, or near it, looks no further.
+fn Visible.reach(self, family: Family, place: Place) -> Reach {
+  claim result == @kept_reach(family, place)
+
+  if @shows(family, :folder(place.folder)) { return :own_folder }
+  if place.near.any(scope => @shows(family, scope)) { :near } else { :tree }
+}
+
+fn Visible.latest_of(self, family: Family, scopes: [Scope]) -> List<Job> {
+  claim every job in result { @keeps(family, scopes, job) }
+  claim every job: Job {
+    stand_for(result, job.revision) or not @keeps(family, scopes, job)
+  }
+
+  jobs = scopes.flat_map(scope => @latest.get((family, scope)) else [])
+  var latest = List<Job>()
+  for job in jobs.sorted_by(job => job.position) { keep_if_latest(edit latest, job) }
+  latest
 }
 
 // Returns the danger of hiding this name, and the file that shows in its place. `older` shows, and
 // is older by some revision in its path, which may not be the one that's read as its own.
-fn Visible.judge(self, hidden: Name, folder: Text, older: Text?) -> (Danger, Text?) {
-  claim @goes_by_kept(result.0, folder, hidden.job_key(), hidden.revision)
+fn Visible.judge(self, hidden: Name, place: Place, older: Text?) -> (Danger, Text?) {
+  claim @goes_by_kept(result.0, place, hidden.job_key(), hidden.revision)
   claim not result.0.is_of_look_alikes()
 
   job_key = hidden.job_key()
-  scope = @scope(:job(job_key), folder)
-  same_dates = @latest_of(:dated_job(job_key, hidden.dates_key()), scope)
+  reach = @reach(:job(job_key), place)
+  scopes = place.scopes(reach)
+  same_dates = @latest_of(:dated_job(job_key, hidden.dates_key()), scopes)
   twin = same_dates.first_where(job => hidden.revision.is_later_than(job.revision) == false)
   verdicts =
-    @latest_of(:job(job_key), scope).map(job => verdict_beside(hidden.revision, job, twin?.path))
+    @latest_of(:job(job_key), scopes).map(job => verdict_beside(hidden.revision, job, twin?.path))
   if verdicts.max_by(((danger, _)) => Int(danger)) is some((danger, path)) {
+    if danger is not :hidden_spare or reach is :own_folder { return (danger, path) }
+
     // A folder's revision may overrule a file's, so "rev10/cope_v1" is no spare of "rev9/cope_v2".
-    is_overruled = older is not none and scope is none and find_mark(folder) is not none
-    return if danger is :hidden_spare and is_overruled {
-      (:maybe_old_revision, older)
-    } else {
-      (danger, path)
+    if older is not none and find_mark(place.folder) is not none {
+      return (:maybe_old_revision, older)
     }
+
+    // Nor is "cope/4471_r10" a spare of "drag/4471_r10".
+    return if reach is :near { (:hidden_spare, path) } else { (:invisible_job, none) }
   }
 
   // A new revision may have been given other words, as in "4471_cope_fixed_r10".
   if hidden.pattern_key() is some(key) {
-    same_pattern = @latest_of(:pattern(key), @scope(:pattern(key), folder))
+    own_folder: Scope = :folder(place.folder)
+    scope: Scope = if @shows(:pattern(key), own_folder) { own_folder } else { :tree }
+    same_pattern = @latest_of(:pattern(key), [scope])
     is_covered = same_pattern.any(job => hidden.revision.is_later_than(job.revision) == false)
     if not is_covered and same_pattern is [job, ..] { return (:maybe_old_revision, job.path) }
   }
@@ -94,12 +113,16 @@ fn verdict_beside(hidden: Revision, shown: Job, twin: Text?) -> (Danger, Text) {
   if twin is some(path) { (:hidden_spare, path) } else { (:maybe_old_revision, shown.path) }
 }
 
-// Returns a listed file that's older at the first of its path's revisions that differs.
-fn Visible.older_in_lineage(self, hidden: Lineage, folder: Text) -> Text? {
+// Returns a listed file that's older at the first of its path's revisions that differs. It looks no
+// further than `limit`.
+fn Visible.older_in_lineage(self, hidden: Lineage, place: Place, limit: Reach) -> Text? {
   job_key = hidden.rest.job_key()
   for at, revision in hidden.revisions {
     family: Family = :lineage(job_key, copy hidden.revisions[..at])
-    shown = @latest_of(family, @scope(family, folder))
+    reach = @reach(family, place)
+    if Int(reach) > Int(limit) { return none }
+
+    shown = @latest_of(family, place.scopes(reach))
     if shown.all(job => revision.is_later_than(job.revision) != false) {
       return shown.first()?.path
     }
@@ -112,17 +135,16 @@ fn Visible.older_in_lineage(self, hidden: Lineage, folder: Text) -> Text? {
 
 fn lineages_on(screens: [Screen]) -> Visible {
   var visible = Visible {}
-  for screen in screens {
-    context = Lineage.of_folder(screen.folder)
-    for entry in screen.rows {
+  for number, screen in screens {
+    if not screen.rows.any(entry => entry.is_cutting_file()) { continue }
+    (context, scopes) = (Lineage.of_folder(screen.folder), scopes_of(screen.folder))
+    for row, entry in screen.rows {
       if not entry.is_cutting_file() { continue }
       lineage = context.below(entry.name, false)
       job_key = lineage.rest.job_key()
       for at, revision in lineage.revisions {
-        job = Job { path: join(screen.folder, entry.name), revision }
-        for scope in [some(screen.folder), none] {
-          visible.add(:lineage(job_key, copy lineage.revisions[..at]), scope, job)
-        }
+        job = Job { path: join(screen.folder, entry.name), revision, position: (number, row) }
+        visible.add(:lineage(job_key, copy lineage.revisions[..at]), scopes, job)
       }
     }
   }
@@ -130,41 +152,28 @@ fn lineages_on(screens: [Screen]) -> Visible {
   visible
 }
 
-fn Visible.add_file(edit self, folder: Text, path: Text, name: Name) {
+fn Visible.add_file(edit self, scopes: [Scope], name: Name, job: Job) {
   claim name.job_key() returns _
-  claim every job_key: Text {
-    every scope: Text? {
-      (before, after) = ((old self).kept(:job(job_key), scope), @kept(:job(job_key), scope))
-      is_added = job_key == name.job_key() and (scope is none or scope == folder)
-      (every job in after {
-        before.has(job) or (is_added and job.revision == name.revision)
-      })
-        and (not is_added or stand_for(after, name.revision))
-        and every revision: Revision {
-          not stand_for(before, revision) or stand_for(after, revision)
-        }
-    }
-  }
+  claim @adds_file_to(old self, name.job_key(), scopes, job)
 
-  job = Job { path, revision: name.revision }
-  (job_key, dates_key) = (name.job_key(), name.dates_key())
-  for scope in [some(folder), none] {
-    @add(:job(job_key), scope, job)
-    @add(:dated_job(job_key, dates_key), scope, job)
-    if name.pattern_key() is some(key) { @add(:pattern(key), scope, job) }
-  }
+  job_key = name.job_key()
+  @add(:job(job_key), scopes, job)
+  @add(:dated_job(job_key, name.dates_key()), scopes, job)
+  if name.pattern_key() is some(key) { @add(:pattern(key), scopes, job) }
 }
 
-fn Visible.add_screen(edit self, screen: Screen) {
+fn Visible.add_screen(edit self, number: Size, screen: Screen) {
   claim @adds_rows_to(old self, screen.folder, screen.rows)
 
-  context = names.parse_folder_path(screen.folder)
+  if not screen.rows.any(entry => entry.is_cutting_file()) { return }
+
+  (context, scopes) = (names.parse_folder_path(screen.folder), scopes_of(screen.folder))
   for at, entry in screen.rows {
     invariant @adds_rows_to(old self, screen.folder, screen.rows[..at])
 
     if not entry.is_cutting_file() { continue }
-    name = parse(entry.name, false).within(context)
-    @add_file(screen.folder, join(screen.folder, entry.name), name)
+    (name, path) = (parse(entry.name, false).within(context), join(screen.folder, entry.name))
+    @add_file(scopes, name, Job { path, revision: name.revision, position: (number, at) })
     prove is_of_job(screen.folder, entry, name.job_key(), name.revision)
   }
 }
@@ -176,7 +185,7 @@ fn visible_on(screens: [Screen]) -> Visible {
   for at, screen in screens {
     invariant visible.sums_up(screens[..at])
 
-    visible.add_screen(screen)
+    visible.add_screen(at, screen)
   }
 
   visible
@@ -190,8 +199,9 @@ pub fn find_hidden(machine: Str, screens: [Screen]) -> List<Risk> {
   if screens.all(screen => screen.hidden.is_empty()) { return [] }
 
   (visible, lineages) = (visible_on(screens), lineages_on(screens))
+  sets = folder_words_on(screens)
   all_screens: ProofOnly<[Screen]> = proof_only(screens)
-  screens.flat_map(screen => hidden_on(machine, screen, visible, lineages, all_screens))
+  screens.flat_map(screen => hidden_on(machine, screen, visible, lineages, sets, all_screens))
 }
 
 fn hidden_on(
@@ -199,13 +209,16 @@ fn hidden_on(
   screen: Screen,
   visible: Visible,
   lineages: Visible,
+  sets: WordSets,
   screens: ProofOnly<[Screen]>,
 ) -> List<Risk> {
-  proved require visible.sums_up(screens)
+  proved require visible.sums_up(screens) and has_words_of(sets, screens)
   claim reports_hidden(result, machine, screens, screen)
   claim every risk in result { not risk.danger.is_of_look_alikes() }
 
-  context = names.parse_folder_path(screen.folder)
+  if screen.hidden.is_empty() { return [] }
+
+  (context, words) = (names.parse_folder_path(screen.folder), folder_words(screen.folder))
   folder_lineage = Lineage.of_folder(screen.folder)
   var found = List<Risk>()
   for at, item in screen.hidden {
@@ -215,8 +228,14 @@ fn hidden_on(
 
     if not item.entry.is_cutting_file() { continue }
     name = parse(item.entry.name, false).within(context)
-    older = lineages.older_in_lineage(folder_lineage.below(item.entry.name, false), screen.folder)
-    (danger, shown) = visible.judge(name, screen.folder, older)
+    place = place_of(screen.folder, words, item.entry.name, sets)
+    reach = visible.reach(:job(name.job_key()), place)
+    older: Text? = match reach {
+      :own_folder => none
+      else => lineages.older_in_lineage(folder_lineage.below(item.entry.name, false), place, reach)
+    }
+
+    (danger, shown) = visible.judge(name, place, older)
     prove is_fair(danger, screens, screen.folder, item.entry)
     path = join(screen.folder, item.entry.name)
     paths: List<Text> = if shown is some(other) { [other, path] } else { [path] }
@@ -258,50 +277,75 @@ spec fn is_fair(danger: Danger, screens: [Screen], folder: Text, entry: Entry) -
   every job_key: Text {
     every revision: Revision {
       not is_of_job(folder, entry, job_key, revision)
-        or goes_by_number(danger, screens, folder, job_key, revision)
+        or goes_by_number(danger, screens, folder, entry.name, job_key, revision)
     }
   }
 }
 
 // If revision ten is hidden and only lower numbers show, that's an old revision. If nine is hidden
-// and ten shows, it's only a spare. And so on for any numbers. But if its folder's path has a
-// revision too, a ten that shows only elsewhere may leave a doubt.
+// and ten shows, it's a spare, or an invisible job if none of its job shows near it. But if its
+// folder's path has a revision too, a ten that shows only elsewhere may leave a doubt.
 spec fn goes_by_number(
   danger: Danger,
   screens: [Screen],
   folder: Text,
+  name: Text,
   job_key: Text,
   hidden: Revision,
 ) -> Bool {
   opaque
-  has_rival = any shown: Revision { is_rival(screens, folder, job_key, shown) }
+  reach = reach_of(screens, folder, name, job_key)
+  has_rival = any shown: Revision { is_rival(screens, folder, name, reach, job_key, shown) }
   is_latest = every shown: Revision {
-    not is_rival(screens, folder, job_key, shown) or hidden.outnumbers(shown)
+    not is_rival(screens, folder, name, reach, job_key, shown) or hidden.outnumbers(shown)
   }
 
   is_outdone = any shown: Revision {
-    is_rival(screens, folder, job_key, shown) and shown.outnumbers(hidden)
+    is_rival(screens, folder, name, reach, job_key, shown) and shown.outnumbers(hidden)
   }
 
-  may_doubt = find_mark(folder) is not none
-    and not any other: Revision { is_listed(screens, folder, job_key, other) }
-
   (danger is :old_revision or not (has_rival and is_latest))
-    and (danger is :hidden_spare or (danger is :maybe_old_revision and may_doubt) or not is_outdone)
+    and (suits_outdone(danger, folder, reach) or not is_outdone)
 }
 
-// A hidden file is compared with the revisions of its job that are listed in its own folder, or, if
-// there are none, in any folder.
-spec fn is_rival(screens: [Screen], folder: Text, job_key: Text, revision: Revision) -> Bool {
-  is_in_folder = any other: Revision { is_listed(screens, folder, job_key, other) }
-  is_listed(screens, if is_in_folder { folder } else { none }, job_key, revision)
+spec fn suits_outdone(danger: Danger, folder: Text, reach: Reach) -> Bool {
+  match danger {
+    :hidden_spare => reach is not :tree
+    :invisible_job => reach is :tree
+    :maybe_old_revision => reach is not :own_folder and find_mark(folder) is not none
+    else => false
+  }
 }
 
-// Whether this revision of the job is listed in the folder, or, if that's none, in any folder.
-spec fn is_listed(screens: [Screen], scope: Text?, job_key: Text, revision: Revision) -> Bool {
+// A hidden file is compared with the revisions of its job that are listed in its own folder.
+// Failing those it's compared with the near ones, and failing those, with all.
+spec fn reach_of(screens: [Screen], folder: Text, name: Text, job_key: Text) -> Reach {
+  if any shown: Revision { is_rival(screens, folder, name, :own_folder, job_key, shown) } {
+    :own_folder
+  } else if any shown: Revision { is_rival(screens, folder, name, :near, job_key, shown) } {
+    :near
+  } else {
+    :tree
+  }
+}
+
+// Whether this revision of the job is listed within reach of the file with this folder and name.
+spec fn is_rival(
+  screens: [Screen],
+  folder: Text,
+  name: Text,
+  reach: Reach,
+  job_key: Text,
+  revision: Revision,
+) -> Bool {
   any screen in screens {
-    (scope is none or scope == screen.folder)
-      and any entry in screen.rows { is_of_job(screen.folder, entry, job_key, revision) }
+    is_in_reach = match reach {
+      :own_folder => screen.folder == folder
+      :near => is_near(screen.folder, folder, name)
+      :tree => true
+    }
+
+    is_in_reach and any entry in screen.rows { is_of_job(screen.folder, entry, job_key, revision) }
   }
 }
 

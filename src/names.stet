@@ -235,11 +235,14 @@ pub fn Name.within(self, folder: Name) -> Name {
     full.revision_text = folder.revision_text
   }
 
+  if not @words.any(word => is_date(word)) {
+    full.words.extend(folder.words.filter(word => is_date(word)))
+  }
+
   if @pattern.is_empty() {
     full.pattern = folder.pattern
     full.outer_patterns = copy folder.outer_patterns
-    has_date = @words.any(word => is_date(word))
-    full.words.extend(folder.words.filter(word => not (has_date and is_date(word))))
+    full.words.extend(folder.words.filter(word => not is_date(word)))
     return full
   }
 
@@ -265,11 +268,15 @@ pub fn parse_folder_path(path: Str) -> Name {
   context
 }
 
+// The words that aren't dates, in the form in which they're compared.
+pub fn Name.word_keys(self) -> List<Text> {
+  @words.filter_map(word => if is_date(word) { none } else { some(unicode.name_key(word)) })
+}
+
 // What the revisions of one job have in common, whatever their dates and their words' case and
 // order.
 pub fn Name.job_key(self) -> Text {
-  parts = @words.filter(word => not is_date(word)) + @outer_patterns
-  words = parts.map(word => unicode.name_key(word))
+  words = @word_keys() + @outer_patterns.map(number => unicode.name_key(number))
   "{unicode.name_key(without_prefix(@pattern))}/{words.sorted().join("/")}"
 }
 
