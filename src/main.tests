@@ -649,3 +649,30 @@ test "a hidden file is compared with the near files, and then with the rest" wit
   ]
   expect_report(wide_mill, files, expected)
 }
+
+test "a current drag doesn't excuse an old cope whose later revision has more words"
+    with scenarios {
+  expected = """
+    3 risks, worst first
+
+    1. A revision shows that may be older than a hidden one
+         4471_cope_r9.nc
+         4471_cope_fixed_r10.tap
+       mill hides the second: its extension isn't listed
+
+    2. A job is invisible
+         4471_corebox_r10.tap
+       mill hides it: its extension isn't listed
+
+    3. A job is invisible
+         5120_cope_finish_r10.tap
+       mill hides it: its extension isn't listed
+
+    """
+
+  files = [
+    "4471_cope_r9.nc", "4471_drag_r10.nc", "4471_cope_fixed_r10.tap", "4471_corebox_r10.tap",
+    "5120_cope_r9.nc", "5120_cope_r10.nc", "5120_cope_finish_r10.tap",
+  ]
+  expect_report(wide_mill, files, expected)
+}
