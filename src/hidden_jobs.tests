@@ -269,3 +269,36 @@ test "a name with no date takes its closest dated folder's" {
   shown = each("4471.nc", "20250101/4471.nc", "20261214/4471_20250101.nc")
   expect verdict([shown, hidden]) == "maybe_old_revision {shown}"
 }
+
+type Word = cope | drag | fixed
+type Words = List<Word> where it.size <= 3
+type Issue = Int where 8 <= it <= 11
+
+data Cut { words: Words, issue: Issue, is_dated: Bool, shouts: Bool }
+
+fn Cut.name(self, extension: Str) -> Text {
+  words = @words.map(word => "_{word.name}").join("")
+  date = if @is_dated { "_2026-11-{@issue}" } else { "" }
+  "4471{if @shouts { words.upper_ascii() } else { words }}_r{@issue}{date}.{extension}"
+}
+
+fn Cut.sorted_words(self) -> List<Word> { @words.sorted_by(word => Int(word)) }
+
+test "a file with a word that the hidden one lacks counts only if all of the pattern's have one" (
+  generated: [Cut; 4],
+  hidden: Cut,
+) {
+  shown = generated.filter(cut => cut.sorted_words() != hidden.sorted_words())
+  names = shown.map(cut => cut.name("nc")) + [hidden.name("tap")]
+  found = verdict(names.map(name => name[..]))
+
+  closest = shown.filter(cut => cut.words.all(word => hidden.words.has(word)))
+  counted = if closest.is_empty() { shown } else { closest }
+  if counted.map(cut => cut.issue).max() is some(latest) and latest < hidden.issue {
+    expect counted.any(
+      cut => cut.issue == latest and found == "maybe_old_revision {cut.name("nc")}"
+    )
+  } else {
+    expect found == "invisible_job {hidden.name("tap")}"
+  }
+}

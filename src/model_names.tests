@@ -11,6 +11,7 @@ pub table Words | text: Str {
   cope          | "housing cope"
   core          | "housing core"
   cope_first    | "cope housing"
+  short         | "cope"
   accented      | "gehäuse"
   like_accented | "gehöuse"
   wide          | "鋳型 cope"

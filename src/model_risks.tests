@@ -1,5 +1,5 @@
 // Compares the survey's risks with a plain model's, on generated trees and machines.
-import ./model_names { Stem }
+import ./model_names { Pattern, Stem }
 import ./model_shops { Body, Item, Picker, Shop, Steps, machines_for }
 import ./report
 import ./risks { Danger, Risk, Symptom }
@@ -69,7 +69,12 @@ fn danger_of_hidden(hidden: Item, shown: [Item]) -> (Danger, List<Item>) {
   if not doubtful.is_empty() { return (:maybe_old_revision, doubtful) }
   if not same_job.is_empty() { return (:old_revision, same_job) }
 
-  cousins = if job.pattern is :absent { [] } else { nearest(hidden, same_pattern) }
+  if job.pattern is :absent { return (:invisible_job, []) }
+
+  // A job's words take in its folders' pattern numbers, which don't count here.
+  allowed = job.words + Pattern.all.map(pattern => copy pattern.digits)
+  cousins =
+    preferring(nearest(hidden, same_pattern), item => item.job.words.all(word => allowed.has(word)))
   if cousins.is_empty() or cousins.any(item => job.issue.follows(item.job.issue) == false) {
     return (:invisible_job, [])
   }
