@@ -3,7 +3,6 @@
 ## Open questions
 - Does the shop have pattern numbers such as `V447`, or revisions such as `r100`? With no other number in the name, either is read as the pattern number, and as a possible revision. So `cope_r99.nc` in place of `cope_r100.nc` is only a doubt, and so is `V447_cope.nc` beside a hidden `V448_cope.nc`. From `r1000` up it's only a pattern number, which falls short of rules 3 and 8. With any other number in the name it's the revision, so a hidden `V4471_cope_1.nc` is called a spare of `V4472_cope_1.nc`.
 - Should a time, or a folder such as `2026`, be read as part of a date? Each is a number, and may be taken for the pattern's. So `4471_r9_20261102_103055.nc` in place of a hidden `4471_r10_20261214_091500.nc` is reported only as an invisible job, and so is `4471/2026/cope_r9.nc` in place of `4471/2027/cope_r10.nc`.
-- Should an up-to-date drag excuse an old cope whose later revision has other words? It does. If `4471_cope_r9.nc` and `4471_drag_r10.nc` show, a hidden `4471_cope_fixed_r10.nc` is only an invisible job. Otherwise each old revision that's kept beside a new one would raise a doubt.
 - Should a revision be read straight after a character outside ASCII, as in `鋳型r10` or after a no-break space? It isn't, so that `Tür2` has none.
 - May a name that's too long lose a revision in a form that isn't read and has no digit, such as `rev_III`? It may, like any word that all of its pattern's files have.
 - Are `4471-01` and `4471-02`, `4471A` and `4471B`, or `HX-4471` and `AB-4471` two patterns? Each pair counts as one, as it does when revisions are compared, so it doesn't make a folder mixed. The numbers still lead their files' new names, but a letter in front may push their ends off the screen.
@@ -36,7 +35,8 @@
 - A date is `2026-11-02` or `2.11.2026`, with hyphens or dots, or `20261102`, from 1980 to 2099. The first form may end with a letter or a time, such as `T1030`. A date counts even if it's joined to another part, as in `4471-2026-11-02`.
 - A date that ends with its year may start with its day or its month, so `02.11.2026` never counts as the same date as `2026-11-02`.
 - Eight digits after `P`, `PN` or `PAT` are always a pattern number, and what follows a revision's mark, as in `v20260301`, is always a revision. `HX-20260301` is the pattern number if the name has no other.
-- Files are revisions of one job if they share a pattern number and words, in any order, case, extension or folder, and whatever their dates. With only the pattern number in common, the one that shows "may be older", unless a file of that pattern shows at the same or a later revision.
+- Files are revisions of one job if they share a pattern number and words, in any order, case, extension or folder, and whatever their dates.
+- If none of its job shows, a hidden file is compared with its pattern's shown files in its own folder, or failing those in the whole tree. If some of them have no word that it lacks, dates aside, only they count. The latest "may be older", unless one that counts is at the same or a later revision.
 - The revision decides which file of a job is later. If the revisions are the same or both absent, and the dates differ or only one name has one, the file that shows "may be older". A hidden file is a spare only if a later revision shows, or the same revision with the same date.
 - A path may have several words that may be revisions, as `4471_r10_R5.nc` and `rev10/cope_v1.nc` have, or one that's read as its pattern number, as `cope_r100.nc` has. If the hidden file would be an invisible job, it's compared with the files that differ from it only in those words. The first that differs decides, and a file that's older by it "may be older". That goes for a spare too, if its folder's path has a revision and none of its job shows in that folder.
 - A name with no pattern number or no revision takes its folder's, as in `4471/rev10/cope.nc`. One with no pattern number takes its folder's words too. Any name with no date takes its closest dated folder's.

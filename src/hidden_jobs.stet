@@ -19,11 +19,15 @@ type Family =
   | job(Text)
   | dated_job(job: Text, dates: Text)
   | pattern(Text)
+  | worded_pattern(pattern: Text, words: List<Text>)
   | lineage(job: Text, outer: List<Revision>)  // the paths that have these before another revision
 
 // The latest revisions that show of each family, in each scope. There can be two, since letters and
 // numbers have no order between them.
-type Visible { latest: Map<(Family, Scope), List<Job>> = Map() }
+type Visible {
+  latest: Map<(Family, Scope), List<Job>> = Map(),
+  words_by_pattern: Map<Text, WordSets> = Map(),
+}
   claim every _, jobs in @latest { not jobs.is_empty() }
 
 // Of equal revisions, the one that came first is kept.
@@ -33,6 +37,15 @@ fn keep_if_latest(edit latest: List<Job>, job: Job) {
   if latest.any(other => job.revision.is_later_than(other.revision) == false) { return }
   latest.retain(other => job.revision.is_later_than(other.revision) is none)
   latest.push(job)
+}
+
+fn latest_among(jobs: [Job]) -> List<Job> {
+  claim every job in result { jobs.has(job) }
+  claim every job in jobs { stand_for(result, job.revision) }
+
+  var latest = List<Job>()
+  for job in jobs.sorted_by(job => job.position) { keep_if_latest(edit latest, job) }
+  latest
 }
 
 fn Visible.add(edit self, family: Family, scopes: [Scope], job: Job) {
@@ -62,10 +75,17 @@ fn Visible.latest_of(self, family: Family, scopes: [Scope]) -> List<Job> {
     stand_for(result, job.revision) or not @keeps(family, scopes, job)
   }
 
-  jobs = scopes.flat_map(scope => @latest.get((family, scope)) else [])
-  var latest = List<Job>()
-  for job in jobs.sorted_by(job => job.position) { keep_if_latest(edit latest, job) }
-  latest
+  latest_among(scopes.flat_map(scope => @latest.get((family, scope)) else []))
+}
+
+// If some of the pattern's files have no word but these, only they count, so that a current drag
+// doesn't excuse an old cope.
+fn Visible.latest_of_pattern(self, key: Text, words: [Text], folder: Text) -> List<Job> {
+  sets = @words_by_pattern.get(key) else return []
+  scope: Scope = if @shows(:pattern(key), :folder(folder)) { :folder(folder) } else { :tree }
+  closest =
+    sets.within(Set.of(words)).flat_map(fewer => @latest_of(:worded_pattern(key, fewer), [scope]))
+  if closest.is_empty() { @latest_of(:pattern(key), [scope]) } else { latest_among(closest) }
 }
 
 // Returns the danger of hiding this name, and the file that shows in its place. `older` shows, and
@@ -95,9 +115,7 @@ fn Visible.judge(self, hidden: Name, place: Place, older: Text?) -> (Danger, Tex
 
   // A new revision may have been given other words, as in "4471_cope_fixed_r10".
   if hidden.pattern_key() is some(key) {
-    own_folder: Scope = :folder(place.folder)
-    scope: Scope = if @shows(:pattern(key), own_folder) { own_folder } else { :tree }
-    same_pattern = @latest_of(:pattern(key), [scope])
+    same_pattern = @latest_of_pattern(key, hidden.word_keys(), place.folder)
     is_covered = same_pattern.any(job => hidden.revision.is_later_than(job.revision) == false)
     if not is_covered and same_pattern is [job, ..] { return (:maybe_old_revision, job.path) }
   }
@@ -159,7 +177,15 @@ fn Visible.add_file(edit self, scopes: [Scope], name: Name, job: Job) {
   job_key = name.job_key()
   @add(:job(job_key), scopes, job)
   @add(:dated_job(job_key, name.dates_key()), scopes, job)
-  if name.pattern_key() is some(key) { @add(:pattern(key), scopes, job) }
+
+  key = name.pattern_key() else return
+  words = name.word_keys()
+  @words_by_pattern.get_or_insert(key, WordSets()).add(words)
+
+  // Nearness counts only within a job.
+  own_and_tree = scopes.filter(scope => scope is not :worded(_))
+  @add(:pattern(key), own_and_tree, job)
+  @add(:worded_pattern(key, words), own_and_tree, job)
 }
 
 fn Visible.add_screen(edit self, number: Size, screen: Screen) {
