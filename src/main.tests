@@ -676,3 +676,30 @@ test "a current drag doesn't excuse an old cope whose later revision has more wo
   ]
   expect_report(wide_mill, files, expected)
 }
+
+test "a time doesn't conceal an old revision" with scenarios {
+  expected = """
+    3 risks, worst first
+
+    1. An old revision shows, and a later one is hidden
+         4471_r9_20261102_103055.nc
+         4471_r10_20261214_091500.tap
+       mill hides the second: its extension isn't listed
+
+    2. A revision shows that may be older than a hidden one
+         5120_r2_2026-11-02_10-30.nc
+         5120_r2_2026-11-02_14-15.tap
+       mill hides the second: its extension isn't listed
+
+    3. A job is invisible
+         20261214_1031_cope_r2.tap
+       mill hides it: its extension isn't listed
+
+    """
+
+  files = [
+    "4471_r9_20261102_103055.nc", "4471_r10_20261214_091500.tap", "5120_r2_2026-11-02_10-30.nc",
+    "5120_r2_2026-11-02_14-15.tap", "20261102_1030_cope_r9.nc", "20261214_1031_cope_r2.tap",
+  ]
+  expect_report(wide_mill, files, expected)
+}
