@@ -168,6 +168,63 @@ test "an old revision is found whatever dates the names have, and wherever they 
   }
 }
 
+type Hour = Int where 0 <= it <= 23
+type Sixtieth = Int where 0 <= it <= 59
+
+table Joiner | text: Str {
+  underscore | "_"
+  hyphen     | "-"
+  letter     | "T"
+  space      | " "
+}
+
+data Time { joiner: Joiner, hour: Hour, minute: Sixtieth, second: Sixtieth?, has_hyphens: Bool }
+
+fn Time.fields(self) -> List<Text> {
+  [some(Int(@hour)), @minute, @second].filter_map(field => field?.zero_pad(2))
+}
+
+fn Time.text(self) -> Text {
+  @joiner.text + @fields().join(if @has_hyphens { "-" } else { "" })
+}
+
+const days: List<Text> = ["20261102", "2027.1.8", "2026-11-02b", "14.12.2026", "3-1-2025"]
+
+test "a time never conceals an old revision, if its date follows the pattern number" (
+  times: [Time; 2],
+) {
+  for (shown, hidden, danger) in [
+    ("4471_r9_@", "4471_r10_@", "old_revision"),
+    ("cope 471 @ revA", "cope 471 @ revB", "old_revision"),
+    ("r9-HX-4471-02-cope-@-LH", "r10-HX-4471-02-cope-@-LH", "old_revision"),
+    ("12_cope@finish.v2.9", "12_cope@finish.v2.10", "old_revision"),
+    ("R4471_v9_@", "R4471_v10_@", "old_revision"),
+    ("HX-20260301_r9_(@)", "HX-20260301_r10_(@)", "old_revision"),
+    ("4471_r9_R5_@", "4471_r10_R5_@", "maybe_old_revision"),
+    ("cope_r100_@", "cope_r101_@", "maybe_old_revision"),
+  ] {
+    for day in days {
+      later = hidden.replace("@", day + times[0].text())
+      for earlier in [shown.replace("@", day), shown.replace("@", day + times[1].text())] {
+        expect (later, verdict(["{earlier}.nc", "{later}.tap"])) == (later, "{danger} {earlier}.nc")
+      }
+    }
+  }
+}
+
+test "the same revision is a spare just if its time is the same, however that's written" (
+  time: Time,
+  other: Time,
+) {
+  respelled = Time { ..time, joiner: other.joiner, has_hyphens: other.has_hyphens }
+  (shown, hidden) = ("4471_r9_2026-11-02{time.text()}.nc", "4471_r9_20261102")
+  expect verdict([shown, "{hidden}{respelled.text()}.tap"]) == "hidden_spare {shown}"
+  expect verdict([shown, "{hidden}.tap"]) == "maybe_old_revision {shown}"
+  if other.fields() != time.fields() {
+    expect verdict([shown, "{hidden}{other.text()}.tap"]) == "maybe_old_revision {shown}"
+  }
+}
+
 test "with the same revision or none, another date or a missing one leaves a doubt" {
   revision = each("", "_r9", "_revB")
   (shown, hidden) = each(("_2026-12-14", "_2026-11-02"), ("", "_20261102"), ("_2.11.2026", ""))
