@@ -2,7 +2,6 @@
 
 ## Open questions
 - Does the shop have pattern numbers such as `V447`, or revisions such as `r100`? With no other number in the name, either is read as the pattern number, and as a possible revision. So `cope_r99.nc` in place of `cope_r100.nc` is only a doubt, and so is `V447_cope.nc` beside a hidden `V448_cope.nc`. From `r1000` up it's only a pattern number, which falls short of rules 3 and 8. With any other number in the name it's the revision, so a hidden `V4471_cope_1.nc` is called a spare of `V4472_cope_1.nc`.
-- Should a time, or a folder such as `2026`, be read as part of a date? Each is a number, and may be taken for the pattern's. So `4471_r9_20261102_103055.nc` in place of a hidden `4471_r10_20261214_091500.nc` is reported only as an invisible job, and so is `4471/2026/cope_r9.nc` in place of `4471/2027/cope_r10.nc`.
 - Should a revision be read straight after a character outside ASCII, as in `鋳型r10` or after a no-break space? It isn't, so that `Tür2` has none.
 - May a name that's too long lose a revision in a form that isn't read and has no digit, such as `rev_III`? It may, like any word that all of its pattern's files have.
 - Are `4471-01` and `4471-02`, `4471A` and `4471B`, or `HX-4471` and `AB-4471` two patterns? Each pair counts as one, as it does when revisions are compared, so it doesn't make a folder mixed. The numbers still lead their files' new names, but a letter in front may push their ends off the screen.
@@ -21,6 +20,7 @@
 10. A suggested name keeps every word that tells its file from another of its pattern in its folder.
 11. In a folder of several patterns, no suggested name takes any of a pattern number off a screen that showed it whole.
 12. A hidden file is never called a spare of one whose folders have a word that its own path lacks.
+13. Adding a time, in the forms that are read as times, to a date that follows the pattern number never conceals an old revision.
 
 ## Other rules
 **Ranking**
@@ -33,6 +33,9 @@
 - A name with no revision is older than any name with one. `AA` follows `Z`.
 - The pattern number is one that follows `P`, `PN`, `PAT` or `PATTERN`. Otherwise it's the word with the longest number, such as `HX-4471-02`. A date never counts, and a year or a number with a unit counts last.
 - A date is `2026-11-02` or `2.11.2026`, with hyphens or dots, or `20261102`, from 1980 to 2099. The first form may end with a letter or a time, such as `T1030`. A date counts even if it's joined to another part, as in `4471-2026-11-02`.
+- A 24-hour time, written `1030`, `103055`, `10-30` or `10-30-55` and joined to a date's end by `_`, `-`, `T` or a space, is part of that date if the name itself has a pattern number before the date. So is a number there that only looks like a time. A date has one time at most, and `1030` isn't the same time as `103000`.
+- The start of another date isn't a time. Nor is `1200rpm` or `10-30mm`, with one to three letters after its minutes, unless `T` joins it.
+- `2.11.2026-10-30` and `02-11-2026-10-30` end with a time. But for rule 9, a year with a real month and day starts a date if the numbers before it mix dots and hyphens, or go on from another number, as in `1.5-2026-10-30` and `4471-01-02-2026-10-30`.
 - A date that ends with its year may start with its day or its month, so `02.11.2026` never counts as the same date as `2026-11-02`.
 - Eight digits after `P`, `PN` or `PAT` are always a pattern number, and what follows a revision's mark, as in `v20260301`, is always a revision. `HX-20260301` is the pattern number if the name has no other.
 - Files are revisions of one job if they share a pattern number and words, in any order, case, extension or folder, and whatever their dates.

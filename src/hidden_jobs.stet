@@ -80,12 +80,13 @@ fn Visible.latest_of(self, family: Family, scopes: [Scope]) -> List<Job> {
 
 // If some of the pattern's files have no word but these, only they count, so that a current drag
 // doesn't excuse an old cope.
-fn Visible.latest_of_pattern(self, key: Text, words: [Text], folder: Text) -> List<Job> {
+fn Visible.latest_of_pattern(self, key: Text, words: [Text], place: Place) -> List<Job> {
   sets = @words_by_pattern.get(key) else return []
-  scope: Scope = if @shows(:pattern(key), :folder(folder)) { :folder(folder) } else { :tree }
+  scopes =
+    place.scopes(if @shows(:pattern(key), :folder(place.folder)) { :own_folder } else { :tree })
   closest =
-    sets.within(Set.of(words)).flat_map(fewer => @latest_of(:worded_pattern(key, fewer), [scope]))
-  if closest.is_empty() { @latest_of(:pattern(key), [scope]) } else { latest_among(closest) }
+    sets.within(Set.of(words)).flat_map(fewer => @latest_of(:worded_pattern(key, fewer), scopes))
+  if closest.is_empty() { @latest_of(:pattern(key), scopes) } else { latest_among(closest) }
 }
 
 // Returns the danger of hiding this name, and the file that shows in its place. `older` shows, and
@@ -115,7 +116,7 @@ fn Visible.judge(self, hidden: Name, place: Place, older: Text?) -> (Danger, Tex
 
   // A new revision may have been given other words, as in "4471_cope_fixed_r10".
   if hidden.pattern_key() is some(key) {
-    same_pattern = @latest_of_pattern(key, hidden.word_keys(), place.folder)
+    same_pattern = @latest_of_pattern(key, hidden.word_keys(), place)
     is_covered = same_pattern.any(job => hidden.revision.is_later_than(job.revision) == false)
     if not is_covered and same_pattern is [job, ..] { return (:maybe_old_revision, job.path) }
   }

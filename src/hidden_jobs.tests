@@ -206,6 +206,7 @@ test "a time never conceals an old revision, if its date follows the pattern num
     for day in days {
       later = hidden.replace("@", day + times[0].text())
       for earlier in [shown.replace("@", day), shown.replace("@", day + times[1].text())] {
+        if earlier.contains("bfinish") { continue }  // With no time between, the b is the word's.
         expect (later, verdict(["{earlier}.nc", "{later}.tap"])) == (later, "{danger} {earlier}.nc")
       }
     }

@@ -1,6 +1,6 @@
 // Reads a path that may have several revisions, as "4471/rev10/cope_v2.nc" has, and trusts none of
 // them above the others.
-import ./names { Name, blanked, possible_revisions, without_revision }
+import ./names { Name, possible_revisions, without_marks }
 import ./revisions { Revision }
 import ./tree { split_extension }
 
@@ -8,7 +8,7 @@ import ./tree { split_extension }
 pub data Lineage { revisions: List<Revision>, rest: Name }
 
 pub fn Lineage.of_folder(path: Str) -> Lineage {
-  var lineage = Lineage { revisions: [], rest: without_revision("", "") }
+  var lineage = Lineage { revisions: [], rest: without_marks("", [], "") }
   for name in path.split('/') { lineage = lineage.below(name, true) }
   lineage
 }
@@ -18,6 +18,6 @@ pub fn Lineage.below(self, name: Str, is_folder: Bool) -> Lineage {
   marks = possible_revisions(stem)
   Lineage {
     revisions: copy @revisions + marks.map(mark => copy mark.revision),
-    rest: without_revision(blanked(stem, marks), extension).within(@rest),
+    rest: without_marks(stem, marks, extension).within(@rest),
   }
 }

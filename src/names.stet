@@ -1,6 +1,9 @@
 // Takes a name apart into its pattern number, its revision and the words that describe it.
 import unicode
-import ./dates { date_at, date_key, is_date, is_year, min_date_size, split_at_dates }
+import ./dates {
+  TimedDate, date_at, date_key, find_timed_dates, is_date, is_year, min_date_size, min_timed_digits,
+  split_at_dates,
+}
 import ./numbers { digit_bytes }
 import ./revisions {
   Mark, Revision, continues_word, find_mark, find_marks, is_letter, separators,
@@ -14,7 +17,7 @@ pub data Name {
   pattern_end: Size,  // where the name's own pattern number ends, or 0 if it has none
   revision_text: Text,
   revision: Revision,
-  words: List<Text>,  // Each date is a word of its own.
+  words: List<Text>,  // Each date, with any time, is a word of its own.
   extension: Text,
   outer_patterns: List<Text> = [],  // other numbers, which only a name's folders can give it
 }
@@ -38,8 +41,8 @@ pub fn parse(name: Str, is_folder: Bool) -> Name {
   }
 
   (stem, extension) = split_extension(name, is_folder)
-  mark = revision_mark(stem) else return without_revision(stem, extension)
-  rest = without_revision(blanked(stem, [mark]), extension)
+  mark = revision_mark(stem) else return without_marks(stem, [], extension)
+  rest = without_marks(stem, [mark], extension)
   Name { ..rest, revision_text: stem[mark.start..mark.end], revision: mark.revision }
 }
 
@@ -57,8 +60,8 @@ fn revision_mark(stem: [u8]) -> Mark? {
   if not may_be_code(stem, best) { return best }
 
   others = find_marks(stem).filter(mark => mark != best)
-  rest = blanked(stem, [best] + others.filter(mark => not may_be_code(stem, mark)))
-  if without_revision(rest, "").pattern.is_empty() { strongest(others) } else { best }
+  rest = without_marks(stem, [best] + others.filter(mark => not may_be_code(stem, mark)), "")
+  if rest.pattern.is_empty() { strongest(others) } else { best }
 }
 
 // Returns the revision's mark, and any other that may be the real one, from the name's start on.
@@ -81,7 +84,7 @@ fn is_long_code(stem: [u8], mark: Mark) -> Bool {
 }
 
 // Turns the marks into separators, so that all else keeps its place.
-pub fn blanked(stem: [u8], marks: [Mark]) -> Text {
+fn blanked(stem: [u8], marks: [Mark]) -> Text {
   var bytes = copy stem
   for mark in marks { bytes[mark.start..mark.end].fill('_') }
   bytes.into_text() else panic("a stem is text, and a mark is ASCII")
@@ -107,8 +110,25 @@ pub fn marks_of(entry: Entry) -> List<Mark> {
   possible_revisions(split_extension(entry.name, entry.is_folder()).0)
 }
 
-pub fn without_revision(stem: Str, extension: Str) -> Name {
-  var words = with_dates_apart(split_words(stem)), pattern = "", pattern_end = 0
+// Reads the name as if it had no revision, and none of these marks.
+pub fn without_marks(stem: [u8], marks: [Mark], extension: Str) -> Name {
+  without_revision(blanked(stem, marks), extension, timed_dates(stem))
+}
+
+// A time is part of its date only after a pattern number, since "20261102_1030_cope" may be of
+// pattern 1030. A mark such as "V4471" counts as one.
+fn timed_dates(stem: [u8]) -> List<TimedDate> {
+  if stem.count(byte => byte.is_digit()) < min_timed_digits { return [] }
+
+  marks = find_marks(stem)
+  find_timed_dates(blanked(stem, marks)).filter(timed => {
+    rest = blanked(stem, marks.filter(mark => not may_be_code(stem, mark)))
+    0 < without_revision(rest[..timed.date_end], "", []).pattern_end <= timed.start
+  })
+}
+
+fn without_revision(stem: Str, extension: Str, timed: [TimedDate]) -> Name {
+  var words = words_of(stem, timed), pattern = "", pattern_end = 0
   candidates = words.filter(word => may_be_pattern(word))
   if candidates.min_by(word => doubts(word)) is some(best) {
     at = words.find(best) else panic("a candidate is one of the words")
@@ -117,6 +137,27 @@ pub fn without_revision(stem: Str, extension: Str) -> Name {
   }
 
   Name { pattern, pattern_end, revision_text: "", revision: :unmarked, words, extension }
+}
+
+// Each of these dates is one word, with its time.
+fn words_of(stem: Str, timed: [TimedDate]) -> List<Text> {
+  if timed.is_empty() { return with_dates_apart(split_words(stem)) }
+
+  var rest = copy stem.bytes
+  for date in timed { rest[date.start..date.end].fill('_') }
+  var words = with_dates_apart(split_words(rest.utf8() else panic("a date is ASCII")))
+
+  var at = 0, start = stem.skip(0, separators)
+  for date in timed {
+    while start < date.start {
+      start = stem.skip(start + words[at].size, separators)
+      at += 1
+    }
+
+    words.insert(at, stem[date.start..date.end])
+  }
+
+  words
 }
 
 fn split_words(stem: Str) -> List<Text> {
@@ -215,10 +256,9 @@ fn may_be_pattern(word: Str) -> Bool {
 
 // This takes in more than dates, such as "4471-03-2026".
 fn resembles_date(word: Str) -> Bool {
-  match word.split_in(separators).list() {
-    [first, month, last] => month.size <= 2 and (is_year(first) or is_year(last))
-    else => is_date(word)
-  }
+  if is_date(word) { return true }
+  [first, month, last] = word.split_in(separators).list() else return false
+  month.size <= 2 and (is_year(first) or is_year(last))
 }
 
 // The candidate with the fewest doubts is the pattern number. They're in order of weight.
@@ -263,7 +303,7 @@ fn rivals(outer: Str, pattern: Str) -> Bool {
 }
 
 pub fn parse_folder_path(path: Str) -> Name {
-  var context = without_revision("", "")
+  var context = without_revision("", "", [])
   for name in path.split('/') { context = parse(name, true).within(context) }
   context
 }

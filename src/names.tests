@@ -29,6 +29,47 @@ test "a date is parted from what it's joined to" {
   expect parts("4471_1.5-2026-03-01LH.nc") == "4471||1.5 2026-03-01 LH"
 }
 
+fn words_in(text: Str) -> Text { parse(text, true).words.join("|") }
+
+test "a time is part of its date only if a pattern number comes before them" {
+  expect words_in("4471_cope_20261102_1030_1200_LH") == "cope|20261102_1030|1200|LH"
+  expect words_in("4471 20261102T103055Z 1.1.2027 09-15r2") == "20261102T103055|Z|1.1.2027 09-15"
+  expect words_in("20261102_1030_P4471") == "20261102|1030"
+  expect parts("cope_r9_20261102_1030.nc") == "1030|r9|cope 20261102"
+}
+
+test "a number with a unit, another date, or what no clock shows isn't a time" {
+  other = each(
+    "2400",
+    "1060",
+    "103060",
+    "24-00",
+    "930",
+    "10305",
+    "10.30",
+    "1200rpm",
+    "1200x800",
+    "10-30mm",
+    "2026-12-14",
+    "10-11-2026",
+  )
+  expect words_in("P4471_20261102_{other}") == "20261102|{other}"
+}
+
+test "a time has to be joined to a date, and not to a number that looks like one" {
+  expect words_in("P4471_20261102{each(".", "__", "_r9_")}1030") == "20261102|1030"
+  expect parts("4471_v20260301_1030.nc") == "4471|v20260301|1030"
+  expect parts("4471_P20260301_1030.nc") == "P20260301||4471 1030"
+}
+
+test "a year starts a date, if that's a real one and the numbers before it are likelier no date" {
+  expect words_in("4471_02-11-2026-10-30") == "02-11-2026-10-30"
+  expect parts("4471-2.11.2026-10-30.nc") == "4471||2.11.2026-10-30"
+  expect parts("4471-01-02-2026-14-15.nc") == "4471||01-02-2026-14-15"
+  expect parts("4471-01-02-2026-10-30.nc") == "4471-01-02||2026-10-30"
+  expect words_in("4471_1.5-2026-10-30-14-15") == "1.5|2026-10-30-14-15"
+}
+
 test "a pattern number or a revision may look like a date" {
   expect parts("PN-20260301_1200_r2.nc") == "PN-20260301|r2|1200"
   expect parts("HX-20260301_cope_2026-12-14.nc") == "HX-20260301||cope 2026-12-14"
@@ -51,6 +92,7 @@ test "revisions of one job share a key, and its other half doesn't" {
 
 const pieces: List<Text> = [
   "P", "rev", "r", "B", "4471", "9", "_", "-", ".", "cope", "2026", "20261102", "ü", "鋳型",
+  "_20261102_1030", "2.11.2026", "-10-30", "T103055",
 ]
 
 fn sorted_content(text: Str) -> List<u8> {
