@@ -703,3 +703,35 @@ test "a time doesn't conceal an old revision" with scenarios {
   ]
   expect_report(wide_mill, files, expected)
 }
+
+test "no name is found if a letter would push a dash number off" with scenarios {
+  expected = """
+    2 risks, worst first
+
+    1. Rows look alike, and their contents differ
+         104471-0001_housing_cope_r1.nc
+         104471-0001_housing_drag_r1.nc
+       mill shows each as |104471-0001_|
+
+    2. Rows look alike, and their contents differ
+         104471-0002_housing_cope_r1.nc
+         104471-0002_housing_drag_r1.nc
+       mill shows each as |104471-0002_|
+
+    Suggested names
+
+    ./
+      104471-0001_housing_cope_r1.nc: found no name that suits every machine
+      104471-0001_housing_drag_r1.nc: found no name that suits every machine
+      104471-0002_housing_cope_r1.nc: found no name that suits every machine
+      104471-0002_housing_drag_r1.nc: found no name that suits every machine
+      This folder mixes patterns, so a folder for each may allow better names.
+
+    """
+
+  files = [
+    "104471-0001_housing_cope_r1.nc", "104471-0001_housing_drag_r1.nc",
+    "104471-0002_housing_cope_r1.nc", "104471-0002_housing_drag_r1.nc",
+  ]
+  expect_report(narrow_mill, files, expected)
+}
