@@ -1,3 +1,4 @@
+import unicode
 import ./samples { file, folder, mill }
 
 // The folder's names once the advice is followed, in the order of the old ones.
@@ -383,6 +384,51 @@ test "in a mixed folder, the pattern number leads, and stays on each screen that
       if machine.label(entry.name, entry.is_folder()).contains(number) {
         expect machine.label(name, entry.is_folder()).contains(number)
       }
+    }
+  }
+}
+
+data Number { code: Few, is_second: Bool, dash: Few, suffix: Few }
+
+// A way to write a pattern number, which makes no difference to what it means.
+data Notation { prefix: Few, is_padded: Bool, has_dot: Bool, is_lower: Bool }
+
+const codes: List<Text> = ["", "HX", "AB"]
+const prefixes: List<Text> = ["", "P", "PATTERN "]
+const suffixes: List<Text> = ["", "A", "Ü"]
+
+fn Number.text(self, notation: Notation) -> Text {
+  zero = if notation.is_padded { "0" } else { "" }
+  hyphen = if notation.is_lower { "" } else { "-" }
+  start = if @code == 0 { prefixes[notation.prefix] } else { codes[@code] + hyphen }
+  dash = if @dash == 0 { "" } else { "{if notation.has_dot { "." } else { "-" }}{zero}{@dash}" }
+  text = "{start}{zero}{if @is_second { 4472 } else { 4471 }}{dash}{suffixes[@suffix]}"
+  if notation.is_lower { unicode.lower(text) } else { text }
+}
+
+test "numbers that differ by more than how they're written mix a folder, and stay on its rows" (
+  number: Number,
+  changes: Number,
+  notations: [Notation; 2],
+  columns: Columns,
+) {
+  for other in [
+    Number { ..number, code: changes.code },
+    Number { ..number, is_second: changes.is_second },
+    Number { ..number, dash: changes.dash },
+    Number { ..number, suffix: changes.suffix },
+  ] {
+    texts = [number.text(notations[0]), other.text(notations[1])]
+    names = texts.flat_map(text => halves.map(half => "{text}_housing_{half}_r1.nc"))
+    entries = Set.of(names).map(name => file(name))
+    machine = Machine { ..mill, columns }
+    expect Plan.new([machine], entries).is_mixed == (other != number)
+    if other == number { continue }
+
+    plan = advise([machine], entries).plan
+    for at, name in plan.suggested {
+      text = plan.entries[at].name.cut('_').0
+      expect text.char_count() > columns or machine.label(name, false).contains(text)
     }
   }
 }
