@@ -4,7 +4,7 @@ import ./dates {
   TimedDate, date_at, date_key, find_timed_dates, is_date, is_year, min_date_size, min_timed_digits,
   split_at_dates,
 }
-import ./numbers { digit_bytes }
+import ./numbers { NaturalKey, digit_bytes, natural_key }
 import ./revisions {
   Mark, Revision, continues_word, find_mark, find_marks, is_letter, separators,
   splits_marked_number, strongest,
@@ -334,6 +334,13 @@ pub fn Name.part_keys(self) -> List<Text> {
 // What all the jobs of one pattern have in common.
 pub fn Name.pattern_key(self) -> Text? {
   if @pattern.is_empty() { none } else { number_key(@pattern) }
+}
+
+// What the ways to write one pattern number have in common. This tells "4471-01" from "4471-02".
+pub fn Name.whole_pattern_key(self) -> NaturalKey? {
+  if @pattern.is_empty() { return none }
+  number = unicode.name_key(without_prefix(@pattern))
+  number.split_in(separators).list().flat_map(part => natural_key(part))
 }
 
 fn number_key(word: Str) -> Text {

@@ -35,9 +35,11 @@ spec fn above(digits: [u8], places: Int) -> [u8] {
   digits[..(digits.size - places).clamp(0, digits.size)]
 }
 
+pub type NaturalKey = List<(u8, Int, List<u8>)>
+
 // A sort key that ignores ASCII case and leading zeros, and puts "op9" before "op10".
-pub fn natural_key(text: Str) -> List<(u8, Int, List<u8>)> {
-  var key = List<(u8, Int, List<u8>)>()
+pub fn natural_key(text: Str) -> NaturalKey {
+  var key: NaturalKey = []
   for run in text.bytes.chunks_by(byte => byte.is_digit()) {
     if run[0].is_digit() {
       digits = run[run.skip(0, "0")..]

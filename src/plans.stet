@@ -4,6 +4,7 @@ import unicode
 import ./cut_revisions { cuts_copy_of_revision, cuts_revision }
 import ./machines { Machine }
 import ./names { name_of, parse }
+import ./numbers { NaturalKey }
 import ./tree { Entry }
 
 const max_name_bytes = 255  // Linux's limit
@@ -100,8 +101,8 @@ spec fn keeps_differences(entry: Entry, name: Str, other: Entry) -> Bool {
   })
 }
 
-spec fn work_pattern(entry: Entry) -> Text? {
-  if entry.is_work { name_of(entry).pattern_key() } else { none }
+spec fn work_pattern(entry: Entry) -> NaturalKey? {
+  if entry.is_work { name_of(entry).whole_pattern_key() } else { none }
 }
 
 spec fn has_two_patterns(entries: [Entry]) -> Bool {
@@ -115,7 +116,7 @@ spec fn has_two_patterns(entries: [Entry]) -> Bool {
 fn mixes_patterns(entries: [Entry]) -> Bool {
   claim result == has_two_patterns(entries)
 
-  var first: Text? = none
+  var first: NaturalKey? = none
   for at, entry in entries {
     invariant every seen in entries[..at] {
       work_pattern(seen) is none or work_pattern(seen) == first
@@ -124,7 +125,7 @@ fn mixes_patterns(entries: [Entry]) -> Bool {
     invariant first is none or any seen in entries[..at] { work_pattern(seen) == first }
 
     if not entry.is_work { continue }
-    key = name_of(entry).pattern_key() else continue
+    key = name_of(entry).whole_pattern_key() else continue
     if first is some(other) and other != key { return true }
     first = key
   }
