@@ -735,3 +735,22 @@ test "no name is found if a letter would push a dash number off" with scenarios 
   ]
   expect_report(narrow_mill, files, expected)
 }
+
+test "a long name keeps a revision that isn't read" with scenarios {
+  expected = """
+    1 risk, worst first
+
+    1. A job is invisible
+         4001_pump_housing_rev_III.nc
+       mill hides it: its name is over 24 characters
+
+    Suggested names
+
+    ./
+      4001_pump_housing_rev_III.nc -> 4001_pump_rev_III.nc
+
+    """
+
+  files = ["4001_pump_housing_rev_III.nc"]
+  expect_report(wide_mill.replace("40", `40, "max_name_length": 24`), files, expected)
+}
