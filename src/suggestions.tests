@@ -432,3 +432,39 @@ test "numbers that differ by more than how they're written mix a folder, and sta
     }
   }
 }
+
+type Label = rev | revision | ver | version
+
+const unread_issues: List<Text> = ["III", "viii", "final", "Änderung"]
+
+test "however short a name has to be, it keeps rev or the like, and the word after that" (
+  label: Label,
+  shouts: Bool,
+  place: Few,
+  max_name_length: NameLength,
+  is_folder: Bool,
+) {
+  word = if shouts { label.name.upper_ascii() } else { copy label.name }
+  extension = if is_folder { "" } else { ".nc" }
+  for issue in unread_issues {
+    for separator in ["_", " ", "-", ". "] {
+      var words: List<Text> = ["pump", "housing"]
+      words.insert(place, word + separator + issue)
+      name = "4001_{words.join("_")}_{"long".repeat(12)}{extension}"
+      entry = if is_folder { folder(name) } else { file(name) }
+      advice = advise([Machine { ..mill, columns: 40, max_name_length }], [entry])
+
+      shortest = "4001_{word}_{issue}{extension}"
+      expect advice.unsolved.is_empty() == (shortest.char_count() <= max_name_length)
+      expect advice.plan.suggested.values().filter(new => not new.contains("_{word}_{issue}")) == []
+    }
+  }
+}
+
+test "a name may lose a word that doesn't come straight after rev" {
+  machines = [Machine { ..mill, columns: 40, max_name_length: 14 }]
+  expect renamed(machines, ["4001_rev_2_housing"]) == "4001_rev_2"
+  expect renamed(machines, ["ver_P4001_housing"]) == "P4001_ver"
+  expect renamed(machines, ["4001_reverse_housing"]) == "4001_reverse"
+  expect renamed(machines, ["4001_final_pumpRev_final"]) == "4001_Rev_final"
+}
