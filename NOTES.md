@@ -3,7 +3,6 @@
 ## Open questions
 - Does the shop have pattern numbers such as `V447`, or revisions such as `r100`? With no other number in the name, either is read as the pattern number, and as a possible revision. So `cope_r99.nc` in place of `cope_r100.nc` is only a doubt, and so is `V447_cope.nc` beside a hidden `V448_cope.nc`. From `r1000` up it's only a pattern number, which falls short of rules 3 and 8. With any other number in the name it's the revision, so a hidden `V4471_cope_1.nc` is called a spare of `V4472_cope_1.nc`.
 - Should a revision be read straight after a character outside ASCII, as in `鋳型r10` or after a no-break space? It isn't, so that `Tür2` has none.
-- May a name that's too long lose a revision in a form that isn't read and has no digit, such as `rev_III`? It may, like any word that all of its pattern's files have.
 - May a name in a mixed folder have both a letter and the copied end of a word before its pattern number, as in `A_20_4471_operation20_r1.nc`? It may, as in other folders, if every row that showed the whole number still does.
 
 ## Rules that must always hold
@@ -68,7 +67,7 @@
 - There, if a machine could list the new name, and its row for the old name had room for the whole pattern number, the new row shows it whole too. If no name does that, the report says that no name was found.
 - The names for one pattern in a folder all use one order, though two patterns needn't. It's the first of those that name the most files, with the fewest letters in front.
 - A name whose row already reads that way stays, if renaming its look-alikes is enough.
-- To fit, a name loses shared words from its end, but never one that has a digit or is as short as `B` or `LH`. A folder also keeps the words that another folder of its pattern lacks.
+- To fit, a name loses shared words from its end, but never one that has a digit or is as short as `B` or `LH`. Nor does it lose `rev`, `revision`, `ver` or `version`, in any case, or the word after it. A folder also keeps the words that another folder of its pattern lacks.
 - If no difference fits on a screen, a letter goes in front, repeated if one would leave the revision cut short. If every order would change how all of a pattern's names are read, they keep their old order behind the letter. If that fails too, the report says that no name was found.
 - No name mends a folder that has too many rows, and new names may sort differently, so the report warns of that.
 - The letters run on through a folder. In a mixed one, the names that this leaves out, as when two letters would push the pattern number off, start again from `A` for each pattern.

@@ -12,7 +12,12 @@ pub type Role = pattern | revision | word | date
 // Another pattern in the folder counts only for the pattern number.
 pub type LackedBy = other_pattern | look_alike | cutting_file | fellow_folder | nobody
 
-pub data Piece { text: Text, role: Role, lacked_by: LackedBy }
+pub data Piece {
+  text: Text,
+  role: Role,
+  lacked_by: LackedBy,
+  may_be_revision: Bool = false,  // though it's read as a word
+}
 
 pub fn Piece.is_distinguishing(self) -> Bool {
   @lacked_by is :other_pattern | :look_alike | :cutting_file
@@ -70,23 +75,31 @@ fn subject_of(plan: Plan, at: Int, likeness: Likeness) -> Subject {
   in_every_file = plan.shared_parts.get((false, name.pattern_key()))
   in_every_fellow = plan.shared_parts.get((entry.is_folder(), name.pattern_key()))
 
-  var parts: List<(Text, Role)> = [(name.pattern, :pattern), (name.revision_text, :revision)]
-  for word in name.words {
-    parts.push((word, if is_date(word) { :date } else { :word }))
+  var parts: List<(Text, Role, Bool)> = [
+    (name.pattern, :pattern, false),
+    (name.revision_text, :revision, false),
+  ]
+  for place, word in name.words {
+    role: Role = if is_date(word) { :date } else { :word }
+    parts.push((word, role, name.may_be_revision(place, entry.name)))
   }
 
-  pieces = parts.filter(((text, _)) => not text.is_empty()).map(((text, role)) => {
-    if role is :pattern and plan.is_mixed { return Piece { text, role, lacked_by: :other_pattern } }
+  pieces = parts
+    .filter(((text, _, _)) => not text.is_empty())
+    .map(((text, role, may_be_revision)) => {
+      if role is :pattern and plan.is_mixed {
+        return Piece { text, role, lacked_by: :other_pattern }
+      }
 
-    key = unicode.name_key(text)
-    lacked_by = who_lacks(
-      likeness.common.has(key),
-      in_every_file?.has(key) != false,
-      in_every_fellow?.has(key) != false,
-    )
+      key = unicode.name_key(text)
+      lacked_by = who_lacks(
+        likeness.common.has(key),
+        in_every_file?.has(key) != false,
+        in_every_fellow?.has(key) != false,
+      )
 
-    Piece { text, role, lacked_by }
-  })
+      Piece { text, role, lacked_by, may_be_revision }
+    })
 
   Subject {
     at,

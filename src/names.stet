@@ -6,7 +6,7 @@ import ./dates {
 }
 import ./numbers { NaturalKey, digit_bytes, natural_key }
 import ./revisions {
-  Mark, Revision, continues_word, find_mark, find_marks, is_letter, separators,
+  Mark, Revision, continues_word, find_mark, find_marks, is_letter, is_marker_word, separators,
   splits_marked_number, strongest,
 }
 import ./tree { Entry, split_extension, stem_size }
@@ -266,6 +266,24 @@ fn doubts(word: Str) -> (Bool, Bool, Bool, Int) {
   has_unit = word.bytes.last_items(2).all(byte => is_letter(byte))
   (without_prefix(word) == word, has_unit, is_year(word), -main_digits(word).size)
 }
+
+// Whether the word at this position may be part of a revision that isn't read, as both words of
+// "rev_III" are. `written` is what this name was read from.
+pub fn Name.may_be_revision(self, at: Size, written: Str) -> Bool {
+  if letter_runs(@words[at]).any(run => is_marker_word(run)) { return true }
+
+  // The marker may be joined to the pattern number, as in "4001rev_III".
+  follows_marker(@words[at], @pattern, written)
+    or (at > 0 and follows_marker(@words[at], @words[at - 1], written))
+}
+
+fn follows_marker(word: Str, other: Str, written: Str) -> Bool {
+  letter_runs(other).last() is some(run)
+    and is_marker_word(run)
+    and written.split_in(separators).list().join("").bytes.contains(concat([run, word]))
+}
+
+fn letter_runs(word: [u8]) -> List<[u8]> { word.split_where(byte => not is_letter(byte)) }
 
 // Fills in what a name leaves to its folders, as in "4471/rev10/cope.nc".
 pub fn Name.within(self, folder: Name) -> Name {

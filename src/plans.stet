@@ -3,7 +3,7 @@ import system
 import unicode
 import ./cut_revisions { cuts_copy_of_revision, cuts_revision }
 import ./machines { Machine }
-import ./names { name_of, parse }
+import ./names { Name, name_of, parse }
 import ./numbers { NaturalKey }
 import ./tree { Entry }
 
@@ -46,7 +46,7 @@ pub type Plan {
   claim every entry in @entries { has_shared_parts(entry, @shared_parts) }
   // A suggested name is one that an entry of this folder can have, so it isn't empty, "." or "..".
   claim every _, name in @suggested { is_own_name(name) }
-  // It keeps the pattern number, the revision and the extension.
+  // It keeps the pattern number, the revision, words such as "rev_III", and the extension.
   claim every at, name in @suggested { keeps_identity(@entries[at], name) }
   // However the names are read, each run of digits in the old one is a whole run in the new one.
   claim every at, name in @suggested { has_every_number(name, @entries[at].name) }
@@ -181,6 +181,15 @@ fn keeps_identity(entry: Entry, name: Str) -> Bool {
     and name.bytes[..after.pattern_end].ends_with(before.pattern)
     and after.revision == before.revision
     and after.extension == before.extension
+    and keeps_unread_revision(before, entry.name, after)
+}
+
+fn keeps_unread_revision(before: Name, old_name: Str, after: Name) -> Bool {
+  for at, word in before.words {
+    if not after.words.has(word) and before.may_be_revision(at, old_name) { return false }
+  }
+
+  true
 }
 
 fn is_misread(machines: [Machine], entry: Entry, name: Str) -> Bool {

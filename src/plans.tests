@@ -25,6 +25,14 @@ test "a name keeps each number whole, even one that isn't read as a pattern's or
   expect plan.refusal(0, "cope_4471{each("", "_iss1", "_iss100")}.nc") == :unsuitable
 }
 
+test "a name keeps rev, and the word after it, even if rev is joined to a number" {
+  start = each("4471_rev", "4471rev", "4471_op1Ver")
+  plan = Plan.new([mill], [file("pump_{start}_III.nc")])
+  expect plan.refusal(0, "{start}_III.nc") is none
+  expect plan.refusal(0, "{start}.nc") == :unsuitable
+  expect plan.refusal(0, "4471_op1_III.nc") == :unsuitable
+}
+
 test "a name mustn't hide its file, or be too long for the file system" {
   expect pump_plan().refusal(0, "_cope_4471_r9.nc") == :unsuitable
   expect pump_plan().refusal(1, "drag_4471_pump_r10.nc") == :unsuitable

@@ -48,6 +48,11 @@ table Marker | strength: Int {
   v          | 0
 }
 
+// Whether this is "rev", "revision", "ver" or "version", in any case.
+pub fn is_marker_word(word: [u8]) -> Bool {
+  word.size > 1 and Marker.all.any(marker => word.equals_no_case_ascii(marker.name))
+}
+
 const marker_initials =
   ascii_set_where(byte => Marker.all.any(marker => marker.name[0] == byte.lower_ascii()))
 
