@@ -754,3 +754,22 @@ test "a long name keeps a revision that isn't read" with scenarios {
   files = ["4001_pump_housing_rev_III.nc"]
   expect_report(wide_mill.replace("40", `40, "max_name_length": 24`), files, expected)
 }
+
+test "a pattern number such as V4472 isn't a later revision of V4471" with scenarios {
+  expected = """
+    2 risks, worst first
+
+    1. An old revision shows, and a later one is hidden
+         5120_cope_r999.nc
+         5120_cope_r1000.tap
+       mill hides the second: its extension isn't listed
+
+    2. A job is invisible
+         V4471_cope_1.tap
+       mill hides it: its extension isn't listed
+
+    """
+
+  files = ["V4471_cope_1.tap", "V4472_cope_1.nc", "5120_cope_r999.nc", "5120_cope_r1000.tap"]
+  expect_report(wide_mill, files, expected)
+}
