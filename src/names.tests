@@ -144,3 +144,29 @@ test "a pattern number's letter makes no difference to how the rest is read" (ge
   expect coded.pattern == code
   expect (coded.revision, coded.words) == (plain.revision, plain.words)
 }
+
+type LongNumber = Int where 1000 <= it <= 9_999_999
+type ShortNumber = Int where 0 <= it <= 99
+
+test "short numbers later in a name don't turn its pattern number into a revision" (
+  long: LongNumber,
+  short: ShortNumber,
+) {
+  for code in ["r{long}", "R{long}", "v{long}", "V0{long}", "V{long}LH"] {
+    for rest in ["_{short}", " cope ({short.zero_pad(2)})", "_{short}_cope_2_20261102_1030"] {
+      name = parse(code + rest, true)
+      expect (name.pattern, name.revision) == (code, :unmarked)
+    }
+  }
+
+  expect parts("R{long}_v9_{short}.nc") == "R{long}|v9|{short}"
+}
+
+test "a number that's earlier, longer or not bare still does, and any does below 1000" {
+  expect parts("12_cope_r1000_1.nc") == "12|r1000|cope 1"
+  expect parts("1_cope_r1000_12.nc") == "12|r1000|1 cope"
+  expect parts("r1000_1_cope_123.nc") == "123|r1000|1 cope"
+  expect parts("r1000_cope_P1.nc") == "P1|r1000|cope"
+  expect parts("r1000_1_12000rpm.nc") == "1|r1000|12000rpm"
+  expect parts("r0999_cope_1.nc") == "1|r0999|cope"
+}
