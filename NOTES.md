@@ -1,7 +1,6 @@
 # Notes
 
 ## Open questions
-- Does the shop have pattern numbers such as `V447`, or revisions such as `r100`? With no other number in the name, either is read as the pattern number, and as a possible revision. So `cope_r99.nc` in place of `cope_r100.nc` is only a doubt, and so is `V447_cope.nc` beside a hidden `V448_cope.nc`. From `r1000` up it's only a pattern number, which falls short of rules 3 and 8. With any other number in the name it's the revision, so a hidden `V4471_cope_1.nc` is called a spare of `V4472_cope_1.nc`.
 - Should a revision be read straight after a character outside ASCII, as in `鋳型r10` or after a no-break space? It isn't, so that `Tür2` has none.
 - May a name in a mixed folder have both a letter and the copied end of a word before its pattern number, as in `A_20_4471_operation20_r1.nc`? It may, as in other folders, if every row that showed the whole number still does.
 
@@ -27,7 +26,7 @@
 
 **Names**
 - A revision is `rev` or `revision` with a number or letters, or `version`, `ver`, `r` or `v` with a number, in that order of trust. Of equal marks, the last counts. It may have a minor part, as in `r2.10`, `r2b` or `revB2`.
-- `r` or `v` with a number of 100 or more is the pattern number if the name has no other, unless that number looks like a date. The next mark is then the revision, as in `R4471_v9`. `r010` is always a revision.
+- `r` or `v` with a number of 100 or more is the pattern number if the name has no other, unless that number looks like a date. From 1000 up, a bare number of one or two digits later in the name doesn't count as another, as in `V4471_cope_1`. The next mark is then the revision, as in `R4471_v9`. `r010` is always a revision.
 - A name with no revision is older than any name with one. `AA` follows `Z`.
 - The pattern number is one that follows `P`, `PN`, `PAT` or `PATTERN`. Otherwise it's the word with the longest number, such as `HX-4471-02`. A date never counts, and a year or a number with a unit counts last.
 - A date is `2026-11-02` or `2.11.2026`, with hyphens or dots, or `20261102`, from 1980 to 2099. The first form may end with a letter or a time, such as `T1030`. A date counts even if it's joined to another part, as in `4471-2026-11-02`.

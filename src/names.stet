@@ -60,8 +60,24 @@ fn revision_mark(stem: [u8]) -> Mark? {
   if not may_be_code(stem, best) { return best }
 
   others = find_marks(stem).filter(mark => mark != best)
-  rest = without_marks(stem, [best] + others.filter(mark => not may_be_code(stem, mark)), "")
-  if rest.pattern.is_empty() { strongest(others) } else { best }
+  marks = [best] + others.filter(mark => not may_be_code(stem, mark))
+  if has_other_pattern(stem, best, marks) { best } else { strongest(others) }
+}
+
+// Whether a number outside `marks` stops `code` being the pattern number. The 1 of "V4471_cope_1"
+// doesn't.
+fn has_other_pattern(stem: [u8], code: Mark, marks: [Mark]) -> Bool {
+  rest = without_marks(stem, marks, "")
+  if rest.pattern.is_empty() { return false }
+  if not is_long_code(stem, code) { return true }
+
+  before = without_revision(blanked(stem, marks)[..code.start], "", [])
+  not before.pattern.is_empty()
+    or (rest.words + [rest.pattern]).any(word => may_be_pattern(word) and not is_short_number(word))
+}
+
+fn is_short_number(word: [u8]) -> Bool {
+  word.size < min_pattern_digits and word.all(byte => byte.is_digit())
 }
 
 // Returns the revision's mark, and any other that may be the real one, from the name's start on.
@@ -129,8 +145,7 @@ fn timed_dates(stem: [u8]) -> List<TimedDate> {
 
 fn without_revision(stem: Str, extension: Str, timed: [TimedDate]) -> Name {
   var words = words_of(stem, timed), pattern = "", pattern_end = 0
-  candidates = words.filter(word => may_be_pattern(word))
-  if candidates.min_by(word => doubts(word)) is some(best) {
+  if pattern_candidates(words).min_by(word => doubts(word)) is some(best) {
     at = words.find(best) else panic("a candidate is one of the words")
     for word in words[..at + 1] { pattern_end = stem.skip(pattern_end, separators) + word.size }
     pattern = words.remove(at)
@@ -246,6 +261,17 @@ fn main_digits(word: [u8]) -> [u8] {
   }
 
   longest
+}
+
+// A short number after a word such as "V4471LH" isn't one, though that word seems to have a unit.
+fn pattern_candidates(words: [Text]) -> List<Text> {
+  numbers = words.filter(word => may_be_pattern(word))
+  code = numbers.find_where(word => starts_with_long_code(word)) else return numbers
+  numbers[..code] + numbers[code..].filter(word => not is_short_number(word))
+}
+
+fn starts_with_long_code(word: [u8]) -> Bool {
+  word is ['r' | 'R' | 'v' | 'V', ..] and word.skip(1, digit_bytes) - word.skip(1, "0") > 3
 }
 
 fn may_be_pattern(word: Str) -> Bool {
