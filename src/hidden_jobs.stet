@@ -59,7 +59,12 @@ fn Visible.add(edit self, family: Family, scopes: [Scope], job: Job) {
   }
 }
 
-fn Visible.shows(self, family: Family, scope: Scope) -> Bool { @latest.has((family, scope)) }
+fn Visible.shows(self, family: Family, scope: Scope) -> Bool {
+  claim result == any job: Job { @kept(family, scope).has(job) }
+
+  prove if @kept(family, scope) is [job, ..] { @kept(family, scope).has(job) }
+  @latest.has((family, scope))
+}
 
 // An operator who finds the job in its usual folder, or near it, looks no further.
 fn Visible.reach(self, family: Family, place: Place) -> Reach {
@@ -255,7 +260,7 @@ fn hidden_on(
 
     if not item.entry.is_cutting_file() { continue }
     name = parse(item.entry.name, false).within(context)
-    place = place_of(screen.folder, words, item.entry.name, sets)
+    place = place_of(screen.folder, words, item.entry.name, sets, screens)
     reach = visible.reach(:job(name.job_key()), place)
     older: Text? = match reach {
       :own_folder => none
@@ -263,6 +268,15 @@ fn hidden_on(
     }
 
     (danger, shown) = visible.judge(name, place, older)
+    proof the_latest_are_enough(
+      visible,
+      screens,
+      danger,
+      place,
+      item.entry.name,
+      name.job_key(),
+      name.revision,
+    )
     prove is_fair(danger, screens, screen.folder, item.entry)
     path = join(screen.folder, item.entry.name)
     paths: List<Text> = if shown is some(other) { [other, path] } else { [path] }
@@ -365,6 +379,7 @@ spec fn is_rival(
   job_key: Text,
   revision: Revision,
 ) -> Bool {
+  opaque
   any screen in screens {
     is_in_reach = match reach {
       :own_folder => screen.folder == folder

@@ -1,7 +1,7 @@
 // Says which folders are near a hidden file: those that have no word that its path lacks.
 import ./names { parse }
 import ./screens { Screen }
-import ./word_sets { WordSets }
+import ./word_sets { WordSets, has_only }
 
 // The words of all the names in a folder's path. Pattern numbers, revisions and dates are left out.
 pub fn folder_words(folder: Str) -> List<Text> {
@@ -14,6 +14,7 @@ fn file_words(name: Str) -> List<Text> { parse(name, false).word_keys() }
 
 // Whether the files in `other` are near the one that has this folder and name.
 pub spec fn is_near(other: Text, folder: Text, name: Text) -> Bool {
+  opaque
   every word in folder_words(other) { folder_words(folder).has(word) or file_words(name).has(word) }
 }
 
@@ -48,9 +49,11 @@ pub fn Place.scopes(self, reach: Reach) -> List<Scope> {
   }
 }
 
-pub spec fn Place.is_of(self, folder: Text, name: Text, screens: [Screen]) -> Bool {
-  @folder == folder and every screen in screens {
-    is_near(screen.folder, folder, name) == any scope in @near { scope.has(screen.folder) }
+// Whether `near` takes in just the folders that are near the file of this name.
+pub spec fn Place.is_of(self, name: Text, screens: [Screen]) -> Bool {
+  opaque
+  every screen in screens {
+    is_near(screen.folder, @folder, name) == any scope in @near { scope.has(screen.folder) }
   }
 }
 
@@ -67,12 +70,21 @@ pub fn folder_words_on(screens: [Screen]) -> WordSets {
 }
 
 // `sets` has the words of all the tree's folders, and `words` are this one's.
-pub fn place_of(folder: Text, words: [Text], name: Text, sets: WordSets) -> Place {
-  proved require words == folder_words(folder)
-  claim every screens: [Screen] {
-    result.is_of(folder, name, screens) or not has_words_of(sets, screens)
+pub fn place_of(
+  folder: Text,
+  words: [Text],
+  name: Text,
+  sets: WordSets,
+  screens: ProofOnly<[Screen]>,
+) -> Place {
+  proved require words == folder_words(folder) and has_words_of(sets, screens)
+  claim result.folder == folder and result.is_of(name, screens)
+
+  allowed = Set.of(words + file_words(name))
+  prove every screen in screens {
+    is_near(screen.folder, folder, name) == has_only(folder_words(screen.folder), allowed)
   }
 
-  near = sets.within(Set.of(words + file_words(name)))
+  near = sets.within(allowed)
   Place { folder, near: near.map(others => Scope.worded(others)) }
 }

@@ -23,19 +23,35 @@ pub fn WordSets.add(edit self, words: List<Text>) {
   @by_word.get_or_insert(rarest, []).push(words)
 }
 
+pub spec fn has_only(words: [Text], allowed: Set<Text>) -> Bool {
+  opaque
+  every word in words { allowed.has(word) }
+}
+
 // Returns the sets that have no word but these.
 pub fn WordSets.within(self, allowed: Set<Text>) -> List<List<Text>> {
-  claim every words in result { words.all(word => allowed.has(word)) }
-  claim every words in @all {
-    result.has(words) or not words.all(word => allowed.has(word))
-  }
+  claim every words in result { has_only(words, allowed) }
+  claim every words in @all { result.has(words) or not has_only(words, allowed) }
 
   var found = @filed_within(none, allowed)
-  for word in allowed { found.append(@filed_within(word, allowed)) }
+  for word in allowed {
+    invariant every words in @all {
+      found.has(words)
+        or not has_only(words, allowed)
+        or any other in words { _rest.has(other) and is_filed(words, other, @by_word) }
+    }
+
+    found.append(@filed_within(word, allowed))
+  }
+
   found
 }
 
 fn WordSets.filed_within(self, key: Text?, allowed: Set<Text>) -> List<List<Text>> {
+  claim every words: List<Text> {
+    result.has(words) == (is_filed(words, key, @by_word) and has_only(words, allowed))
+  }
+
   sets = @by_word.get(key) else return []
   sets.filter(words => words.all(word => allowed.has(word)))
 }

@@ -9,12 +9,14 @@ spec fn Visible.keeps(self, family: Family, scopes: [Scope], job: Job) -> Bool {
   any scope in scopes { @kept(family, scope).has(job) }
 }
 
-// Whether there's a job here, and, if the revision has a number, one whose number is no lower.
+// Whether the revision has no number, or this job's is no lower.
+spec fn Job.stands_for(self, revision: Revision) -> Bool {
+  revision is not :numbered(_, _)
+    or (@revision is :numbered(_, _) and not revision.outnumbers(@revision))
+}
+
 spec fn stand_for(jobs: [Job], revision: Revision) -> Bool {
-  any job in jobs {
-    revision is not :numbered(_, _)
-      or (job.revision is :numbered(_, _) and not revision.outnumbers(job.revision))
-  }
+  any job in jobs { job.stands_for(revision) }
 }
 
 // Whether `after` stands for this job and all that `before` did, and has nothing else.
@@ -70,6 +72,7 @@ spec fn is_listed(screens: [Screen], scope: Scope, job_key: Text, revision: Revi
 }
 
 spec fn Visible.sums_up(self, screens: [Screen]) -> Bool {
+  opaque
   every job_key: Text {
     every scope: Scope {
       kept = @kept(:job(job_key), scope)
@@ -82,8 +85,8 @@ spec fn Visible.sums_up(self, screens: [Screen]) -> Bool {
 }
 
 spec fn Visible.kept_reach(self, family: Family, place: Place) -> Reach {
-  if not @kept(family, :folder(place.folder)).is_empty() { return :own_folder }
-  if any scope in place.near { not @kept(family, scope).is_empty() } { :near } else { :tree }
+  if any job: Job { @keeps(family, place.scopes(:own_folder), job) } { return :own_folder }
+  if any job: Job { @keeps(family, place.scopes(:near), job) } { :near } else { :tree }
 }
 
 // As `goes_by_number` says, but of the revisions that are kept here.
@@ -94,6 +97,7 @@ spec fn Visible.goes_by_kept(
   job_key: Text,
   hidden: Revision,
 ) -> Bool {
+  opaque
   reach = @kept_reach(:job(job_key), place)
   scopes = place.scopes(reach)
   has_rival = any job: Job { @keeps(:job(job_key), scopes, job) }
@@ -109,22 +113,58 @@ spec fn Visible.goes_by_kept(
     and (suits_outdone(danger, place.folder, reach) or not is_outdone)
 }
 
+proof fn the_kept_stand_for_the_rivals(
+  visible: Visible,
+  screens: [Screen],
+  place: Place,
+  name: Text,
+  reach: Reach,
+  job_key: Text,
+) {
+  require visible.sums_up(screens), place.is_of(name, screens)
+
+  claim every job: Job {
+    not visible.keeps(:job(job_key), place.scopes(reach), job)
+      or is_rival(screens, place.folder, name, reach, job_key, job.revision)
+  }
+
+  claim every shown: Revision {
+    not is_rival(screens, place.folder, name, reach, job_key, shown) or any job: Job {
+      visible.keeps(:job(job_key), place.scopes(reach), job) and job.stands_for(shown)
+    }
+  }
+}
+
+proof fn the_reach_is_the_same(
+  visible: Visible,
+  screens: [Screen],
+  place: Place,
+  name: Text,
+  job_key: Text,
+) {
+  require visible.sums_up(screens), place.is_of(name, screens)
+
+  claim reach_of(screens, place.folder, name, job_key) == visible.kept_reach(:job(job_key), place)
+
+  the_kept_stand_for_the_rivals(visible, screens, place, name, :own_folder, job_key)
+  the_kept_stand_for_the_rivals(visible, screens, place, name, :near, job_key)
+}
+
 proof fn the_latest_are_enough(
   visible: Visible,
   screens: [Screen],
   danger: Danger,
   place: Place,
-  folder: Text,
   name: Text,
   job_key: Text,
   hidden: Revision,
 ) {
-  about visible.sums_up(screens),
-    place.is_of(folder, name, screens),
-    goes_by_number(danger, screens, folder, name, job_key, hidden)
-
-  require visible.sums_up(screens), place.is_of(folder, name, screens)
+  require visible.sums_up(screens), place.is_of(name, screens)
   require visible.goes_by_kept(danger, place, job_key, hidden)
 
-  claim goes_by_number(danger, screens, folder, name, job_key, hidden)
+  claim goes_by_number(danger, screens, place.folder, name, job_key, hidden)
+
+  reach = visible.kept_reach(:job(job_key), place)
+  the_reach_is_the_same(visible, screens, place, name, job_key)
+  the_kept_stand_for_the_rivals(visible, screens, place, name, reach, job_key)
 }
