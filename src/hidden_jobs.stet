@@ -50,6 +50,7 @@ fn latest_among(jobs: [Job]) -> List<Job> {
 
 fn Visible.add(edit self, family: Family, scopes: [Scope], job: Job) {
   claim @adds_to(old self, family, scopes, job)
+  claim @adds_only(old self, scopes, job.path)
 
   for at, scope in scopes {
     invariant @adds_to(old self, family, scopes[..at], job)
@@ -99,6 +100,7 @@ fn Visible.latest_of_pattern(self, key: Text, words: [Text], place: Place) -> Li
 fn Visible.judge(self, hidden: Name, place: Place, older: Text?) -> (Danger, Text?) {
   claim @goes_by_kept(result.0, place, hidden.job_key(), hidden.revision)
   claim not result.0.is_of_look_alikes()
+  claim result.0 is not :hidden_spare or (result.1 is some(path) and @has_near(place, path))
 
   job_key = hidden.job_key()
   reach = @reach(:job(job_key), place)
@@ -179,6 +181,7 @@ fn lineages_on(screens: [Screen]) -> Visible {
 fn Visible.add_file(edit self, scopes: [Scope], name: Name, job: Job) {
   claim name.job_key() returns _
   claim @adds_file_to(old self, name.job_key(), scopes, job)
+  claim @adds_only(old self, scopes, job.path)
 
   job_key = name.job_key()
   @add(:job(job_key), scopes, job)
@@ -186,22 +189,24 @@ fn Visible.add_file(edit self, scopes: [Scope], name: Name, job: Job) {
 
   key = name.pattern_key() else return
   words = name.word_keys()
-  @words_by_pattern.get_or_insert(key, WordSets()).add(words)
 
   // Nearness counts only within a job.
   own_and_tree = scopes.filter(scope => scope is not :worded(_))
   @add(:pattern(key), own_and_tree, job)
   @add(:worded_pattern(key, words), own_and_tree, job)
+  @words_by_pattern.get_or_insert(key, WordSets()).add(words)
 }
 
 fn Visible.add_screen(edit self, number: Size, screen: Screen) {
   claim @adds_rows_to(old self, screen.folder, screen.rows)
+  claim @adds_only_rows(old self, screen)
 
   if not screen.rows.any(entry => entry.is_cutting_file()) { return }
 
   (context, scopes) = (names.parse_folder_path(screen.folder), scopes_of(screen.folder))
   for at, entry in screen.rows {
     invariant @adds_rows_to(old self, screen.folder, screen.rows[..at])
+    invariant @adds_only_rows(old self, screen)
 
     if not entry.is_cutting_file() { continue }
     (name, path) = (parse(entry.name, false).within(context), join(screen.folder, entry.name))
@@ -211,11 +216,12 @@ fn Visible.add_screen(edit self, number: Size, screen: Screen) {
 }
 
 fn visible_on(screens: [Screen]) -> Visible {
-  claim result.sums_up(screens)
+  claim result.sums_up(screens) and result.has_only_rows_of(screens)
 
   var visible = Visible {}
   for at, screen in screens {
     invariant visible.sums_up(screens[..at])
+    invariant visible.has_only_rows_of(screens)
 
     visible.add_screen(at, screen)
   }
@@ -227,6 +233,9 @@ fn visible_on(screens: [Screen]) -> Visible {
 pub fn find_hidden(machine: Str, screens: [Screen]) -> List<Risk> {
   claim every screen in screens { reports_hidden(result, machine, screens, screen) }
   claim every risk in result { not risk.danger.is_of_look_alikes() }
+  claim every risk in result {
+    risk.danger is not :hidden_spare or are_near(risk.paths, screens)
+  }
 
   if screens.all(screen => screen.hidden.is_empty()) { return [] }
 
@@ -244,9 +253,13 @@ fn hidden_on(
   sets: WordSets,
   screens: ProofOnly<[Screen]>,
 ) -> List<Risk> {
-  proved require visible.sums_up(screens) and has_words_of(sets, screens)
+  proved require visible.sums_up(screens) and visible.has_only_rows_of(screens)
+  proved require screens.has(screen) and has_words_of(sets, screens)
   claim reports_hidden(result, machine, screens, screen)
   claim every risk in result { not risk.danger.is_of_look_alikes() }
+  claim every risk in result {
+    risk.danger is not :hidden_spare or are_near(risk.paths, screens)
+  }
 
   if screen.hidden.is_empty() { return [] }
 
@@ -256,6 +269,10 @@ fn hidden_on(
   for at, item in screen.hidden {
     invariant every done in screen.hidden[..at] {
       reports(found, machine, screens, screen.folder, done)
+    }
+
+    invariant every risk in found {
+      risk.danger is not :hidden_spare or are_near(risk.paths, screens)
     }
 
     if not item.entry.is_cutting_file() { continue }
@@ -280,6 +297,8 @@ fn hidden_on(
     prove is_fair(danger, screens, screen.folder, item.entry)
     path = join(screen.folder, item.entry.name)
     paths: List<Text> = if shown is some(other) { [other, path] } else { [path] }
+    proof the_near_scopes_are_near(visible, screens, place, item.entry.name)
+    prove danger is not :hidden_spare or are_near(paths, screens)
     found.push(Risk {
       danger,
       paths,
@@ -291,6 +310,30 @@ fn hidden_on(
 }
 
 // The rest of this file says what the claims mean.
+
+// Whether these are the paths of a shown file and a hidden one, and the first's folders have no
+// word that the second's path lacks.
+pub spec fn are_near(paths: [Text], screens: [Screen]) -> Bool {
+  opaque
+  paths.size == 2 and any screen in screens {
+    any item in screen.hidden {
+      paths[1] == join(screen.folder, item.entry.name)
+        and shows_near(screens, paths[0], screen.folder, item.entry.name)
+    }
+  }
+}
+
+spec fn shows_near(screens: [Screen], path: Text, folder: Text, name: Text) -> Bool {
+  opaque
+  any screen in screens {
+    has_row(screen, path) and is_near(screen.folder, folder, name)
+  }
+}
+
+spec fn has_row(screen: Screen, path: Text) -> Bool {
+  opaque
+  any entry in screen.rows { path == join(screen.folder, entry.name) }
+}
 
 pub spec fn reports_hidden(risks: [Risk], machine: Str, screens: [Screen], screen: Screen) -> Bool {
   every item in screen.hidden { reports(risks, machine, screens, screen.folder, item) }

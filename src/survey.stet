@@ -1,7 +1,7 @@
 // Gathers the risks of every machine into one ranking, and the advice for every folder.
 import ./contents { Digest }
 import ./cut_revisions { find_cut_revisions, misleads, reports_cut }
-import ./hidden_jobs { find_hidden, reports_hidden }
+import ./hidden_jobs { are_near, find_hidden, reports_hidden }
 import ./look_alikes { Group, find_groups, has_groups_of, paths_of, reports_look_alikes }
 import ./machines { Machine }
 import ./risks { Ranking, Risk, merge, rank }
@@ -21,6 +21,11 @@ pub fn find_risks(
     every screen in screens_of(machine, jobs) {
       reports_hidden(result.risks, machine.name, screens_of(machine, jobs), screen)
     }
+  }
+
+  // A hidden file is never called a spare of one whose folders have a word that its own path lacks.
+  claim every risk in result.risks {
+    risk.danger is not :hidden_spare or are_near_on_a_machine(risk.paths, machines, jobs)
   }
 
   // All rows that look alike are reported, as the kind of risk that their contents make them.
@@ -70,6 +75,10 @@ spec fn is_on_a_screen(group: Group, machines: [Machine], jobs: Tree) -> Bool {
   }
 }
 
+spec fn are_near_on_a_machine(paths: [Text], machines: [Machine], jobs: Tree) -> Bool {
+  any machine in machines { are_near(paths, screens_of(machine, jobs)) }
+}
+
 spec fn has_cut_rows(risks: [Risk], groups: [Group], machine: Machine, screen: Screen) -> Bool {
   every entry in screen.rows {
     not misleads(machine, entry)
@@ -99,6 +108,9 @@ fn examine(machines: [Machine], jobs: Tree) -> Findings {
 
   claim every risk in result.risks { not risk.danger.is_of_look_alikes() }
   claim every group in result.groups { is_on_a_screen(group, machines, jobs) }
+  claim every risk in result.risks {
+    risk.danger is not :hidden_spare or are_near_on_a_machine(risk.paths, machines, jobs)
+  }
 
   var risks = List<Risk>(), groups = List<Group>()
   for machine in machines {
@@ -134,7 +146,7 @@ fn Findings.ranked(take self, known: Map<Text, Digest>) -> Ranking {
   }
 
   claim every kept in result.risks {
-    (any risk in old @risks { kept.danger == risk.danger })
+    (any risk in old @risks { kept.danger == risk.danger and kept.paths == risk.paths })
       or any group in old @groups { group.is_named_by(kept, known) }
   }
 

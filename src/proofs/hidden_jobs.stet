@@ -168,3 +168,55 @@ proof fn the_latest_are_enough(
   the_reach_is_the_same(visible, screens, place, name, job_key)
   the_kept_stand_for_the_rivals(visible, screens, place, name, reach, job_key)
 }
+
+// The rest follows each path from its row to a verdict, to show that a spare's is a near one.
+
+spec fn Visible.has_path(self, scope: Scope, path: Text) -> Bool {
+  opaque
+  any family: Family {
+    any job in @kept(family, scope) { job.path == path }
+  }
+}
+
+spec fn Visible.adds_only(self, before: Visible, scopes: [Scope], added: Text) -> Bool {
+  every scope: Scope {
+    every path: Text {
+      not @has_path(scope, path)
+        or before.has_path(scope, path)
+        or (scopes.has(scope) and path == added)
+    }
+  }
+}
+
+spec fn Visible.adds_only_rows(self, before: Visible, screen: Screen) -> Bool {
+  every scope: Scope {
+    every path: Text {
+      not @has_path(scope, path)
+        or before.has_path(scope, path)
+        or (scope.has(screen.folder) and has_row(screen, path))
+    }
+  }
+}
+
+spec fn Visible.has_only_rows_of(self, screens: [Screen]) -> Bool {
+  every scope: Scope {
+    every path: Text {
+      not @has_path(scope, path)
+        or any screen in screens { scope.has(screen.folder) and has_row(screen, path) }
+    }
+  }
+}
+
+spec fn Visible.has_near(self, place: Place, path: Text) -> Bool {
+  @has_path(:folder(place.folder), path) or any scope in place.near { @has_path(scope, path) }
+}
+
+proof fn the_near_scopes_are_near(visible: Visible, screens: [Screen], place: Place, name: Text) {
+  require visible.has_only_rows_of(screens), place.is_of(name, screens)
+
+  claim every path: Text {
+    not visible.has_near(place, path) or shows_near(screens, path, place.folder, name)
+  }
+
+  prove is_near(place.folder, place.folder, name)
+}
