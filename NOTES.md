@@ -1,8 +1,8 @@
 # Notes
 
 ## Open questions
-- Should a revision be read straight after a character outside ASCII, as in `鋳型r10` or after a no-break space? It isn't, so that `Tür2` has none.
-- May a name in a mixed folder have both a letter and the copied end of a word before its pattern number, as in `A_20_4471_operation20_r1.nc`? It may, as in other folders, if every row that showed the whole number still does.
+- Is `4471-01-02-2026-10-30` pattern `4471-01-02` with a date, or `4471` with a date and a time? Rules 9 and 13 clash there, and rule 9 wins, so it's the first. A time that's written that way can still conceal an old revision.
+- Should nearness count among files that share only a pattern number? It counts only within a job. So if `cope/4471_r9.nc` and `drag/4471_r10.nc` show, a hidden `cope/new/4471_fixed_r10.tap` is only an invisible job.
 
 ## Rules that must always hold
 1. Look-alike rows with different contents always rank above look-alikes with identical contents.
@@ -25,7 +25,7 @@
 - Within a kind, more machines come first, then more files, then the paths in order.
 
 **Names**
-- A revision is `rev` or `revision` with a number or letters, or `version`, `ver`, `r` or `v` with a number, in that order of trust. Of equal marks, the last counts. It may have a minor part, as in `r2.10`, `r2b` or `revB2`.
+- A revision is `rev` or `revision` with a number or letters, or `version`, `ver`, `r` or `v` with a number, in that order of trust. Of equal marks, the last counts. It may have a minor part, as in `r2.10`, `r2b` or `revB2`. None is read straight after a character outside ASCII, so `Tür2` and `鋳型r10` have none.
 - `r` or `v` with a number of 100 or more is the pattern number if the name has no other, unless that number looks like a date. From 1000 up, a bare number of one or two digits later in the name doesn't count as another, as in `V4471_cope_1`. The next mark is then the revision, as in `R4471_v9`. `r010` is always a revision.
 - A name with no revision is older than any name with one. `AA` follows `Z`.
 - The pattern number is one that follows `P`, `PN`, `PAT` or `PATTERN`. Otherwise it's the word with the longest number, such as `HX-4471-02`. A date never counts, and a year or a number with a unit counts last.
@@ -39,7 +39,7 @@
 - If none of its job shows, a hidden file is compared with its pattern's shown files in its own folder, or failing those in the whole tree. If some of them have no word that it lacks, dates aside, only they count. The latest "may be older", unless one that counts is at the same or a later revision.
 - The revision decides which file of a job is later. If the revisions are the same or both absent, and the dates differ or only one name has one, the file that shows "may be older". A hidden file is a spare only if a later revision shows, or the same revision with the same date.
 - A path may have several words that may be revisions, as `4471_r10_R5.nc` and `rev10/cope_v1.nc` have, or one that's read as its pattern number, as `cope_r100.nc` has. If the hidden file would be an invisible job, it's compared with the files that differ from it only in those words. The first that differs decides, and a file that's older by it "may be older". That goes for a spare too, if its folder's path has a revision and none of its job shows in that folder.
-- A name with no pattern number or no revision takes its folder's, as in `4471/rev10/cope.nc`. One with no pattern number takes its folder's words too. Any name with no date takes its closest dated folder's.
+- A name with no pattern number or no revision takes its folder's, as in `4471/rev10/cope.nc`. A folder such as `2026` is a pattern number, and not a date. One with no pattern number takes its folder's words too. Any name with no date takes its closest dated folder's.
 - A name with its own pattern number, in a folder that has another, belongs to a job of that folder's, so `4471/op100.nc` and `5000/op100.nc` are two jobs. So does the pattern number of any folder further out, as in `4471/setup 1/op100.nc`, unless it's a year or is shorter than the name's own.
 - A shown file is near a hidden one if every word in its folders' names is a whole word of the hidden file's path, in any case. Pattern numbers, revisions, dates and the extension aren't words here, so a file at the top of the tree is near every other.
 - A hidden file is compared with its job's shown files in its own folder, or failing those with the near ones, or failing those with the rest of the tree. In that last case, what would be a spare is an invisible job. The files that differ from it only in possible revisions are looked for in the same order.
@@ -62,7 +62,7 @@
 - If neither order serves, these may lead instead: the words that a look-alike lacks, the date, a shared pattern number, a shared revision, or a copy of the end of the word that differs. That copy has none of the revision, or else just its digits and letters, whole, as in `10_4471_rev10.nc`. Rule 8 applies to it then.
 - A folder is mixed if its cutting files and its subfolders that lead to one, hidden or not, have more than one pattern number in their own names. A link to a folder, or a folder that can't be read or holds anything that can't be examined, is taken to lead to a cutting file.
 - Pattern numbers mix a folder if they differ by more than case, separators, leading zeros, or `P`, `PN`, `PAT` or `PATTERN` in front. So `4471-01` and `4471-02` do, as do `HX-4471` and `AB-4471`, or `4471A` and `4471B`. For everything else, each pair is one pattern, which goes by the longest run of digits. Runs of digits are compared one by one, so `4471-01` is `4471.1`, but isn't `447101`.
-- In a mixed folder the pattern number is always a distinguishing part, and comes first in every order, even a name's old one. Only a letter or the copied end of a word may go before it, after any `.` or `_` that the old name starts with.
+- In a mixed folder the pattern number is always a distinguishing part, and comes first in every order, even a name's old one. Only a letter, the copied end of a word, or both may go before it, after any `.` or `_` that the old name starts with.
 - There, if a machine could list the new name, and its row for the old name had room for the whole pattern number, the new row shows it whole too. If no name does that, the report says that no name was found.
 - The names for one pattern in a folder all use one order, though two patterns needn't. It's the first of those that name the most files, with the fewest letters in front.
 - A name whose row already reads that way stays, if renaming its look-alikes is enough.

@@ -70,9 +70,14 @@ The JSON file lists `cutting_extensions`, which say what a cutting file is, and 
 | `folders_first` | Folders come before files | `true` |
 
 ## How names are read
-A revision is written as `r10`, `v10`, `ver10`, `version10`, `rev10`, `revision10` or `revB`. Other forms, such as `4471B` or `iss10`, aren't read as revisions. In a name with no other pattern number, `r` or `v` with a number of 100 or more, such as `V4471`, is the pattern number, unless it looks like a date. If a path has several words that may be revisions, as `rev10/cope_v1.nc` has, each is checked for being cut short, and a file that's older by one of them can leave a doubt. So can `r100` to `r999` where they're read as pattern numbers. A date is written as `2026-11-02`, `2.11.2026` or `20261102`, and plays no part in whether files are one job. `02.11.2026` may not be the same day as `2026-11-02`, so that pair leaves a doubt.
+A revision is written as `r10`, `v10`, `ver10`, `version10`, `rev10`, `revision10` or `revB`. Other forms, such as `4471B` or `iss10`, aren't read as revisions. In a name with no other pattern number, `r` or `v` with a number of 100 or more, such as `V4471`, is the pattern number, unless it looks like a date. From 1000 up, that holds even if a bare number of one or two digits follows, as in `V4471_cope_1`. If a path has several words that may be revisions, as `rev10/cope_v1.nc` has, each is checked for being cut short, and a file that's older by one of them can leave a doubt. So can `r100` to `r999` where they're read as pattern numbers. A date is written as `2026-11-02`, `2.11.2026` or `20261102`, and plays no part in whether files are one job. `02.11.2026` may not be the same day as `2026-11-02`, so that pair leaves a doubt. If the name has a pattern number before the date, the date may end with a 24-hour time. That's written `1030`, `103055`, `10-30` or `10-30-55`, and joined by `_`, `-`, `T` or a space.
 
-`P20260301` and `v20260301` aren't read as dates, and nor is `HX-20260301` in a name with no other pattern number. Neither are dates in other forms, such as `2026_11_02`. So a date that's written in any of those ways can conceal an old revision.
+`P20260301` and `v20260301` aren't read as dates, and nor is `HX-20260301` in a name with no other pattern number. Neither are dates in other forms, such as `2026_11_02`. So a date that's written in any of those ways can conceal an old revision. So can:
+- A year's folder, which is taken for a pattern number, as in `4471/2026/cope_r9.nc`.
+- Other times, such as `10.30`, or any time in a name with no pattern number before its date. `4471-02-11-2026-10-30` has no time either, since it's read as `4471-02-11` and a date.
+- A revision that isn't read, such as `rev_III`, `iss10` or `鋳型r10`, or `r1000` where it's taken for the pattern number.
+
+A spare is a hidden file whose same or later revision shows. That's judged by names alone, so their contents may differ. The file that shows has to be near it, which means that its folders' names have no word that the hidden file's path lacks. So a hidden `backup/pumps/4471_r10.tap` is a spare of `pumps/4471_r10.nc`, but `cope/4471_r10.tap` is no spare of `drag/4471_r10.nc`.
 
 NOTES.md says in full how pattern numbers, revisions and dates are read, how risks are ranked, and how names are suggested.
 
@@ -82,7 +87,8 @@ The proofs start from the tree and the digests as they were read from the disk, 
 **The risks** are proved, for every tree and every machine, to keep these rules:
 - Each folder has a screen, which lists or hides every entry. It keeps within `max_rows`, and lists nothing that the machine filters out. A hidden folder's screen lists nothing, if that folder was read after its parent. That order, the filters themselves and the order of the rows are only tested.
 - Each cutting file that a screen hides gets a risk, which names the file, the machine and the reason.
-- Revision ten counts as later than nine, and so on for any numbers. A hidden file is compared with its job's listed files in its own folder, or in the whole tree if there are none. If there are some, and its number is above all of theirs, the risk is an old revision. If one of theirs is above its own, it's a spare, except that one in another folder may leave a doubt if the hidden file's folders have a revision too. When it does is only tested, and so is comparing the other words of a path that may be revisions. Which files are one job, which of them the risk names, and the verdicts for letters, minor parts, equal numbers and dates are only tested.
+- Revision ten counts as later than nine, and so on for any numbers. A hidden file is compared with its job's listed files in its own folder, or failing those with the near ones, or failing those with the rest of the tree. If there are some, and its number is above all of theirs, the risk is an old revision. If one of theirs is above its own, it's a spare, or an invisible job if none of them is near. But one in another folder may leave a doubt instead, if the hidden file's folders have a revision too. When it does is only tested, and so is comparing the other words of a path that may be revisions. Which files are one job, which of them the risk names, and the verdicts for letters, minor parts, equal numbers, dates and files that share only a pattern number are only tested.
+- A hidden file is never called a spare of one whose folders have a word that its own path lacks, as the program reads their words. Finding a path's words is only tested.
 - Each listed cutting file, or folder that leads to one, whose row is drawn like another on its screen gets a risk that names all of those rows. Their contents "differ" just if two of them are known to, by their files' sizes, SHA-256 digests or, below a folder, names. Otherwise they're "identical" just if every file was read. No other risk is of those kinds. Finding the files below a folder is only tested, and so is that every file which is needed gets read.
 - Each such row whose revision is found to be cut short gets a risk, for that or as a look-alike.
 - The kinds of risk are ranked in order, so look-alikes with different contents come above those with identical contents. The order within a kind is only tested.
@@ -90,20 +96,20 @@ The proofs start from the tree and the digests as they were read from the disk, 
 
 **A suggested name** is proved to keep these rules, because each candidate is checked as the program runs. Those checks are proved to cover every described machine, and every entry of the folder.
 - It has no slash, and is never empty or only dots.
-- It keeps the pattern number, revision and extension, as the program reads them. However it's read, it has each run of digits that the old name has, whole.
+- It keeps the pattern number, revision and extension, as the program reads them. It keeps each word that's found to be `rev`, `revision`, `ver` or `version`, or to follow one. Finding those is only tested. However it's read, it has each run of digits that the old name has, whole.
 - A file's name keeps every word that another cutting file of its pattern in its folder lacks.
 - On every machine, its row differs from that of every other name in the folder, old or suggested.
 - No machine that could list it is found to cut its revision short. That goes for a whole copy of its digits and letters too. Finding such a copy is only tested, and so is that no part of a revision is copied.
-- A folder counts as mixed just if its cutting files, and its subfolders that lead to one, have more than one pattern number, as the program reads them. There, no name is found to take any of its pattern number off a row that had room for it all, on a machine that could list the name.
+- A folder counts as mixed just if its cutting files, and its subfolders that lead to one, have more than one pattern number, as the program reads them. There, no name is found to take any of its pattern number off a row that had room for it all, on a machine that could list the name. Which numbers differ, as `4471-01` and `4471-02` do, is only tested.
 
 That the search finds a name, the order of its parts, and the advice to split a folder are only tested.
 
 **Reading a name and drawing its row,** which those rules rest on, are proved this far:
 - A file's extension starts at its last dot, unless that starts the name.
 - A revision has the digits and letters that the name has there, and its number is read to the last digit. A word such as `r10` or `rev10` is passed over only for a mark that's trusted at least as much, or if the chosen mark is one letter and a number of 100 or more, which may be a pattern number. A name is left with no revision only if all of its marks are like that. Finding the other forms, such as `Rev. 10` or `revB`, is only tested.
-- Which word is the pattern number, and how words and dates are parted, are only tested.
+- Which word is the pattern number, and how words, dates and times are parted, are only tested.
 - If a name and the machine's cut mark are printable ASCII, the row is as much of the name's start as fits, then the mark if it was cut, and any extension that's kept. Its revision is found to be cut short just if that start ends partway through it, or through another word that may be one. However the name is read, that takes in a start that ends between two digits of a word such as `r10` or `rev10`, unless it's one letter and more than three digits. A pattern number is found to show if it's within that start, and only if each of its characters is in the row. For other names, all of that is only tested.
 
-**The tests** compare the risks with a plain model's, on generated trees with many forms of name and every setting of a machine. They check the suggested names against that model too, which reads names and draws rows by itself. That the dates which are read never conceal an old revision is tested with each form at each place in a name. Other tests check the printed reports, and run the built program on links, pipes, names that aren't UTF-8 and a folder of 20,000 look-alikes.
+**The tests** compare the risks with a plain model's, on generated trees with many forms of name and every setting of a machine. They check the suggested names against that model too, which reads names and draws rows by itself. That the dates which are read never conceal an old revision is tested with each form at each place in a name. The same is tested of generated times, in every form. Other tests check the printed reports, and run the built program on links, pipes, names that aren't UTF-8, a folder of 20,000 look-alikes and a job in 10,000 folders.
 
 The compiler checks that no code changes a file. The limits in package.stet, which are enforced at run time too, let it read only the two paths that it's given.
