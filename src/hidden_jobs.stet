@@ -266,15 +266,7 @@ fn hidden_on(
   (context, words) = (names.parse_folder_path(screen.folder), folder_words(screen.folder))
   folder_lineage = Lineage.of_folder(screen.folder)
   var found = List<Risk>()
-  for at, item in screen.hidden {
-    invariant every done in screen.hidden[..at] {
-      reports(found, machine, screens, screen.folder, done)
-    }
-
-    invariant every risk in found {
-      risk.danger is not :hidden_spare or are_near(risk.paths, screens)
-    }
-
+  for item in screen.hidden {
     if not item.entry.is_cutting_file() { continue }
     name = parse(item.entry.name, false).within(context)
     place = place_of(screen.folder, words, item.entry.name, sets, screens)

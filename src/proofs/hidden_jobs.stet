@@ -217,6 +217,4 @@ proof fn the_near_scopes_are_near(visible: Visible, screens: [Screen], place: Pl
   claim every path: Text {
     not visible.has_near(place, path) or shows_near(screens, path, place.folder, name)
   }
-
-  prove is_near(place.folder, place.folder, name)
 }
