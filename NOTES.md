@@ -1,8 +1,8 @@
 # Notes
 
 ## Open questions
-- Is `4471-01-02-2026-10-30` pattern `4471-01-02` with a date, or `4471` with a date and a time? Rules 9 and 13 clash there, and rule 9 wins, so it's the first. A time that's written that way can still conceal an old revision.
-- Should nearness count among files that share only a pattern number? It counts only within a job. So if `cope/4471_r9.nc` and `drag/4471_r10.nc` show, a hidden `cope/new/4471_fixed_r10.tap` is only an invisible job.
+- Should a link that's broken or leads outside stop `apply`? The survey lists it as not surveyed, and renaming could change where it leads, so `apply` exits with 3 and changes nothing.
+- Does a link lead "through" the folder that it's in? It's taken to lead only through what its target names. So with `pumps/today.nc -> cope.nc`, `pumps/` may be renamed, which doesn't break the link.
 
 ## Rules that must always hold
 1. Look-alike rows with different contents always rank above look-alikes with identical contents.
@@ -11,13 +11,17 @@
 4. No cutting file is missing from a machine's screen without the survey saying so.
 5. A suggested name keeps the pattern number and the revision.
 6. A suggested name looks like no other name in its folder, old or suggested, on any described machine.
-7. The survey never changes the job tree.
+7. `survey`, `show` and a dry run never change anything.
 8. No row shows only some of a revision's digits and letters without the survey reporting that row, and no suggested name does so on a machine that could list it.
 9. Adding dates to names, in the forms that are read as dates, never conceals that an old revision shows in place of a hidden later one.
 10. A suggested name keeps every word that tells its file from another of its pattern in its folder.
 11. In a folder of several patterns, no suggested name takes any of a pattern number off a screen that showed it whole.
 12. A hidden file is never called a spare of one whose folders have a word that its own path lacks.
 13. Adding a time, in the forms that are read as times, to a date that follows the pattern number never conceals an old revision.
+14. No file is ever overwritten, lost or altered.
+15. If nothing else has touched the tree, `undo` restores every name, wherever `apply` or an earlier `undo` was killed.
+16. Every cutting file that a machine showed still shows there once `apply` has finished.
+17. Neither `apply` nor `undo` changes anything outside the job tree but the journal.
 
 ## Other rules
 **Ranking**
@@ -71,3 +75,22 @@
 - No name mends a folder that has too many rows, and new names may sort differently, so the report warns of that.
 - The letters run on through a folder. In a mixed one, the names that this leaves out, as when two letters would push the pattern number off, start again from `A` for each pattern.
 - If any name in a mixed folder gets a letter, or none is found, the folder's suggestions end by saying that a folder for each pattern may allow better names.
+
+**Applying**
+- A link is a symbolic one. What's inside a folder that a link leads to may still be renamed.
+- Pushing a folder off a screen hides the cutting files that showed below it.
+- The order can't be foreseen on a machine whose order is `disk`, or in a folder that gains subfolders on one that sorts by time. A listing that's overfull after the changes then counts, unless the machine lists nothing in that folder now.
+- A subfolder's name is taken if anything in the folder has it, in any case, even a pipe or a file that would move. It mustn't look like another new subfolder, or an existing one's old name, hidden or not.
+- In a folder that's split, what doesn't move gets the name that the survey would suggest once split. A file for which no name is found still moves, and gets both lines.
+- A folder with no file to move is treated as without `--split`, and doesn't count as unsplit.
+- A journal that exists or is inside the tree is refused even in a dry run, or with nothing to rename. Only a run that writes the journal finds out whether it can be written.
+- A change fails if a pipe, a socket or a device has the new name, or if a subfolder's modification time can't be set, as when it's another user's. The top folder keeps its time if that's allowed.
+- A run that exits with 3 prints no changes. Runs of `apply` and `undo` on one tree take turns.
+
+**Undoing**
+- The journal isn't tied to the tree's path, and `undo` only reads it.
+- Entries are found by name, so a file that an editor has replaced is still restored. An entry is gone if no file, or for a folder no folder, has either of its names. No link is followed.
+- If both names are in use, the entry is already back if the old one has the very file or folder that `apply` saw. Otherwise its old name is taken.
+- An entry that isn't restored is listed by its new name, and a folder's ends with a slash. What's inside such a folder is still restored.
+- A subfolder that the journal names is removed if it's empty, whoever made it. Folders keep their modification times if that's allowed.
+- If a change fails for another reason, `undo` stops with 3, and can be run again.

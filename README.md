@@ -74,10 +74,10 @@ A revision is written as `r10`, `v10`, `ver10`, `version10`, `rev10`, `revision1
 
 `P20260301` and `v20260301` aren't read as dates, and nor is `HX-20260301` in a name with no other pattern number. Neither are dates in other forms, such as `2026_11_02`. So a date that's written in any of those ways can conceal an old revision. So can:
 - A year's folder, which is taken for a pattern number, as in `4471/2026/cope_r9.nc`.
-- Other times, such as `10.30`, or any time in a name with no pattern number before its date. `4471-02-11-2026-10-30` has no time either, since it's read as `4471-02-11` and a date.
+- Other times, such as `10.30`, or any time in a name with no pattern number before its date. `4471-02-11-2026-10-30` has no time either, since it's read as `4471-02-11` and a date. Write `4471_02-11-2026-10-30` instead.
 - A revision that isn't read, such as `rev_III`, `iss10` or `鋳型r10`, or `r1000` where it's taken for the pattern number.
 
-A spare is a hidden file whose same or later revision shows. That's judged by names alone, so their contents may differ. The file that shows has to be near it, which means that its folders' names have no word that the hidden file's path lacks. So a hidden `backup/pumps/4471_r10.tap` is a spare of `pumps/4471_r10.nc`, but `cope/4471_r10.tap` is no spare of `drag/4471_r10.nc`.
+A spare is a hidden file whose same or later revision shows. That's judged by names alone, so their contents may differ. The file that shows has to be near it, which means that its folders' names have no word that the hidden file's path lacks. So a hidden `backup/pumps/4471_r10.tap` is a spare of `pumps/4471_r10.nc`, but `cope/4471_r10.tap` is no spare of `drag/4471_r10.nc`. Nearness counts only within a job, and not among files that share only a pattern number. So if `cope/4471_r9.nc` and `drag/4471_r10.nc` show, a hidden `cope/new/4471_fixed_r10.tap` is only an invisible job.
 
 NOTES.md says in full how pattern numbers, revisions and dates are read, how risks are ranked, and how names are suggested.
 
