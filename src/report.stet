@@ -2,6 +2,7 @@
 import io
 import system
 import unicode
+import ./layouts { Layout }
 import ./machines { Machine }
 import ./risks { Ranking, Risk }
 import ./screens { Reason, Screen }
@@ -87,18 +88,24 @@ pub fn ranked_risks(ranking: Ranking) -> Text {
   text
 }
 
+fn change_line(entry: Entry, name: Str) -> Text {
+  "  {entry_title(entry)} -> {entry_title(Entry { ..entry, name })}\n"
+}
+
+fn nameless_line(entry: Entry) -> Text {
+  "  {entry_title(entry)}: found no name that suits every machine\n"
+}
+
 pub fn suggested_names(by_folder: Map<Text, Advice>) -> Text {
   var text = "Suggested names\n"
   for folder, advice in by_folder {
     text.add("\n{folder_title(folder)}\n")
     for at, entry in advice.plan.entries {
       name = advice.plan.suggested.get(at) else continue
-      text.add("  {entry_title(entry)} -> {entry_title(Entry { ..entry, name })}\n")
+      text.add(change_line(entry, name))
     }
 
-    for at in advice.unsolved {
-      text.add("  {entry_title(advice.plan.entries[at])}: found no name that suits every machine\n")
-    }
+    for at in advice.unsolved { text.add(nameless_line(advice.plan.entries[at])) }
 
     for machine in advice.overfull_machines() {
       text.add("  This folder overfills {escaped(machine.name)}, so survey again after renaming.\n")
@@ -107,6 +114,23 @@ pub fn suggested_names(by_folder: Map<Text, Advice>) -> Text {
     if advice.suggests_splitting {
       text.add("  This folder mixes patterns, so a folder for each may allow better names.\n")
     }
+  }
+
+  text
+}
+
+pub fn layouts(by_folder: Map<Text, Layout>) -> Text {
+  by_folder.map((folder, layout) => "{folder_title(folder)}\n{layout_lines(layout)}\n").join("")
+}
+
+fn layout_lines(layout: Layout) -> Text {
+  var text = ""
+  for placed in layout.placements {
+    if placed.is_change() { text.add(change_line(placed.entry, placed.name)) }
+  }
+
+  for placed in layout.placements {
+    if placed.setback == :nameless { text.add(nameless_line(placed.entry)) }
   }
 
   text
