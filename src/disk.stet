@@ -14,7 +14,7 @@ pub fn read_tree(top: Path, cutting_extensions: [Extension]) -> Tree {
   root = io.Folder.open_to_read(top)
   var found = Tree {}, waiting: List<Text> = [""]
   while waiting.pop() is some(path) {
-    entries = read_folder(top, root, path, cutting_extensions, edit found.gaps) catch e {
+    entries = read_folder(top, root, path, cutting_extensions, edit found) catch e {
       if path.is_empty() { fail e }
       found.gaps.push(io.Error { path, reason: e.reason })
       continue
@@ -34,7 +34,7 @@ fn read_folder(
   root: io.Folder,
   path: Str,
   cutting_extensions: [Extension],
-  edit gaps: List<io.Error>,
+  edit found: Tree,
 ) -> List<Entry> {
   folder = if path.is_empty() { io.Folder.open_to_read(top) } else { root.subfolder(path) }
 
@@ -49,11 +49,12 @@ fn read_folder(
     name = item.text()
     unknown = Entry { name, kind: :unknown, is_work: has_extension(name, cutting_extensions) }
     stat = examine(top, folder, path, name) catch e {
-      gaps.push(io.Error { path: join(path, name), reason: e.reason })
+      found.gaps.push(io.Error { path: join(path, name), reason: e.reason })
       entries.push(unknown)
       continue
     }
 
+    if stat.is_link { found.links.push(join(path, name)) }
     kind = stat.kind else continue
     entries.push(Entry { ..unknown, kind, modified: stat.modified })
   }
@@ -62,7 +63,7 @@ fn read_folder(
 }
 
 // A pipe, a socket or a device has no kind, and takes no row on a screen.
-data Examined { kind: Kind?, modified: (Int, Int) }
+data Examined { kind: Kind?, modified: (Int, Int), is_link: Bool }
 
 // Follows a link as a file server would, which is only as far as it stays inside the tree.
 fn examine(top: Path, folder: io.Folder, path: Str, name: Str) -> Examined {
@@ -78,7 +79,7 @@ fn examine(top: Path, folder: io.Folder, path: Str, name: Str) -> Examined {
     else => none
   }
 
-  Examined { kind, modified: (stat.modified.seconds, stat.modified.subsecond_nanos) }
+  Examined { kind, modified: (stat.modified.seconds, stat.modified.subsecond_nanos), is_link }
 }
 
 fn confined(top: Path, path: Str) -> Path {

@@ -3,7 +3,7 @@ import ./machines { Machine }
 import ./placements { Placement }
 import ./suggestions { Advice }
 import ./survey { advice_by_folder }
-import ./tree { Tree }
+import ./tree { Tree, join }
 
 // What becomes of one folder. Its placements are in the order of their old names.
 pub data Layout { placements: List<Placement> }
@@ -13,10 +13,11 @@ pub fn Layout.changes(self) -> List<Placement> { @placements.filter(placed => pl
 pub fn Layout.is_complete(self) -> Bool { @placements.all(placed => placed.setback is none) }
 
 // Has the folders that the survey has advice for. Each comes before those inside it.
-pub fn lay_out(machines: [Machine], jobs: Tree) -> Map<Text, Layout> {
+// `linked` has the paths that must stay for a link.
+pub fn lay_out(machines: [Machine], jobs: Tree, linked: Set<Text>) -> Map<Text, Layout> {
   var layouts = Map<Text, Layout>()
   for folder, advice in advice_by_folder(machines, jobs) {
-    layouts[folder] = Layout { placements: as_advised(advice) }
+    layouts[folder] = Layout { placements: leaving_linked(as_advised(advice), folder, linked) }
   }
 
   layouts
@@ -27,4 +28,12 @@ fn as_advised(advice: Advice) -> List<Placement> {
   for at, name in advice.plan.suggested { placements[at].name = name }
   for at in advice.unsolved { placements[at].setback = :nameless }
   placements
+}
+
+fn leaving_linked(placements: [Placement], folder: Str, linked: Set<Text>) -> List<Placement> {
+  placements.map(placed => {
+    entry = placed.entry
+    must_stay = placed.is_change() and linked.has(join(folder, entry.name))
+    if must_stay { Placement { entry, name: entry.name, setback: :linked } } else { placed }
+  })
 }

@@ -127,6 +127,9 @@ fn layout_lines(layout: Layout) -> Text {
   var text = ""
   for placed in layout.placements {
     if placed.is_change() { text.add(change_line(placed.entry, placed.name)) }
+    if placed.setback == :linked {
+      text.add("  {entry_title(placed.entry)}: left, because of a link\n")
+    }
   }
 
   for placed in layout.placements {

@@ -27,10 +27,17 @@ pub data Tree {
   folders: Map<Text, List<Entry>> = Map(),
   // What couldn't be examined. A folder that couldn't be listed is here, and not in `folders`.
   gaps: List<io.Error> = [],
+  links: List<Text> = [],  // the paths of the symbolic links that could be followed
 }
 
 pub fn join(folder: Str, name: Str) -> Text {
   if folder.is_empty() { name } else { "{folder}/{name}" }
+}
+
+// Returns the folder and the name that `join` would put together.
+pub fn split_path(path: Str) -> (Str, Str) {
+  slash = path.find_last('/') else return ("", path)
+  (path[..slash], path[slash + 1..])
 }
 
 // Works from the bottom up, so that a folder is settled before the one that holds it.
