@@ -59,3 +59,49 @@ test "what a link needs is left, in place of its change" {
 
     """
 }
+
+const short_mill = Machine { ..mill, max_rows: 2 }
+
+fn stopper(machines: [Machine], paths: [Str]) -> Text? {
+  layouts = lay_out(machines, tree_of(paths), Set())
+  layout = layouts.get("pumps") else panic("pumps/ has names to change")
+  layout.stopped_by
+}
+
+const cope = "pumps/4471_housing_cope_r1.nc"
+const drag = "pumps/4471_housing_drag_r1.nc"
+
+test "a folder is left if a new name would sort off a screen, and the first such is named" {
+  machines = [Machine { ..mill, name: "saw" }, short_mill, Machine { ..short_mill, name: "lathe" }]
+  expect printed(machines, tree_of([cope, drag, "pumps/4471_sprue_r1.nc"]))
+    == "pumps/\n  Left as it is, since mill would hide a file that shows now.\n\n"
+}
+
+test "an overfull folder is renamed if the same files would show, and that can be foreseen" {
+  unsorted = Machine { ..short_mill, order: :disk }
+  expect stopper([short_mill], [cope, drag, "pumps/warmup.nc"]) is none
+  expect stopper([unsorted], [cope, drag, "pumps/warmup.nc"]) == "mill"
+  expect stopper([unsorted], [cope, drag, "pumps/warmup.tap"]) is none
+}
+
+test "a folder that's hidden has nothing to lose" {
+  machine = Machine { ..short_mill, hide: ["pumps"], order: each(:name, :disk) }
+  expect stopper([machine], [cope, drag, "pumps/4471_sprue_r1.nc"]) is none
+}
+
+test "a name that was too long takes a row once it's shortened" {
+  machine = Machine { ..mill, max_rows: 1, max_name_length: 16 }
+  expect stopper([machine], [cope, "pumps/warmup.nc"]) == "mill"
+}
+
+test "a subfolder may sort off a screen only if no cutting file shows below it" {
+  (extension, expected) = each(("nc", some("mill")), ("tap", none))
+  deep = "pumps/customer_acme_valves/old/5120.{extension}"
+  expect stopper([short_mill], ["pumps/customer_acme_pumps/4471.nc", deep, "pumps/dale/6000.nc"])
+    == expected
+}
+
+test "a folder whose changes are all left for links hides nothing" {
+  jobs = tree_of([cope, drag, "pumps/warmup.nc"])
+  expect printed([Machine { ..short_mill, order: :disk }], jobs, [cope, drag]).count("a link") == 2
+}

@@ -136,6 +136,10 @@ fn layout_lines(layout: Layout) -> Text {
     if placed.setback == :nameless { text.add(nameless_line(placed.entry)) }
   }
 
+  if layout.stopped_by is some(machine) {
+    text.add("  Left as it is, since {escaped(machine)} would hide a file that shows now.\n")
+  }
+
   text
 }
 
