@@ -2,5 +2,6 @@ stet 55 sha384:26ddffcae810c9e652173bd82c143449b901fbec22662ef3d37be99e9c436ea6b
 
 // All that this program may access. If its code needs more, stet check says what to add.
 limits src/main.stet
-  may read args
-  only src/disk, src/links, src/main may use files
+  may edit args
+  only src/renamer may use files except files.read
+  only src/disk, src/links, src/main, src/renamer may use files.read

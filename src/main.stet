@@ -1,32 +1,42 @@
 // The command line, and the exit codes.
 import cli
+import file_details
 import io
 import json
 import system
 import ./disk
+import ./layouts { lay_out }
+import ./links
 import ./machines { Shop }
+import ./renamer { Stopped }
 import ./report
 import ./screens { screens_of }
 import ./survey { advice_by_folder, find_risks }
 
-// The survey never changes the job tree, or any other file.
-claim never uses files except [files.read]
+// Only these change the job tree, or any other file. `run` says which commands may call them.
+claim never uses files except [files.read, renamer.take_turn, renamer.carry_out]
 
 // Surveys a tree of cutting files as each machine's file picker would show it.
 type Command =
-  | survey(machines: cli.File, jobs: cli.File)      // rank the risks, and suggest names
+  | survey(machines: cli.File, jobs: cli.File)  // rank the risks, and suggest names
   | show(machines: cli.File, jobs: cli.File, Show)  // print the listings that operators see
+  | apply(machines: cli.File, jobs: cli.File, journal: cli.File, Apply)  // give the suggested names
 
 data Show {
   machine: Text?,  // show only this machine
 }
 
+data Apply {
+  dry_run: Bool,  // print the changes, and make none
+}
+
 Command is cli.Cli
+Apply is cli.Cli
 Show is cli.Cli { machine as "--machine NAME" }
 
 table Outcome | exit_code: u8 {
   clear       | 0
-  risky       | 1
+  flagged     | 1
   bad_input   | 2
   incomplete  | 3
 }
@@ -34,7 +44,12 @@ table Outcome | exit_code: u8 {
 type BadInput { message: Text }
 
 // The sections of a report, and what was left out of them.
-data Output { sections: List<Text>, gaps: List<io.Error>, has_risks: Bool = false }
+data Output {
+  sections: List<Text>,
+  gaps: List<io.Error> = [],
+  gaps_message: Text = "part of the tree couldn't be surveyed",
+  is_flagged: Bool = false,  // whether it has a risk, or something that was left undone
+}
 
 fn read_shop(path: Path) -> Shop {
   json.decode_strict<Shop>(io.read(path)) catch json.Error(e) {
@@ -63,13 +78,55 @@ fn survey_tree(shop: Shop, top: Path) -> Output {
 
   advice = advice_by_folder(shop.machines, jobs)
   if not advice.is_empty() { sections.push(report.suggested_names(advice)) }
-  Output { sections, gaps, has_risks: not ranking.risks.is_empty() }
+  Output { sections, gaps, is_flagged: not ranking.risks.is_empty() }
+}
+
+fn check_new_journal(journal: Path, top: Path) {
+  if file_details.metadata(journal, follow: false) is not none {
+    fail BadInput { message: "{journal}: the journal must be new" }
+  }
+
+  if io.is_within(journal, top) {
+    fail BadInput { message: "{journal}: the journal must be outside the job tree" }
+  }
+}
+
+fn apply(shop: Shop, top: Path, journal: Path, options: Apply) -> Output {
+  _turn = if options.dry_run { none } else { renamer.take_turn(top) }
+  check_new_journal(journal, top)
+
+  jobs = disk.read_tree(top, shop.cutting_extensions)
+  var gaps = jobs.gaps
+  linked = links.read_linked(top, jobs, edit gaps)
+  if gaps.first() is some(gap) {
+    gaps_message = "nothing was changed, since {report.escaped(gap.path)} couldn't be surveyed"
+    return Output { sections: [], gaps, gaps_message }
+  }
+
+  layouts = lay_out(shop.machines, jobs, linked)
+  if not options.dry_run { renamer.carry_out(top, layouts, journal) }
+
+  verb = if options.dry_run { "Would rename" } else { "Renamed" }
+  count = layouts.map((_, layout) => layout.changes().size).sum()
+  Output {
+    sections: ["{report.layouts(layouts)}{verb} {count}\n"],
+    is_flagged: layouts.any((_, layout) => not layout.is_complete()),
+  }
 }
 
 fn run(command: Command) -> Output {
+  // `survey`, `show` and a dry run never change anything.
+  claim if command is :survey(_, _)
+      | :show(_, _, _)
+      | :apply(_, _, _, Apply { dry_run: true, .. }) {
+    renamer.take_turn never called and renamer.carry_out never called
+  }
+
   match command {
     :survey(machines, jobs) => survey_tree(read_shop(machines.path()), jobs.path())
     :show(machines, jobs, options) => show(read_shop(machines.path()), jobs.path(), options)
+    :apply(machines, jobs, journal, options) =>
+      apply(read_shop(machines.path()), jobs.path(), journal.path(), options)
   }
 }
 
@@ -77,7 +134,7 @@ fn stop(outcome: Outcome, message: Str) -> u8 {
   io.report(outcome.exit_code, "smallscreen: {system.unquoted_line(message)}")
 }
 
-fn main() -> u8 {
+pub fn main() -> u8 {
   // It never says that all is well if a risk was found, or part of the tree couldn't be listed.
   claim every find_risks returned ranking { result != 0 or ranking.risks.is_empty() }
   claim every disk.read_tree returned jobs { result != 0 or jobs.gaps.is_empty() }
@@ -87,6 +144,7 @@ fn main() -> u8 {
     return match failure {
       BadInput(e) => stop(:bad_input, e.message)
       io.Error(e) => stop(:bad_input, e.unquoted())
+      Stopped(e) => stop(:incomplete, "stopped at {e.cause.unquoted()}; {e.stage.advice}")
     }
   }
 
@@ -95,9 +153,7 @@ fn main() -> u8 {
     return stop(:incomplete, "output was lost: {e}")
   }
 
-  if not output.gaps.is_empty() {
-    return stop(:incomplete, "part of the tree couldn't be surveyed")
-  }
+  if not output.gaps.is_empty() { return stop(:incomplete, output.gaps_message) }
 
-  if output.has_risks { Outcome.risky.exit_code } else { Outcome.clear.exit_code }
+  if output.is_flagged { Outcome.flagged.exit_code } else { Outcome.clear.exit_code }
 }

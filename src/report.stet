@@ -10,7 +10,7 @@ import ./suggestions { Advice }
 import ./tree { Entry }
 
 // Spells out, as \xNN, whatever would be invisible in a terminal or could give it orders.
-fn escaped(name: Str) -> Text {
+pub fn escaped(name: Str) -> Text {
   var text = ""
   for char in name.chars {
     if char == '\\' or char.is_unsafe_to_print() or unicode.is_default_ignorable(char) {

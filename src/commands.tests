@@ -1,0 +1,190 @@
+// These tests run `apply` and `undo` on a simulated machine.
+import file_details
+import io
+import system { FileTime }
+import server/scenarios { CommandResult, main_host, read_file, run_command, write_file }
+import ./main
+
+const mill = `{"name": "mill", "columns": 12, "upper_case": true, "extensions": ["nc"]}`
+
+fn with_jobs(files: [Text], machine: Str = mill, scene: fn()) {
+  scenarios.run(main.main, autostart: false, () => {
+    write_file("shop.json", `{"cutting_extensions": ["nc", "tap"], "machines": [` + machine + "]}")
+    for at, name in files { write_file("jobs/{name}", "G1 X{at}\n") }
+    scene()
+  })
+}
+
+fn on_disk<R>(work: fn() -> R fails io.Error) -> R {
+  main_host().run_function(() => work() catch e { panic("the test's own call failed: {e}") })
+}
+
+fn stats_below(top: Path) -> Map<Text, io.Stat> {
+  Map.of(on_disk(() => io.walk(top, _ => true)), entry => (entry.name, entry.stat))
+}
+
+// Each path in the tree, with a file's contents.
+fn contents() -> Map<Text, Text?> {
+  Map.of_pairs(stats_below("jobs").map((path, stat) => {
+    (path, if stat.kind is :file { read_file("jobs/{path}") } else { none })
+  }))
+}
+
+const apply = "apply shop.json jobs names.journal"
+
+const acme: List<Text> = [
+  "customer_acme_pumps/4471_housing_cope_r1.nc", "customer_acme_pumps/4471_housing_drag_r1.nc",
+  "customer_acme_valves/5120_r1.nc",
+]
+
+const acme_changes = """
+  ./
+    customer_acme_pumps/ -> pumps_customer_acme/
+    customer_acme_valves/ -> valves_customer_acme/
+
+  customer_acme_pumps/
+    4471_housing_cope_r1.nc -> cope_4471_r1_housing.nc
+    4471_housing_drag_r1.nc -> drag_4471_r1_housing.nc
+
+
+  """
+
+test "a dry run prints the changes, and writes nothing" with scenarios {
+  with_jobs(acme, scene: () => {
+    before = stats_below(".")
+    expect run_command("{apply} --dry-run")
+      == CommandResult { stdout: "{acme_changes}Would rename 4\n" }
+    expect stats_below(".") == before
+  })
+}
+
+test "apply gives files and folders the suggested names" with scenarios {
+  with_jobs(acme, scene: () => {
+    expect run_command(apply) == CommandResult { stdout: "{acme_changes}Renamed 4\n" }
+    expect contents() == Map.of_pairs([
+      ("pumps_customer_acme", none),
+      ("pumps_customer_acme/cope_4471_r1_housing.nc", "G1 X0\n"),
+      ("pumps_customer_acme/drag_4471_r1_housing.nc", "G1 X1\n"),
+      ("valves_customer_acme", none),
+      ("valves_customer_acme/5120_r1.nc", "G1 X2\n"),
+    ])
+  })
+}
+
+fn set_old_times() {
+  on_disk(() => {
+    root = io.Folder.open_to_edit("jobs")
+    for at, entry in root.walk("", _ => true) {
+      file_details.set_metadata(root, entry.name, modified: FileTime.from_seconds(at, 7))
+    }
+  })
+}
+
+fn times_by_inode() -> Map<Int, FileTime> {
+  Map.of(stats_below("jobs").values(), stat => (stat.inode, stat.modified))
+}
+
+test "files and subfolders keep their times" with scenarios {
+  with_jobs(acme, scene: () => {
+    set_old_times()
+    before = times_by_inode()
+    expect run_command(apply).exit_code == 0
+    expect times_by_inode() == before
+  })
+}
+
+test "with nothing to rename, there's no journal" with scenarios {
+  with_jobs(["4471_r1.nc"], scene: () => {
+    expect run_command(apply) == CommandResult { stdout: "Renamed 0\n" }
+    expect read_file("names.journal") is none
+  })
+}
+
+fn refusal(message: Str) -> CommandResult {
+  CommandResult { exit_code: 2, stderr: "smallscreen: {message}\n" }
+}
+
+test "a journal must be new, outside the tree, and possible to write" with scenarios {
+  with_jobs(acme, scene: () => {
+    write_file("names.journal", "earlier")
+    on_disk(() => {
+      file_details.make_symlink("jobs", "share")
+      file_details.make_symlink("gone", "broken")
+    })
+
+    before = contents()
+    start = "apply {each("", "--dry-run")} shop.json jobs"
+    for path in ["names.journal", "broken"] {
+      expect run_command("{start} {path}") == refusal("{path}: the journal must be new")
+    }
+
+    for path in ["jobs/j", "share/j", "jobs/customer_acme_pumps/../j"] {
+      expect run_command("{start} {path}")
+        == refusal("{path}: the journal must be outside the job tree")
+    }
+
+    expect run_command("apply shop.json jobs none/j") == refusal("none/j: no such file or folder")
+    expect contents() == before and read_file("names.journal") == "earlier"
+  })
+}
+
+test "nothing changes if part of the tree can't be listed" with scenarios {
+  with_jobs(acme, scene: () => {
+    on_disk(() => file_details.chmod("jobs/customer_acme_valves", 0))
+    expect run_command(apply + each("", " --dry-run")) == CommandResult {
+      exit_code: 3,
+      stdout: "Not surveyed\n\n  customer_acme_valves: access is denied\n",
+      stderr: "smallscreen: nothing was changed, since customer_acme_valves couldn't be surveyed\n",
+    }
+
+    expect read_file("jobs/{acme[0]}") is not none and read_file("names.journal") is none
+  })
+}
+
+test "a link and its file are left, and the rest go ahead" with scenarios {
+  with_jobs(acme, scene: () => {
+    on_disk(() => {
+      file_details.make_symlink("customer_acme_pumps/4471_housing_cope_r1.nc", "jobs/today.nc")
+    })
+
+    outcome = run_command(apply)
+    expect outcome.exit_code == 1 and outcome.stdout.ends_with("Renamed 2\n")
+    expect on_disk(() => io.read_text("jobs/today.nc")) == "G1 X0\n"
+  })
+}
+
+test "a change that fails stops the run, and overwrites nothing" with scenarios {
+  with_jobs(acme, scene: () => {
+    on_disk(() => file_details.make_pipe("jobs/customer_acme_pumps/drag_4471_r1_housing.nc", 0o600))
+    set_old_times()
+    times = times_by_inode()
+    outcome = run_command(apply)
+    expect outcome.exit_code == 3 and outcome.stdout == ""
+    expect outcome.stderr.contains("4471_r1_housing.nc")
+    expect outcome.stderr.ends_with("; undo will put things back\n")
+    expect times_by_inode() == times
+  })
+}
+
+test "a folder whose changes would hide a file is left, and the rest go ahead" with scenarios {
+  expected = """
+    pumps/
+      Left as it is, since mill would hide a file that shows now.
+
+    valves/
+      5120_bonnets_cope_r2.nc -> cope_5120_r2_bonnets.nc
+      5120_bonnets_drag_r2.nc -> drag_5120_r2_bonnets.nc
+
+    Renamed 2
+
+    """
+
+  files: List<Text> = [
+    "pumps/4471_housing_cope_r1.nc", "pumps/4471_housing_drag_r1.nc", "pumps/4471_sprue_r1.nc",
+    "valves/5120_bonnets_cope_r2.nc", "valves/5120_bonnets_drag_r2.nc",
+  ]
+  with_jobs(files, mill.replace("12", `12, "max_rows": 2`), () => {
+    expect run_command(apply) == CommandResult { exit_code: 1, stdout: expected }
+    expect files.map(path => contents().has(path)) == [true, true, true, false, false]
+  })
+}
