@@ -31,6 +31,7 @@ fn contents() -> Map<Text, Text?> {
 }
 
 const apply = "apply shop.json jobs names.journal"
+const undo = "undo jobs names.journal"
 
 const acme: List<Text> = [
   "customer_acme_pumps/4471_housing_cope_r1.nc", "customer_acme_pumps/4471_housing_drag_r1.nc",
@@ -89,6 +90,8 @@ test "files and subfolders keep their times" with scenarios {
     set_old_times()
     before = times_by_inode()
     expect run_command(apply).exit_code == 0
+    expect times_by_inode() == before
+    expect run_command(undo).exit_code == 0
     expect times_by_inode() == before
   })
 }
@@ -163,6 +166,7 @@ test "a change that fails stops the run, and overwrites nothing" with scenarios 
     expect outcome.stderr.contains("4471_r1_housing.nc")
     expect outcome.stderr.ends_with("; undo will put things back\n")
     expect times_by_inode() == times
+    expect run_command(undo) == CommandResult { stdout: "Restored 1\n" }
   })
 }
 
@@ -186,5 +190,103 @@ test "a folder whose changes would hide a file is left, and the rest go ahead" w
   with_jobs(files, mill.replace("12", `12, "max_rows": 2`), () => {
     expect run_command(apply) == CommandResult { exit_code: 1, stdout: expected }
     expect files.map(path => contents().has(path)) == [true, true, true, false, false]
+  })
+}
+
+test "undo puts back each name, keeps edits, and can be repeated" with scenarios {
+  with_jobs(acme, scene: () => {
+    var expected = contents()
+    expected[acme[0]] = "edited"
+    _ = run_command(apply)
+    on_disk(() => io.save("jobs/pumps_customer_acme/cope_4471_r1_housing.nc", "edited"))
+    expect run_command(undo) == CommandResult { stdout: "Restored 4\n" }
+    expect run_command(undo) == CommandResult { stdout: "Restored 0\n" }
+    expect contents() == expected
+  })
+}
+
+fn partly_undone(paths: [Str], restored: Int) -> CommandResult {
+  lines = paths.map(path => "{path}: not restored\n").join("")
+  CommandResult { exit_code: 1, stdout: "{lines}Restored {restored}\n" }
+}
+
+test "a file whose old name is taken is listed by its path afterwards" with scenarios {
+  with_jobs(acme, scene: () => {
+    _ = run_command(apply)
+    write_file("jobs/pumps_customer_acme/4471_housing_drag_r1.nc", "G1 X9\n")
+    left = "customer_acme_pumps/drag_4471_r1_housing.nc"
+    expect run_command(undo) == partly_undone([left], 3)
+    expect read_file("jobs/{acme[1]}") == "G1 X9\n" and read_file("jobs/{left}") == "G1 X1\n"
+    expect run_command(apply) == refusal("names.journal: the journal must be new")
+
+    on_disk(() => io.remove("jobs/customer_acme_pumps/4471_housing_drag_r1.nc"))
+    expect run_command(undo) == CommandResult { stdout: "Restored 1\n" }
+  })
+}
+
+test "files are restored inside a folder that isn't" with scenarios {
+  with_jobs(acme.map(path => path.replace("/", "/old/")), scene: () => {
+    _ = run_command(apply)
+    write_file("jobs/customer_acme_pumps{each("", "/old/cope_4471_r1_housing.nc")}", "other")
+    expect run_command(undo) == partly_undone(["pumps_customer_acme/"], 3)
+    expect run_command(undo) == partly_undone(["pumps_customer_acme/"], 0)
+    expect read_file("jobs/pumps_customer_acme/old/4471_housing_cope_r1.nc") == "G1 X0\n"
+  })
+}
+
+test "what's gone is listed in byte order, and a link in its place isn't followed" with scenarios {
+  with_jobs(acme, scene: () => {
+    _ = run_command(apply)
+    on_disk(() => {
+      io.rename("jobs/pumps_customer_acme", "outside")
+      if each(false, true) {
+        file_details.make_symlink("../outside", "jobs/pumps_customer_acme")
+      }
+    })
+
+    outside = stats_below("outside")
+    gone: [Str] = [
+      "pumps_customer_acme/", "pumps_customer_acme/cope_4471_r1_housing.nc",
+      "pumps_customer_acme/drag_4471_r1_housing.nc",
+    ]
+    expect run_command(undo) == partly_undone(gone, 1)
+    expect stats_below("outside") == outside
+  })
+}
+
+test "an entry that's back isn't listed, though another now has its new name" with scenarios {
+  with_jobs(acme, scene: () => {
+    _ = run_command(apply)
+    _ = run_command(undo)
+    write_file("jobs/customer_acme_pumps/cope_4471_r1_housing.nc", "other")
+    write_file("jobs/pumps_customer_acme/drag_4471_r1_housing.nc", "other")
+    before = contents()
+    expect run_command(undo) == CommandResult { stdout: "Restored 0\n" }
+    expect contents() == before
+  })
+}
+
+test "an unusable journal is named, and nothing changes" with scenarios {
+  with_jobs(acme, scene: () => {
+    expect run_command(undo) == refusal("names.journal: no such file or folder")
+    _ = run_command(apply)
+    expect run_command("undo none names.journal") == refusal("none: no such file or folder")
+
+    before = contents()
+    whole = read_file("names.journal") else panic("apply wrote a journal")
+    damaged: List<Text> = [
+      "",
+      mill,
+      whole[..whole.size / 2],
+      whole.replace("4471_housing_drag_r1.nc", "../../escaped.nc"),
+      whole.replace(`"folder": "customer_acme_pumps"`, `"folder": ".."`),
+    ]
+    for text in damaged {
+      write_file("names.journal", text)
+      outcome = run_command(undo)
+      expect outcome.exit_code == 2 and outcome.stdout == ""
+      expect outcome.stderr.starts_with("smallscreen: names.journal: not a journal")
+      expect contents() == before
+    }
   })
 }

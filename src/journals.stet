@@ -14,8 +14,8 @@ pub type FolderPath = Text
   where it.is_empty() or it.split('/').all(name => is_one_name(name)), "isn't a folder of the tree"
 
 // Tells an entry from another that has taken its name. An inode's number is soon used again, so it
-// goes with the time of creation, or where that's unknown, of the last change.
-pub data Identity { inode: Int, time: FileTime }
+// goes with the time of creation, or where that's unknown, of a file's last change.
+pub data Identity { inode: Int, time: FileTime? }
 
 pub data Move { old_name: OneName, new_name: OneName, is_folder: Bool, identity: Identity }
 

@@ -5,6 +5,7 @@ import io
 import json
 import system
 import ./disk
+import ./journals { Journal }
 import ./layouts { lay_out }
 import ./links
 import ./machines { Shop }
@@ -14,13 +15,14 @@ import ./screens { screens_of }
 import ./survey { advice_by_folder, find_risks }
 
 // Only these change the job tree, or any other file. `run` says which commands may call them.
-claim never uses files except [files.read, renamer.take_turn, renamer.carry_out]
+claim never uses files except [files.read, renamer.take_turn, renamer.carry_out, renamer.undo]
 
 // Surveys a tree of cutting files as each machine's file picker would show it.
 type Command =
   | survey(machines: cli.File, jobs: cli.File)  // rank the risks, and suggest names
   | show(machines: cli.File, jobs: cli.File, Show)  // print the listings that operators see
   | apply(machines: cli.File, jobs: cli.File, journal: cli.File, Apply)  // give the suggested names
+  | undo(jobs: cli.File, journal: cli.File)  // put the old names back
 
 data Show {
   machine: Text?,  // show only this machine
@@ -114,12 +116,24 @@ fn apply(shop: Shop, top: Path, journal: Path, options: Apply) -> Output {
   }
 }
 
+fn read_journal(path: Path) -> Journal {
+  json.decode_saved<Journal>(io.read(path)) catch json.Error(e) {
+    fail BadInput { message: "{path}: not a journal that apply wrote: {e}" }
+  }
+}
+
+fn undo(top: Path, journal: Journal) -> Output {
+  _turn = renamer.take_turn(top)
+  undone = renamer.undo(top, journal)
+  Output { sections: [report.undone(undone)], is_flagged: not undone.not_restored.is_empty() }
+}
+
 fn run(command: Command) -> Output {
   // `survey`, `show` and a dry run never change anything.
   claim if command is :survey(_, _)
       | :show(_, _, _)
       | :apply(_, _, _, Apply { dry_run: true, .. }) {
-    renamer.take_turn never called and renamer.carry_out never called
+    renamer.take_turn never called and renamer.carry_out never called and renamer.undo never called
   }
 
   match command {
@@ -127,6 +141,7 @@ fn run(command: Command) -> Output {
     :show(machines, jobs, options) => show(read_shop(machines.path()), jobs.path(), options)
     :apply(machines, jobs, journal, options) =>
       apply(read_shop(machines.path()), jobs.path(), journal.path(), options)
+    :undo(jobs, journal) => undo(jobs.path(), read_journal(journal.path()))
   }
 }
 

@@ -2,14 +2,16 @@
 import file_details
 import io
 import json
-import system { FileTime }
+import system { FileKind, FileTime }
 import unix { FileInfo }
 import ./journals { Batch, Identity, Journal, Move }
 import ./layouts { Layout }
+import ./tree { join, split_path }
 
 pub table Stage | advice: Str {
   preparing     | "nothing was changed"
   applying      | "undo will put things back"
+  undoing       | "once that's mended, undo will put things back"
 }
 
 pub data Stopped { stage: Stage, cause: io.Error }
@@ -63,7 +65,9 @@ fn identify(folder: io.Folder, name: Str) -> Identity {
     none
   }
 
-  Identity { inode: stat.inode, time: created else stat.modified }
+  // A folder's modification time would change with each new entry.
+  time = if stat.kind is :folder { created } else { some(created else stat.modified) }
+  Identity { inode: stat.inode, time }
 }
 
 fn created_at(folder: io.Folder, name: Str, is_folder: Bool) -> FileTime? {
@@ -103,4 +107,88 @@ fn keeping_time(folder: io.Folder, change: fn() fails io.Error) {
 
   if failure is some(e) { fail e }
   folder.sync()
+}
+
+// The paths are those afterwards, and a folder's ends with a slash.
+pub data Undone { restored: Int = 0, not_restored: List<Text> = [] }
+
+// The outermost folders go first, so that each is at its old path if it can be.
+pub fn undo(top: Path, journal: Journal) -> Undone {
+  var undone = Undone {}
+  var stuck = Map<Text, Text>()  // the old and present paths of the folders that weren't restored
+  for batch in journal.batches {
+    path = present_path(batch.folder, stuck)
+    reversal = undo_moves(top, path, batch) catch cause { fail Stopped { stage: :undoing, cause } }
+    undone.restored += reversal.restored
+    for move in reversal.left {
+      present = join(path, move.new_name)
+      if move.is_folder { stuck[join(batch.folder, move.old_name)] = present }
+      undone.not_restored.push(if move.is_folder { "{present}/" } else { present })
+    }
+  }
+
+  undone
+}
+
+fn present_path(old_path: Str, stuck: Map<Text, Text>) -> Text {
+  var outer = old_path[..]
+  while not outer.is_empty() {
+    if stuck.get(outer) is some(present) { return present + old_path[outer.size..] }
+    outer = split_path(outer).0
+  }
+
+  old_path
+}
+
+data Reversal { restored: Int = 0, left: List<Move> = [] }
+
+fn undo_moves(top: Path, path: Str, batch: Batch) -> Reversal {
+  folder = open_folder(top, path) catch io.Error { reason: :missing | :not_folder | :link, .. } {
+    return Reversal { left: batch.moves }
+  }
+
+  var reversal = Reversal {}, pending = List<Move>()
+  for move in reverse batch.moves {
+    match whereabouts(folder, move) {
+      :old_name => {}
+      :new_name => pending.push(move)
+      :gone => reversal.left.push(move)
+    }
+  }
+
+  if pending.is_empty() { return reversal }
+  keeping_time(folder, () => {
+    for move in pending {
+      folder.rename_new(move.new_name, move.old_name, durable: false) catch e {
+        if e.reason is not :exists | :missing { fail e }
+        reversal.left.push(move)
+        continue
+      }
+
+      reversal.restored += 1
+    }
+  })
+
+  reversal
+}
+
+type Whereabouts = old_name | new_name | gone
+
+// This goes by name where it can, since an editor or a copy gives a file a new identity.
+fn whereabouts(folder: io.Folder, move: Move) -> Whereabouts {
+  kind: FileKind = if move.is_folder { :folder } else { :file }
+  match (find(folder, move.old_name, kind), find(folder, move.new_name, kind)) {
+    (none, none) => :gone
+    (some(_), none) => :old_name
+    (none, some(_)) => :new_name
+    (some(at_old), some(at_new)) => {
+      is_back = not at_old.is_same_file(at_new) and identify(folder, move.old_name) == move.identity
+      if is_back { :old_name } else { :new_name }
+    }
+  }
+}
+
+fn find(folder: io.Folder, path: Str, kind: FileKind) -> io.Stat? {
+  stat = folder.stat(path) catch io.Error { reason: :link, .. } { none }
+  if stat?.kind == kind { stat } else { none }
 }

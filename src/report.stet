@@ -4,6 +4,7 @@ import system
 import unicode
 import ./layouts { Layout }
 import ./machines { Machine }
+import ./renamer { Undone }
 import ./risks { Ranking, Risk }
 import ./screens { Reason, Screen }
 import ./suggestions { Advice }
@@ -141,6 +142,11 @@ fn layout_lines(layout: Layout) -> Text {
   }
 
   text
+}
+
+pub fn undone(outcome: Undone) -> Text {
+  paths = outcome.not_restored.sorted_by(path => system.raw_name_bytes(path))
+  paths.map(path => "{escaped(path)}: not restored\n").join("") + "Restored {outcome.restored}\n"
 }
 
 pub fn gaps(errors: [io.Error]) -> Text {
