@@ -55,7 +55,11 @@ fn read_folder(
     }
 
     if stat.is_link { found.links.push(join(path, name)) }
-    kind = stat.kind else continue
+    kind = stat.kind else {
+      found.rowless.get_or_insert(path, []).push(name)
+      continue
+    }
+
     entries.push(Entry { ..unknown, kind, modified: stat.modified })
   }
 

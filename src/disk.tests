@@ -54,6 +54,7 @@ test "links are followed inside the tree, and are gaps otherwise" {
   expect entry_of(found, "pumps", "loop")?.kind == :folder_link
   expect entry_of(found, "", "outside.nc")?.kind == :unknown
   expect entry_of(found, "", "pipe.nc") is none
+  expect found.rowless.get("") == ["pipe.nc"]
   expect found.gaps.map(gap => gap.path).sorted() == ["broken.nc", "outside.nc"]
 }
 

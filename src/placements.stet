@@ -1,15 +1,39 @@
 // Where `apply` leaves the entries of one folder.
-import ./tree { Entry, Tree }
+import ./suggestions { Advice }
+import ./tree { Entry, Tree, join }
 
 // Why an entry that needs a new name keeps its old one.
 pub type Setback = nameless | linked
 
-pub data Placement { entry: Entry, name: Text, setback: Setback? = none }
+pub data Placement {
+  entry: Entry,
+  name: Text,
+  subfolder: Text = "",  // the new folder that it moves to, if any
+  setback: Setback? = none,
+}
 
-pub fn Placement.is_change(self) -> Bool { @name != @entry.name }
+pub fn Placement.is_change(self) -> Bool { @name != @entry.name or not @subfolder.is_empty() }
+
+// From the folder that the entry is in now.
+pub fn Placement.new_path(self) -> Text { join(@subfolder, @name) }
+
+pub fn as_advised(advice: Advice) -> List<Placement> {
+  var placements = advice.plan.entries.map(entry => Placement { entry, name: entry.name })
+  for at, name in advice.plan.suggested { placements[at].name = name }
+  for at in advice.unsolved { placements[at].setback = :nameless }
+  placements
+}
 
 // The folder as its changes would leave it, as the top of a tree of its own.
 pub fn tree_after(placements: [Placement]) -> Tree {
-  entries = placements.map(placed => Entry { ..placed.entry, name: placed.name })
-  Tree { folders: Map.of_pairs([("", entries)]) }
+  var folders = Map<Text, List<Entry>>()
+  for placed in placements {
+    if not placed.subfolder.is_empty() and not folders.has(placed.subfolder) {
+      folders.get_or_insert("", []).push(Entry { name: placed.subfolder, kind: :folder })
+    }
+
+    folders.get_or_insert(placed.subfolder, []).push(Entry { ..placed.entry, name: placed.name })
+  }
+
+  Tree { folders }
 }

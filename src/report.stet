@@ -127,7 +127,7 @@ pub fn layouts(by_folder: Map<Text, Layout>) -> Text {
 fn layout_lines(layout: Layout) -> Text {
   var text = ""
   for placed in layout.placements {
-    if placed.is_change() { text.add(change_line(placed.entry, placed.name)) }
+    if placed.is_change() { text.add(change_line(placed.entry, placed.new_path())) }
     if placed.setback == :linked {
       text.add("  {entry_title(placed.entry)}: left, because of a link\n")
     }
@@ -141,6 +141,7 @@ fn layout_lines(layout: Layout) -> Text {
     text.add("  Left as it is, since {escaped(machine)} would hide a file that shows now.\n")
   }
 
+  if layout.is_unsplit { text.add("  Couldn't be split.\n") }
   text
 }
 

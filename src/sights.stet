@@ -1,5 +1,5 @@
 // What a machine shows now, and whether it still would after a folder's changes.
-import ./machines { Machine }
+import ./machines { Machine, Order }
 import ./placements { Placement, tree_after }
 import ./screens { screens_of }
 import ./tree { Entry, Tree, join }
@@ -29,12 +29,25 @@ pub fn Sight.new(machine: Machine, jobs: Tree) -> Sight {
 pub fn Sight.would_hide(self, folder: Str, placements: [Placement]) -> Bool {
   needed = @needed.get(folder) else return false
   changed = tree_after(placements)
-  if changed.folders.any((_, entries) => @machine.order is :disk and overfills(@machine, entries)) {
-    return true
-  }
+  if has_unforeseen_overflow(@machine, changed) { return true }
 
   listed = listed_paths(@machine, changed)
-  placements.any(placed => needed.has(placed.entry.name) and not listed.has(placed.name))
+  placements.any(placed => needed.has(placed.entry.name) and not listed.has(placed.new_path()))
+}
+
+// The disk chooses where a new name is stored, and the clock what time a new folder has.
+table is_foreseeable(order: Order, has_new_folders: Bool) -> Bool {
+  :name or :natural  | _     => true
+  :newest or :oldest | false => true
+  :newest or :oldest | true  => false
+  :disk              | _     => false
+}
+
+fn has_unforeseen_overflow(machine: Machine, changed: Tree) -> Bool {
+  changed.folders.any((path, entries) => {
+    has_new_folders = path.is_empty() and changed.folders.size > 1
+    not is_foreseeable(machine.order, has_new_folders) and overfills(machine, entries)
+  })
 }
 
 fn overfills(machine: Machine, entries: [Entry]) -> Bool {

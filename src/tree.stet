@@ -27,7 +27,8 @@ pub data Tree {
   folders: Map<Text, List<Entry>> = Map(),
   // What couldn't be examined. A folder that couldn't be listed is here, and not in `folders`.
   gaps: List<io.Error> = [],
-  links: List<Text> = [],  // the paths of the symbolic links that could be followed
+  links: List<Text> = [],                  // the paths of the symbolic links that could be followed
+  rowless: Map<Text, List<Text>> = Map(),  // the names of each folder's pipes, sockets and devices
 }
 
 pub fn join(folder: Str, name: Str) -> Text {
