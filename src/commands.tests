@@ -290,3 +290,74 @@ test "an unusable journal is named, and nothing changes" with scenarios {
     }
   })
 }
+
+test "a split gives each pattern a folder, and undo removes them" with scenarios {
+  expected = """
+    acme/
+      104471-0001_housing_cope_r1.nc -> 104471-0001/cope_104471-0001_r1_housing.nc
+      104471-0001_housing_drag_r1.nc -> 104471-0001/drag_104471-0001_r1_housing.nc
+      104471-0002_housing_cope_r1.nc -> 104471-0002/cope_104471-0002_r1_housing.nc
+      104471-0002_housing_drag_r1.nc -> 104471-0002/drag_104471-0002_r1_housing.nc
+      5120_r1.nc -> 5120/5120_r1.nc
+      P5120_r2.nc -> 5120/P5120_r2.nc
+
+    bay/
+      205300-0001_wedge_cope_r1.nc: found no name that suits every machine
+      205300-0001_wedge_drag_r1.nc: found no name that suits every machine
+      Couldn't be split.
+
+    cole/
+      7000_housing_cope_r1.nc -> 7000_cope_r1_housing.nc
+      7000_housing_drag_r1.nc -> 7000_drag_r1_housing.nc
+
+    Renamed 8
+
+    """
+
+  files: List<Text> = [
+    "acme/104471-0001_housing_cope_r1.nc", "acme/104471-0001_housing_drag_r1.nc",
+    "acme/104471-0002_housing_cope_r1.nc", "acme/104471-0002_housing_drag_r1.nc", "acme/5120_r1.nc",
+    "acme/P5120_r2.nc", "acme/warmup.nc", "acme/5120_r1.pdf", "bay/205300-0001_wedge_cope_r1.nc",
+    "bay/205300-0001_wedge_drag_r1.nc", "bay/6000_r1.nc", "bay/6000/notes.txt",
+    "cole/7000_housing_cope_r1.nc", "cole/7000_housing_drag_r1.nc", "cole/7001_r1.nc",
+  ]
+  with_jobs(files, scene: () => {
+    before = contents()
+    expect run_command("{apply} --split --dry-run")
+      == CommandResult { exit_code: 1, stdout: expected.replace("Renamed", "Would rename") }
+    expect run_command("{apply} --split") == CommandResult { exit_code: 1, stdout: expected }
+    expect read_file("jobs/acme/104471-0002/cope_104471-0002_r1_housing.nc") == "G1 X2\n"
+    expect on_disk(() => io.list_names("jobs/acme"))
+      == ["104471-0001", "104471-0002", "5120", "5120_r1.pdf", "warmup.nc"]
+
+    expect run_command(undo) == CommandResult { stdout: "Restored 8\n" }
+    expect run_command(undo) == CommandResult { stdout: "Restored 0\n" }
+    expect contents() == before
+  })
+}
+
+const mixed: List<Text> = ["205300-0001_cope.nc", "205300-0001_drag.nc", "6000.nc"]
+
+test "undo keeps a new folder that isn't empty" with scenarios {
+  with_jobs(mixed, scene: () => {
+    expect run_command("{apply} --split").exit_code == 0
+    write_file("jobs/6000/notes.txt", "new")
+    write_file("jobs/205300-0001_cope.nc", "other")
+    expect run_command(undo) == partly_undone(["205300-0001/cope_205300-0001.nc"], 2)
+    expect read_file("jobs/205300-0001/cope_205300-0001.nc") == "G1 X0\n"
+    expect read_file("jobs/6000/notes.txt") == "new"
+  })
+}
+
+test "undo neither follows nor removes a link that replaced a new folder" with scenarios {
+  with_jobs(mixed, scene: () => {
+    _ = run_command("{apply} --split")
+    on_disk(() => {
+      io.rename("jobs/6000", "outside")
+      file_details.make_symlink("../outside", "jobs/6000")
+    })
+
+    expect run_command(undo) == partly_undone(["6000/6000.nc"], 2)
+    expect on_disk(() => io.read_text("jobs/6000/6000.nc")) == "G1 X2\n"
+  })
+}

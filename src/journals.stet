@@ -2,6 +2,7 @@
 // tree alone says how far a run got.
 import json { Json }
 import system { FileTime }
+import ./tree { join }
 
 fn is_one_name(name: Str) -> Bool {
   name is not "" | "." | ".." and not name.has('/') and not name.has(0)
@@ -17,10 +18,22 @@ pub type FolderPath = Text
 // goes with the time of creation, or where that's unknown, of a file's last change.
 pub data Identity { inode: Int, time: FileTime? }
 
-pub data Move { old_name: OneName, new_name: OneName, is_folder: Bool, identity: Identity }
+pub data Move {
+  old_name: OneName,
+  new_name: OneName,
+  subfolder: OneName? = none,  // the new folder that it moves to
+  is_folder: Bool,
+  identity: Identity,
+}
+
+pub fn Move.new_path(self) -> Text { join(@subfolder else "", @new_name) }
 
 // The changes in one folder, which goes by its old path.
 pub data Batch { folder: FolderPath, moves: List<Move> }
+
+pub fn Batch.subfolders(self) -> List<Text> {
+  Set.of(@moves.filter_map(move => move.subfolder)).keys()
+}
 
 // Each folder comes before those inside it.
 pub data Journal { batches: List<Batch> }

@@ -30,6 +30,7 @@ data Show {
 
 data Apply {
   dry_run: Bool,  // print the changes, and make none
+  split: Bool,    // make a folder for each pattern, where the survey advises it
 }
 
 Command is cli.Cli
@@ -105,7 +106,7 @@ fn apply(shop: Shop, top: Path, journal: Path, options: Apply) -> Output {
     return Output { sections: [], gaps, gaps_message }
   }
 
-  layouts = lay_out(shop.machines, jobs, linked)
+  layouts = lay_out(shop.machines, jobs, linked, options.split)
   if not options.dry_run { renamer.carry_out(top, layouts, journal) }
 
   verb = if options.dry_run { "Would rename" } else { "Renamed" }

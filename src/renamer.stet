@@ -49,6 +49,7 @@ fn journal_of(top: Path, layouts: Map<Text, Layout>) -> Journal {
     moves = layout.changes().map(placed => Move {
       old_name: placed.entry.name,
       new_name: placed.name,
+      subfolder: if placed.subfolder.is_empty() { none } else { placed.subfolder },
       is_folder: placed.entry.is_folder(),
       identity: identify(folder, placed.entry.name),
     })
@@ -90,9 +91,16 @@ fn make_moves(top: Path, batch: Batch) {
   }
 
   keeping_time(folder, () => {
+    // A power cut mustn't keep a file's move, and lose the folder that it moved to.
+    subfolders = batch.subfolders()
+    for name in subfolders { folder.make_folders(name, durable: false) }
+    if not subfolders.is_empty() { folder.sync() }
+
     for move in batch.moves {
-      folder.rename_new(move.old_name, move.new_name, durable: false)
+      folder.rename_new(move.old_name, move.new_path(), durable: false)
     }
+
+    folder.sync_all(subfolders)
   })
 }
 
@@ -121,7 +129,7 @@ pub fn undo(top: Path, journal: Journal) -> Undone {
     reversal = undo_moves(top, path, batch) catch cause { fail Stopped { stage: :undoing, cause } }
     undone.restored += reversal.restored
     for move in reversal.left {
-      present = join(path, move.new_name)
+      present = join(path, move.new_path())
       if move.is_folder { stuck[join(batch.folder, move.old_name)] = present }
       undone.not_restored.push(if move.is_folder { "{present}/" } else { present })
     }
@@ -156,10 +164,11 @@ fn undo_moves(top: Path, path: Str, batch: Batch) -> Reversal {
     }
   }
 
-  if pending.is_empty() { return reversal }
+  subfolders = batch.subfolders().filter(name => find(folder, name, :folder) is not none)
+  if pending.is_empty() and subfolders.is_empty() { return reversal }
   keeping_time(folder, () => {
     for move in pending {
-      folder.rename_new(move.new_name, move.old_name, durable: false) catch e {
+      folder.rename_new(move.new_path(), move.old_name, durable: false) catch e {
         if e.reason is not :exists | :missing { fail e }
         reversal.left.push(move)
         continue
@@ -167,6 +176,10 @@ fn undo_moves(top: Path, path: Str, batch: Batch) -> Reversal {
 
       reversal.restored += 1
     }
+
+    // A power cut mustn't remove a folder, and lose the moves that emptied it.
+    if not subfolders.is_empty() { folder.sync() }
+    for name in subfolders { _ = folder.remove_folder_if_empty(name, durable: false) }
   })
 
   reversal
@@ -177,7 +190,7 @@ type Whereabouts = old_name | new_name | gone
 // This goes by name where it can, since an editor or a copy gives a file a new identity.
 fn whereabouts(folder: io.Folder, move: Move) -> Whereabouts {
   kind: FileKind = if move.is_folder { :folder } else { :file }
-  match (find(folder, move.old_name, kind), find(folder, move.new_name, kind)) {
+  match (find(folder, move.old_name, kind), find(folder, move.new_path(), kind)) {
     (none, none) => :gone
     (some(_), none) => :old_name
     (none, some(_)) => :new_name
