@@ -165,7 +165,11 @@ fn undo_moves(top: Path, path: Str, batch: Batch) -> Reversal {
   }
 
   subfolders = batch.subfolders().filter(name => find(folder, name, :folder) is not none)
-  if pending.is_empty() and subfolders.is_empty() { return reversal }
+  if pending.is_empty() and subfolders.is_empty() {
+    folder.sync()  // An earlier undo may have stopped just before it did that.
+    return reversal
+  }
+
   keeping_time(folder, () => {
     for move in pending {
       folder.rename_new(move.new_path(), move.old_name, durable: false) catch e {
