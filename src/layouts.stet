@@ -1,8 +1,9 @@
 // Decides what `apply` does in each folder.
 import ./machines { Machine }
 import ./placements { Placement, as_advised }
-import ./sights { Sight }
+import ./sights { Sight, all_keep, keeps_rows, sights_of, sights_stand_for_screens }
 import ./splits { moves_in_a_split, split }
+import ./suggestions { Advice }
 import ./survey { advice_by_folder }
 import ./tree { Tree, join }
 
@@ -14,6 +15,19 @@ pub data Layout {
 }
 
 pub fn Layout.changes(self) -> List<Placement> { @placements.filter(placed => placed.is_change()) }
+
+spec fn Layout.has_changes(self) -> Bool {
+  any placed in @placements { placed.is_change() }
+}
+
+spec fn Layout.suits(self, sights: [Sight], folder: Text) -> Bool {
+  not @has_changes() or all_keep(sights, folder, @placements)
+}
+
+spec fn Layout.hides_nothing(self, machines: [Machine], jobs: Tree, folder: Text) -> Bool {
+  opaque
+  not @has_changes() or every machine in machines { keeps_rows(machine, jobs, folder, @placements) }
+}
 
 pub fn Layout.is_complete(self) -> Bool {
   @stopped_by is none and not @is_unsplit and @placements.all(placed => placed.setback is none)
@@ -27,29 +41,61 @@ pub fn lay_out(
   linked: Set<Text>,
   may_split: Bool = false,
 ) -> Map<Text, Layout> {
-  sights = machines.map(machine => Sight(machine, jobs))
+  // Nothing that a link needs is renamed or moved.
+  claim every folder, layout in result { leaves_alone(layout.placements, folder, linked) }
+
+  // In a folder that changes, each cutting file that a machine lists is still listed afterwards.
+  claim every folder, layout in result { layout.hides_nothing(machines, jobs, folder) }
+
+  sights = sights_of(machines, jobs)
   var layouts = Map<Text, Layout>()
   for folder, advice in advice_by_folder(machines, jobs) {
-    wants_split = may_split
-      and advice.suggests_splitting
-      and advice.plan.entries.any(entry => moves_in_a_split(entry))
-    layouts[folder] = if wants_split
-        and split(machines, advice.plan.entries, jobs.rowless.get(folder) else []) is some(proposed)
-        and split_layout(sights, folder, proposed, linked) is some(layout) {
-      layout
-    } else {
-      Layout {
-        ..checked_layout(sights, folder, as_advised(advice), linked),
-        is_unsplit: wants_split,
-      }
-    }
+    rowless = jobs.rowless.get(folder) else []
+    layout = layout_of(sights, folder, advice, rowless, linked, may_split)
+    proof sights_stand_for_screens(sights, machines, jobs, folder, layout.placements)
+    prove layout.hides_nothing(machines, jobs, folder)
+    layouts[folder] = layout
   }
 
   layouts
 }
 
+fn layout_of(
+  sights: [Sight],
+  folder: Text,
+  advice: Advice,
+  rowless: [Text],
+  linked: Set<Text>,
+  may_split: Bool,
+) -> Layout {
+  claim leaves_alone(result.placements, folder, linked) and result.suits(sights, folder)
+
+  entries = advice.plan.entries
+  wants_split =
+    may_split and advice.suggests_splitting and entries.any(entry => moves_in_a_split(entry))
+  if wants_split
+      and split(advice.plan.machines, entries, rowless) is some(proposed)
+      and split_layout(sights, folder, proposed, linked) is some(layout) {
+    return layout
+  }
+
+  Layout { ..checked_layout(sights, folder, as_advised(advice), linked), is_unsplit: wants_split }
+}
+
+spec fn leaves_alone(placements: [Placement], folder: Text, paths: Set<Text>) -> Bool {
+  every placed in placements {
+    not paths.has(join(folder, placed.entry.name))
+      or (placed.name == placed.entry.name and placed.subfolder.is_empty())
+  }
+}
+
 // Returns none if the split would move something that a link needs, or hide a file.
-fn split_layout(sights: [Sight], folder: Str, proposed: [Placement], linked: Set<Text>) -> Layout? {
+fn split_layout(
+  sights: [Sight],
+  folder: Text,
+  proposed: [Placement],
+  linked: Set<Text>,
+) -> Layout? {
   moves_linked = proposed.any(placed => {
     not placed.subfolder.is_empty() and linked.has(join(folder, placed.entry.name))
   })
@@ -61,10 +107,13 @@ fn split_layout(sights: [Sight], folder: Str, proposed: [Placement], linked: Set
 
 fn checked_layout(
   sights: [Sight],
-  folder: Str,
+  folder: Text,
   proposed: [Placement],
   linked: Set<Text>,
 ) -> Layout {
+  claim leaves_alone(result.placements, folder, linked)
+  claim result.suits(sights, folder)
+
   placements = leaving_linked(proposed, folder, linked)
   if placements.any(placed => placed.is_change())
       and sights.first_where(sight => sight.would_hide(folder, placements)) is some(first) {
@@ -74,7 +123,7 @@ fn checked_layout(
   Layout { placements }
 }
 
-fn leaving_linked(placements: [Placement], folder: Str, linked: Set<Text>) -> List<Placement> {
+fn leaving_linked(placements: [Placement], folder: Text, linked: Set<Text>) -> List<Placement> {
   placements.map(placed => {
     entry = placed.entry
     must_stay = placed.is_change() and linked.has(join(folder, entry.name))

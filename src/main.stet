@@ -17,6 +17,20 @@ import ./survey { advice_by_folder, find_risks }
 // Only these change the job tree, or any other file. `run` says which commands may call them.
 claim never uses files except [files.read, renamer.take_turn, renamer.carry_out, renamer.undo]
 
+// No file is ever overwritten, removed or written to, since none of these can do that.
+claim never uses files except [
+  files.read,
+  io.Folder.open_to_edit,
+  io.Folder.lock,
+  io.save_new,
+  io.Folder.rename_new,
+  io.Folder.make_folders,
+  io.Folder.remove_folder_if_empty,
+  io.Folder.sync,
+  io.Folder.sync_all,
+  file_details.set_metadata,
+]
+
 // Surveys a tree of cutting files as each machine's file picker would show it.
 type Command =
   | survey(machines: cli.File, jobs: cli.File)  // rank the risks, and suggest names
@@ -95,6 +109,11 @@ fn check_new_journal(journal: Path, top: Path) {
 }
 
 fn apply(shop: Shop, top: Path, journal: Path, options: Apply) -> Output {
+  // Nothing changes unless the whole tree was listed.
+  claim before renamer.carry_out(_, _, _) {
+    every disk.read_tree returned jobs { jobs.gaps.is_empty() }
+  }
+
   _turn = if options.dry_run { none } else { renamer.take_turn(top) }
   check_new_journal(journal, top)
 

@@ -26,6 +26,10 @@ pub fn take_turn(top: Path) -> io.Lock? {
 }
 
 pub fn carry_out(top: Path, layouts: Map<Text, Layout>, journal_path: Path) {
+  // The journal is saved before anything changes.
+  claim before make_moves(_, _) { io.save_new returned _ }
+  claim never uses files except [files.read, io.Folder.open_to_edit, io.save_new, make_moves]
+
   journal = journal_of(top, layouts) catch cause { fail Stopped { stage: :preparing, cause } }
   if journal.batches.is_empty() { return }
   io.save_new(journal_path, json.pretty(json.encode(journal)) + "\n")
