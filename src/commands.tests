@@ -348,6 +348,18 @@ test "a split gives each pattern a folder, and undo removes them" with scenarios
 
 const mixed: List<Text> = ["205300-0001_cope.nc", "205300-0001_drag.nc", "6000.nc"]
 
+test "a folder may take the name of a file that moves out" with scenarios {
+  others: List<Text> = ["7000_housing_a/x.nc", "7000_housing_lh/x.nc", "7000_lh_housing"]
+  with_jobs(mixed + others, scene: () => {
+    write_file("shop.json", `{"cutting_extensions": ["nc", ""], "machines": [` + mill + "]}")
+    before = contents()
+    outcome = run_command("{apply} --split")
+    expect outcome.exit_code == 0
+    expect outcome.stdout.contains("7000_housing_lh/ -> 7000_lh_housing/")
+    expect run_command(undo).exit_code == 0 and contents() == before
+  })
+}
+
 test "undo keeps a new folder that isn't empty" with scenarios {
   with_jobs(mixed, scene: () => {
     expect run_command("{apply} --split").exit_code == 0

@@ -50,7 +50,10 @@ fn journal_of(top: Path, layouts: Map<Text, Layout>) -> Journal {
   var batches = List<Batch>()
   for path, layout in layouts {
     folder = open_folder(top, path)
-    moves = layout.changes().map(placed => Move {
+
+    // Files move out first, since an entry that stays may take one's name.
+    changes = layout.changes().sorted_by(placed => placed.subfolder.is_empty())
+    moves = changes.map(placed => Move {
       old_name: placed.entry.name,
       new_name: placed.name,
       subfolder: if placed.subfolder.is_empty() { none } else { placed.subfolder },
