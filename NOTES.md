@@ -3,6 +3,7 @@
 ## Open questions
 - Should a link that's broken or leads outside stop `apply`? The survey lists it as not surveyed, and renaming could change where it leads, so `apply` exits with 3 and changes nothing.
 - Does a link lead "through" the folder that it's in? It's taken to lead only through what its target names. So with `pumps/today.nc -> cope.nc`, `pumps/` may be renamed, which doesn't break the link.
+- Should `undo` remove a file's new name if its old name is the same file? A kill on NFS, or a power cut during a move, can leave both. So can a hard link made on purpose, so `undo` lists it as not restored, and deletes nothing.
 
 ## Rules that must always hold
 1. Look-alike rows with different contents always rank above look-alikes with identical contents.
@@ -85,7 +86,7 @@
 - A folder with no file to move is treated as without `--split`, and doesn't count as unsplit.
 - A journal that exists or is inside the tree is refused even in a dry run, or with nothing to rename. Only a run that writes the journal finds out whether it can be written.
 - A change fails if a pipe, a socket or a device has the new name, or if a subfolder's modification time can't be set, as when it's another user's. The top folder keeps its time if that's allowed.
-- A run that exits with 3 prints no changes. Runs of `apply` and `undo` on one tree take turns.
+- A run that stops at a failed change prints no changes. Runs of `apply` and `undo` on one tree take turns.
 
 **Undoing**
 - The journal isn't tied to the tree's path, and `undo` only reads it.

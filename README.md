@@ -1,6 +1,6 @@
 # smallscreen
 
-Shows a pattern shop's cutting files as each machine's cramped file picker would. It finds rows that look alike, revisions that are cut short so that `r10` reads as `r1` or `r2b` as `r2`, jobs that are invisible, and old revisions that show where the new one is hidden. It ranks those risks, and suggests names that put the distinguishing part first. In a folder of several patterns, that's the pattern number. It only reads, so the renaming is up to you.
+Shows a pattern shop's cutting files as each machine's cramped file picker would. It finds rows that look alike, revisions that are cut short so that `r10` reads as `r1` or `r2b` as `r2`, jobs that are invisible, and old revisions that show where the new one is hidden. It ranks those risks, and suggests names that put the distinguishing part first. In a folder of several patterns, that's the pattern number. `apply` does the renaming, and `undo` takes it back.
 
 Build it with `stet release -o out/smallscreen`. Then:
 
@@ -48,7 +48,27 @@ Build it with `stet release -o out/smallscreen`. Then:
       |P4471_HOUSIN|  P4471_housing_drag_rev9.nc
       hidden: P4471_housing_cope_rev10.tap (its extension isn't listed)
 
-The exit code is 0 if all is well, 1 if `survey` found risks, 2 for bad input, and 3 if part of the tree couldn't be read or the output was lost.
+| Exit code | Meaning |
+|-|-|
+| 0 | All is well, or all was done |
+| 1 | `survey` found risks. Or something was left, unsplit or not restored, or no name was found |
+| 2 | Bad input, such as an unusable journal. Nothing was changed |
+| 3 | Part of the tree couldn't be read, and then `apply` changes nothing. Or a change failed, and `undo` will put things back. Or the output was lost |
+
+## Renaming, and undoing it
+**Setup sheets, and programs that call a file by name, aren't updated.** Mend those yourself, from the list that `apply` prints.
+
+    out/smallscreen apply machines.json jobs names.journal --split --dry-run
+    out/smallscreen apply machines.json jobs names.journal --split
+    out/smallscreen undo jobs names.journal
+
+`apply` gives files and folders the names that `survey` suggests, and prints them by their old paths. It first records them in the journal, which must be new and outside the tree. With nothing to rename, it writes none. Files and existing subfolders keep their modification times, so run it as the folders' owner. `--dry-run` prints the same, and writes nothing.
+- A symbolic link is left, and so is anything that a link in the tree leads to or through. Links from outside the tree aren't seen. One that's broken or leads outside can't be surveyed, so it stops `apply` before any change.
+- New names sort differently, so a folder is left as it is if its changes would hide a cutting file that a machine shows. Where the order can't be foreseen, as with `"disk"`, any overfull listing counts.
+
+`--split` also splits each folder that the survey advises splitting. Each cutting file with its own pattern number moves to a new subfolder for that number, and gets the name that the survey would suggest there. If a subfolder's name is taken or would look like another folder's, or the split would hide a file or move what a link needs, the folder is treated as without `--split`, and ends with `Couldn't be split.`
+
+`undo` puts back each name, keeping any edits since, and removes the new folders if they're empty. It lists what's gone, or whose old name is now taken, and goes on with the rest. It can be repeated, and works after either command was killed. But a kill can leave one folder with a new modification time, or a hidden, unfinished journal beside where the real one would be. On NFS, or if the power fails during a split or its undoing, a file may be left with both of its names. `undo` never deletes a file, so it lists the new name for you to remove.
 
 ## Describing the machines
 The JSON file lists `cutting_extensions`, which say what a cutting file is, and `machines`. Write extensions without a dot, and `""` for files that have none. A machine needs only `name` and `columns`.
@@ -82,7 +102,7 @@ A spare is a hidden file whose same or later revision shows. That's judged by na
 NOTES.md says in full how pattern numbers, revisions and dates are read, how risks are ranked, and how names are suggested.
 
 ## What's proved, and what's tested
-The proofs start from the tree and the digests as they were read from the disk, and end at the ranked risks and the suggested names. Reading the disk, handing on the machines that were described, and wording the report are only tested. Nothing is proved about a run that panics or never ends.
+The proofs start from the tree and the digests as they were read from the disk, and end at the ranked risks, the suggested names and the planned changes. Reading the disk, handing on the machines that were described, and wording the report are only tested. Nothing is proved about a run that panics or never ends.
 
 **The risks** are proved, for every tree and every machine, to keep these rules:
 - Each folder has a screen, which lists or hides every entry. It keeps within `max_rows`, and lists nothing that the machine filters out. A hidden folder's screen lists nothing, if that folder was read after its parent. That order, the filters themselves and the order of the rows are only tested.
@@ -104,6 +124,14 @@ The proofs start from the tree and the digests as they were read from the disk, 
 
 That the search finds a name, the order of its parts, and the advice to split a folder are only tested.
 
+**The changes** are proved this far:
+- `survey`, `show` and a dry run never call the code that changes files.
+- `apply` changes nothing in the tree if listing it left a gap, or before the journal is saved.
+- No change is planned for a path that's found to be needed by a link. Finding those is only tested.
+- In a folder that changes, each cutting file that a machine lists is still listed at the place that's planned for it, because each plan is checked as the program runs. That the plan covers every file, that the folders above still show, that the order is foreseen rightly, and that the disk ends up as planned are only tested.
+
+Which files a split moves, and all that `undo` restores, are only tested.
+
 **Reading a name and drawing its row,** which those rules rest on, are proved this far:
 - A file's extension starts at its last dot, unless that starts the name.
 - A revision has the digits and letters that the name has there, and its number is read to the last digit. A word such as `r10` or `rev10` is passed over only for a mark that's trusted at least as much, or if the chosen mark is one letter and a number of 100 or more, which may be a pattern number. A name is left with no revision only if all of its marks are like that. Finding the other forms, such as `Rev. 10` or `revB`, is only tested.
@@ -112,4 +140,6 @@ That the search finds a name, the order of its parts, and the advice to split a 
 
 **The tests** compare the risks with a plain model's, on generated trees with many forms of name and every setting of a machine. They check the suggested names against that model too, which reads names and draws rows by itself. That the dates which are read never conceal an old revision is tested with each form at each place in a name. The same is tested of generated times, in every form. Other tests check the printed reports, and run the built program on links, pipes, names that aren't UTF-8, a folder of 20,000 look-alikes and a job in 10,000 folders.
 
-The compiler checks that no code changes a file. The limits in package.stet, which are enforced at run time too, let it read only the two paths that it's given.
+`apply` and `undo` are tested on generated trees, where every cutting file that showed has to show afterwards, and every name and time has to come back. They're also tested with simulated kills, power cuts and disk failures, with two runs at once, and on a real disk with 20,000 files.
+
+The compiler checks that the only changes the code can make are to save a file under a free name, rename to a free name, make a folder, remove an empty one, and set metadata such as a time. So it has no way to overwrite, delete or write to an existing file. The one exception is a disk with neither hard links nor a rename that refuses to replace, where a file that arrives at the very instant of a rename could be replaced. The limits in package.stet, which are enforced at run time too, keep it to the paths that it's given.
