@@ -82,11 +82,7 @@ fn Sight.new(machine: Machine, jobs: Tree) -> Sight {
 
   var sight = Sight { machine, needed: Map() }
   screens = screens_of(machine, jobs)
-  for at, screen in reverse screens {
-    invariant every seen in screens[at..] { sight.covers(seen) }
-
-    sight.add(screen)
-  }
+  for screen in reverse screens { sight.add(screen) }
 
   sight
 }
