@@ -1,9 +1,7 @@
 # Notes
 
 ## Open questions
-- Should a link that's broken or leads outside stop `apply`? The survey lists it as not surveyed, and renaming could change where it leads, so `apply` exits with 3 and changes nothing.
-- Does a link lead "through" the folder that it's in? It's taken to lead only through what its target names. So with `pumps/today.nc -> cope.nc`, `pumps/` may be renamed, which doesn't break the link.
-- Should `undo` remove a file's new name if its old name is the same file? A kill on NFS, or a power cut during a move, can leave both. So can a hard link made on purpose, so `undo` lists it as not restored, and deletes nothing.
+None.
 
 ## Rules that must always hold
 1. Look-alike rows with different contents always rank above look-alikes with identical contents.
@@ -79,6 +77,7 @@
 
 **Applying**
 - A link is a symbolic one. What's inside a folder that a link leads to may still be renamed.
+- A link leads only through what its target names. So with `pumps/today.nc -> cope.nc`, `pumps/` may be renamed.
 - Pushing a folder off a screen hides the cutting files that showed below it.
 - The order can't be foreseen on a machine whose order is `disk`, or in a folder that gains subfolders on one that sorts by time. A listing that's overfull after the changes then counts, unless the machine lists nothing in that folder now.
 - A subfolder's name is taken if anything in the folder has it, in any case, even a pipe or a file that would move. It mustn't look like another new subfolder, or an existing one's old name, hidden or not.
@@ -92,6 +91,7 @@
 - The journal isn't tied to the tree's path, and `undo` only reads it.
 - Entries are found by name, so a file that an editor has replaced is still restored. An entry is gone if no file, or for a folder no folder, has either of its names. No link is followed.
 - If both names are in use, the entry is already back if the old one has the very file or folder that `apply` saw. Otherwise its old name is taken.
+- If both names are the same file, even by a hard link made on purpose, the new one is listed as not restored, and nothing is deleted.
 - An entry that isn't restored is listed by its new name, and a folder's ends with a slash. What's inside such a folder is still restored.
 - A subfolder that the journal names is removed if it's empty, whoever made it. Folders keep their modification times if that's allowed.
 - If a change fails for another reason, `undo` stops with 3, and can be run again.
