@@ -83,7 +83,7 @@ pub fn screens_of(machine: Machine, jobs: Tree) -> List<Screen> {
 }
 
 // Each sort is stable, so ties fall back on the name.
-fn in_picker_order(machine: Machine, entries: [Entry]) -> List<Entry> {
+pub fn in_picker_order(machine: Machine, entries: [Entry]) -> List<Entry> {
   claim is_permutation(result, entries)
 
   var sorted = copy entries

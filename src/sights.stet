@@ -126,7 +126,7 @@ pub fn Sight.would_hide(self, folder: Text, placements: [Placement]) -> Bool {
 }
 
 // The disk chooses where a new name is stored, and the clock what time a new folder has.
-table is_foreseeable(order: Order, has_new_folders: Bool) -> Bool {
+pub table is_foreseeable(order: Order, has_new_folders: Bool) -> Bool {
   :name or :natural  | _     => true
   :newest or :oldest | false => true
   :newest or :oldest | true  => false
