@@ -1,4 +1,6 @@
 // Decides what `apply` does in each folder.
+import system
+import ./exposures { Exposure, find_exposures }
 import ./machines { Machine }
 import ./placements { Placement, as_advised }
 import ./sights { Sight, all_keep, keeps_rows, sights_of, sights_stand_for_screens }
@@ -7,18 +9,22 @@ import ./suggestions { Advice }
 import ./survey { advice_by_folder }
 import ./tree { Tree, join }
 
+// What a folder's changes would do on a machine. The path is the old one, from that folder.
+pub type Harm = hides_a_file(machine: Text) | shows_old_revision(machine: Text, path: Text)
+
 // What becomes of one folder. Its placements are in the order of their old names.
 pub data Layout {
   placements: List<Placement> = [],
-  stopped_by: Text? = none,  // the machine that would hide a file, if the folder is left as it is
+  stopped_by: Harm? = none,  // if the folder is left as it is
   is_unsplit: Bool = false,  // whether it should have been split, and couldn't be
+  split_withdrawn_for: Harm? = none,
 }
 
 pub fn Layout.changes(self) -> List<Placement> { @placements.filter(placed => placed.is_change()) }
 
-spec fn Layout.has_changes(self) -> Bool {
-  any placed in @placements { placed.is_change() }
-}
+fn Layout.has_changes(self) -> Bool { @placements.any(placed => placed.is_change()) }
+
+fn Layout.is_split(self) -> Bool { @placements.any(placed => not placed.subfolder.is_empty()) }
 
 spec fn Layout.suits(self, sights: [Sight], folder: Text) -> Bool {
   not @has_changes() or all_keep(sights, folder, @placements)
@@ -48,8 +54,9 @@ pub fn lay_out(
   claim every folder, layout in result { layout.hides_nothing(machines, jobs, folder) }
 
   sights = sights_of(machines, jobs)
+  advised = advice_by_folder(machines, jobs)
   var layouts = Map<Text, Layout>()
-  for folder, advice in advice_by_folder(machines, jobs) {
+  for folder, advice in advised {
     rowless = jobs.rowless.get(folder) else []
     layout = layout_of(sights, folder, advice, rowless, linked, may_split)
     proof sights_stand_for_screens(sights, machines, jobs, folder, layout.placements)
@@ -57,7 +64,71 @@ pub fn lay_out(
     layouts[folder] = layout
   }
 
-  layouts
+  // Giving up a change can bring out another file, so this looks again until there's none.
+  loop {
+    changes = changes_in(layouts)
+    exposures = machines.flat_map(machine => find_exposures(machine, jobs, changes))
+    if exposures.is_empty() { return layouts }
+
+    for folder, harm in innermost_harms(exposures) {
+      advice = advised.get(folder) else panic("only a folder with advice has changes")
+      edit layout = layouts.get(folder) else panic("a folder with advice has a layout")
+      layout = layout.withdrawn(harm, sights, folder, advice, linked)
+    }
+  }
+}
+
+fn changes_in(layouts: Map<Text, Layout>) -> Map<Text, List<Placement>> {
+  var changes = Map<Text, List<Placement>>()
+  for folder, layout in layouts {
+    if layout.has_changes() { changes[folder] = layout.placements }
+  }
+
+  changes
+}
+
+// The deepest folders give way first, since the changes of those above may then be harmless.
+fn innermost_harms(exposures: [Exposure]) -> Map<Text, Harm> {
+  by_culprit = exposures.group_by(exposure => {
+    if exposure.cause is :changes_in(folder) { copy folder } else { copy exposure.folder }
+  })
+
+  deepest = by_culprit.map((folder, _) => depth_of(folder)).max()
+  var harms = Map<Text, Harm>()
+  for folder, caused in by_culprit {
+    if depth_of(folder) == deepest { harms[folder] = first_harm(folder, caused) }
+  }
+
+  harms
+}
+
+fn depth_of(folder: Str) -> Int {
+  if folder.is_empty() { 0 } else { 1 + folder.count("/") }
+}
+
+// Names the first machine, and its first file in byte order.
+fn first_harm(folder: Str, exposures: [Exposure]) -> Harm {
+  machine = exposures[0].machine
+  paths = exposures
+    .filter(exposure => exposure.machine == machine)
+    .map(exposure => join(exposure.folder, exposure.name))
+  first = paths.min_by(path => system.raw_name_bytes(path)) else panic("the machine has a file")
+  :shows_old_revision(machine, first.trim_prefix("{folder}/"))
+}
+
+// A split gives way to the survey's names, and those to no change at all.
+fn Layout.withdrawn(
+  self,
+  harm: Harm,
+  sights: [Sight],
+  folder: Text,
+  advice: Advice,
+  linked: Set<Text>,
+) -> Layout {
+  if not @is_split() { return Layout { ..self, placements: [], stopped_by: harm } }
+
+  unsplit = checked_layout(sights, folder, as_advised(advice), linked)
+  Layout { ..unsplit, is_unsplit: true, split_withdrawn_for: harm }
 }
 
 fn layout_of(
@@ -117,7 +188,7 @@ fn checked_layout(
   placements = leaving_linked(proposed, folder, linked)
   if placements.any(placed => placed.is_change())
       and sights.first_where(sight => sight.would_hide(folder, placements)) is some(first) {
-    return Layout { stopped_by: first.machine.name }
+    return Layout { stopped_by: :hides_a_file(first.machine.name) }
   }
 
   Layout { placements }

@@ -3,8 +3,8 @@ import ./samples { tree_of }
 
 const mill = Machine { name: "mill", columns: 12, upper_case: true, extensions: ["nc"] }
 
-fn printed(machines: [Machine], jobs: Tree, linked: [Text] = []) -> Text {
-  report.layouts(lay_out(machines, jobs, Set.of(linked)))
+fn printed(machines: [Machine], jobs: Tree, linked: [Text] = [], may_split: Bool = false) -> Text {
+  report.layouts(lay_out(machines, jobs, Set.of(linked), may_split))
 }
 
 test "the changes are the survey's suggestions, by their old paths" {
@@ -65,7 +65,8 @@ const short_mill = Machine { ..mill, max_rows: 2 }
 fn stopper(machines: [Machine], paths: [Str]) -> Text? {
   layouts = lay_out(machines, tree_of(paths), Set())
   layout = layouts.get("pumps") else panic("pumps/ has names to change")
-  layout.stopped_by
+  :hides_a_file(machine) = (try layout.stopped_by) else panic("no revision here is old")
+  machine
 }
 
 const cope = "pumps/4471_housing_cope_r1.nc"
@@ -104,4 +105,67 @@ test "a subfolder may sort off a screen only if no cutting file shows below it" 
 test "a folder whose changes are all left for links hides nothing" {
   jobs = tree_of([cope, drag, "pumps/warmup.nc"])
   expect printed([Machine { ..short_mill, order: :disk }], jobs, [cope, drag]).count("a link") == 2
+}
+
+const strict_mill = Machine { ..mill, max_name_length: 24 }
+const acme = "acme_pumps_and_valves_limited"
+
+// Each job shows at revision nine, where the mill can get to it, and never at ten.
+fn with_outdated(jobs: [Text], others: [Text] = []) -> Tree {
+  paths = jobs.flat_map(job => ["{job}_r9.nc", "{job}_r10.tap"]) + others
+  tree_of(paths.map(path => path[..]))
+}
+
+test "the first machine that would show an old revision is named, with its first in byte order" {
+  machines = [
+    Machine { ..mill, name: "saw" },
+    Machine { ..strict_mill, hide: ["A_*"] },
+    Machine { ..strict_mill, name: "lathe" },
+  ]
+  raw = system.decode_file_name([0x80])
+  (first, second, written) = each(("Z/1", "b_1", "Z/1"), (raw[..], "é", `\x80`))
+  jobs = with_outdated(["A_1", second, first].map(job => "north/{acme}/{job}"))
+  expect printed(machines, jobs)
+    == "north/\n  Left as it is, since mill would show {acme}/{written}_r9.nc, an old revision.\n\n"
+}
+
+test "a folder comes onto a screen if its own changes bring the latest revision too" {
+  jobs = with_outdated(["{acme}/5120"], ["{acme}/5120 - (Revision 10) - .-.nc"])
+  expect lay_out([strict_mill], jobs, Set()).map((_, layout) => layout.changes().size) == [1, 1]
+}
+
+test "of two folders that would bring out an old revision together, the inner one is left" {
+  expect printed([strict_mill], with_outdated(["{acme}/{acme}/5120"])) == """
+    ./
+      {acme}/ -> acme_pumps_and_valves/
+
+    {acme}/
+      Left as it is, since mill would show {acme}/5120_r9.nc, an old revision.
+
+
+    """
+}
+
+test "a folder that would hide a file too is left for that" {
+  jobs = with_outdated(["{acme}/5120"], ["6000.nc"])
+  expect printed([Machine { ..strict_mill, max_rows: 1 }], jobs)
+    == "./\n  Left as it is, since mill would hide a file that shows now.\n\n"
+}
+
+// No name suits these while they share a folder with another pattern.
+const needing_split: List<Text> = ["205300-0001_cope.nc", "205300-0001_drag.nc"]
+
+test "a folder that can be neither split nor renamed says why of each" {
+  reason = ", since mill would show {acme}/5120_r9.nc, an old revision"
+  (other, split_reason) = each(("7000/a.nc", reason[..]), ("6000/a.nc", ""))
+  jobs = with_outdated(["{acme}/5120"], needing_split + ["6000.nc", other])
+  expect printed([strict_mill], jobs, may_split: true)
+    == "./\n  Left as it is{reason}.\n  Couldn't be split{split_reason}.\n\n"
+}
+
+test "a split mustn't make room for a folder that has an old revision" {
+  jobs = with_outdated(["old/5120"], needing_split + ["6000.nc"])
+  machine = Machine { ..mill, max_rows: 3, folders_first: false }
+  expect printed([machine], jobs, may_split: true)
+    .ends_with("  Couldn't be split, since mill would show old/5120_r9.nc, an old revision.\n\n")
 }

@@ -2,7 +2,7 @@
 import io
 import system
 import unicode
-import ./layouts { Layout }
+import ./layouts { Harm, Layout }
 import ./machines { Machine }
 import ./renamer { Undone }
 import ./risks { Ranking, Risk }
@@ -137,12 +137,23 @@ fn layout_lines(layout: Layout) -> Text {
     if placed.setback == :nameless { text.add(nameless_line(placed.entry)) }
   }
 
-  if layout.stopped_by is some(machine) {
-    text.add("  Left as it is, since {escaped(machine)} would hide a file that shows now.\n")
+  if layout.stopped_by is some(harm) { text.add("  Left as it is, since {foretell(harm)}.\n") }
+
+  if layout.split_withdrawn_for is some(harm) and harm is :shows_old_revision(_, _) {
+    text.add("  Couldn't be split, since {foretell(harm)}.\n")
+  } else if layout.is_unsplit {
+    text.add("  Couldn't be split.\n")
   }
 
-  if layout.is_unsplit { text.add("  Couldn't be split.\n") }
   text
+}
+
+fn foretell(harm: Harm) -> Text {
+  match harm {
+    :hides_a_file(machine) => "{escaped(machine)} would hide a file that shows now"
+    :shows_old_revision(machine, path) =>
+      "{escaped(machine)} would show {escaped(path)}, an old revision"
+  }
 }
 
 pub fn undone(outcome: Undone) -> Text {
