@@ -1,5 +1,6 @@
 // Finds the outdated files that changes would bring onto a machine. A file is outdated if its job
 // has a later revision in its folder, and no file of the latest one would show.
+import system
 import ./forecasts { Listing, forecast }
 import ./histories { History }
 import ./machines { Machine }
@@ -69,4 +70,47 @@ fn outdated_rows(listings: [Listing], history: History) -> List<Entry> {
       history.superseding(row).any(series => not current.has(series) and not beside.has(series))
     })
   })
+}
+
+// What one folder has to give up. A path is the old one, from that folder.
+pub type Remedy = keep_names(machine_by_name: Map<Text, Text>) | withdraw(machine: Text, path: Text)
+
+// Returns the folders that give way next. Names are kept first, and then the deepest folders'
+// changes are withdrawn, since either may leave the other changes harmless. The exposures have to
+// be in the order of their machines.
+pub fn remedies(exposures: [Exposure]) -> List<(Text, Remedy)> {
+  var kept = Map<Text, Map<Text, Text>>(), by_culprit = Map<Text, List<Exposure>>()
+  for exposure in exposures {
+    match exposure.cause {
+      :own_name => {
+        edit machine_by_name = kept.get_or_insert(exposure.folder, Map())
+        if not machine_by_name.has(exposure.name) {
+          machine_by_name[exposure.name] = exposure.machine
+        }
+      }
+      :changes_in(folder) => by_culprit.get_or_insert(folder, []).push(exposure)
+    }
+  }
+
+  if not kept.is_empty() {
+    return kept.map((folder, names) => (folder, Remedy.keep_names(names)))
+  }
+
+  deepest = by_culprit.map((folder, _) => depth_of(folder)).max()
+  by_culprit.retain((folder, _) => depth_of(folder) == deepest)
+  by_culprit.map((folder, caused) => (folder, withdrawal(folder, caused)))
+}
+
+fn depth_of(folder: Str) -> Int {
+  if folder.is_empty() { 0 } else { 1 + folder.count("/") }
+}
+
+// Names the first machine, and its first file in byte order.
+fn withdrawal(folder: Str, exposures: [Exposure]) -> Remedy {
+  machine = exposures[0].machine
+  paths = exposures
+    .filter(exposure => exposure.machine == machine)
+    .map(exposure => join(exposure.folder, exposure.name))
+  first = paths.min_by(path => system.raw_name_bytes(path)) else panic("the machine has a file")
+  :withdraw(machine, first.trim_prefix("{folder}/"))
 }

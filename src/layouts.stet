@@ -1,6 +1,5 @@
 // Decides what `apply` does in each folder.
-import system
-import ./exposures { Exposure, find_exposures }
+import ./exposures { Remedy, find_exposures, remedies }
 import ./machines { Machine }
 import ./placements { Placement, as_advised }
 import ./sights { Sight, all_keep, keeps_rows, sights_of, sights_stand_for_screens }
@@ -70,10 +69,10 @@ pub fn lay_out(
     exposures = machines.flat_map(machine => find_exposures(machine, jobs, changes))
     if exposures.is_empty() { return layouts }
 
-    for folder, harm in innermost_harms(exposures) {
+    for (folder, remedy) in remedies(exposures) {
       advice = advised.get(folder) else panic("only a folder with advice has changes")
-      edit layout = layouts.get(folder) else panic("a folder with advice has a layout")
-      layout = layout.withdrawn(harm, sights, folder, advice, linked)
+      layout = layouts.get(folder) else panic("a folder with advice has a layout")
+      layouts[folder] = layout.remedied(remedy, sights, folder, advice, linked)
     }
   }
 }
@@ -87,48 +86,34 @@ fn changes_in(layouts: Map<Text, Layout>) -> Map<Text, List<Placement>> {
   changes
 }
 
-// The deepest folders give way first, since the changes of those above may then be harmless.
-fn innermost_harms(exposures: [Exposure]) -> Map<Text, Harm> {
-  by_culprit = exposures.group_by(exposure => {
-    if exposure.cause is :changes_in(folder) { copy folder } else { copy exposure.folder }
-  })
-
-  deepest = by_culprit.map((folder, _) => depth_of(folder)).max()
-  var harms = Map<Text, Harm>()
-  for folder, caused in by_culprit {
-    if depth_of(folder) == deepest { harms[folder] = first_harm(folder, caused) }
-  }
-
-  harms
-}
-
-fn depth_of(folder: Str) -> Int {
-  if folder.is_empty() { 0 } else { 1 + folder.count("/") }
-}
-
-// Names the first machine, and its first file in byte order.
-fn first_harm(folder: Str, exposures: [Exposure]) -> Harm {
-  machine = exposures[0].machine
-  paths = exposures
-    .filter(exposure => exposure.machine == machine)
-    .map(exposure => join(exposure.folder, exposure.name))
-  first = paths.min_by(path => system.raw_name_bytes(path)) else panic("the machine has a file")
-  :shows_old_revision(machine, first.trim_prefix("{folder}/"))
-}
-
-// A split gives way to the survey's names, and those to no change at all.
-fn Layout.withdrawn(
+fn Layout.remedied(
   self,
-  harm: Harm,
+  remedy: Remedy,
   sights: [Sight],
   folder: Text,
   advice: Advice,
   linked: Set<Text>,
 ) -> Layout {
-  if not @is_split() { return Layout { ..self, placements: [], stopped_by: harm } }
+  harm: Harm = match remedy {
+    :withdraw(machine, path) => :shows_old_revision(machine, path)
+    :keep_names(kept) => {
+      // Another machine may list a name that's kept, and then its rows sort differently.
+      checked = checked_layout(sights, folder, keeping_names(@placements, kept), linked)
+      checked.stopped_by else return Layout { ..self, placements: checked.placements }
+    }
+  }
 
+  // A split gives way to the survey's names, and those to no change at all.
+  if not @is_split() { return Layout { ..self, placements: [], stopped_by: harm } }
   unsplit = checked_layout(sights, folder, as_advised(advice), linked)
   Layout { ..unsplit, is_unsplit: true, split_withdrawn_for: harm }
+}
+
+fn keeping_names(placements: [Placement], kept: Map<Text, Text>) -> List<Placement> {
+  placements.map(placed => {
+    machine = kept.get(placed.entry.name) else return placed
+    Placement { ..placed, name: placed.entry.name, setback: :outdated(machine) }
+  })
 }
 
 fn layout_of(

@@ -1,3 +1,4 @@
+import system
 import ./report
 import ./samples { tree_of }
 
@@ -168,4 +169,84 @@ test "a split mustn't make room for a folder that has an old revision" {
   machine = Machine { ..mill, max_rows: 3, folders_first: false }
   expect printed([machine], jobs, may_split: true)
     .ends_with("  Couldn't be split, since mill would show old/5120_r9.nc, an old revision.\n\n")
+}
+
+const rough = "4088_pump_housing_cope_rough"
+
+fn kept_line(machine: Str = "mill") -> Text {
+  "  {rough}_r9.nc: left, since {machine} would show this old revision\n"
+}
+
+test "a name is kept for the first machine that hides it, though another shows it" {
+  machines = [
+    Machine { ..mill, name: "saw" },
+    Machine { ..strict_mill, name: "router", extensions: none },
+    strict_mill,
+    Machine { ..strict_mill, name: "lathe" },
+  ]
+  expect printed(machines, with_outdated([rough]))
+    == "./\n  {rough}_r10.tap -> r10_4088_pump.tap\n{kept_line()}\n"
+}
+
+test "a name is kept if the latest revision gets no name, or must stay for a link" {
+  (nine, dated) = ("{rough}_r9.nc", "{rough}_r10_2026-11-02T10-30-55.nc")
+  expect printed([strict_mill], tree_of([nine, dated]))
+    == "./\n{kept_line()}  {dated}: found no name that suits every machine\n\n"
+
+  ten = "{rough}_r10.nc"
+  expect printed([strict_mill], tree_of([nine, ten]), [ten])
+    == "./\n  {ten}: left, because of a link\n{kept_line()}\n"
+}
+
+test "an old revision that a link needs, or whose new name would hide a file, is left for that" {
+  expect printed([strict_mill], with_outdated([rough]), ["{rough}_r9.nc"])
+    == "./\n  {rough}_r9.nc: left, because of a link\n\n"
+  expect printed([Machine { ..strict_mill, max_rows: 1 }], with_outdated([rough], ["warmup.nc"]))
+    == "./\n  Left as it is, since mill would hide a file that shows now.\n\n"
+}
+
+test "a folder is left if a name that's kept would then sort off another screen" {
+  old_file = "z_4088_pump_housing_cope_r9.nc"
+  jobs = tree_of([
+    old_file,
+    "z_4088_pump_housing_cope_r10.tap",
+    "5120_gate_bonnet_cope_rough_side.nc",
+    "6000_gate_bonnet_cope_rough_side.nc",
+  ])
+  saw = Machine { ..mill, name: "saw", max_name_length: 32, max_rows: 2 }
+  expect printed([strict_mill, saw], jobs)
+    == "./\n  Left as it is, since saw would hide a file that shows now.\n\n"
+}
+
+test "a name that's kept lets its folder be renamed" {
+  expect printed([strict_mill], with_outdated(["{acme}/{rough}"]))
+    == "./\n  {acme}/ -> acme_pumps_and_valves/\n\n{acme}/\n{kept_line()}\n"
+}
+
+test "an old revision is renamed if it would still be hidden" {
+  renamed = "  {rough}_r9.nc -> r9_4088_pump_housing.nc\n\n"
+  jobs = with_outdated(["{acme}/{rough}"])
+  expect printed([Machine { ..strict_mill, hide: ["acme*"] }], jobs).ends_with(renamed)
+  expect printed([strict_mill], jobs, [acme]).ends_with(renamed)
+  expect printed([Machine { ..strict_mill, max_rows: 1 }], with_outdated([rough], ["a.nc"]))
+    == "./\n{renamed}"
+}
+
+test "the row that one old revision gives up isn't taken by the next" {
+  jobs = ["4088", "4089", "4090", "4092"].map(number => rough.replace("4088", number))
+  tree = with_outdated(jobs, [
+    "4091_pump_housing_cope_rough_r9.nc", "4091_pump_housing_cope_rough_r8.tap",
+  ])
+  lines = printed([Machine { ..strict_mill, max_rows: 1 }], tree).lines()
+  expect lines[1..6].map(line => line.ends_with("this old revision"))
+    == [true, true, true, false, false]
+}
+
+test "a name that's kept only for a split is changed if the split is given up" {
+  jobs = with_outdated([rough, "5120"], needing_split + ["205300-0001_side.nc"])
+  machine = Machine { ..strict_mill, max_rows: 3 }
+  unsplit = printed([machine], jobs).trim_end()
+  expect unsplit.contains("{rough}_r9.nc -> ")
+  expect printed([machine], jobs, may_split: true)
+    == "{unsplit}\n  Couldn't be split, since mill would show 5120_r9.nc, an old revision.\n\n"
 }

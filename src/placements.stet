@@ -3,7 +3,7 @@ import ./suggestions { Advice }
 import ./tree { Entry, Tree, join }
 
 // Why an entry that needs a new name keeps its old one.
-pub type Setback = nameless | linked
+pub type Setback = nameless | linked | outdated(machine: Text)
 
 pub data Placement {
   entry: Entry,

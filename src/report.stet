@@ -128,9 +128,13 @@ fn layout_lines(layout: Layout) -> Text {
   var text = ""
   for placed in layout.placements {
     if placed.is_change() { text.add(change_line(placed.entry, placed.new_path())) }
-    if placed.setback == :linked {
-      text.add("  {entry_title(placed.entry)}: left, because of a link\n")
+    reason: Text = match placed.setback {
+      some(:linked) => "because of a link"
+      some(:outdated(machine)) => "since {escaped(machine)} would show this old revision"
+      some(:nameless) | none => continue
     }
+
+    text.add("  {entry_title(placed.entry)}: left, {reason}\n")
   }
 
   for placed in layout.placements {
