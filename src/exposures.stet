@@ -2,7 +2,7 @@
 // has a later revision in its folder, and no file of the latest one would show.
 import system
 import ./forecasts { Listing, forecast }
-import ./histories { History }
+import ./histories { History, Series }
 import ./machines { Machine }
 import ./placements { Placement }
 import ./tree { Entry, Tree, join }
@@ -43,8 +43,8 @@ pub fn find_exposures(
 
     if opener is none and rows.all(row => listed.has(row.name)) { continue }
     history = History(folder, entries)
-    regardless = Set.of(outdated_rows([now], history).map(row => row.name))
-    for row in outdated_rows(after, history) {
+    regardless = Set.of(outdated_rows(machine, [now], history).map(row => row.name))
+    for row in outdated_rows(machine, after, history) {
       if opener is none and listed.has(row.name) { continue }
       culprit = if opener is some(outer) and regardless.has(row.name) { outer } else { folder }
       cause: Cause = if is_too_long(machine, row) { :own_name } else { :changes_in(culprit) }
@@ -60,16 +60,35 @@ fn is_too_long(machine: Machine, file: Entry) -> Bool {
 }
 
 // The listings are those of one folder, with its own first.
-fn outdated_rows(listings: [Listing], history: History) -> List<Entry> {
+fn outdated_rows(machine: Machine, listings: [Listing], history: History) -> List<Entry> {
   sure = listings.filter(listing => listing.is_sure and listings[0].is_sure)
   current = Set.of(sure.flat_map(listing => history.current_in(listing.rows())))
-  listings.flat_map(listing => {
-    // A new subfolder may or may not get a row, but then its files show together.
-    beside = Set.of(history.current_in(if listing.is_sure { listing.rows() } else { [] }))
-    listing.rows().filter(row => {
+  listings.flat_map(listing => outdated_on(machine, listing, history, current))
+}
+
+// The latest of each series in `current` is sure to show. A new subfolder may not be, but its files
+// still show together or not at all.
+fn outdated_on(
+  machine: Machine,
+  listing: Listing,
+  history: History,
+  current: Set<Series>,
+) -> List<Entry> {
+  var found = List<Entry>(), beside = Set<Series>(), seen = 0, rows = listing.rows()
+  while not rows.is_empty() {
+    if listing.is_sure { beside.extend(history.current_in(rows)) }
+    outdated = rows.filter(row => {
       history.superseding(row).any(series => not current.has(series) and not beside.has(series))
     })
-  })
+
+    // A long name will be kept, and its row go to the next in line. Following that here saves
+    // forecasting a large folder again for each screenful.
+    seen += rows.size
+    rows = listing.queue[seen..].first_items(outdated.count(row => is_too_long(machine, row)))
+    found.append(outdated)
+  }
+
+  found
 }
 
 // What one folder has to give up. A path is the old one, from that folder.

@@ -56,3 +56,17 @@ expect_end 0 'Renamed 20000' apply shop.json crowded crowded.journal --split
 expect_end 0 'No risks found' survey shop.json crowded
 expect_end 0 'Restored 20000' undo crowded crowded.journal
 state crowded | cmp before -
+
+# Each of 10,000 old revisions would take a row that those before it gave up, so all are left.
+cat > short.json <<'END'
+{"cutting_extensions": ["nc", "tap"], "machines": [
+  {"name": "mill", "columns": 12, "extensions": ["nc"], "max_name_length": 32, "max_rows": 1}
+]}
+END
+mkdir outdated
+seq 10000 19999 | while read -r pattern; do
+  : > "outdated/${pattern}_pump_housing_cope_rough_r9.nc"
+  : > "outdated/${pattern}_pump_housing_cope_rough_r10.tap"
+done
+expect_end 1 'Renamed 0' apply short.json outdated outdated.journal
+test "$(grep -c 'r9.nc: left, since mill would show this old revision' out)" = 10000
