@@ -773,3 +773,43 @@ test "a pattern number such as V4472 isn't a later revision of V4471" with scena
   files = ["V4471_cope_1.tap", "V4472_cope_1.nc", "5120_cope_r999.nc", "5120_cope_r1000.tap"]
   expect_report(wide_mill, files, expected)
 }
+
+test "a letter in front of each name leaves a doubt about an old revision" with scenarios {
+  expected = """
+    1 risk, worst first
+
+    1. A revision shows that may be older than a hidden one
+         acme/A_4040_r2_cope_finish_cap.nc
+         acme/B_4040_r4_cope_finish_cap.tap
+       mill hides the second: its extension isn't listed
+
+    """
+
+  files = [
+    "acme/A_4040_r2_cope_finish_cap.nc", "acme/B_4040_r4_cope_finish_cap.tap",
+    "acme/C_4040_r4_drag_finish_cap.nc", "acme/D_4040_r4_cope_cap.nc",
+  ]
+  expect_report(narrow_mill, files, expected)
+}
+
+test "so does a letter on a shortened name, but not on the same revision" with scenarios {
+  expected = """
+    2 risks, worst first
+
+    1. A revision shows that may be older than a hidden one
+         acme/BA_5354_r5_drag_finish.nc
+         acme/5354_bracket_drag_finish_r6.tap
+       mill hides the second: its extension isn't listed
+
+    2. A job is invisible
+         bay/B_6000_r3_side.tap
+       mill hides it: its extension isn't listed
+
+    """
+
+  files = [
+    "acme/BA_5354_r5_drag_finish.nc", "acme/5354_bracket_drag_finish_r6.tap",
+    "acme/CA_5354_r6_cope_finish.nc", "bay/A_6000_r3_side.nc", "bay/B_6000_r3_side.tap",
+  ]
+  expect_report(narrow_mill, files, expected)
+}
