@@ -360,3 +360,56 @@ test "a file with a word that the hidden one lacks counts only if all of the pat
     expect found == "invisible_job {hidden.name("tap")}"
   }
 }
+
+// What a name starts with, and the word that's left of it once any letters are left out.
+table Front | text: Str | word: Str {
+  bare      | ""        | ""
+  one       | "N_"      | ""
+  other     | "X_"      | ""
+  two       | "BA_"     | ""
+  three     | "ZZZ_"    | ""
+  marked    | "_._C_"   | ""
+  four      | "ABCD_"   | "abcd"
+  small     | "n_"      | "n"
+  spaced    | "N "      | "n"
+  accented  | "Ä_"      | "ä"
+  twice     | "D_E_"    | "e"
+}
+
+data Lettered { front: Front, cut: Cut }
+
+fn Lettered.name(self, extension: Str) -> Text { @front.text + @cut.name(extension) }
+
+fn Lettered.words(self) -> List<Text> {
+  words = @cut.words.map(word => copy word.name) + [copy @front.word]
+  words.filter(word => not word.is_empty()).sorted()
+}
+
+test "without its letters, an invisible job may be a doubt, and no other verdict changes" (
+  shown: [Lettered; 4],
+  cut: Cut,
+) {
+  for front in Front.all {
+    hidden = Lettered { front, cut }
+    names = shown.map(other => other.name("nc")) + [hidden.name("tap")]
+    found = verdict(names.map(name => name[..]))
+
+    // Small letters are the same words, and are never left out.
+    lowered = names.map(name => name.lower_ascii())
+    with_letters = verdict(lowered.map(name => name[..]))
+
+    same = shown.filter(other => other.words() == hidden.words())
+    fewer = shown.filter(other => other.words().all(word => hidden.words().has(word)))
+    counted = if same.is_empty() { fewer } else { same }
+    if with_letters.starts_with("invisible_job")
+        and counted.map(other => other.cut.issue).max() is some(latest)
+        and latest < cut.issue {
+      expect found.cut(' ').0 == "maybe_old_revision"
+      expect counted.any(
+        other => other.cut.issue == latest and found.cut(' ').1 == other.name("nc")
+      )
+    } else {
+      expect found.lower_ascii() == with_letters
+    }
+  }
+}
