@@ -2,7 +2,7 @@
 part proofs/hidden_jobs
 
 import ./lineages { Lineage }
-import ./names { Name, parse }
+import ./names { Name, parse, parse_untagged }
 import ./places {
   Place, Reach, Scope, folder_words, folder_words_on, has_words_of, is_near, place_of, scopes_of,
 }
@@ -84,15 +84,27 @@ fn Visible.latest_of(self, family: Family, scopes: [Scope]) -> List<Job> {
   latest_among(scopes.flat_map(scope => @latest.get((family, scope)) else []))
 }
 
+// The latest of the pattern's files that have no word but these.
+fn Visible.latest_within(self, key: Text, words: [Text], scopes: [Scope]) -> List<Job> {
+  sets = @words_by_pattern.get(key) else return []
+  latest_among(
+    sets.within(Set.of(words)).flat_map(fewer => @latest_of(:worded_pattern(key, fewer), scopes))
+  )
+}
+
 // If some of the pattern's files have no word but these, only they count, so that a current drag
 // doesn't excuse an old cope.
 fn Visible.latest_of_pattern(self, key: Text, words: [Text], place: Place) -> List<Job> {
-  sets = @words_by_pattern.get(key) else return []
   scopes =
     place.scopes(if @shows(:pattern(key), :folder(place.folder)) { :own_folder } else { :tree })
-  closest =
-    sets.within(Set.of(words)).flat_map(fewer => @latest_of(:worded_pattern(key, fewer), scopes))
-  if closest.is_empty() { @latest_of(:pattern(key), scopes) } else { latest_among(closest) }
+  closest = @latest_within(key, words, scopes)
+  if closest.is_empty() { @latest_of(:pattern(key), scopes) } else { closest }
+}
+
+// Returns the first of these files, unless one of them is at the same or a later revision.
+fn older_among(shown: [Job], hidden: Revision) -> Text? {
+  if shown.any(job => hidden.is_later_than(job.revision) == false) { return none }
+  shown.first()?.path
 }
 
 // Returns the danger of hiding this name, and the file that shows in its place. `older` shows, and
@@ -124,8 +136,9 @@ fn Visible.judge(self, hidden: Name, place: Place, older: Text?) -> (Danger, Tex
   // A new revision may have been given other words, as in "4471_cope_fixed_r10".
   if hidden.pattern_key() is some(key) {
     same_pattern = @latest_of_pattern(key, hidden.word_keys(), place)
-    is_covered = same_pattern.any(job => hidden.revision.is_later_than(job.revision) == false)
-    if not is_covered and same_pattern is [job, ..] { return (:maybe_old_revision, job.path) }
+    if older_among(same_pattern, hidden.revision) is some(path) {
+      return (:maybe_old_revision, path)
+    }
   }
 
   if older is none { (:invisible_job, none) } else { (:maybe_old_revision, older) }
@@ -176,6 +189,47 @@ fn lineages_on(screens: [Screen]) -> Visible {
   }
 
   visible
+}
+
+// Gives an invisible job a second look, if none of it shows anywhere.
+fn Visible.reconsider(
+  self,
+  take verdict: (Danger, Text?),
+  job_key: Text,
+  find_older: fn() -> Text?,
+) -> (Danger, Text?) {
+  // It never makes a hidden file a spare, or lowers its risk.
+  claim result == verdict or (verdict.0 is :invisible_job and result.0 is :maybe_old_revision)
+  claim Int(result.0) <= Int(verdict.0)
+
+  if verdict.0 is not :invisible_job or @shows(:job(job_key), :tree) { return verdict }
+  if find_older() is some(path) { (:maybe_old_revision, path) } else { verdict }
+}
+
+// One screen's files, as if it were the whole tree, by their sorted words without any tag.
+fn untagged_on(screen: Screen, context: Name) -> Visible {
+  var visible = Visible {}
+  for row, entry in screen.rows {
+    if not entry.is_cutting_file() { continue }
+    name = parse_untagged(entry.name).within(context)
+    key = name.pattern_key() else continue
+    words = name.word_keys().sorted()
+    job = Job { path: join(screen.folder, entry.name), revision: name.revision, position: (0, row) }
+    visible.add(:worded_pattern(key, words), [:tree], job)
+    visible.words_by_pattern.get_or_insert(key, WordSets()).add(words)
+  }
+
+  visible
+}
+
+// Looks at the pattern's files that have the same words, or failing those, no others. Returns the
+// latest of them, if they may all be older.
+fn Visible.older_by_words(self, hidden: Name) -> Text? {
+  key = try hidden.pattern_key()
+  words = hidden.word_keys().sorted()
+  same = @latest_of(:worded_pattern(key, words), [:tree])
+  counted = if same.is_empty() { @latest_within(key, words, [:tree]) } else { same }
+  older_among(counted, hidden.revision)
 }
 
 fn Visible.add_file(edit self, scopes: [Scope], name: Name, job: Job) {
@@ -266,25 +320,25 @@ fn hidden_on(
   (context, words) = (names.parse_folder_path(screen.folder), folder_words(screen.folder))
   folder_lineage = Lineage.of_folder(screen.folder)
   var found = List<Risk>()
+  var untagged: Visible? = none  // Most screens never need it.
   for item in screen.hidden {
     if not item.entry.is_cutting_file() { continue }
     name = parse(item.entry.name, false).within(context)
     place = place_of(screen.folder, words, item.entry.name, sets, screens)
-    reach = visible.reach(:job(name.job_key()), place)
+    job_key = name.job_key()
+    reach = visible.reach(:job(job_key), place)
     older: Text? = match reach {
       :own_folder => none
       else => lineages.older_in_lineage(folder_lineage.below(item.entry.name, false), place, reach)
     }
 
-    (danger, shown) = visible.judge(name, place, older)
+    (danger, shown) = visible.reconsider(visible.judge(name, place, older), job_key, () => {
+      if untagged is none { untagged = untagged_on(screen, context) }
+      untagged?.older_by_words(parse_untagged(item.entry.name).within(context))
+    })
+
     proof the_latest_are_enough(
-      visible,
-      screens,
-      danger,
-      place,
-      item.entry.name,
-      name.job_key(),
-      name.revision,
+      visible, screens, danger, place, item.entry.name, job_key, name.revision,
     )
     prove is_fair(danger, screens, screen.folder, item.entry)
     path = join(screen.folder, item.entry.name)

@@ -413,3 +413,26 @@ test "without its letters, an invisible job may be a doubt, and no other verdict
     }
   }
 }
+
+const lettered_drag = "a/C_4040_r4_drag.nc"
+const lettered_cope = "a/B_4040_r4_cope.tap"
+
+test "letters are left out only in a file's own folder, for a pattern, if none of its job shows" {
+  expect verdict(["A_4040_r2_cope.nc", lettered_drag, lettered_cope])
+    == "invisible_job {lettered_cope}"
+  expect verdict(["A_r2_cope.nc", "B_r4_cope.tap"]) == "invisible_job B_r4_cope.tap"
+  expect verdict(["a/A_4040_r2_cope.nc", lettered_drag, lettered_cope, "far/B_4040_r4_cope.nc"])
+    == "invisible_job {lettered_cope}"
+}
+
+test "a name with a letter still takes its folder's pattern number" {
+  expect verdict(["4040 cap/A_r2_cope.nc", "4040 cap/C_r4_drag.nc", "4040 cap/B_r4_cope.tap"])
+    == "maybe_old_revision 4040 cap/A_r2_cope.nc"
+}
+
+test "capitals that are part of a revision aren't left out" {
+  expect verdict(["a/REV_4_4040_cope.nc", "a/A_4040_r2_cope.nc", lettered_cope])
+    == "invisible_job {lettered_cope}"
+  expect verdict(["a/A_4040_r2_cope.nc", lettered_drag, "a/REV_4_4040_cope.tap"])
+    == "maybe_old_revision a/A_4040_r2_cope.nc"
+}

@@ -2,16 +2,13 @@
 import ./cut_revisions { cuts_revision }
 import ./differences { Subject, subjects_by_pattern }
 import ./machines { Machine }
-import ./names { name_of }
+import ./names { hiding_marks, name_of }
 import ./plans { Look, Plan, looks_of }
 import ./tree { Entry, split_extension }
 import ./wording { Draft, Style, as_written, reword, with_pattern_first }
 
 // These can't be mistaken for a digit, or for the start of a pattern number or a revision.
 const tag_letters = "ABCDEFGHJKLMNSTUWXYZ"
-
-// A name that starts with these keeps them, since they're a common way to hide a file.
-const hiding_marks = ascii_set("._")
 
 pub data Advice {
   plan: Plan,
