@@ -61,9 +61,41 @@ fn is_too_long(machine: Machine, file: Entry) -> Bool {
 
 // The listings are those of one folder, with its own first.
 fn outdated_rows(machine: Machine, listings: [Listing], history: History) -> List<Entry> {
+  // A row whose job has a greater number is let through only beside a row that has the greatest.
+  claim every listing in listings {
+    every row in listing.rows() {
+      every series: Series {
+        result.has(row)
+          or not history.trails(row, series)
+          or any other in listings { has_latest(other, history, series) }
+      }
+    }
+  }
+
   sure = listings.filter(listing => listing.is_sure and listings[0].is_sure)
   current = Set.of(sure.flat_map(listing => history.current_in(listing.rows())))
   listings.flat_map(listing => outdated_on(machine, listing, history, current))
+}
+
+spec fn has_latest(listing: Listing, history: History, series: Series) -> Bool {
+  listing.is_sure and any row in listing.rows() { history.leads(row, series) }
+}
+
+// Whether `found` has each row that trails in its series, unless the latest of that series shows.
+spec fn has_trailing_rows(
+  found: [Entry],
+  listing: Listing,
+  history: History,
+  current: Set<Series>,
+) -> Bool {
+  every row in listing.rows() {
+    every series: Series {
+      found.has(row)
+        or not history.trails(row, series)
+        or current.has(series)
+        or has_latest(listing, history, series)
+    }
+  }
 }
 
 // The latest of each series in `current` is sure to show. A new subfolder may not be, but its files
@@ -74,12 +106,23 @@ fn outdated_on(
   history: History,
   current: Set<Series>,
 ) -> List<Entry> {
+  claim has_trailing_rows(result, listing, history, current)
+
   var found = List<Entry>(), beside = Set<Series>(), seen = 0, rows = listing.rows()
   while not rows.is_empty() {
+    invariant if seen == 0 { rows == listing.rows() and beside.is_empty() }
+    invariant if seen != 0 { has_trailing_rows(found, listing, history, current) }
+
     if listing.is_sure { beside.extend(history.current_in(rows)) }
     outdated = rows.filter(row => {
       history.superseding(row).any(series => not current.has(series) and not beside.has(series))
     })
+
+    prove if seen == 0 {
+      every series in beside { has_latest(listing, history, series) }
+    }
+
+    prove if seen == 0 { has_trailing_rows(outdated, listing, history, current) }
 
     // A long name will be kept, and its row go to the next in line. Following that here saves
     // forecasting a large folder again for each screenful.

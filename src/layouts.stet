@@ -52,6 +52,9 @@ pub fn lay_out(
   // In a folder that changes, each cutting file that a machine lists is still listed afterwards.
   claim every folder, layout in result { layout.hides_nothing(machines, jobs, folder) }
 
+  // On every machine, the changes as they finally stand are found to bring out no outdated file.
+  claim every machine in machines { find_exposures(machine, jobs, changes_in(result)).is_empty() }
+
   sights = sights_of(machines, jobs)
   advised = advice_by_folder(machines, jobs)
   var layouts = Map<Text, Layout>()
@@ -65,6 +68,9 @@ pub fn lay_out(
 
   // Giving up a change can bring out another file, so this looks again until there's none.
   loop {
+    invariant every folder, layout in layouts { layout.hides_nothing(machines, jobs, folder) }
+    invariant every folder, layout in layouts { leaves_alone(layout.placements, folder, linked) }
+
     changes = changes_in(layouts)
     exposures = machines.flat_map(machine => find_exposures(machine, jobs, changes))
     if exposures.is_empty() { return layouts }
@@ -72,7 +78,10 @@ pub fn lay_out(
     for (folder, remedy) in remedies(exposures) {
       advice = advised.get(folder) else panic("only a folder with advice has changes")
       layout = layouts.get(folder) else panic("a folder with advice has a layout")
-      layouts[folder] = layout.remedied(remedy, sights, folder, advice, linked)
+      safer = layout.remedied(remedy, sights, folder, advice, linked)
+      proof sights_stand_for_screens(sights, machines, jobs, folder, safer.placements)
+      prove safer.hides_nothing(machines, jobs, folder)
+      layouts[folder] = safer
     }
   }
 }
@@ -94,6 +103,8 @@ fn Layout.remedied(
   advice: Advice,
   linked: Set<Text>,
 ) -> Layout {
+  claim leaves_alone(result.placements, folder, linked) and result.suits(sights, folder)
+
   harm: Harm = match remedy {
     :withdraw(machine, path) => :shows_old_revision(machine, path)
     :keep_names(kept) => {
