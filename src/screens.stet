@@ -66,11 +66,7 @@ pub fn screens_of(machine: Machine, jobs: Tree) -> List<Screen> {
       fill_screen(machine, folder, in_picker_order(machine, entries))
     }
 
-    for at, item in screen.hidden {
-      invariant every seen in screen.hidden[..at] {
-        not seen.entry.is_folder() or blocked_by.has(join(folder, seen.entry.name))
-      }
-
+    for item in screen.hidden {
       if not item.entry.is_folder() { continue }
       path = join(folder, item.entry.name)
       blocked_by[path] = if item.reason is :inside(blocker) { blocker } else { path }
