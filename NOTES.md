@@ -1,7 +1,9 @@
 # Notes
 
 ## Open questions
-None.
+- Should a folder's other changes go ahead if only an outdated file's new name would hide a file? Both reasons apply, so the whole folder is left for the file that it would hide, though keeping that one name would do.
+- Which is a job's latest revision, if it has both letters and numbers? Each kind is taken to have its own. So `r9` is outdated unless `r10` shows, whether or not `revB` does, and a name with no revision is outdated unless both show.
+- Should names with no pattern number be compared without their letters? They have no pattern's files to be compared with, so `B_cope_r4.tap` beside `A_cope_r2.nc` is only an invisible job.
 
 ## Rules that must always hold
 1. Look-alike rows with different contents always rank above look-alikes with identical contents.
@@ -21,6 +23,8 @@ None.
 15. If nothing else has touched the tree, `undo` restores every name, wherever `apply` or an earlier `undo` was killed.
 16. Every cutting file that a machine showed still shows there once `apply` has finished.
 17. Neither `apply` nor `undo` changes anything outside the job tree but the journal.
+18. `apply` never brings an outdated file onto a machine that hid it.
+19. Leaving out the letters in front of names never makes a hidden file a spare, or lowers any risk.
 
 ## Other rules
 **Ranking**
@@ -40,6 +44,7 @@ None.
 - Eight digits after `P`, `PN` or `PAT` are always a pattern number, and what follows a revision's mark, as in `v20260301`, is always a revision. `HX-20260301` is the pattern number if the name has no other.
 - Files are revisions of one job if they share a pattern number and words, in any order, case, extension or folder, and whatever their dates.
 - If none of its job shows, a hidden file is compared with its pattern's shown files in its own folder, or failing those in the whole tree. If some of them have no word that it lacks, dates aside, only they count. The latest "may be older", unless one that counts is at the same or a later revision.
+- If none of its job shows, and it would be an invisible job, it's compared once more with its pattern's shown files in its own folder, without the letters in front of their names. Those that then have the same words count, or failing those, the ones with no word that it lacks, dates aside. Capitals that are part of a pattern number or a revision stay, as in `PN_12` and `REV_B`.
 - The revision decides which file of a job is later. If the revisions are the same or both absent, and the dates differ or only one name has one, the file that shows "may be older". A hidden file is a spare only if a later revision shows, or the same revision with the same date.
 - A path may have several words that may be revisions, as `4471_r10_R5.nc` and `rev10/cope_v1.nc` have, or one that's read as its pattern number, as `cope_r100.nc` has. If the hidden file would be an invisible job, it's compared with the files that differ from it only in those words. The first that differs decides, and a file that's older by it "may be older". That goes for a spare too, if its folder's path has a revision and none of its job shows in that folder.
 - A name with no pattern number or no revision takes its folder's, as in `4471/rev10/cope.nc`. A folder such as `2026` is a pattern number, and not a date. One with no pattern number takes its folder's words too. Any name with no date takes its closest dated folder's.
@@ -80,6 +85,10 @@ None.
 - A link leads only through what its target names. So with `pumps/today.nc -> cope.nc`, `pumps/` may be renamed.
 - Pushing a folder off a screen hides the cutting files that showed below it.
 - The order can't be foreseen on a machine whose order is `disk`, or in a folder that gains subfolders on one that sorts by time. A listing that's overfull after the changes then counts, unless the machine lists nothing in that folder now.
+- In such an overfull listing, any file is taken to come onto the screen, and none to be sure of a row. So it may bring out an old revision, even if the machine lists nothing there now.
+- Links and hidden files are looked at first. Then outdated files keep their names, and then folders give up their changes, deepest first. After each step, what remains is checked again, for hidden files too.
+- What's left stays left, even if a later step would have made it harmless. But a folder that gives up its split starts again from the survey's names.
+- If it takes several folders' changes to bring out an old revision, the innermost gives way.
 - A subfolder's name is taken if anything in the folder has it, in any case, even a pipe or a file that would move. It mustn't look like another new subfolder, or an existing one's old name, hidden or not.
 - In a folder that's split, what doesn't move gets the name that the survey would suggest once split. A file for which no name is found still moves, and gets both lines.
 - A folder with no file to move is treated as without `--split`, and doesn't count as unsplit.

@@ -65,8 +65,11 @@ Build it with `stet release -o out/smallscreen`. Then:
 `apply` gives files and folders the names that `survey` suggests, and prints them by their old paths. It first records them in the journal, which must be new and outside the tree. With nothing to rename, it writes none. Files and existing subfolders keep their modification times, so run it as the folders' owner. `--dry-run` prints the same, and writes nothing.
 - A symbolic link is left, and so is anything that a link in the tree leads to or through. Links from outside the tree aren't seen. One that's broken or leads outside can't be surveyed, so it stops `apply` before any change.
 - New names sort differently, so a folder is left as it is if its changes would hide a cutting file that a machine shows. Where the order can't be foreseen, as with `"disk"`, any overfull listing counts.
+- It never brings an outdated file onto a machine that hides it. A file is outdated there if its job has a later revision in the same folder, and no file of the latest one would show after the changes. That's judged by the old paths, and **a later revision in another folder isn't looked for.** An outdated file that already shows is renamed like any other. One that can be reached only through a link to its folder counts as hidden, before and after.
+  - If the file's own name is too long for that machine, it keeps it, and gets the line `NAME: left, since mill would show this old revision`. In a split it still moves.
+  - If a folder's changes would still bring it out, none of them is made, and the folder's line is `Left as it is, since mill would show PATH, an old revision.`
 
-`--split` also splits each folder that the survey advises splitting. Each cutting file with its own pattern number moves to a new subfolder for that number, and gets the name that the survey would suggest there. If a subfolder's name is taken or would look like another folder's, or the split would hide a file or move what a link needs, the folder is treated as without `--split`, and ends with `Couldn't be split.`
+`--split` also splits each folder that the survey advises splitting. Each cutting file with its own pattern number moves to a new subfolder for that number, and gets the name that the survey would suggest there. If a subfolder's name is taken or would look like another folder's, or the split would hide a file or move what a link needs, the folder is treated as without `--split`, and ends with `Couldn't be split.` The same goes for a split that would still bring out an outdated file, and then that line names the machine and the file.
 
 `undo` puts back each name, keeping any edits since, and removes the new folders if they're empty. It lists what's gone, or whose old name is now taken, and goes on with the rest. It can be repeated, and works after either command was killed. But a kill can leave one folder with a new modification time, or a hidden, unfinished journal beside where the real one would be. On NFS, or if the power fails during a split or its undoing, a file may be left with both of its names. `undo` never deletes a file, so it lists the new name for you to remove.
 
@@ -97,6 +100,8 @@ A revision is written as `r10`, `v10`, `ver10`, `version10`, `rev10`, `revision1
 - Other times, such as `10.30`, or any time in a name with no pattern number before its date. `4471-02-11-2026-10-30` has no time either, since it's read as `4471-02-11` and a date. Write `4471_02-11-2026-10-30` instead.
 - A revision that isn't read, such as `rev_III`, `iss10` or `鋳型r10`, or `r1000` where it's taken for the pattern number.
 
+A suggested name may start with letters, as `N_4040_r2_cope.nc` and `X_4040_r4_cope.tap` do. A letter may also mean something, so those are different jobs. But if none of a hidden file's job shows, and it would be an invisible job, it's compared again without any one to three ASCII capitals and `_` that start a file's name, after any `.` or `_`. That can only find that a revision "may be older", and looks only at its pattern's files in its own folder. So such letters can still conceal an old revision that's in another folder, or that has no pattern number.
+
 A spare is a hidden file whose same or later revision shows. That's judged by names alone, so their contents may differ. The file that shows has to be near it, which means that its folders' names have no word that the hidden file's path lacks. So a hidden `backup/pumps/4471_r10.tap` is a spare of `pumps/4471_r10.nc`, but `cope/4471_r10.tap` is no spare of `drag/4471_r10.nc`. Nearness counts only within a job, and not among files that share only a pattern number. So if `cope/4471_r9.nc` and `drag/4471_r10.nc` show, a hidden `cope/new/4471_fixed_r10.tap` is only an invisible job.
 
 NOTES.md says in full how pattern numbers, revisions and dates are read, how risks are ranked, and how names are suggested.
@@ -109,6 +114,7 @@ The proofs start from the tree and the digests as they were read from the disk, 
 - Each cutting file that a screen hides gets a risk, which names the file, the machine and the reason.
 - Revision ten counts as later than nine, and so on for any numbers. A hidden file is compared with its job's listed files in its own folder, or failing those with the near ones, or failing those with the rest of the tree. If there are some, and its number is above all of theirs, the risk is an old revision. If one of theirs is above its own, it's a spare, or an invisible job if none of them is near. But one in another folder may leave a doubt instead, if the hidden file's folders have a revision too. When it does is only tested, and so is comparing the other words of a path that may be revisions. Which files are one job, which of them the risk names, and the verdicts for letters, minor parts, equal numbers, dates and files that share only a pattern number are only tested.
 - A hidden file is never called a spare of one whose folders have a word that its own path lacks, as the program reads their words. Finding a path's words is only tested.
+- Comparing a hidden file again without its letters leaves its risk as it was, or turns an invisible job into a revision that may be older. So it never makes a spare, or lowers a risk. When it finds a doubt is only tested.
 - Each listed cutting file, or folder that leads to one, whose row is drawn like another on its screen gets a risk that names all of those rows. Their contents "differ" just if two of them are known to, by their files' sizes, SHA-256 digests or, below a folder, names. Otherwise they're "identical" just if every file was read. No other risk is of those kinds. Finding the files below a folder is only tested, and so is that every file which is needed gets read.
 - Each such row whose revision is found to be cut short gets a risk, for that or as a look-alike.
 - The kinds of risk are ranked in order, so look-alikes with different contents come above those with identical contents. The order within a kind is only tested.
@@ -129,6 +135,7 @@ That the search finds a name, the order of its parts, and the advice to split a 
 - `apply` changes nothing in the tree if listing it left a gap, or before the journal is saved.
 - No change is planned for a path that's found to be needed by a link. Finding those is only tested.
 - In a folder that changes, each cutting file that a machine lists is still listed at the place that's planned for it, because each plan is checked as the program runs. That the plan covers every file, that the folders above still show, that the order is foreseen rightly, and that the disk ends up as planned are only tested.
+- The plan is checked for outdated files as the program runs, and the one that's carried out has passed on every machine. Given a folder's foreseen rows, a file with a numbered revision counts as outdated if its job has a greater number there, unless a row has the greatest. Foreseeing the rows, which folders and files come newly onto a screen, which files are one job, and the other kinds of revision are only tested. So is what's left, and that the rest goes ahead.
 
 Which files a split moves, and all that `undo` restores, are only tested.
 
@@ -140,6 +147,6 @@ Which files a split moves, and all that `undo` restores, are only tested.
 
 **The tests** compare the risks with a plain model's, on generated trees with many forms of name and every setting of a machine. They check the suggested names against that model too, which reads names and draws rows by itself. That the dates which are read never conceal an old revision is tested with each form at each place in a name. The same is tested of generated times, in every form. Other tests check the printed reports, and run the built program on links, pipes, names that aren't UTF-8, a folder of 20,000 look-alikes and a job in 10,000 folders.
 
-`apply` and `undo` are tested on generated trees, where every cutting file that showed has to show afterwards, and every name and time has to come back. They're also tested with simulated kills, power cuts and disk failures, with two runs at once, and on a real disk with 20,000 files.
+`apply` and `undo` are tested on generated trees, where every cutting file that showed has to show afterwards, no file may come onto a screen without the latest of its job, and every name and time has to come back. They're also tested with simulated kills, power cuts and disk failures, with two runs at once, and on a real disk with 20,000 files.
 
 The compiler checks that the only changes the code can make are to save a file under a free name, rename to a free name, make a folder, remove an empty one, and set metadata such as a time. So it has no way to overwrite, delete or write to an existing file. The one exception is a disk with neither hard links nor a rename that refuses to replace, where a file that arrives at the very instant of a rename could be replaced. The limits in package.stet, which are enforced at run time too, keep it to the paths that it's given.
