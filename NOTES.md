@@ -1,9 +1,8 @@
 # Notes
 
 ## Open questions
-- Should a folder's other changes go ahead if only an outdated file's new name would hide a file? Both reasons apply, so the whole folder is left for the file that it would hide, though keeping that one name would do.
-- Which is a job's latest revision, if it has both letters and numbers? Each kind is taken to have its own. So `r9` is outdated unless `r10` shows, whether or not `revB` does, and a name with no revision is outdated unless both show.
-- Should names with no pattern number be compared without their letters? They have no pattern's files to be compared with, so `B_cope_r4.tap` beside `A_cope_r2.nc` is only an invisible job.
+- Should a sheet follow if a machine lists it, and would draw it just like its cutting file? It does, since the ticket asks for matching names, and rule 6 is about the names that `survey` suggests. But `survey` then reports the two as look-alikes, and the next `apply` renames them again.
+- Should a folder's changes go ahead if they'd be harmless only with its sheets following? Cutting files get the names that they'd get with no `sheet_extensions`, so that folder is still left, or not split.
 
 ## Rules that must always hold
 1. Look-alike rows with different contents always rank above look-alikes with identical contents.
@@ -25,6 +24,8 @@
 17. Neither `apply` nor `undo` changes anything outside the job tree but the journal.
 18. `apply` never brings an outdated file onto a machine that hid it.
 19. Leaving out the letters in front of names never makes a hidden file a spare, or lowers any risk.
+20. Once `apply` has finished, each sheet is beside its cutting file under a matching name, or the output says that it was left.
+21. `sheet_extensions` changes nothing but what `apply` does with sheets.
 
 ## Other rules
 **Ranking**
@@ -56,7 +57,7 @@
 - Extensions, `hide` patterns and sorting ignore case.
 - A folder never looks like a file. Look-alike folders are identical if the cutting files below them match in names and bytes. If one holds a link to a folder, or anything that can't be examined, it can't be compared.
 - A revision is cut short if a row shows some of its digits and letters but not all, counting those of a minor part, and not the mark, such as `r` or `rev`. Every word that may be a revision counts, as both do in `4471_r10_R12`, and as `r100` does where it's read as the pattern number. A lone letter with a number of 1000 or more counts only if it's read as the revision. That's reported for listed cutting files and folders that lead to one, except on a machine where the row is a look-alike.
-- Other files take up rows, but are reported only if they look like a cutting file, and are never renamed.
+- Other files take up rows, but are reported only if they look like a cutting file. No name is suggested for them.
 - A link is followed while it stays in the tree. A link to a folder takes a row, but what's in it is surveyed only under its real path, and counts as hidden if that path is. A link that's broken or leads outside is listed as not surveyed.
 - Pipes, sockets and devices take no row. FAT's hidden attribute isn't read.
 - In a report's file names, a backslash, a control or invisible character, or a byte that isn't UTF-8 is written as `\xNN`.
@@ -86,6 +87,8 @@
 - Pushing a folder off a screen hides the cutting files that showed below it.
 - The order can't be foreseen on a machine whose order is `disk`, or in a folder that gains subfolders on one that sorts by time. A listing that's overfull after the changes then counts, unless the machine lists nothing in that folder now.
 - In such an overfull listing, any file is taken to come onto the screen, and none to be sure of a row. So it may bring out an old revision, even if the machine lists nothing there now.
+- Lettered and numbered revisions each have a latest. So `r9` is outdated unless `r10` shows, whether or not `revB` does, and a name with no revision is outdated unless both show.
+- A folder is left for the file that it would hide even if only an outdated file's new name would hide it.
 - Links and hidden files are looked at first. Then outdated files keep their names, and then folders give up their changes, deepest first. After each step, what remains is checked again, for hidden files too.
 - What's left stays left, even if a later step would have made it harmless. But a folder that gives up its split starts again from the survey's names.
 - If it takes several folders' changes to bring out an old revision, the innermost gives way.
@@ -95,6 +98,13 @@
 - A journal that exists or is inside the tree is refused even in a dry run, or with nothing to rename. Only a run that writes the journal finds out whether it can be written.
 - A change fails if a pipe, a socket or a device has the new name, or if a subfolder's modification time can't be set, as when it's another user's. The top folder keeps its time if that's allowed.
 - A run that stops at a failed change prints no changes. Runs of `apply` and `undo` on one tree take turns.
+
+**Sheets**
+- Sheets are placed last, so none of them ever stops a cutting file's change, or a split.
+- A sheet that's a link, or that a link leads to, can't follow, and gets the same line as any other that can't.
+- Nor can one whose new name has more than 255 bytes, or is taken in any case, even by a pipe or by a sheet that moves away. If two cutting files' sheets want one name, the first in the order of the old names gets it. `X.pdf` and `X.PDF` both follow `X.nc`.
+- For rules 16 and 18, a sheet that takes a row can't follow if that would push a cutting file off a screen, or bring out an old revision. Enough of the sheets that would do so are left, the last by their old names first. If they would push off the latest revision that lets an old one show, they may push off no cutting file of that folder.
+- A sheet follows even if a machine then hides the sheet itself.
 
 **Undoing**
 - The journal isn't tied to the tree's path, and `undo` only reads it.
