@@ -556,3 +556,31 @@ test "a folder's shorter name mustn't bring out an old revision" with scenarios 
     expect read_file("names.journal") is none
   })
 }
+
+fn describe_sheets(extensions: Str = `"pdf", "txt"`, machine: Str = mill) {
+  lists = `"cutting_extensions": ["nc", "tap"], "sheet_extensions": [` + extensions + "]"
+  write_file("shop.json", "\{{lists}, \"machines\": [{machine}]}")
+}
+
+test "an extension can't be both a sheet's and a cutting file's, or have a dot" with scenarios {
+  with_jobs(acme, scene: () => {
+    before = contents()
+    describe_sheets(`"pdf", "TAP"`)
+    expect run_command(apply)
+      == refusal("shop.json: an extension is in both cutting_extensions and sheet_extensions")
+
+    describe_sheets(`".pdf"`)
+    outcome = run_command(apply)
+    expect outcome.exit_code == 2 and outcome.stderr.contains("sheet_extensions")
+    expect contents() == before
+  })
+}
+
+test "survey and show take no notice of sheets" with scenarios {
+  with_jobs(acme + acme.map(path => path.replace(".nc", ".pdf")), scene: () => {
+    command = "{each("survey", "show")} shop.json jobs"
+    before = run_command(command)
+    describe_sheets()
+    expect run_command(command) == before
+  })
+}

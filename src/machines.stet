@@ -34,8 +34,14 @@ pub data Machine {
   where not name.is_blank(), "a machine needs a name",
     width(cut_mark) < columns, "cut_mark leaves no room for a name"
 
-pub data Shop { cutting_extensions: List<Extension>, machines: List<Machine> }
+pub data Shop {
+  cutting_extensions: List<Extension>,
+  sheet_extensions: List<Extension> = [],
+  machines: List<Machine>,
+}
   where not cutting_extensions.is_empty(), "list at least one of cutting_extensions",
+    not sheet_extensions.any(extension => is_among(extension, cutting_extensions)),
+    "an extension is in both cutting_extensions and sheet_extensions",
     not machines.is_empty(), "describe at least one machine",
     has_distinct_names(machines), "two machines have the same name"
 
@@ -46,7 +52,10 @@ fn has_distinct_names(machines: [Machine]) -> Bool {
 }
 
 pub fn has_extension(name: Str, extensions: [Extension]) -> Bool {
-  own = split_extension(name, false).1.trim_prefix(".")
+  is_among(split_extension(name, false).1.trim_prefix("."), extensions)
+}
+
+fn is_among(own: Str, extensions: [Extension]) -> Bool {
   extensions.any(extension => unicode.equals_no_case(extension, own))
 }
 
