@@ -584,3 +584,110 @@ test "survey and show take no notice of sheets" with scenarios {
     expect run_command(command) == before
   })
 }
+
+test "sheets get their cutting files' names, and undo takes them back" with scenarios {
+  expected = """
+    pumps/
+      4471_housing_cope_r1.nc -> cope_4471_r1_housing.nc
+      4471_housing_cope_r1.pdf -> cope_4471_r1_housing.pdf
+      4471_housing_drag_r1.TXT -> drag_4471_r1_housing.TXT
+      4471_housing_drag_r1.nc -> drag_4471_r1_housing.nc
+      4471_housing_drag_r1.pdf -> drag_4471_r1_housing.pdf
+
+    Renamed 5
+
+    """
+
+  files: List<Text> = [
+    "pumps/4471_housing_cope_r1.nc", "pumps/4471_housing_cope_r1.pdf",
+    "pumps/4471_housing_cope_r1.jpg", "pumps/4471_housing_drag_r1.nc",
+    "pumps/4471_housing_drag_r1.TXT", "pumps/4471_housing_drag_r1.pdf",
+    "pumps/4471_housing_core_r1.pdf", "pumps/4471_Housing_cope_r1.txt", "valves/5120_r1.nc",
+    "valves/5120_r1.pdf", "valves/4471_housing_cope_r1.pdf",
+  ]
+  with_jobs(files, scene: () => {
+    describe_sheets()
+    before = contents()
+    expect run_command("{apply} --dry-run")
+      == CommandResult { stdout: expected.replace("Renamed", "Would rename") }
+    expect run_command(apply) == CommandResult { stdout: expected }
+    expect read_file("jobs/pumps/drag_4471_r1_housing.TXT") == "G1 X4\n"
+    expect run_command(undo) == CommandResult { stdout: "Restored 5\n" }
+    expect contents() == before
+  })
+}
+
+test "sheets move with their cutting files in a split" with scenarios {
+  expected = """
+    acme/
+      104471-0001_housing_cope_r1.nc -> 104471-0001/cope_104471-0001_r1_housing.nc
+      104471-0001_housing_cope_r1.pdf -> 104471-0001/cope_104471-0001_r1_housing.pdf
+      104471-0001_housing_drag_r1.nc -> 104471-0001/drag_104471-0001_r1_housing.nc
+      5120_r1.nc -> 5120/5120_r1.nc
+      5120_r1.pdf -> 5120/5120_r1.pdf
+      5120_r1.tap -> 5120/5120_r1.tap
+
+    Renamed 6
+
+    """
+
+  files: List<Text> = [
+    "acme/104471-0001_housing_cope_r1.nc", "acme/104471-0001_housing_cope_r1.pdf",
+    "acme/104471-0001_housing_drag_r1.nc", "acme/5120_r1.nc", "acme/5120_r1.tap",
+    "acme/5120_r1.pdf", "acme/5120_r2.pdf", "acme/warmup.nc", "acme/warmup.txt",
+  ]
+  with_jobs(files, scene: () => {
+    describe_sheets()
+    before = contents()
+    expect run_command("{apply} --split") == CommandResult { stdout: expected }
+    expect read_file("jobs/acme/5120/5120_r1.pdf") == "G1 X5\n"
+    expect run_command(undo) == CommandResult { stdout: "Restored 6\n" }
+    expect contents() == before
+  })
+}
+
+test "a sheet is left if the cutting files that share it part ways" with scenarios {
+  expected = """
+    pumps/
+      4471_housing_cope_r1.nc -> cope_4471_r1_housing.nc
+      4471_housing_cope_r1.pdf: left, since it can't follow its cutting file
+      4471_housing_drag_r1.nc -> drag_4471_r1_housing.nc
+      4471_housing_drag_r1.pdf -> drag_4471_r1_housing.pdf
+
+    Renamed 3
+
+    """
+
+  files: List<Text> = [
+    "pumps/4471_housing_cope_r1.nc", "pumps/4471_housing_cope_r1.tap",
+    "pumps/4471_housing_cope_r1.pdf", "pumps/4471_housing_drag_r1.nc",
+    "pumps/4471_housing_drag_r1.pdf",
+  ]
+  with_jobs(files, scene: () => {
+    describe_sheets()
+    expect run_command(apply) == CommandResult { exit_code: 1, stdout: expected }
+    expect read_file("jobs/{files[2]}") == "G1 X2\n"
+  })
+}
+
+test "a sheet stays, with no line, if its cutting file does" with scenarios {
+  expected = """
+    acme/
+      4088_pump_housing_cope_rough_r9.nc: left, since mill would show this old revision
+      4088_pump_housing_drag_rough_r9.nc -> drag_r9_4088_pump_housing.nc
+      4088_pump_housing_drag_rough_r9.pdf -> drag_r9_4088_pump_housing.pdf
+
+    Renamed 2
+
+    """
+
+  files: List<Text> = [
+    "acme/4088_pump_housing_cope_rough_r9.nc", "acme/4088_pump_housing_cope_rough_r9.pdf",
+    "acme/4088_pump_housing_cope_rough_r10.tap", "acme/4088_pump_housing_drag_rough_r9.nc",
+    "acme/4088_pump_housing_drag_rough_r9.pdf",
+  ]
+  with_jobs(files, scene: () => {
+    describe_sheets(machine: mill_with(`"max_name_length": 32`))
+    expect run_command(apply) == CommandResult { exit_code: 1, stdout: expected }
+  })
+}

@@ -1,7 +1,8 @@
 // Decides what `apply` does in each folder.
 import ./exposures { Remedy, find_exposures, remedies }
-import ./machines { Machine }
+import ./machines { Extension, Machine }
 import ./placements { Placement, as_advised }
+import ./sheets { following, stranding, without_free_names }
 import ./sights { Sight, all_keep, keeps_rows, sights_of, sights_stand_for_screens }
 import ./splits { moves_in_a_split, split }
 import ./suggestions { Advice }
@@ -45,6 +46,7 @@ pub fn lay_out(
   jobs: Tree,
   linked: Set<Text>,
   may_split: Bool = false,
+  sheet_extensions: [Extension] = [],
 ) -> Map<Text, Layout> {
   // Nothing that a link needs is renamed or moved.
   claim every folder, layout in result { leaves_alone(layout.placements, folder, linked) }
@@ -73,7 +75,7 @@ pub fn lay_out(
 
     changes = changes_in(layouts)
     exposures = machines.flat_map(machine => find_exposures(machine, jobs, changes))
-    if exposures.is_empty() { return layouts }
+    if exposures.is_empty() { break }
 
     for (folder, remedy) in remedies(exposures) {
       advice = advised.get(folder) else panic("only a folder with advice has changes")
@@ -84,6 +86,39 @@ pub fn lay_out(
       layouts[folder] = safer
     }
   }
+
+  if sheet_extensions.is_empty() { return layouts }
+  with_sheets(layouts, jobs, linked, sheet_extensions)
+}
+
+// The other changes are settled, and are harmless if every sheet stays, so only sheets give way.
+fn with_sheets(
+  settled: Map<Text, Layout>,
+  jobs: Tree,
+  linked: Set<Text>,
+  extensions: [Extension],
+) -> Map<Text, Layout> {
+  var layouts = Map<Text, Layout>()
+  for folder, layout in settled {
+    rowless = jobs.rowless.get(folder) else []
+    layouts[folder] = layout.followed(folder, extensions, rowless, linked)
+  }
+
+  layouts
+}
+
+fn Layout.followed(
+  self,
+  folder: Text,
+  extensions: [Extension],
+  rowless: [Text],
+  linked: Set<Text>,
+) -> Layout {
+  var placements = following(@placements, extensions)
+  names = placements.map(placed => placed.entry.name)
+  placements = stranding(placements, Set.of(names.filter(name => linked.has(join(folder, name)))))
+  placements = stranding(placements, without_free_names(placements, rowless))
+  Layout { ..self, placements }
 }
 
 fn changes_in(layouts: Map<Text, Layout>) -> Map<Text, List<Placement>> {

@@ -125,7 +125,7 @@ fn apply(shop: Shop, top: Path, journal: Path, options: Apply) -> Output {
     return Output { sections: [], gaps, gaps_message }
   }
 
-  layouts = lay_out(shop.machines, jobs, linked, options.split)
+  layouts = lay_out(shop.machines, jobs, linked, options.split, shop.sheet_extensions)
   if not options.dry_run { renamer.carry_out(top, layouts, journal) }
 
   verb = if options.dry_run { "Would rename" } else { "Renamed" }

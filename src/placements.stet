@@ -2,8 +2,9 @@
 import ./suggestions { Advice }
 import ./tree { Entry, Tree, join }
 
-// Why an entry that needs a new name keeps its old one.
-pub type Setback = nameless | linked | outdated(machine: Text)
+// Why an entry that needs a new name keeps its old one. A stranded sheet can't follow its cutting
+// file.
+pub type Setback = nameless | linked | outdated(machine: Text) | stranded
 
 pub data Placement {
   entry: Entry,

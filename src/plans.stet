@@ -7,7 +7,7 @@ import ./names { Name, name_of, parse }
 import ./numbers { NaturalKey }
 import ./tree { Entry }
 
-const max_name_bytes = 255  // Linux's limit
+pub const max_name_bytes = 255  // Linux's limit
 
 // A machine's position, and a row on that machine.
 pub type Look = (Int, Text)

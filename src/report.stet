@@ -131,6 +131,7 @@ fn layout_lines(layout: Layout) -> Text {
     reason: Text = match placed.setback {
       some(:linked) => "because of a link"
       some(:outdated(machine)) => "since {escaped(machine)} would show this old revision"
+      some(:stranded) => "since it can't follow its cutting file"
       some(:nameless) | none => continue
     }
 

@@ -1,5 +1,5 @@
 // Machines and entries for the other tests.
-import ./machines { Machine }
+import ./machines { Machine, has_extension }
 import ./tree { Entry, Tree }
 
 pub const mill = Machine { name: "mill", columns: 8 }
@@ -19,5 +19,16 @@ pub fn tree_of(paths: [Str]) -> Tree {
     }
   }
 
+  jobs
+}
+
+// Likewise, but only .nc and .tap are cutting files.
+pub fn shop_tree(paths: [Text]) -> Tree {
+  var jobs = tree_of(paths.map(path => path[..]))
+  for _, edit entries in jobs.folders {
+    for edit entry in entries { entry.is_work = has_extension(entry.name, ["nc", "tap"]) }
+  }
+
+  jobs.mark_work_folders()
   jobs
 }

@@ -1,0 +1,88 @@
+// Takes a folder's setup sheets along with their cutting files.
+import system
+import unicode
+import ./machines { Extension, has_extension }
+import ./placements { Placement }
+import ./plans { max_name_bytes }
+import ./tree { Entry, split_extension }
+
+fn stem_of(name: Str) -> Str { split_extension(name, false).0 }
+
+// Whether the entry is a sheet, given a cutting file with the same stem.
+fn may_be_sheet(entry: Entry, extensions: [Extension]) -> Bool {
+  not entry.is_work and not entry.is_folder() and has_extension(entry.name, extensions)
+}
+
+// Where the cutting files that share a stem end up.
+type Destination = together(subfolder: Text, stem: Text) | apart
+
+fn destinations_by_stem(placements: [Placement]) -> Map<Text, Destination> {
+  var destinations = Map<Text, Destination>()
+  for placed in placements {
+    if not placed.entry.is_cutting_file() { continue }
+    own: Destination = :together(placed.subfolder, stem_of(placed.name))
+    edit common = destinations.get_or_insert(stem_of(placed.entry.name), own)
+    if common != own { common = :apart }
+  }
+
+  destinations
+}
+
+// Gives each sheet its cutting file's new name and folder, whether or not it can have them.
+pub fn following(placements: [Placement], extensions: [Extension]) -> List<Placement> {
+  destinations = destinations_by_stem(placements)
+  placements.map(placed => {
+    entry = placed.entry
+    if not may_be_sheet(entry, extensions) { return placed }
+    (old_stem, extension) = split_extension(entry.name, false)
+    destination = destinations.get(old_stem) else return placed
+    match destination {
+      :together(subfolder, stem) => Placement { entry, name: stem + extension, subfolder }
+      :apart => stranded(entry)
+    }
+  })
+}
+
+fn stranded(sheet: Entry) -> Placement {
+  Placement { entry: sheet, name: sheet.name, setback: :stranded }
+}
+
+// Whether it's a sheet that changes. Nothing else does, unless an operator would look for it.
+pub fn is_follower(placed: Placement) -> Bool { not placed.entry.is_work and placed.is_change() }
+
+// Leaves the sheets that have these old names, if they were to change.
+pub fn stranding(placements: [Placement], names: Set<Text>) -> List<Placement> {
+  placements.map(placed => {
+    if is_follower(placed) and names.has(placed.entry.name) {
+      stranded(placed.entry)
+    } else {
+      placed
+    }
+  })
+}
+
+// Returns the old names of the sheets whose new ones are too long, or taken. As in a plan, an old
+// name stays taken, and case makes no difference. `rowless` has the folder's other names.
+pub fn without_free_names(placements: [Placement], rowless: [Text]) -> Set<Text> {
+  var taken = Set.of(rowless.map(name => unicode.fold_simple(name)))
+  for placed in placements {
+    taken.add(unicode.fold_simple(placed.entry.name))
+    taken.add(unicode.fold_simple(placed.subfolder))
+    if not is_follower(placed) { taken.add(unicode.fold_simple(placed.new_path())) }
+  }
+
+  // One cutting file's sheets take their names together, since X.pdf and X.PDF already coexist.
+  var refused = Set<Text>()
+  followers = placements.filter(placed => is_follower(placed))
+  for _, sheets in followers.group_by(sheet => copy stem_of(sheet.entry.name)) {
+    paths = sheets.map(sheet => unicode.fold_simple(sheet.new_path()))
+    for at, sheet in sheets {
+      is_too_long = system.raw_name_bytes(sheet.name).size > max_name_bytes
+      if is_too_long or taken.has(paths[at]) { refused.add(sheet.entry.name) }
+    }
+
+    taken.extend(paths)
+  }
+
+  refused
+}

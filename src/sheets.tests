@@ -1,0 +1,94 @@
+import ./layouts { lay_out }
+import ./machines { Machine }
+import ./report
+import ./samples { file, shop_tree }
+import ./tree { Tree }
+
+const mill = Machine { name: "mill", columns: 12, upper_case: true, extensions: ["nc"] }
+
+// Names that differ only in their extensions look different here, so two files may get one stem.
+const router = Machine { name: "router", columns: 12, extension_style: :kept }
+
+fn lines(
+  jobs: Tree,
+  machine: Machine = mill,
+  linked: [Text] = [],
+  extensions: [Extension] = ["pdf", "txt"],
+) -> List<Text> {
+  printed = report.layouts(lay_out([machine], jobs, Set.of(linked), true, extensions))
+  printed.lines().filter_map(line => line.strip_prefix("  ").map(rest => copy rest))
+}
+
+const cope = "4471_housing_cope_r1"
+const drag = "4471_housing_drag_r1"
+const new_cope = "cope_4471_r1_housing"
+const new_drag = "drag_4471_r1_housing"
+
+fn with_pair(others: [Text]) -> Tree { shop_tree(["{cope}.nc", "{drag}.nc"] + others) }
+
+fn left(name: Str) -> Text { "{name}: left, since it can't follow its cutting file" }
+
+// The cope's sheet is left, and all else goes ahead.
+fn with_one_left() -> List<Text> {
+  [
+    "{cope}.nc -> {new_cope}.nc",
+    left("{cope}.pdf"),
+    "{cope}.txt -> {new_cope}.txt",
+    "{drag}.nc -> {new_drag}.nc",
+  ]
+}
+
+test "a sheet is left if anything has its new name, in any case" {
+  sheets: List<Text> = ["{cope}.pdf", "{cope}.txt"]
+  other = each("{new_cope}.pdf", "Cope_4471_r1_housing.PDF")
+  expect lines(with_pair(sheets + [other]), router) == with_one_left()
+
+  var jobs = with_pair(sheets)
+  jobs.rowless[""] = [other]
+  expect lines(jobs, router) == with_one_left()
+}
+
+test "a sheet that a link needs is left, and one whose cutting file a link needs stays" {
+  jobs = with_pair(["{cope}.pdf", "{cope}.txt"])
+  expect lines(jobs, linked: ["{cope}.pdf"]) == with_one_left()
+  expect lines(jobs, linked: ["{cope}.nc", "{cope}.pdf"])
+    == ["{cope}.nc: left, because of a link", "{drag}.nc -> {new_drag}.nc"]
+}
+
+test "a sheet that a link needs doesn't stop a split" {
+  jobs = shop_tree(["205300-0001_cope.nc", "205300-0001_drag.nc", "6000.nc", "6000.pdf"])
+  expect lines(jobs, linked: ["6000.pdf"])[2..] == ["6000.nc -> 6000/6000.nc", left("6000.pdf")]
+}
+
+test "a folder is no sheet, and has none" {
+  expect lines(with_pair(["{cope}.pdf/a.jpg"])) == lines(with_pair([]))
+  folders: List<Text> = ["customer_acme_pumps/a.nc", "customer_acme_valves/a.nc"]
+  expect lines(shop_tree(folders + ["customer_acme_pumps.pdf"])) == lines(shop_tree(folders))
+}
+
+test "sheets whose extensions differ only in case both follow, and so may one with none" {
+  expect lines(with_pair([cope, "{cope}.PDF", "{cope}.pdf"]), extensions: ["Pdf", ""])[..4]
+    == ["", ".PDF", ".nc", ".pdf"].map(end => "{cope}{end} -> {new_cope}{end}")
+}
+
+test "a shared sheet follows cutting files that get one name" {
+  jobs = with_pair(["{cope}.pdf", "{cope}.tap", "{drag}.tap"])
+  expect lines(jobs, router)[..3]
+    == ["nc", "pdf", "tap"].map(end => "{cope}.{end} -> {new_cope}.{end}")
+}
+
+test "of two sheets that want one name, the first gets it, unless a link needs that one" {
+  other = "4471 housing cope r1"
+  jobs = with_pair(["{cope}.pdf", "{other}.pdf", "{other}.tap", "4471 housing drag r1.tap"])
+  expect lines(jobs, router).filter(line => line.contains(".pdf"))
+    == ["{other}.pdf -> {new_cope}.pdf", left("{cope}.pdf")]
+  expect lines(jobs, router, ["{other}.pdf"]).filter(line => line.contains(".pdf"))
+    == [left("{other}.pdf"), "{cope}.pdf -> {new_cope}.pdf"]
+}
+
+test "a sheet is left if its new name would be too long for the disk" {
+  (size, is_left) = each((251, false), (252, true))
+  sheet = Placement { entry: file("a.pdf"), name: "x".repeat(size) + ".pdf" }
+  follower = Placement { ..sheet, entry: Entry { ..sheet.entry, is_work: false } }
+  expect without_free_names([follower], []).has("a.pdf") == is_left
+}
