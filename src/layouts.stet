@@ -1,8 +1,9 @@
 // Decides what `apply` does in each folder.
 import ./exposures { Remedy, find_exposures, remedies }
 import ./machines { Extension, Machine }
+import ./margins { Pins, over_margins }
 import ./placements { Placement, as_advised }
-import ./sheets { following, stranding, without_free_names }
+import ./sheets { following, is_follower, stranding, without_free_names }
 import ./sights { Sight, all_keep, keeps_rows, sights_of, sights_stand_for_screens }
 import ./splits { moves_in_a_split, split }
 import ./suggestions { Advice }
@@ -88,20 +89,28 @@ pub fn lay_out(
   }
 
   if sheet_extensions.is_empty() { return layouts }
-  with_sheets(layouts, jobs, linked, sheet_extensions)
+  with_sheets(layouts, sights, jobs, linked, sheet_extensions)
 }
 
 // The other changes are settled, and are harmless if every sheet stays, so only sheets give way.
 fn with_sheets(
   settled: Map<Text, Layout>,
+  sights: [Sight],
   jobs: Tree,
   linked: Set<Text>,
   extensions: [Extension],
 ) -> Map<Text, Layout> {
+  pins = sights.map(sight => Pins(sight))
   var layouts = Map<Text, Layout>()
   for folder, layout in settled {
     rowless = jobs.rowless.get(folder) else []
-    layouts[folder] = layout.followed(folder, extensions, rowless, linked)
+    followed = layout.followed(pins, folder, extensions, rowless, linked)
+    if followed.has_changes()
+        and sights.any(sight => sight.would_hide(folder, followed.placements)) {
+      panic("the margins keep the needed rows on each screen")
+    }
+
+    layouts[folder] = followed
   }
 
   layouts
@@ -109,6 +118,7 @@ fn with_sheets(
 
 fn Layout.followed(
   self,
+  pins: [Pins],
   folder: Text,
   extensions: [Extension],
   rowless: [Text],
@@ -118,6 +128,8 @@ fn Layout.followed(
   names = placements.map(placed => placed.entry.name)
   placements = stranding(placements, Set.of(names.filter(name => linked.has(join(folder, name)))))
   placements = stranding(placements, without_free_names(placements, rowless))
+  followers = placements.filter(placed => is_follower(placed))
+  placements = stranding(placements, over_margins(pins, folder, @placements, followers))
   Layout { ..self, placements }
 }
 

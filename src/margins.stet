@@ -1,0 +1,107 @@
+// A sheet that a machine lists takes a row, so moving it shifts the rows in between. This finds the
+// sheets that have to stay, so that the rows that matter don't cross the end of a screen.
+import ./forecasts { Listing }
+import ./machines { Machine }
+import ./placements { Placement, tree_after }
+import ./sights { Sight, is_foreseeable }
+import ./tree { join }
+
+// The entries that the sheets mustn't move across the end of one machine's screens.
+pub type Pins {
+  machine: Machine,
+  on: Map<Text, Set<Text>>,  // for each folder that may show, the old names that mustn't go off
+}
+
+pub fn Pins.new(sight: Sight) -> Pins { Pins { machine: sight.machine, on: sight.needed } }
+
+// What each sheet would cost by following, which is one row or minus one, and what all may cost.
+data Margin { costs: Map<Text, Int>, spare: Int }
+
+// A row of a listing in which each sheet is at both its old place and its new one.
+data Row { path: Text, sheet: Text = "", growth: Int = 0 }
+
+// Returns the old names of the followers that have to stay. `settled` has every sheet staying.
+pub fn over_margins(
+  pins: [Pins],
+  folder: Text,
+  settled: [Placement],
+  followers: [Placement],
+) -> Set<Text> {
+  margins = pins.flat_map(pinned => pinned.margins(folder, settled, followers))
+  var left = Set<Text>()
+
+  // A sheet that stays may have been making room on another screen, so this goes round again.
+  loop {
+    count = left.size
+    for margin in margins { left.extend(margin.excess(left)) }
+    if left.size == count { return left }
+  }
+}
+
+// The fewest sheets that have to stay as well, from the last by their old names.
+fn Margin.excess(self, left: Set<Text>) -> List<Text> {
+  var overrun = -@spare, costly = List<Text>()
+  for name, cost in @costs {
+    if left.has(name) { continue }
+    overrun += cost
+    if cost > 0 { costly.push(name) }
+  }
+
+  if overrun <= 0 { return [] }
+  copy costly.sorted().last_items(overrun)
+}
+
+fn Pins.margins(self, folder: Text, settled: [Placement], followers: [Placement]) -> List<Margin> {
+  limit = @machine.max_rows else return []
+  on = paths_of(settled, @on.get(folder) else return [])
+  sheet_rows = rows_of(followers)
+  listings = tree_after(settled + followers).folders
+  var margins = List<Margin>()
+  for subfolder, entries in listings {
+    rows = Listing(@machine, entries).queue.map(entry => {
+      path = join(subfolder, entry.name)
+      copy (sheet_rows.get(path) else Row { path })
+    })
+
+    // The positions of the rows that there would be if no sheet followed.
+    standing = List.filled_by(rows.size, at => at).filter(at => rows[at].growth <= 0)
+
+    // If the order can't be foreseen, a listing that fits has to go on fitting.
+    if not is_foreseeable(@machine.order, subfolder.is_empty() and listings.size > 1) {
+      if standing.size <= limit { margins.push(margin_of(rows, limit - standing.size)) }
+      continue
+    }
+
+    if standing.first_items(limit).find_last_where(at => on.has(rows[at].path)) is some(rank) {
+      margins.push(margin_of(rows[..standing[rank]], limit - 1 - rank))
+    }
+  }
+
+  margins
+}
+
+// Where these entries will be, and the new subfolders on the way to them.
+fn paths_of(placements: [Placement], names: Set<Text>) -> Set<Text> {
+  named = placements.filter(placed => names.has(placed.entry.name))
+  Set.of(named.map(placed => placed.new_path()) + named.map(placed => placed.subfolder))
+}
+
+fn rows_of(followers: [Placement]) -> Map<Text, Row> {
+  var rows = Map<Text, Row>()
+  for placed in followers {
+    sheet = placed.entry.name
+    rows[sheet] = Row { path: sheet, sheet, growth: -1 }
+    rows[placed.new_path()] = Row { path: placed.new_path(), sheet, growth: 1 }
+  }
+
+  rows
+}
+
+fn margin_of(rows: [Row], spare: Int) -> Margin {
+  var costs = Map<Text, Int>()
+  for row in rows {
+    if row.growth != 0 { costs.get_or_insert(row.sheet, 0) += row.growth }
+  }
+
+  Margin { costs, spare }
+}
