@@ -89,31 +89,37 @@ pub fn lay_out(
   }
 
   if sheet_extensions.is_empty() { return layouts }
-  with_sheets(layouts, sights, jobs, linked, sheet_extensions)
+  with_sheets(layouts, machines, sights, jobs, linked, sheet_extensions)
 }
 
 // The other changes are settled, and are harmless if every sheet stays, so only sheets give way.
 fn with_sheets(
   settled: Map<Text, Layout>,
+  machines: [Machine],
   sights: [Sight],
   jobs: Tree,
   linked: Set<Text>,
   extensions: [Extension],
 ) -> Map<Text, Layout> {
-  pins = sights.map(sight => Pins(sight))
-  var layouts = Map<Text, Layout>()
-  for folder, layout in settled {
-    rowless = jobs.rowless.get(folder) else []
-    followed = layout.followed(pins, folder, extensions, rowless, linked)
-    if followed.has_changes()
-        and sights.any(sight => sight.would_hide(folder, followed.placements)) {
-      panic("the margins keep the needed rows on each screen")
+  var pins = sights.map(sight => Pins(sight))
+  loop {
+    var layouts = Map<Text, Layout>()
+    for folder, layout in settled {
+      rowless = jobs.rowless.get(folder) else []
+      followed = layout.followed(pins, folder, extensions, rowless, linked)
+      if followed.has_changes()
+          and sights.any(sight => sight.would_hide(folder, followed.placements)) {
+        panic("the margins keep the needed rows on each screen")
+      }
+
+      layouts[folder] = followed
     }
 
-    layouts[folder] = followed
+    changes = changes_in(layouts)
+    exposures = machines.map(machine => find_exposures(machine, jobs, changes))
+    if exposures.all(found => found.is_empty()) { return layouts }
+    for at, found in exposures { pins[at].guard_against(found, jobs) }
   }
-
-  layouts
 }
 
 fn Layout.followed(

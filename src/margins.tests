@@ -48,9 +48,9 @@ test "sheets mustn't push off a folder that shows a cutting file" {
 
 test "every machine's screen counts, unless it hides the folder" {
   paths = (with_ends(pair, ["nc", "pdf"]) + ["sprue.nc"]).map(name => "bay/{name}")
-  saw = Machine { ..mill, name: "saw", max_rows: 4 }
-  expect left([mill, saw], paths) == ["bay/warm_housing_drag.pdf"]
-  expect left([mill, Machine { ..saw, hide: ["bay"] }], paths) == []
+  lathe = Machine { ..mill, name: "lathe", max_rows: 4 }
+  expect left([mill, lathe], paths) == ["bay/warm_housing_drag.pdf"]
+  expect left([mill, Machine { ..lathe, hide: ["bay"] }], paths) == []
 }
 
 test "where the order can't be foreseen, a shorter name mustn't overfill the screen" {
@@ -58,4 +58,38 @@ test "where the order can't be foreseen, a shorter name mustn't overfill the scr
   (max_rows, count) = each((3, 2), (4, 1), (5, 0))
   expect left([Machine { ..mill, max_name_length: 21, order: :disk, max_rows }], paths).size
     == count
+}
+
+// The new names start with "cope" and "drag", so they sort behind "b_r9".
+const early_pair: List<Text> = ["a_wide_housing_cope", "a_wide_housing_drag"]
+
+// The mill lists these files' sheets, and the saw has them renamed.
+fn with_early_sheets(others: [Text]) -> List<Text> {
+  with_ends(early_pair, ["tap", "pdf"]) + others
+}
+
+const saw = Machine { name: "saw", columns: 12, extensions: ["tap"] }
+
+test "sheets may make room for a hidden file, but not for an old revision" {
+  (max_rows, latest, stems) = each(
+    (2, "b_r8.tap", pair[..0]),
+    (2, "b_r10.tap", early_pair[..]),
+    (1, "b_r10.tap", early_pair[1..]),
+  )
+  expect left([saw, Machine { ..mill, max_rows }], with_early_sheets(["b_r9.nc", latest]))
+    == with_ends(stems, ["pdf"])
+}
+
+test "nor for a folder that has one, whose own sheets still follow" {
+  inner = with_ends(pair, ["tap", "pdf"]) + ["5120_r9.nc", "5120_r10.tap"]
+  machine = Machine { ..mill, max_rows: 1, folders_first: false }
+  expect left([saw, machine], with_early_sheets(inner.map(name => "b/{name}")))
+    == ["a_wide_housing_drag.pdf"]
+}
+
+test "sheets mustn't push off the latest revision, if an old one comes on with it" {
+  names = with_ends(pair, ["tap", "pdf"]) + ["5120_r9.nc", "rev10_5120.nc"]
+  paths = names.map(name => "acme_pumps_and_valves_limited/{name}")
+  expect left([saw, Machine { ..mill, max_rows: 3, max_name_length: 24 }], paths)
+    == ["acme_pumps_and_valves_limited/warm_housing_drag.pdf"]
 }
