@@ -11,8 +11,9 @@ import ./machines { Machine, Order }
 import ./model_names { Stem }
 import ./model_shops { Picker, Shop, Steps, machines_for }
 import ./renamer { Undone, carry_out, undo }
+import ./report
 import ./screens { screens_of }
-import ./tree { join }
+import ./tree { join, split_path }
 
 with Fs, Disk, FileInfo, FileControl = FakeDisk.new()
 
@@ -75,7 +76,7 @@ test "every cutting file that showed still shows, and undo restores every name a
   expect stats() == before
 }
 
-// A cutting file, whose job and revision are known by how its name was made.
+// A cutting file or a sheet, whose job and revision are known by how its name was made.
 data Cut { folder: Text, job: Text, revision: Int, extension: Text }
 
 fn Cut.path(self) -> Text { join(@folder, "{@job}_r{@revision}.{@extension}") }
@@ -124,19 +125,32 @@ fn shown_on(machine: Machine, cuts: [Cut], before: Map<Text, io.Stat>) -> List<C
   cuts.filter(cut => rows.has(before.get(cut.path())))
 }
 
+// Starts again with a tree of just these files.
+fn write_files(edit rng: random.Rng, files: [Cut]) {
+  io.remove_tree("jobs")
+  io.remove("journal")
+  root = io.Folder.open_or_create("jobs")
+  for file in files {
+    if not file.folder.is_empty() { root.make_folders(file.folder, durable: false) }
+    root.save(file.path(), "", durable: false)
+    file_details.set_metadata(root, file.path(), modified: FileTime.from_seconds(rng.below(3)))
+  }
+}
+
+fn expect_no_harm(cuts: [Cut], showed: [Cut], shows: [Cut]) {
+  expect showed.all(cut => shows.has(cut))
+  for cut in shows.filter(cut => not showed.has(cut)) {
+    job = cuts.filter(other => other.folder == cut.folder and other.job == cut.job)
+    latest_shown = job.filter(other => shows.has(other)).map(other => other.revision).max()
+    expect (cut.path(), latest_shown) == (cut.path(), job.map(other => other.revision).max())
+  }
+}
+
 test "a file comes onto a screen only with the latest of its job, and none goes off" (seed: u32) {
   var rng = random.new(seed)
   for _ in 0..10 {
-    io.remove_tree("jobs")
-    io.remove("journal")
-    root = io.Folder.open_or_create("jobs")
     cuts = draw_cuts(edit rng)
-    for cut in cuts {
-      if not cut.folder.is_empty() { root.make_folders(cut.folder, durable: false) }
-      root.save(cut.path(), "", durable: false)
-      file_details.set_metadata(root, cut.path(), modified: FileTime.from_seconds(rng.below(3)))
-    }
-
+    write_files(edit rng, cuts)
     before = stats()
     machines = List.filled_by(1 + rng.below(2), at => draw_machine(edit rng, "{at}"))
     showed = machines.map(machine => shown_on(machine, cuts, before))
@@ -144,13 +158,91 @@ test "a file comes onto a screen only with the latest of its job, and none goes 
     carry_out("jobs", layouts, "journal")
 
     for at, machine in machines {
-      shows = shown_on(machine, cuts, before)
-      expect showed[at].all(cut => shows.has(cut))
-      for cut in shows.filter(cut => not showed[at].has(cut)) {
-        job = cuts.filter(other => other.folder == cut.folder and other.job == cut.job)
-        latest_shown = job.filter(other => shows.has(other)).map(other => other.revision).max()
-        expect (cut.path(), latest_shown) == (cut.path(), job.map(other => other.revision).max())
-      }
+      expect_no_harm(cuts, showed[at], shown_on(machine, cuts, before))
     }
+  }
+}
+
+fn draw_sheets(edit rng: random.Rng, cuts: [Cut]) -> List<Cut> {
+  var sheets = List<Cut>()
+  for cut in cuts {
+    for _ in 0..rng.below(3) {
+      sheets.push_unique(Cut { ..cut, extension: pick(edit rng, ["pdf", "TXT", "dwg"]) })
+    }
+  }
+
+  sheets
+}
+
+// The sheets that a report says were left, by their old paths.
+fn reported_left(printed: Str) -> List<Text> {
+  var folder = "", paths = List<Text>()
+  for line in printed.lines() {
+    if line.ends_with("/") and not line.starts_with(" ") { folder = line.trim_prefix("./") }
+    name = line.strip_suffix(": left, since it can't follow its cutting file") else continue
+    paths.push(folder + name.trim())
+  }
+
+  paths
+}
+
+// Where each old path is now.
+fn new_paths(before: Map<Text, io.Stat>) -> Map<Text, Text> {
+  old_paths = Map.of(before.entry_list(), entry => (entry.value.inode, entry.key))
+  var paths: Map<Text, Text> = Map.of_pairs([("", "")])
+  for path, stat in stats() {
+    if old_paths.get(stat.inode) is some(old_path) { paths[old_path] = path }
+  }
+
+  paths
+}
+
+fn expect_sheets_beside(cuts: [Cut], sheets: [Cut], now: Map<Text, Text>, left: [Text]) {
+  for sheet in sheets {
+    path = now.get(sheet.path()) else panic("no file is lost")
+    owners = cuts.filter(cut => cut == Cut { ..sheet, extension: cut.extension })
+    is_beside = owners.all(cut => {
+      now.get(cut.path()) == path.replace(".{sheet.extension}", ".{cut.extension}")
+    })
+
+    expect (path, left.has(sheet.path())) == (path, not is_beside)
+    folder = now.get(sheet.folder) else panic("no folder is lost")
+    expect is_beside or path == join(folder, split_path(sheet.path()).1)
+  }
+}
+
+test "each sheet ends up beside its cutting file or is said to be left, and does no harm" (
+  seed: u32,
+) {
+  var rng = random.new(seed)
+  for _ in 0..5 {
+    cuts = draw_cuts(edit rng)
+    sheets = draw_sheets(edit rng, cuts)
+    write_files(edit rng, cuts + sheets)
+    before = stats()
+    machines = List.filled_by(1 + rng.below(2), at => {
+      Machine { ..draw_machine(edit rng, "{at}"), max_rows: pick(edit rng, [2, 3, 4, 6, 8, 64]) }
+    })
+
+    showed = machines.map(machine => shown_on(machine, cuts, before))
+    (jobs, may_split) = (read_tree("jobs", ["nc", "tap"]), rng.below(3) > 0)
+    layouts = lay_out(machines, jobs, Set(), may_split, ["pdf", "txt", "dwg"])
+    carry_out("jobs", layouts, "journal")
+    for at, machine in machines {
+      expect_no_harm(cuts, showed[at], shown_on(machine, cuts, before))
+    }
+
+    printed = report.layouts(layouts)
+    others =
+      printed.lines().filter(line => not sheets.any(sheet => line.contains(".{sheet.extension}")))
+    expect others == report.layouts(lay_out(machines, jobs, Set(), may_split)).lines()
+
+    expect_sheets_beside(cuts, sheets, new_paths(before), reported_left(printed))
+
+    if io.exists("journal") {
+      _ = undo("jobs", json.decode_saved<Journal>(io.read("journal")))
+    }
+
+    expect stats() == before
   }
 }
