@@ -103,7 +103,7 @@
 - Sheets are placed last, so none of them ever stops a cutting file's change, or a split.
 - A sheet that's a link, or that a link leads to, can't follow, and gets the same line as any other that can't.
 - Nor can one whose new name has more than 255 bytes, or is taken in any case, even by a pipe or by a sheet that moves away. If two cutting files' sheets want one name, the first in the order of the old names gets it. `X.pdf` and `X.PDF` both follow `X.nc`.
-- For rules 16 and 18, a sheet that takes a row can't follow if that would push a cutting file off a screen, or bring out an old revision. Enough of the sheets that would do so are left, the last by their old names first. If they would push off the latest revision that lets an old one show, they may push off no cutting file of that folder.
+- For rules 16 and 18, a sheet that takes a row can't follow if that would push a cutting file off a screen, or bring out an old revision. Enough of the sheets that would do so are left, the last by their old names first.
 - A sheet follows even if a machine then hides the sheet itself.
 
 **Undoing**

@@ -2,10 +2,11 @@
 // sheets that have to stay, so that the rows that matter don't cross the end of a screen.
 import ./exposures { Exposure }
 import ./forecasts { Listing }
+import ./histories { History }
 import ./machines { Machine }
 import ./placements { Placement, tree_after }
 import ./sights { Sight, is_foreseeable }
-import ./tree { Tree, join, split_path }
+import ./tree { Entry, Tree, join, split_path }
 
 // The entries that the sheets mustn't move across the end of one machine's screens.
 pub type Pins {
@@ -25,8 +26,8 @@ pub fn Pins.guard_against(edit self, exposures: [Exposure], jobs: Tree) {
   for folder, found in exposures.group_by(exposure => exposure.folder) {
     if found.any(exposure => before.off.get(folder)?.has(exposure.name) == true) {
       entries = jobs.folders.get(folder) else panic("an exposure is in a folder of the tree")
-      files = entries.filter(entry => entry.is_cutting_file())
-      @on.get_or_insert(folder, Set()).extend(files.map(file => file.name))
+      outdated = Set.of(found.map(exposure => exposure.name))
+      @on.get_or_insert(folder, Set()).extend(latest_of(outdated, folder, entries))
     }
 
     for exposure in found { @keep_off(join(folder, exposure.name)) }
@@ -35,6 +36,15 @@ pub fn Pins.guard_against(edit self, exposures: [Exposure], jobs: Tree) {
   if not exposures.is_empty() and self == before {
     panic("the sheets can't bring out a file once all that bears on it is pinned")
   }
+}
+
+// The names of the files that have the latest revisions of these files' jobs.
+fn latest_of(outdated: Set<Text>, folder: Str, entries: [Entry]) -> List<Text> {
+  history = History(folder, entries)
+  files = entries.filter(entry => outdated.has(entry.name))
+  wanted = Set.of(files.flat_map(file => history.superseding(file)))
+  latest = entries.filter(entry => history.current_in([entry]).any(series => wanted.has(series)))
+  latest.map(file => file.name)
 }
 
 fn Pins.keep_off(edit self, path: Str) {

@@ -87,8 +87,8 @@ test "nor for a folder that has one, whose own sheets still follow" {
     == ["a_wide_housing_drag.pdf"]
 }
 
-test "sheets mustn't push off the latest revision, if an old one comes on with it" {
-  names = with_ends(pair, ["tap", "pdf"]) + ["5120_r9.nc", "rev10_5120.nc"]
+test "sheets mustn't push off the latest revision, if an old one comes on, but may push off others" {
+  names = with_ends(pair, ["tap", "pdf"]) + ["5120_r9.nc", "rev10_5120.nc", "sprue.nc"]
   paths = names.map(name => "acme_pumps_and_valves_limited/{name}")
   expect left([saw, Machine { ..mill, max_rows: 3, max_name_length: 24 }], paths)
     == ["acme_pumps_and_valves_limited/warm_housing_drag.pdf"]
