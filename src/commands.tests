@@ -691,3 +691,12 @@ test "a sheet stays, with no line, if its cutting file does" with scenarios {
     expect run_command(apply) == CommandResult { exit_code: 1, stdout: expected }
   })
 }
+
+test "undo restores sheets too, wherever apply or an earlier undo was killed" with scenarios {
+  with_jobs(mixed + mixed.map(name => name.replace(".nc", ".pdf")), scene: () => {
+    describe_sheets()
+    before = contents()
+    expect undo_after_faults("--split", [:crash])?.exit_code is none | some(0)
+    expect contents() == before
+  })
+}
