@@ -3,8 +3,8 @@ import ./exposures { Remedy, find_exposures, remedies }
 import ./machines { Extension, Machine }
 import ./margins { Pins, over_margins }
 import ./placements { Placement, as_advised }
-import ./sheets { following, is_follower, stranding, without_free_names }
-import ./sights { Sight, all_keep, keeps_rows, sights_of, sights_stand_for_screens }
+import ./sheets { following, is_follower, pairs_sheets, spares_work, stranding, without_free_names }
+import ./sights { Sight, all_keep, are_of, keeps_rows, sights_of, sights_stand_for_screens }
 import ./splits { moves_in_a_split, split }
 import ./suggestions { Advice }
 import ./survey { advice_by_folder }
@@ -58,6 +58,9 @@ pub fn lay_out(
   // On every machine, the changes as they finally stand are found to bring out no outdated file.
   claim every machine in machines { find_exposures(machine, jobs, changes_in(result)).is_empty() }
 
+  // Each sheet is beside its cutting file under a matching name, or is marked as left.
+  claim every _, layout in result { pairs_sheets(layout.placements, sheet_extensions) }
+
   sights = sights_of(machines, jobs)
   advised = advice_by_folder(machines, jobs)
   var layouts = Map<Text, Layout>()
@@ -101,10 +104,27 @@ fn with_sheets(
   linked: Set<Text>,
   extensions: [Extension],
 ) -> Map<Text, Layout> {
+  proved require are_of(sights, machines, jobs)
+  proved require every folder, layout in settled { leaves_alone(layout.placements, folder, linked) }
+  claim every folder, layout in result { leaves_alone(layout.placements, folder, linked) }
+  claim every folder, layout in result { layout.hides_nothing(machines, jobs, folder) }
+  claim every machine in machines { find_exposures(machine, jobs, changes_in(result)).is_empty() }
+  claim every _, layout in result { pairs_sheets(layout.placements, extensions) }
+
+  // Cutting files and folders get the names and places that they would get without sheets.
+  claim every folder, layout in settled {
+    result.get(folder) is some(followed) and spares_work(followed.placements, layout.placements)
+  }
+
   var pins = sights.map(sight => Pins(sight))
   loop {
     var layouts = Map<Text, Layout>()
     for folder, layout in settled {
+      invariant every done, plain in settled {
+        _rest.has(done)
+          or (layouts.get(done) is some(after) and spares_work(after.placements, plain.placements))
+      }
+
       rowless = jobs.rowless.get(folder) else []
       followed = layout.followed(pins, folder, extensions, rowless, linked)
       if followed.has_changes()
@@ -112,6 +132,8 @@ fn with_sheets(
         panic("the margins keep the needed rows on each screen")
       }
 
+      proof sights_stand_for_screens(sights, machines, jobs, folder, followed.placements)
+      prove followed.hides_nothing(machines, jobs, folder)
       layouts[folder] = followed
     }
 
@@ -130,6 +152,11 @@ fn Layout.followed(
   rowless: [Text],
   linked: Set<Text>,
 ) -> Layout {
+  claim pairs_sheets(result.placements, extensions) and spares_work(result.placements, @placements)
+  claim if leaves_alone(@placements, folder, linked) {
+    leaves_alone(result.placements, folder, linked)
+  }
+
   var placements = following(@placements, extensions)
   names = placements.map(placed => placed.entry.name)
   placements = stranding(placements, Set.of(names.filter(name => linked.has(join(folder, name)))))

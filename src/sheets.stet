@@ -4,7 +4,40 @@ import unicode
 import ./machines { Extension, has_extension }
 import ./placements { Placement }
 import ./plans { max_name_bytes }
-import ./tree { Entry, split_extension }
+import ./tree { Entry, split_extension, stem_size }
+
+spec fn stem_bytes(name: [u8]) -> [u8] { name[..stem_size(name, false)] }
+
+spec fn is_sheet_of(sheet: Entry, cut: Entry, extensions: [Extension]) -> Bool {
+  cut.is_cutting_file()
+    and not sheet.is_work
+    and not sheet.is_folder()
+    and has_extension(sheet.name, extensions)
+    and stem_bytes(sheet.name) == stem_bytes(cut.name)
+}
+
+spec fn is_beside(sheet: Placement, cut: Placement) -> Bool {
+  extension = sheet.entry.name.bytes[stem_size(sheet.entry.name, false)..]
+  sheet.subfolder == cut.subfolder and sheet.name.bytes == stem_bytes(cut.name) + extension
+}
+
+// Each sheet has its cutting file's folder and name, with its own extension, or is marked as left.
+pub spec fn pairs_sheets(placements: [Placement], extensions: [Extension]) -> Bool {
+  every sheet in placements {
+    every cut in placements {
+      not is_sheet_of(sheet.entry, cut.entry, extensions)
+        or is_beside(sheet, cut)
+        or (sheet.setback == :stranded and not sheet.is_change())
+    }
+  }
+}
+
+// The entries are the same, and so is all that becomes of cutting files and their folders.
+pub spec fn spares_work(after: [Placement], before: [Placement]) -> Bool {
+  after.size == before.size and every at, placed in before {
+    after[at].entry == placed.entry and (not placed.entry.is_work or after[at] == placed)
+  }
+}
 
 fn stem_of(name: Str) -> Str { split_extension(name, false).0 }
 
@@ -16,7 +49,17 @@ fn may_be_sheet(entry: Entry, extensions: [Extension]) -> Bool {
 // Where the cutting files that share a stem end up.
 type Destination = together(subfolder: Text, stem: Text) | apart
 
+spec fn accounts_for(destinations: Map<Text, Destination>, cut: Placement) -> Bool {
+  not cut.entry.is_cutting_file() or match destinations.get(stem_of(cut.entry.name)) {
+    some(:together(subfolder, stem)) => subfolder == cut.subfolder and stem == stem_of(cut.name)
+    some(:apart) => true
+    none => false
+  }
+}
+
 fn destinations_by_stem(placements: [Placement]) -> Map<Text, Destination> {
+  claim every placed in placements { accounts_for(result, placed) }
+
   var destinations = Map<Text, Destination>()
   for placed in placements {
     if not placed.entry.is_cutting_file() { continue }
@@ -30,6 +73,8 @@ fn destinations_by_stem(placements: [Placement]) -> Map<Text, Destination> {
 
 // Gives each sheet its cutting file's new name and folder, whether or not it can have them.
 pub fn following(placements: [Placement], extensions: [Extension]) -> List<Placement> {
+  claim pairs_sheets(result, extensions) and spares_work(result, placements)
+
   destinations = destinations_by_stem(placements)
   placements.map(placed => {
     entry = placed.entry

@@ -52,7 +52,7 @@ spec fn Sight.is_of(self, machine: Machine, jobs: Tree) -> Bool {
   @machine == machine and every screen in screens_of(machine, jobs) { @covers(screen) }
 }
 
-spec fn are_of(sights: [Sight], machines: [Machine], jobs: Tree) -> Bool {
+pub spec fn are_of(sights: [Sight], machines: [Machine], jobs: Tree) -> Bool {
   opaque
   sights.size == machines.size and every at, machine in machines { sights[at].is_of(machine, jobs) }
 }
