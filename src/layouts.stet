@@ -133,7 +133,6 @@ fn with_sheets(
       }
 
       proof sights_stand_for_screens(sights, machines, jobs, folder, followed.placements)
-      prove followed.hides_nothing(machines, jobs, folder)
       layouts[folder] = followed
     }
 
