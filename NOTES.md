@@ -1,7 +1,7 @@
 # Notes
 
 ## Open questions
-- Should a sheet follow if a machine lists it, and would draw it just like its cutting file? It does, since the ticket asks for matching names, and rule 6 is about the names that `survey` suggests. But `survey` then reports the two as look-alikes, and the next `apply` renames them again.
+- Should a sheet follow if a machine lists it, and would draw it just like its cutting file? It does, since the ticket asks for matching names, and rule 6 is about the names that `survey` suggests. But `survey` then reports the two as look-alikes, and each further `apply` renames them again, back and forth. The alternative is to leave nearly every sheet in a shop with such a machine.
 - Should a folder's changes go ahead if they'd be harmless only with its sheets following? Cutting files get the names that they'd get with no `sheet_extensions`, so that folder is still left, or not split.
 
 ## Rules that must always hold
@@ -103,7 +103,7 @@
 - Sheets are placed last, so none of them ever stops a cutting file's change, or a split.
 - A sheet that's a link, or that a link leads to, can't follow, and gets the same line as any other that can't.
 - Nor can one whose new name has more than 255 bytes, or is taken in any case, even by a pipe or by a sheet that moves away. If two cutting files' sheets want one name, the first in the order of the old names gets it. `X.pdf` and `X.PDF` both follow `X.nc`.
-- For rules 16 and 18, a sheet that takes a row can't follow if that would push a cutting file off a screen, or bring out an old revision. Enough of the sheets that would do so are left, the last by their old names first.
+- For rules 16 and 18, a sheet that takes a row can't follow if that would push a cutting file off a screen, or bring out an old revision. Enough of the sheets that would do so are left, the last by their old names first. None is left for that if all can follow, but otherwise they aren't always the fewest that would do.
 - A sheet follows even if a machine then hides the sheet itself.
 
 **Undoing**

@@ -56,7 +56,7 @@ Build it with `stet release -o out/smallscreen`. Then:
 | 3 | Part of the tree couldn't be read, and then `apply` changes nothing. Or a change failed, and `undo` will put things back. Or the output was lost |
 
 ## Renaming, and undoing it
-**Setup sheets, and programs that call a file by name, aren't updated.** Mend those yourself, from the list that `apply` prints.
+**What's inside a setup sheet isn't updated, and nor are programs that call a file by name.** Mend those yourself, from the list that `apply` prints. Sheets are renamed only if the description lists `sheet_extensions`.
 
     out/smallscreen apply machines.json jobs names.journal --split --dry-run
     out/smallscreen apply machines.json jobs names.journal --split
@@ -71,10 +71,14 @@ Build it with `stet release -o out/smallscreen`. Then:
 
 `--split` also splits each folder that the survey advises splitting. Each cutting file with its own pattern number moves to a new subfolder for that number, and gets the name that the survey would suggest there. If a subfolder's name is taken or would look like another folder's, or the split would hide a file or move what a link needs, the folder is treated as without `--split`, and ends with `Couldn't be split.` The same goes for a split that would still bring out an outdated file, and then that line names the machine and the file.
 
+A sheet is a file with one of the `sheet_extensions`, whose name before the extension is exactly that of a cutting file in the same folder. When that file is renamed or moved, the sheet gets the same name and folder, and keeps its own extension. Its change is printed, counted and undone like any other. Sheets make no difference to what cutting files get.
+- A sheet that can't follow keeps its name and place, and gets the line `NAME: left, since it can't follow its cutting file`. That happens if two cutting files share it and part ways, if a link needs it, if its new name is taken or too long for the disk, or if its row would push a cutting file off a screen or bring an outdated one on.
+- **A machine that lists sheets may draw one just like its cutting file.** The sheet follows even so. `survey` then reports the two as look-alikes, and each further `apply` renames them again. If you can, have that machine leave sheets out, and say so in its `extensions` or `hide`.
+
 `undo` puts back each name, keeping any edits since, and removes the new folders if they're empty. It lists what's gone, or whose old name is now taken, and goes on with the rest. It can be repeated, and works after either command was killed. But a kill can leave one folder with a new modification time, or a hidden, unfinished journal beside where the real one would be. On NFS, or if the power fails during a split or its undoing, a file may be left with both of its names. `undo` never deletes a file, so it lists the new name for you to remove.
 
 ## Describing the machines
-The JSON file lists `cutting_extensions`, which say what a cutting file is, and `machines`. Write extensions without a dot, and `""` for files that have none. A machine needs only `name` and `columns`.
+The JSON file lists `cutting_extensions`, which say what a cutting file is, and `machines`. It may list `sheet_extensions` too, such as `["pdf", "txt"]`, but no extension can be in both lists. Write extensions without a dot, and `""` for files that have none. A machine needs only `name` and `columns`.
 
 | Field | Meaning | Default |
 |-|-|-|
@@ -136,6 +140,8 @@ That the search finds a name, the order of its parts, and the advice to split a 
 - No change is planned for a path that's found to be needed by a link. Finding those is only tested.
 - In a folder that changes, each cutting file that a machine lists is still listed at the place that's planned for it, because each plan is checked as the program runs. That the plan covers every file, that the folders above still show, that the order is foreseen rightly, and that the disk ends up as planned are only tested.
 - The plan is checked for outdated files as the program runs, and the one that's carried out has passed on every machine. Given a folder's foreseen rows, a file with a numbered revision counts as outdated if its job has a greater number there, unless a row has the greatest. Foreseeing the rows, which folders and files come newly onto a screen, which files are one job, and the other kinds of revision are only tested. So is what's left, and that the rest goes ahead.
+- Those three rules hold with the sheets' changes included. The two about screens are checked again once the sheets are placed, and a failure to meet them would stop the program before any change.
+- In a folder's plan, each sheet has the folder and name of every cutting file that it belongs to, with its own extension, or else stays and is marked as left. Placing the sheets changes nothing that's planned for a cutting file, or a folder that leads to one. Matching extensions, which sheets are left, that the others' new names are free, and printing the line are only tested.
 
 Which files a split moves, and all that `undo` restores, are only tested.
 
@@ -147,6 +153,6 @@ Which files a split moves, and all that `undo` restores, are only tested.
 
 **The tests** compare the risks with a plain model's, on generated trees with many forms of name and every setting of a machine. They check the suggested names against that model too, which reads names and draws rows by itself. That the dates which are read never conceal an old revision is tested with each form at each place in a name. The same is tested of generated times, in every form. Other tests check the printed reports, and run the built program on links, pipes, names that aren't UTF-8, a folder of 20,000 look-alikes and a job in 10,000 folders.
 
-`apply` and `undo` are tested on generated trees, where every cutting file that showed has to show afterwards, no file may come onto a screen without the latest of its job, and every name and time has to come back. They're also tested with simulated kills, power cuts and disk failures, with two runs at once, and on a real disk with 20,000 files.
+`apply` and `undo` are tested on generated trees, where every cutting file that showed has to show afterwards, no file may come onto a screen without the latest of its job, and every name and time has to come back. Each sheet has to end up beside its cutting file or be reported, and the report's other lines have to be as they are without sheets. They're also tested with simulated kills, power cuts and disk failures, with two runs at once, and on a real disk with 20,000 files.
 
 The compiler checks that the only changes the code can make are to save a file under a free name, rename to a free name, make a folder, remove an empty one, and set metadata such as a time. So it has no way to overwrite, delete or write to an existing file. The one exception is a disk with neither hard links nor a rename that refuses to replace, where a file that arrives at the very instant of a rename could be replaced. The limits in package.stet, which are enforced at run time too, keep it to the paths that it's given.
