@@ -111,45 +111,57 @@ A spare is a hidden file whose same or later revision shows. That's judged by na
 NOTES.md says in full how pattern numbers, revisions and dates are read, how risks are ranked, and how names are suggested.
 
 ## What's proved, and what's tested
-The proofs start from the tree and the digests as they were read from the disk, and end at the ranked risks, the suggested names and the planned changes. Reading the disk, handing on the machines that were described, and wording the report are only tested. Nothing is proved about a run that panics or never ends.
+The proofs start from the tree and the digests as they were read from the disk, and end at the ranked risks, the suggested names and the planned changes. Reading the disk, passing on the description of the machines, and printing the report are only tested. Nothing is proved about a run that panics or never ends.
+
+Every rule below goes by names as the program reads them. Which word is the pattern number, how a name is parted into words, dates and times, and which files are one job are only tested. **Nothing proves that a new name means what the old one did, or that two files are still one job, or still two, after `apply`.** REVIEWS.md has cases where they aren't.
 
 **The risks** are proved, for every tree and every machine, to keep these rules:
-- Each folder has a screen, which lists or hides every entry. It keeps within `max_rows`, and lists nothing that the machine filters out. A hidden folder's screen lists nothing, if that folder was read after its parent. That order, the filters themselves and the order of the rows are only tested.
+- Each folder has a screen, which lists or hides every entry. It keeps within `max_rows`, and lists nothing that the machine filters out. A hidden folder's screen lists nothing. The filters themselves, the order of the rows, and that each folder is read before those inside it are only tested.
 - Each cutting file that a screen hides gets a risk, which names the file, the machine and the reason.
-- Revision ten counts as later than nine, and so on for any numbers. A hidden file is compared with its job's listed files in its own folder, or failing those with the near ones, or failing those with the rest of the tree. If there are some, and its number is above all of theirs, the risk is an old revision. If one of theirs is above its own, it's a spare, or an invisible job if none of them is near. But one in another folder may leave a doubt instead, if the hidden file's folders have a revision too. When it does is only tested, and so is comparing the other words of a path that may be revisions. Which files are one job, which of them the risk names, and the verdicts for letters, minor parts, equal numbers, dates and files that share only a pattern number are only tested.
-- A hidden file is never called a spare of one whose folders have a word that its own path lacks, as the program reads their words. Finding a path's words is only tested.
-- Comparing a hidden file again without its letters leaves its risk as it was, or turns an invisible job into a revision that may be older. So it never makes a spare, or lowers a risk. When it finds a doubt is only tested.
-- Each listed cutting file, or folder that leads to one, whose row is drawn like another on its screen gets a risk that names all of those rows. Their contents "differ" just if two of them are known to, by their files' sizes, SHA-256 digests or, below a folder, names. Otherwise they're "identical" just if every file was read. No other risk is of those kinds. Finding the files below a folder is only tested, and so is that every file which is needed gets read.
-- Each such row whose revision is found to be cut short gets a risk, for that or as a look-alike.
+- Revision ten counts as later than nine, and so on for any numbers.
+- A hidden file is compared with its job's listed files: those in its own folder, or failing those the near ones, or failing those the rest.
+  - If there are some, and its revision number is above all of theirs, the risk is an old revision.
+  - If one of theirs is above its own, it's a spare, or an invisible job if none of them is near. If they're all in other folders, and its own folders' names have a revision, it may be a doubt instead.
+  - All other verdicts are only tested, such as those for letters, minor parts, equal numbers, dates, paths with several revisions, and files that share only a pattern number. So is which listed file the risk names.
+- A hidden file is never called a spare of one whose folders have a word that its own path lacks.
+- Comparing a hidden file again without the letters in front can only turn an invisible job into a revision that may be older. When it does so is only tested.
+- If a listed cutting file, or a folder that leads to one, is drawn like other rows on its screen, a risk names all of those rows. Nothing else is reported as a look-alike.
+- Look-alikes "differ" exactly when two of them are known to, by their files' sizes, SHA-256 digests or, below a folder, names. Otherwise they're "identical" exactly when every file was read. Finding the files below a folder, and reading all that are needed, are only tested.
+- If the row of a listed cutting file, or of a folder that leads to one, is found to cut its revision short, it gets a risk, for that or as a look-alike.
 - The kinds of risk are ranked in order, so look-alikes with different contents come above those with identical contents. The order within a kind is only tested.
-- The exit code isn't 0 if there's a risk, or if listing the tree left a gap.
+- The exit code isn't 0 if the survey found a risk, or if part of the tree couldn't be listed.
 
-**A suggested name** is proved to keep these rules, because each candidate is checked as the program runs. Those checks are proved to cover every described machine, and every entry of the folder.
+**A name that `survey` suggests** is proved to keep these rules. Each candidate is checked as the program runs, against every described machine and every entry of its folder.
 - It has no slash, and is never empty or only dots.
-- It keeps the pattern number, revision and extension, as the program reads them. It keeps each word that's found to be `rev`, `revision`, `ver` or `version`, or to follow one. Finding those is only tested. However it's read, it has each run of digits that the old name has, whole.
-- A file's name keeps every word that another cutting file of its pattern in its folder lacks.
-- On every machine, its row differs from that of every other name in the folder, old or suggested.
-- No machine that could list it is found to cut its revision short. That goes for a whole copy of its digits and letters too. Finding such a copy is only tested, and so is that no part of a revision is copied.
-- A folder counts as mixed just if its cutting files, and its subfolders that lead to one, have more than one pattern number, as the program reads them. There, no name is found to take any of its pattern number off a row that had room for it all, on a machine that could list the name. Which numbers differ, as `4471-01` and `4471-02` do, is only tested.
+- It keeps the pattern number, the revision and the extension. It also keeps `rev`, `revision`, `ver` or `version`, and the word after it, though finding those words is only tested.
+- It has each run of digits that the old name has, whole. **That doesn't cover a minus sign, a leading decimal point or a decimal comma,** so `_-0.5` can become `0.5`, `_.25in` can become `25in`, and `1,5mm` can be pulled apart.
+- A file's name keeps every word that another cutting file of its pattern in the same folder lacks. **It may lose any other word,** even `OBSOLETE`, or `cope` if the drag is in another folder.
+- On every machine, its row differs from that of every other old or suggested name in the folder. A sheet's new name isn't among those.
+- No machine that could list it is found to cut its revision short. That goes for a copy of the revision at the front too, as in `10_4471_rev10.nc`. Finding such a copy, and never copying only part of a revision, are only tested.
+- In a folder of several patterns, a row that showed the whole pattern number still does, on each machine that could list the new name. The patterns that count are those of its cutting files, and of its subfolders that lead to one. Which numbers are different patterns, as `4471-01` and `4471-02` are, is only tested.
 
 That the search finds a name, the order of its parts, and the advice to split a folder are only tested.
 
-**The changes** are proved this far:
+**The changes** are proved this far. The rules are about the plan for one run of `apply`, with its sheets included.
 - `survey`, `show` and a dry run never call the code that changes files.
-- `apply` changes nothing in the tree if listing it left a gap, or before the journal is saved.
-- No change is planned for a path that's found to be needed by a link. Finding those is only tested.
-- In a folder that changes, each cutting file that a machine lists is still listed at the place that's planned for it, because each plan is checked as the program runs. That the plan covers every file, that the folders above still show, that the order is foreseen rightly, and that the disk ends up as planned are only tested.
-- The plan is checked for outdated files as the program runs, and the one that's carried out has passed on every machine. Given a folder's foreseen rows, a file with a numbered revision counts as outdated if its job has a greater number there, unless a row has the greatest. Foreseeing the rows, which folders and files come newly onto a screen, which files are one job, and the other kinds of revision are only tested. So is what's left, and that the rest goes ahead.
-- Those three rules hold with the sheets' changes included. The two about screens are checked again once the sheets are placed, and a failure to meet them would stop the program before any change.
-- In a folder's plan, each sheet has the folder and name of every cutting file that it belongs to, with its own extension, or else stays and is marked as left. Placing the sheets changes nothing that's planned for a cutting file, or a folder that leads to one. Matching extensions, which sheets are left, that the others' new names are free, and printing the line are only tested.
+- `apply` changes nothing in the tree if part of it couldn't be listed, or before the journal is saved.
+- No change is planned for anything that a link needs. Finding what links need is only tested.
+- In a folder that changes, each cutting file that a machine lists is still listed under its new name and folder. That's checked as the program runs. That the folders above it still show is only tested.
+- The plan has passed a check for outdated files on every machine, which is made as the program runs. Only one step of that check is proved: a row with a numbered revision counts as outdated if its job has a greater number in that folder, and no row has the greatest. The rest is only tested, such as gathering the folder's revisions, and finding what comes newly onto a screen. **A second `apply` goes by the new names, so it can bring out an old revision that the first one left.**
+- Each sheet gets its cutting file's folder and name, with its own extension, or else stays and is marked as left. Matching the extensions, and that a sheet's new name is free, are only tested.
+- Sheets change nothing that's planned for a cutting file, or for a folder that leads to one. If placing them ever failed to keep the two rules about screens, the program would stop before any change.
 
-Which files a split moves, and all that `undo` restores, are only tested.
+A plan that left everything as it is would meet those rules. So it's only tested that the plan covers every file, gives the suggested names, and leaves only what it should. So are which files a split moves, foreseeing the rows and their order, that the disk ends up as planned, and all that `undo` restores.
 
 **Reading a name and drawing its row,** which those rules rest on, are proved this far:
 - A file's extension starts at its last dot, unless that starts the name.
-- A revision has the digits and letters that the name has there, and its number is read to the last digit. A word such as `r10` or `rev10` is passed over only for a mark that's trusted at least as much, or if the chosen mark is one letter and a number of 100 or more, which may be a pattern number. A name is left with no revision only if all of its marks are like that. Finding the other forms, such as `Rev. 10` or `revB`, is only tested.
-- Which word is the pattern number, and how words, dates and times are parted, are only tested.
-- If a name and the machine's cut mark are printable ASCII, the row is as much of the name's start as fits, then the mark if it was cut, and any extension that's kept. Its revision is found to be cut short just if that start ends partway through it, or through another word that may be one. However the name is read, that takes in a start that ends between two digits of a word such as `r10` or `rev10`, unless it's one letter and more than three digits. A pattern number is found to show if it's within that start, and only if each of its characters is in the row. For other names, all of that is only tested.
+- A revision has the digits and letters that the name has there, and its number is read to the last digit.
+- A word such as `r10` or `rev10` is passed over only for another revision that's trusted at least as much, as `rev3` is above `R5`. The exception is a name whose most trusted one may be a pattern number, being one letter and a number of 100 or more. Even then, the name has a revision unless all of them are like that. Finding other forms, such as `Rev. 10` or `revB`, is only tested.
+
+These are proved only if the name and the machine's cut mark are printable ASCII, and are tested for other names:
+- The row is as much of the name's start as fits, then the mark if it was cut, and any extension that's kept.
+- A revision is found to be cut short exactly when that start ends partway through it, or through another word that may be one. A cut between two digits of a word such as `r10` or `rev10` always counts, unless it's one letter and more than three digits.
+- A pattern number is found to show if it's within that start, and never unless all of it is in the row.
 
 **The tests** compare the risks with a plain model's, on generated trees with many forms of name and every setting of a machine. They check the suggested names against that model too, which reads names and draws rows by itself. That the dates which are read never conceal an old revision is tested with each form at each place in a name. The same is tested of generated times, in every form. Other tests check the printed reports, and run the built program on links, pipes, names that aren't UTF-8, a folder of 20,000 look-alikes and a job in 10,000 folders.
 
