@@ -700,3 +700,35 @@ test "undo restores sheets too, wherever apply or an earlier undo was killed" wi
     expect contents() == before
   })
 }
+
+const short_mill = `{"name": "mill", "columns": 12, "extensions": ["nc"], "max_name_length": 32}`
+
+test "a number keeps its label, and names that differ only in order keep their words"
+    with scenarios {
+  expected = """
+    acme/
+      4471_housing_ball_10_depth_12_r1.nc -> ball_10_depth_12_4471_r1.nc
+      4471_housing_ball_6_depth_10_r1.nc -> ball_6_depth_10_4471_r1.nc
+
+    bay/
+      5120_housing_op_1_tool_2_r1.nc -> op_1_tool_2_5120_r1_housing.nc
+      5120_housing_op_2_tool_3_r1.nc -> op_2_tool_3_5120_r1_housing.nc
+
+    cole/
+      6000_pump_housing_no_core_with_riser_r1.nc: found no name that suits every machine
+      6000_pump_housing_with_core_no_riser_r1.nc: found no name that suits every machine
+
+    Renamed 4
+
+    """
+
+  files: List<Text> = [
+    "acme/4471_housing_ball_6_depth_10_r1.nc", "acme/4471_housing_ball_10_depth_12_r1.nc",
+    "bay/5120_housing_op_1_tool_2_r1.nc", "bay/5120_housing_op_2_tool_3_r1.nc",
+    "cole/6000_pump_housing_no_core_with_riser_r1.nc",
+    "cole/6000_pump_housing_with_core_no_riser_r1.nc",
+  ]
+  with_jobs(files, short_mill, () => {
+    expect run_command(apply) == CommandResult { exit_code: 1, stdout: expected }
+  })
+}
