@@ -1,0 +1,79 @@
+// Checks that new names still say what their files cut. Each name is known by how it was made.
+import random
+import ./machines { Machine }
+import ./samples { file }
+import ./suggestions { advise }
+
+fn pick<T: Copy>(edit rng: random.Rng, choices: [T]) -> T { choices[rng.below(choices.size)] }
+
+const labels: List<Text> = ["op", "ball", "depth", "stockallowance"]
+const numbers: List<Text> = ["1", "6", "10", "12mm", "+2", "6_10"]
+
+// "%" stands for the number.
+const joinings: List<Text> = ["_%", " %", "-%", " #%", " (%)", "%"]
+
+// The phrases are plain words, and numbers with their labels.
+data Cut { phrases: List<Text>, revision: Int = 1 }
+
+fn Cut.name(self) -> Text { "4471_{@phrases.join("_")}_r{@revision}.nc" }
+
+// The files have the same few phrases, but for their numbers.
+fn draw_cuts(edit rng: random.Rng) -> List<Cut> {
+  sized = rng.sample(labels, 1 + rng.below(3)).map(label => label + pick(edit rng, joinings))
+  var forms = rng.sample<Text>(["pump", "housing", "cope"], rng.below(4)) + sized
+  rng.shuffle(edit forms)
+
+  var cuts = List<Cut>()
+  for _ in 0..=rng.below(4) {
+    phrases = forms.map(form => form.replace("%", pick(edit rng, numbers)))
+    cuts.push_unique(Cut { phrases, revision: 1 + rng.below(2) })
+  }
+
+  cuts
+}
+
+fn draw_machine(edit rng: random.Rng) -> Machine {
+  max_name_length = if rng.below(2) == 0 { none } else { some(rng.between(24, 48)) }
+  Machine { name: "mill", columns: rng.between(6, 24), max_name_length }
+}
+
+// Returns each file that gets a new name, with that name.
+fn renames(machine: Machine, cuts: [Cut]) -> List<(Cut, Text)> {
+  advice = advise([machine], cuts.map(cut => file(cut.name())))
+  expect advice.unsolved.is_empty() or machine.max_name_length is not none
+
+  advice.plan.suggested.map((at, name) => {
+    cut = cuts.first_where(cut => cut.name() == advice.plan.entries[at].name)
+    (copy (cut else panic("a plan has only its folder's entries")), copy name)
+  })
+}
+
+fn has_phrase(name: Str, phrase: Str) -> Bool {
+  "_{name.trim_suffix(".nc")}_".contains("_{phrase}_")
+}
+
+test "a new name has each number with its label, as they were written" (seed: u32) {
+  var rng = random.new(seed)
+  for _ in 0..5 {
+    for (cut, name) in renames(draw_machine(edit rng), draw_cuts(edit rng)) {
+      sizes = cut.phrases.filter(phrase => phrase.bytes.any(byte => byte.is_digit()))
+      expect (name, sizes.filter(size => not has_phrase(name, size))) == (name, [])
+    }
+  }
+}
+
+test "names that differ only in the order of their words lose none" (seed: u32) {
+  var rng = random.new(seed)
+  words: List<Text> = ["pump", "housing", "with", "core", "without", "riser", "op_1"]
+  for _ in 0..5 {
+    first = Cut { phrases: rng.sample(words, rng.between(2, words.size)) }
+    second = Cut { phrases: rng.sample(first.phrases, first.phrases.size) }
+    if first == second { continue }
+
+    others = if rng.below(2) == 0 { [] } else { [Cut { ..first, revision: 2 }][..] }
+    for (cut, name) in renames(draw_machine(edit rng), [first, second] + others) {
+      if cut.revision != 1 { continue }
+      expect (name, cut.phrases.filter(word => not has_phrase(name, word))) == (name, [])
+    }
+  }
+}
