@@ -26,6 +26,7 @@
 19. Leaving out the letters in front of names never makes a hidden file a spare, or lowers any risk.
 20. Once `apply` has finished, each sheet is beside its cutting file under a matching name, or the output says that it was left.
 21. `sheet_extensions` changes nothing but what `apply` does with sheets.
+22. A new name keeps each number whole, with the word before it.
 
 ## Other rules
 **Ranking**
@@ -66,6 +67,7 @@
 - Names are suggested for look-alikes and revisions that are cut short, including those past the last row, and for names that are too long to be listed.
 - Suggestions can be followed in any order, or only in part, without a new clash.
 - A new name passes a machine's filters, unless that machine hid the old one for something other than its length. Then it stays hidden there.
+- For suggestions, a word that starts with a number, signed or not, is one word with the word before it, so `block_6_10` is one. It's kept and compared as it's written, case aside, with a bracket that closes it, as in `ball (6)`. Pattern numbers, revisions and dates join nothing, and a number that has no word before it may gain one.
 - A name's distinguishing parts are those that any of its look-alikes lacks, or any cutting file of its pattern in its folder, hidden or not. Names with no pattern number of their own count as one pattern.
 - They come first: the pattern number, the words in their old order, the revision, and then any date. The revision goes before the words if rows would otherwise look alike, or a revision be cut short. The shared pattern number, revision and words follow.
 - If neither order serves, these may lead instead: the words that a look-alike lacks, the date, a shared pattern number, a shared revision, or a copy of the end of the word that differs. That copy has none of the revision, or else just its digits and letters, whole, as in `10_4471_rev10.nc`. Rule 8 applies to it then.

@@ -1,9 +1,9 @@
 // Works out which parts of a troubled name tell it from the others in its folder.
 import unicode
 import ./dates { is_date }
-import ./names { Name, marks_of, name_of }
+import ./names { marks_of }
 import ./plans { Look, Plan, looks_of }
-import ./revisions { separators }
+import ./terms { Reading, reading_of }
 import ./tree { Entry }
 
 pub type Role = pattern | revision | word | date
@@ -29,12 +29,12 @@ pub data Subject {
   pieces: List<Piece>,  // the pattern number, the revision, and then the rest as it was written
   extension: Text,
   old_looks: List<Look>,
-  tail: Text,      // the rest of the word in which it first differs from its look-alikes
+  tail: Text,      // the rest of the term in which it first differs from its look-alikes
   may_stay: Bool,  // whether renaming its look-alikes would be enough
 }
 
 // What a name has in common with all of its look-alikes, on every machine.
-data Likeness { name: Name, common: List<Text>, tail: Text = "", may_stay: Bool = true }
+data Likeness { reading: Reading, common: List<Text>, tail: Text = "", may_stay: Bool = true }
 
 // Returns the subjects of each pattern. Names with no pattern number count as one pattern.
 // A group holds the positions of some look-alikes, or of one name that's bad by itself.
@@ -42,7 +42,8 @@ pub fn subjects_by_pattern(plan: Plan, groups: [List<Int>]) -> List<List<Subject
   var by_pattern = Map<Text?, List<Subject>>()
   for at, likeness in likenesses(plan, groups) {
     if not plan.entries[at].is_work { continue }
-    by_pattern.get_or_insert(likeness.name.pattern_key(), []).push(subject_of(plan, at, likeness))
+    by_pattern.get_or_insert(likeness.reading.name.pattern_key(), [])
+      .push(subject_of(plan, at, likeness))
   }
 
   by_pattern.values()
@@ -51,15 +52,15 @@ pub fn subjects_by_pattern(plan: Plan, groups: [List<Int>]) -> List<List<Subject
 fn likenesses(plan: Plan, groups: [List<Int>]) -> Map<Int, Likeness> {
   var found = Map<Int, Likeness>()
   for group in groups {
-    parsed = group.map(at => name_of(plan.entries[at]))
-    parts = parsed.map(name => name.part_keys())
+    readings = group.map(at => reading_of(plan.entries[at]))
+    parts = readings.map(reading => reading.part_keys())
     common = parts[0].filter(part => parts.all(others => others.has(part)))
-    tails = differing_tails(group.map(at => plan.entries[at]))
+    tails = differing_tails(group.map(at => plan.entries[at]), readings)
     may_stay = group.size > 1 and group.all(at => plan.entries[at].is_work)
 
     for member, at in group {
       edit likeness =
-        found.get_or_insert(at, Likeness { name: parsed[member], common: parts[member] })
+        found.get_or_insert(at, Likeness { reading: readings[member], common: parts[member] })
       likeness.common.retain(part => common.has(part))
       likeness.may_stay = likeness.may_stay and may_stay
       if group.size > 1 and likeness.tail.is_empty() { likeness.tail = tails[member] }
@@ -71,7 +72,7 @@ fn likenesses(plan: Plan, groups: [List<Int>]) -> Map<Int, Likeness> {
 
 fn subject_of(plan: Plan, at: Int, likeness: Likeness) -> Subject {
   entry = plan.entries[at]
-  name = likeness.name
+  name = likeness.reading.name
   in_every_file = plan.shared_parts.get((false, name.pattern_key()))
   in_every_fellow = plan.shared_parts.get((entry.is_folder(), name.pattern_key()))
 
@@ -79,9 +80,9 @@ fn subject_of(plan: Plan, at: Int, likeness: Likeness) -> Subject {
     (name.pattern, :pattern, false),
     (name.revision_text, :revision, false),
   ]
-  for place, word in name.words {
-    role: Role = if is_date(word) { :date } else { :word }
-    parts.push((word, role, name.may_be_revision(place, entry.name)))
+  for term in likeness.reading.terms {
+    role: Role = if is_date(term.text) { :date } else { :word }
+    parts.push((term.text, role, name.may_be_revision(term.first, entry.name)))
   }
 
   pieces = parts
@@ -118,8 +119,8 @@ table who_lacks(in_every_look_alike: Bool, in_every_file: Bool, in_every_fellow:
   _     | _     | _     => :nobody
 }
 
-// For each name, the rest of the word in which the names first differ. A number stays whole.
-fn differing_tails(entries: [Entry]) -> List<Text> {
+// For each name, the rest of the term in which the names first differ. A number stays whole.
+fn differing_tails(entries: [Entry], readings: [Reading]) -> List<Text> {
   first = entries[0].name
   var start = 0
   for (at, char) in unicode.char_indices(first) {
@@ -128,14 +129,13 @@ fn differing_tails(entries: [Entry]) -> List<Text> {
     if not char.is_digit() { start = end }
   }
 
-  entries.map(entry => tail_from(entry, start))
+  List.filled_by(entries.size, at => tail_from(entries[at], readings[at], start))
 }
 
 // A tail is copied to the front of a name. It has all of the revision's digits and letters, with no
 // mark, or none of them, since the 9 of "r1.9" would seem later than the 1 of "r2.1".
-fn tail_from(entry: Entry, start: Size) -> Text {
-  rest = entry.name[start..]
-  var end = start + (rest.find_in(separators) else rest.size)
+fn tail_from(entry: Entry, reading: Reading, start: Size) -> Text {
+  var end = start + reading.rest_from(start).size
   for mark in marks_of(entry) {
     is_whole_value = (start, end) == (mark.value_start, mark.end)
     if start < mark.end and not is_whole_value { end = mark.start.clamp(start, end) }

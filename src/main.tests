@@ -72,7 +72,8 @@ test "one different byte outranks identical look-alikes on more machines" with s
     Suggested names
 
     ./
-      4471_pump_housing (1).nc -> 1_4471_pump_housing.nc
+      4471_pump_housing (1).nc -> housing (1)_4471_pump.nc
+      4471_pump_housing.nc -> housing_4471_pump.nc
       valve_bodies_new/ -> new_valve_bodies/
       valve_bodies_old/ -> old_valve_bodies/
 

@@ -17,7 +17,8 @@ pub data Name {
   pattern_end: Size,  // where the name's own pattern number ends, or 0 if it has none
   revision_text: Text,
   revision: Revision,
-  words: List<Text>,  // Each date, with any time, is a word of its own.
+  words: List<Text>,        // Each date, with any time, is a word of its own.
+  word_starts: List<Size>,  // where the name's own words start
   extension: Text,
   outer_patterns: List<Text> = [],  // other numbers, which only a name's folders can give it
 }
@@ -163,14 +164,36 @@ fn timed_dates(stem: [u8]) -> List<TimedDate> {
 
 fn without_revision(stem: Str, extension: Str, timed: [TimedDate]) -> Name {
   var words = words_of(stem, timed), pattern = "", pattern_end = 0
+  var word_starts = starts_of(words, stem)
   if pattern_candidates(words).min_by(word => doubts(word)) is some(best) {
     at = words.find(best) else panic("a candidate is one of the words")
-    for word in words[..at + 1] { pattern_end = stem.skip(pattern_end, separators) + word.size }
     pattern = words.remove(at)
+    pattern_end = word_starts.remove(at) + pattern.size
   }
 
-  Name { pattern, pattern_end, revision_text: "", revision: :unmarked, words, extension }
+  Name {
+    pattern,
+    pattern_end,
+    revision_text: "",
+    revision: :unmarked,
+    words,
+    word_starts,
+    extension,
+  }
 }
+
+fn starts_of(words: [Text], stem: Str) -> List<Size> {
+  var starts = List<Size>(), end = 0
+  for word in words {
+    start = stem.skip(end, separators)
+    starts.push(start)
+    end = start + word.size
+  }
+
+  starts
+}
+
+pub fn Name.word_end(self, at: Size) -> Size { @word_starts[at] + @words[at].size }
 
 // Each of these dates is one word, with its time.
 fn words_of(stem: Str, timed: [TimedDate]) -> List<Text> {
@@ -385,12 +408,6 @@ pub fn Name.job_key(self) -> Text {
 // What names with the same dates have in common. It's empty for a name with none.
 pub fn Name.dates_key(self) -> Text {
   @words.filter(word => is_date(word)).map(word => date_key(word)).sorted().join("/")
-}
-
-// The pattern number, the revision and the words, in the form in which they're compared.
-pub fn Name.part_keys(self) -> List<Text> {
-  parts = @words + [@pattern, @revision_text]
-  parts.filter(part => not part.is_empty()).map(part => unicode.name_key(part))
 }
 
 // What all the jobs of one pattern have in common.

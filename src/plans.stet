@@ -5,6 +5,7 @@ import ./cut_revisions { cuts_copy_of_revision, cuts_revision }
 import ./machines { Machine }
 import ./names { Name, name_of, parse }
 import ./numbers { NaturalKey }
+import ./terms { Reading, reading_of }
 import ./tree { Entry }
 
 pub const max_name_bytes = 255  // Linux's limit
@@ -50,6 +51,8 @@ pub type Plan {
   claim every at, name in @suggested { keeps_identity(@entries[at], name) }
   // However the names are read, each run of digits in the old one is a whole run in the new one.
   claim every at, name in @suggested { has_every_number(name, @entries[at].name) }
+  // Each number among its words is as it was written, and so is the word before it.
+  claim every at, name in @suggested { keeps_labels(@entries[at], name) }
   // It keeps every part that tells its cutting file, or folder, from another of the same pattern.
   claim every at, name in @suggested {
     every other in @entries { keeps_differences(@entries[at], name, other) }
@@ -92,12 +95,13 @@ spec fn kin_of(entry: Entry) -> Kin { (entry.is_folder(), name_of(entry).pattern
 spec fn has_shared_parts(entry: Entry, shared_parts: Map<Kin, List<Text>>) -> Bool {
   not entry.is_work
     or (shared_parts.get(kin_of(entry)) is some(parts)
-      and parts.all(part => name_of(entry).part_keys().has(part)))
+      and parts.all(part => reading_of(entry).part_keys().has(part)))
 }
 
 spec fn keeps_differences(entry: Entry, name: Str, other: Entry) -> Bool {
-  not other.is_work or kin_of(other) != kin_of(entry) or name_of(entry).part_keys().all(part => {
-    name_of(other).part_keys().has(part) or parse(name, entry.is_folder()).part_keys().has(part)
+  not other.is_work or kin_of(other) != kin_of(entry) or reading_of(entry).part_keys().all(part => {
+    reading_of(other).part_keys().has(part)
+      or Reading(name, entry.is_folder()).kept_keys().has(part)
   })
 }
 
@@ -141,11 +145,11 @@ fn shared_parts_of(entries: [Entry]) -> Map<Kin, List<Text>> {
     invariant every seen in entries[..at] { has_shared_parts(seen, shared_parts) }
 
     if not entry.is_work { continue }
-    name = name_of(entry)
-    kin = (entry.is_folder(), name.pattern_key())
-    var parts = name.part_keys()
+    reading = reading_of(entry)
+    kin = (entry.is_folder(), reading.name.pattern_key())
+    var parts = reading.part_keys()
     if shared_parts.get(kin) is some(so_far) { parts.retain(part => so_far.has(part)) }
-    prove parts.all(part => name.part_keys().has(part))
+    prove parts.all(part => reading.part_keys().has(part))
     prove if shared_parts.get(kin) is some(before) { parts.all(part => before.has(part)) }
     shared_parts[kin] = parts
   }
@@ -154,9 +158,9 @@ fn shared_parts_of(entries: [Entry]) -> Map<Kin, List<Text>> {
 }
 
 fn drops_only_shared(entry: Entry, name: Str, shared_parts: Map<Kin, List<Text>>) -> Bool {
-  before = name_of(entry)
-  kept = parse(name, entry.is_folder()).part_keys()
-  spare = shared_parts.get((entry.is_folder(), before.pattern_key())) else return true
+  before = reading_of(entry)
+  kept = Reading(name, entry.is_folder()).kept_keys()
+  spare = shared_parts.get((entry.is_folder(), before.name.pattern_key())) else return true
   before.part_keys().all(part => kept.has(part) or spare.has(part))
 }
 
@@ -173,6 +177,14 @@ fn keeps_numbers(old_name: [u8], name: [u8]) -> Bool {
 
   kept = name.split_where(byte => byte is not '0'..='9')
   old_name.split_where(byte => byte is not '0'..='9').all(run => run.is_empty() or kept.has(run))
+}
+
+fn keeps_labels(entry: Entry, name: Str) -> Bool {
+  numbered = reading_of(entry).terms.filter(term => term.has_number())
+  if numbered.is_empty() { return true }
+
+  kept = Reading(name, entry.is_folder()).runs()
+  numbered.all(term => kept.has(term.text))
 }
 
 fn keeps_identity(entry: Entry, name: Str) -> Bool {
@@ -257,6 +269,7 @@ pub fn Plan.refusal(self, at: Size, name: Str) -> Refusal? {
   claim if result is none { is_own_name(name) }
   claim if result is none { keeps_identity(@entries[at], name) }
   claim if result is none { has_every_number(name, @entries[at].name) }
+  claim if result is none { keeps_labels(@entries[at], name) }
   claim if result is none { drops_only_shared(@entries[at], name, @shared_parts) }
   claim if result is none and @is_mixed { not hides_pattern(@machines, @entries[at], name) }
   claim if result is none { not is_misread(@machines, @entries[at], name) }
@@ -271,7 +284,7 @@ pub fn Plan.refusal(self, at: Size, name: Str) -> Refusal? {
   entry = @entries[at]
   if name.bytes.all(byte => byte == '.') or name.has('/') { return :unsuitable }
   if not @fits(at, name) or not keeps_identity(entry, name) { return :unsuitable }
-  if not keeps_numbers(entry.name, name) { return :unsuitable }
+  if not keeps_numbers(entry.name, name) or not keeps_labels(entry, name) { return :unsuitable }
   if not drops_only_shared(entry, name, @shared_parts) { return :unsuitable }
   if @is_mixed and hides_pattern(@machines, entry, name) { return :hides_pattern }
   if is_misread(@machines, entry, name) { return :cut_short }

@@ -25,6 +25,14 @@ test "a name keeps each number whole, even one that isn't read as a pattern's or
   expect plan.refusal(0, "cope_4471{each("", "_iss1", "_iss100")}.nc") == :unsuitable
 }
 
+test "a name keeps each number with the word before it, and one that had none may gain one" {
+  plan = Plan.new([mill], [file("4471_8_pump_ball_6_depth_10.nc")])
+  expect plan.refusal(0, "depth_10_ball_6_8_4471.nc") is none
+
+  other = each("ball_10_depth_6", "6_ball_depth_10", "ball 6_depth_10", "xball_6_depth_10")
+  expect plan.refusal(0, "{other}_4471_8.nc") == :unsuitable
+}
+
 test "a name keeps rev, and the word after it, even if rev is joined to a number" {
   start = each("4471_rev", "4471rev", "4471_op1Ver")
   plan = Plan.new([mill], [file("pump_{start}_III.nc")])

@@ -38,8 +38,10 @@ test "revision 2b isn't cut down to read as revision 2" {
 }
 
 test "a size doesn't take the pattern number's place" {
-  expect renamed([mill], ["4471_pump_1200_r1", "4471_pump_1500_r1"])
+  expect renamed([mill], ["4471_pump_r1_1200", "4471_pump_r1_1500"])
     == "4471_1200_r1_pump 4471_1500_r1_pump"
+  expect renamed([mill], ["4471_pump_1200_r1", "4471_pump_1500_r1"])
+    == "A_4471_pump_1200_r1 B_4471_pump_1500_r1"
 }
 
 test "a name stays if renaming its look-alike is enough" {
@@ -166,6 +168,11 @@ test "a name keeps its old order, behind a letter, if no other reads the same" {
 test "in a mixed folder, the pattern number leads even a name that keeps its old order" {
   expect renamed([mill], ["ball R5 (4471) cope r3.nc", "ball R5 (4471) drag r3.nc", "cap 12"])
     == "A_4471_ball R5_cope r3.nc B_4471_ball R5_drag r3.nc cap 12"
+}
+
+test "a name that keeps its old order keeps the bracket that closes a number" {
+  expect renamed([mill], ["pump 4471 R5 r3 op (1)", "pump 4471 R5 r3 op (2)", "cap 12"])
+    == "cap 12 A_4471_pump_R5 r3 op (1) B_4471_pump_R5 r3 op (2)"
 }
 
 test "in a mixed folder, the copied end of a word may go before the pattern number" {

@@ -1,8 +1,7 @@
 // Ways to reword the names of one pattern, so that what tells them apart comes first.
 import unicode
 import ./differences { Piece, Role, Subject }
-import ./names { name_of }
-import ./revisions { separators }
+import ./terms { reading_of }
 import ./tree { Entry, split_extension }
 
 // In order of preference.
@@ -24,14 +23,18 @@ pub fn as_written(name: Str) -> Draft {
 
 // Moves the pattern number to the front, and leaves the rest of the name in its old order.
 pub fn with_pattern_first(entry: Entry) -> Text {
-  name = name_of(entry)
+  reading = reading_of(entry)
+  name = reading.name
   start = name.pattern_end - name.pattern.size
   if start == 0 { return entry.name }
 
   (stem, extension) = split_extension(entry.name, entry.is_folder())
-  parts = [name.pattern[..], stem[..start], stem[name.pattern_end..]]
-  parts.map(part => part.trim_chars(separators)).filter(part => not part.is_empty()).join("_")
-    + extension
+  parts = [
+    name.pattern[..],
+    reading.trimmed(0, start),
+    reading.trimmed(name.pattern_end, stem.size),
+  ]
+  parts.filter(part => not part.is_empty()).join("_") + extension
 }
 
 pub fn Draft.text(self) -> Text { @pieces.map(piece => piece.text).join("_") + @extension }

@@ -1,0 +1,110 @@
+// Groups a name's words into the terms that a suggestion may move or drop. A number stays with the
+// word before it, since that says what it measures.
+import unicode
+import ./dates { is_date }
+import ./names { Name, parse }
+import ./revisions { separators }
+import ./tree { Entry }
+
+// The name's words from `first` to `last`, with all that's written between them.
+pub data Term { text: Text, start: Size, first: Size, last: Size }
+
+pub fn Term.end(self) -> Size { @start + @text.size }
+
+pub fn Term.has_number(self) -> Bool {
+  @text.bytes.any(byte => byte.is_digit()) and not is_date(@text)
+}
+
+pub data Reading { written: Text, name: Name, terms: List<Term> }
+
+pub fn Reading.new(written: Str, is_folder: Bool) -> Reading {
+  name = parse(written, is_folder)
+  var terms = List<Term>(), first = 0
+  for at in 1..=name.words.size {
+    if at < name.words.size and is_labeled(written, name, at) { continue }
+    terms.push(term_of(written, name, first, at - 1))
+    first = at
+  }
+
+  Reading { written, name, terms }
+}
+
+pub fn reading_of(entry: Entry) -> Reading { Reading(entry.name, entry.is_folder()) }
+
+const signs: List<Text> = ["+", "±", "−"]
+
+fn starts_with_number(text: Str) -> Bool {
+  unsigned = text[signs.first_where(sign => text.starts_with(sign))?.size else 0..]
+  unsigned.trim_prefix(".").bytes is ['0'..='9', ..]
+}
+
+// Whether this word starts with a number, and no pattern number or revision is before it.
+fn is_labeled(written: Str, name: Name, at: Size) -> Bool {
+  start = name.word_starts[at]
+  starts_with_number(written[start..])
+    and written.skip(name.word_end(at - 1), separators) >= start
+    and not is_date(name.words[at - 1])
+    and not is_date(name.words[at])
+}
+
+fn term_of(written: Str, name: Name, first: Size, last: Size) -> Term {
+  start = name.word_starts[first]
+  Term { text: with_brackets_closed(written, start, name.word_end(last)), start, first, last }
+}
+
+// Returns this part of the name. "ball (6" goes on to "ball (6)".
+fn with_brackets_closed(written: Str, start: Size, end: Size) -> Str {
+  text = written[start..end]
+  is_open = match written.get(end) {
+    some(')') => text.count("(") > text.count(")")
+    some(']') => text.count("[") > text.count("]")
+    else => false
+  }
+
+  if is_open { written[start..end + 1] } else { text }
+}
+
+// The rest of the word that this position is in, and any numbers that stay with it.
+pub fn Reading.rest_from(self, start: Size) -> Str {
+  rest = @written[start..]
+  end = start + (rest.find_in(separators) else rest.size)
+  term = @terms.first_where(term => term.start < end < term.end())
+  if start == end or term is not some(longer) { return @written[start..end] }
+  with_brackets_closed(@written, start, @name.word_end(longer.last))
+}
+
+// Returns this part of the name, without any separators at its ends that are part of no term.
+pub fn Reading.trimmed(self, start: Size, end: Size) -> Str {
+  var from = start, to = end
+  while from < to and @is_gap(from) { from += 1 }
+  while from < to and @is_gap(to - 1) { to -= 1 }
+  @written[from..to]
+}
+
+fn Reading.is_gap(self, at: Size) -> Bool {
+  separators.has(@written[at]) and not @terms.any(term => term.start <= at < term.end())
+}
+
+fn Reading.keys_with(self, take texts: List<Text>) -> List<Text> {
+  parts = texts + [@name.pattern, @name.revision_text]
+  parts.filter(part => not part.is_empty()).map(part => unicode.name_key(part))
+}
+
+// The pattern number, the revision and the terms, in the form in which they're compared.
+pub fn Reading.part_keys(self) -> List<Text> { @keys_with(@terms.map(term => term.text)) }
+
+// Each run of words within a term. A number that had no word before it may have one in a new name,
+// so two old terms may be one there.
+pub fn Reading.runs(self) -> List<Text> {
+  var runs = List<Text>()
+  for term in @terms {
+    for first in term.first..=term.last {
+      for last in first..=term.last { runs.push(term_of(@written, @name, first, last).text) }
+    }
+  }
+
+  runs
+}
+
+// The parts that an older name may have had, and this one keeps.
+pub fn Reading.kept_keys(self) -> List<Text> { @keys_with(@runs()) }
