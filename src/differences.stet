@@ -16,7 +16,8 @@ pub data Piece {
   text: Text,
   role: Role,
   lacked_by: LackedBy,
-  may_be_revision: Bool = false,  // though it's read as a word
+  // It may be a revision that isn't read, or only the order of the words tells two names apart.
+  must_stay: Bool = false,
 }
 
 pub fn Piece.is_distinguishing(self) -> Bool {
@@ -80,27 +81,24 @@ fn subject_of(plan: Plan, at: Int, likeness: Likeness) -> Subject {
     (name.pattern, :pattern, false),
     (name.revision_text, :revision, false),
   ]
+  needs_every_word = plan.needs_every_word(at)
   for term in likeness.reading.terms {
     role: Role = if is_date(term.text) { :date } else { :word }
-    parts.push((term.text, role, name.may_be_revision(term.first, entry.name)))
+    parts.push((term.text, role, needs_every_word or name.may_be_revision(term.first, entry.name)))
   }
 
-  pieces = parts
-    .filter(((text, _, _)) => not text.is_empty())
-    .map(((text, role, may_be_revision)) => {
-      if role is :pattern and plan.is_mixed {
-        return Piece { text, role, lacked_by: :other_pattern }
-      }
+  pieces = parts.filter(((text, _, _)) => not text.is_empty()).map(((text, role, must_stay)) => {
+    if role is :pattern and plan.is_mixed { return Piece { text, role, lacked_by: :other_pattern } }
 
-      key = unicode.name_key(text)
-      lacked_by = who_lacks(
-        likeness.common.has(key),
-        in_every_file?.has(key) != false,
-        in_every_fellow?.has(key) != false,
-      )
+    key = unicode.name_key(text)
+    lacked_by = who_lacks(
+      likeness.common.has(key),
+      in_every_file?.has(key) != false,
+      in_every_fellow?.has(key) != false,
+    )
 
-      Piece { text, role, lacked_by, may_be_revision }
-    })
+    Piece { text, role, lacked_by, must_stay }
+  })
 
   Subject {
     at,

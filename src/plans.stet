@@ -27,6 +27,8 @@ pub type Plan {
   pub readonly is_mixed: Bool,
   // The parts that all of a pattern's cutting files have, or all its folders that lead to one.
   pub readonly shared_parts: Map<Kin, List<Text>>,
+  // The sorted parts of the names that differ from another only in the order of their words.
+  reordered: Set<List<Text>>,
   owners: Map<Look, Owner>,
   // Jobs often travel on a FAT stick, where two names that differ only in case are one file.
   folded_names: Set<Text>,
@@ -45,6 +47,7 @@ pub type Plan {
   }
   claim @is_mixed == has_two_patterns(@entries)
   claim every entry in @entries { has_shared_parts(entry, @shared_parts) }
+  claim has_reordered(@entries, @reordered)
   // A suggested name is one that an entry of this folder can have, so it isn't empty, "." or "..".
   claim every _, name in @suggested { is_own_name(name) }
   // It keeps the pattern number, the revision, words such as "rev_III", and the extension.
@@ -56,6 +59,12 @@ pub type Plan {
   // It keeps every part that tells its cutting file, or folder, from another of the same pattern.
   claim every at, name in @suggested {
     every other in @entries { keeps_differences(@entries[at], name, other) }
+  }
+  // It keeps every part, if another name differs from the old one only in the order of its words.
+  claim every at, name in @suggested {
+    every other in @entries {
+      not differ_in_order(@entries[at], other) or keeps_every_part(@entries[at], name)
+    }
   }
   // No machine that could list it cuts its revision short.
   claim every at, name in @suggested { not is_misread(@machines, @entries[at], name) }
@@ -103,6 +112,50 @@ spec fn keeps_differences(entry: Entry, name: Str, other: Entry) -> Bool {
     reading_of(other).part_keys().has(part)
       or Reading(name, entry.is_folder()).kept_keys().has(part)
   })
+}
+
+spec fn differ_in_order(a: Entry, b: Entry) -> Bool {
+  a.is_work
+    and b.is_work
+    and sorted_parts(a) == sorted_parts(b)
+    and reading_of(a).word_order() != reading_of(b).word_order()
+}
+
+spec fn has_reordered(entries: [Entry], reordered: Set<List<Text>>) -> Bool {
+  every a in entries {
+    every b in entries { not differ_in_order(a, b) or reordered.has(sorted_parts(a)) }
+  }
+}
+
+fn sorted_parts(entry: Entry) -> List<Text> { reading_of(entry).part_keys().sorted() }
+
+fn reordered_among(entries: [Entry]) -> Set<List<Text>> {
+  claim has_reordered(entries, result)
+
+  var first_orders = Map<List<Text>, List<Text>>(), reordered = Set<List<Text>>()
+  for at, entry in entries {
+    invariant every seen in entries[..at] {
+      not seen.is_work
+        or reordered.has(sorted_parts(seen))
+        or first_orders.get(sorted_parts(seen)) == reading_of(seen).word_order()
+    }
+
+    if not entry.is_work { continue }
+    (parts, order) = (sorted_parts(entry), reading_of(entry).word_order())
+    if first_orders.get_or_insert(parts, order) != order { reordered.add(parts) }
+  }
+
+  reordered
+}
+
+// Whether only the order of its words tells this entry from another, so that it needs them all.
+pub fn Plan.needs_every_word(self, at: Size) -> Bool {
+  not @reordered.is_empty() and @reordered.has(sorted_parts(@entries[at]))
+}
+
+fn keeps_every_part(entry: Entry, name: Str) -> Bool {
+  kept = Reading(name, entry.is_folder()).kept_keys()
+  reading_of(entry).part_keys().all(part => kept.has(part))
 }
 
 spec fn work_pattern(entry: Entry) -> NaturalKey? {
@@ -239,6 +292,7 @@ pub fn Plan.new(machines: [Machine], entries: [Entry]) -> Plan {
     suggested: Map(),
     is_mixed: mixes_patterns(entries),
     shared_parts: shared_parts_of(entries),
+    reordered: reordered_among(entries),
     owners,
     folded_names,
   }
@@ -271,6 +325,7 @@ pub fn Plan.refusal(self, at: Size, name: Str) -> Refusal? {
   claim if result is none { has_every_number(name, @entries[at].name) }
   claim if result is none { keeps_labels(@entries[at], name) }
   claim if result is none { drops_only_shared(@entries[at], name, @shared_parts) }
+  claim if result is none and @needs_every_word(at) { keeps_every_part(@entries[at], name) }
   claim if result is none and @is_mixed { not hides_pattern(@machines, @entries[at], name) }
   claim if result is none { not is_misread(@machines, @entries[at], name) }
   claim if result is none {
@@ -286,6 +341,7 @@ pub fn Plan.refusal(self, at: Size, name: Str) -> Refusal? {
   if not @fits(at, name) or not keeps_identity(entry, name) { return :unsuitable }
   if not keeps_numbers(entry.name, name) or not keeps_labels(entry, name) { return :unsuitable }
   if not drops_only_shared(entry, name, @shared_parts) { return :unsuitable }
+  if @needs_every_word(at) and not keeps_every_part(entry, name) { return :unsuitable }
   if @is_mixed and hides_pattern(@machines, entry, name) { return :hides_pattern }
   if is_misread(@machines, entry, name) { return :cut_short }
   if @folded_names.has(unicode.fold_simple(name)) { return :taken }

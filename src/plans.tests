@@ -19,6 +19,18 @@ test "a name may lose only the words that all of its pattern's files have" {
   expect pump_plan().refusal(0, "pump_4471_r9.nc") == :unsuitable
 }
 
+test "a name may lose no word if another differs from it only in their order" {
+  (other, may_lose) = each(
+    ("4471_With_core_no_riser_r1.nc", false),
+    ("r1_with_core_no_riser_4471.tap", false),
+    ("4471_with_core_no_riser_r2.nc", true),
+    ("r1_no_core_with_riser_4471.nc", true),
+  )
+  plan = Plan.new([mill], [file("4471_no_core_with_riser_r1.nc"), file(other)])
+  expect plan.refusal(0, "A_4471_no_core_with_riser_r1.nc") is none
+  expect (plan.refusal(0, "A_4471_no_core_with_r1.nc") is none) == may_lose
+}
+
 test "a name keeps each number whole, even one that isn't read as a pattern's or a revision" {
   plan = Plan.new([mill], [file("4471_pump_cope_iss10.nc")])
   expect plan.refusal(0, "cope_4471_iss10.nc") is none

@@ -93,6 +93,11 @@ fn Reading.keys_with(self, take texts: List<Text>) -> List<Text> {
 // The pattern number, the revision and the terms, in the form in which they're compared.
 pub fn Reading.part_keys(self) -> List<Text> { @keys_with(@terms.map(term => term.text)) }
 
+// The terms that aren't dates, in their order.
+pub fn Reading.word_order(self) -> List<Text> {
+  @terms.filter(term => not is_date(term.text)).map(term => unicode.name_key(term.text))
+}
+
 // Each run of words within a term. A number that had no word before it may have one in a new name,
 // so two old terms may be one there.
 pub fn Reading.runs(self) -> List<Text> {

@@ -44,7 +44,7 @@ pub fn Draft.text(self) -> Text { @pieces.map(piece => piece.text).join("_") + @
 fn is_spare(piece: Piece) -> Bool {
   piece.role is :word
     and piece.lacked_by is :nobody
-    and not piece.may_be_revision
+    and not piece.must_stay
     and piece.text.size > 2
     and not piece.text.bytes.any(byte => byte.is_digit())
 }
