@@ -732,3 +732,47 @@ test "a number keeps its label, and names that differ only in order keep their w
     expect run_command(apply) == CommandResult { exit_code: 1, stdout: expected }
   })
 }
+
+test "a size keeps its sign, its point and its comma" with scenarios {
+  expected = """
+    acme/
+      4471_housing_stock_-0.5_r1.nc -> stock_-0.5_4471_r1_housing.nc
+      4471_housing_stock_0.5_r1.nc -> stock_0.5_4471_r1_housing.nc
+
+    bay/
+      5120_housing_ball_.25in_r1.nc -> ball_.25in_5120_r1_housing.nc
+      5120_housing_ball_.5in_r1.nc -> ball_.5in_5120_r1_housing.nc
+
+    cole/
+      6000_housing_ball_1,5mm_r1.nc -> ball_1,5mm_6000_r1_housing.nc
+      6000_housing_ball_2,5mm_r1.nc -> ball_2,5mm_6000_r1_housing.nc
+
+    Renamed 6
+
+    """
+
+  files: List<Text> = [
+    "acme/4471_housing_stock_-0.5_r1.nc", "acme/4471_housing_stock_0.5_r1.nc",
+    "bay/5120_housing_ball_.25in_r1.nc", "bay/5120_housing_ball_.5in_r1.nc",
+    "cole/6000_housing_ball_1,5mm_r1.nc", "cole/6000_housing_ball_2,5mm_r1.nc",
+  ]
+  with_jobs(files, short_mill, () => {
+    expect run_command(apply) == CommandResult { stdout: expected }
+  })
+}
+
+test "a hidden -0.5 is no spare of 0.5" with scenarios {
+  expected = """
+    1 risk, worst first
+
+    1. A job is invisible
+         acme/4471_housing_stock_-0.5_r1.tap
+       mill hides it: its extension isn't listed
+
+    """
+
+  files: List<Text> = ["acme/4471_housing_stock_-0.5_r1.tap", "acme/4471_housing_stock_0.5_r1.nc"]
+  with_jobs(files, short_mill, () => {
+    expect run_command("survey shop.json jobs") == CommandResult { exit_code: 1, stdout: expected }
+  })
+}

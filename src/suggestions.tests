@@ -44,6 +44,17 @@ test "a size doesn't take the pattern number's place" {
     == "A_4471_pump_1200_r1 B_4471_pump_1500_r1"
 }
 
+test "a size that has no word before it keeps its sign or point, which never starts a name" {
+  wide = Machine { ..mill, columns: 12 }
+  expect renamed([wide], ["pump_housing_4471_-0.5.nc", "pump_housing_4471_.5.nc"])
+    == "4471_-0.5_pump_housing.nc 4471_.5_pump_housing.nc"
+}
+
+test "a copy at the front has all of a decimal" {
+  expect renamed([mill], ["4471_ballendmill12.5mm_r1.nc", "4471_ballendmill12.7mm_r1.nc"])
+    == "12.5mm_4471_r1_ballendmill12.5mm.nc 12.7mm_4471_r1_ballendmill12.7mm.nc"
+}
+
 test "a name stays if renaming its look-alike is enough" {
   expect renamed([mill], ["4471_pump copy.nc", "4471_pump.nc"]) == "copy_4471_pump.nc 4471_pump.nc"
 }
