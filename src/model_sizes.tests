@@ -1,8 +1,9 @@
 // Checks that new names still say what their files cut. Each name is known by how it was made.
 import random
 import ./machines { Machine }
-import ./samples { file }
+import ./samples { file, tree_of }
 import ./suggestions { advise }
+import ./survey { find_risks }
 
 fn pick<T: Copy>(edit rng: random.Rng, choices: [T]) -> T { choices[rng.below(choices.size)] }
 
@@ -76,4 +77,53 @@ test "names that differ only in the order of their words lose none" (seed: u32) 
       expect (name, cut.phrases.filter(word => not has_phrase(name, word))) == (name, [])
     }
   }
+}
+
+const plain_sizes: List<Text> = ["5", "0.5", "0.7", "12.5", "12.7", "13.5", "1,5", "1,7", "2,5"]
+const signed_sizes: List<Text> = ["-5", "-0.5", "-0.7", "-1,5", ".5", ".25", "-.5", "-.25"]
+
+// The last two sizes have no word before them.
+const size_forms: List<Text> = [
+  "4471_ballendmill%mm_r1",
+  "4471_stock_%_r1",
+  "4471 stockallowance %mm r1",
+  "4471_pump_housing_r1_%in",
+  "pump_housing_4471 %_cope",
+]
+
+fn draw_sized_stems(edit rng: random.Rng, count: Size) -> List<Text> {
+  form = pick(edit rng, size_forms)
+  sizes = if form.contains("l%") { plain_sizes } else { plain_sizes + signed_sizes }
+  rng.sample(sizes, count).map(size => form.replace("%", size))
+}
+
+fn numbers_in(name: Str) -> Set<Text> {
+  runs = name.trim_suffix(".nc").bytes.split_where(byte => byte is not '0'..='9' | '-' | '.' | ',')
+  Set.of(runs.filter(run => not run.is_empty()).map(run => run.utf8_lossy()))
+}
+
+test "a new name has just the old one's numbers, and doesn't start with a sign or a point" (
+  seed: u32,
+) {
+  var rng = random.new(seed)
+  for _ in 0..5 {
+    machine = draw_machine(edit rng)
+    stems = draw_sized_stems(edit rng, rng.between(1, 4))
+    advice = advise([machine], stems.map(stem => file("{stem}.nc")))
+    expect advice.unsolved.is_empty() or machine.max_name_length is not none
+
+    for at, name in advice.plan.suggested {
+      expect (name, numbers_in(name)) == (name, numbers_in(advice.plan.entries[at].name))
+      expect name[0] is not '-' | '.'
+    }
+  }
+}
+
+test "a hidden file is no spare of one that has another size" (seed: u32) {
+  var rng = random.new(seed)
+  machine = Machine { name: "mill", columns: 64, extensions: ["nc"] }
+  stems = draw_sized_stems(edit rng, 8)
+  names = stems[1..].map(stem => "{stem}.nc") + ["{stems[0]}.tap"]
+  found = find_risks([machine], tree_of(names.map(name => name[..])), _ => Map()).risks
+  expect (stems[0], found.map(risk => risk.danger.name)) == (stems[0], ["invisible_job"])
 }
