@@ -26,7 +26,7 @@
 19. Leaving out the letters in front of names never makes a hidden file a spare, or lowers any risk.
 20. Once `apply` has finished, each sheet is beside its cutting file under a matching name, or the output says that it was left.
 21. `sheet_extensions` changes nothing but what `apply` does with sheets.
-22. A new name keeps each number whole, with the word before it.
+22. A new name keeps each number whole, with its sign, its point and the word before it.
 
 ## Other rules
 **Ranking**
@@ -38,6 +38,7 @@
 - `r` or `v` with a number of 100 or more is the pattern number if the name has no other, unless that number looks like a date. From 1000 up, a bare number of one or two digits later in the name doesn't count as another, as in `V4471_cope_1`. The next mark is then the revision, as in `R4471_v9`. `r010` is always a revision.
 - A name with no revision is older than any name with one. `AA` follows `Z`.
 - The pattern number is one that follows `P`, `PN`, `PAT` or `PATTERN`. Otherwise it's the word with the longest number, such as `HX-4471-02`. A date never counts, and a year or a number with a unit counts last.
+- A `-`, `.` or `-.` between `_` or a space and a digit belongs to the number, as does a comma between digits, but not to a pattern number, a revision or a date. Digits beside such a point or comma aren't the pattern number if they're one or two, or have a unit, as in `ball_1,5mm` and `ball_.125in`.
 - A date is `2026-11-02` or `2.11.2026`, with hyphens or dots, or `20261102`, from 1980 to 2099. The first form may end with a letter or a time, such as `T1030`. A date counts even if it's joined to another part, as in `4471-2026-11-02`.
 - A 24-hour time, written `1030`, `103055`, `10-30` or `10-30-55` and joined to a date's end by `_`, `-`, `T` or a space, is part of that date if the name itself has a pattern number before the date. So is a number there that only looks like a time. A date has one time at most, and `1030` isn't the same time as `103000`.
 - The start of another date isn't a time. Nor is `1200rpm` or `10-30mm`, with one to three letters after its minutes, unless `T` joins it.

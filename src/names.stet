@@ -90,7 +90,7 @@ fn has_other_pattern(stem: [u8], code: Mark, marks: [Mark]) -> Bool {
   if rest.pattern.is_empty() { return false }
   if not is_long_code(stem, code) { return true }
 
-  before = without_revision(blanked(stem, marks)[..code.start], "", [])
+  before = without_revision(blanked(stem, marks)[..code.start], stem, "", [])
   not before.pattern.is_empty()
     or (rest.words + [rest.pattern]).any(word => may_be_pattern(word) and not is_short_number(word))
 }
@@ -147,7 +147,7 @@ pub fn marks_of(entry: Entry) -> List<Mark> {
 
 // Reads the name as if it had no revision, and none of these marks.
 pub fn without_marks(stem: [u8], marks: [Mark], extension: Str) -> Name {
-  without_revision(blanked(stem, marks), extension, timed_dates(stem))
+  without_revision(blanked(stem, marks), stem, extension, timed_dates(stem))
 }
 
 // A time is part of its date only after a pattern number, since "20261102_1030_cope" may be of
@@ -158,28 +158,70 @@ fn timed_dates(stem: [u8]) -> List<TimedDate> {
   marks = find_marks(stem)
   find_timed_dates(blanked(stem, marks)).filter(timed => {
     rest = blanked(stem, marks.filter(mark => not may_be_code(stem, mark)))
-    0 < without_revision(rest[..timed.date_end], "", []).pattern_end <= timed.start
+    0 < without_revision(rest[..timed.date_end], stem, "", []).pattern_end <= timed.start
   })
 }
 
-fn without_revision(stem: Str, extension: Str, timed: [TimedDate]) -> Name {
-  var words = words_of(stem, timed), pattern = "", pattern_end = 0
-  var word_starts = starts_of(words, stem)
-  if pattern_candidates(words).min_by(word => doubts(word)) is some(best) {
-    at = words.find(best) else panic("a candidate is one of the words")
-    pattern = words.remove(at)
-    pattern_end = word_starts.remove(at) + pattern.size
-  }
-
-  Name {
-    pattern,
-    pattern_end,
+// `stem` is the start of `written`, or all of it, with marks blanked out.
+fn without_revision(stem: Str, written: [u8], extension: Str, timed: [TimedDate]) -> Name {
+  words = words_of(stem, timed)
+  word_starts = starts_of(words, stem)
+  var name = Name {
+    pattern: "",
+    pattern_end: 0,
     revision_text: "",
     revision: :unmarked,
     words,
     word_starts,
     extension,
   }
+
+  if name.pattern_candidates(written).min_by(at => doubts(name.words[at])) is some(best) {
+    name.pattern_end = name.word_end(best)
+    name.pattern = name.words.remove(best)
+    _ = name.word_starts.remove(best)
+  }
+
+  name.make_numbers_whole(written)
+  name
+}
+
+// Gives back the signs, points and commas that were taken for separators.
+fn Name.make_numbers_whole(edit self, written: [u8]) {
+  for at in reverse 0..@words.size {
+    if @follows_decimal_comma(at, written) {
+      decimals = @words.remove(at)
+      _ = @word_starts.remove(at)
+      @words[at - 1].add(",{decimals}")
+    } else if @sign_of(at, written) is some(sign) {
+      @words[at].insert(0, sign)
+      @word_starts[at] -= sign.size
+    }
+  }
+}
+
+fn Name.sign_of(self, at: Size, written: [u8]) -> Text? {
+  sign = try sign_before(written, @word_starts[at])
+  if is_date(@words[at]) { none } else { sign }
+}
+
+// Returns the "-", "." or "-." that's between "_" or a space and a digit at this position.
+pub fn sign_before(text: [u8], at: Size) -> Text? {
+  if text[at..] is not ['0'..='9', ..] { return none }
+  match text[..at] {
+    [.., '_' | ' ', '-'] => "-"
+    [.., '_' | ' ', '.'] => "."
+    [.., '_' | ' ', '-', '.'] => "-."
+    else => none
+  }
+}
+
+fn Name.follows_decimal_comma(self, at: Size, written: [u8]) -> Bool {
+  0 < at < @words.size
+    and @word_starts[at] == @word_end(at - 1) + 1
+    and written[@word_end(at - 1) - 1..] is ['0'..='9', ',', '0'..='9', ..]
+    and not is_date(@words[at - 1])
+    and not is_date(@words[at])
 }
 
 fn starts_of(words: [Text], stem: Str) -> List<Size> {
@@ -304,12 +346,28 @@ fn main_digits(word: [u8]) -> [u8] {
   longest
 }
 
-// A short number after a word such as "V4471LH" isn't one, though that word seems to have a unit.
-fn pattern_candidates(words: [Text]) -> List<Text> {
-  numbers = words.filter(word => may_be_pattern(word))
-  code = numbers.find_where(word => starts_with_long_code(word)) else return numbers
-  numbers[..code] + numbers[code..].filter(word => not is_short_number(word))
+// Returns their positions. A short number after a word such as "V4471LH" isn't one, though that
+// word seems to have a unit.
+fn Name.pattern_candidates(self, written: [u8]) -> List<Size> {
+  var found = List<Size>(), follows_code = false
+  for at, word in @words {
+    if not may_be_pattern(word) or @is_part_of_size(at, written) { continue }
+    if not (follows_code and is_short_number(word)) { found.push(at) }
+    follows_code = follows_code or starts_with_long_code(word)
+  }
+
+  found
 }
+
+// The 1 of "1,5mm" and the "125in" of "_.125in" are no pattern numbers, as the 4471 of "4471,5" is.
+fn Name.is_part_of_size(self, at: Size, written: [u8]) -> Bool {
+  is_in_decimal = @sign_of(at, written)?.ends_with(".") == true
+    or @follows_decimal_comma(at, written)
+    or @follows_decimal_comma(at + 1, written)
+  is_in_decimal and (is_short_number(@words[at]) or has_unit(@words[at]))
+}
+
+fn has_unit(word: [u8]) -> Bool { word.last_items(2).all(byte => is_letter(byte)) }
 
 fn starts_with_long_code(word: [u8]) -> Bool {
   word is ['r' | 'R' | 'v' | 'V', ..] and word.skip(1, digit_bytes) - word.skip(1, "0") > 3
@@ -330,8 +388,7 @@ fn resembles_date(word: Str) -> Bool {
 
 // The candidate with the fewest doubts is the pattern number. They're in order of weight.
 fn doubts(word: Str) -> (Bool, Bool, Bool, Int) {
-  has_unit = word.bytes.last_items(2).all(byte => is_letter(byte))
-  (without_prefix(word) == word, has_unit, is_year(word), -main_digits(word).size)
+  (without_prefix(word) == word, has_unit(word), is_year(word), -main_digits(word).size)
 }
 
 // Whether the word at this position may be part of a revision that isn't read, as both words of
@@ -388,7 +445,7 @@ fn rivals(outer: Str, pattern: Str) -> Bool {
 }
 
 pub fn parse_folder_path(path: Str) -> Name {
-  var context = without_revision("", "", [])
+  var context = without_revision("", "", "", [])
   for name in path.split('/') { context = parse(name, true).within(context) }
   context
 }

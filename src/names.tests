@@ -77,6 +77,22 @@ test "a pattern number or a revision may look like a date" {
   expect parts("4471_v20260301.nc") == "4471|v20260301|"
 }
 
+test "a sign or a point after an underscore or a space is the number's, as is a comma inside it" {
+  size = each("-5", "-0.5", ".25in", "-.5", "1,5mm", "-1,000,5", "op1,2")
+  expect parts("4471_stock{each("_", " ")}{size}_r1.nc") == "4471|r1|stock {size}"
+  expect parts("-1_4471-r1-2_stock-3_op.4_(-5)_6, 7.nc") == "4471|r1|1 2 stock 3 op 4 5 6 7"
+}
+
+test "pattern numbers, revisions and dates take no sign, point or comma" {
+  expect parts("cope_{each("-", ".", "-.")}4471,5_r1,6.nc") == "4471|r1|cope 5 6"
+  expect parts("cope_-12_-20261102,5,2026-11-02.nc") == "12||cope 20261102 5 2026-11-02"
+}
+
+test "part of a decimal size isn't taken for the pattern number" {
+  size = each(".5", "-.25", ".125in", "1,5", "1,5mm", "0,125in")
+  expect parts("ball_{size}_r1.nc") == "|r1|ball {size}"
+}
+
 test "a prefix settles which number is the pattern's" {
   expect parts("880123_P471.nc") == "P471||880123"
 }

@@ -50,6 +50,8 @@ pub type Plan {
   claim has_reordered(@entries, @reordered)
   // A suggested name is one that an entry of this folder can have, so it isn't empty, "." or "..".
   claim every _, name in @suggested { is_own_name(name) }
+  // It isn't made to start with "-" or ".", where that would no longer be read as a number's.
+  claim every at, name in @suggested { not gains_leading_sign(@entries[at].name, name) }
   // It keeps the pattern number, the revision, words such as "rev_III", and the extension.
   claim every at, name in @suggested { keeps_identity(@entries[at], name) }
   // However the names are read, each run of digits in the old one is a whole run in the new one.
@@ -95,6 +97,10 @@ pub type Plan {
 
 spec fn is_own_name(name: [u8]) -> Bool {
   (any byte in name { byte != '.' }) and not name.has('/')
+}
+
+fn gains_leading_sign(old_name: [u8], name: [u8]) -> Bool {
+  name is ['-' | '.', ..] and name.first() != old_name.first()
 }
 
 spec fn is_held_by(owner: Owner?, at: Int) -> Bool { owner == :several or owner == :only(at) }
@@ -321,6 +327,7 @@ pub type Refusal = unsuitable | hides_pattern | cut_short | taken
 
 pub fn Plan.refusal(self, at: Size, name: Str) -> Refusal? {
   claim if result is none { is_own_name(name) }
+  claim if result is none { not gains_leading_sign(@entries[at].name, name) }
   claim if result is none { keeps_identity(@entries[at], name) }
   claim if result is none { has_every_number(name, @entries[at].name) }
   claim if result is none { keeps_labels(@entries[at], name) }
@@ -338,6 +345,7 @@ pub fn Plan.refusal(self, at: Size, name: Str) -> Refusal? {
 
   entry = @entries[at]
   if name.bytes.all(byte => byte == '.') or name.has('/') { return :unsuitable }
+  if gains_leading_sign(entry.name, name) { return :unsuitable }
   if not @fits(at, name) or not keeps_identity(entry, name) { return :unsuitable }
   if not keeps_numbers(entry.name, name) or not keeps_labels(entry, name) { return :unsuitable }
   if not drops_only_shared(entry, name, @shared_parts) { return :unsuitable }

@@ -45,6 +45,14 @@ test "a name keeps each number with the word before it, and one that had none ma
   expect plan.refusal(0, "{other}_4471_8.nc") == :unsuitable
 }
 
+test "a name keeps a number's sign and point, gives it none, and doesn't start with one" {
+  plan = Plan.new([mill], [file("4471_-.5_cope_r1_8.nc")])
+  expect plan.refusal(0, "8_4471_r1_-.5_cope.nc") is none
+
+  name = each("8_4471_r1_.5", "8_4471_r1-.5", "4471_-8_r1_-.5", "-.5_8_4471_r1", ".8_4471_r1_-.5")
+  expect plan.refusal(0, "{name}_cope.nc") == :unsuitable
+}
+
 test "a name keeps rev, and the word after it, even if rev is joined to a number" {
   start = each("4471_rev", "4471rev", "4471_op1Ver")
   plan = Plan.new([mill], [file("pump_{start}_III.nc")])

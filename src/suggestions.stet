@@ -2,7 +2,7 @@
 import ./cut_revisions { cuts_revision }
 import ./differences { Subject, subjects_by_pattern }
 import ./machines { Machine }
-import ./names { hiding_marks, name_of }
+import ./names { hiding_marks, name_of, sign_before }
 import ./plans { Look, Plan, looks_of }
 import ./tree { Entry, split_extension }
 import ./wording { Draft, Style, as_written, reword, with_pattern_first }
@@ -218,7 +218,10 @@ fn Proposal.looks(self, plan: Plan) -> List<Look> {
   looks_of(plan.machines, @name, plan.entries[@at].is_folder())
 }
 
-fn lead_of(name: Str) -> Str { name[..name.skip(0, hiding_marks)] }
+fn lead_of(name: Str) -> Str {
+  end = name.skip(0, hiding_marks)
+  name[..end].trim_suffix(sign_before(name, end) else "")
+}
 
 fn shortened(plan: Plan, at: Int, prefix: Str, take draft: Draft) -> Text {
   lead = lead_of(plan.entries[at].name)

@@ -50,6 +50,11 @@ test "a size that has no word before it keeps its sign or point, which never sta
     == "4471_-0.5_pump_housing.nc 4471_.5_pump_housing.nc"
 }
 
+test "a size's point is no mark that hides a file" {
+  expect renamed([mill], ["_.25in_4471_cope.nc", "_.25in_4471_drag.nc"])
+    == "_cope_4471_.25in.nc _drag_4471_.25in.nc"
+}
+
 test "a copy at the front has all of a decimal" {
   expect renamed([mill], ["4471_ballendmill12.5mm_r1.nc", "4471_ballendmill12.7mm_r1.nc"])
     == "12.5mm_4471_r1_ballendmill12.5mm.nc 12.7mm_4471_r1_ballendmill12.7mm.nc"

@@ -31,7 +31,7 @@ pub fn Reading.new(written: Str, is_folder: Bool) -> Reading {
 
 pub fn reading_of(entry: Entry) -> Reading { Reading(entry.name, entry.is_folder()) }
 
-const signs: List<Text> = ["+", "±", "−"]
+const signs: List<Text> = ["-", "+", "±", "−"]
 
 fn starts_with_number(text: Str) -> Bool {
   unsigned = text[signs.first_where(sign => text.starts_with(sign))?.size else 0..]
