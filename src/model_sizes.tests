@@ -91,10 +91,12 @@ const size_forms: List<Text> = [
   "pump_housing_4471 %_cope",
 ]
 
+// Sizes that are next to each other in those lists often start alike.
 fn draw_sized_stems(edit rng: random.Rng, count: Size) -> List<Text> {
   form = pick(edit rng, size_forms)
   sizes = if form.contains("l%") { plain_sizes } else { plain_sizes + signed_sizes }
-  rng.sample(sizes, count).map(size => form.replace("%", size))
+  first = rng.below(sizes.size - count + 1)
+  sizes[first..first + count].map(size => form.replace("%", size))
 }
 
 fn numbers_in(name: Str) -> Set<Text> {
@@ -106,7 +108,7 @@ test "a new name has just the old one's numbers, and doesn't start with a sign o
   seed: u32,
 ) {
   var rng = random.new(seed)
-  for _ in 0..5 {
+  for _ in 0..20 {
     machine = draw_machine(edit rng)
     stems = draw_sized_stems(edit rng, rng.between(1, 4))
     advice = advise([machine], stems.map(stem => file("{stem}.nc")))
