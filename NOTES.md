@@ -72,6 +72,7 @@
 - A name's distinguishing parts are those that any of its look-alikes lacks, or any cutting file of its pattern in its folder, hidden or not. Names with no pattern number of their own count as one pattern.
 - They come first: the pattern number, the words in their old order, the revision, and then any date. The revision goes before the words if rows would otherwise look alike, or a revision be cut short. The shared pattern number, revision and words follow.
 - If neither order serves, these may lead instead: the words that a look-alike lacks, the date, a shared pattern number, a shared revision, or a copy of the end of the word that differs. That copy has none of the revision, or else just its digits and letters, whole, as in `10_4471_rev10.nc`. Rule 8 applies to it then.
+- A copy has all of a decimal or none of it. It never starts with a number that may have a sign or a leading point, as those of `ball.5in` and `z=-5` may, and `op-10` doesn't. No name is made to start with `-` or `.`.
 - A folder is mixed if its cutting files and its subfolders that lead to one, hidden or not, have more than one pattern number in their own names. A link to a folder, or a folder that can't be read or holds anything that can't be examined, is taken to lead to a cutting file.
 - Pattern numbers mix a folder if they differ by more than case, separators, leading zeros, or `P`, `PN`, `PAT` or `PATTERN` in front. So `4471-01` and `4471-02` do, as do `HX-4471` and `AB-4471`, or `4471A` and `4471B`. For everything else, each pair is one pattern, which goes by the longest run of digits. Runs of digits are compared one by one, so `4471-01` is `4471.1`, but isn't `447101`.
 - In a mixed folder the pattern number is always a distinguishing part, and comes first in every order, even a name's old one. Only a letter, the copied end of a word, or both may go before it, after any `.` or `_` that the old name starts with.

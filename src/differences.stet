@@ -132,8 +132,9 @@ fn differing_tails(entries: [Entry], readings: [Reading]) -> List<Text> {
 
 // A tail is copied to the front of a name. It has all of the revision's digits and letters, with no
 // mark, or none of them, since the 9 of "r1.9" would seem later than the 1 of "r2.1".
-fn tail_from(entry: Entry, reading: Reading, start: Size) -> Text {
-  var end = start + reading.rest_from(start).size
+fn tail_from(entry: Entry, reading: Reading, position: Size) -> Text {
+  (start, word_end) = reading.rest_from(position)
+  var end = word_end
   for mark in marks_of(entry) {
     is_whole_value = (start, end) == (mark.value_start, mark.end)
     if start < mark.end and not is_whole_value { end = mark.start.clamp(start, end) }

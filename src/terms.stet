@@ -3,7 +3,7 @@
 import unicode
 import ./dates { is_date }
 import ./names { Name, parse }
-import ./revisions { separators }
+import ./revisions { is_letter, separators }
 import ./tree { Entry }
 
 // The name's words from `first` to `last`, with all that's written between them.
@@ -64,13 +64,47 @@ fn with_brackets_closed(written: Str, start: Size, end: Size) -> Str {
   if is_open { written[start..end + 1] } else { text }
 }
 
-// The rest of the word that this position is in, and any numbers that stay with it.
-pub fn Reading.rest_from(self, start: Size) -> Str {
-  rest = @written[start..]
-  end = start + (rest.find_in(separators) else rest.size)
-  term = @terms.first_where(term => term.start < end < term.end())
-  if start == end or term is not some(longer) { return @written[start..end] }
-  with_brackets_closed(@written, start, @name.word_end(longer.last))
+// Returns where a copy of the rest of the word at this position starts and ends. It takes in the
+// numbers that stay with that word. It has all of a decimal, and is empty if it would lose a sign.
+pub fn Reading.rest_from(self, position: Size) -> (Size, Size) {
+  var start = position
+  while @splits_number(start) { start -= 1 }
+
+  end = start + (@written[start..].find_in(separators) else (@written.size - start))
+  if start == end or @follows_sign(start) { return (start, start) }
+  if @term_around(end) is some(term) {
+    return (start, start + with_brackets_closed(@written, start, @name.word_end(term.last)).size)
+  }
+
+  (start, if @splits_number(end) { @name.pattern_end } else { end })
+}
+
+// The term that has characters on both sides of this position, unless it's a date.
+fn Reading.term_around(self, at: Size) -> read Term? {
+  @terms.first_where(term => term.start < at < term.end() and not is_date(term.text))
+}
+
+fn Reading.is_inside_part(self, at: Size) -> Bool {
+  @name.pattern_end - @name.pattern.size < at < @name.pattern_end or @term_around(at) is not none
+}
+
+fn Reading.splits_number(self, at: Size) -> Bool {
+  @is_inside_part(at) and match @written.bytes[..at] {
+    [.., '0'..='9'] => @written.bytes[at..] is ['0'..='9', ..] | ['.' | ',', '0'..='9', ..]
+    [.., '0'..='9', '.' | ','] => @written[at].is_digit()
+    else => false
+  }
+}
+
+// Whether a number starts here, after what may be its sign or its point. "op-10" has neither.
+fn Reading.follows_sign(self, at: Size) -> Bool {
+  if not @is_inside_part(at) or not starts_with_number(@written[at..]) { return false }
+  before = @written[..at]
+  if before.bytes is [.., previous, '-'] {
+    return not is_letter(previous) and not previous.is_digit()
+  }
+
+  before.ends_with(".") or signs.any(sign => before.ends_with(sign))
 }
 
 // Returns this part of the name, without any separators at its ends that are part of no term.

@@ -15,8 +15,30 @@ test "pattern numbers, revisions and dates join nothing" {
     == "ball|2026-11-02|6|cope|20261102_1030|8"
 }
 
+// The rest of the word, from the bar on.
+fn rest(marked: Str) -> Text {
+  name = marked.replace("|", "")
+  (start, end) = Reading(name, false).rest_from(marked.find_or_end('|'))
+  name[start..end]
+}
+
 test "the rest of a word takes in the numbers that stay with it" {
-  reading = Reading("4471_ball_6_(10)_cope.nc", false)
-  expect [0, 4, 7, 9, 13, 18, 22].map(start => copy reading.rest_from(start))
-    == ["4471", "", "ll_6_(10)", "", "10", "ope", "nc"]
+  expect rest("4471_ba|ll_6_(10)_cope.nc") == "ll_6_(10)"
+  expect rest("4471_ball_6_(|10)_cope.nc") == "10"
+  expect rest("4471_ball|_6.nc") == ""
+  expect rest("4471_ball_6_c|ope.nc") == "ope"
+}
+
+test "it has all of a decimal, even one that's read as the pattern number, but not of a date" {
+  expect rest("4471_ball{each("|12.5", "12|.5", "12.|5")}mm.nc") == "12.5mm"
+  expect rest("4471_ball_1,|5mm.nc") == "1,5mm"
+  expect rest("ball{each("|0.125", "0.|125")}in_r1.nc") == "0.125in"
+  expect rest("4471_2.|11.2026.nc") == "11"
+  expect rest("4471_op_1.|2") == "2"
+}
+
+test "it has none of a number that may have a sign or a leading point" {
+  size = each("_|-0.5", "_-|0.5", "_-0.|5", "_.|5", "_-.|5", ".|5", "=-|5", "_+|5", "_−0.|5")
+  expect rest("4471_stock{size}.nc") == ""
+  expect rest("4471_op-|10.nc") == "10"
 }
