@@ -776,3 +776,44 @@ test "a hidden -0.5 is no spare of 0.5" with scenarios {
     expect run_command("survey shop.json jobs") == CommandResult { exit_code: 1, stdout: expected }
   })
 }
+
+const short_router = `{"name": "router", "columns": 24, "max_name_length": 32}`
+
+test "a second apply leaves the old revision that the first held back" with scenarios {
+  (nine, ten) = ("4471_pump_housing_cope_rough_r9.nc", "4471_pump_housing_cope_rough_r10.tap")
+  left = "  {nine}: left, since mill would show this old revision\n"
+  with_jobs([nine, ten], "{short_mill}, {short_router}", () => {
+    expect run_command(apply) == CommandResult {
+      exit_code: 1,
+      stdout: "./\n  {ten} -> r10_4471_pump_housing_cope.tap\n{left}\nRenamed 1\n",
+    }
+
+    expect run_command("apply shop.json jobs again.journal")
+      == CommandResult { exit_code: 1, stdout: "./\n{left}\nRenamed 0\n" }
+  })
+}
+
+test "a later revision with fewer words counts, and one with another word doesn't" with scenarios {
+  expected = """
+    acme/
+      4471_pump_housing_cope_rough_r9.nc: left, since mill would show this old revision
+
+    bay/
+      pump_housing_cope_rough_cut_r9.nc: left, since mill would show this old revision
+
+    cole/
+      6000_pump_housing_drag_rough_r9.nc -> drag_rough_r9_6000_pump.nc
+
+    Renamed 1
+
+    """
+
+  files: List<Text> = [
+    "acme/4471_pump_housing_cope_rough_r9.nc", "acme/r10_4471_pump_housing_cope.tap",
+    "bay/pump_housing_cope_rough_cut_r9.nc", "bay/r10_pump_housing_cope_rough.tap",
+    "cole/6000_pump_housing_drag_rough_r9.nc", "cole/r10_6000_pump_housing_cope.tap",
+  ]
+  with_jobs(files, "{short_mill}, {short_router}", () => {
+    expect run_command(apply) == CommandResult { exit_code: 1, stdout: expected }
+  })
+}
