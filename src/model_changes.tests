@@ -6,7 +6,7 @@ import random
 import system { FakeDisk, FileTime }
 import ./disk { read_tree }
 import ./journals { Journal }
-import ./layouts { lay_out }
+import ./layouts { Layout, lay_out }
 import ./machines { Machine, Order }
 import ./model_names { Stem }
 import ./model_shops { Picker, Shop, Steps, machines_for }
@@ -94,11 +94,11 @@ const crowded_jobs: List<Text> = [
 
 fn pick<T: Copy>(edit rng: random.Rng, choices: [T]) -> T { choices[rng.below(choices.size)] }
 
-fn draw_cuts(edit rng: random.Rng) -> List<Cut> {
+fn draw_cuts(edit rng: random.Rng, jobs: [Text] = crowded_jobs) -> List<Cut> {
   folders = List.filled_by(2, _ => pick(edit rng, long_folders))
   var cuts = List<Cut>()
   for _ in 0..=rng.below(6) {
-    (folder, job) = (pick(edit rng, folders), pick(edit rng, crowded_jobs))
+    (folder, job) = (pick(edit rng, folders), pick(edit rng, jobs))
     for _ in 0..=rng.below(3) {
       extension = if rng.below(3) == 0 { "tap" } else { "nc" }
       cuts.push_unique(Cut { folder, job, revision: 8 + rng.below(3), extension })
@@ -139,11 +139,13 @@ fn write_files(edit rng: random.Rng, files: [Cut]) {
 
 fn expect_no_harm(cuts: [Cut], showed: [Cut], shows: [Cut]) {
   expect showed.all(cut => shows.has(cut))
-  for cut in shows.filter(cut => not showed.has(cut)) {
-    job = cuts.filter(other => other.folder == cut.folder and other.job == cut.job)
-    latest_shown = job.filter(other => shows.has(other)).map(other => other.revision).max()
-    expect (cut.path(), latest_shown) == (cut.path(), job.map(other => other.revision).max())
-  }
+  for cut in shows.filter(cut => not showed.has(cut)) { expect_latest_shown(cut, cuts, shows) }
+}
+
+fn expect_latest_shown(cut: Cut, cuts: [Cut], shows: [Cut]) {
+  job = cuts.filter(other => other.folder == cut.folder and other.job == cut.job)
+  latest_shown = job.filter(other => shows.has(other)).map(other => other.revision).max()
+  expect (cut.path(), latest_shown) == (cut.path(), job.map(other => other.revision).max())
 }
 
 test "a file comes onto a screen only with the latest of its job, and none goes off" (seed: u32) {
@@ -159,6 +161,59 @@ test "a file comes onto a screen only with the latest of its job, and none goes 
 
     for at, machine in machines {
       expect_no_harm(cuts, showed[at], shown_on(machine, cuts, before))
+    }
+  }
+}
+
+// New names for these lose words, and get letters or copies in front, or have theirs moved.
+const reworded_jobs: List<Text> = [
+  "4088_pump_housing_cope_rough", "4088_pump_housing_cope", "LH_4088_pump_housing_cope_rough",
+  "4088_pump_housing_operation10", "4088_pump_housing_operation12", "pump_housing_cope_rough_cut",
+  "104471-0001_gate_bonnet_cope",
+]
+
+// The old paths of the files that a run says are old revisions.
+fn held_back(layouts: Map<Text, Layout>) -> List<Text> {
+  var paths = List<Text>()
+  for folder, layout in layouts {
+    for placed in layout.placements {
+      if placed.setback is some(:outdated(_)) { paths.push(join(folder, placed.entry.name)) }
+    }
+
+    for harm in [layout.stopped_by, layout.split_withdrawn_for] {
+      if harm is some(:shows_old_revision(_, path)) { paths.push(join(folder, path)) }
+    }
+  }
+
+  paths
+}
+
+test "a second apply brings out what the first held back only with the latest of its job" (
+  seed: u32,
+) {
+  var rng = random.new(seed)
+  for _ in 0..10 {
+    cuts = draw_cuts(edit rng, rng.sample(reworded_jobs, 2))
+    write_files(edit rng, cuts)
+    before = stats()
+    machines = List.filled_by(2, at => {
+      Machine { ..draw_machine(edit rng, "{at}"), columns: pick(edit rng, [5, 8, 12, 40]) }
+    })
+
+    first = lay_out(machines, read_tree("jobs", ["nc", "tap"]), Set(), rng.below(2) == 0)
+    held = cuts.filter(cut => held_back(first).has(cut.path()))
+    if held.is_empty() { continue }
+
+    carry_out("jobs", first, "journal")
+    io.remove("journal")
+    showed = machines.map(machine => shown_on(machine, cuts, before))
+    second = lay_out(machines, read_tree("jobs", ["nc", "tap"]), Set(), rng.below(2) == 0)
+    carry_out("jobs", second, "journal")
+    for at, machine in machines {
+      shows = shown_on(machine, cuts, before)
+      for cut in held.filter(cut => shows.has(cut) and not showed[at].has(cut)) {
+        expect_latest_shown(cut, cuts, shows)
+      }
     }
   }
 }
