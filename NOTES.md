@@ -92,6 +92,8 @@
 - Pushing a folder off a screen hides the cutting files that showed below it.
 - The order can't be foreseen on a machine whose order is `disk`, or in a folder that gains subfolders on one that sorts by time. A listing that's overfull after the changes then counts, unless the machine lists nothing in that folder now.
 - In such an overfull listing, any file is taken to come onto the screen, and none to be sure of a row. So it may bring out an old revision, even if the machine lists nothing there now.
+- A file is also outdated wherever it would be if it lost some or all of its words, so each such job's latest revision has to show. A word that's repeated counts each time.
+- The later name is read both with and without what's in front of it. That's one to three capitals and `_`, with any repeats of the first, and then any words that end a later part of the name, or its extension. So `A_r10` and `B_r10` stand in for each other, but `RH_r10` doesn't excuse `LH_r9` while `LH_r10` is hidden.
 - Lettered and numbered revisions each have a latest. So `r9` is outdated unless `r10` shows, whether or not `revB` does, and a name with no revision is outdated unless both show.
 - A folder is left for the file that it would hide even if only an outdated file's new name would hide it.
 - Links and hidden files are looked at first. Then outdated files keep their names, and then folders give up their changes, deepest first. After each step, what remains is checked again, for hidden files too.

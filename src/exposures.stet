@@ -1,5 +1,6 @@
 // Finds the outdated files that changes would bring onto a machine. A file is outdated if its job
-// has a later revision in its folder, and no file of the latest one would show.
+// has a later revision in its folder, and no file of the latest one would show. That goes for each
+// job that it would be of if it lost some of its words, too.
 import system
 import ./forecasts { Listing, forecast }
 import ./histories { History, Series }
@@ -61,7 +62,8 @@ fn is_too_long(machine: Machine, file: Entry) -> Bool {
 
 // The listings are those of one folder, with its own first.
 fn outdated_rows(machine: Machine, listings: [Listing], history: History) -> List<Entry> {
-  // A row whose job has a greater number is let through only beside a row that has the greatest.
+  // If a row has all the words of a job that has a greater number, it's let through only beside a
+  // row that has the greatest.
   claim every listing in listings {
     every row in listing.rows() {
       every series: Series {

@@ -45,6 +45,29 @@ test "only a cutting file of the same job, in the same folder, is a later revisi
   expect outdated(["4471_r9.nc", other]) == ""
 }
 
+test "a file is outdated wherever it would be if it lost some of its words" {
+  nine = "4471_op_1_1_r9.nc"
+  expect outdated([nine, each("4471_1_op_r10.tap", "4471_1_1_r10.tap", "4471_r10.tap")]) == nine
+  expect outdated([nine, each("4471_1_1_1_r10.tap", "4471_op_2_r10.tap", "op_r10.tap")]) == ""
+}
+
+test "each of those jobs has to show its latest revision" {
+  names = ["4471_cope_r9.nc", "4471_cope_r10.nc", "4471_r10.tap"]
+  expect outdated(names) == "4471_cope_r9.nc"
+  expect outdated(names + ["r10_4471.nc"]) == ""
+}
+
+test "letters or a copy in front of the later name make no difference" {
+  (nine, front) = ("4471_cope_r9.nc", each("A_", "pe_", "AAAA_10_"))
+  expect outdated([nine, "{front}4471_cope_r10.tap"]) == nine
+  expect outdated([nine, "{front}4471_cope_r10.tap", "B_4471_cope_r10.nc"]) == ""
+}
+
+test "but a name with other letters doesn't stand in for one that the file's own words match" {
+  later = each("LH_4471_r10.tap", "4471_r10.tap")
+  expect outdated(["LH_4471_cope_r9.nc", later, "RH_4471_r10.nc"]) == "LH_4471_cope_r9.nc"
+}
+
 test "a name takes what it lacks from its folder's old name" {
   expect outdated(["cope_r9.nc", "4471_pump_cope.tap"], "4471_pump_rev10_2026-11-02")
     == "cope_r9.nc"

@@ -1,65 +1,110 @@
-// Says which of one folder's cutting files are their jobs' latest, and which are superseded.
-import ./names { parse, parse_folder_path }
+// Says which of one folder's cutting files are their jobs' latest, and which are superseded. An
+// earlier `apply` may have shortened a later revision's name, and put something in front of it. So
+// a file is superseded by any job that has only words of its own, with or without that front.
+import ./fronts { without_front }
+import ./names { Name, parse, parse_folder_path }
 import ./revisions { Revision }
 import ./tree { Entry }
+import ./word_sets { WordSets, has_only }
 
 // A job's lettered revisions, or the rest. Letters and numbers have no order between them, so each
-// series has a latest of its own.
-pub data Series { job: Text, is_lettered: Bool }
+// series has a latest of its own. Each file is also in a bare series, which goes by names without
+// their fronts. That's kept apart, since "LH_" may be no tag, and then "RH_" can't stand in for it.
+pub data Series { job: List<Text>, is_bare: Bool, is_lettered: Bool }
 
-data Issue { job: Text, revision: Revision }
+data Issue { job: List<Text>, bare_job: List<Text>, revision: Revision }
 
-fn Issue.series(self) -> Series {
-  Series { job: @job, is_lettered: @revision is :lettered(_, _) }
+fn Issue.series(self, is_bare: Bool) -> Series {
+  job = if is_bare { @bare_job } else { @job }
+  Series { job, is_bare, is_lettered: @revision is :lettered(_, _) }
+}
+
+// The pattern number and the words. Repeats are counted, so "side_1_op_2" lacks a word of
+// "side_1_op_1".
+fn job_of(name: Name) -> List<Text> {
+  words = name.job_words()
+  var parts: List<Text> = [name.job_pattern()]
+  for at, word in words {
+    parts.push("{word}/{words[..at].count(other => other == word)}")
+  }
+
+  parts
 }
 
 pub type History {
   issues: Map<Text, Issue>,  // by the file's name
   latest: Map<Series, Revision>,
+  jobs: WordSets,
 }
-  claim every _, issue in @issues { issue.is_within(@latest) }
+  claim every series, top in @latest { series.is_lettered or top is not :lettered(_, _) }
+  claim every _, issue in @issues {
+    every is_bare: Bool {
+      is_within(issue.series(is_bare), issue.revision, @latest, @jobs)
+    }
+  }
 
-spec fn Issue.is_within(self, latest: Map<Series, Revision>) -> Bool {
-  @revision is not :numbered(_, _)
-    or (latest.get(@series()) is some(top)
+spec fn is_within(
+  series: Series,
+  revision: Revision,
+  latest: Map<Series, Revision>,
+  jobs: WordSets,
+) -> Bool {
+  revision is not :numbered(_, _)
+    or (jobs.all.has(series.job)
+      and latest.get(series) is some(top)
       and top is :numbered(_, _)
-      and not @revision.outnumbers(top))
+      and not revision.outnumbers(top))
 }
 
-spec fn History.is_outnumbered(self, own: Issue) -> Bool {
+spec fn History.is_outnumbered(self, own: Issue, series: Series) -> Bool {
   any _, other in @issues {
-    other.job == own.job and other.revision.outnumbers(own.revision)
+    other.series(series.is_bare) == series and other.revision.outnumbers(own.revision)
   }
 }
 
-// Whether the file is of this series, and another of its job has a greater number.
+// Whether the file has every word of this series, and one of the series has a greater number.
 pub spec fn History.trails(self, file: Entry, series: Series) -> Bool {
   opaque
-  @issues.get(file.name) is some(own) and own.series() == series and @is_outnumbered(own)
+  @issues.get(file.name) is some(own)
+    and has_only(series.job, Set.of(own.job))
+    and @is_outnumbered(own, series)
 }
 
-// Whether the file is of this series, and none of its job has a greater number.
+// Whether the file is of this series, and none of it has a greater number.
 pub spec fn History.leads(self, file: Entry, series: Series) -> Bool {
   opaque
-  @issues.get(file.name) is some(own) and own.series() == series and not @is_outnumbered(own)
+  @issues.get(file.name) is some(own)
+    and own.series(series.is_bare) == series
+    and not @is_outnumbered(own, series)
 }
 
 pub fn History.new(folder: Str, entries: [Entry]) -> History {
   context = parse_folder_path(folder)
-  var issues = Map<Text, Issue>(), latest = Map<Series, Revision>()
+  var history = History { issues: Map(), latest: Map(), jobs: WordSets() }
   for entry in entries {
-    invariant every _, issue in issues { issue.is_within(latest) }
-    invariant every series, top in latest { series.is_lettered or top is not :lettered(_, _) }
-
     if not entry.is_cutting_file() { continue }
-    name = parse(entry.name, false).within(context)
-    issue = Issue { job: name.job_key(), revision: name.revision }
-    edit so_far = latest.get_or_insert(issue.series(), :unmarked)
-    if issue.revision.is_later_than(so_far) == true { so_far = issue.revision }
-    issues[entry.name] = issue
+    own = parse(entry.name, false)
+    name = own.within(context)
+    bare_job = job_of(without_front(own, entry.name).within(context))
+    history.add(entry.name, Issue { job: job_of(name), bare_job, revision: name.revision })
   }
 
-  History { issues, latest }
+  history
+}
+
+fn History.add(edit self, name: Text, issue: Issue) {
+  for is_bare in [false, true] {
+    series = issue.series(is_bare)
+    @jobs.add(series.job)
+    edit so_far = @latest.get_or_insert(series, :unmarked)
+    if issue.revision.is_later_than(so_far) == true { so_far = issue.revision }
+  }
+
+  @issues[name] = issue
+}
+
+fn History.has_later(self, series: Series, issue: Issue) -> Bool {
+  @latest.get(series)?.is_later_than(issue.revision) == true
 }
 
 // Returns the series whose latest revision is among these files.
@@ -68,17 +113,31 @@ pub fn History.current_in(self, files: [Entry]) -> List<Series> {
     any file in files { @leads(file, series) }
   }
 
-  files.filter_map(file => {
-    series = (try @issues.get(file.name)).series()
-    if @superseding(file).has(series) { none } else { some(series) }
-  })
+  files.flat_map(file => @led_by(file))
 }
 
-// Returns the series of the file's job that have a later revision than its own.
+fn History.led_by(self, file: Entry) -> List<Series> {
+  claim every series in result { @leads(file, series) }
+
+  issue = @issues.get(file.name) else return []
+  [false, true]
+    .map(is_bare => issue.series(is_bare))
+    .filter(series => not @has_later(series, issue))
+}
+
+// Returns the series that have a later revision than the file's, and no word that it lacks.
 pub fn History.superseding(self, file: Entry) -> List<Series> {
   claim every series: Series { result.has(series) or not @trails(file, series) }
 
   issue = @issues.get(file.name) else return []
-  both = [false, true].map(is_lettered => Series { job: issue.job, is_lettered })
-  both.filter(series => @latest.get(series)?.is_later_than(issue.revision) == true)
+  candidates = @jobs.within(Set.of(issue.job)).flat_map(job => all_series(job))
+  candidates.filter(series => @has_later(series, issue))
+}
+
+fn all_series(job: List<Text>) -> List<Series> {
+  claim every series: Series { result.has(series) == (series.job == job) }
+
+  [false, true].flat_map(is_bare => {
+    [false, true].map(is_lettered => Series { job, is_bare, is_lettered })
+  })
 }

@@ -34,8 +34,8 @@ const max_code_letters = 3
 // These are a common way to hide a file, so they stay at a name's start, ahead of any tag.
 pub const hiding_marks = ascii_set("._")
 
-const capitals = ascii_set_where(byte => byte is 'A'..='Z')
-const max_tag_letters = 3
+pub const capitals = ascii_set_where(byte => byte is 'A'..='Z')
+pub const max_tag_letters = 3
 
 pub fn parse(name: Str, is_folder: Bool) -> Name {
   claim result.extension.bytes == name.bytes[stem_size(name, is_folder)..]
@@ -457,9 +457,12 @@ pub fn Name.word_keys(self) -> List<Text> {
 
 // What the revisions of one job have in common, whatever their dates and their words' case and
 // order.
-pub fn Name.job_key(self) -> Text {
-  words = @word_keys() + @outer_patterns.map(number => unicode.name_key(number))
-  "{unicode.name_key(without_prefix(@pattern))}/{words.sorted().join("/")}"
+pub fn Name.job_key(self) -> Text { "{@job_pattern()}/{@job_words().join("/")}" }
+
+pub fn Name.job_pattern(self) -> Text { unicode.name_key(without_prefix(@pattern)) }
+
+pub fn Name.job_words(self) -> List<Text> {
+  (@word_keys() + @outer_patterns.map(number => unicode.name_key(number))).sorted()
 }
 
 // What names with the same dates have in common. It's empty for a name with none.
