@@ -27,6 +27,7 @@
 20. Once `apply` has finished, each sheet is beside its cutting file under a matching name, or the output says that it was left.
 21. `sheet_extensions` changes nothing but what `apply` does with sheets.
 22. A new name keeps each number whole, with its sign, its point and the word before it.
+23. A second `apply` never brings out an old revision that the first held back, unless the latest shows too.
 
 ## Other rules
 **Ranking**
@@ -97,6 +98,7 @@
 - Lettered and numbered revisions each have a latest. So `r9` is outdated unless `r10` shows, whether or not `revB` does, and a name with no revision is outdated unless both show.
 - A folder is left for the file that it would hide even if only an outdated file's new name would hide it.
 - Links and hidden files are looked at first. Then outdated files keep their names, and then folders give up their changes, deepest first. After each step, what remains is checked again, for hidden files too.
+- Last, for rule 23, a folder gives up its changes if the new names would no longer show a file that was held back to be outdated. Its line is the one for an old revision that would show.
 - What's left stays left, even if a later step would have made it harmless. But a folder that gives up its split starts again from the survey's names.
 - If it takes several folders' changes to bring out an old revision, the innermost gives way.
 - A subfolder's name is taken if anything in the folder has it, in any case, even a pipe or a file that would move. It mustn't look like another new subfolder, or an existing one's old name, hidden or not.

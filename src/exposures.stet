@@ -74,9 +74,14 @@ fn outdated_rows(machine: Machine, listings: [Listing], history: History) -> Lis
     }
   }
 
-  sure = listings.filter(listing => listing.is_sure and listings[0].is_sure)
-  current = Set.of(sure.flat_map(listing => history.current_in(listing.rows())))
+  current = current_on(listings, history)
   listings.flat_map(listing => outdated_on(machine, listing, history, current))
+}
+
+// The series whose latest revision is sure to show.
+pub fn current_on(listings: [Listing], history: History) -> Set<Series> {
+  sure = listings.filter(listing => listing.is_sure and listings[0].is_sure)
+  Set.of(sure.flat_map(listing => history.current_in(listing.rows())))
 }
 
 spec fn has_latest(listing: Listing, history: History, series: Series) -> Bool {

@@ -116,7 +116,7 @@ pub fn History.current_in(self, files: [Entry]) -> List<Series> {
   files.flat_map(file => @led_by(file))
 }
 
-fn History.led_by(self, file: Entry) -> List<Series> {
+pub fn History.led_by(self, file: Entry) -> List<Series> {
   claim every series in result { @leads(file, series) }
 
   issue = @issues.get(file.name) else return []

@@ -1,5 +1,6 @@
 // Decides what `apply` does in each folder.
-import ./exposures { Remedy, find_exposures, remedies }
+import ./concealments { find_concealments }
+import ./exposures { Exposure, Remedy, find_exposures, remedies }
 import ./machines { Extension, Machine }
 import ./margins { Pins, over_margins }
 import ./placements { Placement, as_advised }
@@ -26,6 +27,10 @@ pub fn Layout.changes(self) -> List<Placement> { @placements.filter(placed => pl
 fn Layout.has_changes(self) -> Bool { @placements.any(placed => placed.is_change()) }
 
 fn Layout.is_split(self) -> Bool { @placements.any(placed => not placed.subfolder.is_empty()) }
+
+fn Layout.has_given_way(self) -> Bool {
+  @stopped_by is not none or @split_withdrawn_for is not none
+}
 
 spec fn Layout.suits(self, sights: [Sight], folder: Text) -> Bool {
   not @has_changes() or all_keep(sights, folder, @placements)
@@ -73,13 +78,20 @@ pub fn lay_out(
   }
 
   // Giving up a change can bring out another file, so this looks again until there's none.
+  var exposed = List<Exposure>()
   loop {
     invariant every folder, layout in layouts { layout.hides_nothing(machines, jobs, folder) }
     invariant every folder, layout in layouts { leaves_alone(layout.placements, folder, linked) }
 
     changes = changes_in(layouts)
-    exposures = machines.flat_map(machine => find_exposures(machine, jobs, changes))
+    var exposures = machines.flat_map(machine => find_exposures(machine, jobs, changes))
+    if exposures.is_empty() and not exposed.is_empty() {
+      held = held_back(layouts, exposed)
+      exposures = machines.flat_map(machine => find_concealments(machine, jobs, changes, held))
+    }
+
     if exposures.is_empty() { break }
+    exposed.extend(exposures)
 
     for (folder, remedy) in remedies(exposures) {
       advice = advised.get(folder) else panic("only a folder with advice has changes")
@@ -93,6 +105,27 @@ pub fn lay_out(
 
   if sheet_extensions.is_empty() { return layouts }
   with_sheets(layouts, machines, sights, jobs, linked, sheet_extensions)
+}
+
+// The old names, in each folder, of the outdated files that a name or a folder's changes are left
+// for.
+fn held_back(layouts: Map<Text, Layout>, exposed: [Exposure]) -> Map<Text, Set<Text>> {
+  var held = Map<Text, Set<Text>>()
+  for folder, layout in layouts {
+    for placed in layout.placements {
+      if placed.setback is some(:outdated(_)) {
+        held.get_or_insert(folder, Set()).add(placed.entry.name)
+      }
+    }
+  }
+
+  for exposure in exposed {
+    if exposure.cause is :changes_in(culprit) and layouts.get(culprit)?.has_given_way() == true {
+      held.get_or_insert(exposure.folder, Set()).add(exposure.name)
+    }
+  }
+
+  held
 }
 
 // The other changes are settled, and are harmless if every sheet stays, so only sheets give way.

@@ -202,8 +202,6 @@ test "a second apply brings out what the first held back only with the latest of
 
     first = lay_out(machines, read_tree("jobs", ["nc", "tap"]), Set(), rng.below(2) == 0)
     held = cuts.filter(cut => held_back(first).has(cut.path()))
-    if held.is_empty() { continue }
-
     carry_out("jobs", first, "journal")
     io.remove("journal")
     showed = machines.map(machine => shown_on(machine, cuts, before))
@@ -211,6 +209,7 @@ test "a second apply brings out what the first held back only with the latest of
     carry_out("jobs", second, "journal")
     for at, machine in machines {
       shows = shown_on(machine, cuts, before)
+      expect showed[at].all(cut => shows.has(cut))
       for cut in held.filter(cut => shows.has(cut) and not showed[at].has(cut)) {
         expect_latest_shown(cut, cuts, shows)
       }

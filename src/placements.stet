@@ -15,6 +15,8 @@ pub data Placement {
 
 pub fn Placement.is_change(self) -> Bool { @name != @entry.name or not @subfolder.is_empty() }
 
+pub fn Placement.renamed(self) -> Entry { Entry { ..@entry, name: @name } }
+
 // From the folder that the entry is in now.
 pub fn Placement.new_path(self) -> Text { join(@subfolder, @name) }
 
@@ -33,7 +35,7 @@ pub fn tree_after(placements: [Placement]) -> Tree {
       folders.get_or_insert("", []).push(Entry { name: placed.subfolder, kind: :folder })
     }
 
-    folders.get_or_insert(placed.subfolder, []).push(Entry { ..placed.entry, name: placed.name })
+    folders.get_or_insert(placed.subfolder, []).push(placed.renamed())
   }
 
   Tree { folders }
