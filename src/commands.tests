@@ -817,3 +817,31 @@ test "a later revision with fewer words counts, and one with another word doesn'
     expect run_command(apply) == CommandResult { exit_code: 1, stdout: expected }
   })
 }
+
+test "a revision in capitals is read, and kept" with scenarios {
+  expected = """
+    acme/
+      4471_PUMP_HOUSING_COPE_ROUGH_REVAB.NC -> 4471_REVAB_PUMP_HOUSING_COPE.NC
+
+    bay/
+      471_CAP_REVAB.NC -> 471_REVAB_CAP.NC
+
+    cole/
+      5120_PUMP_HOUSING_COPE_ROUGH_REVZ.NC: left, since mill would show this old revision
+
+    dale/
+      6000_PUMP_HOUSING_COPE_ROUGH_REVIII.NC -> 6000_PUMP_HOUSING_COPE_REVIII.NC
+
+    Renamed 3
+
+    """
+
+  files: List<Text> = [
+    "acme/4471_PUMP_HOUSING_COPE_ROUGH_REVAB.NC", "bay/471_CAP_REVAB.NC",
+    "cole/5120_PUMP_HOUSING_COPE_ROUGH_REVZ.NC", "cole/5120_PUMP_HOUSING_COPE_ROUGH_REVAA.TAP",
+    "dale/6000_PUMP_HOUSING_COPE_ROUGH_REVIII.NC",
+  ]
+  with_jobs(files, short_mill, () => {
+    expect run_command(apply) == CommandResult { exit_code: 1, stdout: expected }
+  })
+}
