@@ -76,3 +76,22 @@ test "ordinary words aren't revisions" {
 test "any number is read back whole" (number: u64) {
   expect revision_in("4471_r{number}_cope") == numbered("{number}")
 }
+
+type Endings = List<(Letter, Bool)> where it.size <= 3
+type Letter = u8 where 'a' <= it <= 'z'
+
+fn cased(letter: u8, shouts: Bool) -> Char {
+  Char(if shouts { letter.upper_ascii() } else { letter })
+}
+
+test "case makes no difference to which revision a word is" (endings: Endings, shouts: [Bool; 3]) {
+  rev = "{cased('r', shouts[0])}{cased('e', shouts[1])}{cased('v', shouts[2])}"
+  letters = endings.map(((letter, is_capital)) => "{cased(letter, is_capital)}").join("")
+  for marker in [rev, "{rev}_", "{rev}ision ", "{rev}ISION"] {
+    for minor in ["", "2"] {
+      stem = "4471_{marker}{letters}{minor}_cope"
+      expected = revision_in(stem.upper_ascii().replace("REV", "rev"))
+      expect (stem, revision_in(stem)) == (stem, expected)
+    }
+  }
+}

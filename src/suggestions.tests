@@ -491,3 +491,18 @@ test "a name may lose a word that doesn't come straight after rev" {
   expect renamed(machines, ["4001_reverse_housing"]) == "4001_reverse"
   expect renamed(machines, ["4001_final_pumpRev_final"]) == "4001_Rev_final"
 }
+
+const rev_endings: List<Text> = ["b", "ab", "iii", "ised", "erse", "ü"]
+
+test "however short a name has to be, it keeps each word that starts with rev" {
+  (place, max_name_length) = (each(0..3), each(16, 22, 28))
+  for ending in rev_endings {
+    for word in ["rev{ending}", "Rev{ending}", unicode.upper("rev{ending}")] {
+      var words: List<Text> = ["pump", "housing"]
+      words.insert(place, word)
+      name = "4001_{words.join("_")}_{"long".repeat(12)}.nc"
+      new_name = renamed([Machine { ..mill, columns: 40, max_name_length }], [name])
+      expect (new_name, new_name.contains("_{word}")) == (new_name, true)
+    }
+  }
+}
