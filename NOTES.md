@@ -35,7 +35,7 @@
 - Within a kind, more machines come first, then more files, then the paths in order.
 
 **Names**
-- A revision is `rev` or `revision` with a number or letters, or `version`, `ver`, `r` or `v` with a number, in that order of trust. Of equal marks, the last counts. It may have a minor part, as in `r2.10`, `r2b` or `revB2`. None is read straight after a character outside ASCII, so `Tür2` and `鋳型r10` have none.
+- A revision is `rev` or `revision` with a number, or with one or two letters in any case, or `version`, `ver`, `r` or `v` with a number, in that order of trust. Of equal marks, the last counts. It may have a minor part, as in `r2.10`, `r2b` or `revB2`. None is read straight after a character outside ASCII, so `Tür2` and `鋳型r10` have none.
 - `r` or `v` with a number of 100 or more is the pattern number if the name has no other, unless that number looks like a date. From 1000 up, a bare number of one or two digits later in the name doesn't count as another, as in `V4471_cope_1`. The next mark is then the revision, as in `R4471_v9`. `r010` is always a revision.
 - A name with no revision is older than any name with one. `AA` follows `Z`.
 - The pattern number is one that follows `P`, `PN`, `PAT` or `PATTERN`. Otherwise it's the word with the longest number, such as `HX-4471-02`. A date never counts, and a year or a number with a unit counts last.
@@ -80,7 +80,7 @@
 - There, if a machine could list the new name, and its row for the old name had room for the whole pattern number, the new row shows it whole too. If no name does that, the report says that no name was found.
 - The names for one pattern in a folder all use one order, though two patterns needn't. It's the first of those that name the most files, with the fewest letters in front.
 - A name whose row already reads that way stays, if renaming its look-alikes is enough.
-- To fit, a name loses shared words from its end, but never one that has a digit or is as short as `B` or `LH`. Nor does it lose `rev`, `revision`, `ver` or `version`, in any case, or the word after it. A folder also keeps the words that another folder of its pattern lacks.
+- To fit, a name loses shared words from its end, but never one that has a digit or is as short as `B` or `LH`. Nor does it lose a word that starts with `rev`, or `ver` or `version`, in any case, or the word after `rev`, `revision`, `ver` or `version`. A folder also keeps the words that another folder of its pattern lacks.
 - Two names in a folder that differ only in the order of their words lose none. That's judged among its cutting files and the subfolders that lead to one, whatever their extensions, case and separators. Their pattern numbers, revisions and dates have to be the same, but may be anywhere.
 - If no difference fits on a screen, a letter goes in front, repeated if one would leave the revision cut short. If every order would change how all of a pattern's names are read, they keep their old order behind the letter. If that fails too, the report says that no name was found.
 - No name mends a folder that has too many rows, and new names may sort differently, so the report warns of that.

@@ -392,14 +392,16 @@ fn doubts(word: Str) -> (Bool, Bool, Bool, Int) {
 }
 
 // Whether the word at this position may be part of a revision that isn't read, as both words of
-// "rev_III" are. `written` is what this name was read from.
+// "rev_III" are, and as "REVIII" is. `written` is what this name was read from.
 pub fn Name.may_be_revision(self, at: Size, written: Str) -> Bool {
-  if letter_runs(@words[at]).any(run => is_marker_word(run)) { return true }
+  if letter_runs(@words[at]).any(run => is_marker_word(run) or starts_with_rev(run)) { return true }
 
   // The marker may be joined to the pattern number, as in "4001rev_III".
   follows_marker(@words[at], @pattern, written)
     or (at > 0 and follows_marker(@words[at], @words[at - 1], written))
 }
+
+fn starts_with_rev(word: [u8]) -> Bool { word.first_items(3).equals_no_case_ascii("rev") }
 
 fn follows_marker(word: Str, other: Str, written: Str) -> Bool {
   letter_runs(other).last() is some(run)

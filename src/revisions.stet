@@ -192,7 +192,7 @@ fn mark_at(stem: [u8], start: Size, marker: Marker) -> Mark? {
 
   rest = stem[at..]
   (revision, size) = if marker is :rev | :revision {
-    try (read_numbered(rest) else read_lettered(rest, stem[at - 1]))
+    try (read_numbered(rest) else read_lettered(rest))
   } else {
     try read_numbered(rest)
   }
@@ -223,13 +223,12 @@ fn read_numbered(text: [u8]) -> (Revision, Size)? {
 
 const ascii_letters = ascii_set_where(byte => byte.is_letter())
 
-// Reads "B", "B2" or "AB". Two letters must be capitals that start a word, to leave "REVEL" alone.
-fn read_lettered(text: [u8], previous: u8) -> (Revision, Size)? {
+// Reads "B", "B2" or "AB", in any case.
+fn read_lettered(text: [u8]) -> (Revision, Size)? {
   claim if result is some((revision, size)) { revision.starts(text, size) }
 
   letters = text[..text.skip(0, ascii_letters)]
-  is_pair = letters is ['A'..='Z', 'A'..='Z'] and not continues_word(previous, letters[0])
-  if letters.size != 1 and not is_pair { return none }
+  if letters.size is not 1 | 2 { return none }
   if text.get(letters.size) is some(next) and is_letter(next) { return none }
 
   is_dated = date_at(text, letters.size) is not none

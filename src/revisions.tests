@@ -58,6 +58,7 @@ test "the usual ways to write revision ten" {
 test "letters and minor parts" {
   expect revision_in("4471_revb") == lettered("B")
   expect revision_in("4471_REV_AB") == lettered("AB")
+  expect revision_in(each("REVEL", "Revel", "rev el")) == lettered("EL")
   expect revision_in("4471_revB2") == lettered("B", "2")
   expect revision_in("4471_r2.10_cope") == numbered("2", ".10")
   expect revision_in("4471_r2b_cope") == numbered("2", "b")
@@ -70,7 +71,7 @@ test "the strongest mark wins, and then the last" {
 }
 
 test "ordinary words aren't revisions" {
-  expect revision_in(each("cover10", "Tür2", "arm_R_4471", "reverse", "REVEL", "rev", "")) is none
+  expect revision_in(each("cover10", "Tür2", "arm_R_4471", "reverse", "REVIII", "rev", "")) is none
 }
 
 test "any number is read back whole" (number: u64) {
@@ -84,14 +85,19 @@ fn cased(letter: u8, shouts: Bool) -> Char {
   Char(if shouts { letter.upper_ascii() } else { letter })
 }
 
+// A capital may start another word that's a revision, as in "revaaV2".
+fn revision_at_start(stem: Str) -> Revision? {
+  find_marks(stem).first_where(mark => mark.start == 0)?.revision
+}
+
 test "case makes no difference to which revision a word is" (endings: Endings, shouts: [Bool; 3]) {
   rev = "{cased('r', shouts[0])}{cased('e', shouts[1])}{cased('v', shouts[2])}"
   letters = endings.map(((letter, is_capital)) => "{cased(letter, is_capital)}").join("")
   for marker in [rev, "{rev}_", "{rev}ision ", "{rev}ISION"] {
     for minor in ["", "2"] {
-      stem = "4471_{marker}{letters}{minor}_cope"
-      expected = revision_in(stem.upper_ascii().replace("REV", "rev"))
-      expect (stem, revision_in(stem)) == (stem, expected)
+      stem = "{marker}{letters}{minor}_cope"
+      expected = revision_at_start(stem.upper_ascii().replace("REV", "rev"))
+      expect (stem, revision_at_start(stem)) == (stem, expected)
     }
   }
 }
