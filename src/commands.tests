@@ -845,3 +845,50 @@ test "a revision in capitals is read, and kept" with scenarios {
     expect run_command(apply) == CommandResult { exit_code: 1, stdout: expected }
   })
 }
+
+const plain_router = `{"name": "router", "columns": 12}`
+
+test "a file that looks only like its own sheet keeps its name, and the survey says what to do"
+    with scenarios {
+  changes = """
+    bay/
+      5120_housing_cope_r1.nc -> cope_5120_r1_housing.nc
+      5120_housing_cope_r1.pdf -> cope_5120_r1_housing.pdf
+      5120_housing_drag_r1.nc -> drag_5120_r1_housing.nc
+      5120_housing_drag_r1.pdf -> drag_5120_r1_housing.pdf
+
+    Renamed 4
+
+    """
+
+  risks = """
+    3 risks, worst first
+
+    1. Rows look alike, and their contents differ
+         acme/cope_4471_r1_housing.nc
+         acme/cope_4471_r1_housing.pdf
+       router shows each as |cope_4471_r1|
+
+    2. Rows look alike, and their contents differ
+         bay/cope_5120_r1_housing.nc
+         bay/cope_5120_r1_housing.pdf
+       router shows each as |cope_5120_r1|
+
+    3. Rows look alike, and their contents differ
+         bay/drag_5120_r1_housing.nc
+         bay/drag_5120_r1_housing.pdf
+       router shows each as |drag_5120_r1|
+
+    Have router leave sheets out, since they follow any new name.
+
+    """
+
+  stems = ["acme/cope_4471_r1_housing", "bay/5120_housing_cope_r1", "bay/5120_housing_drag_r1"]
+  with_jobs(stems.map(stem => "{stem}.nc") + stems.map(stem => "{stem}.pdf"), scene: () => {
+    describe_sheets(`"pdf"`, plain_router)
+    expect run_command(apply) == CommandResult { stdout: changes }
+    expect run_command("apply shop.json jobs again.journal")
+      == CommandResult { stdout: "Renamed 0\n" }
+    expect run_command("survey shop.json jobs") == CommandResult { exit_code: 1, stdout: risks }
+  })
+}
