@@ -7,7 +7,7 @@ import system { FakeDisk, FileTime }
 import ./disk { read_tree }
 import ./journals { Journal }
 import ./layouts { Layout, lay_out }
-import ./machines { Machine, Order }
+import ./machines { Extension, Machine, Order }
 import ./model_names { Stem }
 import ./model_shops { Picker, Shop, Steps, machines_for }
 import ./renamer { Undone, carry_out, undo }
@@ -298,5 +298,22 @@ test "each sheet ends up beside its cutting file or is said to be left, and does
     }
 
     expect stats() == before
+  }
+}
+
+test "once an apply with sheets has done all that it should, another changes nothing" (seed: u32) {
+  var rng = random.new(seed)
+  extensions: List<Extension> = ["pdf", "txt", "dwg"]
+  for _ in 0..5 {
+    cuts = draw_cuts(edit rng)
+    write_files(edit rng, cuts + draw_sheets(edit rng, cuts))
+    machines = List.filled_by(1 + rng.below(2), at => draw_machine(edit rng, "{at}"))
+    may_split = rng.below(2) == 0
+    first = lay_out(machines, read_tree("jobs", ["nc", "tap"]), Set(), may_split, extensions)
+    if not first.all((_, layout) => layout.is_complete()) { continue }
+
+    carry_out("jobs", first, "journal")
+    second = lay_out(machines, read_tree("jobs", ["nc", "tap"]), Set(), may_split, extensions)
+    expect report.layouts(second) == ""
   }
 }
