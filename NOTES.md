@@ -1,8 +1,8 @@
 # Notes
 
 ## Open questions
-- Should a sheet follow if a machine lists it, and would draw it just like its cutting file? It does, since the ticket asks for matching names, and rule 6 is about the names that `survey` suggests. But `survey` then reports the two as look-alikes, and each further `apply` renames them again, back and forth. The alternative is to leave nearly every sheet in a shop with such a machine.
-- Should a folder's changes go ahead if they'd be harmless only with its sheets following? Cutting files get the names that they'd get with no `sheet_extensions`, so that folder is still left, or not split.
+- May a new name look like the old name of the file's own sheet? It doesn't, since rule 6 stands, and the sheet may be left. So a file that's renamed for another reason always gets a new row, if it has a sheet that's drawn like it.
+- Is a size that's read as the pattern number one? In a name with no other, `stock_-5` and `ball_6` are of patterns 5 and 6, as they always were. Pattern numbers take no sign and join nothing, so a new name can lose that sign or label. Only parts of decimals, as in `ball_1,5mm`, are no longer read that way.
 
 ## Rules that must always hold
 1. Look-alike rows with different contents always rank above look-alikes with identical contents.
@@ -25,7 +25,7 @@
 18. `apply` never brings an outdated file onto a machine that hid it.
 19. Leaving out the letters in front of names never makes a hidden file a spare, or lowers any risk.
 20. Once `apply` has finished, each sheet is beside its cutting file under a matching name, or the output says that it was left.
-21. `sheet_extensions` changes nothing but what `apply` does with sheets.
+21. `sheet_extensions` changes nothing but what `apply` does with sheets, which look-alikes call for a new name, and the survey's advice to leave sheets out.
 22. A new name keeps each number whole, with its sign, its point and the word before it.
 23. A second `apply` never brings out an old revision that the first held back, unless the latest shows too.
 
@@ -109,7 +109,8 @@
 - A run that stops at a failed change prints no changes. Runs of `apply` and `undo` on one tree take turns.
 
 **Sheets**
-- Sheets are placed last, so none of them ever stops a cutting file's change, or a split.
+- A file's own sheets aren't among its look-alikes when names are suggested. Another file's sheets are, so a name that looks like one of those doesn't stay.
+- Sheets are placed last, so none of them ever stops a cutting file's change, or a split. Nor does a folder's change or split go ahead if it would be harmless only with its sheets following.
 - A sheet that's a link, or that a link leads to, can't follow, and gets the same line as any other that can't.
 - Nor can one whose new name has more than 255 bytes, or is taken in any case, even by a pipe or by a sheet that moves away. If two cutting files' sheets want one name, the first in the order of the old names gets it. `X.pdf` and `X.PDF` both follow `X.nc`.
 - For rules 16 and 18, a sheet that takes a row can't follow if that would push a cutting file off a screen, or bring out an old revision. Enough of the sheets that would do so are left, the last by their old names first. None is left for that if all can follow, but otherwise they aren't always the fewest that would do.

@@ -1,8 +1,10 @@
 // Works out which parts of a troubled name tell it from the others in its folder.
 import unicode
 import ./dates { is_date }
+import ./machines { Extension }
 import ./names { marks_of }
 import ./plans { Look, Plan, looks_of }
+import ./sheets { is_own_sheet }
 import ./terms { Reading, reading_of }
 import ./tree { Entry }
 
@@ -39,9 +41,13 @@ data Likeness { reading: Reading, common: List<Text>, tail: Text = "", may_stay:
 
 // Returns the subjects of each pattern. Names with no pattern number count as one pattern.
 // A group holds the positions of some look-alikes, or of one name that's bad by itself.
-pub fn subjects_by_pattern(plan: Plan, groups: [List<Int>]) -> List<List<Subject>> {
+pub fn subjects_by_pattern(
+  plan: Plan,
+  groups: [List<Int>],
+  sheet_extensions: [Extension] = [],
+) -> List<List<Subject>> {
   var by_pattern = Map<Text?, List<Subject>>()
-  for at, likeness in likenesses(plan, groups) {
+  for at, likeness in likenesses(plan, groups, sheet_extensions) {
     if not plan.entries[at].is_work { continue }
     by_pattern.get_or_insert(likeness.reading.name.pattern_key(), [])
       .push(subject_of(plan, at, likeness))
@@ -50,20 +56,28 @@ pub fn subjects_by_pattern(plan: Plan, groups: [List<Int>]) -> List<List<Subject
   by_pattern.values()
 }
 
-fn likenesses(plan: Plan, groups: [List<Int>]) -> Map<Int, Likeness> {
+fn likenesses(
+  plan: Plan,
+  groups: [List<Int>],
+  sheet_extensions: [Extension],
+) -> Map<Int, Likeness> {
   var found = Map<Int, Likeness>()
   for group in groups {
     readings = group.map(at => reading_of(plan.entries[at]))
     parts = readings.map(reading => reading.part_keys())
     common = parts[0].filter(part => parts.all(others => others.has(part)))
     tails = differing_tails(group.map(at => plan.entries[at]), readings)
-    may_stay = group.size > 1 and group.all(at => plan.entries[at].is_work)
+    other_files = group.filter(at => not plan.entries[at].is_work)
 
     for member, at in group {
       edit likeness =
         found.get_or_insert(at, Likeness { reading: readings[member], common: parts[member] })
       likeness.common.retain(part => common.has(part))
-      likeness.may_stay = likeness.may_stay and may_stay
+      likeness.may_stay = likeness.may_stay
+        and group.size > 1
+        and other_files.all(
+          other => is_own_sheet(plan.entries[other], plan.entries[at], sheet_extensions)
+        )
       if group.size > 1 and likeness.tail.is_empty() { likeness.tail = tails[member] }
     }
   }

@@ -67,11 +67,11 @@ pub fn lay_out(
   claim every _, layout in result { pairs_sheets(layout.placements, sheet_extensions) }
 
   sights = sights_of(machines, jobs)
-  advised = advice_by_folder(machines, jobs)
+  advised = advice_by_folder(machines, jobs, sheet_extensions)
   var layouts = Map<Text, Layout>()
   for folder, advice in advised {
     rowless = jobs.rowless.get(folder) else []
-    layout = layout_of(sights, folder, advice, rowless, linked, may_split)
+    layout = layout_of(sights, folder, advice, rowless, linked, may_split, sheet_extensions)
     proof sights_stand_for_screens(sights, machines, jobs, folder, layout.placements)
     prove layout.hides_nothing(machines, jobs, folder)
     layouts[folder] = layout
@@ -144,7 +144,7 @@ fn with_sheets(
   claim every machine in machines { find_exposures(machine, jobs, changes_in(result)).is_empty() }
   claim every _, layout in result { pairs_sheets(layout.placements, extensions) }
 
-  // Cutting files and folders get the names and places that they would get without sheets.
+  // Cutting files and folders keep the names and places that were settled for them.
   claim every folder, layout in settled {
     result.get(folder) is some(followed) and spares_work(followed.placements, layout.placements)
   }
@@ -246,6 +246,7 @@ fn layout_of(
   rowless: [Text],
   linked: Set<Text>,
   may_split: Bool,
+  sheet_extensions: [Extension],
 ) -> Layout {
   claim leaves_alone(result.placements, folder, linked) and result.suits(sights, folder)
 
@@ -253,7 +254,7 @@ fn layout_of(
   wants_split =
     may_split and advice.suggests_splitting and entries.any(entry => moves_in_a_split(entry))
   if wants_split
-      and split(advice.plan.machines, entries, rowless) is some(proposed)
+      and split(advice.plan.machines, entries, rowless, sheet_extensions) is some(proposed)
       and split_layout(sights, folder, proposed, linked) is some(layout) {
     return layout
   }

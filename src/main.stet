@@ -93,7 +93,7 @@ fn survey_tree(shop: Shop, top: Path) -> Output {
   ranking = find_risks(shop.machines, jobs, paths => disk.read_digests(top, paths, edit gaps))
   var sections: List<Text> = [report.ranked_risks(ranking)]
 
-  advice = advice_by_folder(shop.machines, jobs)
+  advice = advice_by_folder(shop.machines, jobs, shop.sheet_extensions)
   if not advice.is_empty() { sections.push(report.suggested_names(advice)) }
   Output { sections, gaps, is_flagged: not ranking.risks.is_empty() }
 }

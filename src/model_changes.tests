@@ -79,7 +79,8 @@ test "every cutting file that showed still shows, and undo restores every name a
 // A cutting file or a sheet, whose job and revision are known by how its name was made.
 data Cut { folder: Text, job: Text, revision: Int, extension: Text }
 
-fn Cut.path(self) -> Text { join(@folder, "{@job}_r{@revision}.{@extension}") }
+fn Cut.name(self) -> Text { "{@job}_r{@revision}.{@extension}" }
+fn Cut.path(self) -> Text { join(@folder, @name()) }
 
 const long_folders: List<Text> = [
   "", "bay", "acme_pumps_and_valves_of_the_north", "acme_pumps_and_valves_of_the_north/old",
@@ -265,6 +266,14 @@ fn expect_sheets_beside(cuts: [Cut], sheets: [Cut], now: Map<Text, Text>, left: 
   }
 }
 
+// Whether the machine could list the sheet, and draw it like its cutting file.
+fn confuses(machine: Machine, sheet: Cut, cuts: [Cut]) -> Bool {
+  machine.extensions is none and cuts.any(cut => {
+    cut == Cut { ..sheet, extension: cut.extension }
+      and machine.label(cut.name(), false) == machine.label(sheet.name(), false)
+  })
+}
+
 test "each sheet ends up beside its cutting file or is said to be left, and does no harm" (
   seed: u32,
 ) {
@@ -289,7 +298,9 @@ test "each sheet ends up beside its cutting file or is said to be left, and does
     printed = report.layouts(layouts)
     others =
       printed.lines().filter(line => not sheets.any(sheet => line.contains(".{sheet.extension}")))
-    expect others == report.layouts(lay_out(machines, jobs, Set(), may_split)).lines()
+    if not machines.any(machine => sheets.any(sheet => confuses(machine, sheet, cuts))) {
+      expect others == report.layouts(lay_out(machines, jobs, Set(), may_split)).lines()
+    }
 
     expect_sheets_beside(cuts, sheets, new_paths(before), reported_left(printed))
 

@@ -46,6 +46,12 @@ fn may_be_sheet(entry: Entry, extensions: [Extension]) -> Bool {
   not entry.is_work and not entry.is_folder() and has_extension(entry.name, extensions)
 }
 
+pub fn is_own_sheet(sheet: Entry, cut: Entry, extensions: [Extension]) -> Bool {
+  may_be_sheet(sheet, extensions)
+    and cut.is_cutting_file()
+    and stem_of(sheet.name) == stem_of(cut.name)
+}
+
 // Where the cutting files that share a stem end up.
 type Destination = together(subfolder: Text, stem: Text) | apart
 

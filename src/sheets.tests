@@ -92,3 +92,32 @@ test "a sheet is left if its new name would be too long for the disk" {
   follower = Placement { ..sheet, entry: Entry { ..sheet.entry, is_work: false } }
   expect without_free_names([follower], []).has("a.pdf") == is_left
 }
+
+const lister = Machine { name: "lister", columns: 12 }
+
+test "only a file's own sheet is no look-alike of it" {
+  files: List<Text> = ["{new_cope}.nc", "{new_cope}.pdf", "{new_cope}.txt"]
+  expect lines(shop_tree(files), lister) == []
+
+  other = each("{new_cope}.jpg", "{new_cope}_old.pdf")
+  expect lines(shop_tree(files + [other]), lister)
+    == ["nc", "pdf", "txt"].map(end => "{new_cope}.{end} -> 4471_r1_cope_housing.{end}")
+}
+
+test "a file with a sheet stays if renaming its other look-alikes is enough" {
+  jobs = shop_tree(["4471_pump_cope.nc", "4471_pump_cope.pdf", "4471_pump_cope copy.nc"])
+  expect lines(jobs, lister) == ["4471_pump_cope copy.nc -> copy_4471_pump_cope.nc"]
+}
+
+test "a file that stays behind in a split isn't renamed for its sheet" {
+  names: List<Text> = ["205300-0001_cope.nc", "205300-0001_drag.nc", "6000.nc"]
+  warm_up: List<Text> = ["warm up spindle.nc", "warm up spindle.pdf"]
+  expect lines(shop_tree(names + warm_up), lister) == lines(shop_tree(names), lister)
+}
+
+test "a new name still looks like no old one, even its own sheet's" {
+  stem = "4471_r1_pump_housing_cope"
+  machine = Machine { ..lister, max_name_length: 24 }
+  expect lines(shop_tree(["{stem}.nc", "{stem}.pdf"]), machine)
+    == ["nc", "pdf"].map(end => "{stem}.{end} -> r1_4471_pump_housing.{end}")
+}

@@ -1,7 +1,7 @@
 // Gives each of a folder's patterns a subfolder of its own.
 import system
 import unicode
-import ./machines { Machine }
+import ./machines { Extension, Machine }
 import ./names { name_of }
 import ./placements { Placement, as_advised }
 import ./suggestions { advise }
@@ -13,7 +13,12 @@ pub fn moves_in_a_split(entry: Entry) -> Bool {
 
 // Returns none if a subfolder's name is taken, or would look like another folder's. `rowless` has
 // the names in the folder that aren't among its entries.
-pub fn split(machines: [Machine], entries: [Entry], rowless: [Text]) -> List<Placement>? {
+pub fn split(
+  machines: [Machine],
+  entries: [Entry],
+  rowless: [Text],
+  sheet_extensions: [Extension],
+) -> List<Placement>? {
   by_subfolder = files_by_subfolder(entries.filter(entry => moves_in_a_split(entry)))
   subfolders = by_subfolder.keys().map(name => Entry { name, kind: :folder })
   remaining = entries.filter(entry => not moves_in_a_split(entry)) + subfolders
@@ -24,10 +29,11 @@ pub fn split(machines: [Machine], entries: [Entry], rowless: [Text]) -> List<Pla
   if subfolders.any(subfolder => taken.has(unicode.fold_simple(subfolder.name))) { return none }
   if machines.any(machine => has_look_alike(machine, subfolders, remaining)) { return none }
 
-  var placements = surveyed(machines, remaining)
+  var placements = surveyed(machines, remaining, sheet_extensions)
   placements.retain(placed => not by_subfolder.has(placed.entry.name))
   for subfolder, files in by_subfolder {
-    placements.append(surveyed(machines, files).map(placed => Placement { ..placed, subfolder }))
+    placements.append(surveyed(machines, files, sheet_extensions)
+      .map(placed => Placement { ..placed, subfolder }))
   }
 
   placements.sorted_by(placed => placed.entry.name)
@@ -47,8 +53,12 @@ fn has_look_alike(machine: Machine, subfolders: [Entry], entries: [Entry]) -> Bo
 }
 
 // Advice that's empty leaves out the entries.
-fn surveyed(machines: [Machine], entries: [Entry]) -> List<Placement> {
-  advice = advise(machines, entries)
+fn surveyed(
+  machines: [Machine],
+  entries: [Entry],
+  sheet_extensions: [Extension],
+) -> List<Placement> {
+  advice = advise(machines, entries, sheet_extensions)
   if advice.is_empty() {
     return entries.map(entry => Placement { entry, name: entry.name })
   }

@@ -1,9 +1,10 @@
 // Searches for names to suggest in one folder. The plan has the last word on each.
 import ./cut_revisions { cuts_revision }
 import ./differences { Subject, subjects_by_pattern }
-import ./machines { Machine }
+import ./machines { Extension, Machine }
 import ./names { hiding_marks, name_of, sign_before }
 import ./plans { Look, Plan, looks_of }
+import ./sheets { is_own_sheet }
 import ./tree { Entry, split_extension }
 import ./wording { Draft, Style, as_written, reword, with_pattern_first }
 
@@ -21,15 +22,16 @@ pub spec fn Advice.is_for(self, machines: [Machine], entries: [Entry]) -> Bool {
   @plan.machines == machines and is_permutation(@plan.entries, entries)
 }
 
-pub fn advise(machines: [Machine], entries: [Entry]) -> Advice {
+// A file's own sheets aren't among its look-alikes, since they would follow any new name.
+pub fn advise(machines: [Machine], entries: [Entry], sheet_extensions: [Extension] = []) -> Advice {
   claim result.is_empty() or result.is_for(machines, entries)
 
   sorted = entries.sorted_by(entry => entry.name)
-  groups = troubled_groups(machines, sorted)
+  groups = troubled_groups(machines, sorted, sheet_extensions)
   if groups.is_empty() { return Advice { plan: Plan.new(machines, []), unsolved: [] } }
 
   var plan = Plan.new(machines, sorted), left_over = Map<Int, Draft>()
-  for subjects in subjects_by_pattern(plan, groups) {
+  for subjects in subjects_by_pattern(plan, groups, sheet_extensions) {
     trial = best_trial(plan, subjects)
     for proposal in trial.proposals { _ = plan.offer(proposal.at, proposal.name) }
     for member, subject in subjects {
@@ -37,7 +39,7 @@ pub fn advise(machines: [Machine], entries: [Entry]) -> Advice {
     }
   }
 
-  needing_tags = still_troubled(plan, groups)
+  needing_tags = still_troubled(plan, groups, sheet_extensions)
   offer_tags(edit plan, needing_tags, left_over, rivals: plan.entries.size)
 
   // The tags may have grown too long to leave room for a pattern number. Rows that show different
@@ -48,7 +50,7 @@ pub fn advise(machines: [Machine], entries: [Entry]) -> Advice {
     }
   }
 
-  unsolved = still_troubled(plan, groups).sorted()
+  unsolved = still_troubled(plan, groups, sheet_extensions).sorted()
   suggests_splitting = plan.is_mixed and not needing_tags.is_empty()
   Advice { plan, unsolved, suggests_splitting }
 }
@@ -71,7 +73,11 @@ fn needs_name(plan: Plan, at: Int) -> Bool {
 // Finds the entries that look alike, and gives a group of its own to each that's bad by itself.
 // Rows past a machine's last count too, since they'll show once the folder is thinned out. The
 // largest group comes first, and so has the first pick of names.
-fn troubled_groups(machines: [Machine], entries: [Entry]) -> List<List<Int>> {
+fn troubled_groups(
+  machines: [Machine],
+  entries: [Entry],
+  sheet_extensions: [Extension],
+) -> List<List<Int>> {
   var groups = Set<List<Int>>()
   for machine in machines {
     var by_row = Map<(Bool, Text), List<Int>>()
@@ -82,7 +88,12 @@ fn troubled_groups(machines: [Machine], entries: [Entry]) -> List<List<Int>> {
       if is_too_long or cuts_revision(machine, entry) { groups.add([at]) }
     }
 
-    for _, group in by_row {
+    for _, alike in by_row {
+      if alike.size == 1 { continue }
+      work = alike.filter(at => entries[at].is_work)
+      group = alike.filter(
+        other => not work.all(at => is_own_sheet(entries[other], entries[at], sheet_extensions))
+      )
       if group.size > 1 { groups.add(group) }
     }
   }
@@ -91,10 +102,20 @@ fn troubled_groups(machines: [Machine], entries: [Entry]) -> List<List<Int>> {
 }
 
 // A name whose look-alikes have all been renamed is no trouble now.
-fn still_troubled(plan: Plan, groups: [List<Int>]) -> List<Int> {
-  left =
-    groups.filter(group => group.size == 1 or group.count(at => not plan.suggested.has(at)) > 1)
-  Set.of(left.flat_map(group => group.filter(at => needs_name(plan, at)))).keys()
+fn still_troubled(plan: Plan, groups: [List<Int>], sheet_extensions: [Extension]) -> List<Int> {
+  var troubled = Set<Int>()
+  for group in groups {
+    left = group.filter(at => not plan.suggested.has(at))
+    for at in left.filter(at => needs_name(plan, at)) {
+      has_look_alike = left.any(other => {
+        other != at and not is_own_sheet(plan.entries[other], plan.entries[at], sheet_extensions)
+      })
+
+      if group.size == 1 or has_look_alike { troubled.add(at) }
+    }
+  }
+
+  troubled.keys()
 }
 
 data Proposal { at: Int, name: Text }

@@ -3,7 +3,7 @@ import ./contents { Digest }
 import ./cut_revisions { find_cut_revisions, misleads, reports_cut }
 import ./hidden_jobs { are_near, find_hidden, reports_hidden }
 import ./look_alikes { Group, find_groups, has_groups_of, paths_of, reports_look_alikes }
-import ./machines { Machine }
+import ./machines { Extension, Machine }
 import ./risks { Ranking, Risk, merge, rank }
 import ./screens { Screen, screens_of }
 import ./suggestions { Advice, advise }
@@ -163,14 +163,18 @@ fn digests_for(
 }
 
 // Leaves out the folders whose names are fine.
-pub fn advice_by_folder(machines: [Machine], jobs: Tree) -> Map<Text, Advice> {
+pub fn advice_by_folder(
+  machines: [Machine],
+  jobs: Tree,
+  sheet_extensions: [Extension] = [],
+) -> Map<Text, Advice> {
   claim every folder, advice in result {
     jobs.folders.get(folder) is some(entries) and advice.is_for(machines, entries)
   }
 
   var by_folder = Map<Text, Advice>()
   for folder, entries in jobs.folders {
-    advice = advise(machines, entries)
+    advice = advise(machines, entries, sheet_extensions)
     if not advice.is_empty() { by_folder[folder] = advice }
   }
 
