@@ -110,6 +110,7 @@
 
 **Sheets**
 - A file's own sheets aren't among its look-alikes when names are suggested. Another file's sheets are, so a name that looks like one of those doesn't stay.
+- The survey advises a machine to leave sheets out only if a cutting file and its own sheet both have a row there now, and those look alike.
 - Sheets are placed last, so none of them ever stops a cutting file's change, or a split. Nor does a folder's change or split go ahead if it would be harmless only with its sheets following.
 - A sheet that's a link, or that a link leads to, can't follow, and gets the same line as any other that can't.
 - Nor can one whose new name has more than 255 bytes, or is taken in any case, even by a pipe or by a sheet that moves away. If two cutting files' sheets want one name, the first in the order of the old names gets it. `X.pdf` and `X.PDF` both follow `X.nc`.

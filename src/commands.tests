@@ -576,7 +576,7 @@ test "an extension can't be both a sheet's and a cutting file's, or have a dot" 
   })
 }
 
-test "survey and show take no notice of sheets" with scenarios {
+test "survey and show take no notice of sheets that no machine lists" with scenarios {
   with_jobs(acme + acme.map(path => path.replace(".nc", ".pdf")), scene: () => {
     command = "{each("survey", "show")} shop.json jobs"
     before = run_command(command)
@@ -890,5 +890,35 @@ test "a file that looks only like its own sheet keeps its name, and the survey s
     expect run_command("apply shop.json jobs again.journal")
       == CommandResult { stdout: "Renamed 0\n" }
     expect run_command("survey shop.json jobs") == CommandResult { exit_code: 1, stdout: risks }
+  })
+}
+
+test "each machine that lists a file and its own sheet alike gets a line, before the names"
+    with scenarios {
+  machines = [
+    plain_router.replace("router", "saw"),
+    mill,
+    plain_router.replace("router", "wide").replace("12", "24"),
+    plain_router.replace("router", "short").replace("12", `12, "max_rows": 3`),
+    plain_router,
+  ]
+  advice = """
+
+    Have saw leave sheets out, since they follow any new name.
+    Have router leave sheets out, since they follow any new name.
+
+    Suggested names
+
+    """
+
+  files: List<Text> = [
+    "4471_housing_cope_r1.nc", "4471_housing_drag_r1.pdf", "spindle_warmup.nc",
+    "spindle_warmup.pdf",
+  ]
+  with_jobs(files, scene: () => {
+    describe_sheets(machine: machines.join(", "))
+    printed = run_command("survey shop.json jobs").stdout
+    expect printed.contains("|\n{advice}") and printed.count("Have ") == 2
+    expect not printed.contains("warmup.nc ->")
   })
 }

@@ -12,6 +12,7 @@ import ./machines { Shop }
 import ./renamer { Stopped }
 import ./report
 import ./screens { screens_of }
+import ./sheets { confuses_sheets }
 import ./survey { advice_by_folder, find_risks }
 
 // Only these change the job tree, or any other file. `run` says which commands may call them.
@@ -92,6 +93,9 @@ fn survey_tree(shop: Shop, top: Path) -> Output {
   var gaps = jobs.gaps
   ranking = find_risks(shop.machines, jobs, paths => disk.read_digests(top, paths, edit gaps))
   var sections: List<Text> = [report.ranked_risks(ranking)]
+
+  confusing = shop.machines.filter(machine => confuses_sheets(machine, jobs, shop.sheet_extensions))
+  if not confusing.is_empty() { sections.push(report.sheet_advice(confusing)) }
 
   advice = advice_by_folder(shop.machines, jobs, shop.sheet_extensions)
   if not advice.is_empty() { sections.push(report.suggested_names(advice)) }

@@ -89,6 +89,14 @@ pub fn ranked_risks(ranking: Ranking) -> Text {
   text
 }
 
+pub fn sheet_advice(machines: [Machine]) -> Text {
+  machines
+    .map(
+      machine => "Have {escaped(machine.name)} leave sheets out, since they follow any new name.\n"
+    )
+    .join("")
+}
+
 fn change_line(entry: Entry, name: Str) -> Text {
   "  {entry_title(entry)} -> {entry_title(Entry { ..entry, name })}\n"
 }

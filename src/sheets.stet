@@ -1,10 +1,11 @@
 // Takes a folder's setup sheets along with their cutting files.
 import system
 import unicode
-import ./machines { Extension, has_extension }
+import ./machines { Extension, Machine, has_extension }
 import ./placements { Placement }
 import ./plans { max_name_bytes }
-import ./tree { Entry, split_extension, stem_size }
+import ./screens { screens_of }
+import ./tree { Entry, Tree, split_extension, stem_size }
 
 spec fn stem_bytes(name: [u8]) -> [u8] { name[..stem_size(name, false)] }
 
@@ -50,6 +51,15 @@ pub fn is_own_sheet(sheet: Entry, cut: Entry, extensions: [Extension]) -> Bool {
   may_be_sheet(sheet, extensions)
     and cut.is_cutting_file()
     and stem_of(sheet.name) == stem_of(cut.name)
+}
+
+// Whether the machine lists some cutting file and its own sheet alike.
+pub fn confuses_sheets(machine: Machine, jobs: Tree, extensions: [Extension]) -> Bool {
+  not extensions.is_empty() and screens_of(machine, jobs).any(screen => {
+    screen.rows.group_by(row => (machine.row(row), copy stem_of(row.name))).any((_, alike) => {
+      alike.any(cut => alike.any(sheet => is_own_sheet(sheet, cut, extensions)))
+    })
+  })
 }
 
 // Where the cutting files that share a stem end up.
