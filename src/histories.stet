@@ -66,7 +66,7 @@ spec fn History.is_outnumbered(self, own: Issue, series: Series) -> Bool {
 pub spec fn History.trails(self, file: Entry, series: Series) -> Bool {
   opaque
   @issues.get(file.name) is some(own)
-    and has_only(series.job, Set.of(own.job))
+    and (every word in series.job { own.job.has(word) })
     and @is_outnumbered(own, series)
 }
 
@@ -104,6 +104,8 @@ fn History.add(edit self, name: Text, issue: Issue) {
 }
 
 fn History.has_later(self, series: Series, issue: Issue) -> Bool {
+  claim result or not @is_outnumbered(issue, series)
+
   @latest.get(series)?.is_later_than(issue.revision) == true
 }
 
@@ -130,7 +132,16 @@ pub fn History.superseding(self, file: Entry) -> List<Series> {
   claim every series: Series { result.has(series) or not @trails(file, series) }
 
   issue = @issues.get(file.name) else return []
-  candidates = @jobs.within(Set.of(issue.job)).flat_map(job => all_series(job))
+  own_words = Set.of(issue.job)
+  prove every series: Series {
+    not @trails(file, series) or (@jobs.all.has(series.job) and has_only(series.job, own_words))
+  }
+
+  candidates = @jobs.within(own_words).flat_map(job => all_series(job))
+  prove every series: Series { candidates.has(series) or not @trails(file, series) } by {
+    prove all_series(series.job).has(series)
+  }
+
   candidates.filter(series => @has_later(series, issue))
 }
 

@@ -114,6 +114,7 @@ spec fn has_shared_parts(entry: Entry, shared_parts: Map<Kin, List<Text>>) -> Bo
 }
 
 spec fn keeps_differences(entry: Entry, name: Str, other: Entry) -> Bool {
+  opaque
   not other.is_work or kin_of(other) != kin_of(entry) or reading_of(entry).part_keys().all(part => {
     reading_of(other).part_keys().has(part)
       or Reading(name, entry.is_folder()).kept_keys().has(part)
@@ -123,17 +124,17 @@ spec fn keeps_differences(entry: Entry, name: Str, other: Entry) -> Bool {
 spec fn differ_in_order(a: Entry, b: Entry) -> Bool {
   a.is_work
     and b.is_work
-    and sorted_parts(a) == sorted_parts(b)
+    and reading_of(a).sorted_keys() == reading_of(b).sorted_keys()
     and reading_of(a).word_order() != reading_of(b).word_order()
 }
 
 spec fn has_reordered(entries: [Entry], reordered: Set<List<Text>>) -> Bool {
   every a in entries {
-    every b in entries { not differ_in_order(a, b) or reordered.has(sorted_parts(a)) }
+    every b in entries {
+      not differ_in_order(a, b) or reordered.has(reading_of(a).sorted_keys())
+    }
   }
 }
-
-fn sorted_parts(entry: Entry) -> List<Text> { reading_of(entry).part_keys().sorted() }
 
 fn reordered_among(entries: [Entry]) -> Set<List<Text>> {
   claim has_reordered(entries, result)
@@ -142,12 +143,13 @@ fn reordered_among(entries: [Entry]) -> Set<List<Text>> {
   for at, entry in entries {
     invariant every seen in entries[..at] {
       not seen.is_work
-        or reordered.has(sorted_parts(seen))
-        or first_orders.get(sorted_parts(seen)) == reading_of(seen).word_order()
+        or reordered.has(reading_of(seen).sorted_keys())
+        or first_orders.get(reading_of(seen).sorted_keys()) == reading_of(seen).word_order()
     }
 
     if not entry.is_work { continue }
-    (parts, order) = (sorted_parts(entry), reading_of(entry).word_order())
+    reading = reading_of(entry)
+    (parts, order) = (reading.sorted_keys(), reading.word_order())
     if first_orders.get_or_insert(parts, order) != order { reordered.add(parts) }
   }
 
@@ -156,7 +158,7 @@ fn reordered_among(entries: [Entry]) -> Set<List<Text>> {
 
 // Whether only the order of its words tells this entry from another, so that it needs them all.
 pub fn Plan.needs_every_word(self, at: Size) -> Bool {
-  not @reordered.is_empty() and @reordered.has(sorted_parts(@entries[at]))
+  not @reordered.is_empty() and @reordered.has(reading_of(@entries[at]).sorted_keys())
 }
 
 fn keeps_every_part(entry: Entry, name: Str) -> Bool {
@@ -217,6 +219,10 @@ fn shared_parts_of(entries: [Entry]) -> Map<Kin, List<Text>> {
 }
 
 fn drops_only_shared(entry: Entry, name: Str, shared_parts: Map<Kin, List<Text>>) -> Bool {
+  claim every other: Entry {
+    if result and has_shared_parts(other, shared_parts) { keeps_differences(entry, name, other) }
+  }
+
   before = reading_of(entry)
   kept = Reading(name, entry.is_folder()).kept_keys()
   spare = shared_parts.get((entry.is_folder(), before.name.pattern_key())) else return true
@@ -325,23 +331,29 @@ pub fn Plan.fits(self, at: Size, name: Str) -> Bool {
 
 pub type Refusal = unsuitable | hides_pattern | cut_short | taken
 
-pub fn Plan.refusal(self, at: Size, name: Str) -> Refusal? {
-  claim if result is none { is_own_name(name) }
-  claim if result is none { not gains_leading_sign(@entries[at].name, name) }
-  claim if result is none { keeps_identity(@entries[at], name) }
-  claim if result is none { has_every_number(name, @entries[at].name) }
-  claim if result is none { keeps_labels(@entries[at], name) }
-  claim if result is none { drops_only_shared(@entries[at], name, @shared_parts) }
-  claim if result is none and @needs_every_word(at) { keeps_every_part(@entries[at], name) }
-  claim if result is none and @is_mixed { not hides_pattern(@machines, @entries[at], name) }
-  claim if result is none { not is_misread(@machines, @entries[at], name) }
-  claim if result is none {
-    every m, machine in @machines {
-      if @owners.get((m, machine.label(name, @entries[at].is_folder()))) is some(owner) {
+// All that the plan's claims ask of a new name.
+spec fn Plan.allows(self, at: Int, name: Str) -> Bool {
+  entry = @entries.get(at) else return false
+  is_own_name(name)
+    and not gains_leading_sign(entry.name, name)
+    and keeps_identity(entry, name)
+    and has_every_number(name, entry.name)
+    and keeps_labels(entry, name)
+    and (every other in @entries { keeps_differences(entry, name, other) })
+    and (every other in @entries {
+      not differ_in_order(entry, other) or keeps_every_part(entry, name)
+    })
+    and (not @is_mixed or not hides_pattern(@machines, entry, name))
+    and not is_misread(@machines, entry, name)
+    and every m, machine in @machines {
+      if @owners.get((m, machine.label(name, entry.is_folder()))) is some(owner) {
         owner == :only(at)
       }
     }
-  }
+}
+
+pub fn Plan.refusal(self, at: Size, name: Str) -> Refusal? {
+  claim if result is none { @allows(at, name) }
 
   entry = @entries[at]
   if name.bytes.all(byte => byte == '.') or name.has('/') { return :unsuitable }
@@ -366,6 +378,13 @@ pub fn Plan.offer(edit self, at: Size, name: Str) -> Refusal? {
   claim identical(@machines, old @machines) and identical(@entries, old @entries)
 
   if @refusal(at, name) is some(refusal) { return refusal }
+  @accept(at, name)
+  none
+}
+
+fn Plan.accept(edit self, at: Size, name: Str) {
+  proved require @allows(at, name)
+  claim identical(@machines, old @machines) and identical(@entries, old @entries)
 
   prove every other, entry in @entries {
     every m, machine in @machines {
@@ -375,10 +394,17 @@ pub fn Plan.offer(edit self, at: Size, name: Str) -> Refusal? {
     }
   }
 
+  prove every other, other_name in @suggested {
+    every m, machine in @machines {
+      at == other
+        or (m, machine.label(name, @entries[at].is_folder()))
+          != (m, machine.label(other_name, @entries[other].is_folder()))
+    }
+  }
+
   reserve(edit @owners, looks_of(@machines, name, @entries[at].is_folder()), at)
   @folded_names.add(unicode.fold_simple(name))
   @suggested[at] = name
-  none
 }
 
 fn reserve(edit owners: Map<Look, Owner>, looks: [Look], at: Int) {

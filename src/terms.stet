@@ -127,6 +127,8 @@ fn Reading.keys_with(self, take texts: List<Text>) -> List<Text> {
 // The pattern number, the revision and the terms, in the form in which they're compared.
 pub fn Reading.part_keys(self) -> List<Text> { @keys_with(@terms.map(term => term.text)) }
 
+pub fn Reading.sorted_keys(self) -> List<Text> { @part_keys().sorted() }
+
 // The terms that aren't dates, in their order.
 pub fn Reading.word_order(self) -> List<Text> {
   @terms.filter(term => not is_date(term.text)).map(term => unicode.name_key(term.text))
