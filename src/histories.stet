@@ -138,9 +138,7 @@ pub fn History.superseding(self, file: Entry) -> List<Series> {
   }
 
   candidates = @jobs.within(own_words).flat_map(job => all_series(job))
-  prove every series: Series { candidates.has(series) or not @trails(file, series) } by {
-    prove all_series(series.job).has(series)
-  }
+  prove every series: Series { candidates.has(series) or not @trails(file, series) }
 
   candidates.filter(series => @has_later(series, issue))
 }
