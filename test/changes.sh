@@ -70,3 +70,14 @@ seq 10000 19999 | while read -r pattern; do
 done
 expect_end 1 'Renamed 0' apply short.json outdated outdated.journal
 test "$(grep -c 'r9.nc: left, since mill would show this old revision' out)" = 10000
+
+# A router shortens the later revisions' names, and a second run still leaves all 10,000.
+cat > two.json <<'END'
+{"cutting_extensions": ["nc", "tap"], "machines": [
+  {"name": "mill", "columns": 12, "extensions": ["nc"], "max_name_length": 32},
+  {"name": "router", "columns": 24, "max_name_length": 32}
+]}
+END
+expect_end 1 'Renamed 10000' apply two.json outdated first.journal
+expect_end 1 'Renamed 0' apply two.json outdated second.journal
+test "$(grep -c 'r9.nc: left, since mill would show this old revision' out)" = 10000
