@@ -65,15 +65,16 @@ Build it with `stet release -o out/smallscreen`. Then:
 `apply` gives files and folders the names that `survey` suggests, and prints them by their old paths. It first records them in the journal, which must be new and outside the tree. With nothing to rename, it writes none. Files and existing subfolders keep their modification times, so run it as the folders' owner. `--dry-run` prints the same, and writes nothing.
 - A symbolic link is left, and so is anything that a link in the tree leads to or through. Links from outside the tree aren't seen. One that's broken or leads outside can't be surveyed, so it stops `apply` before any change.
 - New names sort differently, so a folder is left as it is if its changes would hide a cutting file that a machine shows. Where the order can't be foreseen, as with `"disk"`, any overfull listing counts.
-- It never brings an outdated file onto a machine that hides it. A file is outdated there if its job has a later revision in the same folder, and no file of the latest one would show after the changes. That's judged by the old paths, and **a later revision in another folder isn't looked for.** An outdated file that already shows is renamed like any other. One that can be reached only through a link to its folder counts as hidden, before and after.
+- It never brings an outdated file onto a machine that hides it. A file is outdated there if its job has a later revision in the same folder, and no file of the latest one would show after the changes. It's also outdated wherever it would be if it lost some of its words, disregarding any letters or copy in front of the later name, since an earlier run may have shortened that. That's judged by the old paths, and **a later revision in another folder isn't looked for.** An outdated file that already shows is renamed like any other. One that can be reached only through a link to its folder counts as hidden, before and after.
   - If the file's own name is too long for that machine, it keeps it, and gets the line `NAME: left, since mill would show this old revision`. In a split it still moves.
   - If a folder's changes would still bring it out, none of them is made, and the folder's line is `Left as it is, since mill would show PATH, an old revision.`
+  - A folder gets that line too if its new names would let a second run bring out a file that this one holds back.
 
 `--split` also splits each folder that the survey advises splitting. Each cutting file with its own pattern number moves to a new subfolder for that number, and gets the name that the survey would suggest there. If a subfolder's name is taken or would look like another folder's, or the split would hide a file or move what a link needs, the folder is treated as without `--split`, and ends with `Couldn't be split.` The same goes for a split that would still bring out an outdated file, and then that line names the machine and the file.
 
-A sheet is a file with one of the `sheet_extensions`, whose name before the extension is exactly that of a cutting file in the same folder. When that file is renamed or moved, the sheet gets the same name and folder, and keeps its own extension. Its change is printed, counted and undone like any other. Sheets make no difference to what cutting files get.
+A sheet is a file with one of the `sheet_extensions`, whose name before the extension is exactly that of a cutting file in the same folder. When that file is renamed or moved, the sheet gets the same name and folder, and keeps its own extension. Its change is printed, counted and undone like any other. A file's own sheets don't count among its look-alikes when names are suggested. Otherwise sheets make no difference to what cutting files get.
 - A sheet that can't follow keeps its name and place, and gets the line `NAME: left, since it can't follow its cutting file`. That happens if two cutting files share it and part ways, if a link needs it, if its new name is taken or too long for the disk, or if its row would push a cutting file off a screen or bring an outdated one on.
-- **A machine that lists sheets may draw one just like its cutting file.** The sheet follows even so. `survey` then reports the two as look-alikes, and each further `apply` renames them again. If you can, have that machine leave sheets out, and say so in its `extensions` or `hide`.
+- **A machine that lists sheets may draw one just like its cutting file.** The sheet follows even so. No name mends that, so neither is renamed for it. `survey` reports the two as look-alikes, and after the last risk prints `Have router leave sheets out, since they follow any new name.` Once you have, say so in that machine's `extensions` or `hide`.
 
 `undo` puts back each name, keeping any edits since, and removes the new folders if they're empty. It lists what's gone, or whose old name is now taken, and goes on with the rest. It can be repeated, and works after either command was killed. But a kill can leave one folder with a new modification time, or a hidden, unfinished journal beside where the real one would be. On NFS, or if the power fails during a split or its undoing, a file may be left with both of its names. `undo` never deletes a file, so it lists the new name for you to remove.
 
@@ -97,12 +98,14 @@ The JSON file lists `cutting_extensions`, which say what a cutting file is, and 
 | `folders_first` | Folders come before files | `true` |
 
 ## How names are read
-A revision is written as `r10`, `v10`, `ver10`, `version10`, `rev10`, `revision10` or `revB`. Other forms, such as `4471B` or `iss10`, aren't read as revisions. In a name with no other pattern number, `r` or `v` with a number of 100 or more, such as `V4471`, is the pattern number, unless it looks like a date. From 1000 up, that holds even if a bare number of one or two digits follows, as in `V4471_cope_1`. If a path has several words that may be revisions, as `rev10/cope_v1.nc` has, each is checked for being cut short, and a file that's older by one of them can leave a doubt. So can `r100` to `r999` where they're read as pattern numbers. A date is written as `2026-11-02`, `2.11.2026` or `20261102`, and plays no part in whether files are one job. `02.11.2026` may not be the same day as `2026-11-02`, so that pair leaves a doubt. If the name has a pattern number before the date, the date may end with a 24-hour time. That's written `1030`, `103055`, `10-30` or `10-30-55`, and joined by `_`, `-`, `T` or a space.
+A revision is written as `r10`, `v10`, `ver10`, `version10`, `rev10`, `revision10`, `revB` or `revAB`, in any case. Other forms, such as `4471B` or `iss10`, aren't read as revisions. In a name with no other pattern number, `r` or `v` with a number of 100 or more, such as `V4471`, is the pattern number, unless it looks like a date. From 1000 up, that holds even if a bare number of one or two digits follows, as in `V4471_cope_1`. If a path has several words that may be revisions, as `rev10/cope_v1.nc` has, each is checked for being cut short, and a file that's older by one of them can leave a doubt. So can `r100` to `r999` where they're read as pattern numbers. A date is written as `2026-11-02`, `2.11.2026` or `20261102`, and plays no part in whether files are one job. `02.11.2026` may not be the same day as `2026-11-02`, so that pair leaves a doubt. If the name has a pattern number before the date, the date may end with a 24-hour time. That's written `1030`, `103055`, `10-30` or `10-30-55`, and joined by `_`, `-`, `T` or a space.
 
 `P20260301` and `v20260301` aren't read as dates, and nor is `HX-20260301` in a name with no other pattern number. Neither are dates in other forms, such as `2026_11_02`. So a date that's written in any of those ways can conceal an old revision. So can:
 - A year's folder, which is taken for a pattern number, as in `4471/2026/cope_r9.nc`.
 - Other times, such as `10.30`, or any time in a name with no pattern number before its date. `4471-02-11-2026-10-30` has no time either, since it's read as `4471-02-11` and a date. Write `4471_02-11-2026-10-30` instead.
 - A revision that isn't read, such as `rev_III`, `iss10` or `鋳型r10`, or `r1000` where it's taken for the pattern number.
+
+A `-`, `.` or `-.` between `_` or a space and a digit belongs to the number, as does a comma between digits. So `stock_-0.5` and `stock_0.5` are two jobs. In a suggested name, a word that starts with a number stays with the word before it, exactly as written, as in `ball_6`. Neither rule applies to pattern numbers, revisions or dates. If two names in a folder differ only in the order of their words, neither loses one, and no name loses a word that starts with `rev`.
 
 A suggested name may start with letters, as `N_4040_r2_cope.nc` and `X_4040_r4_cope.tap` do. A letter may also mean something, so those are different jobs. But if none of a hidden file's job shows, and it would be an invisible job, it's compared again without any one to three ASCII capitals and `_` that start a file's name, after any `.` or `_`. That can only find that a revision "may be older", and looks only at its pattern's files in its own folder. So such letters can still conceal an old revision that's in another folder, or that has no pattern number.
 
@@ -110,10 +113,40 @@ A spare is a hidden file whose same or later revision shows. That's judged by na
 
 NOTES.md says in full how pattern numbers, revisions and dates are read, how risks are ranked, and how names are suggested.
 
+## Limits
+These are known, and stay as they are. REVIEWS.md has inputs for most of those that the reviews found. Read a dry run before you apply it.
+
+**A new name can still mislead.**
+- A label that follows its number isn't kept with it. `4471_housing_6_ball_10_depth_r1.nc` is read as `housing_6`, `ball_10` and `depth`, and may lose `depth`. The same goes for a unit that's read as a word, as in `6_mm` or `100inch`, and for all but the last word of a longer label. A number that has no word before it may end up behind one.
+- In a name with no other pattern number, a bare number, or one of three or more digits, is taken for it, even in a pattern's folder. So `housing_stock_-5_r1.nc` can become `5_r1_housing_stock.nc`, and `ball_6` can be parted.
+- A sign or point that isn't after `_` or a space is no part of its number. So `stock-0.5` is the same job as `stock_0.5`, and may get `0.5` in front. A name that starts with `-0.5` can lose its sign.
+- The order of words is protected only from shortening, and only if nothing else differs. `no_core_with_riser_r1` beside `with_core_no_riser_r2` may lose words. Words that another file lacks still move to the front, which can part `no` from `core`.
+- Shortening drops any word that all of a pattern's files in the folder have, even `OBSOLETE`. So a cope and a drag in two folders can get one name, and then the hidden one passes for a spare.
+- A row may end partway through a size, as `stock_-0.` does. Only revisions are checked for that.
+
+**An old revision can be missed, by `survey` and by `apply`.** Besides the forms above:
+- `rev` with any two letters is a revision, and is trusted above `r9`. That goes for `REVEL`, and for the `rev_no` of `rev_no_9`. `REVIII` is kept, but isn't read.
+- A cutter's radius can pass for the revision, as in `r9_R5`, and a program or order number for the pattern number, as in `O1001_4471`. A date after `rev` is read as its number.
+- Case can make two jobs of one, as with `CoreBox` and `COREBOX`. `--split` may likewise part `HX-1044710` from `hx-1044710`.
+- `apply` doesn't look for a later revision in another folder, or at a later date with the same revision.
+- Only `apply` allows for a later name that has lost words. So once it has shortened one, `survey` may say only that the old revision "may be older", or that a job is invisible.
+- A second `apply` is sure to respect only what the first held back. An old revision that stayed hidden anyway may have lost a word that the later one keeps, and then be brought out.
+
+**`apply` may hold back a current file,** since it can't tell a shortened name from another job's. A hidden `4471_r10.tap` holds back every earlier revision of pattern 4471 in its folder, and `RH_4471_r10.tap` holds back `LH_4471_r9.nc`. Rename such a file by hand.
+
+**A hidden file may wrongly be called a spare,** since contents aren't compared. That happens if only the order of the words differs, as in `side_1_op_2` and `side_2_op_1`, or only some folders' numbers, as with `4471A/` and `4471B/`. A Mac's `._` file also counts as the job that it's named after.
+
+**Other files can be affected.**
+- **`apply` renames inside hidden folders,** such as `.git/`, `.snapshot/` and a trash folder. With `""` among the cutting extensions, that can break a Git repository, until `undo` mends it.
+- A link from outside the tree may be broken. A folder that's reached only through a link is renamed with no regard for `max_rows`.
+- `undo` puts a sheet back even if a new file has taken its cutting file's old name, and breaks any link that was made since `apply`. It mentions neither.
+
+**A survey that finds no cutting file says "No risks found",** as with a stick that isn't mounted, or a misspelled extension. A `hide` pattern with a slash is accepted, and hides nothing.
+
 ## What's proved, and what's tested
 The proofs start from the tree and the digests as they were read from the disk, and end at the ranked risks, the suggested names and the planned changes. Reading the disk, passing on the description of the machines, and printing the report are only tested. Nothing is proved about a run that panics or never ends.
 
-Every rule below goes by names as the program reads them. Which word is the pattern number, how a name is parted into words, dates and times, and which files are one job are only tested. **Nothing proves that a new name means what the old one did, or that two files are still one job, or still two, after `apply`.** REVIEWS.md has cases where they aren't.
+Every rule below goes by names as the program reads them. Which word is the pattern number, how a name is parted into words, numbers, dates and times, and which files are one job are only tested. **Nothing proves that a new name means what the old one did, or that two files are still one job, or still two, after `apply`.** The limits above have cases where they aren't.
 
 **The risks** are proved, for every tree and every machine, to keep these rules:
 - Each folder has a screen, which lists or hides every entry. It keeps within `max_rows`, and lists nothing that the machine filters out. A hidden folder's screen lists nothing. The filters themselves, the order of the rows, and that each folder is read before those inside it are only tested.
@@ -132,10 +165,11 @@ Every rule below goes by names as the program reads them. Which word is the patt
 - The exit code isn't 0 if the survey found a risk, or if part of the tree couldn't be listed.
 
 **A name that `survey` suggests** is proved to keep these rules. Each candidate is checked as the program runs, against every described machine and every entry of its folder.
-- It has no slash, and is never empty or only dots.
-- It keeps the pattern number, the revision and the extension. It also keeps `rev`, `revision`, `ver` or `version`, and the word after it, though finding those words is only tested.
-- It has each run of digits that the old name has, whole. **That doesn't cover a minus sign, a leading decimal point or a decimal comma,** so `_-0.5` can become `0.5`, `_.25in` can become `25in`, and `1,5mm` can be pulled apart.
-- A file's name keeps every word that another cutting file of its pattern in the same folder lacks. **It may lose any other word,** even `OBSOLETE`, or `cope` if the drag is in another folder.
+- It has no slash, and is never empty or only dots. It starts with `-` or `.` only if the old name does.
+- It keeps the pattern number, the revision and the extension. It also keeps each word that starts with `rev`, and `ver` or `version`, and the word after such a mark, though finding those words is only tested.
+- It has each run of digits that the old name has, whole.
+- It has each number among the old name's words exactly as it was written, with the word before it. Finding a number's sign, point and label is only tested, and so is that a copy at the front has all of a number or none of it.
+- A file's name keeps every word that another cutting file of its pattern in the same folder lacks. It keeps them all if another differs from it only in their order. **It may lose any other word,** even `OBSOLETE`, or `cope` if the drag is in another folder.
 - On every machine, its row differs from that of every other old or suggested name in the folder. A sheet's new name isn't among those.
 - No machine that could list it is found to cut its revision short. That goes for a copy of the revision at the front too, as in `10_4471_rev10.nc`. Finding such a copy, and never copying only part of a revision, are only tested.
 - In a folder of several patterns, a row that showed the whole pattern number still does, on each machine that could list the new name. The patterns that count are those of its cutting files, and of its subfolders that lead to one. Which numbers are different patterns, as `4471-01` and `4471-02` are, is only tested.
@@ -147,9 +181,9 @@ That the search finds a name, the order of its parts, and the advice to split a 
 - `apply` changes nothing in the tree if part of it couldn't be listed, or before the journal is saved.
 - No change is planned for anything that a link needs. Finding what links need is only tested.
 - In a folder that changes, each cutting file that a machine lists is still listed under its new name and folder. That's checked as the program runs. That the folders above it still show is only tested.
-- The plan has passed a check for outdated files on every machine, which is made as the program runs. Only one step of that check is proved: a row with a numbered revision counts as outdated if its job has a greater number in that folder, and no row has the greatest. The rest is only tested, such as gathering the folder's revisions, and finding what comes newly onto a screen. **A second `apply` goes by the new names, so it can bring out an old revision that the first one left.**
+- The plan has passed a check for outdated files on every machine, which is made as the program runs. Only one step of that check is proved: a row with a numbered revision counts as outdated if a job in that folder has a greater number and no word that the row lacks, and no row has that job's greatest. The rest is only tested, such as gathering the folder's revisions, recognizing letters and copies in front, and finding what comes newly onto a screen. That a second `apply` leaves what the first held back is only tested too.
 - Each sheet gets its cutting file's folder and name, with its own extension, or else stays and is marked as left. Matching the extensions, and that a sheet's new name is free, are only tested.
-- Sheets change nothing that's planned for a cutting file, or for a folder that leads to one. If placing them ever failed to keep the two rules about screens, the program would stop before any change.
+- Placing the sheets changes nothing that's planned for a cutting file, or for a folder that leads to one. Leaving a file's own sheets out of its look-alikes, and the advice about them, are only tested. If placing them ever failed to keep the two rules about screens, the program would stop before any change.
 
 A plan that left everything as it is would meet those rules. So it's only tested that the plan covers every file, gives the suggested names, and leaves only what it should. So are which files a split moves, foreseeing the rows and their order, that the disk ends up as planned, and all that `undo` restores.
 
@@ -163,8 +197,8 @@ These are proved only if the name and the machine's cut mark are printable ASCII
 - A revision is found to be cut short exactly when that start ends partway through it, or through another word that may be one. A cut between two digits of a word such as `r10` or `rev10` always counts, unless it's one letter and more than three digits.
 - A pattern number is found to show if it's within that start, and never unless all of it is in the row.
 
-**The tests** compare the risks with a plain model's, on generated trees with many forms of name and every setting of a machine. They check the suggested names against that model too, which reads names and draws rows by itself. That the dates which are read never conceal an old revision is tested with each form at each place in a name. The same is tested of generated times, in every form. Other tests check the printed reports, and run the built program on links, pipes, names that aren't UTF-8, a folder of 20,000 look-alikes and a job in 10,000 folders.
+**The tests** compare the risks with a plain model's, on generated trees with many forms of name and every setting of a machine. They check the suggested names against that model too, which reads names and draws rows by itself. That the dates which are read never conceal an old revision is tested with each form at each place in a name. The same is tested of generated times, in every form. Generated sizes have to keep their signs, points and labels in every new name. Other tests check the printed reports, and run the built program on links, pipes, names that aren't UTF-8, a folder of 20,000 look-alikes and a job in 10,000 folders.
 
-`apply` and `undo` are tested on generated trees, where every cutting file that showed has to show afterwards, no file may come onto a screen without the latest of its job, and every name and time has to come back. Each sheet has to end up beside its cutting file or be reported, and the report's other lines have to be as they are without sheets. They're also tested with simulated kills, power cuts and disk failures, with two runs at once, and on a real disk with 20,000 files.
+`apply` and `undo` are tested on generated trees, where every cutting file that showed has to show afterwards, no file may come onto a screen without the latest of its job, and every name and time has to come back. Each sheet has to end up beside its cutting file or be reported, and the report's other lines have to be as they are without sheets, unless a machine draws one like its cutting file. A second run may not bring out alone what the first held back, or rename anything after one that did all it should. They're also tested with simulated kills, power cuts and disk failures, with two runs at once, and on a real disk with 20,000 files.
 
 The compiler checks that the only changes the code can make are to save a file under a free name, rename to a free name, make a folder, remove an empty one, and set metadata such as a time. So it has no way to overwrite, delete or write to an existing file. The one exception is a disk with neither hard links nor a rename that refuses to replace, where a file that arrives at the very instant of a rename could be replaced. The limits in package.stet, which are enforced at run time too, keep it to the paths that it's given.
