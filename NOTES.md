@@ -80,7 +80,7 @@
 - There, if a machine could list the new name, and its row for the old name had room for the whole pattern number, the new row shows it whole too. If no name does that, the report says that no name was found.
 - The names for one pattern in a folder all use one order, though two patterns needn't. It's the first of those that name the most files, with the fewest letters in front.
 - A name whose row already reads that way stays, if renaming its look-alikes is enough.
-- To fit, a name loses shared words from its end, but never one that has a digit or is as short as `B` or `LH`. Nor does it lose a word that starts with `rev`, or `ver` or `version`, in any case, or the word after `rev`, `revision`, `ver` or `version`. A folder also keeps the words that another folder of its pattern lacks.
+- To fit, a name loses shared words from its end, but never one that has a digit or is as short as `B` or `LH`. Nor does it lose `rev`, `revision`, `ver` or `version`, the word after it, or any other word that starts with `rev`, in any case. A folder also keeps the words that another folder of its pattern lacks.
 - Two names in a folder that differ only in the order of their words lose none. That's judged among its cutting files and the subfolders that lead to one, whatever their extensions, case and separators. Their pattern numbers, revisions and dates have to be the same, but may be anywhere.
 - If no difference fits on a screen, a letter goes in front, repeated if one would leave the revision cut short. If every order would change how all of a pattern's names are read, they keep their old order behind the letter. If that fails too, the report says that no name was found.
 - No name mends a folder that has too many rows, and new names may sort differently, so the report warns of that.

@@ -166,7 +166,7 @@ Every rule below goes by names as the program reads them. Which word is the patt
 
 **A name that `survey` suggests** is proved to keep these rules. Each candidate is checked as the program runs, against every described machine and every entry of its folder.
 - It has no slash, and is never empty or only dots. It starts with `-` or `.` only if the old name does.
-- It keeps the pattern number, the revision and the extension. It also keeps each word that starts with `rev`, and `ver` or `version`, and the word after such a mark, though finding those words is only tested.
+- It keeps the pattern number, the revision and the extension. It also keeps `rev`, `revision`, `ver` or `version`, the word after it, and any other word that starts with `rev`, though finding those words is only tested.
 - It has each run of digits that the old name has, whole.
 - It has each number among the old name's words exactly as it was written, with the word before it. Finding a number's sign, point and label is only tested, and so is that a copy at the front has all of a number or none of it.
 - A file's name keeps every word that another cutting file of its pattern in the same folder lacks. It keeps them all if another differs from it only in their order. **It may lose any other word,** even `OBSOLETE`, or `cope` if the drag is in another folder.
