@@ -1,33 +1,24 @@
 # Notes
 
-## Open questions
-- May a new name look like the old name of the file's own sheet? It doesn't, since rule 6 stands, and the sheet may be left. So a file that's renamed for another reason always gets a new row, if it has a sheet that's drawn like it.
-- Is a size that's read as the pattern number one? In a name with no other, `stock_-5` and `ball_6` are of patterns 5 and 6, as they always were. Pattern numbers take no sign and join nothing, so a new name can lose that sign or label. Only parts of decimals, as in `ball_1,5mm`, are no longer read that way.
-
 ## Rules that must always hold
 1. Look-alike rows with different contents always rank above look-alikes with identical contents.
 2. Files are never called identical unless all of them were read, and match.
 3. Revision ten is later than revision nine, and so on for any two numbers.
 4. No cutting file is missing from a machine's screen without the survey saying so.
-5. A suggested name keeps the pattern number and the revision.
-6. A suggested name looks like no other name in its folder, old or suggested, on any described machine.
-7. `survey`, `show` and a dry run never change anything.
-8. No row shows only some of a revision's digits and letters without the survey reporting that row, and no suggested name does so on a machine that could list it.
-9. Adding dates to names, in the forms that are read as dates, never conceals that an old revision shows in place of a hidden later one.
-10. A suggested name keeps every word that tells its file from another of its pattern in its folder.
-11. In a folder of several patterns, no suggested name takes any of a pattern number off a screen that showed it whole.
-12. A hidden file is never called a spare of one whose folders have a word that its own path lacks.
-13. Adding a time, in the forms that are read as times, to a date that follows the pattern number never conceals an old revision.
+5. No row shows only some of a revision's digits and letters without the survey reporting that row, and no suggested name does so on a machine that could list it.
+6. Adding dates to names never conceals that an old revision shows in place of a hidden later one, and nor does adding a time to a date that follows the pattern number. That goes for the forms that are read as dates and times.
+7. A hidden file is never called a spare of one whose folders have a word that its own path lacks.
+8. Leaving out the letters in front of names never makes a hidden file a spare, or lowers any risk.
+9. A suggested name keeps the pattern number, the revision, and every word that tells its file from another of its pattern in its folder.
+10. A suggested name keeps each number whole, with its sign, its point and the word before it. The exception is a size that's read as the pattern number, which is one, and so takes no sign and joins nothing.
+11. A suggested name looks like no other name in its folder, old or suggested, on any described machine. That includes the old name of the file's own sheet, since the sheet may be left.
+12. In a folder of several patterns, no suggested name takes any of a pattern number off a screen that showed it whole.
+13. `survey`, `show` and a dry run never change anything, and `apply` and `undo` change nothing outside the job tree but the journal.
 14. No file is ever overwritten, lost or altered.
 15. If nothing else has touched the tree, `undo` restores every name, wherever `apply` or an earlier `undo` was killed.
 16. Every cutting file that a machine showed still shows there once `apply` has finished.
-17. Neither `apply` nor `undo` changes anything outside the job tree but the journal.
-18. `apply` never brings an outdated file onto a machine that hid it.
-19. Leaving out the letters in front of names never makes a hidden file a spare, or lowers any risk.
-20. Once `apply` has finished, each sheet is beside its cutting file under a matching name, or the output says that it was left.
-21. `sheet_extensions` changes nothing but what `apply` does with sheets, which look-alikes call for a new name, and the survey's advice to leave sheets out.
-22. A new name keeps each number whole, with its sign, its point and the word before it.
-23. A second `apply` never brings out an old revision that the first held back, unless the latest shows too.
+17. `apply` never brings an outdated file onto a machine that hid it. Nor does a second `apply` bring out one that the first held back, unless the latest revision shows too.
+18. Once `apply` has finished, each sheet is beside its cutting file under a matching name, or the output says that it was left.
 
 ## Other rules
 **Ranking**
@@ -43,10 +34,10 @@
 - A date is `2026-11-02` or `2.11.2026`, with hyphens or dots, or `20261102`, from 1980 to 2099. The first form may end with a letter or a time, such as `T1030`. A date counts even if it's joined to another part, as in `4471-2026-11-02`.
 - A 24-hour time, written `1030`, `103055`, `10-30` or `10-30-55` and joined to a date's end by `_`, `-`, `T` or a space, is part of that date if the name itself has a pattern number before the date. So is a number there that only looks like a time. A date has one time at most, and `1030` isn't the same time as `103000`.
 - The start of another date isn't a time. Nor is `1200rpm` or `10-30mm`, with one to three letters after its minutes, unless `T` joins it.
-- `2.11.2026-10-30` and `02-11-2026-10-30` end with a time. But for rule 9, a year with a real month and day starts a date if the numbers before it mix dots and hyphens, or go on from another number, as in `1.5-2026-10-30` and `4471-01-02-2026-10-30`.
+- `2.11.2026-10-30` and `02-11-2026-10-30` end with a time. But for rule 6, a year with a real month and day starts a date if the numbers before it mix dots and hyphens, or go on from another number, as in `1.5-2026-10-30` and `4471-01-02-2026-10-30`.
 - A date that ends with its year may start with its day or its month, so `02.11.2026` never counts as the same date as `2026-11-02`.
 - Eight digits after `P`, `PN` or `PAT` are always a pattern number, and what follows a revision's mark, as in `v20260301`, is always a revision. `HX-20260301` is the pattern number if the name has no other.
-- Files are revisions of one job if they share a pattern number and words, in any order, case, extension or folder, and whatever their dates.
+- Files are revisions of one job if they share a pattern number and words, in any order, extension or folder, and whatever their dates. Words are compared in any case, but case decides where they part. A capital after a small letter starts a word, so `CoreBox` is two words and `COREBOX` is one.
 - If none of its job shows, a hidden file is compared with its pattern's shown files in its own folder, or failing those in the whole tree. If some of them have no word that it lacks, dates aside, only they count. The latest "may be older", unless one that counts is at the same or a later revision.
 - If none of its job shows, and it would be an invisible job, it's compared once more with its pattern's shown files in its own folder, without the letters in front of their names. Those that then have the same words count, or failing those, the ones with no word that it lacks, dates aside. Capitals that are part of a pattern number or a revision stay, as in `PN_12` and `REV_B`.
 - The revision decides which file of a job is later. If the revisions are the same or both absent, and the dates differ or only one name has one, the file that shows "may be older". A hidden file is a spare only if a later revision shows, or the same revision with the same date.
@@ -72,7 +63,7 @@
 - For suggestions, a word that starts with a number, signed or not, is one word with the word before it, so `block_6_10` is one. It's kept and compared as it's written, case aside, with a bracket that closes it, as in `ball (6)`. Pattern numbers, revisions and dates join nothing, and a number that has no word before it may gain one.
 - A name's distinguishing parts are those that any of its look-alikes lacks, or any cutting file of its pattern in its folder, hidden or not. Names with no pattern number of their own count as one pattern.
 - They come first: the pattern number, the words in their old order, the revision, and then any date. The revision goes before the words if rows would otherwise look alike, or a revision be cut short. The shared pattern number, revision and words follow.
-- If neither order serves, these may lead instead: the words that a look-alike lacks, the date, a shared pattern number, a shared revision, or a copy of the end of the word that differs. That copy has none of the revision, or else just its digits and letters, whole, as in `10_4471_rev10.nc`. Rule 8 applies to it then.
+- If neither order serves, these may lead instead: the words that a look-alike lacks, the date, a shared pattern number, a shared revision, or a copy of the end of the word that differs. That copy has none of the revision, or else just its digits and letters, whole, as in `10_4471_rev10.nc`. Rule 5 applies to it then.
 - A copy has all of a decimal or none of it. It never starts with a number that may have a sign or a leading point, as those of `ball.5in` and `z=-5` may, and `op-10` doesn't. No name is made to start with `-` or `.`.
 - A folder is mixed if its cutting files and its subfolders that lead to one, hidden or not, have more than one pattern number in their own names. A link to a folder, or a folder that can't be read or holds anything that can't be examined, is taken to lead to a cutting file.
 - Pattern numbers mix a folder if they differ by more than case, separators, leading zeros, or `P`, `PN`, `PAT` or `PATTERN` in front. So `4471-01` and `4471-02` do, as do `HX-4471` and `AB-4471`, or `4471A` and `4471B`. For everything else, each pair is one pattern, which goes by the longest run of digits. Runs of digits are compared one by one, so `4471-01` is `4471.1`, but isn't `447101`.
@@ -98,7 +89,7 @@
 - Lettered and numbered revisions each have a latest. So `r9` is outdated unless `r10` shows, whether or not `revB` does, and a name with no revision is outdated unless both show.
 - A folder is left for the file that it would hide even if only an outdated file's new name would hide it.
 - Links and hidden files are looked at first. Then outdated files keep their names, and then folders give up their changes, deepest first. After each step, what remains is checked again, for hidden files too.
-- Last, for rule 23, a folder gives up its changes if the new names would no longer show a file that was held back to be outdated. Its line is the one for an old revision that would show.
+- Last, for rule 17, a folder gives up its changes if the new names would no longer show a file that was held back to be outdated. Its line is the one for an old revision that would show.
 - What's left stays left, even if a later step would have made it harmless. But a folder that gives up its split starts again from the survey's names.
 - If it takes several folders' changes to bring out an old revision, the innermost gives way.
 - A subfolder's name is taken if anything in the folder has it, in any case, even a pipe or a file that would move. It mustn't look like another new subfolder, or an existing one's old name, hidden or not.
@@ -110,11 +101,12 @@
 
 **Sheets**
 - A file's own sheets aren't among its look-alikes when names are suggested. Another file's sheets are, so a name that looks like one of those doesn't stay.
+- By rule 11, a file that's renamed for another reason always gets a new row, if it has a sheet that's drawn like it.
 - The survey advises a machine to leave sheets out only if a cutting file and its own sheet both have a row there now, and those look alike.
 - Sheets are placed last, so none of them ever stops a cutting file's change, or a split. Nor does a folder's change or split go ahead if it would be harmless only with its sheets following.
 - A sheet that's a link, or that a link leads to, can't follow, and gets the same line as any other that can't.
 - Nor can one whose new name has more than 255 bytes, or is taken in any case, even by a pipe or by a sheet that moves away. If two cutting files' sheets want one name, the first in the order of the old names gets it. `X.pdf` and `X.PDF` both follow `X.nc`.
-- For rules 16 and 18, a sheet that takes a row can't follow if that would push a cutting file off a screen, or bring out an old revision. Enough of the sheets that would do so are left, the last by their old names first. None is left for that if all can follow, but otherwise they aren't always the fewest that would do.
+- For rules 16 and 17, a sheet that takes a row can't follow if that would push a cutting file off a screen, or bring out an old revision. Enough of the sheets that would do so are left, the last by their old names first. None is left for that if all can follow, but otherwise they aren't always the fewest that would do.
 - A sheet follows even if a machine then hides the sheet itself.
 
 **Undoing**
