@@ -114,7 +114,7 @@ A spare is a hidden file whose same or later revision shows. That's judged by na
 NOTES.md says in full how pattern numbers, revisions and dates are read, how risks are ranked, and how names are suggested.
 
 ## Limits
-These are known, and stay as they are. REVIEWS.md has inputs for most of those that the reviews found. Read a dry run before you apply it.
+These are known, and stay as they are. Read a dry run before you apply it.
 
 **A new name can still mislead.**
 - A label that follows its number isn't kept with it. `4471_housing_6_ball_10_depth_r1.nc` is read as `housing_6`, `ball_10` and `depth`, and may lose `depth`. The same goes for a unit that's read as a word, as in `6_mm` or `100inch`, and for all but the last word of a longer label. A number that has no word before it may end up behind one.
