@@ -922,3 +922,127 @@ test "each machine that lists a file and its own sheet alike gets a line, before
     expect not printed.contains("warmup.nc ->")
   })
 }
+
+const plain_mill = `{"name": "mill", "columns": 12, "extensions": ["nc"]}`
+
+test "names that differ only in what a screen can't draw look alike" with scenarios {
+  expected = """
+    2 risks, worst first
+
+    1. Rows look alike, and their contents differ
+         bay/4471_gehäuse.nc
+         bay/4471_gehöuse.nc
+       mill shows each as |4471_geh?use|
+
+    2. Rows look alike, but their contents are identical
+         acme/5120_bonnet_r2.nc
+         acme/5120_bonnet_r2_copy.nc
+       mill shows each as |5120_bonnet_|
+
+    Suggested names
+
+    acme/
+      5120_bonnet_r2.nc -> 5120_r2_bonnet.nc
+      5120_bonnet_r2_copy.nc -> copy_5120_r2_bonnet.nc
+
+    bay/
+      4471_gehäuse.nc -> A_gehäuse_4471.nc
+      4471_gehöuse.nc -> B_gehöuse_4471.nc
+
+    """
+
+  files: List<Text> = ["acme/5120_bonnet_r2.nc", "bay/4471_gehäuse.nc", "bay/4471_gehöuse.nc"]
+  machine = plain_mill.replace("12", `12, "ascii_only": true, "extension_style": "dropped"`)
+  with_jobs(files, machine, () => {
+    write_file("jobs/acme/5120_bonnet_r2_copy.nc", "G1 X0\n")
+    expect run_command("survey shop.json jobs") == CommandResult { exit_code: 1, stdout: expected }
+  })
+}
+
+test "look-alike folders are identical if the files below them are" with scenarios {
+  expected = """
+    1 risk, worst first
+
+    1. Rows look alike, but their contents are identical
+         customer_acme_pumps/
+         customer_acme_spare/
+       mill shows each as |customer_acm|
+
+    Suggested names
+
+    ./
+      customer_acme_pumps/ -> pumps_customer_acme/
+      customer_acme_spare/ -> spare_customer_acme/
+
+    """
+
+  with_jobs(["customer_acme_pumps/5120_r1.nc"], plain_mill, () => {
+    write_file("jobs/customer_acme_spare/5120_r1.nc", "G1 X0\n")
+    expect run_command("survey shop.json jobs") == CommandResult { exit_code: 1, stdout: expected }
+  })
+}
+
+test "a look-alike that's past the last row gets a name too" with scenarios {
+  expected = """
+    2 risks, worst first
+
+    1. Rows look alike, and their contents differ
+         4471_housing_cope_r1.nc
+         4471_housing_drag_r1.nc
+       mill shows each as |4471_housing|
+
+    2. A job is invisible
+         4471_housing_side_r1.nc
+       mill hides it: the list stops at 2 rows
+
+    Suggested names
+
+    ./
+      4471_housing_cope_r1.nc -> cope_4471_r1_housing.nc
+      4471_housing_drag_r1.nc -> drag_4471_r1_housing.nc
+      4471_housing_side_r1.nc -> side_4471_r1_housing.nc
+      This folder overfills mill, so survey again after renaming.
+
+    """
+
+  files = ["cope", "drag", "side"].map(part => "4471_housing_{part}_r1.nc")
+  with_jobs(files, plain_mill.replace("12", `12, "max_rows": 2`), () => {
+    expect run_command("survey shop.json jobs") == CommandResult { exit_code: 1, stdout: expected }
+  })
+}
+
+test "a file that's neither listed nor for cutting is no risk" with scenarios {
+  files: List<Text> = [
+    "cope_4471_r1_housing.nc", "drag_4471_r1_housing.nc", "cope_4471_r1_housing.pdf",
+  ]
+  with_jobs(files, plain_mill, () => {
+    expect run_command("survey shop.json jobs") == CommandResult { stdout: "No risks found\n" }
+  })
+}
+
+test "a folder is left if its new names would conceal that a held file is outdated" with scenarios {
+  nine = "4471_pump_housing_cope_rough_r9.nc"
+  files: List<Text> = [nine, "A_4471_pump_housing_cope_rough_r10.tap", "5120.nc"]
+  with_jobs(files, "{short_mill}, {short_router}", () => {
+    expect run_command(apply) == CommandResult {
+      exit_code: 1,
+      stdout: "./\n  Left as it is, since mill would show {nine}, an old revision.\n\nRenamed 0\n",
+    }
+  })
+}
+
+test "a shortened name doesn't look like the old name of its own sheet" with scenarios {
+  expected = """
+    ./
+      4471_r1_pump_housing_cope.nc -> r1_4471_pump_housing.nc
+      4471_r1_pump_housing_cope.pdf -> r1_4471_pump_housing.pdf
+
+    Renamed 2
+
+    """
+
+  with_jobs(["4471_r1_pump_housing_cope.nc", "4471_r1_pump_housing_cope.pdf"], scene: () => {
+    describe_sheets(`"pdf"`, plain_router.replace("12", `12, "max_name_length": 24`))
+    expect run_command(apply) == CommandResult { stdout: expected }
+  })
+}

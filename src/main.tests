@@ -814,3 +814,41 @@ test "so does a letter on a shortened name, but not on the same revision" with s
   ]
   expect_report(narrow_mill, files, expected)
 }
+
+test "show gives the reason for each entry that's hidden" with scenarios {
+  expected = """
+    == router ==
+
+    ./
+      |4471_cope_~.nc|  4471_cope_r9.nc
+      |4471_cope_~.nc|  4471_cope_r10.nc
+      |warm.nc       |  warm.nc
+      hidden: ._4471.nc (its name matches .*)
+      hidden: big.nc (it's over 20 bytes)
+      hidden: zeta/ (the list stops at 3 rows)
+
+    zeta/
+      hidden: 5120.nc (the folder zeta/ is hidden)
+
+    """
+
+  description = """
+    \{"cutting_extensions": ["nc", "tap"], "machines": [
+      \{"name": "mill", "columns": 12, "extensions": ["nc"]},
+      \{"name": "router", "columns": 14, "cut_mark": "~", "extension_style": "kept", "hide": [".*"],
+        "max_file_bytes": 20, "max_rows": 3, "order": "natural", "folders_first": false}
+    ]}
+    """
+
+  scenarios.run(main, autostart: false, () => {
+    write_file("shop.json", description)
+    for name in ["4471_cope_r9.nc", "4471_cope_r10.nc", "._4471.nc", "warm.nc", "zeta/5120.nc"] {
+      write_file("jobs/{name}", "G1 X0\n")
+    }
+
+    write_file("jobs/big.nc", "G1 X100\n".repeat(3))
+    expect run_command("show shop.json jobs --machine router") == CommandResult { stdout: expected }
+    expect run_command("show shop.json jobs --machine saw")
+      == refusal("--machine must be one of: mill, router")
+  })
+}
