@@ -14,12 +14,15 @@ import ./tree { Tree, join }
 // What a folder's changes would do on a machine. The path is the old one, from that folder.
 pub type Harm = hides_a_file(machine: Text) | shows_old_revision(machine: Text, path: Text)
 
+// A split is unworkable if it fails the checks on its own folder. One that passes them is still
+// withdrawn if it can't be made without bringing out an outdated file.
+pub type SplitFailure = unworkable | withdrawn(Harm)
+
 // What becomes of one folder. Its placements are in the order of their old names.
 pub data Layout {
   placements: List<Placement> = [],
-  stopped_by: Harm? = none,  // if the folder is left as it is
-  is_unsplit: Bool = false,  // whether it should have been split, and couldn't be
-  split_withdrawn_for: Harm? = none,
+  stopped_by: Harm? = none,             // if the folder is left as it is
+  split_failure: SplitFailure? = none,  // if it should have been split, and couldn't be
 }
 
 pub fn Layout.changes(self) -> List<Placement> { @placements.filter(placed => placed.is_change()) }
@@ -29,7 +32,7 @@ fn Layout.has_changes(self) -> Bool { @placements.any(placed => placed.is_change
 fn Layout.is_split(self) -> Bool { @placements.any(placed => not placed.subfolder.is_empty()) }
 
 fn Layout.has_given_way(self) -> Bool {
-  @stopped_by is not none or @split_withdrawn_for is not none
+  @stopped_by is not none or @split_failure is some(:withdrawn(_))
 }
 
 spec fn Layout.suits(self, sights: [Sight], folder: Text) -> Bool {
@@ -42,7 +45,9 @@ spec fn Layout.hides_nothing(self, machines: [Machine], jobs: Tree, folder: Text
 }
 
 pub fn Layout.is_complete(self) -> Bool {
-  @stopped_by is none and not @is_unsplit and @placements.all(placed => placed.setback is none)
+  @stopped_by is none
+    and @split_failure is none
+    and @placements.all(placed => placed.setback is none)
 }
 
 // Has the folders that the survey has advice for. Each comes before those inside it.
@@ -229,7 +234,7 @@ fn Layout.remedied(
   // A split gives way to the survey's names, and those to no change at all.
   if not @is_split() { return Layout { ..self, placements: [], stopped_by: harm } }
   unsplit = checked_layout(sights, folder, as_advised(advice), linked)
-  Layout { ..unsplit, is_unsplit: true, split_withdrawn_for: harm }
+  Layout { ..unsplit, split_failure: :withdrawn(harm) }
 }
 
 fn keeping_names(placements: [Placement], kept: Map<Text, Text>) -> List<Placement> {
@@ -259,7 +264,8 @@ fn layout_of(
     return layout
   }
 
-  Layout { ..checked_layout(sights, folder, as_advised(advice), linked), is_unsplit: wants_split }
+  unsplit = checked_layout(sights, folder, as_advised(advice), linked)
+  Layout { ..unsplit, split_failure: if wants_split { :unworkable } else { none } }
 }
 
 spec fn leaves_alone(placements: [Placement], folder: Text, paths: Set<Text>) -> Bool {

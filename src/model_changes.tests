@@ -181,8 +181,9 @@ fn held_back(layouts: Map<Text, Layout>) -> List<Text> {
       if placed.setback is some(:outdated(_)) { paths.push(join(folder, placed.entry.name)) }
     }
 
-    for harm in [layout.stopped_by, layout.split_withdrawn_for] {
-      if harm is some(:shows_old_revision(_, path)) { paths.push(join(folder, path)) }
+    if layout.stopped_by is some(:shows_old_revision(_, path)) { paths.push(join(folder, path)) }
+    if layout.split_failure is some(:withdrawn(:shows_old_revision(_, path))) {
+      paths.push(join(folder, path))
     }
   }
 

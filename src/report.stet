@@ -2,7 +2,7 @@
 import io
 import system
 import unicode
-import ./layouts { Harm, Layout }
+import ./layouts { Harm, Layout, SplitFailure }
 import ./machines { Machine }
 import ./renamer { Undone }
 import ./risks { Ranking, Risk }
@@ -151,14 +151,17 @@ fn layout_lines(layout: Layout) -> Text {
   }
 
   if layout.stopped_by is some(harm) { text.add("  Left as it is, since {foretell(harm)}.\n") }
-
-  if layout.split_withdrawn_for is some(harm) and harm is :shows_old_revision(_, _) {
-    text.add("  Couldn't be split, since {foretell(harm)}.\n")
-  } else if layout.is_unsplit {
-    text.add("  Couldn't be split.\n")
-  }
+  if layout.split_failure is some(failure) { text.add(unsplit_line(failure)) }
 
   text
+}
+
+fn unsplit_line(failure: SplitFailure) -> Text {
+  match failure {
+    :withdrawn(:shows_old_revision(machine, path)) =>
+      "  Couldn't be split, since {foretell(:shows_old_revision(machine, path))}.\n"
+    :withdrawn(:hides_a_file(_)) | :unworkable => "  Couldn't be split.\n"
+  }
 }
 
 fn foretell(harm: Harm) -> Text {
