@@ -44,7 +44,7 @@ spec fn Sight.covers(self, screen: Screen) -> Bool {
   every row in screen.rows { not row.is_cutting_file() or @needs(screen.folder, row.name) }
 }
 
-pub spec fn all_keep(sights: [Sight], folder: Text, placements: [Placement]) -> Bool {
+spec fn all_keep(sights: [Sight], folder: Text, placements: [Placement]) -> Bool {
   every sight in sights { sight.keeps(folder, placements) }
 }
 
