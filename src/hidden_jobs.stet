@@ -1,8 +1,9 @@
 // Finds the cutting files that a machine hides, and what its operator would pick in their place.
 part proofs/hidden_jobs
 
+import ./full_names { FullName }
 import ./lineages { Lineage }
-import ./names { Name, parse, parse_untagged }
+import ./names { parse, parse_untagged }
 import ./places {
   Place, Reach, Scope, folder_words, folder_words_on, has_words_of, is_near, place_of, scopes_of,
 }
@@ -109,7 +110,7 @@ fn older_among(shown: [Job], hidden: Revision) -> Text? {
 
 // Returns the danger of hiding this name, and the file that shows in its place. `older` shows, and
 // is older by some revision in its path, which may not be the one that's read as its own.
-fn Visible.judge(self, hidden: Name, place: Place, older: Text?) -> (Danger, Text?) {
+fn Visible.judge(self, hidden: FullName, place: Place, older: Text?) -> (Danger, Text?) {
   claim @goes_by_kept(result.0, place, hidden.job_key(), hidden.revision)
   claim not result.0.is_of_look_alikes()
   claim result.0 is not :hidden_spare or (result.1 is some(path) and @has_near(place, path))
@@ -207,11 +208,11 @@ fn Visible.reconsider(
 }
 
 // One screen's files, as if it were the whole tree, by their sorted words without any tag.
-fn untagged_on(screen: Screen, context: Name) -> Visible {
+fn untagged_on(screen: Screen, context: FullName) -> Visible {
   var visible = Visible {}
   for row, entry in screen.rows {
     if not entry.is_cutting_file() { continue }
-    name = parse_untagged(entry.name).within(context)
+    name = context.below(parse_untagged(entry.name))
     key = name.pattern_key() else continue
     words = name.word_keys().sorted()
     job = Job { path: join(screen.folder, entry.name), revision: name.revision, position: (0, row) }
@@ -224,7 +225,7 @@ fn untagged_on(screen: Screen, context: Name) -> Visible {
 
 // Looks at the pattern's files that have the same words, or failing those, no others. Returns the
 // latest of them, if they may all be older.
-fn Visible.older_by_words(self, hidden: Name) -> Text? {
+fn Visible.older_by_words(self, hidden: FullName) -> Text? {
   key = try hidden.pattern_key()
   words = hidden.word_keys().sorted()
   same = @latest_of(:worded_pattern(key, words), [:tree])
@@ -232,7 +233,7 @@ fn Visible.older_by_words(self, hidden: Name) -> Text? {
   older_among(counted, hidden.revision)
 }
 
-fn Visible.add_file(edit self, scopes: [Scope], name: Name, job: Job) {
+fn Visible.add_file(edit self, scopes: [Scope], name: FullName, job: Job) {
   claim name.job_key() returns _
   claim @adds_file_to(old self, name.job_key(), scopes, job)
   claim @adds_only(old self, scopes, job.path)
@@ -257,13 +258,13 @@ fn Visible.add_screen(edit self, number: Size, screen: Screen) {
 
   if not screen.rows.any(entry => entry.is_cutting_file()) { return }
 
-  (context, scopes) = (names.parse_folder_path(screen.folder), scopes_of(screen.folder))
+  (context, scopes) = (FullName.of_folder(screen.folder), scopes_of(screen.folder))
   for at, entry in screen.rows {
     invariant @adds_rows_to(old self, screen.folder, screen.rows[..at])
     invariant @adds_only_rows(old self, screen)
 
     if not entry.is_cutting_file() { continue }
-    (name, path) = (parse(entry.name, false).within(context), join(screen.folder, entry.name))
+    (name, path) = (context.below(parse(entry.name, false)), join(screen.folder, entry.name))
     @add_file(scopes, name, Job { path, revision: name.revision, position: (number, at) })
     prove is_of_job(screen.folder, entry, name.job_key(), name.revision)
   }
@@ -317,13 +318,13 @@ fn hidden_on(
 
   if screen.hidden.is_empty() { return [] }
 
-  (context, words) = (names.parse_folder_path(screen.folder), folder_words(screen.folder))
+  (context, words) = (FullName.of_folder(screen.folder), folder_words(screen.folder))
   folder_lineage = Lineage.of_folder(screen.folder)
   var found = List<Risk>()
   var untagged: Visible? = none  // Most screens never need it.
   for item in screen.hidden {
     if not item.entry.is_cutting_file() { continue }
-    name = parse(item.entry.name, false).within(context)
+    name = context.below(parse(item.entry.name, false))
     place = place_of(screen.folder, words, item.entry.name, sets, screens)
     job_key = name.job_key()
     reach = visible.reach(:job(job_key), place)
@@ -334,7 +335,7 @@ fn hidden_on(
 
     (danger, shown) = visible.reconsider(visible.judge(name, place, older), job_key, () => {
       if untagged is none { untagged = untagged_on(screen, context) }
-      untagged?.older_by_words(parse_untagged(item.entry.name).within(context))
+      untagged?.older_by_words(context.below(parse_untagged(item.entry.name)))
     })
 
     proof the_latest_are_enough(
@@ -489,6 +490,6 @@ spec fn is_of_job(folder: Str, entry: Entry, job_key: Text, revision: Revision) 
 }
 
 // A file's name, with what it leaves to its folders.
-fn full_name(folder: Str, entry: Entry) -> Name {
-  parse(entry.name, false).within(names.parse_folder_path(folder))
+fn full_name(folder: Str, entry: Entry) -> FullName {
+  FullName.of_folder(folder).below(parse(entry.name, false))
 }

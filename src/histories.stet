@@ -2,7 +2,8 @@
 // earlier `apply` may have shortened a later revision's name, and put something in front of it. So
 // a file is superseded by any job that has only words of its own, with or without that front.
 import ./fronts { without_front }
-import ./names { Name, parse, parse_folder_path }
+import ./full_names { FullName }
+import ./names { parse }
 import ./revisions { Revision }
 import ./tree { Entry }
 import ./word_sets { WordSets, has_only }
@@ -21,7 +22,7 @@ fn Issue.series(self, is_bare: Bool) -> Series {
 
 // The pattern number and the words. Repeats are counted, so "side_1_op_2" lacks a word of
 // "side_1_op_1".
-fn job_of(name: Name) -> List<Text> {
+fn job_of(name: FullName) -> List<Text> {
   words = name.job_words()
   var parts: List<Text> = [name.job_pattern()]
   for at, word in words {
@@ -79,13 +80,13 @@ pub spec fn History.leads(self, file: Entry, series: Series) -> Bool {
 }
 
 pub fn History.new(folder: Str, entries: [Entry]) -> History {
-  context = parse_folder_path(folder)
+  context = FullName.of_folder(folder)
   var history = History { issues: Map(), latest: Map(), jobs: WordSets() }
   for entry in entries {
     if not entry.is_cutting_file() { continue }
     own = parse(entry.name, false)
-    name = own.within(context)
-    bare_job = job_of(without_front(own, entry.name).within(context))
+    bare_job = job_of(context.below(without_front(own, entry.name)))
+    name = context.below(own)
     history.add(entry.name, Issue { job: job_of(name), bare_job, revision: name.revision })
   }
 

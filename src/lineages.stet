@@ -1,14 +1,15 @@
 // Reads a path that may have several revisions, as "4471/rev10/cope_v2.nc" has, and trusts none of
 // them above the others.
-import ./names { Name, possible_revisions, without_marks }
+import ./full_names { FullName }
+import ./names { possible_revisions, without_marks }
 import ./revisions { Revision }
 import ./tree { split_extension }
 
 // The revisions are in the path's order, and `rest` is what it means without them.
-pub data Lineage { revisions: List<Revision>, rest: Name }
+pub data Lineage { revisions: List<Revision>, rest: FullName }
 
 pub fn Lineage.of_folder(path: Str) -> Lineage {
-  var lineage = Lineage { revisions: [], rest: without_marks("", [], "") }
+  var lineage = Lineage { revisions: [], rest: FullName {} }
   for name in path.split('/') { lineage = lineage.below(name, true) }
   lineage
 }
@@ -18,6 +19,6 @@ pub fn Lineage.below(self, name: Str, is_folder: Bool) -> Lineage {
   marks = possible_revisions(stem)
   Lineage {
     revisions: copy @revisions + marks.map(mark => copy mark.revision),
-    rest: without_marks(stem, marks, extension).within(@rest),
+    rest: @rest.below(without_marks(stem, marks, extension)),
   }
 }

@@ -1,7 +1,7 @@
 // Takes a name apart into its pattern number, its revision and the words that describe it.
 import unicode
 import ./dates {
-  TimedDate, date_at, date_key, find_timed_dates, is_date, is_year, min_date_size, min_timed_digits,
+  TimedDate, date_at, find_timed_dates, is_date, is_year, min_date_size, min_timed_digits,
   split_at_dates,
 }
 import ./numbers { NaturalKey, digit_bytes, natural_key }
@@ -20,7 +20,6 @@ pub data Name {
   words: List<Text>,        // Each date, with any time, is a word of its own.
   word_starts: List<Size>,  // where the name's own words start
   extension: Text,
-  outer_patterns: List<Text> = [],  // other numbers, which only a name's folders can give it
 }
 
 const pattern_prefixes: List<Text> = ["p", "pn", "pat", "pattern"]
@@ -331,7 +330,7 @@ fn is_pattern_prefix(text: [u8]) -> Bool {
 }
 
 // Turns "PN-4471" into "4471", but leaves "HX-4471" as it is.
-fn without_prefix(word: Str) -> Str {
+pub fn without_prefix(word: Str) -> Str {
   start = word.find_in(digit_bytes) else return word
   if is_pattern_prefix(word[..start].trim_chars(separators)) { word[start..] } else { word }
 }
@@ -411,65 +410,9 @@ fn follows_marker(word: Str, other: Str, written: Str) -> Bool {
 
 fn letter_runs(word: [u8]) -> List<[u8]> { word.split_where(byte => not is_letter(byte)) }
 
-// Fills in what a name leaves to its folders, as in "4471/rev10/cope.nc".
-pub fn Name.within(self, folder: Name) -> Name {
-  var full = self
-  if @revision is :unmarked {
-    full.revision = copy folder.revision
-    full.revision_text = folder.revision_text
-  }
-
-  if not @words.any(word => is_date(word)) {
-    full.words.extend(folder.words.filter(word => is_date(word)))
-  }
-
-  if @pattern.is_empty() {
-    full.pattern = folder.pattern
-    full.outer_patterns = copy folder.outer_patterns
-    full.words.extend(folder.words.filter(word => not is_date(word)))
-    return full
-  }
-
-  // "4471/op100.nc" and "5000/op100.nc" are two jobs, and "P4471/op100.nc" is the first.
-  if folder.pattern_key() is some(key) and @pattern_key() != key {
-    full.outer_patterns.push(without_prefix(folder.pattern))
-  }
-
-  // That holds with "setup 1/" in between, too.
-  full.outer_patterns.extend(folder.outer_patterns.filter(outer => rivals(outer, @pattern)))
-  full
-}
-
-// Whether an outer folder's number is another, that's as likely to be the pattern's as this one.
-fn rivals(outer: Str, pattern: Str) -> Bool {
-  (number, own) = (number_key(outer), number_key(pattern))
-  number.size >= own.size and number != own and not is_year(number)
-}
-
-pub fn parse_folder_path(path: Str) -> Name {
-  var context = without_revision("", "", "", [])
-  for name in path.split('/') { context = parse(name, true).within(context) }
-  context
-}
-
 // The words that aren't dates, in the form in which they're compared.
 pub fn Name.word_keys(self) -> List<Text> {
   @words.filter_map(word => if is_date(word) { none } else { some(unicode.name_key(word)) })
-}
-
-// What the revisions of one job have in common, whatever their dates and their words' case and
-// order.
-pub fn Name.job_key(self) -> Text { "{@job_pattern()}/{@job_words().join("/")}" }
-
-pub fn Name.job_pattern(self) -> Text { unicode.name_key(without_prefix(@pattern)) }
-
-pub fn Name.job_words(self) -> List<Text> {
-  (@word_keys() + @outer_patterns.map(number => unicode.name_key(number))).sorted()
-}
-
-// What names with the same dates have in common. It's empty for a name with none.
-pub fn Name.dates_key(self) -> Text {
-  @words.filter(word => is_date(word)).map(word => date_key(word)).sorted().join("/")
 }
 
 // What all the jobs of one pattern have in common.
@@ -484,7 +427,7 @@ pub fn Name.whole_pattern_key(self) -> NaturalKey? {
   number.split_in(separators).list().flat_map(part => natural_key(part))
 }
 
-fn number_key(word: Str) -> Text {
+pub fn number_key(word: Str) -> Text {
   digits = main_digits(word)
   digits[digits.skip(0, "0")..].utf8_lossy()
 }

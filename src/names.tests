@@ -97,15 +97,6 @@ test "a prefix settles which number is the pattern's" {
   expect parts("880123_P471.nc") == "P471||880123"
 }
 
-test "revisions of one job share a key, and its other half doesn't" {
-  cope = parse("P4471_pump_cope_r9.nc", false)
-  drag = parse("04471_pump_drag_r9.nc", false)
-  expect cope.job_key() == parse("Rev10 COPE 4471 pump.tap", false).job_key()
-  expect cope.job_key() != parse("P4471_pump_drag_r9.nc", false).job_key()
-  expect cope.pattern_key() == drag.pattern_key()
-  expect parse("cope.nc", false).pattern_key() is none
-}
-
 const pieces: List<Text> = [
   "P", "rev", "r", "B", "4471", "9", "_", "-", ".", "cope", "2026", "20261102", "ü", "鋳型",
   "_20261102_1030", "2.11.2026", "-10-30", "T103055",
