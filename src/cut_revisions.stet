@@ -1,6 +1,6 @@
 // Finds the rows that end partway through a revision, so that r10 reads as r1, or r2b as r2.
 import ./machines { Machine }
-import ./names { marks_of, possible_revisions }
+import ./revision_marks { marks_of, possible_revisions }
 import ./revisions { Mark, is_alphanumeric, separators, splits_marked_number }
 import ./risks { Risk, Sighting }
 import ./screens { Screen }

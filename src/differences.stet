@@ -2,8 +2,8 @@
 import unicode
 import ./dates { is_date }
 import ./machines { Extension }
-import ./names { marks_of }
 import ./plans { Look, Plan, looks_of }
+import ./revision_marks { marks_of }
 import ./sheets { is_own_sheet }
 import ./terms { Reading, reading_of }
 import ./tree { Entry }

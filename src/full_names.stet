@@ -2,7 +2,8 @@
 // That's what decides whether two files are revisions of one job.
 import unicode
 import ./dates { date_key, is_date, is_year }
-import ./names { Name, number_key, parse, without_prefix }
+import ./names { Name, parse }
+import ./patterns { number_key, without_prefix }
 import ./revisions { Revision }
 
 // The defaults are those of the tree's top, which has no name.

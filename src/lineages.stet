@@ -1,7 +1,8 @@
 // Reads a path that may have several revisions, as "4471/rev10/cope_v2.nc" has, and trusts none of
 // them above the others.
 import ./full_names { FullName }
-import ./names { possible_revisions, without_marks }
+import ./names { without_marks }
+import ./revision_marks { possible_revisions }
 import ./revisions { Revision }
 import ./tree { split_extension }
 

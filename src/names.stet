@@ -1,13 +1,16 @@
 // Takes a name apart into its pattern number, its revision and the words that describe it.
 import unicode
 import ./dates {
-  TimedDate, date_at, find_timed_dates, is_date, is_year, min_date_size, min_timed_digits,
-  split_at_dates,
+  TimedDate, date_at, find_timed_dates, is_date, min_date_size, min_timed_digits, split_at_dates,
 }
 import ./numbers { NaturalKey, digit_bytes, natural_key }
+import ./patterns {
+  doubts, has_long_code_at, has_unit, is_pattern_prefix, is_short_number, main_digits,
+  may_be_pattern, min_pattern_digits, number_key, without_prefix,
+}
+import ./revision_marks { may_be_code, revision_mark }
 import ./revisions {
-  Mark, Revision, continues_word, find_mark, find_marks, is_letter, is_marker_word, separators,
-  splits_marked_number, strongest,
+  Mark, Revision, continues_word, find_marks, is_letter, is_marker_word, separators,
 }
 import ./tree { Entry, split_extension, stem_size }
 
@@ -21,11 +24,6 @@ pub data Name {
   word_starts: List<Size>,  // where the name's own words start
   extension: Text,
 }
-
-const pattern_prefixes: List<Text> = ["p", "pn", "pat", "pattern"]
-
-// A shorter number that has letters around it, as "op10" does, isn't taken for a pattern's.
-const min_pattern_digits = 3
 
 // Up to this many letters belong to the number that they touch, as in "HX4471A".
 const max_code_letters = 3
@@ -64,85 +62,14 @@ pub fn parse_untagged(name: Str) -> Name {
   if rest.pattern == whole.pattern and rest.revision == whole.revision { rest } else { whole }
 }
 
-// Finds the mark that's read as the name's revision.
-fn revision_mark(stem: [u8]) -> Mark? {
-  claim if result is some(mark) { mark.is_written_in(stem) and find_marks(stem).has(mark) }
-
-  // It's the strongest, unless that's one letter and a number of 100 or more.
-  claim result == find_mark(stem) or (find_mark(stem) is some(best) and has_hundreds(stem, best))
-
-  // Even then, no other mark is lost.
-  claim result is not none or every mark in find_marks(stem) { has_hundreds(stem, mark) }
-
-  best = try find_mark(stem)
-  if not may_be_code(stem, best) { return best }
-
-  others = find_marks(stem).filter(mark => mark != best)
-  marks = [best] + others.filter(mark => not may_be_code(stem, mark))
-  if has_other_pattern(stem, best, marks) { best } else { strongest(others) }
-}
-
-// Whether a number outside `marks` stops `code` being the pattern number. The 1 of "V4471_cope_1"
-// doesn't.
-fn has_other_pattern(stem: [u8], code: Mark, marks: [Mark]) -> Bool {
-  rest = without_marks(stem, marks, "")
-  if rest.pattern.is_empty() { return false }
-  if not is_long_code(stem, code) { return true }
-
-  before = without_revision(blanked(stem, marks)[..code.start], stem, "", [])
-  not before.pattern.is_empty()
-    or (rest.words + [rest.pattern]).any(word => may_be_pattern(word) and not is_short_number(word))
-}
-
-fn is_short_number(word: [u8]) -> Bool {
-  word.size < min_pattern_digits and word.all(byte => byte.is_digit())
-}
-
-// Returns the revision's mark, and any other that may be the real one, from the name's start on.
-// An operator goes by the "r10" of "4471_r10_R5", whichever is read as the revision here.
-pub fn possible_revisions(stem: [u8]) -> List<Mark> {
-  claim every mark in result { mark.is_written_in(stem) }
-  claim revision_mark(stem) is not some(chosen) or result.has(chosen)
-  claim every at: Int {
-    not splits_marked_number(stem, at) or any mark in result { mark.value_start < at < mark.end }
-  }
-
-  marks = find_marks(stem).reversed()
-  marks.filter(mark => not is_long_code(stem, mark) or revision_mark(stem) == mark)
-}
-
-// A word such as "V4471" is far likelier to be a pattern number than a revision.
-fn is_long_code(stem: [u8], mark: Mark) -> Bool {
-  mark.value_start == mark.start + 1
-    and stem.skip(mark.value_start, digit_bytes) - stem.skip(mark.value_start, "0") > 3
-}
-
 // Turns the marks into separators, so that all else keeps its place.
-fn blanked(stem: [u8], marks: [Mark]) -> Text {
+pub fn blanked(stem: [u8], marks: [Mark]) -> Text {
   var bytes = copy stem
   for mark in marks { bytes[mark.start..mark.end].fill('_') }
   bytes.into_text() else panic("a stem is text, and a mark is ASCII")
 }
 
-spec fn has_hundreds(stem: [u8], mark: Mark) -> Bool {
-  text = stem[mark.start + 1..mark.end]
-  text[text.skip(0, "0")..] is ['1'..='9', '0'..='9', '0'..='9', ..]
-}
-
-// With no other number beside it, "V4471" is a pattern. "r010" and "v20260301" never are.
-fn may_be_code(stem: [u8], mark: Mark) -> Bool {
-  revision_text = stem[mark.start..mark.end]
-  digits = revision_text.skip(1, digit_bytes) - revision_text.skip(1, "0")
-  digits >= min_pattern_digits and date_at(revision_text, 1) is none
-}
-
 pub fn name_of(entry: Entry) -> Name { parse(entry.name, entry.is_folder()) }
-
-pub fn marks_of(entry: Entry) -> List<Mark> {
-  claim result == possible_revisions(entry.name.bytes[..stem_size(entry.name, entry.is_folder())])
-
-  possible_revisions(split_extension(entry.name, entry.is_folder()).0)
-}
 
 // Reads the name as if it had no revision, and none of these marks.
 pub fn without_marks(stem: [u8], marks: [Mark], extension: Str) -> Name {
@@ -162,7 +89,7 @@ fn timed_dates(stem: [u8]) -> List<TimedDate> {
 }
 
 // `stem` is the start of `written`, or all of it, with marks blanked out.
-fn without_revision(stem: Str, written: [u8], extension: Str, timed: [TimedDate]) -> Name {
+pub fn without_revision(stem: Str, written: [u8], extension: Str, timed: [TimedDate]) -> Name {
   words = words_of(stem, timed)
   word_starts = starts_of(words, stem)
   var name = Name {
@@ -325,26 +252,6 @@ fn is_long_word(text: [u8]) -> Bool {
 
 fn is_long_number(text: [u8]) -> Bool { text.skip(0, digit_bytes) >= min_pattern_digits }
 
-fn is_pattern_prefix(text: [u8]) -> Bool {
-  pattern_prefixes.any(prefix => text.equals_no_case_ascii(prefix))
-}
-
-// Turns "PN-4471" into "4471", but leaves "HX-4471" as it is.
-pub fn without_prefix(word: Str) -> Str {
-  start = word.find_in(digit_bytes) else return word
-  if is_pattern_prefix(word[..start].trim_chars(separators)) { word[start..] } else { word }
-}
-
-// Returns the longest run of digits.
-fn main_digits(word: [u8]) -> [u8] {
-  var longest = word[..0]
-  for run in word.split_where(byte => not byte.is_digit()) {
-    if run.size > longest.size { longest = run }
-  }
-
-  longest
-}
-
 // Returns their positions. A short number after a word such as "V4471LH" isn't one, though that
 // word seems to have a unit.
 fn Name.pattern_candidates(self, written: [u8]) -> List<Size> {
@@ -352,7 +259,7 @@ fn Name.pattern_candidates(self, written: [u8]) -> List<Size> {
   for at, word in @words {
     if not may_be_pattern(word) or @is_part_of_size(at, written) { continue }
     if not (follows_code and is_short_number(word)) { found.push(at) }
-    follows_code = follows_code or starts_with_long_code(word)
+    follows_code = follows_code or has_long_code_at(word, 0)
   }
 
   found
@@ -364,30 +271,6 @@ fn Name.is_part_of_size(self, at: Size, written: [u8]) -> Bool {
     or @follows_decimal_comma(at, written)
     or @follows_decimal_comma(at + 1, written)
   is_in_decimal and (is_short_number(@words[at]) or has_unit(@words[at]))
-}
-
-fn has_unit(word: [u8]) -> Bool { word.last_items(2).all(byte => is_letter(byte)) }
-
-fn starts_with_long_code(word: [u8]) -> Bool {
-  word is ['r' | 'R' | 'v' | 'V', ..] and word.skip(1, digit_bytes) - word.skip(1, "0") > 3
-}
-
-fn may_be_pattern(word: Str) -> Bool {
-  digits = main_digits(word).size
-  without_prefix(word) != word
-    or ((digits >= min_pattern_digits or digits == word.size) and not resembles_date(word))
-}
-
-// This takes in more than dates, such as "4471-03-2026".
-fn resembles_date(word: Str) -> Bool {
-  if is_date(word) { return true }
-  [first, month, last] = word.split_in(separators).list() else return false
-  month.size <= 2 and (is_year(first) or is_year(last))
-}
-
-// The candidate with the fewest doubts is the pattern number. They're in order of weight.
-fn doubts(word: Str) -> (Bool, Bool, Bool, Int) {
-  (without_prefix(word) == word, has_unit(word), is_year(word), -main_digits(word).size)
 }
 
 // Whether the word at this position may be part of a revision that isn't read, as both words of
@@ -425,9 +308,4 @@ pub fn Name.whole_pattern_key(self) -> NaturalKey? {
   if @pattern.is_empty() { return none }
   number = unicode.name_key(without_prefix(@pattern))
   number.split_in(separators).list().flat_map(part => natural_key(part))
-}
-
-pub fn number_key(word: Str) -> Text {
-  digits = main_digits(word)
-  digits[digits.skip(0, "0")..].utf8_lossy()
 }
