@@ -1,7 +1,7 @@
 // Reads a path that may have several revisions, as "4471/rev10/cope_v2.nc" has, and trusts none of
 // them above the others.
 import ./full_names { FullName }
-import ./names { without_marks }
+import ./names { parse_outside_marks }
 import ./revision_marks { possible_revisions }
 import ./revisions { Revision }
 import ./tree { split_extension }
@@ -20,6 +20,6 @@ pub fn Lineage.below(self, name: Str, is_folder: Bool) -> Lineage {
   marks = possible_revisions(stem)
   Lineage {
     revisions: copy @revisions + marks.map(mark => copy mark.revision),
-    rest: @rest.below(without_marks(stem, marks, extension)),
+    rest: @rest.below(parse_outside_marks(stem, marks, extension)),
   }
 }

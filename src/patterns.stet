@@ -2,11 +2,34 @@
 import ./dates { is_date, is_year }
 import ./numbers { digit_bytes }
 import ./revisions { is_letter, separators }
+import ./tokens { Token }
 
 const pattern_prefixes: List<Text> = ["p", "pn", "pat", "pattern"]
 
 // A shorter number that has letters around it, as "op10" does, isn't taken for a pattern's.
 pub const min_pattern_digits = 3
+
+// Returns the position of the token that's the pattern number. A short number after a word such as
+// "V4471LH" isn't one, though that word seems to have a unit.
+pub fn find_pattern(tokens: [Token]) -> Size? {
+  var candidates = List<Size>(), follows_code = false
+  for at, token in tokens {
+    if not may_be_pattern(token.text) or is_part_of_size(tokens, at) { continue }
+    if not (follows_code and is_short_number(token.text)) { candidates.push(at) }
+    follows_code = follows_code or has_long_code_at(token.text, 0)
+  }
+
+  candidates.min_by(at => doubts(tokens[at].text))
+}
+
+// The 1 of "1,5mm" and the "125in" of "_.125in" are no pattern numbers, as the 4471 of "4471,5" is.
+fn is_part_of_size(tokens: [Token], at: Size) -> Bool {
+  token = tokens[at]
+  is_in_decimal = (token.joint is :sign(sign) and sign.ends_with("."))
+    or token.joint is :decimal_comma
+    or tokens.get(at + 1)?.joint is some(:decimal_comma)
+  is_in_decimal and (is_short_number(token.text) or has_unit(token.text))
+}
 
 pub fn is_pattern_prefix(text: [u8]) -> Bool {
   pattern_prefixes.any(prefix => text.equals_no_case_ascii(prefix))
@@ -32,7 +55,7 @@ pub fn is_short_number(word: [u8]) -> Bool {
   word.size < min_pattern_digits and word.all(byte => byte.is_digit())
 }
 
-pub fn has_unit(word: [u8]) -> Bool { word.last_items(2).all(byte => is_letter(byte)) }
+fn has_unit(word: [u8]) -> Bool { word.last_items(2).all(byte => is_letter(byte)) }
 
 // How many digits the number at this position has, without its leading zeros.
 pub fn significant_digits(text: [u8], at: Size) -> Int {
@@ -58,7 +81,7 @@ fn resembles_date(word: Str) -> Bool {
 }
 
 // The candidate with the fewest doubts is the pattern number. They're in order of weight.
-pub fn doubts(word: Str) -> (Bool, Bool, Bool, Int) {
+fn doubts(word: Str) -> (Bool, Bool, Bool, Int) {
   (without_prefix(word) == word, has_unit(word), is_year(word), -main_digits(word).size)
 }
 

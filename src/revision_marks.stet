@@ -1,10 +1,11 @@
 // Chooses which of a name's marks is its revision. One such as "V4471" may be its pattern number.
 import ./dates { date_at }
-import ./names { blanked, without_marks, without_revision }
+import ./names { parse_outside_marks }
 import ./patterns {
   has_long_code_at, is_short_number, may_be_pattern, min_pattern_digits, significant_digits,
 }
 import ./revisions { Mark, find_mark, find_marks, splits_marked_number, strongest }
+import ./tokens { pattern_before }
 import ./tree { Entry, split_extension, stem_size }
 
 // Finds the mark that's read as the name's revision.
@@ -39,12 +40,11 @@ pub fn may_be_code(stem: [u8], mark: Mark) -> Bool {
 // Whether a number outside `marks` stops `code` being the pattern number. The 1 of "V4471_cope_1"
 // doesn't.
 fn has_other_pattern(stem: [u8], code: Mark, marks: [Mark]) -> Bool {
-  rest = without_marks(stem, marks, "")
+  rest = parse_outside_marks(stem, marks, "")
   if rest.pattern.is_empty() { return false }
   if not has_long_code_at(stem, code.start) { return true }
 
-  before = without_revision(blanked(stem, marks)[..code.start], stem, "", [])
-  not before.pattern.is_empty()
+  pattern_before(stem, marks, code.start) is not none
     or (rest.words + [rest.pattern]).any(word => may_be_pattern(word) and not is_short_number(word))
 }
 

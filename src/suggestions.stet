@@ -2,9 +2,10 @@
 import ./cut_revisions { cuts_revision }
 import ./differences { Subject, subjects_by_pattern }
 import ./machines { Extension, Machine }
-import ./names { hiding_marks, name_of, sign_before }
+import ./names { hiding_marks, name_of }
 import ./plans { Look, Plan, looks_of }
 import ./sheets { is_own_sheet }
+import ./tokens { sign_before }
 import ./tree { Entry, split_extension }
 import ./wording { Draft, Style, as_written, reword, with_pattern_first }
 
