@@ -1,6 +1,6 @@
 // A second `apply` goes by the new names. This finds the files that were held back as outdated, and
-// that those names would no longer show to be, as when the later revision's letters leave the
-// front.
+// that those names would no longer show to be, as when the later revision's tag moves behind its
+// pattern number.
 import ./exposures { Exposure, current_on }
 import ./forecasts { forecast }
 import ./histories { History, Series }

@@ -11,14 +11,14 @@ fn printed(machines: [Machine], paths: [Str], may_split: Bool = false) -> Text {
 
 const nine = "4471_pump_housing_cope_rough_r9.nc"
 
-test "the later revision's letters mustn't leave the front" {
+test "the later revision's tag mustn't leave the front" {
   ten = "A_4471_pump_housing_cope_rough_r10.tap"
   expect printed([mill, router], [nine, ten]).contains("{ten} -> A_r10_4471_pump_housing_cope.tap")
   expect printed([mill, router], [nine, ten, "5120.nc"])
     == "./\n  Left as it is, since mill would show {nine}, an old revision.\n\n"
 }
 
-test "they may if it shows, or if the machine can't list the old one" {
+test "it may if that revision shows, or if the machine can't list the old one" {
   ten = "A_4471_pump_housing_cope_rough_r10.nc"
   paths = [nine, ten, "4471_pump_housing_cope_r10.tap", "5120.nc"]
   saw = Machine { name: "saw", columns: 40, extensions: ["tap"] }

@@ -57,13 +57,13 @@ test "each of those jobs has to show its latest revision" {
   expect outdated(names + ["r10_4471.nc"]) == ""
 }
 
-test "letters or a copy in front of the later name make no difference" {
-  (nine, front) = ("4471_cope_r9.nc", each("A_", "pe_", "AAAA_10_"))
-  expect outdated([nine, "{front}4471_cope_r10.tap"]) == nine
-  expect outdated([nine, "{front}4471_cope_r10.tap", "B_4471_cope_r10.nc"]) == ""
+test "a tag or a tail on the later name makes no difference" {
+  (nine, start) = ("4471_cope_r9.nc", each("A_", "pe_", "AAAA_10_"))
+  expect outdated([nine, "{start}4471_cope_r10.tap"]) == nine
+  expect outdated([nine, "{start}4471_cope_r10.tap", "B_4471_cope_r10.nc"]) == ""
 }
 
-test "but a name with other letters doesn't stand in for one that the file's own words match" {
+test "but a name with another tag doesn't stand in for one that the file's own words match" {
   later = each("LH_4471_r10.tap", "4471_r10.tap")
   expect outdated(["LH_4471_cope_r9.nc", later, "RH_4471_r10.nc"]) == "LH_4471_cope_r9.nc"
 }

@@ -3,13 +3,14 @@ part proofs/hidden_jobs
 
 import ./full_names { FullName }
 import ./lineages { Lineage }
-import ./names { parse, parse_untagged }
+import ./names { parse }
 import ./places {
   Place, Reach, Scope, folder_words, folder_words_on, has_words_of, is_near, place_of, scopes_of,
 }
 import ./revisions { Revision, find_mark }
 import ./risks { Danger, Risk, Sighting }
 import ./screens { Hidden, Screen }
+import ./tags { parse_untagged }
 import ./tree { Entry, join }
 import ./word_sets { WordSets }
 

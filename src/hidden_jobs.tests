@@ -361,8 +361,8 @@ test "a file with a word that the hidden one lacks counts only if all of the pat
   }
 }
 
-// What a name starts with, and the word that's left of it once any letters are left out.
-table Front | text: Str | word: Str {
+// What a name starts with, and the word that's left of it once any tag is left out.
+table Start | text: Str | word: Str {
   bare      | ""        | ""
   one       | "N_"      | ""
   other     | "X_"      | ""
@@ -376,32 +376,32 @@ table Front | text: Str | word: Str {
   twice     | "D_E_"    | "e"
 }
 
-data Lettered { front: Front, cut: Cut }
+data Tagged { start: Start, cut: Cut }
 
-fn Lettered.name(self, extension: Str) -> Text { @front.text + @cut.name(extension) }
+fn Tagged.name(self, extension: Str) -> Text { @start.text + @cut.name(extension) }
 
-fn Lettered.words(self) -> List<Text> {
-  words = @cut.words.map(word => copy word.name) + [copy @front.word]
+fn Tagged.words(self) -> List<Text> {
+  words = @cut.words.map(word => copy word.name) + [copy @start.word]
   words.filter(word => not word.is_empty()).sorted()
 }
 
-test "without its letters, an invisible job may be a doubt, and no other verdict changes" (
-  shown: [Lettered; 4],
+test "without its tag, an invisible job may be a doubt, and no other verdict changes" (
+  shown: [Tagged; 4],
   cut: Cut,
 ) {
-  for front in Front.all {
-    hidden = Lettered { front, cut }
+  for start in Start.all {
+    hidden = Tagged { start, cut }
     names = shown.map(other => other.name("nc")) + [hidden.name("tap")]
     found = verdict(names.map(name => name[..]))
 
     // Small letters are the same words, and are never left out.
     lowered = names.map(name => name.lower_ascii())
-    with_letters = verdict(lowered.map(name => name[..]))
+    with_tags = verdict(lowered.map(name => name[..]))
 
     same = shown.filter(other => other.words() == hidden.words())
     fewer = shown.filter(other => other.words().all(word => hidden.words().has(word)))
     counted = if same.is_empty() { fewer } else { same }
-    if with_letters.starts_with("invisible_job")
+    if with_tags.starts_with("invisible_job")
         and counted.map(other => other.cut.issue).max() is some(latest)
         and latest < cut.issue {
       expect found.cut(' ').0 == "maybe_old_revision"
@@ -409,30 +409,29 @@ test "without its letters, an invisible job may be a doubt, and no other verdict
         other => other.cut.issue == latest and found.cut(' ').1 == other.name("nc")
       )
     } else {
-      expect found.lower_ascii() == with_letters
+      expect found.lower_ascii() == with_tags
     }
   }
 }
 
-const lettered_drag = "a/C_4040_r4_drag.nc"
-const lettered_cope = "a/B_4040_r4_cope.tap"
+const tagged_drag = "a/C_4040_r4_drag.nc"
+const tagged_cope = "a/B_4040_r4_cope.tap"
 
-test "letters are left out only in a file's own folder, for a pattern, if none of its job shows" {
-  expect verdict(["A_4040_r2_cope.nc", lettered_drag, lettered_cope])
-    == "invisible_job {lettered_cope}"
+test "tags are left out only in a file's own folder, for a pattern, if none of its job shows" {
+  expect verdict(["A_4040_r2_cope.nc", tagged_drag, tagged_cope]) == "invisible_job {tagged_cope}"
   expect verdict(["A_r2_cope.nc", "B_r4_cope.tap"]) == "invisible_job B_r4_cope.tap"
-  expect verdict(["a/A_4040_r2_cope.nc", lettered_drag, lettered_cope, "far/B_4040_r4_cope.nc"])
-    == "invisible_job {lettered_cope}"
+  expect verdict(["a/A_4040_r2_cope.nc", tagged_drag, tagged_cope, "far/B_4040_r4_cope.nc"])
+    == "invisible_job {tagged_cope}"
 }
 
-test "a name with a letter still takes its folder's pattern number" {
+test "a name with a tag still takes its folder's pattern number" {
   expect verdict(["4040 cap/A_r2_cope.nc", "4040 cap/C_r4_drag.nc", "4040 cap/B_r4_cope.tap"])
     == "maybe_old_revision 4040 cap/A_r2_cope.nc"
 }
 
 test "capitals that are part of a revision aren't left out" {
-  expect verdict(["a/REV_4_4040_cope.nc", "a/A_4040_r2_cope.nc", lettered_cope])
-    == "invisible_job {lettered_cope}"
-  expect verdict(["a/A_4040_r2_cope.nc", lettered_drag, "a/REV_4_4040_cope.tap"])
+  expect verdict(["a/REV_4_4040_cope.nc", "a/A_4040_r2_cope.nc", tagged_cope])
+    == "invisible_job {tagged_cope}"
+  expect verdict(["a/A_4040_r2_cope.nc", tagged_drag, "a/REV_4_4040_cope.tap"])
     == "maybe_old_revision a/A_4040_r2_cope.nc"
 }

@@ -1,16 +1,16 @@
 // Says which of one folder's cutting files are their jobs' latest, and which are superseded. An
-// earlier `apply` may have shortened a later revision's name, and put something in front of it. So
-// a file is superseded by any job that has only words of its own, with or without that front.
-import ./fronts { without_front }
+// earlier `apply` may have shortened a later revision's name, and put a tag or a tail before it. So
+// a file is superseded by any job that has only words of its own, with or without those.
 import ./full_names { FullName }
 import ./names { parse }
 import ./revisions { Revision }
+import ./tags { without_tag_or_tail }
 import ./tree { Entry }
 import ./word_sets { WordSets, has_only }
 
 // A job's lettered revisions, or the rest. Letters and numbers have no order between them, so each
 // series has a latest of its own. Each file is also in a bare series, which goes by names without
-// their fronts. That's kept apart, since "LH_" may be no tag, and then "RH_" can't stand in for it.
+// tags or tails. That's kept apart, since "LH" may be no tag, and then "RH" can't stand in for it.
 pub data Series { job: List<Text>, is_bare: Bool, is_lettered: Bool }
 
 data Issue { job: List<Text>, bare_job: List<Text>, revision: Revision }
@@ -85,7 +85,7 @@ pub fn History.new(folder: Str, entries: [Entry]) -> History {
   for entry in entries {
     if not entry.is_cutting_file() { continue }
     own = parse(entry.name, false)
-    bare_job = job_of(context.below(without_front(own, entry.name)))
+    bare_job = job_of(context.below(without_tag_or_tail(own, entry.name)))
     name = context.below(own)
     history.add(entry.name, Issue { job: job_of(name), bare_job, revision: name.revision })
   }

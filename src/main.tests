@@ -472,7 +472,7 @@ test "a hidden cutting file mixes a folder, and a drawing or a warm-up doesn't" 
   expect_report(narrow_mill, files, expected)
 }
 
-test "a letter may go before the pattern number, and brings advice to split up" with scenarios {
+test "a tag may go before the pattern number, and brings advice to split up" with scenarios {
   expected = """
     1 risk, worst first
 
@@ -511,7 +511,7 @@ test "a letter may go before the pattern number, and brings advice to split up" 
   expect_report(narrow_mill, files, expected)
 }
 
-test "no name is found if a letter would push the pattern number off" with scenarios {
+test "no name is found if a tag would push the pattern number off" with scenarios {
   expected = """
     1 risk, worst first
 
@@ -705,7 +705,7 @@ test "a time doesn't conceal an old revision" with scenarios {
   expect_report(wide_mill, files, expected)
 }
 
-test "no name is found if a letter would push a dash number off" with scenarios {
+test "no name is found if a tag would push a dash number off" with scenarios {
   expected = """
     2 risks, worst first
 
@@ -775,7 +775,7 @@ test "a pattern number such as V4472 isn't a later revision of V4471" with scena
   expect_report(wide_mill, files, expected)
 }
 
-test "a letter in front of each name leaves a doubt about an old revision" with scenarios {
+test "a tag on each name leaves a doubt about an old revision" with scenarios {
   expected = """
     1 risk, worst first
 
@@ -793,7 +793,7 @@ test "a letter in front of each name leaves a doubt about an old revision" with 
   expect_report(narrow_mill, files, expected)
 }
 
-test "so does a letter on a shortened name, but not on the same revision" with scenarios {
+test "so does a tag on a shortened name, but not on the same revision" with scenarios {
   expected = """
     2 risks, worst first
 

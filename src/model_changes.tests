@@ -166,7 +166,7 @@ test "a file comes onto a screen only with the latest of its job, and none goes 
   }
 }
 
-// New names for these lose words, and get letters or copies in front, or have theirs moved.
+// New names for these lose words, and get tags or tails, or have theirs moved.
 const reworded_jobs: List<Text> = [
   "4088_pump_housing_cope_rough", "4088_pump_housing_cope", "LH_4088_pump_housing_cope_rough",
   "4088_pump_housing_operation10", "4088_pump_housing_operation12", "pump_housing_cope_rough_cut",

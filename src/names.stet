@@ -19,12 +19,6 @@ pub data Name {
   extension: Text,
 }
 
-// These are a common way to hide a file, so they stay at a name's start, ahead of any tag.
-pub const hiding_marks = ascii_set("._")
-
-pub const capitals = ascii_set_where(byte => byte is 'A'..='Z')
-pub const max_tag_letters = 3
-
 pub fn parse(name: Str, is_folder: Bool) -> Name {
   claim result.extension.bytes == name.bytes[stem_size(name, is_folder)..]
 
@@ -39,18 +33,6 @@ pub fn parse(name: Str, is_folder: Bool) -> Name {
   mark = revision_mark(stem) else return parse_outside_marks(stem, [], extension)
   rest = parse_outside_marks(stem, [mark], extension)
   Name { ..rest, revision_text: stem[mark.start..mark.end], revision: mark.revision }
-}
-
-// Reads a file's name without what may be a suggested tag, such as the "BA_" of ".BA_4471_cope.nc".
-// Letters that belong to its pattern number or revision stay, as in "PN_12" and "REV_B_4471".
-pub fn parse_untagged(name: Str) -> Name {
-  whole = parse(name, false)
-  start = name.skip(0, hiding_marks)
-  end = name.skip(start, capitals)
-  if not (1 <= end - start <= max_tag_letters and name[end..].starts_with("_")) { return whole }
-
-  rest = parse(name[..start] + name[end..], false)
-  if rest.pattern == whole.pattern and rest.revision == whole.revision { rest } else { whole }
 }
 
 pub fn name_of(entry: Entry) -> Name { parse(entry.name, entry.is_folder()) }

@@ -2,15 +2,12 @@
 import ./cut_revisions { cuts_revision }
 import ./differences { Subject, subjects_by_pattern }
 import ./machines { Extension, Machine }
-import ./names { hiding_marks, name_of }
+import ./names { name_of }
 import ./plans { Look, Plan, looks_of }
 import ./sheets { is_own_sheet }
-import ./tokens { sign_before }
+import ./tags { grown_tag, hiding_marks_of, nth_tag, tag_letters }
 import ./tree { Entry, split_extension }
 import ./wording { Draft, Style, as_written, reword, with_pattern_first }
-
-// These can't be mistaken for a digit, or for the start of a pattern number or a revision.
-const tag_letters = "ABCDEFGHJKLMNSTUWXYZ"
 
 pub data Advice {
   plan: Plan,
@@ -203,7 +200,7 @@ fn Trial.count_nameless(edit self, plan: Plan, subjects: [Subject]) {
 
 // A machine may hide one tag, so this tries two.
 fn no_tag_suits(plan: Plan, at: Int, draft: Draft) -> Bool {
-  [0, 1].all(number => tagged(plan, at, tag(number), draft) is not :suits(_))
+  [0, 1].all(number => tagged(plan, at, nth_tag(number), draft) is not :suits(_))
 }
 
 // If the old name stays, the looks are its own.
@@ -240,37 +237,33 @@ fn Proposal.looks(self, plan: Plan) -> List<Look> {
   looks_of(plan.machines, @name, plan.entries[@at].is_folder())
 }
 
-fn lead_of(name: Str) -> Str {
-  end = name.skip(0, hiding_marks)
-  name[..end].trim_suffix(sign_before(name, end) else "")
-}
-
 fn shortened(plan: Plan, at: Int, prefix: Str, take draft: Draft) -> Text {
-  lead = lead_of(plan.entries[at].name)
+  marks = hiding_marks_of(plan.entries[at].name)
   loop {
-    name = lead + prefix + draft.text()
+    name = marks + prefix + draft.text()
     if plan.fits(at, name) or not draft.drop_last_word() { return name }
   }
 }
 
-// The last resort, for names with no difference that fits on a screen, is a letter in front.
+// The last resort, for names with no difference that fits on a screen, is a tag.
 // `rivals` is how many other entries to allow for.
 fn offer_tags(edit plan: Plan, positions: [Int], drafts: Map<Int, Draft>, rivals: Int) {
   // Each old or new name can block a tag on each machine, and one on the disk. If more tags than
   // that are taken, some screen is too narrow to tell them apart.
   last_tag = 2 * rivals * (plan.machines.size + 1)
   var next_tag = 0
-  var crowded = Set<(Text, Text)>()  // the leads and extensions that have no room for another tag
+  var crowded = Set<(Text, Text)>()  // the hiding marks and extensions that leave no room for a tag
   for at in positions {
     entry = plan.entries[at]
-    ends: (Text, Text) = (lead_of(entry.name), split_extension(entry.name, entry.is_folder()).1)
+    ends: (Text, Text) =
+      (hiding_marks_of(entry.name), split_extension(entry.name, entry.is_folder()).1)
     if crowded.has(ends) { continue }
 
     draft = drafts.get(at) else panic("every name with no suggestion was left over")
     first_tag = next_tag
     var skipped = 0  // A tag that doesn't suit this entry is left for the next.
     while needs_name(plan, at) and next_tag <= last_tag and skipped < tag_letters.size {
-      match tagged(plan, at, tag(next_tag + skipped), draft) {
+      match tagged(plan, at, nth_tag(next_tag + skipped), draft) {
         :suits(name) => {
           _ = plan.offer(at, name)
           next_tag += 1
@@ -292,25 +285,14 @@ fn offer_tags(edit plan: Plan, positions: [Int], drafts: Map<Int, Draft>, rivals
 type Tagged = suits(name: Text) | unsuitable | hides_pattern
 
 // The tag grows, if need be, to push a revision that's cut short right off the screen.
-fn tagged(plan: Plan, at: Int, take letters: Text, draft: Draft) -> Tagged {
+fn tagged(plan: Plan, at: Int, take tag: Text, draft: Draft) -> Tagged {
   loop {
-    name = shortened(plan, at, "{letters}_", copy draft)
+    name = shortened(plan, at, "{tag}_", copy draft)
     match plan.refusal(at, name) {
       none | some(:taken) => return :suits(name)
       some(:unsuitable) => return :unsuitable
       some(:hides_pattern) => return :hides_pattern
-      some(:cut_short) => letters.push(letters[0])
+      some(:cut_short) => tag = grown_tag(tag)
     }
   }
-}
-
-// Counts A to Z, then AA, BA and so on, since a screen shows the first letter best.
-fn tag(number: Int) -> Text {
-  var letters = "", left = number
-  while left >= 0 {
-    letters.push(tag_letters[left % tag_letters.size])
-    left = left / tag_letters.size - 1
-  }
-
-  letters
 }

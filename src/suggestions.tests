@@ -64,7 +64,7 @@ test "a name stays if renaming its look-alike is enough" {
   expect renamed([mill], ["4471_pump copy.nc", "4471_pump.nc"]) == "copy_4471_pump.nc 4471_pump.nc"
 }
 
-test "names with no difference to show get a letter that isn't hidden" {
+test "names with no difference to show get a tag that isn't hidden" {
   shouting = Machine { ..mill, upper_case: true, hide: ["a*"] }
   expect renamed([mill, shouting], ["4471_CAP.nc", "4471_cap.nc"]) == "B_4471_CAP.nc C_4471_cap.nc"
 }
@@ -104,7 +104,7 @@ test "it says so if no name will do" {
   expect advice.plan.suggested.size >= tag_letters.size
 }
 
-test "names that no letter can help don't use up the letters" {
+test "names that no tag can help don't use up the tags" {
   machine = Machine { ..mill, upper_case: true, extension_style: :kept }
   names = ["._4471_a.gcode", "._4471_b.gcode", "cap.NC", "cap.nc"]
   advice = advise([machine], names.map(name => file(name)))
@@ -176,7 +176,7 @@ test "rows don't differ by order alone, though only one name looks like another 
   expect Set.of(rows).size == names.size
 }
 
-test "a name keeps its old order, behind a letter, if no other reads the same" {
+test "a name keeps its old order, behind a tag, if no other reads the same" {
   expect renamed([mill], ["4471_R5_cope_r3", "4471_R5_drag_r3"])
     == "A_4471_R5_cope_r3 B_4471_R5_drag_r3"
 }
@@ -198,7 +198,7 @@ test "in a mixed folder, the copied end of a word may go before the pattern numb
     == "A_4471_setup11 B_4471_setup12 5300"
 }
 
-test "any name's letter brings the advice to split a folder, but only a mixed one" {
+test "any name's tag brings the advice to split a folder, but only a mixed one" {
   shouting = [Machine { ..mill, upper_case: true }]
   warm_ups = [file("WARMUP.nc"), file("warmup.nc")]
   expect advise(shouting, warm_ups + [file("4471.nc"), folder("4472")]).suggests_splitting
@@ -208,7 +208,7 @@ test "any name's letter brings the advice to split a folder, but only a mixed on
   expect not advise(shouting, tails).suggests_splitting
 }
 
-test "the letters start again for each pattern, once more would push its number off" {
+test "the tags start again for each pattern, once more would push its number off" {
   var names = List<Text>()
   for number in 4471..4474 {
     for setup in 10..25 { names.push("P{number}_housing_setup{setup}.nc") }
@@ -309,7 +309,7 @@ test "other files that have no room on a screen cost no job its name" (
   has_long_extension: Bool,
   upper_case: Bool,
 ) {
-  // Each job is there twice, so that it may need a letter. The others have no pattern number.
+  // Each job is there twice, so that it may need a tag. The others have no pattern number.
   jobs = in_name_order(generated.map(job => Job { ..job, pattern: job.pattern % 2 }))
   names = jobs.flat_map(job => [job.name(), job.name().upper_ascii()])
   others = List.filled_by(30, at => {

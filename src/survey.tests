@@ -115,8 +115,8 @@ test "following the advice leaves no look-alikes, and loses no number" (
     for at, name in advice.plan.suggested { new_names[at] = name }
   }
 
-  // A name is always found, unless the letters that it needs would push its pattern number off.
-  // Those are at most two, and one more to keep revision ten from being cut short.
+  // A name is always found, unless the tag that it needs would push its pattern number off.
+  // That has at most two letters, and one more to keep revision ten from being cut short.
   is_mixed = jobs.any(job => job.pattern != jobs[0].pattern)
   for at in unsolved {
     expect is_mixed

@@ -31,6 +31,9 @@ pub fn Reading.new(written: Str, is_folder: Bool) -> Reading {
 
 pub fn reading_of(entry: Entry) -> Reading { Reading(entry.name, entry.is_folder()) }
 
+// All that a number may start with. This takes in more than `sign_before` in tokens.stet, which
+// says what a word is. "+", "±" and "−" aren't separators, so they're in their words already. And a
+// sign that's seen here only keeps a new name from parting a number, so a doubtful one counts too.
 const signs: List<Text> = ["-", "+", "±", "−"]
 
 fn starts_with_number(text: Str) -> Bool {
