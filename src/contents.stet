@@ -9,7 +9,7 @@ pub data Part { suffix: Text, size: Int }
 // What's known of a row's contents. A field is none if it couldn't all be found out.
 pub data Contents { parts: List<Part>?, digests: List<Digest>? }
 
-pub type Likeness = different | unknown | identical
+pub type Comparison = different | unknown | identical
 
 // A file's row stands for that file, and a folder's for every cutting file below it.
 pub fn parts_of(jobs: Tree, path: Str, entry: Entry) -> List<Part>? {
@@ -72,7 +72,7 @@ pub proof fn files_differ_by_size_or_digest(
   }
 }
 
-pub fn compare(rows: [Contents]) -> Likeness {
+pub fn compare(rows: [Contents]) -> Comparison {
   // Rows are never called identical unless all of them were read, and match.
   claim if result is :identical {
     every a in rows {

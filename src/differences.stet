@@ -2,7 +2,7 @@
 import unicode
 import ./dates { is_date }
 import ./machines { Extension }
-import ./plans { Look, Plan, looks_of }
+import ./namings { Look, Naming, looks_of }
 import ./revision_marks { marks_of }
 import ./sheets { is_own_sheet }
 import ./terms { Reading, reading_of }
@@ -37,76 +37,78 @@ pub data Subject {
 }
 
 // What a name has in common with all of its look-alikes, on every machine.
-data Likeness { reading: Reading, common: List<Text>, tail: Text = "", may_stay: Bool = true }
+data Overlap { reading: Reading, common: List<Text>, tail: Text = "", may_stay: Bool = true }
 
 // Returns the subjects of each pattern. Names with no pattern number count as one pattern.
 // A group holds the positions of some look-alikes, or of one name that's bad by itself.
 pub fn subjects_by_pattern(
-  plan: Plan,
+  naming: Naming,
   groups: [List<Int>],
   sheet_extensions: [Extension] = [],
 ) -> List<List<Subject>> {
   var by_pattern = Map<Text?, List<Subject>>()
-  for at, likeness in likenesses(plan, groups, sheet_extensions) {
-    if not plan.entries[at].is_work { continue }
-    by_pattern.get_or_insert(likeness.reading.name.pattern_key(), [])
-      .push(subject_of(plan, at, likeness))
+  for at, overlap in overlaps(naming, groups, sheet_extensions) {
+    if not naming.entries[at].is_work { continue }
+    by_pattern.get_or_insert(overlap.reading.name.pattern_key(), [])
+      .push(subject_of(naming, at, overlap))
   }
 
   by_pattern.values()
 }
 
-fn likenesses(
-  plan: Plan,
+fn overlaps(
+  naming: Naming,
   groups: [List<Int>],
   sheet_extensions: [Extension],
-) -> Map<Int, Likeness> {
-  var found = Map<Int, Likeness>()
+) -> Map<Int, Overlap> {
+  var found = Map<Int, Overlap>()
   for group in groups {
-    readings = group.map(at => reading_of(plan.entries[at]))
+    readings = group.map(at => reading_of(naming.entries[at]))
     parts = readings.map(reading => reading.part_keys())
     common = parts[0].filter(part => parts.all(others => others.has(part)))
-    tails = differing_tails(group.map(at => plan.entries[at]), readings)
-    other_files = group.filter(at => not plan.entries[at].is_work)
+    tails = differing_tails(group.map(at => naming.entries[at]), readings)
+    other_files = group.filter(at => not naming.entries[at].is_work)
 
     for member, at in group {
-      edit likeness =
-        found.get_or_insert(at, Likeness { reading: readings[member], common: parts[member] })
-      likeness.common.retain(part => common.has(part))
-      likeness.may_stay = likeness.may_stay
+      edit overlap =
+        found.get_or_insert(at, Overlap { reading: readings[member], common: parts[member] })
+      overlap.common.retain(part => common.has(part))
+      overlap.may_stay = overlap.may_stay
         and group.size > 1
         and other_files.all(
-          other => is_own_sheet(plan.entries[other], plan.entries[at], sheet_extensions)
+          other => is_own_sheet(naming.entries[other], naming.entries[at], sheet_extensions)
         )
-      if group.size > 1 and likeness.tail.is_empty() { likeness.tail = tails[member] }
+      if group.size > 1 and overlap.tail.is_empty() { overlap.tail = tails[member] }
     }
   }
 
   found
 }
 
-fn subject_of(plan: Plan, at: Int, likeness: Likeness) -> Subject {
-  entry = plan.entries[at]
-  name = likeness.reading.name
-  in_every_file = plan.shared_parts.get((false, name.pattern_key()))
-  in_every_fellow = plan.shared_parts.get((entry.is_folder(), name.pattern_key()))
+fn subject_of(naming: Naming, at: Int, overlap: Overlap) -> Subject {
+  entry = naming.entries[at]
+  name = overlap.reading.name
+  in_every_file = naming.shared_parts.get((false, name.pattern_key()))
+  in_every_fellow = naming.shared_parts.get((entry.is_folder(), name.pattern_key()))
 
   var parts: List<(Text, Role, Bool)> = [
     (name.pattern, :pattern, false),
     (name.revision_text, :revision, false),
   ]
-  needs_every_word = plan.needs_every_word(at)
-  for term in likeness.reading.terms {
+  needs_every_word = naming.needs_every_word(at)
+  for term in overlap.reading.terms {
     role: Role = if is_date(term.text) { :date } else { :word }
     parts.push((term.text, role, needs_every_word or name.may_be_revision(term.first, entry.name)))
   }
 
   pieces = parts.filter(((text, _, _)) => not text.is_empty()).map(((text, role, must_stay)) => {
-    if role is :pattern and plan.is_mixed { return Piece { text, role, lacked_by: :other_pattern } }
+    if role is :pattern and naming.is_mixed {
+      return Piece { text, role, lacked_by: :other_pattern }
+    }
 
     key = unicode.name_key(text)
     lacked_by = who_lacks(
-      likeness.common.has(key),
+      overlap.common.has(key),
       in_every_file?.has(key) != false,
       in_every_fellow?.has(key) != false,
     )
@@ -118,9 +120,9 @@ fn subject_of(plan: Plan, at: Int, likeness: Likeness) -> Subject {
     at,
     pieces,
     extension: name.extension,
-    old_looks: looks_of(plan.machines, entry.name, entry.is_folder()),
-    tail: likeness.tail,
-    may_stay: likeness.may_stay,
+    old_looks: looks_of(naming.machines, entry.name, entry.is_folder()),
+    tail: overlap.tail,
+    may_stay: overlap.may_stay,
   }
 }
 

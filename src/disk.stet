@@ -90,18 +90,18 @@ fn confined(top: Path, path: Str) -> Path {
   top.inside(path) else panic("a path is made of names that a folder listed")
 }
 
-type Reading = done(Digest) | failed(system.FsError)
+type Hashed = done(Digest) | failed(system.FsError)
 
 // Reads the files on all cores. One that can't be read gets a gap in place of a digest.
 pub fn read_digests(top: Path, paths: [Text], edit gaps: List<io.Error>) -> Map<Text, Digest> {
-  readings = cores.map(paths, path => {
-    digest = read_digest(top, path) catch e { return Reading.failed(e.reason) }
-    Reading.done(digest)
+  outcomes = cores.map(paths, path => {
+    digest = read_digest(top, path) catch e { return Hashed.failed(e.reason) }
+    Hashed.done(digest)
   })
 
   var digests = Map<Text, Digest>()
-  for at, reading in readings {
-    match reading {
+  for at, outcome in outcomes {
+    match outcome {
       :done(digest) => digests[paths[at]] = digest
       :failed(reason) => gaps.push(io.Error { path: paths[at], reason })
     }

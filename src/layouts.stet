@@ -119,7 +119,7 @@ fn Site.first_layouts(self, advised: Map<Text, Advice>, may_split: Bool) -> Map<
 fn Site.first_layout(self, folder: Text, advice: Advice, may_split: Bool) -> Layout {
   claim @allows(folder, result)
 
-  entries = advice.plan.entries
+  entries = advice.naming.entries
   wants_split =
     may_split and advice.suggests_splitting and entries.any(entry => moves_in_a_split(entry))
   if wants_split and @split_layout(folder, entries) is some(layout) { return layout }

@@ -15,9 +15,9 @@ fn outcomes_by_folder(shop: Shop, pickers: [Picker]) -> List<List<Outcome>> {
     advice = by_folder.get(item.parent.trim_suffix("/"))
       else return Outcome { item, name: item.name(), is_unsolved: false }
 
-    at = advice.plan.entries.find_where(entry => entry.name == item.name())
-      else panic("a plan has all of its folder's entries")
-    name = advice.plan.suggested.get(at) else item.name()
+    at = advice.naming.entries.find_where(entry => entry.name == item.name())
+      else panic("a naming has all of its folder's entries")
+    name = advice.naming.suggested.get(at) else item.name()
     Outcome { item, name, is_unsolved: advice.unsolved.has(at) }
   })
 

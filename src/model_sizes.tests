@@ -43,9 +43,9 @@ fn renames(machine: Machine, cuts: [Cut]) -> List<(Cut, Text)> {
   advice = advise([machine], cuts.map(cut => file(cut.name())))
   expect advice.unsolved.is_empty() or machine.max_name_length is not none
 
-  advice.plan.suggested.map((at, name) => {
-    cut = cuts.first_where(cut => cut.name() == advice.plan.entries[at].name)
-    (copy (cut else panic("a plan has only its folder's entries")), copy name)
+  advice.naming.suggested.map((at, name) => {
+    cut = cuts.first_where(cut => cut.name() == advice.naming.entries[at].name)
+    (copy (cut else panic("a naming has only its folder's entries")), copy name)
   })
 }
 
@@ -114,8 +114,8 @@ test "a new name has just the old one's numbers, and doesn't start with a sign o
     advice = advise([machine], stems.map(stem => file("{stem}.nc")))
     expect advice.unsolved.is_empty() or machine.max_name_length is not none
 
-    for at, name in advice.plan.suggested {
-      expect (name, numbers_in(name)) == (name, numbers_in(advice.plan.entries[at].name))
+    for at, name in advice.naming.suggested {
+      expect (name, numbers_in(name)) == (name, numbers_in(advice.naming.entries[at].name))
       expect name[0] is not '-' | '.'
     }
   }

@@ -21,8 +21,8 @@ pub fn Placement.renamed(self) -> Entry { Entry { ..@entry, name: @name } }
 pub fn Placement.new_path(self) -> Text { join(@subfolder, @name) }
 
 pub fn as_advised(advice: Advice) -> List<Placement> {
-  var placements = advice.plan.entries.map(entry => Placement { entry, name: entry.name })
-  for at, name in advice.plan.suggested { placements[at].name = name }
+  var placements = advice.naming.entries.map(entry => Placement { entry, name: entry.name })
+  for at, name in advice.naming.suggested { placements[at].name = name }
   for at in advice.unsolved { placements[at].setback = :nameless }
   placements
 }

@@ -109,12 +109,12 @@ pub fn suggested_names(by_folder: Map<Text, Advice>) -> Text {
   var text = "Suggested names\n"
   for folder, advice in by_folder {
     text.add("\n{folder_title(folder)}\n")
-    for at, entry in advice.plan.entries {
-      name = advice.plan.suggested.get(at) else continue
+    for at, entry in advice.naming.entries {
+      name = advice.naming.suggested.get(at) else continue
       text.add(change_line(entry, name))
     }
 
-    for at in advice.unsolved { text.add(nameless_line(advice.plan.entries[at])) }
+    for at in advice.unsolved { text.add(nameless_line(advice.naming.entries[at])) }
 
     for machine in advice.overfull_machines() {
       text.add("  This folder overfills {escaped(machine.name)}, so survey again after renaming.\n")

@@ -3,7 +3,7 @@ import system
 import unicode
 import ./machines { Extension, Machine, has_extension }
 import ./placements { Placement }
-import ./plans { max_name_bytes }
+import ./namings { max_name_bytes }
 import ./screens { screens_of }
 import ./tree { Entry, Tree, split_extension, stem_size }
 
@@ -122,7 +122,7 @@ pub fn stranding(placements: [Placement], names: Set<Text>) -> List<Placement> {
   })
 }
 
-// Returns the old names of the sheets whose new ones are too long, or taken. As in a plan, an old
+// Returns the old names of the sheets whose new ones are too long, or taken. As in a naming, an old
 // name stays taken, and case makes no difference. `rowless` has the folder's other names.
 pub fn without_free_names(placements: [Placement], rowless: [Text]) -> Set<Text> {
   var taken = Set.of(rowless.map(name => unicode.fold_simple(name)))

@@ -1,23 +1,23 @@
-// Searches for names to suggest in one folder. The plan has the last word on each.
+// Searches for names to suggest in one folder. The naming has the last word on each.
 import ./cut_revisions { cuts_revision }
 import ./differences { Subject, subjects_by_pattern }
 import ./machines { Extension, Machine }
 import ./names { name_of }
-import ./plans { Look, Plan, looks_of }
+import ./namings { Look, Naming, looks_of }
 import ./sheets { is_own_sheet }
 import ./tags { grown_tag, hiding_marks_of, nth_tag, tag_letters }
 import ./tree { Entry, split_extension }
 import ./wording { Draft, Style, as_written, reword, with_pattern_first }
 
 pub data Advice {
-  plan: Plan,
+  naming: Naming,
   unsolved: List<Int>,  // the positions of the entries that need a new name, and got none
   suggests_splitting: Bool = false,  // whether a folder for each pattern may allow better names
 }
 
-// Whether the plan's claims are about all of these machines, and all of these entries.
+// Whether the naming's claims are about all of these machines, and all of these entries.
 pub spec fn Advice.is_for(self, machines: [Machine], entries: [Entry]) -> Bool {
-  @plan.machines == machines and is_permutation(@plan.entries, entries)
+  @naming.machines == machines and is_permutation(@naming.entries, entries)
 }
 
 // A file's own sheets aren't among its look-alikes, since they would follow any new name.
@@ -26,46 +26,48 @@ pub fn advise(machines: [Machine], entries: [Entry], sheet_extensions: [Extensio
 
   sorted = entries.sorted_by(entry => entry.name)
   groups = troubled_groups(machines, sorted, sheet_extensions)
-  if groups.is_empty() { return Advice { plan: Plan.new(machines, []), unsolved: [] } }
+  if groups.is_empty() {
+    return Advice { naming: Naming.new(machines, []), unsolved: [] }
+  }
 
-  var plan = Plan.new(machines, sorted), left_over = Map<Int, Draft>()
-  for subjects in subjects_by_pattern(plan, groups, sheet_extensions) {
-    trial = best_trial(plan, subjects)
-    for proposal in trial.proposals { _ = plan.offer(proposal.at, proposal.name) }
+  var naming = Naming.new(machines, sorted), left_over = Map<Int, Draft>()
+  for subjects in subjects_by_pattern(naming, groups, sheet_extensions) {
+    trial = best_trial(naming, subjects)
+    for proposal in trial.proposals { _ = naming.offer(proposal.at, proposal.name) }
     for member, subject in subjects {
-      if needs_name(plan, subject.at) { left_over[subject.at] = trial.drafts[member] }
+      if needs_name(naming, subject.at) { left_over[subject.at] = trial.drafts[member] }
     }
   }
 
-  needing_tags = still_troubled(plan, groups, sheet_extensions)
-  offer_tags(edit plan, needing_tags, left_over, rivals: plan.entries.size)
+  needing_tags = still_troubled(naming, groups, sheet_extensions)
+  offer_tags(edit naming, needing_tags, left_over, rivals: naming.entries.size)
 
   // The tags may have grown too long to leave room for a pattern number. Rows that show different
   // numbers can share a tag, so each pattern starts again from A.
-  if plan.is_mixed {
+  if naming.is_mixed {
     for _, kin in needing_tags.group_by(at => name_of(sorted[at]).pattern_key()) {
-      offer_tags(edit plan, kin, left_over, rivals: kin.size + tag_letters.size)
+      offer_tags(edit naming, kin, left_over, rivals: kin.size + tag_letters.size)
     }
   }
 
-  unsolved = still_troubled(plan, groups, sheet_extensions).sorted()
-  suggests_splitting = plan.is_mixed and not needing_tags.is_empty()
-  Advice { plan, unsolved, suggests_splitting }
+  unsolved = still_troubled(naming, groups, sheet_extensions).sorted()
+  suggests_splitting = naming.is_mixed and not needing_tags.is_empty()
+  Advice { naming, unsolved, suggests_splitting }
 }
 
 // The machines that haven't room for the whole folder. No name mends that, and since new names sort
 // differently, they can push other files off the screen.
 pub fn Advice.overfull_machines(self) -> List<Machine> {
-  @plan.machines.filter(machine => {
+  @naming.machines.filter(machine => {
     machine.max_rows is some(limit)
-      and @plan.entries.count(entry => machine.could_list(entry)) > limit
+      and @naming.entries.count(entry => machine.could_list(entry)) > limit
   })
 }
 
-pub fn Advice.is_empty(self) -> Bool { @plan.suggested.is_empty() and @unsolved.is_empty() }
+pub fn Advice.is_empty(self) -> Bool { @naming.suggested.is_empty() and @unsolved.is_empty() }
 
-fn needs_name(plan: Plan, at: Int) -> Bool {
-  plan.entries[at].is_work and not plan.suggested.has(at)
+fn needs_name(naming: Naming, at: Int) -> Bool {
+  naming.entries[at].is_work and not naming.suggested.has(at)
 }
 
 // Finds the entries that look alike, and gives a group of its own to each that's bad by itself.
@@ -100,13 +102,14 @@ fn troubled_groups(
 }
 
 // A name whose look-alikes have all been renamed is no trouble now.
-fn still_troubled(plan: Plan, groups: [List<Int>], sheet_extensions: [Extension]) -> List<Int> {
+fn still_troubled(naming: Naming, groups: [List<Int>], sheet_extensions: [Extension]) -> List<Int> {
   var troubled = Set<Int>()
   for group in groups {
-    left = group.filter(at => not plan.suggested.has(at))
-    for at in left.filter(at => needs_name(plan, at)) {
+    left = group.filter(at => not naming.suggested.has(at))
+    for at in left.filter(at => needs_name(naming, at)) {
       has_look_alike = left.any(other => {
-        other != at and not is_own_sheet(plan.entries[other], plan.entries[at], sheet_extensions)
+        other != at
+          and not is_own_sheet(naming.entries[other], naming.entries[at], sheet_extensions)
       })
 
       if group.size == 1 or has_look_alike { troubled.add(at) }
@@ -133,34 +136,34 @@ data Flaws { nameless: Int = 0, unserved: Int = 0 }
 Flaws is Ordered
 
 // Chooses one style for all of a pattern's names, so that their rows read alike.
-fn best_trial(plan: Plan, subjects: [Subject]) -> Trial {
-  var best = try_drafts(plan, subjects, reword(subjects, Style.all[0]))
-  best.count_nameless(plan, subjects)
+fn best_trial(naming: Naming, subjects: [Subject]) -> Trial {
+  var best = try_drafts(naming, subjects, reword(subjects, Style.all[0]))
+  best.count_nameless(naming, subjects)
   for style in Style.all[1..] {
     if best.flaws == Flaws {} { break }
     drafts = reword(subjects, style)
     if drafts == best.drafts { continue }
 
-    var trial = try_drafts(plan, subjects, drafts)
+    var trial = try_drafts(naming, subjects, drafts)
     if trial.flaws >= best.flaws { continue }  // Counting the nameless can only make it worse.
-    trial.count_nameless(plan, subjects)
+    trial.count_nameless(naming, subjects)
     if trial.flaws < best.flaws { best = trial }
   }
 
   // Any order may change how a name is read, as it would make "R5" the revision of "R5_ball_r3".
   if best.flaws.nameless == subjects.size {
     best.drafts = subjects.map(subject => {
-      entry = plan.entries[subject.at]
-      as_written(if plan.is_mixed { with_pattern_first(entry) } else { entry.name })
+      entry = naming.entries[subject.at]
+      as_written(if naming.is_mixed { with_pattern_first(entry) } else { entry.name })
     })
   }
 
   best
 }
 
-fn try_drafts(plan: Plan, subjects: [Subject], take drafts: List<Draft>) -> Trial {
+fn try_drafts(naming: Naming, subjects: [Subject], take drafts: List<Draft>) -> Trial {
   candidates =
-    List.filled_by(subjects.size, member => candidate_for(plan, subjects[member], drafts[member]))
+    List.filled_by(subjects.size, member => candidate_for(naming, subjects[member], drafts[member]))
   var counts = Map<Look, Int>()
   for candidate in candidates {
     for look in candidate.looks { counts.increment(look) }
@@ -172,7 +175,7 @@ fn try_drafts(plan: Plan, subjects: [Subject], take drafts: List<Draft>) -> Tria
     is_distinct = candidate.looks.all(look => counts.get(look) == 1)
     if is_distinct and candidate.stays {
       trial.staying.push(member)
-    } else if is_distinct and plan.refusal(proposal.at, proposal.name) is none {
+    } else if is_distinct and naming.refusal(proposal.at, proposal.name) is none {
       trial.proposals.push(proposal)
     } else {
       trial.flaws.unserved += 1
@@ -184,37 +187,37 @@ fn try_drafts(plan: Plan, subjects: [Subject], take drafts: List<Draft>) -> Tria
 }
 
 // Counts the names that a tag won't help.
-fn Trial.count_nameless(edit self, plan: Plan, subjects: [Subject]) {
-  nameless = @unserved.filter(member => no_tag_suits(plan, subjects[member].at, @drafts[member]))
+fn Trial.count_nameless(edit self, naming: Naming, subjects: [Subject]) {
+  nameless = @unserved.filter(member => no_tag_suits(naming, subjects[member].at, @drafts[member]))
   @flaws.nameless = nameless.size
-  if not plan.is_mixed { return }
+  if not naming.is_mixed { return }
 
   // A pattern number can hold a name to its old row, and then its look-alike can't stay there too.
   stuck = Set.of(nameless.flat_map(member => subjects[member].old_looks))
   for member in @staying {
     if not subjects[member].old_looks.any(look => stuck.has(look)) { continue }
     @flaws.unserved += 1
-    if no_tag_suits(plan, subjects[member].at, @drafts[member]) { @flaws.nameless += 1 }
+    if no_tag_suits(naming, subjects[member].at, @drafts[member]) { @flaws.nameless += 1 }
   }
 }
 
 // A machine may hide one tag, so this tries two.
-fn no_tag_suits(plan: Plan, at: Int, draft: Draft) -> Bool {
-  [0, 1].all(number => tagged(plan, at, nth_tag(number), draft) is not :suits(_))
+fn no_tag_suits(naming: Naming, at: Int, draft: Draft) -> Bool {
+  [0, 1].all(number => tagged(naming, at, nth_tag(number), draft) is not :suits(_))
 }
 
 // If the old name stays, the looks are its own.
 data Candidate { proposal: Proposal, stays: Bool, looks: List<Look> }
 
-fn candidate_for(plan: Plan, subject: Subject, draft: Draft) -> Candidate {
+fn candidate_for(naming: Naming, subject: Subject, draft: Draft) -> Candidate {
   at = subject.at
-  proposal = Proposal { at, name: shortened(plan, at, "", draft) }
-  looks = proposal.looks(plan)
+  proposal = Proposal { at, name: shortened(naming, at, "", draft) }
+  looks = proposal.looks(naming)
 
   // If a row already reads as this style would have it, it's enough to rename its look-alikes.
   stays = subject.may_stay
     and looks.any(look => subject.old_looks.has(look))
-    and plan.refusal(at, proposal.name) == :taken
+    and naming.refusal(at, proposal.name) == :taken
   shown = if stays { subject.old_looks } else { looks }
   Candidate { proposal, stays, looks: with_numbers_first(subject, shown) }
 }
@@ -233,28 +236,28 @@ fn with_numbers_first(subject: Subject, looks: [Look]) -> List<Look> {
   })
 }
 
-fn Proposal.looks(self, plan: Plan) -> List<Look> {
-  looks_of(plan.machines, @name, plan.entries[@at].is_folder())
+fn Proposal.looks(self, naming: Naming) -> List<Look> {
+  looks_of(naming.machines, @name, naming.entries[@at].is_folder())
 }
 
-fn shortened(plan: Plan, at: Int, prefix: Str, take draft: Draft) -> Text {
-  marks = hiding_marks_of(plan.entries[at].name)
+fn shortened(naming: Naming, at: Int, prefix: Str, take draft: Draft) -> Text {
+  marks = hiding_marks_of(naming.entries[at].name)
   loop {
     name = marks + prefix + draft.text()
-    if plan.fits(at, name) or not draft.drop_last_word() { return name }
+    if naming.fits(at, name) or not draft.drop_last_word() { return name }
   }
 }
 
 // The last resort, for names with no difference that fits on a screen, is a tag.
 // `rivals` is how many other entries to allow for.
-fn offer_tags(edit plan: Plan, positions: [Int], drafts: Map<Int, Draft>, rivals: Int) {
+fn offer_tags(edit naming: Naming, positions: [Int], drafts: Map<Int, Draft>, rivals: Int) {
   // Each old or new name can block a tag on each machine, and one on the disk. If more tags than
   // that are taken, some screen is too narrow to tell them apart.
-  last_tag = 2 * rivals * (plan.machines.size + 1)
+  last_tag = 2 * rivals * (naming.machines.size + 1)
   var next_tag = 0
   var crowded = Set<(Text, Text)>()  // the hiding marks and extensions that leave no room for a tag
   for at in positions {
-    entry = plan.entries[at]
+    entry = naming.entries[at]
     ends: (Text, Text) =
       (hiding_marks_of(entry.name), split_extension(entry.name, entry.is_folder()).1)
     if crowded.has(ends) { continue }
@@ -262,10 +265,10 @@ fn offer_tags(edit plan: Plan, positions: [Int], drafts: Map<Int, Draft>, rivals
     draft = drafts.get(at) else panic("every name with no suggestion was left over")
     first_tag = next_tag
     var skipped = 0  // A tag that doesn't suit this entry is left for the next.
-    while needs_name(plan, at) and next_tag <= last_tag and skipped < tag_letters.size {
-      match tagged(plan, at, nth_tag(next_tag + skipped), draft) {
+    while needs_name(naming, at) and next_tag <= last_tag and skipped < tag_letters.size {
+      match tagged(naming, at, nth_tag(next_tag + skipped), draft) {
         :suits(name) => {
-          _ = plan.offer(at, name)
+          _ = naming.offer(at, name)
           next_tag += 1
         }
         :unsuitable => skipped += 1
@@ -274,7 +277,7 @@ fn offer_tags(edit plan: Plan, positions: [Int], drafts: Map<Int, Draft>, rivals
     }
 
     // A name with other ends may have room for the tags that this one tried.
-    if next_tag > last_tag and needs_name(plan, at) {
+    if next_tag > last_tag and needs_name(naming, at) {
       crowded.add(ends)
       next_tag = first_tag
     }
@@ -285,10 +288,10 @@ fn offer_tags(edit plan: Plan, positions: [Int], drafts: Map<Int, Draft>, rivals
 type Tagged = suits(name: Text) | unsuitable | hides_pattern
 
 // The tag grows, if need be, to push a revision that's cut short right off the screen.
-fn tagged(plan: Plan, at: Int, take tag: Text, draft: Draft) -> Tagged {
+fn tagged(naming: Naming, at: Int, take tag: Text, draft: Draft) -> Tagged {
   loop {
-    name = shortened(plan, at, "{tag}_", copy draft)
-    match plan.refusal(at, name) {
+    name = shortened(naming, at, "{tag}_", copy draft)
+    match naming.refusal(at, name) {
       none | some(:taken) => return :suits(name)
       some(:unsuitable) => return :unsuitable
       some(:hides_pattern) => return :hides_pattern

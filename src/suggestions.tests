@@ -7,8 +7,8 @@ fn renamed(machines: [Machine], old_names: [Str]) -> Text {
   expect advice.unsolved.is_empty()
 
   var new_names = List<Text>()
-  for at, entry in advice.plan.entries {
-    new_names.push(advice.plan.suggested.get(at) else entry.name)
+  for at, entry in advice.naming.entries {
+    new_names.push(advice.naming.suggested.get(at) else entry.name)
   }
 
   new_names.join(" ")
@@ -85,14 +85,14 @@ test "a file that one machine hides by its name stays hidden there" {
 test "folders are renamed too, and other files never are" {
   sheet = Entry { ..file("impeller.pdf"), is_work: false }
   entries = [folder("customer_ace"), folder("customer_bay"), sheet, file("impeller_lh.nc")]
-  expect advise([mill], entries).plan.suggested.values()
+  expect advise([mill], entries).naming.suggested.values()
     == ["ace_customer", "bay_customer", "lh_impeller.nc"]
 }
 
 test "a name that's all separators isn't cut down to nothing" {
   lead = each("", ".", "..")
   advice = advise([Machine { ..mill, max_name_length: 8 }], [folder("{lead}---------")])
-  expect advice.plan.suggested.values() == ["{lead}A_"]
+  expect advice.naming.suggested.values() == ["{lead}A_"]
 }
 
 test "it says so if no name will do" {
@@ -100,15 +100,15 @@ test "it says so if no name will do" {
 
   crowd = List.filled_by(100, number => file("4471_r{number}.nc"))
   advice = advise([Machine { ..mill, columns: 1 }], crowd)
-  expect advice.unsolved.size == 100 - advice.plan.suggested.size
-  expect advice.plan.suggested.size >= tag_letters.size
+  expect advice.unsolved.size == 100 - advice.naming.suggested.size
+  expect advice.naming.suggested.size >= tag_letters.size
 }
 
 test "names that no tag can help don't use up the tags" {
   machine = Machine { ..mill, upper_case: true, extension_style: :kept }
   names = ["._4471_a.gcode", "._4471_b.gcode", "cap.NC", "cap.nc"]
   advice = advise([machine], names.map(name => file(name)))
-  expect advice.plan.suggested.values() == ["A_cap.NC", "B_cap.nc"]
+  expect advice.naming.suggested.values() == ["A_cap.NC", "B_cap.nc"]
   expect advice.unsolved == [0, 1]
 }
 
@@ -118,7 +118,7 @@ test "a hidden file of the pattern counts, and a file that isn't for cutting doe
   entries = [sheet] + ["4471_pump_cope_r1.nc", "4471_pump_cope_r2.nc", "4471_pump_drag_r1.tap"].map(
     name => file(name)
   )
-  expect advise([machine], entries).plan.suggested.values()
+  expect advise([machine], entries).naming.suggested.values()
     == ["cope_r1_4471_pump.nc", "cope_r2_4471_pump.nc"]
 }
 
@@ -222,18 +222,18 @@ test "an order gains nothing by a name that stays, if its look-alike gets no nam
   machines = [Machine { ..mill, columns: 7 }, Machine { ..mill, columns: 4, extensions: ["nc"] }]
   names = ["4471.nc", "4473_cap_r8.nc", "4473_housing_r9.nc", "4473_housing_r9.tap"]
   advice = advise(machines, names.map(name => file(name)))
-  expect advice.plan.suggested.values() == ["A_4473_housing_r9.tap"]
+  expect advice.naming.suggested.values() == ["A_4473_housing_r9.tap"]
   expect advice.unsolved == [1, 2]
 }
 
 test "folders don't lose or bury cope and drag either" {
   long = ["4001_pump_housing_cope", "4001_pump_housing_drag"].map(name => folder(name))
-  expect advise([Machine { ..mill, columns: 40, max_name_length: 18 }], long).plan.suggested
+  expect advise([Machine { ..mill, columns: 40, max_name_length: 18 }], long).naming.suggested
       .values()
     == ["4001_pump_cope", "4001_pump_drag"]
 
   revised = ["cope_r8", "cope_r9", "drag_r8", "drag_r9"].map(end => folder("4000_valve_{end}"))
-  expect advise([Machine { ..mill, columns: 12 }], revised).plan.suggested.values()
+  expect advise([Machine { ..mill, columns: 12 }], revised).naming.suggested.values()
     == ["cope_r8_4000_valve", "cope_r9_4000_valve", "drag_r8_4000_valve", "drag_r9_4000_valve"]
 }
 
@@ -284,7 +284,7 @@ test "the names for a pattern keep all that tells its files apart, in one order"
   advice = advise(machines, jobs.map(job => file(job.name())))
 
   var precedes = Set<(Int, Text, Text)>()
-  for at, name in advice.plan.suggested {
+  for at, name in advice.naming.suggested {
     job = jobs[at]
     parts = name.trim_suffix(".nc").split('_').list()
     telling = job.telling_parts(jobs)
@@ -321,7 +321,7 @@ test "other files that have no room on a screen cost no job its name" (
   machines = [Machine { ..mill, columns, upper_case, extension_style: :kept }]
   [alone, together] = [names, names + others].map(all => {
     advice = advise(machines, all.map(name => file(name)))
-    advice.unsolved.map(at => advice.plan.entries[at].name).filter(name => names.has(name))
+    advice.unsolved.map(at => advice.naming.entries[at].name).filter(name => names.has(name))
   }) else panic("there are two folders")
 
   expect together == alone
@@ -342,7 +342,7 @@ test "the words lead if that serves, and otherwise the revision does" (
 ) {
   jobs = in_name_order(generated.map(job => Job { ..job, pattern: 0 }))
   machine = Machine { ..mill, columns, extensions: ["nc"] }
-  suggested = advise([machine], jobs.map(job => file(job.name()))).plan.suggested.values()
+  suggested = advise([machine], jobs.map(job => file(job.name()))).naming.suggested.values()
 
   listed = jobs.filter(job => not job.is_hidden)
   troubled = listed.filter(job => {
@@ -391,9 +391,9 @@ test "in a mixed folder, the pattern number leads, and stays on each screen that
     Machine { ..mill, columns, cut_mark: ".".repeat(dots), extensions: ["nc"] }
   })
 
-  plan = advise(machines, entries).plan
-  for at, name in plan.suggested {
-    entry = plan.entries[at]
+  naming = advise(machines, entries).naming
+  for at, name in naming.suggested {
+    entry = naming.entries[at]
     number = present(patterns).first_where(pattern => entry.name.contains(pattern)) else continue
     (front, rest) = name.cut_text("{number}_")
     expect rest is not none
@@ -445,12 +445,12 @@ test "numbers that differ by more than how they're written mix a folder, and sta
     names = texts.flat_map(text => halves.map(half => "{text}_housing_{half}_r1.nc"))
     entries = Set.of(names).map(name => file(name))
     machine = Machine { ..mill, columns }
-    expect Plan.new([machine], entries).is_mixed == (other != number)
+    expect Naming.new([machine], entries).is_mixed == (other != number)
     if other == number { continue }
 
-    plan = advise([machine], entries).plan
-    for at, name in plan.suggested {
-      text = plan.entries[at].name.cut('_').0
+    naming = advise([machine], entries).naming
+    for at, name in naming.suggested {
+      text = naming.entries[at].name.cut('_').0
       expect text.char_count() > columns or machine.label(name, false).contains(text)
     }
   }
@@ -479,7 +479,8 @@ test "however short a name has to be, it keeps rev or the like, and the word aft
 
       shortest = "4001_{word}_{issue}{extension}"
       expect advice.unsolved.is_empty() == (shortest.char_count() <= max_name_length)
-      expect advice.plan.suggested.values().filter(new => not new.contains("_{word}_{issue}")) == []
+      expect advice.naming.suggested.values().filter(new => not new.contains("_{word}_{issue}"))
+        == []
     }
   }
 }

@@ -112,7 +112,7 @@ test "following the advice leaves no look-alikes, and loses no number" (
   var new_names = jobs.map(job => job.name()), unsolved = List<Int>()
   for _, advice in advice_by_folder(machines_for(pickers), folder_of(jobs)) {
     unsolved = advice.unsolved
-    for at, name in advice.plan.suggested { new_names[at] = name }
+    for at, name in advice.naming.suggested { new_names[at] = name }
   }
 
   // A name is always found, unless the tag that it needs would push its pattern number off.
@@ -179,7 +179,7 @@ test "a row is reported and renamed just if it shows only some of its revision's
         expect find_risks([machine], jobs, _ => Map()).risks.size == expected
 
         advice = advice_by_folder([machine], jobs).values()
-        new_names = advice.flat_map(given => given.plan.suggested.values())
+        new_names = advice.flat_map(given => given.naming.suggested.values())
         expect new_names.size == expected
         expect not new_names.any(new_name => shows_part_of_revision(machine, new_name, is_folder))
       }
@@ -198,7 +198,7 @@ test "a new name's row shows all of its revision's digits and letters or none, w
       machine = Machine { name: "mill", columns }
       names = [first, second].map(value => "{before}{value}{after}.nc")
       for _, advice in advice_by_folder([machine], tree_of(names.map(name => name[..]))) {
-        for _, name in advice.plan.suggested {
+        for _, name in advice.naming.suggested {
           rest = machine.label(name, false).replace(first, "").replace(second, "")
           expect (name, rest.find_in(revision_bytes)) == (name, none)
         }

@@ -1,11 +1,11 @@
 import ./differences { subjects_by_pattern }
-import ./plans { Plan }
+import ./namings { Naming }
 import ./samples { file, mill }
 
 // Rewords a folder's names, of which the first few look alike.
 fn drafts_of(style: Style, alike: [Str], others: [Str] = []) -> List<Draft> {
-  plan = Plan.new([mill], (alike + others).map(name => file(name)))
-  patterns = subjects_by_pattern(plan, [List.filled_by(alike.size, at => at)])
+  naming = Naming.new([mill], (alike + others).map(name => file(name)))
+  patterns = subjects_by_pattern(naming, [List.filled_by(alike.size, at => at)])
   patterns.flat_map(subjects => reword(subjects, style))
 }
 

@@ -1,4 +1,4 @@
-// The suggested names for one folder. Anything may propose a name, and this module decides.
+// A Naming has the suggested names for one folder. Anything may propose a name, and this decides.
 import system
 import unicode
 import ./cut_revisions { cuts_copy_of_revision, cuts_revision }
@@ -20,7 +20,7 @@ type Owner = only(Int) | several
 pub type Kin = (Bool, Text?)
 
 // An old name stays taken, so the suggestions can be followed in any order, or only in part.
-pub type Plan {
+pub type Naming {
   pub readonly machines: List<Machine>,
   pub readonly entries: List<Entry>,
   pub readonly suggested: Map<Int, Text>,
@@ -157,7 +157,7 @@ fn reordered_among(entries: [Entry]) -> Set<List<Text>> {
 }
 
 // Whether only the order of its words tells this entry from another, so that it needs them all.
-pub fn Plan.needs_every_word(self, at: Size) -> Bool {
+pub fn Naming.needs_every_word(self, at: Size) -> Bool {
   not @reordered.is_empty() and @reordered.has(reading_of(@entries[at]).sorted_keys())
 }
 
@@ -287,7 +287,7 @@ fn hides_pattern(machines: [Machine], entry: Entry, name: Str) -> Bool {
   })
 }
 
-pub fn Plan.new(machines: [Machine], entries: [Entry]) -> Plan {
+pub fn Naming.new(machines: [Machine], entries: [Entry]) -> Naming {
   claim result.machines == machines and result.entries == entries
 
   var owners = Map<Look, Owner>()
@@ -298,7 +298,7 @@ pub fn Plan.new(machines: [Machine], entries: [Entry]) -> Plan {
   }
 
   folded_names = Set.of(entries.map(entry => unicode.fold_simple(entry.name)))
-  Plan {
+  Naming {
     machines,
     entries,
     suggested: Map(),
@@ -321,7 +321,7 @@ pub fn looks_of(machines: [Machine], name: Str, is_folder: Bool) -> List<Look> {
 
 // Whether the entry could take this name, and be listed wherever a short name for it would be.
 // It has to stay hidden elsewhere, since someone may have put it out of sight on purpose.
-pub fn Plan.fits(self, at: Size, name: Str) -> Bool {
+pub fn Naming.fits(self, at: Size, name: Str) -> Bool {
   renamed = Entry { ..@entries[at], name }
   system.raw_name_bytes(name).size <= max_name_bytes
     and @machines.all(
@@ -331,8 +331,8 @@ pub fn Plan.fits(self, at: Size, name: Str) -> Bool {
 
 pub type Refusal = unsuitable | hides_pattern | cut_short | taken
 
-// All that the plan's claims ask of a new name.
-spec fn Plan.allows(self, at: Int, name: Str) -> Bool {
+// All that the naming's claims ask of a new name.
+spec fn Naming.allows(self, at: Int, name: Str) -> Bool {
   entry = @entries.get(at) else return false
   is_own_name(name)
     and not gains_leading_sign(entry.name, name)
@@ -352,7 +352,7 @@ spec fn Plan.allows(self, at: Int, name: Str) -> Bool {
     }
 }
 
-pub fn Plan.refusal(self, at: Size, name: Str) -> Refusal? {
+pub fn Naming.refusal(self, at: Size, name: Str) -> Refusal? {
   claim if result is none { @allows(at, name) }
 
   entry = @entries[at]
@@ -374,7 +374,7 @@ pub fn Plan.refusal(self, at: Size, name: Str) -> Refusal? {
 }
 
 // Suggests the name for the entry at this position, or says why not.
-pub fn Plan.offer(edit self, at: Size, name: Str) -> Refusal? {
+pub fn Naming.offer(edit self, at: Size, name: Str) -> Refusal? {
   claim identical(@machines, old @machines) and identical(@entries, old @entries)
 
   if @refusal(at, name) is some(refusal) { return refusal }
@@ -382,7 +382,7 @@ pub fn Plan.offer(edit self, at: Size, name: Str) -> Refusal? {
   none
 }
 
-fn Plan.accept(edit self, at: Size, name: Str) {
+fn Naming.accept(edit self, at: Size, name: Str) {
   proved require @allows(at, name)
   claim identical(@machines, old @machines) and identical(@entries, old @entries)
 
