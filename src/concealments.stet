@@ -5,8 +5,8 @@ import ./exposures { Exposure, current_on }
 import ./forecasts { forecast }
 import ./histories { History, Series }
 import ./machines { Machine }
-import ./placements { Placement }
-import ./tree { Entry, Tree, join }
+import ./placements { Placement, unchanged }
+import ./tree { Tree, join }
 
 // `held` has the old names in each folder, and `changes` has just the folders that change.
 pub fn find_concealments(
@@ -35,10 +35,6 @@ pub fn find_concealments(
   }
 
   found
-}
-
-fn unchanged(entries: [Entry]) -> List<Placement> {
-  entries.map(entry => Placement { entry, name: entry.name })
 }
 
 // A file is safe if each latest revision that it waits for shows, or if the new names make it wait

@@ -1,8 +1,7 @@
 // Checks that new names still say what their files cut. Each name is known by how it was made.
 import random
 import ./machines { Machine }
-import ./samples { file, tree_of }
-import ./suggestions { advise }
+import ./samples { advice_for, file, tree_of }
 import ./survey { find_risks }
 
 fn pick<T: Copy>(edit rng: random.Rng, choices: [T]) -> T { choices[rng.below(choices.size)] }
@@ -40,7 +39,7 @@ fn draw_machine(edit rng: random.Rng) -> Machine {
 
 // Returns each file that gets a new name, with that name.
 fn renames(machine: Machine, cuts: [Cut]) -> List<(Cut, Text)> {
-  advice = advise([machine], cuts.map(cut => file(cut.name())))
+  advice = advice_for([machine], cuts.map(cut => file(cut.name())))
   expect advice.unsolved.is_empty() or machine.max_name_length is not none
 
   advice.naming.suggested.map((at, name) => {
@@ -111,7 +110,7 @@ test "a new name has just the old one's numbers, and doesn't start with a sign o
   for _ in 0..20 {
     machine = draw_machine(edit rng)
     stems = draw_sized_stems(edit rng, rng.between(1, 4))
-    advice = advise([machine], stems.map(stem => file("{stem}.nc")))
+    advice = advice_for([machine], stems.map(stem => file("{stem}.nc")))
     expect advice.unsolved.is_empty() or machine.max_name_length is not none
 
     for at, name in advice.naming.suggested {

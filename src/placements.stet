@@ -20,8 +20,12 @@ pub fn Placement.renamed(self) -> Entry { Entry { ..@entry, name: @name } }
 // From the folder that the entry is in now.
 pub fn Placement.new_path(self) -> Text { join(@subfolder, @name) }
 
+pub fn unchanged(entries: [Entry]) -> List<Placement> {
+  entries.map(entry => Placement { entry, name: entry.name })
+}
+
 pub fn as_advised(advice: Advice) -> List<Placement> {
-  var placements = advice.naming.entries.map(entry => Placement { entry, name: entry.name })
+  var placements = unchanged(advice.naming.entries)
   for at, name in advice.naming.suggested { placements[at].name = name }
   for at in advice.unsolved { placements[at].setback = :nameless }
   placements

@@ -1,5 +1,7 @@
 // Machines and entries for the other tests.
 import ./machines { Machine, has_extension }
+import ./namings { Naming }
+import ./suggestions { Advice, advise }
 import ./tree { Entry, Tree }
 
 pub const mill = Machine { name: "mill", columns: 8 }
@@ -31,4 +33,9 @@ pub fn shop_tree(paths: [Text]) -> Tree {
 
   jobs.mark_work_folders()
   jobs
+}
+
+// A folder whose names are fine gets advice with no suggestions here, so a test needn't branch.
+pub fn advice_for(machines: [Machine], entries: [Entry]) -> Advice {
+  advise(machines, entries) else Advice { naming: Naming(machines, entries), unsolved: [] }
 }

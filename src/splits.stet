@@ -3,7 +3,7 @@ import system
 import unicode
 import ./machines { Extension, Machine }
 import ./names { name_of }
-import ./placements { Placement, as_advised }
+import ./placements { Placement, as_advised, unchanged }
 import ./suggestions { advise }
 import ./tree { Entry }
 
@@ -52,16 +52,11 @@ fn has_look_alike(machine: Machine, subfolders: [Entry], entries: [Entry]) -> Bo
   subfolders.any(subfolder => counts.get(machine.row(subfolder)) != 1)
 }
 
-// Advice that's empty leaves out the entries.
 fn surveyed(
   machines: [Machine],
   entries: [Entry],
   sheet_extensions: [Extension],
 ) -> List<Placement> {
-  advice = advise(machines, entries, sheet_extensions)
-  if advice.is_empty() {
-    return entries.map(entry => Placement { entry, name: entry.name })
-  }
-
+  advice = advise(machines, entries, sheet_extensions) else return unchanged(entries)
   as_advised(advice)
 }

@@ -9,6 +9,7 @@ import ./tags { grown_tag, hiding_marks_of, nth_tag, tag_letters }
 import ./tree { Entry, split_extension }
 import ./wording { Draft, Style, as_written, reword, with_pattern_first }
 
+// Some entry has a suggested name, or needs one.
 pub data Advice {
   naming: Naming,
   unsolved: List<Int>,  // the positions of the entries that need a new name, and got none
@@ -20,15 +21,18 @@ pub spec fn Advice.is_for(self, machines: [Machine], entries: [Entry]) -> Bool {
   @naming.machines == machines and is_permutation(@naming.entries, entries)
 }
 
+// Returns none if the names are fine.
 // A file's own sheets aren't among its look-alikes, since they would follow any new name.
-pub fn advise(machines: [Machine], entries: [Entry], sheet_extensions: [Extension] = []) -> Advice {
-  claim result.is_empty() or result.is_for(machines, entries)
+pub fn advise(
+  machines: [Machine],
+  entries: [Entry],
+  sheet_extensions: [Extension] = [],
+) -> Advice? {
+  claim if result is some(advice) { advice.is_for(machines, entries) }
 
   sorted = entries.sorted_by(entry => entry.name)
   groups = troubled_groups(machines, sorted, sheet_extensions)
-  if groups.is_empty() {
-    return Advice { naming: Naming.new(machines, []), unsolved: [] }
-  }
+  if groups.is_empty() { return none }
 
   var naming = Naming.new(machines, sorted), left_over = Map<Int, Draft>()
   for subjects in subjects_by_pattern(naming, groups, sheet_extensions) {
@@ -51,6 +55,8 @@ pub fn advise(machines: [Machine], entries: [Entry], sheet_extensions: [Extensio
   }
 
   unsolved = still_troubled(naming, groups, sheet_extensions).sorted()
+  if naming.suggested.is_empty() and unsolved.is_empty() { return none }
+
   suggests_splitting = naming.is_mixed and not needing_tags.is_empty()
   Advice { naming, unsolved, suggests_splitting }
 }
@@ -63,8 +69,6 @@ pub fn Advice.overfull_machines(self) -> List<Machine> {
       and @naming.entries.count(entry => machine.could_list(entry)) > limit
   })
 }
-
-pub fn Advice.is_empty(self) -> Bool { @naming.suggested.is_empty() and @unsolved.is_empty() }
 
 fn needs_name(naming: Naming, at: Int) -> Bool {
   naming.entries[at].is_work and not naming.suggested.has(at)

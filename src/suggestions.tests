@@ -1,9 +1,9 @@
 import unicode
-import ./samples { file, folder, mill }
+import ./samples { advice_for, file, folder, mill }
 
 // The folder's names once the advice is followed, in the order of the old ones.
 fn renamed(machines: [Machine], old_names: [Str]) -> Text {
-  advice = advise(machines, old_names.map(name => file(name)))
+  advice = advice_for(machines, old_names.map(name => file(name)))
   expect advice.unsolved.is_empty()
 
   var new_names = List<Text>()
@@ -85,21 +85,21 @@ test "a file that one machine hides by its name stays hidden there" {
 test "folders are renamed too, and other files never are" {
   sheet = Entry { ..file("impeller.pdf"), is_work: false }
   entries = [folder("customer_ace"), folder("customer_bay"), sheet, file("impeller_lh.nc")]
-  expect advise([mill], entries).naming.suggested.values()
+  expect advice_for([mill], entries).naming.suggested.values()
     == ["ace_customer", "bay_customer", "lh_impeller.nc"]
 }
 
 test "a name that's all separators isn't cut down to nothing" {
   lead = each("", ".", "..")
-  advice = advise([Machine { ..mill, max_name_length: 8 }], [folder("{lead}---------")])
+  advice = advice_for([Machine { ..mill, max_name_length: 8 }], [folder("{lead}---------")])
   expect advice.naming.suggested.values() == ["{lead}A_"]
 }
 
 test "it says so if no name will do" {
-  expect advise([Machine { ..mill, max_name_length: 8 }], [file("4471_r10.nc")]).unsolved == [0]
+  expect advice_for([Machine { ..mill, max_name_length: 8 }], [file("4471_r10.nc")]).unsolved == [0]
 
   crowd = List.filled_by(100, number => file("4471_r{number}.nc"))
-  advice = advise([Machine { ..mill, columns: 1 }], crowd)
+  advice = advice_for([Machine { ..mill, columns: 1 }], crowd)
   expect advice.unsolved.size == 100 - advice.naming.suggested.size
   expect advice.naming.suggested.size >= tag_letters.size
 }
@@ -107,7 +107,7 @@ test "it says so if no name will do" {
 test "names that no tag can help don't use up the tags" {
   machine = Machine { ..mill, upper_case: true, extension_style: :kept }
   names = ["._4471_a.gcode", "._4471_b.gcode", "cap.NC", "cap.nc"]
-  advice = advise([machine], names.map(name => file(name)))
+  advice = advice_for([machine], names.map(name => file(name)))
   expect advice.naming.suggested.values() == ["A_cap.NC", "B_cap.nc"]
   expect advice.unsolved == [0, 1]
 }
@@ -118,7 +118,7 @@ test "a hidden file of the pattern counts, and a file that isn't for cutting doe
   entries = [sheet] + ["4471_pump_cope_r1.nc", "4471_pump_cope_r2.nc", "4471_pump_drag_r1.tap"].map(
     name => file(name)
   )
-  expect advise([machine], entries).naming.suggested.values()
+  expect advice_for([machine], entries).naming.suggested.values()
     == ["cope_r1_4471_pump.nc", "cope_r2_4471_pump.nc"]
 }
 
@@ -201,11 +201,11 @@ test "in a mixed folder, the copied end of a word may go before the pattern numb
 test "any name's tag brings the advice to split a folder, but only a mixed one" {
   shouting = [Machine { ..mill, upper_case: true }]
   warm_ups = [file("WARMUP.nc"), file("warmup.nc")]
-  expect advise(shouting, warm_ups + [file("4471.nc"), folder("4472")]).suggests_splitting
-  expect not advise(shouting, warm_ups + [file("4471.nc"), folder("4471")]).suggests_splitting
+  expect advice_for(shouting, warm_ups + [file("4471.nc"), folder("4472")]).suggests_splitting
+  expect not advice_for(shouting, warm_ups + [file("4471.nc"), folder("4471")]).suggests_splitting
 
   tails = ["4471_setup11", "4471_setup12", "5300"].map(name => file(name))
-  expect not advise(shouting, tails).suggests_splitting
+  expect not advice_for(shouting, tails).suggests_splitting
 }
 
 test "the tags start again for each pattern, once more would push its number off" {
@@ -221,19 +221,19 @@ test "the tags start again for each pattern, once more would push its number off
 test "an order gains nothing by a name that stays, if its look-alike gets no name" {
   machines = [Machine { ..mill, columns: 7 }, Machine { ..mill, columns: 4, extensions: ["nc"] }]
   names = ["4471.nc", "4473_cap_r8.nc", "4473_housing_r9.nc", "4473_housing_r9.tap"]
-  advice = advise(machines, names.map(name => file(name)))
+  advice = advice_for(machines, names.map(name => file(name)))
   expect advice.naming.suggested.values() == ["A_4473_housing_r9.tap"]
   expect advice.unsolved == [1, 2]
 }
 
 test "folders don't lose or bury cope and drag either" {
   long = ["4001_pump_housing_cope", "4001_pump_housing_drag"].map(name => folder(name))
-  expect advise([Machine { ..mill, columns: 40, max_name_length: 18 }], long).naming.suggested
+  expect advice_for([Machine { ..mill, columns: 40, max_name_length: 18 }], long).naming.suggested
       .values()
     == ["4001_pump_cope", "4001_pump_drag"]
 
   revised = ["cope_r8", "cope_r9", "drag_r8", "drag_r9"].map(end => folder("4000_valve_{end}"))
-  expect advise([Machine { ..mill, columns: 12 }], revised).naming.suggested.values()
+  expect advice_for([Machine { ..mill, columns: 12 }], revised).naming.suggested.values()
     == ["cope_r8_4000_valve", "cope_r9_4000_valve", "drag_r8_4000_valve", "drag_r9_4000_valve"]
 }
 
@@ -281,7 +281,7 @@ test "the names for a pattern keep all that tells its files apart, in one order"
   jobs = in_name_order(generated)
   machines =
     columns.map(width => Machine { ..mill, columns: width, extensions: ["nc"], max_name_length })
-  advice = advise(machines, jobs.map(job => file(job.name())))
+  advice = advice_for(machines, jobs.map(job => file(job.name())))
 
   var precedes = Set<(Int, Text, Text)>()
   for at, name in advice.naming.suggested {
@@ -320,7 +320,7 @@ test "other files that have no room on a screen cost no job its name" (
 
   machines = [Machine { ..mill, columns, upper_case, extension_style: :kept }]
   [alone, together] = [names, names + others].map(all => {
-    advice = advise(machines, all.map(name => file(name)))
+    advice = advice_for(machines, all.map(name => file(name)))
     advice.unsolved.map(at => advice.naming.entries[at].name).filter(name => names.has(name))
   }) else panic("there are two folders")
 
@@ -342,7 +342,7 @@ test "the words lead if that serves, and otherwise the revision does" (
 ) {
   jobs = in_name_order(generated.map(job => Job { ..job, pattern: 0 }))
   machine = Machine { ..mill, columns, extensions: ["nc"] }
-  suggested = advise([machine], jobs.map(job => file(job.name()))).naming.suggested.values()
+  suggested = advice_for([machine], jobs.map(job => file(job.name()))).naming.suggested.values()
 
   listed = jobs.filter(job => not job.is_hidden)
   troubled = listed.filter(job => {
@@ -391,7 +391,7 @@ test "in a mixed folder, the pattern number leads, and stays on each screen that
     Machine { ..mill, columns, cut_mark: ".".repeat(dots), extensions: ["nc"] }
   })
 
-  naming = advise(machines, entries).naming
+  naming = advice_for(machines, entries).naming
   for at, name in naming.suggested {
     entry = naming.entries[at]
     number = present(patterns).first_where(pattern => entry.name.contains(pattern)) else continue
@@ -448,7 +448,7 @@ test "numbers that differ by more than how they're written mix a folder, and sta
     expect Naming.new([machine], entries).is_mixed == (other != number)
     if other == number { continue }
 
-    naming = advise([machine], entries).naming
+    naming = advice_for([machine], entries).naming
     for at, name in naming.suggested {
       text = naming.entries[at].name.cut('_').0
       expect text.char_count() > columns or machine.label(name, false).contains(text)
@@ -475,7 +475,7 @@ test "however short a name has to be, it keeps rev or the like, and the word aft
       words.insert(place, word + separator + issue)
       name = "4001_{words.join("_")}_{"long".repeat(12)}{extension}"
       entry = if is_folder { folder(name) } else { file(name) }
-      advice = advise([Machine { ..mill, columns: 40, max_name_length }], [entry])
+      advice = advice_for([Machine { ..mill, columns: 40, max_name_length }], [entry])
 
       shortest = "4001_{word}_{issue}{extension}"
       expect advice.unsolved.is_empty() == (shortest.char_count() <= max_name_length)

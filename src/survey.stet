@@ -174,8 +174,7 @@ pub fn advice_by_folder(
 
   var by_folder = Map<Text, Advice>()
   for folder, entries in jobs.folders {
-    advice = advise(machines, entries, sheet_extensions)
-    if not advice.is_empty() { by_folder[folder] = advice }
+    if advise(machines, entries, sheet_extensions) is some(advice) { by_folder[folder] = advice }
   }
 
   by_folder
