@@ -1,12 +1,12 @@
 import ./layouts { lay_out }
 import ./report
-import ./samples { tree_of }
+import ./samples { shop_with, tree_of }
 
 const mill = Machine { name: "mill", columns: 12, extensions: ["nc"], max_name_length: 32 }
 const router = Machine { name: "router", columns: 24, max_name_length: 32 }
 
 fn printed(machines: [Machine], paths: [Str], may_split: Bool = false) -> Text {
-  report.layouts(lay_out(machines, tree_of(paths), Set(), may_split))
+  report.layouts(lay_out(shop_with(machines), tree_of(paths), Set(), may_split))
 }
 
 const nine = "4471_pump_housing_cope_rough_r9.nc"

@@ -1,12 +1,11 @@
 // Works out which parts of a troubled name tell it from the others in its folder.
 import unicode
 import ./dates { is_date }
-import ./machines { Extension }
 import ./namings { Look, Naming, looks_of }
 import ./revision_marks { marks_of }
-import ./sheets { is_own_sheet }
 import ./terms { Reading, reading_of }
 import ./tree { Entry }
+import ./troubles { Troubles }
 
 pub type Role = pattern | revision | word | date
 
@@ -37,47 +36,33 @@ pub data Subject {
 }
 
 // What a name has in common with all of its look-alikes, on every machine.
-data Overlap { reading: Reading, common: List<Text>, tail: Text = "", may_stay: Bool = true }
+data Overlap { reading: Reading, common: List<Text>, tail: Text = "" }
 
 // Returns the subjects of each pattern. Names with no pattern number count as one pattern.
-// A group holds the positions of some look-alikes, or of one name that's bad by itself.
-pub fn subjects_by_pattern(
-  naming: Naming,
-  groups: [List<Int>],
-  sheet_extensions: [Extension] = [],
-) -> List<List<Subject>> {
+pub fn subjects_by_pattern(naming: Naming, troubles: Troubles) -> List<List<Subject>> {
+  unable_to_stay = troubles.unable_to_stay()
   var by_pattern = Map<Text?, List<Subject>>()
-  for at, overlap in overlaps(naming, groups, sheet_extensions) {
+  for at, overlap in overlaps(naming, troubles.groups) {
     if not naming.entries[at].is_work { continue }
-    by_pattern.get_or_insert(overlap.reading.name.pattern_key(), [])
-      .push(subject_of(naming, at, overlap))
+    subject = subject_of(naming, at, overlap, may_stay: not unable_to_stay.has(at))
+    by_pattern.get_or_insert(overlap.reading.name.pattern_key(), []).push(subject)
   }
 
   by_pattern.values()
 }
 
-fn overlaps(
-  naming: Naming,
-  groups: [List<Int>],
-  sheet_extensions: [Extension],
-) -> Map<Int, Overlap> {
+fn overlaps(naming: Naming, groups: [List<Int>]) -> Map<Int, Overlap> {
   var found = Map<Int, Overlap>()
   for group in groups {
     readings = group.map(at => reading_of(naming.entries[at]))
     parts = readings.map(reading => reading.part_keys())
     common = parts[0].filter(part => parts.all(others => others.has(part)))
     tails = differing_tails(group.map(at => naming.entries[at]), readings)
-    other_files = group.filter(at => not naming.entries[at].is_work)
 
     for member, at in group {
       edit overlap =
         found.get_or_insert(at, Overlap { reading: readings[member], common: parts[member] })
       overlap.common.retain(part => common.has(part))
-      overlap.may_stay = overlap.may_stay
-        and group.size > 1
-        and other_files.all(
-          other => is_own_sheet(naming.entries[other], naming.entries[at], sheet_extensions)
-        )
       if group.size > 1 and overlap.tail.is_empty() { overlap.tail = tails[member] }
     }
   }
@@ -85,7 +70,7 @@ fn overlaps(
   found
 }
 
-fn subject_of(naming: Naming, at: Int, overlap: Overlap) -> Subject {
+fn subject_of(naming: Naming, at: Int, overlap: Overlap, may_stay: Bool) -> Subject {
   entry = naming.entries[at]
   name = overlap.reading.name
   in_every_file = naming.shared_parts.get((false, name.pattern_key()))
@@ -122,7 +107,7 @@ fn subject_of(naming: Naming, at: Int, overlap: Overlap) -> Subject {
     extension: name.extension,
     old_looks: looks_of(naming.machines, entry.name, entry.is_folder()),
     tail: overlap.tail,
-    may_stay: overlap.may_stay,
+    may_stay,
   }
 }
 

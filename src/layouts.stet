@@ -2,7 +2,7 @@
 // back outdated files, and taking the sheets along.
 import ./concealments { find_concealments }
 import ./exposures { Exposure, Remedy, find_exposures, remedies }
-import ./machines { Extension, Machine }
+import ./machines { Machine, Shop }
 import ./margins { Pins, over_margins }
 import ./placements { Placement, as_advised }
 import ./sheets { following, is_follower, pairs_sheets, spares_work, stranding, without_free_names }
@@ -49,13 +49,12 @@ pub fn Layout.is_complete(self) -> Bool {
 
 // All that the changes to one tree have to allow for.
 type Site {
-  machines: [Machine],
-  sheet_extensions: [Extension],
+  shop: read Shop,
   jobs: read Tree,
   linked: read Set<Text>,  // the paths that must stay for a link
   sights: List<Sight>,     // what each machine shows now
 }
-  claim are_of(@sights, @machines, @jobs)
+  claim are_of(@sights, @shop.machines, @jobs)
 
 fn Site.rowless(self, folder: Text) -> [Text] { @jobs.rowless.get(folder) else [] }
 
@@ -73,7 +72,7 @@ spec fn leaves_alone(placements: [Placement], folder: Text, paths: Set<Text>) ->
 // The two rules that a folder's layout keeps by itself, at every stage.
 spec fn Site.allows(self, folder: Text, layout: Layout) -> Bool {
   leaves_alone(layout.placements, folder, @linked)
-    and layout.hides_nothing(@machines, @jobs, folder)
+    and layout.hides_nothing(@shop.machines, @jobs, folder)
 }
 
 spec fn Site.allows_all(self, layouts: Map<Text, Layout>) -> Bool {
@@ -82,29 +81,25 @@ spec fn Site.allows_all(self, layouts: Map<Text, Layout>) -> Bool {
 
 // Has the folders that the survey has advice for. Each comes before those inside it.
 // `linked` has the paths that must stay for a link.
-pub fn lay_out(
-  machines: [Machine],
-  jobs: Tree,
-  linked: Set<Text>,
-  may_split: Bool = false,
-  sheet_extensions: [Extension] = [],
-) -> Map<Text, Layout> {
+pub fn lay_out(shop: Shop, jobs: Tree, linked: Set<Text>, may_split: Bool) -> Map<Text, Layout> {
   // Nothing that a link needs is renamed or moved.
   claim every folder, layout in result { leaves_alone(layout.placements, folder, linked) }
 
   // In a folder that changes, each cutting file that a machine lists is still listed afterwards.
-  claim every folder, layout in result { layout.hides_nothing(machines, jobs, folder) }
+  claim every folder, layout in result { layout.hides_nothing(shop.machines, jobs, folder) }
 
   // On every machine, the changes as they finally stand are found to bring out no outdated file.
-  claim every machine in machines { find_exposures(machine, jobs, changes_in(result)).is_empty() }
+  claim every machine in shop.machines {
+    find_exposures(machine, jobs, changes_in(result)).is_empty()
+  }
 
   // Each sheet is beside its cutting file under a matching name, or is marked as left.
-  claim every _, layout in result { pairs_sheets(layout.placements, sheet_extensions) }
+  claim every _, layout in result { pairs_sheets(layout.placements, shop.sheet_extensions) }
 
-  site = Site { machines, sheet_extensions, jobs, linked, sights: sights_of(machines, jobs) }
-  advised = advice_by_folder(machines, jobs, sheet_extensions)
+  site = Site { shop, jobs, linked, sights: sights_of(shop.machines, jobs) }
+  advised = advice_by_folder(shop, jobs)
   settled = site.holding_back_outdated(site.first_layouts(advised, may_split), advised)
-  if sheet_extensions.is_empty() { settled } else { site.with_sheets(settled) }
+  if shop.sheet_extensions.is_empty() { settled } else { site.with_sheets(settled) }
 }
 
 // The first stage looks at each folder by itself.
@@ -133,7 +128,7 @@ fn Site.first_layout(self, folder: Text, advice: Advice, may_split: Bool) -> Lay
 fn Site.split_layout(self, folder: Text, entries: [Entry]) -> Layout? {
   claim if result is some(layout) { @allows(folder, layout) }
 
-  proposed = try split(@machines, entries, @rowless(folder), @sheet_extensions)
+  proposed = try split(@shop, entries, @rowless(folder))
   if proposed.any(placed => not placed.subfolder.is_empty() and @is_linked(folder, placed)) {
     return none
   }
@@ -152,7 +147,7 @@ fn Site.checked_layout(self, folder: Text, proposed: [Placement]) -> Layout {
     return Layout { stopped_by: :hides_a_file(first.machine.name) }
   }
 
-  proof sights_stand_for_screens(@sights, @machines, @jobs, folder, placements)
+  proof sights_stand_for_screens(@sights, @shop.machines, @jobs, folder, placements)
   Layout { placements }
 }
 
@@ -172,7 +167,7 @@ fn Site.holding_back_outdated(
 ) -> Map<Text, Layout> {
   proved require @allows_all(layouts)
   claim @allows_all(result)
-  claim every machine in @machines {
+  claim every machine in @shop.machines {
     find_exposures(machine, @jobs, changes_in(result)).is_empty()
   }
 
@@ -196,20 +191,20 @@ fn Site.holding_back_outdated(
 // `apply` would. `remedied` has all that earlier rounds found.
 fn Site.next_exposures(self, layouts: Map<Text, Layout>, remedied: [Exposure]) -> List<Exposure> {
   claim if result.is_empty() {
-    every machine in @machines {
+    every machine in @shop.machines {
       find_exposures(machine, @jobs, changes_in(layouts)).is_empty()
     }
   }
 
   changes = changes_in(layouts)
-  exposures = @machines.flat_map(machine => find_exposures(machine, @jobs, changes))
+  exposures = @shop.machines.flat_map(machine => find_exposures(machine, @jobs, changes))
   if not exposures.is_empty() or remedied.is_empty() { return exposures }
 
   // Concealments wait until nothing is exposed, since only then is it known which files are held
   // back, and what the others will be called. Looking sooner could cost a folder all its changes
   // for the sake of a new name that it wouldn't have been given.
   held = held_back(layouts, remedied)
-  @machines.flat_map(machine => find_concealments(machine, @jobs, changes, held))
+  @shop.machines.flat_map(machine => find_concealments(machine, @jobs, changes, held))
 }
 
 fn changes_in(layouts: Map<Text, Layout>) -> Map<Text, List<Placement>> {
@@ -277,11 +272,11 @@ fn keeping_names(placements: [Placement], kept: Map<Text, Text>) -> List<Placeme
 fn Site.with_sheets(self, settled: Map<Text, Layout>) -> Map<Text, Layout> {
   proved require @allows_all(settled)
   claim @allows_all(result)
-  claim every machine in @machines {
+  claim every machine in @shop.machines {
     find_exposures(machine, @jobs, changes_in(result)).is_empty()
   }
 
-  claim every _, layout in result { pairs_sheets(layout.placements, @sheet_extensions) }
+  claim every _, layout in result { pairs_sheets(layout.placements, @shop.sheet_extensions) }
 
   // Cutting files and folders keep the names and places that were settled for them.
   claim every folder, layout in settled {
@@ -301,7 +296,7 @@ fn Site.with_sheets(self, settled: Map<Text, Layout>) -> Map<Text, Layout> {
     }
 
     changes = changes_in(layouts)
-    exposures = @machines.map(machine => find_exposures(machine, @jobs, changes))
+    exposures = @shop.machines.map(machine => find_exposures(machine, @jobs, changes))
     if exposures.all(found => found.is_empty()) { return layouts }
     for at, found in exposures { pins[at].guard_against(found, @jobs) }
   }
@@ -310,11 +305,11 @@ fn Site.with_sheets(self, settled: Map<Text, Layout>) -> Map<Text, Layout> {
 // Each sheet follows its cutting file, unless a link needs it, its new name isn't free, or its row
 // would move one that's pinned across the end of a screen.
 fn Site.followed_layout(self, folder: Text, settled: Layout, pins: [Pins]) -> Layout {
-  claim pairs_sheets(result.placements, @sheet_extensions)
+  claim pairs_sheets(result.placements, @shop.sheet_extensions)
   claim spares_work(result.placements, settled.placements)
   claim if @allows(folder, settled) { @allows(folder, result) }
 
-  var placements = following(settled.placements, @sheet_extensions)
+  var placements = following(settled.placements, @shop.sheet_extensions)
   names = placements.map(placed => placed.entry.name)
   placements = stranding(placements, Set.of(names.filter(name => @linked.has(join(folder, name)))))
   placements = stranding(placements, without_free_names(placements, @rowless(folder)))
@@ -327,6 +322,6 @@ fn Site.followed_layout(self, folder: Text, settled: Layout, pins: [Pins]) -> La
     panic("the margins keep the needed rows on each screen")
   }
 
-  proof sights_stand_for_screens(@sights, @machines, @jobs, folder, followed.placements)
+  proof sights_stand_for_screens(@sights, @shop.machines, @jobs, folder, followed.placements)
   followed
 }

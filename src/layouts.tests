@@ -1,11 +1,11 @@
 import system
 import ./report
-import ./samples { tree_of }
+import ./samples { shop_with, tree_of }
 
 const mill = Machine { name: "mill", columns: 12, upper_case: true, extensions: ["nc"] }
 
 fn printed(machines: [Machine], jobs: Tree, linked: [Text] = [], may_split: Bool = false) -> Text {
-  report.layouts(lay_out(machines, jobs, Set.of(linked), may_split))
+  report.layouts(lay_out(shop_with(machines), jobs, Set.of(linked), may_split))
 }
 
 test "the changes are the survey's suggestions, by their old paths" {
@@ -24,7 +24,7 @@ test "the changes are the survey's suggestions, by their old paths" {
 
 
     """
-  expect lay_out([mill], jobs, Set())
+  expect lay_out(shop_with([mill]), jobs, Set(), may_split: false)
     .all((_, layout) => layout.is_complete() and layout.changes().size == 2)
 }
 
@@ -37,7 +37,7 @@ test "a file with no name is listed, and the survey's advice isn't" {
 
 
     """
-  expect lay_out([mill], jobs, Set()).get("")?.is_complete() == false
+  expect lay_out(shop_with([mill]), jobs, Set(), may_split: false).get("")?.is_complete() == false
 }
 
 test "what a link needs is left, in place of its change" {
@@ -64,7 +64,7 @@ test "what a link needs is left, in place of its change" {
 const short_mill = Machine { ..mill, max_rows: 2 }
 
 fn stopper(machines: [Machine], paths: [Str]) -> Text? {
-  layouts = lay_out(machines, tree_of(paths), Set())
+  layouts = lay_out(shop_with(machines), tree_of(paths), Set(), may_split: false)
   layout = layouts.get("pumps") else panic("pumps/ has names to change")
   :hides_a_file(machine) = (try layout.stopped_by) else panic("no revision here is old")
   machine
@@ -132,7 +132,9 @@ test "the first machine that would show an old revision is named, with its first
 
 test "a folder comes onto a screen if its own changes bring the latest revision too" {
   jobs = with_outdated(["{acme}/5120"], ["{acme}/5120 - (Revision 10) - .-.nc"])
-  expect lay_out([strict_mill], jobs, Set()).map((_, layout) => layout.changes().size) == [1, 1]
+  expect lay_out(shop_with([strict_mill]), jobs, Set(), may_split: false)
+      .map((_, layout) => layout.changes().size)
+    == [1, 1]
 }
 
 test "of two folders that would bring out an old revision together, the inner one is left" {

@@ -97,7 +97,7 @@ fn survey_tree(shop: Shop, top: Path) -> Output {
   confusing = shop.machines.filter(machine => confuses_sheets(machine, jobs, shop.sheet_extensions))
   if not confusing.is_empty() { sections.push(report.sheet_advice(confusing)) }
 
-  advice = advice_by_folder(shop.machines, jobs, shop.sheet_extensions)
+  advice = advice_by_folder(shop, jobs)
   if not advice.is_empty() { sections.push(report.suggested_names(advice)) }
   Output { sections, gaps, is_flagged: not ranking.risks.is_empty() }
 }
@@ -129,7 +129,7 @@ fn apply(shop: Shop, top: Path, journal: Path, options: Apply) -> Output {
     return Output { sections: [], gaps, gaps_message }
   }
 
-  layouts = lay_out(shop.machines, jobs, linked, options.split, shop.sheet_extensions)
+  layouts = lay_out(shop, jobs, linked, options.split)
   if not options.dry_run { renamer.carry_out(top, layouts, journal) }
 
   verb = if options.dry_run { "Would rename" } else { "Renamed" }

@@ -1,5 +1,5 @@
 import ./layouts { lay_out }
-import ./samples { shop_tree }
+import ./samples { shop_tree, shop_with }
 
 // It lists .pdf, but not .txt.
 const mill = Machine { name: "mill", columns: 12, extensions: ["nc", "pdf"] }
@@ -7,11 +7,11 @@ const mill = Machine { name: "mill", columns: 12, extensions: ["nc", "pdf"] }
 // The sheets that are left. All other changes have to be those that are made without sheets.
 fn left(machines: [Machine], paths: [Text]) -> List<Text> {
   jobs = shop_tree(paths)
-  plain = lay_out(machines, jobs, Set(), true)
+  plain = lay_out(shop_with(machines), jobs, Set(), may_split: true)
   expect plain.all((_, layout) => layout.is_complete())
 
   var stranded = List<Text>()
-  for folder, layout in lay_out(machines, jobs, Set(), true, ["pdf", "txt"]) {
+  for folder, layout in lay_out(shop_with(machines, ["pdf", "txt"]), jobs, Set(), may_split: true) {
     before = plain.get(folder) else panic("the same folders have layouts")
     for at, placed in layout.placements {
       if placed.entry.is_work { expect placed == before.placements[at] }

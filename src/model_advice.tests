@@ -2,6 +2,7 @@
 import unicode
 import ./model_names { Stem }
 import ./model_shops { Item, Picker, Shop, Steps, machines_for }
+import ./samples { shop_with }
 import ./survey { advice_by_folder }
 
 // `name` is what the item is called once the advice is followed.
@@ -10,7 +11,7 @@ data Outcome { item: Item, name: Text, is_unsolved: Bool }
 fn Outcome.is_renamed(self) -> Bool { @name != @item.name() }
 
 fn outcomes_by_folder(shop: Shop, pickers: [Picker]) -> List<List<Outcome>> {
-  by_folder = advice_by_folder(machines_for(pickers), shop.tree())
+  by_folder = advice_by_folder(shop_with(machines_for(pickers)), shop.tree())
   outcomes = shop.items.map(item => {
     advice = by_folder.get(item.parent.trim_suffix("/"))
       else return Outcome { item, name: item.name(), is_unsolved: false }

@@ -12,6 +12,7 @@ import ./model_names { Stem }
 import ./model_shops { Picker, Shop, Steps, machines_for }
 import ./renamer { Undone, carry_out, undo }
 import ./report
+import ./samples { shop_with }
 import ./screens { screens_of }
 import ./tree { join, split_path }
 
@@ -56,7 +57,7 @@ test "every cutting file that showed still shows, and undo restores every name a
   write_shop(shop)
   before = stats()
   machines = machines_for(pickers)
-  layouts = lay_out(machines, read_tree("jobs", ["nc", "tap"]), Set(), may_split)
+  layouts = lay_out(shop_with(machines), read_tree("jobs", ["nc", "tap"]), Set(), may_split)
   carry_out("jobs", layouts, "journal")
 
   for at, picker in pickers {
@@ -157,7 +158,8 @@ test "a file comes onto a screen only with the latest of its job, and none goes 
     before = stats()
     machines = List.filled_by(1 + rng.below(2), at => draw_machine(edit rng, "{at}"))
     showed = machines.map(machine => shown_on(machine, cuts, before))
-    layouts = lay_out(machines, read_tree("jobs", ["nc", "tap"]), Set(), rng.below(3) > 0)
+    layouts =
+      lay_out(shop_with(machines), read_tree("jobs", ["nc", "tap"]), Set(), rng.below(3) > 0)
     carry_out("jobs", layouts, "journal")
 
     for at, machine in machines {
@@ -202,12 +204,13 @@ test "a second apply brings out what the first held back only with the latest of
       Machine { ..draw_machine(edit rng, "{at}"), columns: pick(edit rng, [5, 8, 12, 40]) }
     })
 
-    first = lay_out(machines, read_tree("jobs", ["nc", "tap"]), Set(), rng.below(2) == 0)
+    first = lay_out(shop_with(machines), read_tree("jobs", ["nc", "tap"]), Set(), rng.below(2) == 0)
     held = cuts.filter(cut => held_back(first).has(cut.path()))
     carry_out("jobs", first, "journal")
     io.remove("journal")
     showed = machines.map(machine => shown_on(machine, cuts, before))
-    second = lay_out(machines, read_tree("jobs", ["nc", "tap"]), Set(), rng.below(2) == 0)
+    second =
+      lay_out(shop_with(machines), read_tree("jobs", ["nc", "tap"]), Set(), rng.below(2) == 0)
     carry_out("jobs", second, "journal")
     for at, machine in machines {
       shows = shown_on(machine, cuts, before)
@@ -290,7 +293,7 @@ test "each sheet ends up beside its cutting file or is said to be left, and does
 
     showed = machines.map(machine => shown_on(machine, cuts, before))
     (jobs, may_split) = (read_tree("jobs", ["nc", "tap"]), rng.below(3) > 0)
-    layouts = lay_out(machines, jobs, Set(), may_split, ["pdf", "txt", "dwg"])
+    layouts = lay_out(shop_with(machines, ["pdf", "txt", "dwg"]), jobs, Set(), may_split)
     carry_out("jobs", layouts, "journal")
     for at, machine in machines {
       expect_no_harm(cuts, showed[at], shown_on(machine, cuts, before))
@@ -300,7 +303,7 @@ test "each sheet ends up beside its cutting file or is said to be left, and does
     others =
       printed.lines().filter(line => not sheets.any(sheet => line.contains(".{sheet.extension}")))
     if not machines.any(machine => sheets.any(sheet => confuses(machine, sheet, cuts))) {
-      expect others == report.layouts(lay_out(machines, jobs, Set(), may_split)).lines()
+      expect others == report.layouts(lay_out(shop_with(machines), jobs, Set(), may_split)).lines()
     }
 
     expect_sheets_beside(cuts, sheets, new_paths(before), reported_left(printed))
@@ -321,11 +324,13 @@ test "once an apply with sheets has done all that it should, another changes not
     write_files(edit rng, cuts + draw_sheets(edit rng, cuts))
     machines = List.filled_by(1 + rng.below(2), at => draw_machine(edit rng, "{at}"))
     may_split = rng.below(2) == 0
-    first = lay_out(machines, read_tree("jobs", ["nc", "tap"]), Set(), may_split, extensions)
+    first =
+      lay_out(shop_with(machines, extensions), read_tree("jobs", ["nc", "tap"]), Set(), may_split)
     if not first.all((_, layout) => layout.is_complete()) { continue }
 
     carry_out("jobs", first, "journal")
-    second = lay_out(machines, read_tree("jobs", ["nc", "tap"]), Set(), may_split, extensions)
+    second =
+      lay_out(shop_with(machines, extensions), read_tree("jobs", ["nc", "tap"]), Set(), may_split)
     expect report.layouts(second) == ""
   }
 }

@@ -319,6 +319,9 @@ pub fn looks_of(machines: [Machine], name: Str, is_folder: Bool) -> List<Look> {
   looks
 }
 
+// Whether the entry is one that may be renamed, and has no suggested name yet.
+pub fn Naming.lacks_name(self, at: Int) -> Bool { @entries[at].is_work and not @suggested.has(at) }
+
 // Whether the entry could take this name, and be listed wherever a short name for it would be.
 // It has to stay hidden elsewhere, since someone may have put it out of sight on purpose.
 pub fn Naming.fits(self, at: Size, name: Str) -> Bool {

@@ -1,10 +1,14 @@
 // Machines and entries for the other tests.
-import ./machines { Machine, has_extension }
+import ./machines { Extension, Machine, Shop, has_extension }
 import ./namings { Naming }
 import ./suggestions { Advice, advise }
 import ./tree { Entry, Tree }
 
 pub const mill = Machine { name: "mill", columns: 8 }
+
+pub fn shop_with(machines: [Machine], sheet_extensions: [Extension] = []) -> Shop {
+  Shop { cutting_extensions: ["nc", "tap"], sheet_extensions, machines }
+}
 
 pub fn file(name: Str, size: Int = 1) -> Entry { Entry { name, kind: :file(size) } }
 
@@ -37,5 +41,7 @@ pub fn shop_tree(paths: [Text]) -> Tree {
 
 // A folder whose names are fine gets advice with no suggestions here, so a test needn't branch.
 pub fn advice_for(machines: [Machine], entries: [Entry]) -> Advice {
-  advise(machines, entries) else Advice { naming: Naming(machines, entries), unsolved: [] }
+  // A shop's machines have distinct names, though those make no difference to its advice.
+  shop = shop_with(List.filled_by(machines.size, at => Machine { ..machines[at], name: "{at}" }))
+  advise(shop, entries) else Advice { naming: Naming(machines, entries), unsolved: [] }
 }

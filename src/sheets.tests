@@ -1,7 +1,7 @@
 import ./layouts { lay_out }
 import ./machines { Machine }
 import ./report
-import ./samples { file, shop_tree }
+import ./samples { file, shop_tree, shop_with }
 import ./tree { Tree }
 
 const mill = Machine { name: "mill", columns: 12, upper_case: true, extensions: ["nc"] }
@@ -15,7 +15,8 @@ fn lines(
   linked: [Text] = [],
   extensions: [Extension] = ["pdf", "txt"],
 ) -> List<Text> {
-  printed = report.layouts(lay_out([machine], jobs, Set.of(linked), true, extensions))
+  printed =
+    report.layouts(lay_out(shop_with([machine], extensions), jobs, Set.of(linked), may_split: true))
   printed.lines().filter_map(line => line.strip_prefix("  ").map(rest => copy rest))
 }
 

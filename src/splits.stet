@@ -1,7 +1,7 @@
 // Gives each of a folder's patterns a subfolder of its own.
 import system
 import unicode
-import ./machines { Extension, Machine }
+import ./machines { Machine, Shop }
 import ./names { name_of }
 import ./placements { Placement, as_advised, unchanged }
 import ./suggestions { advise }
@@ -13,12 +13,7 @@ pub fn moves_in_a_split(entry: Entry) -> Bool {
 
 // Returns none if a subfolder's name is taken, or would look like another folder's. `rowless` has
 // the names in the folder that aren't among its entries.
-pub fn split(
-  machines: [Machine],
-  entries: [Entry],
-  rowless: [Text],
-  sheet_extensions: [Extension],
-) -> List<Placement>? {
+pub fn split(shop: Shop, entries: [Entry], rowless: [Text]) -> List<Placement>? {
   by_subfolder = files_by_subfolder(entries.filter(entry => moves_in_a_split(entry)))
   subfolders = by_subfolder.keys().map(name => Entry { name, kind: :folder })
   remaining = entries.filter(entry => not moves_in_a_split(entry)) + subfolders
@@ -27,13 +22,12 @@ pub fn split(
   taken =
     Set.of((entries.map(entry => entry.name) + rowless).map(name => unicode.fold_simple(name)))
   if subfolders.any(subfolder => taken.has(unicode.fold_simple(subfolder.name))) { return none }
-  if machines.any(machine => has_look_alike(machine, subfolders, remaining)) { return none }
+  if shop.machines.any(machine => has_look_alike(machine, subfolders, remaining)) { return none }
 
-  var placements = surveyed(machines, remaining, sheet_extensions)
+  var placements = surveyed(shop, remaining)
   placements.retain(placed => not by_subfolder.has(placed.entry.name))
   for subfolder, files in by_subfolder {
-    placements.append(surveyed(machines, files, sheet_extensions)
-      .map(placed => Placement { ..placed, subfolder }))
+    placements.append(surveyed(shop, files).map(placed => Placement { ..placed, subfolder }))
   }
 
   placements.sorted_by(placed => placed.entry.name)
@@ -52,11 +46,7 @@ fn has_look_alike(machine: Machine, subfolders: [Entry], entries: [Entry]) -> Bo
   subfolders.any(subfolder => counts.get(machine.row(subfolder)) != 1)
 }
 
-fn surveyed(
-  machines: [Machine],
-  entries: [Entry],
-  sheet_extensions: [Extension],
-) -> List<Placement> {
-  advice = advise(machines, entries, sheet_extensions) else return unchanged(entries)
+fn surveyed(shop: Shop, entries: [Entry]) -> List<Placement> {
+  advice = advise(shop, entries) else return unchanged(entries)
   as_advised(advice)
 }

@@ -1,6 +1,6 @@
 import ./layouts { lay_out }
 import ./report
-import ./samples { file, tree_of }
+import ./samples { file, shop_with, tree_of }
 import ./tree { Tree }
 
 const mill = Machine { name: "mill", columns: 12, upper_case: true, extensions: ["nc"] }
@@ -10,7 +10,7 @@ const cope = "205300-0001_cope.nc"
 const drag = "205300-0001_drag.nc"
 
 fn lines(machine: Machine, jobs: Tree, linked: [Text] = []) -> List<Text> {
-  printed = report.layouts(lay_out([machine], jobs, Set.of(linked), may_split: true))
+  printed = report.layouts(lay_out(shop_with([machine]), jobs, Set.of(linked), may_split: true))
   printed.lines().filter_map(line => line.strip_prefix("  ").map(rest => copy rest))
 }
 

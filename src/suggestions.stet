@@ -1,12 +1,11 @@
 // Searches for names to suggest in one folder. The naming has the last word on each.
-import ./cut_revisions { cuts_revision }
 import ./differences { Subject, subjects_by_pattern }
-import ./machines { Extension, Machine }
+import ./machines { Machine, Shop }
 import ./names { name_of }
 import ./namings { Look, Naming, looks_of }
-import ./sheets { is_own_sheet }
 import ./tags { grown_tag, hiding_marks_of, nth_tag, tag_letters }
 import ./tree { Entry, split_extension }
+import ./troubles { Troubles }
 import ./wording { Draft, Style, as_written, reword, with_pattern_first }
 
 // Some entry has a suggested name, or needs one.
@@ -22,28 +21,23 @@ pub spec fn Advice.is_for(self, machines: [Machine], entries: [Entry]) -> Bool {
 }
 
 // Returns none if the names are fine.
-// A file's own sheets aren't among its look-alikes, since they would follow any new name.
-pub fn advise(
-  machines: [Machine],
-  entries: [Entry],
-  sheet_extensions: [Extension] = [],
-) -> Advice? {
-  claim if result is some(advice) { advice.is_for(machines, entries) }
+pub fn advise(shop: Shop, entries: [Entry]) -> Advice? {
+  claim if result is some(advice) { advice.is_for(shop.machines, entries) }
 
   sorted = entries.sorted_by(entry => entry.name)
-  groups = troubled_groups(machines, sorted, sheet_extensions)
-  if groups.is_empty() { return none }
+  troubles = Troubles(shop, sorted)
+  if troubles.groups.is_empty() { return none }
 
-  var naming = Naming.new(machines, sorted), left_over = Map<Int, Draft>()
-  for subjects in subjects_by_pattern(naming, groups, sheet_extensions) {
+  var naming = Naming(shop.machines, sorted), left_over = Map<Int, Draft>()
+  for subjects in subjects_by_pattern(naming, troubles) {
     trial = best_trial(naming, subjects)
     for proposal in trial.proposals { _ = naming.offer(proposal.at, proposal.name) }
     for member, subject in subjects {
-      if needs_name(naming, subject.at) { left_over[subject.at] = trial.drafts[member] }
+      if naming.lacks_name(subject.at) { left_over[subject.at] = trial.drafts[member] }
     }
   }
 
-  needing_tags = still_troubled(naming, groups, sheet_extensions)
+  needing_tags = troubles.remaining(naming)
   offer_tags(edit naming, needing_tags, left_over, rivals: naming.entries.size)
 
   // The tags may have grown too long to leave room for a pattern number. Rows that show different
@@ -54,7 +48,7 @@ pub fn advise(
     }
   }
 
-  unsolved = still_troubled(naming, groups, sheet_extensions).sorted()
+  unsolved = troubles.remaining(naming).sorted()
   if naming.suggested.is_empty() and unsolved.is_empty() { return none }
 
   suggests_splitting = naming.is_mixed and not needing_tags.is_empty()
@@ -68,59 +62,6 @@ pub fn Advice.overfull_machines(self) -> List<Machine> {
     machine.max_rows is some(limit)
       and @naming.entries.count(entry => machine.could_list(entry)) > limit
   })
-}
-
-fn needs_name(naming: Naming, at: Int) -> Bool {
-  naming.entries[at].is_work and not naming.suggested.has(at)
-}
-
-// Finds the entries that look alike, and gives a group of its own to each that's bad by itself.
-// Rows past a machine's last count too, since they'll show once the folder is thinned out. The
-// largest group comes first, and so has the first pick of names.
-fn troubled_groups(
-  machines: [Machine],
-  entries: [Entry],
-  sheet_extensions: [Extension],
-) -> List<List<Int>> {
-  var groups = Set<List<Int>>()
-  for machine in machines {
-    var by_row = Map<(Bool, Text), List<Int>>()
-    for at, entry in entries {
-      if not machine.could_list(entry) { continue }
-      by_row.get_or_insert(machine.row(entry), []).push(at)
-      is_too_long = machine.filter(entry) is not none
-      if is_too_long or cuts_revision(machine, entry) { groups.add([at]) }
-    }
-
-    for _, alike in by_row {
-      if alike.size == 1 { continue }
-      work = alike.filter(at => entries[at].is_work)
-      group = alike.filter(
-        other => not work.all(at => is_own_sheet(entries[other], entries[at], sheet_extensions))
-      )
-      if group.size > 1 { groups.add(group) }
-    }
-  }
-
-  groups.keys().sorted_by(group => -group.size)
-}
-
-// A name whose look-alikes have all been renamed is no trouble now.
-fn still_troubled(naming: Naming, groups: [List<Int>], sheet_extensions: [Extension]) -> List<Int> {
-  var troubled = Set<Int>()
-  for group in groups {
-    left = group.filter(at => not naming.suggested.has(at))
-    for at in left.filter(at => needs_name(naming, at)) {
-      has_look_alike = left.any(other => {
-        other != at
-          and not is_own_sheet(naming.entries[other], naming.entries[at], sheet_extensions)
-      })
-
-      if group.size == 1 or has_look_alike { troubled.add(at) }
-    }
-  }
-
-  troubled.keys()
 }
 
 data Proposal { at: Int, name: Text }
@@ -269,7 +210,7 @@ fn offer_tags(edit naming: Naming, positions: [Int], drafts: Map<Int, Draft>, ri
     draft = drafts.get(at) else panic("every name with no suggestion was left over")
     first_tag = next_tag
     var skipped = 0  // A tag that doesn't suit this entry is left for the next.
-    while needs_name(naming, at) and next_tag <= last_tag and skipped < tag_letters.size {
+    while naming.lacks_name(at) and next_tag <= last_tag and skipped < tag_letters.size {
       match tagged(naming, at, nth_tag(next_tag + skipped), draft) {
         :suits(name) => {
           _ = naming.offer(at, name)
@@ -281,7 +222,7 @@ fn offer_tags(edit naming: Naming, positions: [Int], drafts: Map<Int, Draft>, ri
     }
 
     // A name with other ends may have room for the tags that this one tried.
-    if next_tag > last_tag and needs_name(naming, at) {
+    if next_tag > last_tag and naming.lacks_name(at) {
       crowded.add(ends)
       next_tag = first_tag
     }

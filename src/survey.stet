@@ -3,7 +3,7 @@ import ./contents { Digest }
 import ./cut_revisions { find_cut_revisions, misleads, reports_cut }
 import ./hidden_jobs { are_near, find_hidden, reports_hidden }
 import ./look_alikes { Group, find_groups, has_groups_of, paths_of, reports_look_alikes }
-import ./machines { Extension, Machine }
+import ./machines { Machine, Shop }
 import ./risks { Ranking, Risk, merge, rank }
 import ./screens { Screen, screens_of }
 import ./suggestions { Advice, advise }
@@ -163,18 +163,14 @@ fn digests_for(
 }
 
 // Leaves out the folders whose names are fine.
-pub fn advice_by_folder(
-  machines: [Machine],
-  jobs: Tree,
-  sheet_extensions: [Extension] = [],
-) -> Map<Text, Advice> {
+pub fn advice_by_folder(shop: Shop, jobs: Tree) -> Map<Text, Advice> {
   claim every folder, advice in result {
-    jobs.folders.get(folder) is some(entries) and advice.is_for(machines, entries)
+    jobs.folders.get(folder) is some(entries) and advice.is_for(shop.machines, entries)
   }
 
   var by_folder = Map<Text, Advice>()
   for folder, entries in jobs.folders {
-    if advise(machines, entries, sheet_extensions) is some(advice) { by_folder[folder] = advice }
+    if advise(shop, entries) is some(advice) { by_folder[folder] = advice }
   }
 
   by_folder

@@ -2,7 +2,7 @@
 // revision from how it was made, and does its own cutting and hiding.
 import ./machines { ExtensionStyle }
 import ./risks { Danger }
-import ./samples { tree_of }
+import ./samples { shop_with, tree_of }
 import ./tree { Entry }
 
 type Few = Int where 0 <= it <= 2
@@ -110,7 +110,7 @@ test "following the advice leaves no look-alikes, and loses no number" (
 ) {
   jobs = in_name_order(generated)
   var new_names = jobs.map(job => job.name()), unsolved = List<Int>()
-  for _, advice in advice_by_folder(machines_for(pickers), folder_of(jobs)) {
+  for _, advice in advice_by_folder(shop_with(machines_for(pickers)), folder_of(jobs)) {
     unsolved = advice.unsolved
     for at, name in advice.naming.suggested { new_names[at] = name }
   }
@@ -178,7 +178,7 @@ test "a row is reported and renamed just if it shows only some of its revision's
         expected = if shows_part_of_revision(machine, name, is_folder) { 1 } else { 0 }
         expect find_risks([machine], jobs, _ => Map()).risks.size == expected
 
-        advice = advice_by_folder([machine], jobs).values()
+        advice = advice_by_folder(shop_with([machine]), jobs).values()
         new_names = advice.flat_map(given => given.naming.suggested.values())
         expect new_names.size == expected
         expect not new_names.any(new_name => shows_part_of_revision(machine, new_name, is_folder))
@@ -197,7 +197,10 @@ test "a new name's row shows all of its revision's digits and letters or none, w
     for second in revision_values.filter(value => value > first) {
       machine = Machine { name: "mill", columns }
       names = [first, second].map(value => "{before}{value}{after}.nc")
-      for _, advice in advice_by_folder([machine], tree_of(names.map(name => name[..]))) {
+      for _, advice in advice_by_folder(
+        shop_with([machine]),
+        tree_of(names.map(name => name[..])),
+      ) {
         for _, name in advice.naming.suggested {
           rest = machine.label(name, false).replace(first, "").replace(second, "")
           expect (name, rest.find_in(revision_bytes)) == (name, none)

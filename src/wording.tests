@@ -1,11 +1,13 @@
 import ./differences { subjects_by_pattern }
 import ./namings { Naming }
-import ./samples { file, mill }
+import ./samples { file, mill, shop_with }
+import ./troubles { Troubles }
 
 // Rewords a folder's names, of which the first few look alike.
 fn drafts_of(style: Style, alike: [Str], others: [Str] = []) -> List<Draft> {
-  naming = Naming.new([mill], (alike + others).map(name => file(name)))
-  patterns = subjects_by_pattern(naming, [List.filled_by(alike.size, at => at)])
+  (shop, entries) = (shop_with([mill]), (alike + others).map(name => file(name)))
+  troubles = Troubles { shop, entries, groups: [List.filled_by(alike.size, at => at)] }
+  patterns = subjects_by_pattern(Naming(shop.machines, entries), troubles)
   patterns.flat_map(subjects => reword(subjects, style))
 }
 
