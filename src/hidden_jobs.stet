@@ -2,287 +2,169 @@
 part proofs/hidden_jobs
 
 import ./full_names { FullName }
-import ./lineages { Lineage }
+import ./lineages { Lineage, LineageIndex }
 import ./names { parse }
+import ./pattern_indexes { PatternIndex, UntaggedIndex }
 import ./places {
   Place, Reach, Scope, folder_words, folder_words_on, has_words_of, is_near, place_of, scopes_of,
 }
 import ./revisions { Revision, find_mark }
 import ./risks { Danger, Risk, Sighting }
 import ./screens { Hidden, Screen }
-import ./tags { parse_untagged }
+import ./shortlists { Shortlists, ShownFile, stand_for }
 import ./tree { Entry, join }
 import ./word_sets { WordSets }
 
-// The position is that of its screen, and then of its row.
-data Job { path: Text, revision: Revision, position: (Size, Size) }
+// What it means that a file is hidden. A path is that of the file that shows in its place.
+type Verdict = old_revision(Text) | maybe_old_revision(Text) | invisible_job | hidden_spare(Text)
 
-type Family =
-  | job(Text)
-  | dated_job(job: Text, dates: Text)
-  | pattern(Text)
-  | worded_pattern(pattern: Text, words: List<Text>)
-  | lineage(job: Text, outer: List<Revision>)  // the paths that have these before another revision
-
-// The latest revisions that show of each family, in each scope. There can be two, since letters and
-// numbers have no order between them.
-type Visible {
-  latest: Map<(Family, Scope), List<Job>> = Map(),
-  words_by_pattern: Map<Text, WordSets> = Map(),
-}
-  claim every _, jobs in @latest { not jobs.is_empty() }
-
-// Of equal revisions, the one that came first is kept.
-fn keep_if_latest(edit latest: List<Job>, job: Job) {
-  claim adds_job(old latest, latest, job)
-
-  if latest.any(other => job.revision.is_later_than(other.revision) == false) { return }
-  latest.retain(other => job.revision.is_later_than(other.revision) is none)
-  latest.push(job)
+table danger_of(verdict: Verdict) -> Danger {
+  :old_revision(_)       => :old_revision
+  :maybe_old_revision(_) => :maybe_old_revision
+  :invisible_job         => :invisible_job
+  :hidden_spare(_)       => :hidden_spare
 }
 
-fn latest_among(jobs: [Job]) -> List<Job> {
-  claim every job in result { jobs.has(job) }
-  claim every job in jobs { stand_for(result, job.revision) }
-
-  var latest = List<Job>()
-  for job in jobs.sorted_by(job => job.position) { keep_if_latest(edit latest, job) }
-  latest
-}
-
-fn Visible.add(edit self, family: Family, scopes: [Scope], job: Job) {
-  claim @adds_to(old self, family, scopes, job)
-  claim @adds_only(old self, scopes, job.path)
-
-  for at, scope in scopes {
-    invariant @adds_to(old self, family, scopes[..at], job)
-
-    edit latest = @latest.get_or_insert((family, scope), [])
-    keep_if_latest(edit latest, job)
+// The paths that a risk names.
+fn Verdict.paths(self, hidden: Text) -> List<Text> {
+  match self {
+    :old_revision(shown) | :maybe_old_revision(shown) | :hidden_spare(shown) => [shown, hidden]
+    :invisible_job => [hidden]
   }
 }
 
-fn Visible.shows(self, family: Family, scope: Scope) -> Bool {
-  claim result == any job: Job { @kept(family, scope).has(job) }
+// Gives an invisible job another look, for a file that shows and may be older.
+fn Verdict.or_doubt(take self, find_older: fn() -> Text?) -> Verdict {
+  // It never makes a hidden file a spare, or lowers its risk.
+  claim result == self or (self is :invisible_job and result is :maybe_old_revision(_))
+  claim Int(danger_of(result)) <= Int(danger_of(self))
 
-  prove if @kept(family, scope) is [job, ..] { @kept(family, scope).has(job) }
-  @latest.has((family, scope))
+  if self is :invisible_job and find_older() is some(path) { return :maybe_old_revision(path) }
+  self
 }
 
-// An operator who finds the job in its usual folder, or near it, looks no further.
-fn Visible.reach(self, family: Family, place: Place) -> Reach {
-  claim result == @kept_reach(family, place)
-
-  if @shows(family, :folder(place.folder)) { return :own_folder }
-  if place.near.any(scope => @shows(family, scope)) { :near } else { :tree }
+// The shown files, by their job, and by their job and dates.
+type JobIndex {
+  by_job: Shortlists<Text> = Shortlists(),
+  by_dates: Shortlists<(Text, Text)> = Shortlists(),
 }
 
-fn Visible.latest_of(self, family: Family, scopes: [Scope]) -> List<Job> {
-  claim every job in result { @keeps(family, scopes, job) }
-  claim every job: Job {
-    stand_for(result, job.revision) or not @keeps(family, scopes, job)
-  }
+fn JobIndex.add(edit self, name: FullName, scopes: [Scope], file: ShownFile) {
+  claim name.job_key() returns _
+  claim @by_job.adds_to(old @by_job, name.job_key(), scopes, file)
+  claim @adds_only(old self, scopes, file.path)
 
-  latest_among(scopes.flat_map(scope => @latest.get((family, scope)) else []))
+  job_key = name.job_key()
+  @by_job.add(job_key, scopes, file)
+  @by_dates.add((job_key, name.dates_key()), scopes, file)
 }
 
-// The latest of the pattern's files that have no word but these.
-fn Visible.latest_within(self, key: Text, words: [Text], scopes: [Scope]) -> List<Job> {
-  sets = @words_by_pattern.get(key) else return []
-  latest_among(
-    sets.within(Set.of(words)).flat_map(fewer => @latest_of(:worded_pattern(key, fewer), scopes))
-  )
-}
-
-// If some of the pattern's files have no word but these, only they count, so that a current drag
-// doesn't excuse an old cope.
-fn Visible.latest_of_pattern(self, key: Text, words: [Text], place: Place) -> List<Job> {
-  scopes =
-    place.scopes(if @shows(:pattern(key), :folder(place.folder)) { :own_folder } else { :tree })
-  closest = @latest_within(key, words, scopes)
-  if closest.is_empty() { @latest_of(:pattern(key), scopes) } else { closest }
-}
-
-// Returns the first of these files, unless one of them is at the same or a later revision.
-fn older_among(shown: [Job], hidden: Revision) -> Text? {
-  if shown.any(job => hidden.is_later_than(job.revision) == false) { return none }
-  shown.first()?.path
-}
-
-// Returns the danger of hiding this name, and the file that shows in its place. `older` shows, and
-// is older by some revision in its path, which may not be the one that's read as its own.
-fn Visible.judge(self, hidden: FullName, place: Place, older: Text?) -> (Danger, Text?) {
-  claim @goes_by_kept(result.0, place, hidden.job_key(), hidden.revision)
-  claim not result.0.is_of_look_alikes()
-  claim result.0 is not :hidden_spare or (result.1 is some(path) and @has_near(place, path))
-
-  job_key = hidden.job_key()
-  reach = @reach(:job(job_key), place)
-  scopes = place.scopes(reach)
-  same_dates = @latest_of(:dated_job(job_key, hidden.dates_key()), scopes)
-  twin = same_dates.first_where(job => hidden.revision.is_later_than(job.revision) == false)
-  verdicts =
-    @latest_of(:job(job_key), scopes).map(job => verdict_beside(hidden.revision, job, twin?.path))
-  if verdicts.max_by(((danger, _)) => Int(danger)) is some((danger, path)) {
-    if danger is not :hidden_spare or reach is :own_folder { return (danger, path) }
-
-    // A folder's revision may overrule a file's, so "rev10/cope_v1" is no spare of "rev9/cope_v2".
-    if older is not none and find_mark(place.folder) is not none {
-      return (:maybe_old_revision, older)
-    }
-
-    // Nor is "cope/4471_r10" a spare of "drag/4471_r10".
-    return if reach is :near { (:hidden_spare, path) } else { (:invisible_job, none) }
-  }
-
-  // A new revision may have been given other words, as in "4471_cope_fixed_r10".
-  if hidden.pattern_key() is some(key) {
-    same_pattern = @latest_of_pattern(key, hidden.word_keys(), place)
-    if older_among(same_pattern, hidden.revision) is some(path) {
-      return (:maybe_old_revision, path)
-    }
-  }
-
-  if older is none { (:invisible_job, none) } else { (:maybe_old_revision, older) }
+// Returns the mildest verdict that a file of the job gives, or none if these scopes have none.
+fn JobIndex.verdict(self, hidden: FullName, job_key: Text, scopes: [Scope]) -> Verdict? {
+  same_dates = @by_dates.latest_of((job_key, hidden.dates_key()), scopes)
+  twin = same_dates.first_where(file => hidden.revision.is_later_than(file.revision) == false)
+  verdicts = @by_job.latest_of(job_key, scopes)
+    .map(file => verdict_beside(hidden.revision, file, twin?.path))
+  verdicts.max_by(verdict => Int(danger_of(verdict)))
 }
 
 // `twin` is a file of the job that shows, has the hidden one's dates, and is no older.
-fn verdict_beside(hidden: Revision, shown: Job, twin: Text?) -> (Danger, Text) {
-  is_later = hidden.is_later_than(shown.revision) else return (:maybe_old_revision, shown.path)
-  if is_later { return (:old_revision, shown.path) }
-  if shown.revision.is_later_than(hidden) == true { return (:hidden_spare, shown.path) }
-  if twin is some(path) { (:hidden_spare, path) } else { (:maybe_old_revision, shown.path) }
+fn verdict_beside(hidden: Revision, shown: ShownFile, twin: Text?) -> Verdict {
+  is_later = hidden.is_later_than(shown.revision) else return :maybe_old_revision(shown.path)
+  if is_later { return :old_revision(shown.path) }
+  if shown.revision.is_later_than(hidden) == true { return :hidden_spare(shown.path) }
+  if twin is some(path) { :hidden_spare(path) } else { :maybe_old_revision(shown.path) }
 }
 
-// Returns a listed file that's older at the first of its path's revisions that differs. It looks no
-// further than `limit`.
-fn Visible.older_in_lineage(self, hidden: Lineage, place: Place, limit: Reach) -> Text? {
-  job_key = hidden.rest.job_key()
-  for at, revision in hidden.revisions {
-    family: Family = :lineage(job_key, copy hidden.revisions[..at])
-    reach = @reach(family, place)
-    if Int(reach) > Int(limit) { return none }
+// All the cutting files that one machine shows, filed in each way that they're looked up.
+type Indexes {
+  jobs: JobIndex = JobIndex {},
+  patterns: PatternIndex = PatternIndex(),
+  lineages: LineageIndex = LineageIndex(),
+}
 
-    shown = @latest_of(family, place.scopes(reach))
-    if shown.all(job => revision.is_later_than(job.revision) != false) {
-      return shown.first()?.path
-    }
+fn Indexes.new(screens: [Screen]) -> Indexes {
+  claim result.jobs.sums_up(screens) and result.jobs.has_only_rows_of(screens)
 
-    if shown.any(job => job.revision.is_later_than(revision) == true) { return none }
+  var indexes = Indexes {}
+  for at, screen in screens {
+    invariant indexes.jobs.sums_up(screens[..at])
+    invariant indexes.jobs.has_only_rows_of(screens)
+
+    indexes.add_screen(at, screen)
   }
 
-  none
+  indexes
 }
 
-fn lineages_on(screens: [Screen]) -> Visible {
-  var visible = Visible {}
-  for number, screen in screens {
-    if not screen.rows.any(entry => entry.is_cutting_file()) { continue }
-    (context, scopes) = (Lineage.of_folder(screen.folder), scopes_of(screen.folder))
-    for row, entry in screen.rows {
-      if not entry.is_cutting_file() { continue }
-      lineage = context.below(entry.name, false)
-      job_key = lineage.rest.job_key()
-      for at, revision in lineage.revisions {
-        job = Job { path: join(screen.folder, entry.name), revision, position: (number, row) }
-        visible.add(:lineage(job_key, copy lineage.revisions[..at]), scopes, job)
-      }
-    }
-  }
-
-  visible
-}
-
-// Gives an invisible job a second look, if none of it shows anywhere.
-fn Visible.reconsider(
-  self,
-  take verdict: (Danger, Text?),
-  job_key: Text,
-  find_older: fn() -> Text?,
-) -> (Danger, Text?) {
-  // It never makes a hidden file a spare, or lowers its risk.
-  claim result == verdict or (verdict.0 is :invisible_job and result.0 is :maybe_old_revision)
-  claim Int(result.0) <= Int(verdict.0)
-
-  if verdict.0 is not :invisible_job or @shows(:job(job_key), :tree) { return verdict }
-  if find_older() is some(path) { (:maybe_old_revision, path) } else { verdict }
-}
-
-// One screen's files, as if it were the whole tree, by their sorted words without any tag.
-fn untagged_on(screen: Screen, context: FullName) -> Visible {
-  var visible = Visible {}
-  for row, entry in screen.rows {
-    if not entry.is_cutting_file() { continue }
-    name = context.below(parse_untagged(entry.name))
-    key = name.pattern_key() else continue
-    words = name.word_keys().sorted()
-    job = Job { path: join(screen.folder, entry.name), revision: name.revision, position: (0, row) }
-    visible.add(:worded_pattern(key, words), [:tree], job)
-    visible.words_by_pattern.get_or_insert(key, WordSets()).add(words)
-  }
-
-  visible
-}
-
-// Looks at the pattern's files that have the same words, or failing those, no others. Returns the
-// latest of them, if they may all be older.
-fn Visible.older_by_words(self, hidden: FullName) -> Text? {
-  key = try hidden.pattern_key()
-  words = hidden.word_keys().sorted()
-  same = @latest_of(:worded_pattern(key, words), [:tree])
-  counted = if same.is_empty() { @latest_within(key, words, [:tree]) } else { same }
-  older_among(counted, hidden.revision)
-}
-
-fn Visible.add_file(edit self, scopes: [Scope], name: FullName, job: Job) {
-  claim name.job_key() returns _
-  claim @adds_file_to(old self, name.job_key(), scopes, job)
-  claim @adds_only(old self, scopes, job.path)
-
-  job_key = name.job_key()
-  @add(:job(job_key), scopes, job)
-  @add(:dated_job(job_key, name.dates_key()), scopes, job)
-
-  key = name.pattern_key() else return
-  words = name.word_keys()
-
-  // Nearness counts only within a job.
-  own_and_tree = scopes.filter(scope => scope is not :worded(_))
-  @add(:pattern(key), own_and_tree, job)
-  @add(:worded_pattern(key, words), own_and_tree, job)
-  @words_by_pattern.get_or_insert(key, WordSets()).add(words)
-}
-
-fn Visible.add_screen(edit self, number: Size, screen: Screen) {
-  claim @adds_rows_to(old self, screen.folder, screen.rows)
-  claim @adds_only_rows(old self, screen)
+fn Indexes.add_screen(edit self, number: Size, screen: Screen) {
+  claim @jobs.adds_rows_to(old @jobs, screen.folder, screen.rows)
+  claim @jobs.adds_only_rows(old @jobs, screen)
 
   if not screen.rows.any(entry => entry.is_cutting_file()) { return }
 
-  (context, scopes) = (FullName.of_folder(screen.folder), scopes_of(screen.folder))
+  (folder, lineage) = (FullName.of_folder(screen.folder), Lineage.of_folder(screen.folder))
+  scopes = scopes_of(screen.folder)
   for at, entry in screen.rows {
-    invariant @adds_rows_to(old self, screen.folder, screen.rows[..at])
-    invariant @adds_only_rows(old self, screen)
+    invariant @jobs.adds_rows_to(old @jobs, screen.folder, screen.rows[..at])
+    invariant @jobs.adds_only_rows(old @jobs, screen)
 
     if not entry.is_cutting_file() { continue }
-    (name, path) = (context.below(parse(entry.name, false)), join(screen.folder, entry.name))
-    @add_file(scopes, name, Job { path, revision: name.revision, position: (number, at) })
+    (name, path) = (folder.below(parse(entry.name, false)), join(screen.folder, entry.name))
+    file = ShownFile { path, revision: name.revision, position: (number, at) }
+    @jobs.add(name, scopes, file)
     prove is_of_job(screen.folder, entry, name.job_key(), name.revision)
+    @patterns.add(name, screen.folder, file)
+    @lineages.add(lineage.below(entry.name, false), scopes, file)
   }
 }
 
-fn visible_on(screens: [Screen]) -> Visible {
-  claim result.sums_up(screens) and result.has_only_rows_of(screens)
+// What the hidden files of one screen have in common.
+data Surroundings {
+  screen: read Screen,
+  folder: FullName,
+  lineage: Lineage,
+  untagged: UntaggedIndex? = none,  // Most screens never need it.
+}
 
-  var visible = Visible {}
-  for at, screen in screens {
-    invariant visible.sums_up(screens[..at])
-    invariant visible.has_only_rows_of(screens)
+fn Surroundings.find_older_untagged(edit self, hidden_name: Str) -> Text? {
+  if @untagged is none { @untagged = UntaggedIndex(@screen, @folder) }
+  @untagged?.find_older(hidden_name)
+}
 
-    visible.add_screen(at, screen)
+data HiddenFile { written: Str, name: read FullName, place: read Place }
+
+// Makes all of a hidden file's comparisons, in their order.
+fn Indexes.judge(self, hidden: HiddenFile, edit around: Surroundings) -> Verdict {
+  claim @jobs.goes_by_kept(
+    danger_of(result),
+    hidden.place,
+    hidden.name.job_key(),
+    hidden.name.revision,
+  )
+  claim result is not :hidden_spare(path) or @jobs.has_near(hidden.place, path)
+
+  HiddenFile { written, name, place } = hidden
+  job_key = name.job_key()
+  reach = @jobs.by_job.reach(job_key, place)
+
+  // Its own job decides, if any of that shows. Other files can only raise a doubt.
+  verdict = @jobs.verdict(name, job_key, place.scopes(reach))
+    else return Verdict.invisible_job
+      .or_doubt(() => @patterns.find_older(name, place))
+      .or_doubt(() => @lineages.find_older(around.lineage.below(written, false), place, reach))
+      .or_doubt(() => around.find_older_untagged(written))
+
+  if verdict is not :hidden_spare(_) or reach is :own_folder { return verdict }
+
+  // A folder's revision may overrule a file's, so "rev10/cope_v1" is no spare of "rev9/cope_v2".
+  if find_mark(place.folder) is not none
+      and @lineages.find_older(around.lineage.below(written, false), place, reach) is some(path) {
+    return :maybe_old_revision(path)
   }
 
-  visible
+  // Nor is "cope/4471_r10" a spare of "drag/4471_r10".
+  if reach is :near { verdict } else { :invisible_job }
 }
 
 // Returns one risk for each hidden cutting file, whose path is the risk's last.
@@ -295,21 +177,19 @@ pub fn find_hidden(machine: Str, screens: [Screen]) -> List<Risk> {
 
   if screens.all(screen => screen.hidden.is_empty()) { return [] }
 
-  (visible, lineages) = (visible_on(screens), lineages_on(screens))
-  sets = folder_words_on(screens)
+  (indexes, sets) = (Indexes(screens), folder_words_on(screens))
   all_screens: ProofOnly<[Screen]> = proof_only(screens)
-  screens.flat_map(screen => hidden_on(machine, screen, visible, lineages, sets, all_screens))
+  screens.flat_map(screen => hidden_on(machine, screen, indexes, sets, all_screens))
 }
 
 fn hidden_on(
   machine: Str,
   screen: Screen,
-  visible: Visible,
-  lineages: Visible,
+  indexes: Indexes,
   sets: WordSets,
   screens: ProofOnly<[Screen]>,
 ) -> List<Risk> {
-  proved require visible.sums_up(screens) and visible.has_only_rows_of(screens)
+  proved require indexes.jobs.sums_up(screens) and indexes.jobs.has_only_rows_of(screens)
   proved require screens.has(screen) and has_words_of(sets, screens)
   claim reports_hidden(result, machine, screens, screen)
   claim every risk in result { not risk.danger.is_of_look_alikes() }
@@ -319,33 +199,27 @@ fn hidden_on(
 
   if screen.hidden.is_empty() { return [] }
 
-  (context, words) = (FullName.of_folder(screen.folder), folder_words(screen.folder))
-  folder_lineage = Lineage.of_folder(screen.folder)
+  (folder, words) = (FullName.of_folder(screen.folder), folder_words(screen.folder))
+  var around = Surroundings { screen, folder, lineage: Lineage.of_folder(screen.folder) }
   var found = List<Risk>()
-  var untagged: Visible? = none  // Most screens never need it.
   for item in screen.hidden {
     if not item.entry.is_cutting_file() { continue }
-    name = context.below(parse(item.entry.name, false))
+    name = folder.below(parse(item.entry.name, false))
     place = place_of(screen.folder, words, item.entry.name, sets, screens)
-    job_key = name.job_key()
-    reach = visible.reach(:job(job_key), place)
-    older: Text? = match reach {
-      :own_folder => none
-      else => lineages.older_in_lineage(folder_lineage.below(item.entry.name, false), place, reach)
-    }
-
-    (danger, shown) = visible.reconsider(visible.judge(name, place, older), job_key, () => {
-      if untagged is none { untagged = untagged_on(screen, context) }
-      untagged?.older_by_words(context.below(parse_untagged(item.entry.name)))
-    })
+    verdict = indexes.judge(HiddenFile { written: item.entry.name, name, place }, edit around)
+    (danger, paths) = (danger_of(verdict), verdict.paths(join(screen.folder, item.entry.name)))
 
     proof the_latest_are_enough(
-      visible, screens, danger, place, item.entry.name, job_key, name.revision,
+      indexes.jobs,
+      screens,
+      danger,
+      place,
+      item.entry.name,
+      name.job_key(),
+      name.revision,
     )
     prove is_fair(danger, screens, screen.folder, item.entry)
-    path = join(screen.folder, item.entry.name)
-    paths: List<Text> = if shown is some(other) { [other, path] } else { [path] }
-    proof the_near_scopes_are_near(visible, screens, place, item.entry.name)
+    proof the_near_scopes_are_near(indexes.jobs, screens, place, item.entry.name)
     prove danger is not :hidden_spare or are_near(paths, screens)
     found.push(Risk {
       danger,
