@@ -2,7 +2,7 @@
 import ./numbers { digit_bytes }
 import ./revisions { is_letter, separators }
 
-pub const min_date_size = 8      // as in "1.1.2026"
+const min_date_size = 8          // as in "1.1.2026"
 pub const min_timed_digits = 10  // as in "1.1.2026_1030"
 
 pub fn is_year(text: [u8]) -> Bool {
@@ -143,6 +143,16 @@ pub fn find_timed_dates(text: [u8]) -> List<TimedDate> {
 
 pub fn is_date(word: Str) -> Bool {
   date_at(word, 0) == word.size or timed_date_at(word, 0)?.end == word.size
+}
+
+// Whether the word has a date in it, and is long enough to have something else too.
+pub fn may_join_date(word: Str) -> Bool {
+  if word.size <= min_date_size { return false }
+  for at in 0..word.size {
+    if date_at(word, at) is not none { return true }
+  }
+
+  false
 }
 
 // Parts the dates in a word from what they're joined to, as in "4471-2026-11-02".

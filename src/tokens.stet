@@ -2,7 +2,7 @@
 // "stock_-1,5" has three. Whether the last two make one number depends on which token is the
 // pattern number, so each only notes its joint, and names.stet decides.
 import ./dates {
-  TimedDate, date_at, find_timed_dates, is_date, min_date_size, min_timed_digits, split_at_dates,
+  TimedDate, date_at, find_timed_dates, is_date, may_join_date, min_timed_digits, split_at_dates,
 }
 import ./numbers { digit_bytes }
 import ./patterns {
@@ -102,46 +102,47 @@ fn split_around(text: Str, timed: [TimedDate]) -> List<Token> {
   tokens
 }
 
-fn split(text: Str) -> List<Token> {
-  var tokens = List<Token>(), end = 0
-  for word in take with_dates_apart(split_at_boundaries(text)) {
-    start = text.skip(end, separators)
-    end = start + word.size
-    tokens.push(Token { text: word, start })
+fn split(text: Str) -> List<Token> { with_dates_apart(split_at_boundaries(text)) }
+
+fn split_at_boundaries(text: Str) -> List<Token> {
+  var tokens = List<Token>(), start = 0, date_end = 0
+  for at, byte in text.bytes {
+    if at < date_end { continue }  // No token starts inside a date.
+    date_end = at + (date_at(text, at) else 0)
+
+    (word, rest) = (text.bytes[start..at], text.bytes[at..])
+    is_separator = separators.has(byte)
+    is_boundary = if is_separator { not joins(word, rest) } else { starts_word(word, rest) }
+    if not is_boundary { continue }
+    if start < at { tokens.push(Token { text: text[start..at], start }) }
+    start = if is_separator { at + 1 } else { at }
   }
 
+  if start < text.size { tokens.push(Token { text: text[start..], start }) }
   tokens
 }
 
-fn split_at_boundaries(stem: Str) -> List<Text> {
-  var words = List<Text>(), start = 0, date_end = 0
-  for at, byte in stem.bytes {
-    if at < date_end { continue }  // No word starts inside a date.
-    date_end = at + (date_at(stem, at) else 0)
+fn with_dates_apart(take tokens: List<Token>) -> List<Token> {
+  if not tokens.any(token => may_join_date(token.text)) { return tokens }
 
-    (word, rest) = (stem.bytes[start..at], stem.bytes[at..])
-    if separators.has(byte) {
-      if joins(word, rest) { continue }
-      words.push(stem[start..at])
-      start = at + 1
-    } else if starts_word(word, rest) {
-      words.push(stem[start..at])
-      start = at
-    }
-  }
-
-  words.push(stem[start..])
-  words.filter(word => not word.is_empty())
+  has_pattern =
+    tokens.flat_map(token => split_at_dates(token.text)).any(part => may_be_pattern(part))
+  tokens.flat_map(token => {
+    parts = split_at_dates(token.text)
+    if is_date_like_pattern(parts, has_pattern) { [token] } else { token.split_into(parts) }
+  })
 }
 
-fn with_dates_apart(take words: List<Text>) -> List<Text> {
-  if words.all(word => word.size <= min_date_size) { return words }
+// The parts are all of this token but some separators.
+fn Token.split_into(self, take parts: List<Text>) -> List<Token> {
+  var tokens = List<Token>(), end = 0
+  for text in take parts {
+    offset = @text.skip(end, separators)
+    end = offset + text.size
+    tokens.push(Token { text, start: @start + offset })
+  }
 
-  has_pattern = words.flat_map(word => split_at_dates(word)).any(word => may_be_pattern(word))
-  words.flat_map(word => {
-    parts = split_at_dates(word)
-    if is_date_like_pattern(parts, has_pattern) { [word] } else { parts }
-  })
+  tokens
 }
 
 // "P20260301" is a pattern number. With no other beside it, so is "HX-20260301" or "pattern
