@@ -1,20 +1,12 @@
-import ./layouts { lay_out }
-import ./report
-import ./samples { shop_with, tree_of }
-
-const mill = Machine { name: "mill", columns: 12, extensions: ["nc"], max_name_length: 32 }
-const router = Machine { name: "router", columns: 24, max_name_length: 32 }
-
-fn printed(machines: [Machine], paths: [Str], may_split: Bool = false) -> Text {
-  report.layouts(lay_out(shop_with(machines), tree_of(paths), Set(), may_split))
-}
+import ./samples { nc_mill_32, printed, router_32, tree_of }
 
 const nine = "4471_pump_housing_cope_rough_r9.nc"
 
 test "the later revision's tag mustn't leave the front" {
   ten = "A_4471_pump_housing_cope_rough_r10.tap"
-  expect printed([mill, router], [nine, ten]).contains("{ten} -> A_r10_4471_pump_housing_cope.tap")
-  expect printed([mill, router], [nine, ten, "5120.nc"])
+  expect printed([nc_mill_32, router_32], tree_of([nine, ten]))
+    .contains("{ten} -> A_r10_4471_pump_housing_cope.tap")
+  expect printed([nc_mill_32, router_32], tree_of([nine, ten, "5120.nc"]))
     == "./\n  Left as it is, since mill would show {nine}, an old revision.\n\n"
 }
 
@@ -22,7 +14,7 @@ test "it may if that revision shows, or if the machine can't list the old one" {
   ten = "A_4471_pump_housing_cope_rough_r10.nc"
   paths = [nine, ten, "4471_pump_housing_cope_r10.tap", "5120.nc"]
   saw = Machine { name: "saw", columns: 40, extensions: ["tap"] }
-  report_lines = printed([Machine { ..mill, columns: 40 }, saw], paths).lines()
+  report_lines = printed([Machine { ..nc_mill_32, columns: 40 }, saw], tree_of(paths)).lines()
   expect report_lines[1] == "  {nine}: left, since mill would show this old revision"
   expect report_lines[2].starts_with("  {ten} -> 4471_A_")
 }
@@ -30,8 +22,8 @@ test "it may if that revision shows, or if the machine can't list the old one" {
 test "an old revision in a folder that's held back mustn't lose a word that the later one keeps" {
   acme = "acme_pumps_and_valves_of_the_north"
   (old_file, latest) = ("4471_pump_housing_cope_r9.nc", "4471_pump_housing_cope_r10.tap")
-  saw = Machine { ..mill, name: "saw", max_name_length: 24, hide: ["acme*"] }
-  expect printed([mill, saw], ["{acme}/{old_file}", "{acme}/{latest}"]) == """
+  saw = Machine { ..nc_mill_32, name: "saw", max_name_length: 24, hide: ["acme*"] }
+  expect printed([nc_mill_32, saw], tree_of(["{acme}/{old_file}", "{acme}/{latest}"])) == """
     ./
       Left as it is, since mill would show {acme}/{old_file}, an old revision.
 
@@ -45,7 +37,7 @@ test "an old revision in a folder that's held back mustn't lose a word that the 
 test "nor may a folder lose one that the old revision takes from it" {
   folder = "4471_acme_valves_of_the_north_pump"
   old_file = "{folder}/housing_cope_rough_side_left_r9.nc"
-  expect printed([mill], [old_file, "{folder}/4471_pump_r10.tap"])
+  expect printed([nc_mill_32], tree_of([old_file, "{folder}/4471_pump_r10.tap"]))
     .starts_with("./\n  Left as it is, since mill would show {old_file}, an old revision.\n")
 }
 
@@ -53,6 +45,6 @@ test "a split mustn't part an old revision from the later one" {
   old_file = "pump_housing_cope_rough_side_r9.nc"
   names = [old_file, "4471_pump_r10.tap", "205300-0001_cope.nc", "205300-0001_drag.nc"]
   paths = names.map(name => "4471/{name}")
-  expect printed([mill], paths.map(path => path[..]), may_split: true)
+  expect printed([nc_mill_32], tree_of(paths.map(path => path[..])), may_split: true)
     .ends_with("  Couldn't be split, since mill would show {old_file}, an old revision.\n\n")
 }

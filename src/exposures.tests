@@ -1,7 +1,7 @@
-import ./samples { tree_of }
+import ./samples { nc_mill, tree_of }
 import ./tree { split_path }
 
-const mill = Machine { name: "mill", columns: 12, extensions: ["nc"], max_name_length: 20 }
+const nc_mill_20 = Machine { ..nc_mill, max_name_length: 20 }
 
 // Each change is an old path, and the new path from its folder.
 fn exposed(machine: Machine, paths: [Str], renames: [(Str, Str)]) -> Text {
@@ -30,7 +30,7 @@ const long = "acme_pumps_and_valves"
 // Which of these files are outdated once their folder shows.
 fn outdated(names: [Str], folder: Str = long) -> Text {
   paths = names.map(name => "{folder}/{name}")
-  exposed(mill, paths.map(path => path[..]), [(folder, "acme")]).replace(" by /", "")
+  exposed(nc_mill_20, paths.map(path => path[..]), [(folder, "acme")]).replace(" by /", "")
 }
 
 test "a file is outdated unless a file of its job's latest revision shows" {
@@ -81,24 +81,25 @@ test "letters and numbers each have a latest revision" {
 
 test "a file that shows already isn't brought out" {
   paths = ["4471_r9.nc", "4471_r10.tap", "{long}.nc"]
-  expect exposed(mill, paths.map(path => path[..]), [(paths[0], "r9.nc"), (paths[2], "a.nc")]) == ""
+  expect exposed(nc_mill_20, paths.map(path => path[..]), [(paths[0], "r9.nc"), (paths[2], "a.nc")])
+    == ""
 }
 
 test "the cause is the file's own name, or else the innermost folder whose changes matter" {
   (outer, inner) = (long, "{long}/{long}")
   (old_file, latest) = ("{inner}/4471_r9.nc", "{inner}/4471_r10.tap")
-  expect exposed(mill, [old_file, latest], [(inner, "b")]) == ""
-  expect exposed(mill, [old_file, latest], [(outer, "a"), (inner, "b"), (old_file, "c.nc")])
+  expect exposed(nc_mill_20, [old_file, latest], [(inner, "b")]) == ""
+  expect exposed(nc_mill_20, [old_file, latest], [(outer, "a"), (inner, "b"), (old_file, "c.nc")])
     == "4471_r9.nc by {long}/"
 
   dated = "{inner}/4471_r9_2026-11-02.nc"
-  expect exposed(mill, [dated, latest], [(outer, "a"), (inner, "b"), (dated, "c.nc")])
+  expect exposed(nc_mill_20, [dated, latest], [(outer, "a"), (inner, "b"), (dated, "c.nc")])
     == "4471_r9_2026-11-02.nc by its name"
 }
 
 test "a hidden folder's own changes may push its latest revision off" {
   (old_file, latest, other) = ("{long}/4471_r9.nc", "{long}/4471_r10.nc", "{long}/b.nc")
-  machine = Machine { ..mill, max_rows: 2 }
+  machine = Machine { ..nc_mill_20, max_rows: 2 }
   expect exposed(machine, [old_file, latest, other], [(long, "a")]) == ""
   expect exposed(machine, [old_file, latest, other], [(long, "a"), (latest, "c.nc")])
     == "4471_r9.nc by {long}/"
@@ -108,7 +109,7 @@ test "where the order can't be foreseen, any file of an overfull listing may sho
   (old_file, latest) = ("{long}_r9.nc", "{long}_r10.nc")
   (order, max_rows, expected) =
     each((machines.Order.disk, 1, "{old_file} by its name"), (:disk, 2, ""), (:name, 1, ""))
-  machine = Machine { ..mill, order, max_rows }
+  machine = Machine { ..nc_mill_20, order, max_rows }
   expect exposed(machine, [latest, old_file], [(latest, "a.nc"), (old_file, "b.nc")]) == expected
 }
 
@@ -116,7 +117,7 @@ test "a new subfolder that may not show excuses only the files that are in it" {
   (old_file, latest) = ("{long}_r9.nc", "{long}_r10.nc")
   paths: [Str] = [old_file, latest, "y.nc", "z.nc"]
   (by_name, by_time) =
-    (Machine { ..mill, max_rows: 2 }, Machine { ..mill, max_rows: 2, order: :newest })
+    (Machine { ..nc_mill_20, max_rows: 2 }, Machine { ..nc_mill_20, max_rows: 2, order: :newest })
   expect exposed(by_time, paths, [(latest, "a/a.nc"), (old_file, "a/b.nc")]) == ""
   expect exposed(by_name, paths, [(latest, "a/a.nc"), (old_file, "b.nc")]) == ""
   expect exposed(by_time, paths, [(latest, "a/a.nc"), (old_file, "b.nc")])

@@ -1,8 +1,8 @@
 import ./layouts { lay_out }
-import ./samples { shop_tree, shop_with }
+import ./samples { nc_mill, shop_tree, shop_with }
 
 // It lists .pdf, but not .txt.
-const mill = Machine { name: "mill", columns: 12, extensions: ["nc", "pdf"] }
+const pdf_mill = Machine { ..nc_mill, extensions: ["nc", "pdf"] }
 
 // The sheets that are left. All other changes have to be those that are made without sheets.
 fn left(machines: [Machine], paths: [Text]) -> List<Text> {
@@ -32,31 +32,31 @@ const pair: List<Text> = ["warm_housing_cope", "warm_housing_drag"]
 test "just enough sheets are left to keep a cutting file on its screen, the last ones first" {
   (max_rows, stems) = each((3, pair[..]), (4, pair[1..]), (5, pair[..0]))
   paths = with_ends(pair, ["nc", "pdf", "txt"]) + ["sprue.nc"]
-  expect left([Machine { ..mill, max_rows }], paths) == with_ends(stems, ["pdf"])
+  expect left([Machine { ..pdf_mill, max_rows }], paths) == with_ends(stems, ["pdf"])
 }
 
 test "sheets may push off what isn't a cutting file, or a folder that shows none" {
   paths = with_ends(pair, ["nc", "pdf"]) + [each("sprue.pdf", "sprue/a.tap")]
-  expect left([Machine { ..mill, max_rows: 3, folders_first: false }], paths) == []
+  expect left([Machine { ..pdf_mill, max_rows: 3, folders_first: false }], paths) == []
 }
 
 test "sheets mustn't push off a folder that shows a cutting file" {
   paths = with_ends(pair, ["nc", "pdf"]) + ["sprue/a.nc"]
-  expect left([Machine { ..mill, max_rows: 4, folders_first: false }], paths)
+  expect left([Machine { ..pdf_mill, max_rows: 4, folders_first: false }], paths)
     == ["warm_housing_drag.pdf"]
 }
 
 test "every machine's screen counts, unless it hides the folder" {
   paths = (with_ends(pair, ["nc", "pdf"]) + ["sprue.nc"]).map(name => "bay/{name}")
-  lathe = Machine { ..mill, name: "lathe", max_rows: 4 }
-  expect left([mill, lathe], paths) == ["bay/warm_housing_drag.pdf"]
-  expect left([mill, Machine { ..lathe, hide: ["bay"] }], paths) == []
+  lathe = Machine { ..pdf_mill, name: "lathe", max_rows: 4 }
+  expect left([pdf_mill, lathe], paths) == ["bay/warm_housing_drag.pdf"]
+  expect left([pdf_mill, Machine { ..lathe, hide: ["bay"] }], paths) == []
 }
 
 test "where the order can't be foreseen, a shorter name mustn't overfill the screen" {
   paths = with_ends(pair.map(stem => "{stem}_rough"), ["nc", "pdf"]) + ["sprue/a.nc"]
   (max_rows, count) = each((3, 2), (4, 1), (5, 0))
-  expect left([Machine { ..mill, max_name_length: 21, order: :disk, max_rows }], paths).size
+  expect left([Machine { ..pdf_mill, max_name_length: 21, order: :disk, max_rows }], paths).size
     == count
 }
 
@@ -76,13 +76,13 @@ test "sheets may make room for a hidden file, but not for an old revision" {
     (2, "b_r10.tap", early_pair[..]),
     (1, "b_r10.tap", early_pair[1..]),
   )
-  expect left([saw, Machine { ..mill, max_rows }], with_early_sheets(["b_r9.nc", latest]))
+  expect left([saw, Machine { ..pdf_mill, max_rows }], with_early_sheets(["b_r9.nc", latest]))
     == with_ends(stems, ["pdf"])
 }
 
 test "nor for a folder that has one, whose own sheets still follow" {
   inner = with_ends(pair, ["tap", "pdf"]) + ["5120_r9.nc", "5120_r10.tap"]
-  machine = Machine { ..mill, max_rows: 1, folders_first: false }
+  machine = Machine { ..pdf_mill, max_rows: 1, folders_first: false }
   expect left([saw, machine], with_early_sheets(inner.map(name => "b/{name}")))
     == ["a_wide_housing_drag.pdf"]
 }
@@ -90,6 +90,6 @@ test "nor for a folder that has one, whose own sheets still follow" {
 test "sheets mustn't push off the latest revision, if an old one comes on, but may push off others" {
   names = with_ends(pair, ["tap", "pdf"]) + ["5120_r9.nc", "rev10_5120.nc", "sprue.nc"]
   paths = names.map(name => "acme_pumps_and_valves_limited/{name}")
-  expect left([saw, Machine { ..mill, max_rows: 3, max_name_length: 24 }], paths)
+  expect left([saw, Machine { ..pdf_mill, max_rows: 3, max_name_length: 24 }], paths)
     == ["acme_pumps_and_valves_limited/warm_housing_drag.pdf"]
 }

@@ -12,7 +12,7 @@ import ./model_names { Stem }
 import ./model_shops { Picker, Shop, Steps, machines_for }
 import ./renamer { Undone, carry_out, undo }
 import ./report
-import ./samples { shop_with }
+import ./samples { pick, shop_with }
 import ./screens { screens_of }
 import ./tree { join, split_path }
 
@@ -93,8 +93,6 @@ const crowded_jobs: List<Text> = [
   "5120", "4088_pump_housing_cope_rough", "4088_pump_housing_drag", "104471-0001_cope",
   "104471-0001_drag", "spindle_warmup",
 ]
-
-fn pick<T: Copy>(edit rng: random.Rng, choices: [T]) -> T { choices[rng.below(choices.size)] }
 
 fn draw_cuts(edit rng: random.Rng, jobs: [Text] = crowded_jobs) -> List<Cut> {
   folders = List.filled_by(2, _ => pick(edit rng, long_folders))

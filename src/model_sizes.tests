@@ -1,10 +1,8 @@
 // Checks that new names still say what their files cut. Each name is known by how it was made.
 import random
 import ./machines { Machine }
-import ./samples { advice_for, file, tree_of }
+import ./samples { advice_for, file, pick, tree_of }
 import ./survey { find_risks }
-
-fn pick<T: Copy>(edit rng: random.Rng, choices: [T]) -> T { choices[rng.below(choices.size)] }
 
 const labels: List<Text> = ["op", "ball", "depth", "stockallowance"]
 const numbers: List<Text> = ["1", "6", "10", "12mm", "+2", "6_10"]

@@ -216,11 +216,11 @@ fn cut_rows(machines: [Machine], jobs: Tree) -> List<Text> {
 }
 
 test "a cut revision is one risk, on the machines that list its row with no look-alike" {
-  mill = Machine { name: "mill", columns: 7, extensions: ["nc"] }
+  narrow = Machine { name: "mill", columns: 7, extensions: ["nc"] }
   machines = [
-    mill,
-    Machine { ..mill, name: "lathe", extensions: none },
-    Machine { ..mill, name: "saw", max_rows: 1 },
+    narrow,
+    Machine { ..narrow, name: "lathe", extensions: none },
+    Machine { ..narrow, name: "saw", max_rows: 1 },
   ]
 
   expect cut_rows(machines, tree_of(["4471_r10.nc", "4471_r11.tap", "4471_r12/a.nc"]))
