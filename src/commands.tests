@@ -1,52 +1,17 @@
 // These tests run `apply` and `undo` on a simulated machine.
 import file_details
 import io
+import json
 import sim
-import system { FileTime }
 import server/scenarios {
   CommandResult, check_concurrent, main_host, read_file, run_command, write_file,
 }
-import ./main
-
-const mill = `{"name": "mill", "columns": 12, "upper_case": true, "extensions": ["nc"]}`
-
-fn with_jobs(files: [Text], machine: Str = mill, scene: fn()) {
-  scenarios.run(main.main, autostart: false, () => {
-    write_file("shop.json", `{"cutting_extensions": ["nc", "tap"], "machines": [` + machine + "]}")
-    for at, name in files { write_file("jobs/{name}", "G1 X{at}\n") }
-    scene()
-  })
+import ./commands/scenes {
+  acme, apply, contents, describe, on_disk, refusal, set_old_times, stats_below, survey,
+  times_by_inode, undo, with_jobs,
 }
-
-fn on_disk<R>(work: fn() -> R fails io.Error) -> R {
-  main_host().run_function(() => work() catch e { panic("the test's own call failed: {e}") })
-}
-
-fn stats_below(top: Path) -> Map<Text, io.Stat> {
-  Map.of(on_disk(() => io.walk(top, _ => true)), entry => (entry.name, entry.stat))
-}
-
-// Each path in the tree, with a file's contents.
-fn contents() -> Map<Text, Text?> {
-  Map.of_pairs(stats_below("jobs").map((path, stat) => {
-    (
-      path,
-      if stat.kind is :file {
-        some(on_disk(() => io.Folder.open_to_read("jobs").read_text(path)))
-      } else {
-        none
-      },
-    )
-  }))
-}
-
-const apply = "apply shop.json jobs names.journal"
-const undo = "undo jobs names.journal"
-
-const acme: List<Text> = [
-  "customer_acme_pumps/4471_housing_cope_r1.nc", "customer_acme_pumps/4471_housing_drag_r1.nc",
-  "customer_acme_valves/5120_r1.nc",
-]
+import ./machines { Machine, Shop }
+import ./samples { caps_mill, nc_mill, nc_mill_32, router_32, shop_with }
 
 const acme_changes = """
   ./
@@ -82,19 +47,6 @@ test "apply gives files and folders the suggested names" with scenarios {
   })
 }
 
-fn set_old_times() {
-  on_disk(() => {
-    root = io.Folder.open_to_edit("jobs")
-    for at, entry in root.walk("", _ => true) {
-      file_details.set_metadata(root, entry.name, modified: FileTime.from_seconds(at, 7))
-    }
-  })
-}
-
-fn times_by_inode() -> Map<Int, FileTime> {
-  Map.of(stats_below("jobs").values(), stat => (stat.inode, stat.modified))
-}
-
 test "files and subfolders keep their times" with scenarios {
   with_jobs(acme, scene: () => {
     set_old_times()
@@ -111,10 +63,6 @@ test "with nothing to rename, there's no journal" with scenarios {
     expect run_command(apply) == CommandResult { stdout: "Renamed 0\n" }
     expect read_file("names.journal") is none
   })
-}
-
-fn refusal(message: Str) -> CommandResult {
-  CommandResult { exit_code: 2, stderr: "smallscreen: {message}\n" }
 }
 
 test "a journal must be new, outside the tree, and possible to write" with scenarios {
@@ -197,7 +145,7 @@ test "a folder whose changes would hide a file is left, and the rest go ahead" w
     "pumps/4471_housing_cope_r1.nc", "pumps/4471_housing_drag_r1.nc", "pumps/4471_sprue_r1.nc",
     "valves/5120_bonnets_cope_r2.nc", "valves/5120_bonnets_drag_r2.nc",
   ]
-  with_jobs(files, mill.replace("12", `12, "max_rows": 2`), () => {
+  with_jobs(files, [Machine { ..caps_mill, max_rows: 2 }], () => {
     expect run_command(apply) == CommandResult { exit_code: 1, stdout: expected }
     expect files.map(path => contents().has(path)) == [true, true, true, false, false]
   })
@@ -286,7 +234,7 @@ test "an unusable journal is named, and nothing changes" with scenarios {
     whole = read_file("names.journal") else panic("apply wrote a journal")
     damaged: List<Text> = [
       "",
-      mill,
+      read_file("shop.json") else panic("the scene has a description"),
       whole[..whole.size / 2],
       whole.replace("4471_housing_drag_r1.nc", "../../escaped.nc"),
       whole.replace(`"folder": "customer_acme_pumps"`, `"folder": ".."`),
@@ -351,7 +299,7 @@ const mixed: List<Text> = ["205300-0001_cope.nc", "205300-0001_drag.nc", "6000.n
 test "a folder may take the name of a file that moves out" with scenarios {
   others: List<Text> = ["7000_housing_a/x.nc", "7000_housing_lh/x.nc", "7000_lh_housing"]
   with_jobs(mixed + others, scene: () => {
-    write_file("shop.json", `{"cutting_extensions": ["nc", ""], "machines": [` + mill + "]}")
+    describe(Shop { cutting_extensions: ["nc", ""], machines: [caps_mill] })
     before = contents()
     outcome = run_command("{apply} --split")
     expect outcome.exit_code == 0
@@ -460,8 +408,6 @@ test "two runs on one tree take turns" with scenarios {
   })
 }
 
-fn mill_with(setting: Str) -> Text { mill.replace("12", "12, {setting}") }
-
 test "an old revision keeps a name that's too long, unless the latest would show" with scenarios {
   expected = """
     acme/
@@ -487,7 +433,7 @@ test "an old revision keeps a name that's too long, unless the latest would show
     "cole/7000_housing_drag_r1.nc", "cole/7000_housing_cope_r2.tap",
     "bay/5120_gate_bonnet_cope_rough_r10.tap",
   ]
-  with_jobs(files, mill_with(`"max_name_length": 32`), () => {
+  with_jobs(files, [Machine { ..caps_mill, max_name_length: 32 }], () => {
     before = contents()
     expect run_command("{apply} --dry-run")
       == CommandResult { exit_code: 1, stdout: expected.replace("Renamed", "Would rename") }
@@ -515,7 +461,7 @@ test "in a split, an old revision that keeps its name still moves" with scenario
     "acme/104471-0001_housing_cope_r1.nc", "acme/104471-0001_housing_drag_r1.nc",
     "acme/4088_pump_housing_cope_rough_r9.nc", "acme/4088_pump_housing_cope_rough_r10.tap",
   ]
-  with_jobs(files, mill_with(`"max_name_length": 32`), () => {
+  with_jobs(files, [Machine { ..caps_mill, max_name_length: 32 }], () => {
     expect run_command("{apply} --split") == CommandResult { exit_code: 1, stdout: expected }
   })
 }
@@ -535,7 +481,7 @@ test "a split mustn't bring an old revision within the last row" with scenarios 
     "acme/104471-0001_housing_cope_r1.nc", "acme/104471-0001_housing_drag_r1.nc", "acme/5120_r9.nc",
     "acme/5120_r10.tap",
   ]
-  with_jobs(files, mill_with(`"max_rows": 2`), () => {
+  with_jobs(files, [Machine { ..caps_mill, max_rows: 2 }], () => {
     expect run_command("{apply} --split --dry-run")
       == CommandResult { exit_code: 1, stdout: expected }
   })
@@ -551,25 +497,29 @@ test "a folder's shorter name mustn't bring out an old revision" with scenarios 
     """
 
   files = ["5120_r9.nc", "5120_r10.tap"].map(name => "acme_pumps_and_valves_limited/{name}")
-  with_jobs(files, mill_with(`"max_name_length": 24`), () => {
+  with_jobs(files, [Machine { ..caps_mill, max_name_length: 24 }], () => {
     expect run_command(apply) == CommandResult { exit_code: 1, stdout: expected }
     expect read_file("names.journal") is none
   })
 }
 
-fn describe_sheets(extensions: Str = `"pdf", "txt"`, machine: Str = mill) {
-  lists = `"cutting_extensions": ["nc", "tap"], "sheet_extensions": [` + extensions + "]"
-  write_file("shop.json", "\{{lists}, \"machines\": [{machine}]}")
+fn describe_sheets(machines: [Machine] = [caps_mill]) {
+  describe(shop_with(machines, ["pdf", "txt"]))
+}
+
+// A Shop can't be made with extensions that it refuses, so this edits the description.
+fn describe_bad_sheets(extensions: Str) {
+  write_file("shop.json", json.encode(shop_with([caps_mill], ["pdf"])).replace(`"pdf"`, extensions))
 }
 
 test "an extension can't be both a sheet's and a cutting file's, or have a dot" with scenarios {
   with_jobs(acme, scene: () => {
     before = contents()
-    describe_sheets(`"pdf", "TAP"`)
+    describe_bad_sheets(`"pdf", "TAP"`)
     expect run_command(apply)
       == refusal("shop.json: an extension is in both cutting_extensions and sheet_extensions")
 
-    describe_sheets(`".pdf"`)
+    describe_bad_sheets(`".pdf"`)
     outcome = run_command(apply)
     expect outcome.exit_code == 2 and outcome.stderr.contains("sheet_extensions")
     expect contents() == before
@@ -687,7 +637,7 @@ test "a sheet stays, with no line, if its cutting file does" with scenarios {
     "acme/4088_pump_housing_drag_rough_r9.pdf",
   ]
   with_jobs(files, scene: () => {
-    describe_sheets(machine: mill_with(`"max_name_length": 32`))
+    describe_sheets([Machine { ..caps_mill, max_name_length: 32 }])
     expect run_command(apply) == CommandResult { exit_code: 1, stdout: expected }
   })
 }
@@ -700,8 +650,6 @@ test "undo restores sheets too, wherever apply or an earlier undo was killed" wi
     expect contents() == before
   })
 }
-
-const short_mill = `{"name": "mill", "columns": 12, "extensions": ["nc"], "max_name_length": 32}`
 
 test "a number keeps its label, and names that differ only in order keep their words"
     with scenarios {
@@ -728,7 +676,7 @@ test "a number keeps its label, and names that differ only in order keep their w
     "cole/6000_pump_housing_no_core_with_riser_r1.nc",
     "cole/6000_pump_housing_with_core_no_riser_r1.nc",
   ]
-  with_jobs(files, short_mill, () => {
+  with_jobs(files, [nc_mill_32], () => {
     expect run_command(apply) == CommandResult { exit_code: 1, stdout: expected }
   })
 }
@@ -756,7 +704,7 @@ test "a size keeps its sign, its point and its comma" with scenarios {
     "bay/5120_housing_ball_.25in_r1.nc", "bay/5120_housing_ball_.5in_r1.nc",
     "cole/6000_housing_ball_1,5mm_r1.nc", "cole/6000_housing_ball_2,5mm_r1.nc",
   ]
-  with_jobs(files, short_mill, () => {
+  with_jobs(files, [nc_mill_32], () => {
     expect run_command(apply) == CommandResult { stdout: expected }
   })
 }
@@ -772,17 +720,15 @@ test "a hidden -0.5 is no spare of 0.5" with scenarios {
     """
 
   files: List<Text> = ["acme/4471_housing_stock_-0.5_r1.tap", "acme/4471_housing_stock_0.5_r1.nc"]
-  with_jobs(files, short_mill, () => {
-    expect run_command("survey shop.json jobs") == CommandResult { exit_code: 1, stdout: expected }
+  with_jobs(files, [nc_mill_32], () => {
+    expect run_command(survey) == CommandResult { exit_code: 1, stdout: expected }
   })
 }
-
-const short_router = `{"name": "router", "columns": 24, "max_name_length": 32}`
 
 test "a second apply leaves the old revision that the first held back" with scenarios {
   (nine, ten) = ("4471_pump_housing_cope_rough_r9.nc", "4471_pump_housing_cope_rough_r10.tap")
   left = "  {nine}: left, since mill would show this old revision\n"
-  with_jobs([nine, ten], "{short_mill}, {short_router}", () => {
+  with_jobs([nine, ten], [nc_mill_32, router_32], () => {
     expect run_command(apply) == CommandResult {
       exit_code: 1,
       stdout: "./\n  {ten} -> r10_4471_pump_housing_cope.tap\n{left}\nRenamed 1\n",
@@ -813,7 +759,7 @@ test "a later revision with fewer words counts, and one with another word doesn'
     "bay/pump_housing_cope_rough_cut_r9.nc", "bay/r10_pump_housing_cope_rough.tap",
     "cole/6000_pump_housing_drag_rough_r9.nc", "cole/r10_6000_pump_housing_cope.tap",
   ]
-  with_jobs(files, "{short_mill}, {short_router}", () => {
+  with_jobs(files, [nc_mill_32, router_32], () => {
     expect run_command(apply) == CommandResult { exit_code: 1, stdout: expected }
   })
 }
@@ -841,12 +787,12 @@ test "a revision in capitals is read, and kept" with scenarios {
     "cole/5120_PUMP_HOUSING_COPE_ROUGH_REVZ.NC", "cole/5120_PUMP_HOUSING_COPE_ROUGH_REVAA.TAP",
     "dale/6000_PUMP_HOUSING_COPE_ROUGH_REVIII.NC",
   ]
-  with_jobs(files, short_mill, () => {
+  with_jobs(files, [nc_mill_32], () => {
     expect run_command(apply) == CommandResult { exit_code: 1, stdout: expected }
   })
 }
 
-const plain_router = `{"name": "router", "columns": 12}`
+const plain_router = Machine { name: "router", columns: 12 }
 
 test "a file that looks only like its own sheet keeps its name, and the survey says what to do"
     with scenarios {
@@ -885,21 +831,21 @@ test "a file that looks only like its own sheet keeps its name, and the survey s
 
   stems = ["acme/cope_4471_r1_housing", "bay/5120_housing_cope_r1", "bay/5120_housing_drag_r1"]
   with_jobs(stems.map(stem => "{stem}.nc") + stems.map(stem => "{stem}.pdf"), scene: () => {
-    describe_sheets(`"pdf"`, plain_router)
+    describe(shop_with([plain_router], ["pdf"]))
     expect run_command(apply) == CommandResult { stdout: changes }
     expect run_command("apply shop.json jobs again.journal")
       == CommandResult { stdout: "Renamed 0\n" }
-    expect run_command("survey shop.json jobs") == CommandResult { exit_code: 1, stdout: risks }
+    expect run_command(survey) == CommandResult { exit_code: 1, stdout: risks }
   })
 }
 
 test "each machine that lists a file and its own sheet alike gets a line, before the names"
     with scenarios {
   machines = [
-    plain_router.replace("router", "saw"),
-    mill,
-    plain_router.replace("router", "wide").replace("12", "24"),
-    plain_router.replace("router", "short").replace("12", `12, "max_rows": 3`),
+    Machine { ..plain_router, name: "saw" },
+    caps_mill,
+    Machine { ..plain_router, name: "wide", columns: 24 },
+    Machine { ..plain_router, name: "short", max_rows: 3 },
     plain_router,
   ]
   advice = """
@@ -916,14 +862,12 @@ test "each machine that lists a file and its own sheet alike gets a line, before
     "spindle_warmup.pdf",
   ]
   with_jobs(files, scene: () => {
-    describe_sheets(machine: machines.join(", "))
-    printed = run_command("survey shop.json jobs").stdout
+    describe_sheets(machines)
+    printed = run_command(survey).stdout
     expect printed.contains("|\n{advice}") and printed.count("Have ") == 2
     expect not printed.contains("warmup.nc ->")
   })
 }
-
-const plain_mill = `{"name": "mill", "columns": 12, "extensions": ["nc"]}`
 
 test "names that differ only in what a screen can't draw look alike" with scenarios {
   expected = """
@@ -952,10 +896,10 @@ test "names that differ only in what a screen can't draw look alike" with scenar
     """
 
   files: List<Text> = ["acme/5120_bonnet_r2.nc", "bay/4471_gehäuse.nc", "bay/4471_gehöuse.nc"]
-  machine = plain_mill.replace("12", `12, "ascii_only": true, "extension_style": "dropped"`)
-  with_jobs(files, machine, () => {
+  machine = Machine { ..nc_mill, ascii_only: true, extension_style: :dropped }
+  with_jobs(files, [machine], () => {
     write_file("jobs/acme/5120_bonnet_r2_copy.nc", "G1 X0\n")
-    expect run_command("survey shop.json jobs") == CommandResult { exit_code: 1, stdout: expected }
+    expect run_command(survey) == CommandResult { exit_code: 1, stdout: expected }
   })
 }
 
@@ -976,9 +920,9 @@ test "look-alike folders are identical if the files below them are" with scenari
 
     """
 
-  with_jobs(["customer_acme_pumps/5120_r1.nc"], plain_mill, () => {
+  with_jobs(["customer_acme_pumps/5120_r1.nc"], [nc_mill], () => {
     write_file("jobs/customer_acme_spare/5120_r1.nc", "G1 X0\n")
-    expect run_command("survey shop.json jobs") == CommandResult { exit_code: 1, stdout: expected }
+    expect run_command(survey) == CommandResult { exit_code: 1, stdout: expected }
   })
 }
 
@@ -1006,8 +950,8 @@ test "a look-alike that's past the last row gets a name too" with scenarios {
     """
 
   files = ["cope", "drag", "side"].map(part => "4471_housing_{part}_r1.nc")
-  with_jobs(files, plain_mill.replace("12", `12, "max_rows": 2`), () => {
-    expect run_command("survey shop.json jobs") == CommandResult { exit_code: 1, stdout: expected }
+  with_jobs(files, [Machine { ..nc_mill, max_rows: 2 }], () => {
+    expect run_command(survey) == CommandResult { exit_code: 1, stdout: expected }
   })
 }
 
@@ -1015,15 +959,15 @@ test "a file that's neither listed nor for cutting is no risk" with scenarios {
   files: List<Text> = [
     "cope_4471_r1_housing.nc", "drag_4471_r1_housing.nc", "cope_4471_r1_housing.pdf",
   ]
-  with_jobs(files, plain_mill, () => {
-    expect run_command("survey shop.json jobs") == CommandResult { stdout: "No risks found\n" }
+  with_jobs(files, [nc_mill], () => {
+    expect run_command(survey) == CommandResult { stdout: "No risks found\n" }
   })
 }
 
 test "a folder is left if its new names would conceal that a held file is outdated" with scenarios {
   nine = "4471_pump_housing_cope_rough_r9.nc"
   files: List<Text> = [nine, "A_4471_pump_housing_cope_rough_r10.tap", "5120.nc"]
-  with_jobs(files, "{short_mill}, {short_router}", () => {
+  with_jobs(files, [nc_mill_32, router_32], () => {
     expect run_command(apply) == CommandResult {
       exit_code: 1,
       stdout: "./\n  Left as it is, since mill would show {nine}, an old revision.\n\nRenamed 0\n",
@@ -1042,7 +986,7 @@ test "a shortened name doesn't look like the old name of its own sheet" with sce
     """
 
   with_jobs(["4471_r1_pump_housing_cope.nc", "4471_r1_pump_housing_cope.pdf"], scene: () => {
-    describe_sheets(`"pdf"`, plain_router.replace("12", `12, "max_name_length": 24`))
+    describe(shop_with([Machine { ..plain_router, max_name_length: 24 }], ["pdf"]))
     expect run_command(apply) == CommandResult { stdout: expected }
   })
 }

@@ -59,6 +59,29 @@ test "a machine needs only a name and a width" {
   expect shop_of(`{"name": "mill", "columns": 8}`).machines == [mill]
 }
 
+test "each setting is read by the name that README.md gives it" {
+  settings = [
+    `"name": "mill", "columns": 8, "cut_mark": "~", "extension_style": "dropped"`,
+    `"upper_case": true, "ascii_only": true, "extensions": ["nc"], "hide": [".*"]`,
+    `"max_name_length": 32, "max_file_bytes": 20, "max_rows": 3`,
+    `"order": "natural", "folders_first": false`,
+  ]
+  expect shop_of("\{{settings.join(", ")}}").machines[0] == Machine {
+    ..mill,
+    cut_mark: "~",
+    extension_style: :dropped,
+    upper_case: true,
+    ascii_only: true,
+    extensions: ["nc"],
+    hide: [".*"],
+    max_name_length: 32,
+    max_file_bytes: 20,
+    max_rows: 3,
+    order: :natural,
+    folders_first: false,
+  }
+}
+
 test "a description that makes no sense is refused" {
   machines = each(
     "",

@@ -1,16 +1,8 @@
 // These tests run the real main on a simulated machine.
 import server/scenarios { CommandResult, main_host, run_command, write_file }
-
-const shop: [u8] = embed "../example/machines.json"
-
-fn with_shop(scene: fn()) {
-  scenarios.run(main, autostart: false, files: [("shop.json", shop)], () => {
-    write_file("jobs/pumps/P4471_housing_cope_rev8.nc", "X8")
-    write_file("jobs/pumps/P4471_housing_cope_rev9.nc", "X9")
-    write_file("jobs/pumps/P4471_housing_cope_rev10.tap", "X10")
-    scene()
-  })
-}
+import ./commands/scenes { expect_report, refusal, survey, with_example_shop, with_jobs }
+import ./machines { Machine }
+import ./samples { caps_mill, nc_mill }
 
 test "show draws one machine's screens" with scenarios {
   expected = """
@@ -26,18 +18,14 @@ test "show draws one machine's screens" with scenarios {
 
     """
 
-  with_shop(() => {
+  with_example_shop(() => {
     expect run_command("show shop.json jobs --machine mill") == CommandResult { stdout: expected }
     expect run_command("show shop.json jobs").stdout.contains("== router ==")
   })
 }
 
-fn refusal(message: Str) -> CommandResult {
-  CommandResult { exit_code: 2, stderr: "smallscreen: {message}\n" }
-}
-
 test "bad input is refused with its cause" with scenarios {
-  with_shop(() => {
+  with_example_shop(() => {
     write_file("bad.json", `{"cutting_extensions": ["nc"], "machines": []}`)
     expect run_command("show bad.json jobs") == refusal("bad.json: describe at least one machine")
     expect run_command("show none.json jobs") == refusal("none.json: no such file or folder")
@@ -48,7 +36,7 @@ test "bad input is refused with its cause" with scenarios {
 }
 
 test "a tree with no risks exits with 0" with scenarios {
-  with_shop(() => {
+  with_example_shop(() => {
     write_file("tidy/4471_cope.nc", "X1")
     expect run_command("survey shop.json tidy") == CommandResult { stdout: "No risks found\n" }
   })
@@ -79,7 +67,7 @@ test "one different byte outranks identical look-alikes on more machines" with s
 
     """
 
-  with_shop(() => {
+  with_example_shop(() => {
     write_file("alike/4471_pump_housing.nc", "X1")
     write_file("alike/4471_pump_housing (1).nc", "X1")
     write_file("alike/valve_bodies_new/cope.nc", "X1")
@@ -89,9 +77,9 @@ test "one different byte outranks identical look-alikes on more machines" with s
 }
 
 test "an old revision tops the ranking, and a crowded folder gets a warning" with scenarios {
-  with_shop(() => {
+  with_example_shop(() => {
     for name in ["x.nc", "y.nc"] { write_file("jobs/pumps/{name}", "") }
-    printed = run_command("survey shop.json jobs").stdout
+    printed = run_command(survey).stdout
     expect printed.contains("""
       1. An old revision shows, and a later one is hidden
            pumps/P4471_housing_cope_rev9.nc
@@ -104,25 +92,13 @@ test "an old revision tops the ranking, and a crowded folder gets a warning" wit
 }
 
 test "files that can't be read are named, and aren't called identical" with scenarios {
-  with_shop(() => {
+  with_example_shop(() => {
     for name in ["a", "b"] { write_file("locked/4471_impeller_{name}.nc", "X1") }
     main_host().edit_disk(fake => fake.denied = ["locked/4471_impeller_b.nc"])
     outcome = run_command("survey shop.json locked")
     expect outcome.exit_code == 3
     expect outcome.stdout.contains("1. Rows look alike, and their contents couldn't be compared")
     expect outcome.stdout.ends_with("Not surveyed\n\n  4471_impeller_b.nc: access is denied\n")
-  })
-}
-
-const narrow_mill = `{"name": "mill", "columns": 12, "upper_case": true, "extensions": ["nc"]}`
-
-// Surveys one folder, whose files all differ, on one machine.
-fn expect_report(machine: Str, files: [Str], expected: Str) {
-  description = `{"cutting_extensions": ["nc", "tap"], "machines": [` + machine + "]}"
-  scenarios.run(main, autostart: false, () => {
-    write_file("shop.json", description)
-    for at, name in files { write_file("jobs/{name}", "G1 X{at}\n") }
-    expect run_command("survey shop.json jobs") == CommandResult { exit_code: 1, stdout: expected }
   })
 }
 
@@ -156,7 +132,7 @@ test "a revision that's cut short ranks below look-alikes, and gets a name" with
     "4471_cope_r10.nc", "4480_cap_r10.nc", "5120_bonnet_cope_r2.nc", "5120_bonnet_drag_r2.nc",
     "5300_wedge_r1.tap",
   ]
-  expect_report(narrow_mill, files, expected)
+  expect_report(caps_mill, files, expected)
 }
 
 test "dates don't conceal an old revision" with scenarios {
@@ -171,7 +147,7 @@ test "dates don't conceal an old revision" with scenarios {
     """
 
   files = ["4471_cope_r9_2026-11-02.nc", "4471_cope_r10_2026-12-14.tap", "4471_r10_drag.nc"]
-  expect_report(narrow_mill, files, expected)
+  expect_report(caps_mill, files, expected)
 }
 
 test "the same revision with another date may be older" with scenarios {
@@ -186,7 +162,7 @@ test "the same revision with another date may be older" with scenarios {
     """
 
   files = ["4471_cope_r9_2026-11-02.nc", "4471_cope_r9_2026-12-14.tap"]
-  expect_report(narrow_mill, files, expected)
+  expect_report(caps_mill, files, expected)
 }
 
 test "cope and drag lead, though each looks only like its own revisions" with scenarios {
@@ -217,7 +193,7 @@ test "cope and drag lead, though each looks only like its own revisions" with sc
     "4000_valve_cope_r8.nc", "4000_valve_cope_r9.nc", "4000_valve_drag_r8.nc",
     "4000_valve_drag_r9.nc",
   ]
-  expect_report(narrow_mill, files, expected)
+  expect_report(caps_mill, files, expected)
 }
 
 test "the revision leads in all of a pattern's names, if the words would hide it" with scenarios {
@@ -257,7 +233,7 @@ test "the revision leads in all of a pattern's names, if the words would hide it
     "4000_valve_cope_rough_r9.nc", "4000_valve_drag_finish_r8.nc", "4000_valve_drag_finish_r9.nc",
     "4000_valve_drag_rough_r8.nc", "4000_valve_drag_rough_r9.nc",
   ]
-  expect_report(narrow_mill, files, expected)
+  expect_report(caps_mill, files, expected)
 }
 
 test "a long name loses shared words, and keeps cope or drag" with scenarios {
@@ -281,7 +257,7 @@ test "a long name loses shared words, and keeps cope or drag" with scenarios {
     """
 
   files = ["4001_pump_housing_cope_r4.nc", "4001_pump_housing_drag_r4.nc"]
-  expect_report(`{"name": "mill", "columns": 40, "max_name_length": 24}`, files, expected)
+  expect_report(Machine { name: "mill", columns: 40, max_name_length: 24 }, files, expected)
 }
 
 test "no name is found if cope or drag doesn't fit" with scenarios {
@@ -305,7 +281,7 @@ test "no name is found if cope or drag doesn't fit" with scenarios {
     """
 
   files = ["4001_pump_housing_cope_r4.nc", "4001_pump_housing_drag_r4.nc"]
-  expect_report(`{"name": "mill", "columns": 40, "max_name_length": 12}`, files, expected)
+  expect_report(Machine { name: "mill", columns: 40, max_name_length: 12 }, files, expected)
 }
 
 test "revision ten leads if revision nine is in the folder" with scenarios {
@@ -324,7 +300,7 @@ test "revision ten leads if revision nine is in the folder" with scenarios {
     """
 
   files = ["4471_cope_r9.nc", "4471_cope_r10.nc"]
-  expect_report(narrow_mill, files, expected)
+  expect_report(caps_mill, files, expected)
 }
 
 test "in a folder of three patterns, each name starts with its pattern number" with scenarios {
@@ -376,7 +352,7 @@ test "in a folder of three patterns, each name starts with its pattern number" w
     "P4472_housing_drag_r1.nc", "P4472_housing_drag_r2.nc", "P4473_housing_cope_r1.nc",
     "P4473_housing_cope_r2.nc", "P4473_housing_drag_r1.nc", "P4473_housing_drag_r2.nc",
   ]
-  expect_report(narrow_mill, files, expected)
+  expect_report(caps_mill, files, expected)
 }
 
 test "one pattern's core box doesn't read as a later revision of another's" with scenarios {
@@ -416,7 +392,7 @@ test "one pattern's core box doesn't read as a later revision of another's" with
     "4471_housing_corebox_r4.nc", "4472_housing_cope_r5.nc", "4472_housing_cope_r6.nc",
     "4472_housing_corebox_r5.nc", "4472_housing_corebox_r6.nc",
   ]
-  expect_report(narrow_mill, files, expected)
+  expect_report(caps_mill, files, expected)
 }
 
 test "a hidden cutting file mixes a folder, and a drawing or a warm-up doesn't" with scenarios {
@@ -469,7 +445,7 @@ test "a hidden cutting file mixes a folder, and a drawing or a warm-up doesn't" 
     "bay/4100_valve_cope_r9.nc", "bay/4100_valve_drag_r8.nc", "bay/4100_valve_drag_r9.nc",
     "bay/warmup.nc", "bay/5400_drawing.pdf",
   ]
-  expect_report(narrow_mill, files, expected)
+  expect_report(caps_mill, files, expected)
 }
 
 test "a tag may go before the pattern number, and brings advice to split up" with scenarios {
@@ -508,7 +484,7 @@ test "a tag may go before the pattern number, and brings advice to split up" wit
     "4006_impeller_drag_finish_r6.nc", "4006_impeller_drag_finish_r7.nc",
     "4006_impeller_drag_rough_r6.nc", "4006_impeller_drag_rough_r7.nc", "4007_cap_r1.nc",
   ]
-  expect_report(narrow_mill, files, expected)
+  expect_report(caps_mill, files, expected)
 }
 
 test "no name is found if a tag would push the pattern number off" with scenarios {
@@ -530,7 +506,7 @@ test "no name is found if a tag would push the pattern number off" with scenario
     """
 
   files = ["PN447100_cope_r1.nc", "PN447100_drag_r1.nc", "PN447200_cope_r1.nc"]
-  expect_report(narrow_mill.replace("12", "8"), files, expected)
+  expect_report(Machine { ..caps_mill, columns: 8 }, files, expected)
 }
 
 test "subfolders mix a folder too, and start with their pattern number" with scenarios {
@@ -551,13 +527,13 @@ test "subfolders mix a folder too, and start with their pattern number" with sce
     """
 
   files = ["4471_pump_corebox/rough.nc", "4471_pump_coverplate/rough.nc", "4472_valve/rough.nc"]
-  expect_report(narrow_mill, files, expected)
+  expect_report(caps_mill, files, expected)
 }
 
 test "the advice to split a folder comes after the warning that it's overfull" with scenarios {
-  with_shop(() => {
+  with_example_shop(() => {
     for name in ["5300_CAP.nc", "5300_Cap.nc"] { write_file("jobs/pumps/{name}", "") }
-    expect run_command("survey shop.json jobs").stdout.lines().last_items(2) == [
+    expect run_command(survey).stdout.lines().last_items(2) == [
       "  This folder overfills router, so survey again after renaming.",
       "  This folder mixes patterns, so a folder for each may allow better names.",
     ]
@@ -585,10 +561,10 @@ test "a revision's letters count as its digits do, and its mark doesn't" with sc
     """
 
   files = ["4471_cope_r2b.nc", "4472_cap_revB.nc", "471_cap_revAB.nc"]
-  expect_report(narrow_mill, files, expected)
+  expect_report(caps_mill, files, expected)
 }
 
-const wide_mill = `{"name": "mill", "columns": 40, "upper_case": true, "extensions": ["nc"]}`
+const wide_mill = Machine { ..caps_mill, columns: 40 }
 
 test "a hidden file is no spare of one in a folder with other words or another date"
     with scenarios {
@@ -734,7 +710,7 @@ test "no name is found if a tag would push a dash number off" with scenarios {
     "104471-0001_housing_cope_r1.nc", "104471-0001_housing_drag_r1.nc",
     "104471-0002_housing_cope_r1.nc", "104471-0002_housing_drag_r1.nc",
   ]
-  expect_report(narrow_mill, files, expected)
+  expect_report(caps_mill, files, expected)
 }
 
 test "a long name keeps a revision that isn't read" with scenarios {
@@ -753,7 +729,7 @@ test "a long name keeps a revision that isn't read" with scenarios {
     """
 
   files = ["4001_pump_housing_rev_III.nc"]
-  expect_report(wide_mill.replace("40", `40, "max_name_length": 24`), files, expected)
+  expect_report(Machine { ..wide_mill, max_name_length: 24 }, files, expected)
 }
 
 test "a pattern number such as V4472 isn't a later revision of V4471" with scenarios {
@@ -790,7 +766,7 @@ test "a tag on each name leaves a doubt about an old revision" with scenarios {
     "acme/A_4040_r2_cope_finish_cap.nc", "acme/B_4040_r4_cope_finish_cap.tap",
     "acme/C_4040_r4_drag_finish_cap.nc", "acme/D_4040_r4_cope_cap.nc",
   ]
-  expect_report(narrow_mill, files, expected)
+  expect_report(caps_mill, files, expected)
 }
 
 test "so does a tag on a shortened name, but not on the same revision" with scenarios {
@@ -812,7 +788,7 @@ test "so does a tag on a shortened name, but not on the same revision" with scen
     "acme/BA_5354_r5_drag_finish.nc", "acme/5354_bracket_drag_finish_r6.tap",
     "acme/CA_5354_r6_cope_finish.nc", "bay/A_6000_r3_side.nc", "bay/B_6000_r3_side.tap",
   ]
-  expect_report(narrow_mill, files, expected)
+  expect_report(caps_mill, files, expected)
 }
 
 test "show gives the reason for each entry that's hidden" with scenarios {
@@ -832,20 +808,22 @@ test "show gives the reason for each entry that's hidden" with scenarios {
 
     """
 
-  description = """
-    \{"cutting_extensions": ["nc", "tap"], "machines": [
-      \{"name": "mill", "columns": 12, "extensions": ["nc"]},
-      \{"name": "router", "columns": 14, "cut_mark": "~", "extension_style": "kept", "hide": [".*"],
-        "max_file_bytes": 20, "max_rows": 3, "order": "natural", "folders_first": false}
-    ]}
-    """
+  router = Machine {
+    name: "router",
+    columns: 14,
+    cut_mark: "~",
+    extension_style: :kept,
+    hide: [".*"],
+    max_file_bytes: 20,
+    max_rows: 3,
+    order: :natural,
+    folders_first: false,
+  }
 
-  scenarios.run(main, autostart: false, () => {
-    write_file("shop.json", description)
-    for name in ["4471_cope_r9.nc", "4471_cope_r10.nc", "._4471.nc", "warm.nc", "zeta/5120.nc"] {
-      write_file("jobs/{name}", "G1 X0\n")
-    }
-
+  files: List<Text> = [
+    "4471_cope_r9.nc", "4471_cope_r10.nc", "._4471.nc", "warm.nc", "zeta/5120.nc",
+  ]
+  with_jobs(files, [nc_mill, router], () => {
     write_file("jobs/big.nc", "G1 X100\n".repeat(3))
     expect run_command("show shop.json jobs --machine router") == CommandResult { stdout: expected }
     expect run_command("show shop.json jobs --machine saw")
