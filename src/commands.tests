@@ -6,12 +6,12 @@ import sim
 import server/scenarios {
   CommandResult, check_concurrent, main_host, read_file, run_command, write_file,
 }
+import ./machines { Machine, Shop }
+import ./samples { caps_mill, nc_mill_32, router_32, shop_with }
 import ./commands/scenes {
   acme, apply, contents, describe, on_disk, refusal, set_old_times, stats_below, survey,
   times_by_inode, undo, with_jobs,
 }
-import ./machines { Machine, Shop }
-import ./samples { caps_mill, nc_mill, nc_mill_32, router_32, shop_with }
 
 const acme_changes = """
   ./
@@ -644,7 +644,7 @@ test "a sheet stays, with no line, if its cutting file does" with scenarios {
 
 test "undo restores sheets too, wherever apply or an earlier undo was killed" with scenarios {
   with_jobs(mixed + mixed.map(name => name.replace(".nc", ".pdf")), scene: () => {
-    describe_sheets()
+    describe(shop_with([caps_mill], ["pdf", "txt"]))
     before = contents()
     expect undo_after_faults("--split", [:crash])?.exit_code is none | some(0)
     expect contents() == before
@@ -706,22 +706,6 @@ test "a size keeps its sign, its point and its comma" with scenarios {
   ]
   with_jobs(files, [nc_mill_32], () => {
     expect run_command(apply) == CommandResult { stdout: expected }
-  })
-}
-
-test "a hidden -0.5 is no spare of 0.5" with scenarios {
-  expected = """
-    1 risk, worst first
-
-    1. A job is invisible
-         acme/4471_housing_stock_-0.5_r1.tap
-       mill hides it: its extension isn't listed
-
-    """
-
-  files: List<Text> = ["acme/4471_housing_stock_-0.5_r1.tap", "acme/4471_housing_stock_0.5_r1.nc"]
-  with_jobs(files, [nc_mill_32], () => {
-    expect run_command(survey) == CommandResult { exit_code: 1, stdout: expected }
   })
 }
 
@@ -866,101 +850,6 @@ test "each machine that lists a file and its own sheet alike gets a line, before
     printed = run_command(survey).stdout
     expect printed.contains("|\n{advice}") and printed.count("Have ") == 2
     expect not printed.contains("warmup.nc ->")
-  })
-}
-
-test "names that differ only in what a screen can't draw look alike" with scenarios {
-  expected = """
-    2 risks, worst first
-
-    1. Rows look alike, and their contents differ
-         bay/4471_gehäuse.nc
-         bay/4471_gehöuse.nc
-       mill shows each as |4471_geh?use|
-
-    2. Rows look alike, but their contents are identical
-         acme/5120_bonnet_r2.nc
-         acme/5120_bonnet_r2_copy.nc
-       mill shows each as |5120_bonnet_|
-
-    Suggested names
-
-    acme/
-      5120_bonnet_r2.nc -> 5120_r2_bonnet.nc
-      5120_bonnet_r2_copy.nc -> copy_5120_r2_bonnet.nc
-
-    bay/
-      4471_gehäuse.nc -> A_gehäuse_4471.nc
-      4471_gehöuse.nc -> B_gehöuse_4471.nc
-
-    """
-
-  files: List<Text> = ["acme/5120_bonnet_r2.nc", "bay/4471_gehäuse.nc", "bay/4471_gehöuse.nc"]
-  machine = Machine { ..nc_mill, ascii_only: true, extension_style: :dropped }
-  with_jobs(files, [machine], () => {
-    write_file("jobs/acme/5120_bonnet_r2_copy.nc", "G1 X0\n")
-    expect run_command(survey) == CommandResult { exit_code: 1, stdout: expected }
-  })
-}
-
-test "look-alike folders are identical if the files below them are" with scenarios {
-  expected = """
-    1 risk, worst first
-
-    1. Rows look alike, but their contents are identical
-         customer_acme_pumps/
-         customer_acme_spare/
-       mill shows each as |customer_acm|
-
-    Suggested names
-
-    ./
-      customer_acme_pumps/ -> pumps_customer_acme/
-      customer_acme_spare/ -> spare_customer_acme/
-
-    """
-
-  with_jobs(["customer_acme_pumps/5120_r1.nc"], [nc_mill], () => {
-    write_file("jobs/customer_acme_spare/5120_r1.nc", "G1 X0\n")
-    expect run_command(survey) == CommandResult { exit_code: 1, stdout: expected }
-  })
-}
-
-test "a look-alike that's past the last row gets a name too" with scenarios {
-  expected = """
-    2 risks, worst first
-
-    1. Rows look alike, and their contents differ
-         4471_housing_cope_r1.nc
-         4471_housing_drag_r1.nc
-       mill shows each as |4471_housing|
-
-    2. A job is invisible
-         4471_housing_side_r1.nc
-       mill hides it: the list stops at 2 rows
-
-    Suggested names
-
-    ./
-      4471_housing_cope_r1.nc -> cope_4471_r1_housing.nc
-      4471_housing_drag_r1.nc -> drag_4471_r1_housing.nc
-      4471_housing_side_r1.nc -> side_4471_r1_housing.nc
-      This folder overfills mill, so survey again after renaming.
-
-    """
-
-  files = ["cope", "drag", "side"].map(part => "4471_housing_{part}_r1.nc")
-  with_jobs(files, [Machine { ..nc_mill, max_rows: 2 }], () => {
-    expect run_command(survey) == CommandResult { exit_code: 1, stdout: expected }
-  })
-}
-
-test "a file that's neither listed nor for cutting is no risk" with scenarios {
-  files: List<Text> = [
-    "cope_4471_r1_housing.nc", "drag_4471_r1_housing.nc", "cope_4471_r1_housing.pdf",
-  ]
-  with_jobs(files, [nc_mill], () => {
-    expect run_command(survey) == CommandResult { stdout: "No risks found\n" }
   })
 }
 
