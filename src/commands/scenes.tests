@@ -18,6 +18,9 @@ pub const acme: List<Text> = [
   "customer_acme_valves/5120_r1.nc",
 ]
 
+// No name suits the first two until the folder is split.
+pub const mixed: List<Text> = ["205300-0001_cope.nc", "205300-0001_drag.nc", "6000.nc"]
+
 pub fn describe(shop: Shop) { write_file("shop.json", json.encode(shop)) }
 
 // The files' contents all differ.
