@@ -1,21 +1,9 @@
 #!/bin/sh
 # Runs apply and undo on a real disk.
 set -eu
+. "$(dirname "$0")/helpers.sh"
 
 echo '{"cutting_extensions": ["nc"], "machines": [{"name": "mill", "columns": 12}]}' > shop.json
-
-# Runs the program, and checks its exit code and its last line.
-expect_end() {
-  expected="$1 $2"
-  shift 2
-  code=0
-  "$PROGRAM" "$@" > out || code=$?
-  test "$code $(tail -n 1 out)" = "$expected" || { echo "$*: exit $code: $(tail out)"; exit 1; }
-}
-
-state() {
-  find "$1" -printf '%p %i %y %T@\n' | LC_ALL=C sort
-}
 
 # Names needn't be UTF-8. Links go on working, even an absolute one by another path to the top.
 mkdir -p jobs/customer_acme_pumps jobs/customer_acme_valves

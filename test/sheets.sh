@@ -1,19 +1,7 @@
 #!/bin/sh
 # Takes setup sheets along on a real disk.
 set -eu
-
-# Runs the program, and checks its exit code and its last line.
-expect_end() {
-  expected="$1 $2"
-  shift 2
-  code=0
-  "$PROGRAM" "$@" > out || code=$?
-  test "$code $(tail -n 1 out)" = "$expected" || { echo "$*: exit $code: $(tail out)"; exit 1; }
-}
-
-state() {
-  find "$1" -printf '%p %i %y %T@\n' | LC_ALL=C sort
-}
+. "$(dirname "$0")/helpers.sh"
 
 describe() {
   echo '{"cutting_extensions": ["nc", "tap"], "sheet_extensions": ["pdf"], "machines": ['"$1"']}'
