@@ -1,13 +1,24 @@
 # smallscreen
 
-Shows a pattern shop's cutting files as each machine's cramped file picker would. It finds rows that look alike, revisions that are cut short so that `r10` reads as `r1` or `r2b` as `r2`, jobs that are invisible, and old revisions that show where the new one is hidden. It ranks those risks, and suggests names that put the distinguishing part first. In a folder of several patterns, that's the pattern number. `apply` does the renaming, and `undo` takes it back.
+A pattern shop's machines list its cutting files on cramped screens, which cut long names short, hide some files, and have room for only so many rows. So an operator can easily pick the wrong file. Given each machine's limits, this program finds:
+- Different files whose rows look alike.
+- Revisions that are cut short, so that `r10` reads as `r1`.
+- Jobs that are invisible, and old revisions that show where the new one is hidden.
 
-Build it with `stet release -o out/smallscreen`. Then:
+It ranks those risks, and suggests names that put the distinguishing part first. It can also do the renaming, and take it back. It runs on Linux.
 
-    out/smallscreen survey example/machines.json example/jobs
-    out/smallscreen show example/machines.json example/jobs --machine mill
+## From a survey to new names, and back
+Run these commands from the project's top, in one shell. They build the program, and copy the example's tree so that you can change it freely. `example/machines.json` describes a mill and a router.
 
-`survey` prints:
+    stet release -o out/smallscreen
+    demo=$(mktemp -d)
+    cp -r example/jobs "$demo/jobs"
+
+**1. Survey the tree.** This changes nothing.
+
+    out/smallscreen survey example/machines.json "$demo/jobs"
+
+It prints the risks, and then the names that it suggests:
 
     4 risks, worst first
 
@@ -41,12 +52,39 @@ Build it with `stet release -o out/smallscreen`. Then:
       P5120_bonnet_r2.nc -> P5120_r2_bonnet.nc
       P5120_bonnet_r2_copy.nc -> P5120_copy_r2_bonnet.nc
 
-`show` prints each folder's rows beside the names that they stand for, and what's hidden:
+To see each folder as the mill's operator does, with the reason for each file that's hidden, run `show`. Without `--machine`, it shows every machine.
+
+    out/smallscreen show example/machines.json "$demo/jobs" --machine mill
+
+**2. Read a dry run.** It prints what `apply` would do, and writes nothing. Always read it first, since a new name can mislead, as [Limits](#limits) explains.
+
+    out/smallscreen apply example/machines.json "$demo/jobs" "$demo/names.journal" --dry-run
+
+It prints each change by its old path:
 
     pumps/
-      |P4471_HOUSIN|  P4471_housing_cope_rev9.nc
-      |P4471_HOUSIN|  P4471_housing_drag_rev9.nc
-      hidden: P4471_housing_cope_rev10.tap (its extension isn't listed)
+      P4471_housing_cope_rev9.nc -> cope_rev9_P4471_housing.nc
+      P4471_housing_drag_rev9.nc -> drag_rev9_P4471_housing.nc
+
+    valves/
+      P5120_bonnet_r2.nc -> P5120_r2_bonnet.nc
+      P5120_bonnet_r2_copy.nc -> P5120_copy_r2_bonnet.nc
+
+    Would rename 4
+
+**3. Apply the names.** The changes are first recorded in the journal, which must be a new file outside the tree. Files and existing subfolders keep their modification times, so run this as the folders' owner.
+
+    out/smallscreen apply example/machines.json "$demo/jobs" "$demo/names.journal"
+
+It prints the same list, and ends with `Renamed 4`. Another survey now finds only the two `.tap` files that the mill hides, which no name can mend.
+
+**What's inside a setup sheet isn't updated, and nor are programs that call a file by name.** Mend those yourself, from the list that `apply` prints.
+
+**4. Undo it,** if you want the old names back. This prints `Restored 4`.
+
+    out/smallscreen undo "$demo/jobs" "$demo/names.journal"
+
+Every command ends with one of these codes:
 
 | Exit code | Meaning |
 |-|-|
@@ -54,29 +92,6 @@ Build it with `stet release -o out/smallscreen`. Then:
 | 1 | `survey` found risks. Or something was left, unsplit or not restored, or no name was found |
 | 2 | Bad input, such as an unusable journal. Nothing was changed |
 | 3 | Part of the tree couldn't be read, and then `apply` changes nothing. Or a change failed, and `undo` will put things back. Or the output was lost |
-
-## Renaming, and undoing it
-**What's inside a setup sheet isn't updated, and nor are programs that call a file by name.** Mend those yourself, from the list that `apply` prints. Sheets are renamed only if the description lists `sheet_extensions`.
-
-    out/smallscreen apply machines.json jobs names.journal --split --dry-run
-    out/smallscreen apply machines.json jobs names.journal --split
-    out/smallscreen undo jobs names.journal
-
-`apply` gives files and folders the names that `survey` suggests, and prints them by their old paths. It first records them in the journal, which must be new and outside the tree. With nothing to rename, it writes none. Files and existing subfolders keep their modification times, so run it as the folders' owner. `--dry-run` prints the same, and writes nothing.
-- A symbolic link is left, and so is anything that a link in the tree leads to or through. Links from outside the tree aren't seen. One that's broken or leads outside can't be surveyed, so it stops `apply` before any change.
-- New names sort differently, so a folder is left as it is if its changes would hide a cutting file that a machine shows. Where the order can't be foreseen, as with `"disk"`, any overfull listing counts.
-- It never brings an outdated file onto a machine that hides it. A file is outdated there if its job has a later revision in the same folder, and no file of the latest one would show after the changes. It's also outdated wherever it would be if it lost some of its words, disregarding any letters or copy in front of the later name, since an earlier run may have shortened that. That's judged by the old paths, and **a later revision in another folder isn't looked for.** An outdated file that already shows is renamed like any other. One that can be reached only through a link to its folder counts as hidden, before and after.
-  - If the file's own name is too long for that machine, it keeps it, and gets the line `NAME: left, since mill would show this old revision`. In a split it still moves.
-  - If a folder's changes would still bring it out, none of them is made, and the folder's line is `Left as it is, since mill would show PATH, an old revision.`
-  - A folder gets that line too if its new names would let a second run bring out a file that this one holds back.
-
-`--split` also splits each folder that the survey advises splitting. Each cutting file with its own pattern number moves to a new subfolder for that number, and gets the name that the survey would suggest there. If a subfolder's name is taken or would look like another folder's, or the split would hide a file or move what a link needs, the folder is treated as without `--split`, and ends with `Couldn't be split.` The same goes for a split that would still bring out an outdated file, and then that line names the machine and the file.
-
-A sheet is a file with one of the `sheet_extensions`, whose name before the extension is exactly that of a cutting file in the same folder. When that file is renamed or moved, the sheet gets the same name and folder, and keeps its own extension. Its change is printed, counted and undone like any other. A file's own sheets don't count among its look-alikes when names are suggested. Otherwise sheets make no difference to what cutting files get.
-- A sheet that can't follow keeps its name and place, and gets the line `NAME: left, since it can't follow its cutting file`. That happens if two cutting files share it and part ways, if a link needs it, if its new name is taken or too long for the disk, or if its row would push a cutting file off a screen or bring an outdated one on.
-- **A machine that lists sheets may draw one just like its cutting file.** The sheet follows even so. No name mends that, so neither is renamed for it. `survey` reports the two as look-alikes, and after the last risk prints `Have router leave sheets out, since they follow any new name.` Once you have, say so in that machine's `extensions` or `hide`.
-
-`undo` puts back each name, keeping any edits since, and removes the new folders if they're empty. It lists what's gone, or whose old name is now taken, and goes on with the rest. It can be repeated, and works after either command was killed. But a kill can leave one folder with a new modification time, or a hidden, unfinished journal beside where the real one would be. On NFS, or if the power fails during a split or its undoing, a file may be left with both of its names. `undo` never deletes a file, so it lists the new name for you to remove.
 
 ## Describing the machines
 The JSON file lists `cutting_extensions`, which say what a cutting file is, and `machines`. It may list `sheet_extensions` too, such as `["pdf", "txt"]`, but no extension can be in both lists. Write extensions without a dot, and `""` for files that have none. A machine needs only `name` and `columns`.
@@ -96,6 +111,30 @@ The JSON file lists `cutting_extensions`, which say what a cutting file is, and 
 | `max_rows` | How many rows it lists in a folder, counting subfolders | no limit |
 | `order` | `"name"`, `"natural"` (9 before 10), `"newest"`, `"oldest"`, or `"disk"` (as stored, so survey the stick itself) | `"name"` |
 | `folders_first` | Folders come before files | `true` |
+
+## More about `apply` and `undo`
+### What `apply` leaves
+`apply` gives files and folders the names that `survey` suggests. With nothing to rename, it writes no journal. It leaves these as they are, and says so:
+- **It leaves a symbolic link,** and anything that a link in the tree leads to or through. A link that's broken or leads outside the tree can't be surveyed, so it stops `apply` before any change.
+- **It leaves a folder whose changes would hide a cutting file** that a machine shows, since new names sort differently. Where the order can't be foreseen, as with `"disk"`, any overfull listing counts.
+- **It never brings an outdated file onto a machine that hides it.** A file is outdated there if its job has a later revision in the same folder, and no file of the latest one would show after the changes. One that already shows is renamed like any other.
+  - If the file's own name is too long for that machine, it keeps that name, and gets the line `NAME: left, since mill would show this old revision`.
+  - If a folder's changes would still bring it out, or would let a second run do so, none of them is made. The folder's line is `Left as it is, since mill would show PATH, an old revision.`
+
+### Splitting a folder
+In a folder of several patterns, the pattern number has to come first, which leaves little room for the rest. The survey may then advise a folder for each pattern, and `apply --split` makes them. Each cutting file with its own pattern number moves to a new subfolder for that number, and gets the name that the survey would suggest there. An outdated file that keeps its name still moves.
+
+A folder isn't split if a subfolder's name is taken or would look like another folder's, or if the split would hide a file, move what a link needs, or bring out an outdated file. It's then treated as without `--split`, and ends with `Couldn't be split.` For an outdated file, that line names the machine and the file.
+
+### Setup sheets
+A sheet is a file with one of the `sheet_extensions`, whose name before the extension is exactly that of a cutting file in the same folder. When that file is renamed or moved, the sheet gets the same name and folder, and keeps its own extension. Its change is printed, counted and undone like any other.
+
+A sheet that can't follow keeps its name and place, and gets the line `NAME: left, since it can't follow its cutting file`. That happens if two cutting files share it and part ways, if it's a link or a link leads to it, if its new name is taken or too long for the disk, or if its row would push a cutting file off a screen or bring an outdated one on.
+
+**A machine that lists sheets may draw one just like its cutting file.** The sheet would follow any new name, so neither is renamed for that. `survey` reports the two as look-alikes, and after the last risk prints `Have router leave sheets out, since they follow any new name.` Once you have, say so in that machine's `extensions` or `hide`. Listing `sheet_extensions` makes no other difference to the survey, or to what cutting files get.
+
+### Undoing
+`undo` puts back each name, keeping any edits since, and removes the new folders if they're empty. It lists what's gone, or whose old name is now taken, and goes on with the rest. It can be repeated, and works after either command was killed.
 
 ## How names are read
 A revision is written as `r10`, `v10`, `ver10`, `version10`, `rev10`, `revision10`, `revB` or `revAB`, in any case. Other forms, such as `4471B` or `iss10`, aren't read as revisions. In a name with no other pattern number, `r` or `v` with a number of 100 or more, such as `V4471`, is the pattern number, unless it looks like a date. From 1000 up, that holds even if a bare number of one or two digits follows, as in `V4471_cope_1`. If a path has several words that may be revisions, as `rev10/cope_v1.nc` has, each is checked for being cut short, and a file that's older by one of them can leave a doubt. So can `r100` to `r999` where they're read as pattern numbers. A date is written as `2026-11-02`, `2.11.2026` or `20261102`, and plays no part in whether files are one job. `02.11.2026` may not be the same day as `2026-11-02`, so that pair leaves a doubt. If the name has a pattern number before the date, the date may end with a 24-hour time. That's written `1030`, `103055`, `10-30` or `10-30-55`, and joined by `_`, `-`, `T` or a space.
@@ -140,6 +179,8 @@ These are known, and stay as they are. Read a dry run before you apply it.
 - **`apply` renames inside hidden folders,** such as `.git/`, `.snapshot/` and a trash folder. With `""` among the cutting extensions, that can break a Git repository, until `undo` mends it.
 - A link from outside the tree may be broken. A folder that's reached only through a link is renamed with no regard for `max_rows`.
 - `undo` puts a sheet back even if a new file has taken its cutting file's old name, and breaks any link that was made since `apply`. It mentions neither.
+
+**An interruption can leave traces.** A kill can leave one folder with a new modification time, or a hidden, unfinished journal beside where the real one would be. On NFS, or if the power fails during a split or its undoing, a file may be left with both of its names. `undo` never deletes a file, so it lists the new name for you to remove.
 
 **A survey that finds no cutting file says "No risks found",** as with a stick that isn't mounted, or a misspelled extension. A `hide` pattern with a slash is accepted, and hides nothing.
 
