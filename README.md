@@ -137,37 +137,37 @@ A sheet that can't follow keeps its name and place, and gets the line `NAME: lef
 `undo` puts back each name, keeping any edits since, and removes the new folders if they're empty. It lists what's gone, or whose old name is now taken, and goes on with the rest. It can be repeated, and works after either command was killed.
 
 ## How names are read
-A revision is written as `r10`, `v10`, `ver10`, `version10`, `rev10`, `revision10`, `revB` or `revAB`, in any case. Other forms, such as `4471B` or `iss10`, aren't read as revisions. In a name with no other pattern number, `r` or `v` with a number of 100 or more, such as `V4471`, is the pattern number, unless it looks like a date. From 1000 up, that holds even if a bare number of one or two digits follows, as in `V4471_cope_1`. If a path has several words that may be revisions, as `rev10/cope_v1.nc` has, each is checked for being cut short, and a file that's older by one of them can leave a doubt. So can `r100` to `r999` where they're read as pattern numbers. A date is written as `2026-11-02`, `2.11.2026` or `20261102`, and plays no part in whether files are one job. `02.11.2026` may not be the same day as `2026-11-02`, so that pair leaves a doubt. If the name has a pattern number before the date, the date may end with a 24-hour time. That's written `1030`, `103055`, `10-30` or `10-30-55`, and joined by `_`, `-`, `T` or a space.
+The program knows a file only by its path, in which it looks for these parts:
+- **The pattern number** is usually the word with the longest number, as in `P4471` or `HX-4471-02`.
+- **The revision** is written as `r10`, `v10`, `ver10`, `version10`, `rev10`, `revision10`, `revB` or `revAB`, in any case.
+- **A date** is written as `2026-11-02`, `2.11.2026` or `20261102`. If it follows the name's pattern number, it may end with a 24-hour time, written `1030`, `103055`, `10-30` or `10-30-55`.
+- **The words** are all the rest, such as `cope` or `housing`.
 
-`P20260301` and `v20260301` aren't read as dates, and nor is `HX-20260301` in a name with no other pattern number. Neither are dates in other forms, such as `2026_11_02`. So a date that's written in any of those ways can conceal an old revision. So can:
-- A year's folder, which is taken for a pattern number, as in `4471/2026/cope_r9.nc`.
-- Other times, such as `10.30`, or any time in a name with no pattern number before its date. `4471-02-11-2026-10-30` has no time either, since it's read as `4471-02-11` and a date. Write `4471_02-11-2026-10-30` instead.
-- A revision that isn't read, such as `rev_III`, `iss10` or `鋳型r10`, or `r1000` where it's taken for the pattern number.
+Files with the same pattern number and words are revisions of one job. A hidden file is called a spare if the same or a later revision of its job shows nearby.
 
-A `-`, `.` or `-.` between `_` or a space and a digit belongs to the number, as does a comma between digits. So `stock_-0.5` and `stock_0.5` are two jobs. In a suggested name, a word that starts with a number stays with the word before it, exactly as written, as in `ball_6`. Neither rule applies to pattern numbers, revisions or dates. If two names in a folder differ only in the order of their words, neither loses one, and no name loses a word that starts with `rev`.
+If no difference fits on a screen, a suggested name starts with a tag, such as the `N` of `N_4040_r2_cope.nc`. A shop's own letters look just the same, so names with different tags are different jobs.
 
-A suggested name may start with letters, as `N_4040_r2_cope.nc` and `X_4040_r4_cope.tap` do. A letter may also mean something, so those are different jobs. But if none of a hidden file's job shows, and it would be an invisible job, it's compared again without any one to three ASCII capitals and `_` that start a file's name, after any `.` or `_`. That can only find that a revision "may be older", and looks only at its pattern's files in its own folder. So such letters can still conceal an old revision that's in another folder, or that has no pattern number.
-
-A spare is a hidden file whose same or later revision shows. That's judged by names alone, so their contents may differ. The file that shows has to be near it, which means that its folders' names have no word that the hidden file's path lacks. So a hidden `backup/pumps/4471_r10.tap` is a spare of `pumps/4471_r10.nc`, but `cope/4471_r10.tap` is no spare of `drag/4471_r10.nc`. Nearness counts only within a job, and not among files that share only a pattern number. So if `cope/4471_r9.nc` and `drag/4471_r10.nc` show, a hidden `cope/new/4471_fixed_r10.tap` is only an invisible job.
-
-NOTES.md says in full how pattern numbers, revisions and dates are read, how risks are ranked, and how names are suggested.
+[NOTES.md](NOTES.md) has the fine points of how names are read, ranked and suggested.
 
 ## Limits
-These are known, and stay as they are. Read a dry run before you apply it.
-
 **A new name can still mislead.**
 - A label that follows its number isn't kept with it. `4471_housing_6_ball_10_depth_r1.nc` is read as `housing_6`, `ball_10` and `depth`, and may lose `depth`. The same goes for a unit that's read as a word, as in `6_mm` or `100inch`, and for all but the last word of a longer label. A number that has no word before it may end up behind one.
 - In a name with no other pattern number, a bare number, or one of three or more digits, is taken for it, even in a pattern's folder. So `housing_stock_-5_r1.nc` can become `5_r1_housing_stock.nc`, and `ball_6` can be parted.
 - A sign or point that isn't after `_` or a space is no part of its number. So `stock-0.5` is the same job as `stock_0.5`, and may get `0.5` in front. A name that starts with `-0.5` can lose its sign.
 - The order of words is protected only from shortening, and only if nothing else differs. `no_core_with_riser_r1` beside `with_core_no_riser_r2` may lose words. Words that another file lacks still move to the front, which can part `no` from `core`.
-- Shortening drops any word that all of a pattern's files in the folder have, even `OBSOLETE`. So a cope and a drag in two folders can get one name, and then the hidden one passes for a spare.
+- **Shortening drops any word that all of a pattern's files in the folder have,** even `OBSOLETE`. So a cope and a drag in two folders can get one name, and then the hidden one passes for a spare.
 - A row may end partway through a size, as `stock_-0.` does. Only revisions are checked for that.
 
-**An old revision can be missed, by `survey` and by `apply`.** Besides the forms above:
-- `rev` with any two letters is a revision, and is trusted above `r9`. That goes for `REVEL`, and for the `rev_no` of `rev_no_9`. `REVIII` is kept, but isn't read.
-- A cutter's radius can pass for the revision, as in `r9_R5`, and a program or order number for the pattern number, as in `O1001_4471`. A date after `rev` is read as its number.
+**An old revision can be missed, by `survey` and by `apply`.** Each of these can conceal one:
+- Some revisions aren't read, such as `4471B`, `iss10`, `rev_III`, `REVIII` or `鋳型r10`. Nor is `r1000` where it's taken for the pattern number.
+- Something else can pass for the revision, such as the cutter's radius in `r9_R5`, or a date after `rev`. So can `rev` with any two letters, as in `REVEL` or `rev_no_9`, which is trusted above `r9`.
+- Something else can pass for the pattern number, such as the program or order number in `O1001_4471`, or the year's folder in `4471/2026/cope_r9.nc`.
+- Some dates aren't read, such as `2026_11_02`, `P20260301` or `v20260301`. Nor is `HX-20260301` in a name with no other pattern number.
+- Some times aren't read, such as `10.30`, or any time in a name with no pattern number before its date. `4471-02-11-2026-10-30` is read as `4471-02-11` and a date, so write `4471_02-11-2026-10-30` instead.
 - Case can make two jobs of one, as with `CoreBox` and `COREBOX`. `--split` may likewise part `HX-1044710` from `hx-1044710`.
-- `apply` doesn't look for a later revision in another folder, or at a later date with the same revision.
+- Tags can make two jobs of one, if the old revision is in another folder or has no pattern number.
+- A later name may have other words. If `cope/4471_r9.nc` and `drag/4471_r10.nc` show, a hidden `cope/new/4471_fixed_r10.tap` is only an invisible job.
+- **`apply` doesn't look for a later revision in another folder,** or at a later date with the same revision.
 - Only `apply` allows for a later name that has lost words. So once it has shortened one, `survey` may say only that the old revision "may be older", or that a job is invisible.
 - A second `apply` is sure to respect only what the first held back. An old revision that stayed hidden anyway may have lost a word that the later one keeps, and then be brought out.
 
@@ -177,7 +177,7 @@ These are known, and stay as they are. Read a dry run before you apply it.
 
 **Other files can be affected.**
 - **`apply` renames inside hidden folders,** such as `.git/`, `.snapshot/` and a trash folder. With `""` among the cutting extensions, that can break a Git repository, until `undo` mends it.
-- A link from outside the tree may be broken. A folder that's reached only through a link is renamed with no regard for `max_rows`.
+- A link from outside the tree isn't seen, so it may be broken. A folder that's reached only through a link is renamed with no regard for `max_rows`.
 - `undo` puts a sheet back even if a new file has taken its cutting file's old name, and breaks any link that was made since `apply`. It mentions neither.
 
 **An interruption can leave traces.** A kill can leave one folder with a new modification time, or a hidden, unfinished journal beside where the real one would be. On NFS, or if the power fails during a split or its undoing, a file may be left with both of its names. `undo` never deletes a file, so it lists the new name for you to remove.
@@ -185,50 +185,58 @@ These are known, and stay as they are. Read a dry run before you apply it.
 **A survey that finds no cutting file says "No risks found",** as with a stick that isn't mounted, or a misspelled extension. A `hide` pattern with a slash is accepted, and hides nothing.
 
 ## What's proved, and what's tested
-The proofs start from the tree and the digests as they were read from the disk, and end at the ranked risks, the suggested names and the planned changes. Reading the disk, passing on the description of the machines, and printing the report are only tested. Nothing is proved about a run that panics or never ends.
+A rule that's proved holds for every tree and every machine. One that's tested has held in the cases that were tried. In short:
+- **It's proved** that the survey reports every cutting file that a machine hides, or lists with a row like another's, and ranks look-alikes that differ above identical ones. Revision ten counts as later than nine.
+- **It's proved** that a suggested name keeps the pattern number and the revision, and looks like no other old or suggested name in its folder on any machine.
+- **It's proved** that `survey`, `show` and a dry run change nothing, and that `apply` saves its journal before it renames anything.
+- **It's only tested** that the disk is read correctly, that the right word is taken for the pattern number, and that the right files are taken for one job. It's also only tested that the reports are printed correctly, that the disk ends up as `apply` planned, and that `undo` restores every name.
+- **Nothing proves that a new name means what the old one did,** or that two files are still one job, or still two, after `apply`.
 
-Every rule below goes by names as the program reads them. Which word is the pattern number, how a name is parted into words, numbers, dates and times, and which files are one job are only tested. **Nothing proves that a new name means what the old one did, or that two files are still one job, or still two, after `apply`.** The limits above have cases where they aren't.
+The rest of this section has the details. The proofs start from the machines, the tree and its files' digests as they were read and handed on, and end at the ranked risks, the suggested names and the planned changes. They go by names as the program reads them, and how a name is parted into words, numbers, dates and times is only tested. Nothing is proved about a run that panics or never ends.
 
-**The risks** are proved, for every tree and every machine, to keep these rules:
+### The risks
+These rules are proved:
 - Each folder has a screen, which lists or hides every entry. It keeps within `max_rows`, and lists nothing that the machine filters out. A hidden folder's screen lists nothing. The filters themselves, the order of the rows, and that each folder is read before those inside it are only tested.
 - Each cutting file that a screen hides gets a risk, which names the file, the machine and the reason.
-- Revision ten counts as later than nine, and so on for any numbers.
-- A hidden file is compared with its job's listed files: those in its own folder, or failing those the near ones, or failing those the rest.
+- Of two revision numbers, the greater counts as later.
+- A hidden file is compared with its job's listed files: those in its own folder, or failing those the near ones, or failing those the rest. A file is near if its folders have no word that the hidden one's path lacks.
   - If there are some, and its revision number is above all of theirs, the risk is an old revision.
-  - If one of theirs is above its own, it's a spare, or an invisible job if none of them is near. If they're all in other folders, and its own folders' names have a revision, it may be a doubt instead.
-  - All other verdicts are only tested, such as those for letters, minor parts, equal numbers, dates, paths with several revisions, and files that share only a pattern number. So is which listed file the risk names.
-- A hidden file is never called a spare of one whose folders have a word that its own path lacks.
-- Comparing a hidden file again without the letters in front can only turn an invisible job into a revision that may be older. When it does so is only tested.
+  - If one of theirs is above its own, it's a spare, or an invisible job if none of them is near. If they're all in other folders, and its own folders' names have a revision, the risk may instead be that one of them "may be older".
+  - All other verdicts are only tested, such as those for lettered revisions, minor parts, equal numbers, dates, paths with several revisions, and files that share only a pattern number. So is which listed file the risk names.
+- A hidden file is never called a spare of one that isn't near.
+- Comparing a hidden file again without tags can only turn an invisible job into a revision that may be older. When it does so is only tested.
 - If a listed cutting file, or a folder that leads to one, is drawn like other rows on its screen, a risk names all of those rows. Nothing else is reported as a look-alike.
 - Look-alikes "differ" exactly when two of them are known to, by their files' sizes, SHA-256 digests or, below a folder, names. Otherwise they're "identical" exactly when every file was read. Finding the files below a folder, and reading all that are needed, are only tested.
 - If the row of a listed cutting file, or of a folder that leads to one, is found to cut its revision short, it gets a risk, for that or as a look-alike.
-- The kinds of risk are ranked in order, so look-alikes with different contents come above those with identical contents. The order within a kind is only tested.
+- All the kinds of risk are ranked in order. The order within a kind is only tested.
 - The exit code isn't 0 if the survey found a risk, or if part of the tree couldn't be listed.
 
-**A name that `survey` suggests** is proved to keep these rules. Each candidate is checked as the program runs, against every described machine and every entry of its folder.
+### The suggested names
+A name that `survey` suggests is proved to keep these rules. Each candidate is checked as the program runs, against every described machine and every entry of its folder.
 - It has no slash, and is never empty or only dots. It starts with `-` or `.` only if the old name does.
 - It keeps the pattern number, the revision and the extension. It also keeps `rev`, `revision`, `ver` or `version`, the word after it, and any other word that starts with `rev`, though finding those words is only tested.
 - It has each run of digits that the old name has, whole.
 - It has each number among the old name's words exactly as it was written, with the word before it. Finding a number's sign, point and label is only tested, and so is that a copy at the front has all of a number or none of it.
-- A file's name keeps every word that another cutting file of its pattern in the same folder lacks. It keeps them all if another differs from it only in their order. **It may lose any other word,** even `OBSOLETE`, or `cope` if the drag is in another folder.
+- A file's name keeps every word that another cutting file of its pattern in the same folder lacks. It keeps them all if another differs from it only in their order. Nothing is proved of its other words.
 - On every machine, its row differs from that of every other old or suggested name in the folder. A sheet's new name isn't among those.
 - No machine that could list it is found to cut its revision short. That goes for a copy of the revision at the front too, as in `10_4471_rev10.nc`. Finding such a copy, and never copying only part of a revision, are only tested.
 - In a folder of several patterns, a row that showed the whole pattern number still does, on each machine that could list the new name. The patterns that count are those of its cutting files, and of its subfolders that lead to one. Which numbers are different patterns, as `4471-01` and `4471-02` are, is only tested.
 
 That the search finds a name, the order of its parts, and the advice to split a folder are only tested.
 
-**The changes** are proved this far. The rules are about the plan for one run of `apply`, with its sheets included.
-- `survey`, `show` and a dry run never call the code that changes files.
-- `apply` changes nothing in the tree if part of it couldn't be listed, or before the journal is saved.
+### The changes
+The plan is the list of changes for one run of `apply`, with its sheets included. These rules are proved:
+- `apply` changes nothing in the tree if part of it couldn't be listed.
 - No change is planned for anything that a link needs. Finding what links need is only tested.
 - In a folder that changes, each cutting file that a machine lists is still listed under its new name and folder. That's checked as the program runs. That the folders above it still show is only tested.
-- The plan has passed a check for outdated files on every machine, which is made as the program runs. Only one step of that check is proved: a row with a numbered revision counts as outdated if a job in that folder has a greater number and no word that the row lacks, and no row has that job's greatest. The rest is only tested, such as gathering the folder's revisions, recognizing letters and copies in front, and finding what comes newly onto a screen. That a second `apply` leaves what the first held back is only tested too.
+- The plan has passed a check for outdated files on every machine, which is made as the program runs. Only one step of that check is proved: a row with a numbered revision counts as outdated if a job in that folder has a greater number and no word that the row lacks, and no row has that job's greatest. The rest is only tested, such as gathering the folder's revisions, recognizing tags and copies in front, and finding what comes newly onto a screen. That a second `apply` leaves what the first held back is only tested too.
 - Each sheet gets its cutting file's folder and name, with its own extension, or else stays and is marked as left. Matching the extensions, and that a sheet's new name is free, are only tested.
 - Placing the sheets changes nothing that's planned for a cutting file, or for a folder that leads to one. Leaving a file's own sheets out of its look-alikes, and the advice about them, are only tested. If placing them ever failed to keep the two rules about screens, the program would stop before any change.
 
-A plan that left everything as it is would meet those rules. So it's only tested that the plan covers every file, gives the suggested names, and leaves only what it should. So are which files a split moves, foreseeing the rows and their order, that the disk ends up as planned, and all that `undo` restores.
+A plan that left everything as it is would meet those rules. So it's only tested that the plan covers every file, gives the suggested names, and leaves only what it should. So are which files a split moves, and foreseeing the rows and their order.
 
-**Reading a name and drawing its row,** which those rules rest on, are proved this far:
+### Reading a name, and drawing its row
+The rules above rest on these, which are proved too:
 - A file's extension starts at its last dot, unless that starts the name.
 - A revision has the digits and letters that the name has there, and its number is read to the last digit.
 - A word such as `r10` or `rev10` is passed over only for another revision that's trusted at least as much, as `rev3` is above `R5`. The exception is a name whose most trusted one may be a pattern number, being one letter and a number of 100 or more. Even then, the name has a revision unless all of them are like that. Finding other forms, such as `Rev. 10` or `revB`, is only tested.
@@ -238,8 +246,15 @@ These are proved only if the name and the machine's cut mark are printable ASCII
 - A revision is found to be cut short exactly when that start ends partway through it, or through another word that may be one. A cut between two digits of a word such as `r10` or `rev10` always counts, unless it's one letter and more than three digits.
 - A pattern number is found to show if it's within that start, and never unless all of it is in the row.
 
-**The tests** compare the risks with a plain model's, on generated trees with many forms of name and every setting of a machine. They check the suggested names against that model too, which reads names and draws rows by itself. That the dates which are read never conceal an old revision is tested with each form at each place in a name. The same is tested of generated times, in every form. Generated sizes have to keep their signs, points and labels in every new name. Other tests check the printed reports, and run the built program on links, pipes, names that aren't UTF-8, a folder of 20,000 look-alikes and a job in 10,000 folders.
+### The tests
+- The risks and the suggested names are checked against a plain model, on generated trees with many forms of name and every setting of a machine. The model reads names and draws rows by itself.
+- Each form of date and time is tried, to see that it conceals no old revision. Generated sizes have to keep their signs, points and labels in every new name.
+- `apply` and `undo` run on generated trees. Every cutting file that showed has to show afterwards, no file may come onto a screen without the latest of its job, and every name and time has to come back. A second run may not bring out alone what the first held back, or rename anything after one that did all it should.
+- Each sheet has to end up beside its cutting file or be reported. The other lines have to be as they are without sheets, unless a machine draws one like its cutting file.
+- `apply` and `undo` also meet simulated kills, power cuts and disk failures, and two runs at once.
+- The built program runs on a real disk, with links, pipes, names that aren't UTF-8, folders of 20,000 files, and a job in 10,000 folders.
 
-`apply` and `undo` are tested on generated trees, where every cutting file that showed has to show afterwards, no file may come onto a screen without the latest of its job, and every name and time has to come back. Each sheet has to end up beside its cutting file or be reported, and the report's other lines have to be as they are without sheets, unless a machine draws one like its cutting file. A second run may not bring out alone what the first held back, or rename anything after one that did all it should. They're also tested with simulated kills, power cuts and disk failures, with two runs at once, and on a real disk with 20,000 files.
+To run the proofs and the tests, use `stet prove --thorough` and `stet test --thorough --scripts`.
 
+### What the program can't do
 The compiler checks that the only changes the code can make are to save a file under a free name, rename to a free name, make a folder, remove an empty one, and set metadata such as a time. So it has no way to overwrite, delete or write to an existing file. The one exception is a disk with neither hard links nor a rename that refuses to replace, where a file that arrives at the very instant of a rename could be replaced. The limits in package.stet, which are enforced at run time too, keep it to the paths that it's given.
