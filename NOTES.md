@@ -65,11 +65,11 @@ These add to what SPEC.md and README.md say.
 - For suggestions, a word that starts with a number, signed or not, is one word with the word before it, so `block_6_10` is one. It's kept and compared as it's written, case aside, with a bracket that closes it, as in `ball (6)`. Pattern numbers, revisions and dates join nothing, and a number that has no word before it may gain one.
 - A name's distinguishing parts are those that any of its look-alikes lacks, or any cutting file of its pattern in its folder, hidden or not. Names with no pattern number of their own count as one pattern.
 - They come first: the pattern number, the words in their old order, the revision, and then any date. The revision goes before the words if rows would otherwise look alike, or a revision be cut short. The shared pattern number, revision and words follow.
-- If neither order serves, these may lead instead: the words that a look-alike lacks, the date, a shared pattern number, a shared revision, or a copy of the end of the word that differs. That copy has none of the revision, or else just its digits and letters, whole, as in `10_4471_rev10.nc`. Rule 5 applies to it then.
-- A copy has all of a decimal or none of it. It never starts with a number that may have a sign or a leading point, as those of `ball.5in` and `z=-5` may, and `op-10` doesn't.
+- If neither order serves, these may lead instead: the words that a look-alike lacks, the date, a shared pattern number, a shared revision, or a tail, which is a copy of the end of the word that differs. A tail has none of the revision, or else just its digits and letters, whole, as in `10_4471_rev10.nc`. Rule 5 applies to it then.
+- A tail has all of a decimal or none of it. It never starts with a number that may have a sign or a leading point, as those of `ball.5in` and `z=-5` may, and `op-10` doesn't.
 - A folder is mixed if its cutting files and its subfolders that lead to one, hidden or not, have more than one pattern number in their own names. A link to a folder, or a folder that can't be read or holds anything that can't be examined, is taken to lead to a cutting file.
 - Pattern numbers mix a folder if they differ by more than case, separators, leading zeros, or `P`, `PN`, `PAT` or `PATTERN` in front. So `4471-01` and `4471-02` do, as do `HX-4471` and `AB-4471`, or `4471A` and `4471B`. For everything else, each pair is one pattern, which goes by the longest run of digits. Runs of digits are compared one by one, so `4471-01` is `4471.1`, but isn't `447101`.
-- In a mixed folder the pattern number is always a distinguishing part, and comes first in every order, even a name's old one. Only a tag, the copied end of a word, or both may go before it, after any `.` or `_` that the old name starts with.
+- In a mixed folder the pattern number is always a distinguishing part, and comes first in every order, even a name's old one. Only a tag, a tail, or both may go before it, after any `.` or `_` that the old name starts with.
 - For rule 12, it's enough that a row for the old name had room for the whole pattern number, even if that name was too long to be listed. If no name keeps the rule, the report says that no name was found.
 - The names for one pattern in a folder all use one order, though two patterns needn't. It's the first of those that name the most files, with the fewest tags.
 - A name whose row already reads that way stays, if renaming its look-alikes is enough.
@@ -88,7 +88,7 @@ These add to what SPEC.md and README.md say.
 - In such an overfull listing, any file is taken to come onto the screen, and none to be sure of a row. So it may bring out an old revision, even if the machine lists nothing there now.
 - Whether a file is outdated is judged by the old paths. One that can be reached only through a link to its folder counts as hidden, before and after.
 - A file is also outdated wherever it would be if it lost some or all of its words, since an earlier run may have shortened the later name. So each such job's latest revision has to show. A word that's repeated counts each time.
-- The later name is read both with and without a tag and any copies in front. Here a tag is one to three capitals and `_`, with any repeats of the first, and a copy is any word that ends a later part of the name, or its extension. So `A_r10` and `B_r10` stand in for each other, but `RH_r10` doesn't excuse `LH_r9` while `LH_r10` is hidden.
+- The later name is read both with and without a tag and any tails in front. Here a tag is one to three capitals and `_`, with any repeats of the first, and a tail is any word that ends a later part of the name, or its extension. So `A_r10` and `B_r10` stand in for each other, but `RH_r10` doesn't excuse `LH_r9` while `LH_r10` is hidden.
 - Lettered and numbered revisions each have a latest. So `r9` is outdated unless `r10` shows, whether or not `revB` does, and a name with no revision is outdated unless both show.
 - A folder is left for the file that it would hide even if only an outdated file's new name would hide it.
 - Links and hidden files are looked at first. Then outdated files keep their names, and then folders give up their changes, deepest first. After each step, what remains is checked again, for hidden files too.

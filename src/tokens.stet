@@ -69,7 +69,7 @@ fn with_joints(take tokens: List<Token>, stem: [u8]) -> List<Token> {
 // Returns the "-", "." or "-." that's between "_" or a space and a digit at this position.
 // These are the only signs that are separators too, and so would be lost. It takes one only where
 // it can't be a hyphen or a dot between words, since this decides which names are of one job. The
-// `signs` of terms.stet have another purpose.
+// `signs` of terms.stet only protect a number in a new name, so they can take in more.
 pub fn sign_before(text: [u8], at: Size) -> Text? {
   if text[at..] is not ['0'..='9', ..] { return none }
   match text[..at] {
